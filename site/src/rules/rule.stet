@@ -60,13 +60,17 @@ pub fn Rule.holiday_behind(self, holidays: Holidays, usual: Day) -> Day? {
   none
 }
 
+fn Rule.shifted(self, holidays: Holidays, usual: Day) -> Day {
+  if @holiday_behind(holidays, usual) is none { usual } else { usual + @shift_days() }
+}
+
 // Where the sentence alone puts the occurrence whose usual day is given, if it has one. An
 // exception cancels it whether it names the usual day or the one that a holiday shifts it to.
 pub fn Rule.planned_day(self, holidays: Holidays, usual: Day) -> Day? {
   // A day of the pattern is never lost, unless a limit or an exception rules it out.
   claim if @pattern.falls_on(usual)
       and @allows(holidays, usual)
-      and @allows(holidays, usual + @shift_days()) {
+      and @allows(holidays, @shifted(holidays, usual)) {
     result is not none
   }
 
@@ -83,7 +87,6 @@ pub fn Rule.planned_day(self, holidays: Holidays, usual: Day) -> Day? {
   claim if result is some(day) and @only_in is some(months) { months.has(days.month_of(day)) }
 
   if not @pattern.falls_on(usual) or not @allows(holidays, usual) { return none }
-  if @holiday_behind(holidays, usual) is none { return usual }
-  shifted = usual + @shift_days()
+  shifted = @shifted(holidays, usual)
   if @allows(holidays, shifted) { shifted } else { none }
 }

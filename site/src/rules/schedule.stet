@@ -1,0 +1,68 @@
+// A rule, with the single dates that she has moved or skipped by hand.
+//
+// An occurrence is known by its usual day, which is the one that the pattern gives it. A change is
+// filed under that day and the rule is left alone, which is why no other occurrence can move.
+import ./days { CalendarDay, Day }
+import ./holidays { Holidays }
+import ./rule { Rule }
+
+pub const years_searched = 10
+
+pub type Change = moved(CalendarDay) | skipped
+pub type Changes = Map<CalendarDay, Change>
+
+pub data Schedule { rule: Rule, holidays: Holidays, changes: Changes = Map() }
+pub data Occurrence { usual: Day, day: Day }
+
+pub fn Schedule.change_to(self, usual: Day) -> Change? { @changes.get(try CalendarDay.of(usual)) }
+
+// The day on which an occurrence really happens, if it does. This defines what the calendar shows.
+pub fn Schedule.day_for(self, usual: Day) -> Day? {
+  planned = try @rule.planned_day(@holidays, usual)
+  match @change_to(usual) {
+    some(:moved(day)) => day
+    some(:skipped) => none
+    none => planned
+  }
+}
+
+// The usual days of the occurrences that happen on a day.
+pub fn Schedule.arriving_on(self, day: Day) -> List<Day> {
+  // None is missed, however far it has come, none is made up, and none is there twice.
+  claim every usual: Day { result.has(usual) == (@day_for(usual) == day) }
+  claim every later in 0..result.size {
+    every earlier in 0..later { result[earlier] != result[later] }
+  }
+
+  unshifted = day - @rule.shift_days()
+  var candidates: List<Day> = [unshifted, day]
+  for usual, change in @changes {
+    invariant candidates.has(day) and candidates.has(unshifted)
+    invariant every done, made in @changes {
+      _rest.has(done) or made is not :moved(to) or to != day or candidates.has(done)
+    }
+
+    if change is :moved(to) and to == day { candidates.push(usual) }
+  }
+
+  var found = List<Day>()
+  for at, usual in candidates {
+    invariant every other: Day {
+      found.has(other) == (candidates[..at].has(other) and @day_for(other) == day)
+    }
+
+    if not found.has(usual) and @day_for(usual) == day { found.push(usual) }
+  }
+
+  found
+}
+
+pub fn Schedule.upcoming(self, from: Day, count: Size) -> List<Occurrence> {
+  var found = List<Occurrence>()
+  for day in from..from + 366 * years_searched {
+    for usual in @arriving_on(day) { found.push(Occurrence { usual, day }) }
+    if found.size >= count { return found[..count] }
+  }
+
+  found
+}
