@@ -24,8 +24,9 @@ pub fn split(line: Str) -> List<Word> {
   words
 }
 
-const spaces: List<Text> = [" ", "\t", "\n", "\u{a0}", "\u{202f}"]
-const pauses: List<Text> = [",", ";", ".", ":", "!", "(", ")"]
+// A dot is only a space, since "Mar. 3" has no pause in it.
+const spaces: List<Text> = [" ", ".", "\t", "\n", "\u{a0}", "\u{202f}"]
+const pauses: List<Text> = [",", ";", ":", "!", "(", ")"]
 const dashes: List<Text> = ["-", "–", "—"]
 const ands: List<Text> = ["&", "/"]
 pub const quotation_marks: List<Text> = ["\"", "“", "”"]

@@ -1,0 +1,190 @@
+// Reads dates such as "March 3", "the 3rd of March 2027" and "tomorrow", alone or in lists.
+import time
+import ../rules/days { CalendarDay, Day, Month, Span, Weekday, Year }
+import ./reader { Reader }
+import ./vocabulary
+
+pub type Date = exact(Day) | loose(LooseDate)
+
+// A date whose year hasn't been worked out. `start` is its first word.
+pub type LooseDate { month: Month, number: Int, weekday: Weekday?, start: Int }
+
+// In a list such as "March 3 and 10", `month_before` is the month of the date before.
+pub fn read_date(edit reader: Reader, month_before: Month? = none) -> Date? {
+  if reader.attempt(read_relative) is some(day) { return :exact(day) }
+  if read_figures(edit reader) is some(day) { return :exact(day) }
+
+  start = reader.at
+  weekday = vocabulary.weekday(reader.peek())
+  if weekday is not none { reader.at += 1 }
+  (month, number) = try read_month_and_number(edit reader, month_before)
+  loose = LooseDate { month, number, weekday, start }
+  if reader.peek().size != 4 { return :loose(loose) }
+  written = reader.peek().parse_digits(10) else return :loose(loose)
+  reader.at += 1
+  year = Year.of(written) else fail reader.problem(start, "That’s too far away for this calendar.")
+  :exact(checked(reader, loose, days.of(year, month, number)))
+}
+
+// Reads "March 3, 10 and 17" or "June 28 to July 5". Without a year, it's the next such date.
+pub fn read_spans(edit reader: Reader) -> List<Span>? {
+  start = reader.at
+  var month_before: Month? = none, has_guessed_year = false
+  reader.list((edit it) => {
+    it.accept("on")
+    first = try read_date(edit it, month_before: month_before)
+    last = it.attempt((edit rest) => read_range_end(edit rest, first)) else first
+    if has_guessed_year and ends_with_year(it) {
+      fail it.problem(start, "Give each of these dates its year, or leave the year out.")
+    }
+
+    has_guessed_year = has_guessed_year or (first is :loose(_) and last is :loose(_))
+    month_before = last.month()
+    [span_between(edit it, start, first, last)]
+  })
+}
+
+pub fn read_range_end(edit reader: Reader, first: Date) -> Date? {
+  if not reader.accept_range_word() { return none }
+  read_date(edit reader, month_before: first.month())
+}
+
+pub fn ends_with_year(reader: Reader) -> Bool {
+  figures = reader.peek(ahead: -1).first_bytes(4)
+  figures.size == 4 and figures.parse_digits(10) is not none
+}
+
+// A run with no year is the one that ends next, so it may already have begun.
+pub fn span_between(edit reader: Reader, start: Int, from: Date, to: Date) -> Span {
+  backward = reader.problem(start, "These dates end before they begin.")
+  if (from, to) is (:loose(a), :loose(b)) and a.month == b.month and a.number > b.number {
+    fail backward
+  }
+
+  earliest = if from is :exact(day) { day } else { reader.context.today }
+  last = to.on_or_after(edit reader, earliest)
+  first = match from {
+    :exact(day) => day
+    :loose(loose) => checked(reader, loose, loose.nearest(last, -1))
+  }
+
+  if first > last { fail backward }
+  Span { first, last }
+}
+
+// `role` tells apart two uses of one date, as in "starting May 1, until May 1".
+pub fn Date.on_or_after(self, edit reader: Reader, earliest: Day, role: Str = "on") -> Day {
+  match self {
+    :exact(day) => day
+    :loose(loose) => {
+      var found = loose.nearest(earliest, 1)
+      if found is some(day) {
+        found = reader.settle("{role} {loose.month.name} {loose.number}", day)
+      }
+
+      checked(reader, loose, found)
+    }
+  }
+}
+
+fn Date.month(self) -> Month {
+  match self {
+    :exact(day) => days.month_of(day)
+    :loose(loose) => loose.month
+  }
+}
+
+// Searches forward if `direction` is 1, and back if it's -1. A February 29 can be eight years off.
+fn LooseDate.nearest(self, from: Day, direction: Int) -> Day? {
+  for years in 0..=8 {
+    day = days.of(days.date_of(from).year + years * direction, @month, @number) else continue
+    if (day - from) * direction >= 0 { return day }
+  }
+
+  none
+}
+
+fn checked(reader: Reader, loose: LooseDate, found: Day?) -> Day {
+  day = found else fail reader.problem(loose.start, "There’s no such day in {loose.month.label}.")
+  actual = days.weekday_of(day)
+  if loose.weekday is some(said) and said != actual {
+    fail reader.problem(
+      loose.start,
+      "{days.with_year(day)} is a {actual.label}, not a {said.label}.",
+    )
+  }
+
+  day
+}
+
+fn read_relative(edit reader: Reader) -> Day? {
+  start = reader.at
+  today: Day = reader.context.today
+  if reader.accept("today") { return reader.settle("today", today) }
+  if reader.accept("tomorrow") { return reader.settle("tomorrow", today + 1) }
+
+  is_next = reader.accept("next")
+  if not is_next and not reader.accept("this coming|this") { return none }
+  weekday = try vocabulary.weekday(reader.peek())
+  reader.at += 1
+  if not is_next { return coming(edit reader, weekday) }
+
+  sooner = days.on_or_after(today + 1, weekday)
+  message = "People mean different days by “{reader.typed(start)}”. Which is it?"
+  fail reader.problem(start, message, fixes: [days.short(sooner), days.short(sooner + 7)])
+}
+
+pub fn coming(edit reader: Reader, weekday: Weekday) -> Day {
+  reader.settle(weekday.name, days.on_or_after(reader.context.today, weekday))
+}
+
+// Only 2027-03-04 is read. 3/4 is March 4 to some people and April 3 to others.
+fn read_figures(edit reader: Reader) -> Day? {
+  day = try CalendarDay.of((try time.Date.parse(reader.peek())).day_number())
+  reader.at += 1
+  day
+}
+
+fn read_month_and_number(edit reader: Reader, month_before: Month?) -> (Month, Int)? {
+  if vocabulary.month(reader.peek()) is some(month) {
+    reader.at += 1
+    if reader.follows_comma() { return none }
+    return (month, try read_number(edit reader))
+  }
+
+  number = try read_number(edit reader)
+  month = reader.attempt(read_month_after) else shared_month(reader) else month_before
+  (try month, number)
+}
+
+fn read_number(edit reader: Reader) -> Int? {
+  reader.accept("the")
+  number = try (vocabulary.ordinal(reader.peek()) else reader.peek().parse_digits(10))
+  reader.at += 1
+
+  // These are "3 pm" and "the 3rd Friday".
+  next = if reader.follows_comma() { "" } else { reader.peek() }
+  if number > 99 or next is "am" | "pm" | "oclock" or vocabulary.weekday(next) is not none {
+    return none
+  }
+
+  number
+}
+
+fn read_month_after(edit reader: Reader) -> Month? {
+  if reader.follows_comma() { return none }
+  reader.accept("of")
+  month = try vocabulary.month(reader.peek())
+  reader.at += 1
+  month
+}
+
+// In "3 and 10 March", the 3 has to look ahead for its month.
+fn shared_month(take ahead: Reader) -> Month? {
+  while ahead.accept("and") or ahead.accept_range_word() or ahead.follows_comma() {
+    _ = try read_number(edit ahead)
+    if ahead.attempt(read_month_after) is some(month) { return month }
+  }
+
+  none
+}

@@ -1,0 +1,110 @@
+// A place in a line's words, and the way to report that some of them weren't understood.
+import ../rules/days { CalendarDay, Day }
+import ./vocabulary
+import ./words { Word }
+
+// What each loose date, such as "tomorrow" or "March 3", meant when it was first typed.
+pub type Settled = Map<Text, CalendarDay>
+
+// "Every other" is counted from `counted_from`, unless the line says when it starts.
+pub data Context { today: CalendarDay, counted_from: CalendarDay, settled: Settled = Map() }
+
+// The words at fault are the bytes `from..to`, and each fix is something to put in their place.
+pub data Problem { from: Int, to: Int, message: Text, fixes: List<Text> = [] }
+
+pub data Reader {
+  line: Text,
+  words: List<Word>,
+  context: Context,
+  at: Int = 0,
+  // The dates that this wording uses, which replace the context's when the line is saved.
+  settled: Settled = Map(),
+}
+
+pub fn Problem.mended(self, line: Str, fix: Str) -> Text { "{line[..@from]}{fix}{line[@to..]}" }
+
+pub fn Reader.new(line: Str, context: Context) -> Reader {
+  Reader { line, words: words.split(line), context }
+}
+
+pub fn Reader.is_done(self) -> Bool { @at >= @words.size }
+
+pub fn Reader.peek(self, ahead: Int = 0) -> Text { @words.get(@at + ahead)?.text else "" }
+
+pub fn Reader.follows_comma(self) -> Bool { @words.get(@at)?.follows_comma else false }
+
+// Moves past the first of some phrases that comes next. They're written as "apart from|except".
+pub fn Reader.accept(edit self, phrases: Str) -> ignorable Bool {
+  for phrase in phrases.split('|') {
+    if @size_if_next(phrase) is some(size) {
+      @at += size
+      return true
+    }
+  }
+
+  false
+}
+
+fn Reader.size_if_next(self, phrase: Str) -> Int? {
+  var size = 0
+  for wanted in phrase.words() {
+    if @peek(ahead: size) != wanted { return none }
+    size += 1
+  }
+
+  size
+}
+
+// Reads something that may not be there. If it isn't, the reader stays where it was.
+pub fn Reader.attempt<T: Owned, E>(edit self, read_it: fn(edit Reader) -> T? fails E) -> T?
+    fails E {
+  start = @at
+  found = read_it(edit self)
+  if found is none { @at = start }
+  found
+}
+
+// Reads "a, b and c", where each item may stand for several, as "May to July" does.
+pub fn Reader.list<T: Owned, E>(
+  edit self,
+  read_item: fn(edit Reader) -> List<T>? fails E,
+) -> List<T>? fails E {
+  var items = try @attempt(read_item)
+  loop {
+    start = @at
+    is_joined = @accept("and") or @follows_comma()
+    if is_joined and @attempt(read_item) is some(more) {
+      items.append(more)
+    } else {
+      @at = start
+      return items
+    }
+  }
+}
+
+pub fn Reader.accept_range_word(edit self) -> Bool { @accept("to|through|thru|until|till|-") }
+
+// The words from `start` up to here, as they were typed.
+pub fn Reader.typed(self, start: Int) -> Text { @line[@words[start].from..@words[@at - 1].to] }
+
+// A problem with the words from `start` up to here.
+pub fn Reader.problem(self, start: Int, message: Str, fixes: List<Text> = []) -> Problem {
+  Problem { from: @words[start].from, to: @words[@at - 1].to, message, fixes }
+}
+
+// A problem with the next word, or with the last if there are no more.
+pub fn Reader.unexpected(self, advice: Str) -> Problem {
+  word = @words.get(@at) else return @problem(@at - 1, "The line stops too soon. {advice}")
+  var fixes = List<Text>()
+  if vocabulary.correct_spelling(word.text) is some(meant) { fixes.push(meant) }
+  message = "I don’t understand “{@line[word.from..word.to]}” here. {advice}"
+  Problem { from: word.from, to: word.to, message, fixes }
+}
+
+// Gives a loose date the meaning that it had before, so that an old line never drifts.
+pub fn Reader.settle(edit self, key: Str, fresh: Day) -> Day {
+  day = (@context.settled.get(key) else CalendarDay.of(fresh))
+    else fail @problem(@at - 1, "That’s too far away for this calendar.")
+  @settled[key] = day
+  day
+}
