@@ -82,3 +82,14 @@ pub fn in_full(day: Day) -> Text { "{weekday_of(day).label}, {with_year(day)}" }
 pub fn seen_from(today: Day, day: Day) -> Text {
   if date_of(day).year == date_of(today).year { with_weekday(day) } else { in_full(day) }
 }
+
+// "22nd"
+pub fn ordinal(number: Int) -> Text {
+  if 11 <= number % 100 <= 13 { return "{number}th" }
+  match number % 10 {
+    1 => "{number}st"
+    2 => "{number}nd"
+    3 => "{number}rd"
+    else => "{number}th"
+  }
+}

@@ -3,6 +3,7 @@ import ./helpers { day, today }
 expect in_full(today) == "Monday, March 1, 2027"
 expect seen_from(today, day("2027-12-31")) == "Friday, December 31"
 expect seen_from(today, day("2028-01-01")) == "Saturday, January 1, 2028"
+expect [1, 2, 3, 4, 11, 13, 22].map(ordinal).join(" ") == "1st 2nd 3rd 4th 11th 13th 22nd"
 expect of(2027, :february, 29) is none
 expect of(2028, :february, 29) == day("2028-02-29")
 expect on_or_after(today, :monday) == today
