@@ -44,7 +44,7 @@ pub fn read_spans(edit reader: Reader) -> List<Span>? {
   })
 }
 
-pub fn read_range_end(edit reader: Reader, first: Date) -> Date? {
+fn read_range_end(edit reader: Reader, first: Date) -> Date? {
   if not reader.accept_range_word() { return none }
   read_date(edit reader, month_before: first.month())
 }
@@ -87,7 +87,7 @@ pub fn Date.on_or_after(self, edit reader: Reader, earliest: Day, role: Str = "o
   }
 }
 
-fn Date.month(self) -> Month {
+pub fn Date.month(self) -> Month {
   match self {
     :exact(day) => days.month_of(day)
     :loose(loose) => loose.month

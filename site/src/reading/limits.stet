@@ -1,0 +1,97 @@
+// Reads when a reminder starts and ends, and which months it's kept to.
+import ../rules/days { Day, Month, Span }
+import ./dates { Date }
+import ./lists
+import ./reader { Reader }
+import ./repeats { Length }
+import ./vocabulary
+
+// "Starting March 1", typed in April, means the one that has just gone.
+const days_looked_back = 60
+
+pub type Limit = start(Day) | end(End) | between(Span) | only_in(List<Month>)
+
+// An end can't be worked out until the start is known.
+pub type End = on(Date) | after(Length)
+
+pub fn read_limit(edit reader: Reader) -> Limit? {
+  reader.attempt(read_between)
+    else reader.attempt(read_season)
+    else reader.attempt(read_start)
+    else reader.attempt(read_end)
+}
+
+fn read_between(edit reader: Reader) -> Limit? {
+  start = reader.at
+  joiners = if reader.peek() == "between" { "and" } else { "to|through|thru|until|till|-" }
+  if not reader.accept("from|between") { return none }
+  first = try dates.read_date(edit reader)
+  if not reader.accept(joiners) { return none }
+  last = try dates.read_date(edit reader, month_before: first.month())
+  :between(dates.span_between(edit reader, start, first, last))
+}
+
+fn read_season(edit reader: Reader) -> Limit? {
+  is_run = reader.accept("only from|from")
+  if not is_run and not reader.accept("only in|only during|in|during|of") { return none }
+  months = try lists.read_months(edit reader)
+  if is_run and months.size == 1 { return none }
+  reader.accept("only")
+  :only_in(months)
+}
+
+fn read_start(edit reader: Reader) -> Limit? {
+  if not reader.accept("starting from|starting|beginning|from") { return none }
+  date = try read_boundary(edit reader)
+  :start(date.on_or_after(edit reader, reader.context.today - days_looked_back, role: "from"))
+}
+
+fn read_end(edit reader: Reader) -> Limit? {
+  if reader.accept("for the next|for a|for") {
+    return :end(:after(try repeats.read_length(edit reader)))
+  }
+
+  if not reader.accept("until|till|through|ending") { return none }
+  :end(:on(try read_boundary(edit reader)))
+}
+
+fn read_boundary(edit reader: Reader) -> Date? {
+  start = reader.at
+  reader.accept("on|in")
+  if reader.attempt((edit it) => dates.read_date(edit it)) is some(date) { return date }
+  if vocabulary.weekday(reader.peek()) is some(weekday) {
+    reader.at += 1
+    return :exact(dates.coming(edit reader, weekday))
+  }
+
+  // "Until June" could stop before June or after it.
+  reader.accept("the end of|the start of|the beginning of")
+  month = try lists.read_month(edit reader)
+  year = days.date_of(reader.context.today).year
+    + if Int(month) < Int(days.month_of(reader.context.today)) { 1 } else { 0 }
+  length = days.month_length(try days.of(year, month, 1))
+  fixes: List<Text> = ["{month.label} 1", "{month.label} {length}"]
+  fail reader.problem(start, "Which day in {month.label}?", fixes: fixes)
+}
+
+pub fn End.last_day(self, edit reader: Reader, first: Day?) -> Day {
+  today: Day = reader.context.today
+  match self {
+    :on(date) => date.on_or_after(edit reader, max(today, first else today), role: "until")
+    :after(length) => {
+      last = day_after(first else reader.settle("for", today), length) - 1
+      days.CalendarDay.of(last) else fail reader.problem(0, "That’s too long for this calendar.")
+    }
+  }
+}
+
+fn day_after(first: Day, length: Length) -> Day {
+  months = match length.unit {
+    :day => return first + length.count
+    :week => return first + 7 * length.count
+    :month => length.count
+    :year => 12 * length.count
+  }
+
+  days.date_of(first).plus_months(months)?.day_number() else Int.max_value()
+}
