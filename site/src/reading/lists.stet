@@ -36,17 +36,16 @@ pub fn read_months(edit reader: Reader) -> List<Month>? {
 // "the 1st and 15th", "the first and third Monday" or "the last day"
 pub fn read_picks(edit reader: Reader) -> List<MonthDay>? {
   reader.list((edit it) => {
-    start = it.at
     places = try it.list(read_place)
     word = if it.follows_comma() { "" } else { it.peek() }
     weekday = vocabulary.weekday(word) else vocabulary.plural_weekday(word)
-    if weekday is not none or word is "day" | "days" { it.at += 1 }
+    has_noun = weekday is not none or word == "day"
+    if has_noun { it.at += 1 }
 
+    // Neither "her 80th birthday" nor "the last working day" is a day that this can find.
     most = if weekday is none { 31 } else { 5 }
-    if places.any(place => place is :number(n) and not (1 <= n <= most)) {
-      fail it.problem(start, "No month has such a day.")
-    }
-
+    if places.any(place => place is :number(n) and not (1 <= n <= most)) { return none }
+    if places.has(:last) and not has_noun and word != "of" { return none }
     places.map(place => pick(place, weekday))
   })
 }

@@ -43,18 +43,14 @@ fn read_gap(edit reader: Reader) -> Length? {
   if reader.accept("of the month|in the month") { return Length { count: 1, unit: :month } }
   if reader.accept("of every other|every other|on alternate|alternate") {
     if reader.attempt((edit it) => read_unit(edit it, 2)) is some(gap) { return gap }
-    return Length { count: 2, unit: :week }
+    return if is_weekday_next(reader) { Length { count: 2, unit: :week } } else { none }
   }
 
   if not reader.accept("of every|of each|every|each|once every|once a") { return none }
-
-  // The part of the day is left to be read as a time.
-  if reader.peek() is "morning" | "afternoon" | "evening" | "night" {
-    return Length { count: 1, unit: :day }
-  }
-
   read_length(edit reader)
 }
+
+fn is_weekday_next(take ahead: Reader) -> Bool { lists.read_weekdays(edit ahead, "") is not none }
 
 // "week", "3 weeks" or "third week"
 pub fn read_length(edit reader: Reader) -> Length? {
@@ -65,6 +61,9 @@ pub fn read_length(edit reader: Reader) -> Length? {
 
 fn read_unit(edit reader: Reader, count: Interval) -> Length? {
   word = reader.peek()
+
+  // The part of the day is left to be read as a time.
+  if word is "morning" | "afternoon" | "evening" | "night" { return Length { count, unit: :day } }
   reader.at += 1
   singular = word.strip_suffix("s") else word
   if singular == "fortnight" { return Length { count: count * 2, unit: :week } }
@@ -100,7 +99,7 @@ pub fn combine(reader: Reader, which: WhichDays, how_often: HowOften?, from: Day
   count = often.gap.count
   match (which.named, often.gap.unit) {
     (:weekdays(weekdays), :week) => weekly(weekdays, count, from)
-    (:weekdays(weekdays), :day) if count == 1 => weekly(weekdays, 1, from)
+    (:weekdays(weekdays), :day) if count == 1 and weekdays.size > 1 => weekly(weekdays, 1, from)
     (:picks(picks), :month) => monthly(picks, count, from)
     (:dates(spans, _), :day) if count == 1 and spans.all(it => it.first < it.last) => :dates(spans)
     (:dates([span], false), :year) if count == 1 and span.first == span.last => yearly(span.first)

@@ -21,7 +21,12 @@ expect read("the 1st and 15th") == :monthly([:numbered(1), :numbered(15)], 1, to
 expect read("first and last Mondays") == :monthly([:nth(1, :monday), :last(:monday)], 1, today)
 expect read("every year on February 29") == :yearly(:february, :numbered(29))
 expect read("monthly on Tuesdays") fails Problem { from: 0, to: 7, .. }
-expect read("on the sixth Monday") fails Problem { .. }
+
+test "these name no days" {
+  line = each("on the sixth Monday", "80th birthday", "on the last working day")
+  var reader = Reader(line, Context { today, counted_from: today })
+  expect read_which_days(edit reader) is none
+}
 
 test "every other one is counted from the first that's still to come" {
   sunday = day("2027-03-07")

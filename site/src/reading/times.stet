@@ -2,48 +2,74 @@
 import ./reader { Reader }
 import ./vocabulary
 
-// `minutes` counts from midnight, and only serves to put a day's entries in order.
-pub data Time { on_calendar: Text, in_words: Text, minutes: Int }
+pub type Time = during(Part) | at(ClockTime) | between(ClockTime, ClockTime)
+pub type Half = am | pm
+pub data ClockTime { hour: Int, minute: Int, half: Half? }
 
-type Half = am | pm
-data ClockTime { hour: Int, minute: Int, half: Half? }
+pub table Part | label: Str  | in_words: Str      | hour: Int {
+  morning      | "Morning"   | "in the morning"   | 8
+  afternoon    | "Afternoon" | "in the afternoon" | 14
+  evening      | "Evening"   | "in the evening"   | 18
+  night        | "Night"     | "at night"         | 21
+}
 
-table Part  | label: Str  | in_words: Str      | hour: Int {
-  morning   | "Morning"   | "in the morning"   | 8
-  afternoon | "Afternoon" | "in the afternoon" | 14
-  evening   | "Evening"   | "in the evening"   | 18
-  night     | "Night"     | "at night"         | 21
+pub fn Time.on_calendar(self) -> Text {
+  match self {
+    :during(part) => part.label
+    :at(clock) => clock.label()
+    :between(start, end) => "{start.label()} to {end.label()}"
+  }
+}
+
+pub fn Time.in_words(self) -> Text {
+  match self {
+    :during(part) => part.in_words
+    :at(_) => "at {@on_calendar()}"
+    :between(_, _) => "from {@on_calendar()}"
+  }
+}
+
+// Minutes from midnight, which are a guess if need be. They only put a day's entries in order.
+pub fn Time.minutes(self) -> Int {
+  match self {
+    :during(part) => part.hour * 60
+    :at(clock) => clock.minutes()
+    :between(start, end) => start.minutes_before(end)
+  }
+}
+
+// Joins "in the evening" and "at 7". Returns none for two times that don't agree.
+pub fn Time.narrowed_to(self, other: Time) -> Time? {
+  match (self, other) {
+    (:during(part), :at(clock)) | (:at(clock), :during(part)) => {
+      is_early = part == :morning or (part == :night and clock.hour % 12 < 5)
+      half: Half = if is_early { :am } else { :pm }
+      if (clock.half else half) == half { :at(ClockTime { ..clock, half }) } else { none }
+    }
+    else => none
+  }
 }
 
 pub fn read_time(edit reader: Reader) -> Time? {
-  is_announced = reader.accept("at|from")
-  var first = try read_clock(edit reader)
-  last =
-    reader.attempt((edit it) => if it.accept_range_word() { read_clock(edit it) } else { none })
+  lead = reader.peek()
+  reader.accept("at|from")
+  first = try read_clock(edit reader)
+  last = reader.attempt(read_end)
 
-  // A number alone could be anything, and "from 3 to 7 June" is a run of dates.
-  if (last else first).half is none {
-    if not is_announced or vocabulary.month(reader.peek()) is not none { return none }
-  }
-
-  if first.half is none and last is none and reader.attempt(read_part) is some(part) {
-    is_early = part == :morning or (part == :night and first.hour % 12 < 5)
-    first.half = if is_early { :am } else { :pm }
-  }
-
-  minutes = first.minutes()
-  end = last
-    else return Time { on_calendar: first.label(), in_words: "at {first.label()}", minutes }
-  span = "{first.label()} to {end.label()}"
-  Time { on_calendar: span, in_words: "from {span}", minutes: first.minutes_before(end) }
+  // A number alone could be anything.
+  is_announced = lead == "at" or (lead == "from" and last is not none)
+  if not is_announced and (last else first).half is none { return none }
+  if last is some(end) { :between(first, end) } else { :at(first) }
 }
 
-pub fn read_part_of_day(edit reader: Reader) -> Time? {
-  part = try read_part(edit reader)
-  Time { on_calendar: part.label, in_words: part.in_words, minutes: part.hour * 60 }
+// There's no such end in "from 3 to 7 June".
+fn read_end(edit reader: Reader) -> ClockTime? {
+  if not reader.accept_range_word() { return none }
+  end = try read_clock(edit reader)
+  if reader.follows_comma() or vocabulary.month(reader.peek()) is none { end } else { none }
 }
 
-fn read_part(edit reader: Reader) -> Part? {
+pub fn read_part(edit reader: Reader) -> Part? {
   reader.accept("in the|at")
   word = reader.peek()
   reader.at += 1

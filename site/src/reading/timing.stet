@@ -1,0 +1,126 @@
+// Gathers the clauses that say when, in any order, and makes one rule of them. A clause is never
+// dropped: one that's repeated, or doesn't go with the rest, is a problem.
+import ../rules/days { Day, Month, Span }
+import ../rules/pattern { Pattern }
+import ../rules/rule { Exception, HolidayShift, Rule }
+import ./exceptions
+import ./limits { End, Limit }
+import ./reader { Problem, Reader }
+import ./repeats { HowOften, WhichDays }
+import ./times { Time }
+
+pub type Clause =
+  | shift(HolidayShift)
+  | except(List<Exception>)
+  | limit(Limit)
+  | time(Time)
+  | how_often(HowOften)
+  | which_days(WhichDays)
+
+pub data Timing {
+  how_often: HowOften? = none,
+  which_days: WhichDays? = none,
+  time: Time? = none,
+  only_in: List<Month>? = none,
+  first: Day? = none,
+  end: End? = none,
+  exceptions: List<Exception> = [],
+  shift: HolidayShift? = none,
+}
+
+pub fn read_clause(edit reader: Reader) -> Clause? {
+  if reader.attempt(exceptions.read_shift) is some(shift) { return :shift(shift) }
+  if reader.attempt(exceptions.read_exceptions) is some(found) {
+    refuse_narrowed_exception(reader)
+    return :except(found)
+  }
+
+  if reader.attempt(limits.read_limit) is some(limit) { return :limit(limit) }
+  if reader.attempt(times.read_time) is some(time) { return :time(time) }
+  if reader.attempt(repeats.read_how_often) is some(how_often) { return :how_often(how_often) }
+  :which_days(try reader.attempt(repeats.read_which_days))
+}
+
+// "Except Sundays in August" mustn't be read as "except Sundays" and then "only in August".
+fn refuse_narrowed_exception(take ahead: Reader) {
+  start = ahead.at
+  if ahead.follows_comma() and ahead.peek() is not "in" | "during" { return }
+  if limits.read_limit(edit ahead) is none { return }
+  fail ahead.problem(
+    start,
+    "I can’t limit an exception. If this is about the whole line, put it before the exception.",
+  )
+}
+
+// Returns false if the line has already said that kind of thing.
+pub fn Timing.add(edit self, clause: Clause) -> Bool {
+  match clause {
+    :shift(shift) => fill(edit @shift, shift)
+    :except(found) => {
+      @exceptions += found
+      true
+    }
+    :limit(:start(day)) => fill(edit @first, day)
+    :limit(:end(end)) => fill(edit @end, end)
+    :limit(:between(span)) =>
+      fill(edit @first, span.first) and fill(edit @end, :on(:exact(span.last)))
+    :limit(:only_in(months)) => fill(edit @only_in, months)
+    :time(time) => {
+      @time = if @time is some(part) { part.narrowed_to(time) else return false } else { time }
+      true
+    }
+    :how_often(how_often) => fill(edit @how_often, how_often)
+    :which_days(which_days) => fill(edit @which_days, which_days)
+  }
+}
+
+fn fill<T: Owned>(edit slot: T?, take value: T) -> Bool { replace(edit slot, some(value)) is none }
+
+pub fn Timing.rule(self, edit reader: Reader) -> Rule {
+  var last: Day? = none
+  if @end is some(end) { last = end.last_day(edit reader, @first) }
+  if (@first, last) is (some(a), some(b)) and a > b {
+    fail reader.problem(0, "This ends before it begins.")
+  }
+
+  var rule = Rule {
+    pattern: @pattern(reader, last),
+    only_in: @only_in,
+    first: @first,
+    last,
+    exceptions: @exceptions,
+    shift: @shift,
+  }
+
+  // These two say the same thing in a way that reads back better.
+  if (rule.pattern, @only_in) is (:monthly([pick], 1, _), some([month])) {
+    rule = Rule { ..rule, pattern: :yearly(month, pick), only_in: none }
+  } else if (rule.pattern, @first, last) is (:daily(1, _), some(a), some(b)) {
+    rule = Rule { ..rule, pattern: :dates([Span { first: a, last: b }]), first: none, last: none }
+  }
+
+  rule
+}
+
+fn Timing.pattern(self, reader: Reader, last: Day?) -> Pattern {
+  from: Day = @first else reader.context.counted_from
+  match (@which_days, @how_often) {
+    // "The second Sunday of May" needs no more words to repeat.
+    (some(WhichDays { named: :picks(picks), .. }), _)
+      if @only_in is not none and @could_be_yearly() => :monthly(picks, 1, from)
+    (some(which), _) => repeats.combine(reader, which, @how_often, from)
+    (none, some(often)) if often.gap.unit == :day => :daily(often.gap.count, from)
+    (none, some(often)) => repeats.from_start(often, @first)
+    (none, none) if @first is not none and last is not none => :daily(1, from)
+    (none, none) => fail Problem {
+      from: reader.line.size,
+      to: reader.line.size,
+      message: "When is it? Add something like “every Tuesday” or “on June 4”.",
+    }
+  }
+}
+
+fn Timing.could_be_yearly(self) -> Bool {
+  often = @how_often else return true
+  often.gap.unit == :year and often.gap.count == 1
+}
