@@ -92,12 +92,12 @@ pub fn Reader.problem(self, start: Int, message: Str, fixes: List<Text> = []) ->
   Problem { from: @words[start].from, to: @words[@at - 1].to, message, fixes }
 }
 
-// A problem with the next word, or with the last if there are no more.
-pub fn Reader.unexpected(self, advice: Str) -> Problem {
-  word = @words.get(@at) else return @problem(@at - 1, "The line stops too soon. {advice}")
+// A problem with the next word.
+pub fn Reader.unexpected(self) -> Problem {
+  word = @words[@at]
   var fixes = List<Text>()
   if vocabulary.correct_spelling(word.text) is some(meant) { fixes.push(meant) }
-  message = "I don’t understand “{@line[word.from..word.to]}” here. {advice}"
+  message = "I don’t understand “{@line[word.from..word.to]}” here."
   Problem { from: word.from, to: word.to, message, fixes }
 }
 

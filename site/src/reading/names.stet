@@ -1,0 +1,87 @@
+// Reads what a reminder is for. A name can be any words at all, so it's the one place where
+// something about the dates could be swallowed. Whatever looks as if it might be is queried, and
+// quotation marks say that it really is part of the name.
+import ./reader { Problem, Reader }
+import ./timing
+import ./vocabulary
+
+const timing_words: List<Text> = """
+  every each other alternate alternating except excluding apart unless until till starting
+  if when whenever not never only or maybe sometimes usually once twice times later earlier
+  days week weeks month months year years fortnight biweekly bimonthly holiday holidays
+  tonight yesterday january february march july august september october november december
+  monday tuesday wednesday thursday friday saturday sunday am pm oclock
+  """.words()
+  .list()
+  .map(word => "{word}")
+
+// These are about the dates only after a preposition: "in spring", but not "spring cleaning".
+const seasons: List<Text> = [
+  "spring", "summer", "autumn", "fall", "winter", "christmas", "easter", "term",
+]
+
+const prepositions: List<Text> = [
+  "in", "during", "from", "to", "after", "before", "over", "at", "but",
+]
+
+// A name that ends with one of these runs on into the dates, as in "the day before | Friday".
+const unfinished: List<Text> = """
+  and but at the of after before from to by for most some odd even few next last this about around
+  bi semi
+  """.words()
+  .list()
+  .map(word => "{word}")
+
+// Reads words up to the next clause, and gives them as they were typed.
+pub fn read_name(edit reader: Reader) -> Text {
+  start = reader.at
+  loop {
+    check_word(edit reader)
+    if reader.is_done() or is_clause_next(reader) { break }
+  }
+
+  last = reader.peek(ahead: -1)
+  is_counting = vocabulary.ordinal(last) is not none and reader.peek() is not "on" | "every" | ""
+  if unfinished.has(last) or is_counting { fail query(reader, reader.at - 1) }
+  reader.typed(start)
+}
+
+fn is_clause_next(take ahead: Reader) -> Bool {
+  ahead.accept("-")
+  timing.read_clause(edit ahead) is not none
+}
+
+fn check_word(edit reader: Reader) {
+  word = reader.peek()
+  before = if reader.peek(ahead: -1) == "the" { 2 } else { 1 }
+  follows_preposition = prepositions.has(reader.peek(ahead: -before))
+  start = reader.at
+  reader.at += 1
+
+  if word == "\"" {
+    fail reader.problem(start, "This quotation mark needs another to close it.")
+  }
+
+  if follows_preposition and (seasons.has(word) or vocabulary.month(word) is not none) {
+    fail query(reader, start - before)
+  }
+
+  if word.has('/') and (reader.is_done() or reader.peek(ahead: -2) == "on") {
+    fail reader.problem(
+      start,
+      "Write the month as a word, as in “June 4”, so that there’s no mix-up.",
+    )
+  }
+
+  if timing_words.has(word) or vocabulary.correct_spelling(word) is not none {
+    fail query(reader, start)
+  }
+}
+
+fn query(reader: Reader, start: Int) -> Problem {
+  typed = reader.typed(start)
+  var fixes: List<Text> = ["“{typed}”"]
+  if vocabulary.correct_spelling(reader.peek(ahead: -1)) is some(meant) { fixes.insert(0, meant) }
+  message = "I can’t tell what “{typed}” means for the dates. If it’s just part of the name, put it in quotation marks."
+  reader.problem(start, message, fixes: fixes)
+}

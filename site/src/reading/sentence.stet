@@ -1,0 +1,81 @@
+// Reads a whole line. It's either understood to the last word or flagged, and a flagged reading has
+// no rule in it, so there's nothing that could be applied in part.
+import unicode
+import ../rules/rule { Rule }
+import ./names
+import ./reader { Context, Problem, Reader, Settled }
+import ./repeats
+import ./times { Time }
+import ./timing { Clause, Timing }
+import ./words
+
+pub data Reminder { name: Text, time: Time?, rule: Rule, settled: Settled }
+pub type Reading = understood(Reminder) | flagged(Problem)
+
+pub fn read(line: Str, context: Context) -> Reading {
+  var reader = Reader(line, context)
+  :understood(read_reminder(edit reader) catch problem { return :flagged(problem) })
+}
+
+fn read_reminder(edit reader: Reader) -> Reminder {
+  var when = Timing {}, name = ""
+  while not reader.is_done() {
+    start = reader.at
+    if reader.attempt((edit it) => read_clause(edit it, has_name: name != "")) is some(clause) {
+      if not when.add(clause) { fail said_twice(reader, start) }
+    } else if name == "" and reader.peek() is not "and" | "but" {
+      if not reader.accept("-") { name = names.read_name(edit reader) }
+    } else if is_detail_next(reader) {
+      name += " {names.read_name(edit reader)}"
+    } else {
+      fail reader.unexpected()
+    }
+  }
+
+  var rule = when.rule(edit reader)
+  if birthday(name, when, rule) is some(yearly) { rule = yearly }
+  name = tidied(name)
+  if name == "" {
+    fail reader.problem(0, "What’s it for? Begin with a name, such as “Bins”.")
+  }
+
+  Reminder { name, time: when.time, rule, settled: reader.settled }
+}
+
+fn read_clause(edit reader: Reader, has_name: Bool = false) -> Clause? {
+  reader.accept("and|but|-")
+  if timing.read_clause(edit reader) is some(clause) { return clause }
+
+  // "Evening class" is a name, and "Tuesday evening" is a time.
+  if not has_name and (reader.at == 0 or reader.follows_comma()) { return none }
+  :time(:during(try times.read_part(edit reader)))
+}
+
+// The name can go on after the dates, as in "lunch on Fridays with Joan".
+fn is_detail_next(reader: Reader) -> Bool {
+  reader.peek() is "with" | "at" and not reader.peek(ahead: 1).bytes.any(byte => byte.is_digit())
+}
+
+fn said_twice(reader: Reader, start: Int) -> Problem {
+  reader.problem(
+    start,
+    "The line has already said when. Use two lines, or put the name in quotation marks.",
+  )
+}
+
+// "Joan's birthday on May 4" comes every year without being told to.
+fn birthday(name: Str, when: Timing, rule: Rule) -> Rule? {
+  if words.split(name).last()?.text is not some("birthday" | "anniversary") { return none }
+  :dates([span], false) = (try when.which_days).named else return none
+  if span.first == span.last { Rule { ..rule, pattern: repeats.yearly(span.first) } } else { none }
+}
+
+fn tidied(take name: Text) -> Text {
+  for mark in words.quotation_marks { name = name.replace(mark, "") }
+  var tidy = ""
+  for letter in name.words().list().join(" ").chars {
+    tidy.push_char(if tidy.is_empty() { unicode.upper_char(letter) } else { letter })
+  }
+
+  tidy
+}
