@@ -9,10 +9,16 @@ import ./times { Time }
 import ./timing { Clause, Timing }
 import ./words
 
+const most_letters = 400
+
 pub data Reminder { name: Text, time: Time?, rule: Rule, settled: Settled }
 pub type Reading = understood(Reminder) | flagged(Problem)
 
 pub fn read(line: Str, context: Context) -> Reading {
+  if line.char_count() > most_letters {
+    return :flagged(Problem { from: 0, to: 0, message: "That’s too long for one line." })
+  }
+
   var reader = Reader(line, context)
   :understood(read_reminder(edit reader) catch problem { return :flagged(problem) })
 }

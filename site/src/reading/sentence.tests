@@ -61,6 +61,7 @@ test "a name may have words that only look like dates" {
   expect outcome("{name} tomorrow") == "{name}: March 2"
 }
 
+expect outcome("{"bins ".repeat(100)}tomorrow") == "?"
 expect outcome("“Sunday roast” every Sunday", count: 1) == "Sunday roast: March 7"
 
 test "whatever isn't understood is pointed at" {
