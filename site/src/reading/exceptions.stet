@@ -14,7 +14,7 @@ pub fn read_exceptions(edit reader: Reader) -> List<Exception>? {
   }
 
   if not reader.accept(except_words) { return none }
-  reader.list((edit it) => [try read_exception(edit it)])
+  reader.list((edit it) => [try read_exception(edit it)], joiners: "and|or|nor")
 }
 
 fn read_exception(edit reader: Reader) -> Exception? {

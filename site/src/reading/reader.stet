@@ -68,11 +68,12 @@ pub fn Reader.attempt<T: Owned, E>(edit self, read_it: fn(edit Reader) -> T? fai
 pub fn Reader.list<T: Owned, E>(
   edit self,
   read_item: fn(edit Reader) -> List<T>? fails E,
+  joiners: Str = "and",
 ) -> List<T>? fails E {
   var items = try @attempt(read_item)
   loop {
     start = @at
-    is_joined = @accept("and") or @follows_comma()
+    is_joined = @accept(joiners) or @follows_comma()
     if is_joined and @attempt(read_item) is some(more) {
       items.append(more)
     } else {

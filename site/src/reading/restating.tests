@@ -1,0 +1,58 @@
+import ../rules/helpers { day, today }
+import ../rules/holidays { Holidays }
+import ./reader { Context }
+
+fn understood(timing: Str) -> Reminder {
+  match sentence.read("it {timing}", Context { today, counted_from: today }) {
+    :understood(reminder) => reminder
+    :flagged(problem) => panic("{problem.message}")
+  }
+}
+
+fn said(timing: Str) -> Text { restate(understood(timing)).join(" ") }
+
+test "each kind of pattern is said back" {
+  expect said("tomorrow at 2:30pm") == "Just once, on Tuesday, March 2, 2027, at 2:30 pm."
+  expect said("on May 3 and 10") == "Only on May 3, 2027 and on May 10, 2027."
+  expect said("from May 3 to 10") == "Every day from May 3, 2027 to May 10, 2027."
+  expect said("every morning at 8") == "Every day, at 8 am."
+  expect said("every other day") == "Every other day, counting from Monday, March 1, 2027."
+  expect said("Mon-Wed evenings") == "Every Monday, Tuesday and Wednesday, in the evening."
+  expect said("every 3 weeks on Friday") == "Every 3 weeks on Friday, counting from March 5, 2027."
+  expect said("2nd and last Sunday") == "On the second Sunday and the last Sunday of every month."
+  expect said("quarterly on the 9th") == "Every 3 months on the 9th, counting from March 9, 2027."
+  expect said("every May 30") == "Every year on May 30."
+  expect said("on the first Monday in May") == "Every year on the first Monday of May."
+  expect said("monthly on the 30th")
+    == "On the 30th of every month. If the month is too short, on its last day."
+}
+
+test "so is every limit and exception" {
+  line = "Fridays in May and June, starting May 9, until June 20, but not the last Friday, holidays or June 4, a day later after a holiday"
+  expect restate(understood(line)) == [
+    "Every Friday.",
+    "Only in May and June.",
+    "Not before May 9, 2027.",
+    "Not after June 20, 2027.",
+    "Not on the last Friday of a month.",
+    "Not on a holiday.",
+    "Not on June 4, 2027.",
+    "It comes a day later if there’s a holiday on that day or earlier in its week, from Monday on.",
+  ]
+  expect said("daily except weekends and July or August")
+    == "Every day. Not on a Saturday or Sunday. Not in July. Not in August."
+  expect said("Mondays, 3 days early on holidays")
+    == "Every Monday. It comes 3 days earlier if that day is a holiday."
+}
+
+test "a date that isn't the usual one has a reason" {
+  var bins = Schedule {
+    rule: understood("Tuesdays, a day later after a holiday").rule,
+    holidays: Holidays {},
+  }
+
+  expect reason(bins, day("2027-05-25")) is none
+  expect reason(bins, day("2027-06-01")) == "a day later for Memorial Day"
+  bins.changes[day("2027-06-01")] = :moved(day("2027-06-01"))
+  expect reason(bins, day("2027-06-01")) == "moved from June 2"
+}
