@@ -37,7 +37,7 @@ pub fn read_name(edit reader: Reader) -> Text {
   start = reader.at
   loop {
     check_word(edit reader)
-    if reader.is_done() or is_clause_next(reader) { break }
+    if reader.is_done() or is_clause_next(copy reader) { break }
   }
 
   last = reader.peek(ahead: -1)

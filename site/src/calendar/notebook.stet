@@ -1,0 +1,91 @@
+// Everything that she has written down. Lines are kept as she typed them, and read afresh.
+import json { Json }
+import ../reading/reader { Context, Settled }
+import ../reading/sentence { Reading }
+import ../rules/days { CalendarDay, Day }
+import ../rules/holidays { Holidays }
+import ../rules/rule { Rule }
+import ../rules/schedule { Change, Changes, Schedule }
+import ./kinds { Kind }
+
+pub data Line {
+  text: Text,
+  context: Context,
+  // This is none until she overrules the page's guess.
+  kind: Kind? = none,
+  changes: Changes = Map(),
+  is_example: Bool = false,
+}
+
+pub data Notebook { lines: Map<u32, Line>, holidays: Holidays }
+Notebook is Json
+
+const examples: List<Text> = [
+  "bins every other Tuesday, a day later after a holiday",
+  "lunch with my niece on the last Friday except in August",
+  "choir on the first and third Thursday at 7 pm",
+  "market every other Saturday morning",
+  "water the ferns every 5 days",
+  "phone Tom on Sundays",
+]
+
+pub fn with_examples(today: CalendarDay, holidays: Holidays) -> Notebook {
+  var notebook = Notebook { lines: Map(), holidays }
+  for text in examples {
+    notebook.lines[notebook.next_id()] = Line { ..Line(text, today), is_example: true }
+  }
+
+  notebook
+}
+
+pub fn Line.new(text: Str, today: CalendarDay) -> Line {
+  Line { text, context: Context { today, counted_from: today } }.reworded(text, today)
+}
+
+pub fn Line.reading(self) -> Reading { sentence.read(@text, @context) }
+
+pub fn Line.schedule(self, rule: Rule, holidays: Holidays) -> Schedule {
+  Schedule { rule, holidays, changes: @changes }
+}
+
+// New dates are read from today. Old ones keep their meaning, and "every other" keeps its beat.
+pub fn Line.reworded(self, text: Str, today: CalendarDay) -> Line {
+  var line = Line { ..self, text, context: Context { ..@context, today }, is_example: false }
+  if line.reading() is :understood(reminder) { line.context.settled = reminder.settled }
+  line
+}
+
+// Moves or skips one occurrence, or with none, puts it back.
+pub fn Line.change_one(edit self, usual: CalendarDay, change: Change?) {
+  claim @changes.get(usual) == change
+  claim identical(self, Line { ..old self, changes: @changes })
+
+  // Whatever the line says, every other occurrence stays exactly where it was.
+  claim every rule: Rule, holidays: Holidays, other: CalendarDay {
+    other == usual
+      or @schedule(rule, holidays).day_for(other)
+        == (old self).schedule(rule, holidays).day_for(other)
+  }
+
+  match change {
+    some(made) => @changes[usual] = made
+    none => _ = @changes.swap_remove(usual)
+  }
+}
+
+// "Every other Tuesday" doesn't say which ones, so she may have to pick the others.
+pub fn Line.count_from_a_week_later(edit self) { @context.counted_from += 7 }
+
+// Her first line takes the place of the examples, so that none is ever printed as one of hers.
+pub fn Notebook.add(edit self, take line: Line) -> u32 {
+  id = @next_id()
+  @remove_examples()
+  @lines[id] = line
+  id
+}
+
+pub fn Notebook.has_examples(self) -> Bool { @lines.any((_, line) => line.is_example) }
+
+pub fn Notebook.remove_examples(edit self) { @lines.retain((_, line) => not line.is_example) }
+
+fn Notebook.next_id(self) -> u32 { (@lines.keys().max() else 0) + 1 }

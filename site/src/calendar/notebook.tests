@@ -1,0 +1,44 @@
+import ../rules/helpers { day, today }
+
+fn next_two(line: Line, from: Str) -> Text {
+  :understood(reminder) = line.reading() else return "flagged"
+  next = line.schedule(reminder.rule, Holidays {}).upcoming(day(from), 2)
+  next.map(it => days.with_year(it.day)).join("; ")
+}
+
+test "rewording a line a week later keeps its beat and its moves, even by way of a mistake" {
+  var bins = Line("bins every other Tuesday", today)
+  bins.change_one(day("2027-03-30"), :moved(day("2027-03-31")))
+  bins = bins.reworded("recycling every othr Tuesday", today + 7)
+  expect next_two(bins, "2027-03-08") == "flagged"
+  bins = bins.reworded("recycling every other Tuesday", today + 7)
+  expect next_two(bins, "2027-03-08") == "March 16, 2027; March 31, 2027"
+}
+
+test "a date that's added a year later is read from then, and an old one stays put" {
+  first = Line("swim on Fridays starting tomorrow", today)
+  second = first.reworded("{first.text}, except March 10", day("2028-03-01"))
+  expect next_two(second, "2027-01-01") == "March 5, 2027; March 12, 2027"
+  expect next_two(second, "2028-03-01") == "March 3, 2028; March 17, 2028"
+}
+
+test "she can pick the other weeks" {
+  var bins = Line("bins every other Tuesday", today)
+  bins.count_from_a_week_later()
+  expect next_two(bins, "2027-03-01") == "March 9, 2027; March 23, 2027"
+}
+
+test "her first line replaces the examples, but not one that she has reworded" {
+  var notebook = with_examples(today, Holidays {})
+  expect notebook.lines.all((_, line) => line.reading() is :understood(_))
+  if edit notebook.lines.get(1) is some(line) { line = line.reworded("bins on Mondays", today) }
+  _ = notebook.add(Line("tea tomorrow", today))
+  expect notebook.lines.values().map(line => line.text) == ["bins on Mondays", "tea tomorrow"]
+}
+
+test "a notebook reads back as it was saved" {
+  var notebook = with_examples(today, Holidays {}), line = Line("tea tomorrow", today)
+  line.change_one(today + 1, :moved(today + 3))
+  _ = notebook.add(line)
+  expect json.try_decode<Notebook>(json.encode(notebook)) == notebook
+}
