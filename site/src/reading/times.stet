@@ -6,16 +6,16 @@ pub type Time = during(Part) | at(ClockTime) | between(ClockTime, ClockTime)
 pub type Half = am | pm
 pub data ClockTime { hour: Int, minute: Int, half: Half? }
 
-pub table Part | label: Str  | in_words: Str      | hour: Int {
-  morning      | "Morning"   | "in the morning"   | 8
-  afternoon    | "Afternoon" | "in the afternoon" | 14
-  evening      | "Evening"   | "in the evening"   | 18
-  night        | "Night"     | "at night"         | 21
+pub table Part | in_words: Str      | hour: Int {
+  morning      | "in the morning"   | 8
+  afternoon    | "in the afternoon" | 14
+  evening      | "in the evening"   | 18
+  night        | "at night"         | 21
 }
 
 pub fn Time.on_calendar(self) -> Text {
   match self {
-    :during(part) => part.label
+    :during(part) => part.name
     :at(clock) => clock.label()
     :between(start, end) => "{start.label()} to {end.label()}"
   }

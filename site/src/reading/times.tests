@@ -18,7 +18,7 @@ expect shown("14:05") == "2:05 pm"
 expect shown("at half past three") == "3:30"
 expect shown("at 7 in the evening") == "7 pm"
 expect shown("2-4pm") == "2:00 to 4 pm"
-expect shown("mornings") == "Morning"
+expect shown("mornings") == "morning"
 
 test "these aren't times" {
   expect shown(

@@ -29,7 +29,11 @@ pub fn Schedule.day_for(self, usual: Day) -> Day? {
 // The usual days of the occurrences that happen on a day.
 pub fn Schedule.arriving_on(self, day: Day) -> List<Day> {
   // None is missed, however far it has come, none is made up, and none is there twice.
-  claim every usual: Day { result.has(usual) == (@day_for(usual) == day) }
+  claim every usual: CalendarDay {
+    if @day_for(usual) == day { result.has(usual) }
+  }
+
+  claim every usual in result { @day_for(usual) == day }
   claim every later in 0..result.size {
     every earlier in 0..later { result[earlier] != result[later] }
   }

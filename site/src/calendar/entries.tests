@@ -1,0 +1,14 @@
+import ../rules/helpers { day }
+import ./samples { plans_of }
+
+fn texts(lines: [Str], date: Str) -> List<Text> {
+  entries_on(plans_of(lines), day(date)).map(entry => entry.text)
+}
+
+test "a day's entries run from morning to night" {
+  expect texts(["choir tomorrow at 7pm", "pills every morning", "bins on Tuesdays"], "2027-03-02")
+    == ["Bins", "Pills, morning", "Choir, 7 pm"]
+}
+
+expect texts(["bins every Tuesday unless it snows"], "2027-03-02").is_empty()
+expect texts(["bins Tuesdays, a day later after a holiday"], "2027-06-02") == ["Bins (moved)"]

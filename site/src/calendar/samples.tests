@@ -1,0 +1,10 @@
+import ../rules/helpers { today }
+import ../rules/holidays { Holidays }
+import ./entries { Plan }
+import ./notebook { Line, Notebook }
+
+pub fn plans_of(lines: [Str]) -> List<Plan> {
+  var notebook = Notebook { lines: Map(), holidays: Holidays {} }
+  for line in lines { _ = notebook.add(Line(line, today)) }
+  entries.plans_in(notebook)
+}
