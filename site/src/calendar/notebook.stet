@@ -60,29 +60,19 @@ pub fn Line.change_one(edit self, usual: CalendarDay, change: Change?) {
   claim @changes.get(usual) == change
   claim identical(self, Line { ..old self, changes: @changes })
 
+  // Every other occurrence stays exactly where it was, whatever the holidays are.
+  claim if (old self).reading() is :understood(reminder) {
+    every holidays: Holidays, other: CalendarDay {
+      other == usual
+        or @schedule(reminder.rule, holidays).day_for(other)
+          == (old self).schedule(reminder.rule, holidays).day_for(other)
+    }
+  }
+
   match change {
     some(made) => @changes[usual] = made
     none => _ = @changes.swap_remove(usual)
   }
-}
-
-// Whatever a line says, changing one occurrence leaves every other exactly where it was.
-pub proof fn one_change_moves_no_other(
-  line: Line,
-  rule: Rule,
-  holidays: Holidays,
-  usual: CalendarDay,
-  change: Change?,
-  other: Day,
-) {
-  require other != usual
-  claim changed(line, usual, change).schedule(rule, holidays).day_for(other)
-    == line.schedule(rule, holidays).day_for(other)
-}
-
-fn changed(take line: Line, usual: CalendarDay, change: Change?) -> Line {
-  line.change_one(usual, change)
-  line
 }
 
 // "Every other Tuesday" doesn't say which ones, so she may have to pick the others.
