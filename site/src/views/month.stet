@@ -1,0 +1,115 @@
+// The sheet that goes on the refrigerator door.
+import icons { Icon }
+import ../calendar/sheet { DayBox, Item }
+import ../rules/days { Weekday }
+import ../state/book
+import ../state/clock
+import ../state/place
+import ../state/settings
+
+pub view Month() {
+  live weeks = sheet.lay_out(
+    book.plans, book.current.holidays, place.month, settings.first_weekday, settings.size,
+  )
+  live crowded = @weeks.flat_map(week => week.boxes.filter(box => not box.continued.is_empty()))
+  live name = days.month_of(sheet.days_in(place.month).first).label
+
+  <section id="month" class="month" aria-label="Calendar">
+    <Turner/>
+    <div class="paper">
+      <div class="calendar">
+        <header>
+          <h2 aria-live="polite">"{@name} {place.month.year}"</h2>
+          <p class="key"><span class="item visit">"Visit or outing"</span></p>
+        </header>
+        <div class="weekdays" aria-hidden="true">
+          for column in 0..7 {
+            label = Weekday.all[(Int(settings.first_weekday) + column) % 7].label
+            <span>
+              {if settings.size.points <= 18 { label } else { label[..3] }}
+            </span>
+          }
+        </div>
+        for week in @weeks {
+          <div class="week" style.--room="{week.room}px">
+            for box in week.boxes { <Day box={box} column={box.day - week.start + 1}/> }
+          </div>
+        }
+      </div>
+      if not @crowded.is_empty() { <Continued month_name={@name} boxes={@crowded}/> }
+    </div>
+  </section>
+}
+
+view Turner() {
+  <div class="turner row screen-only">
+    <button on.click={place.turn_by(-1)}><Icon name={icons.chevron_left}/>"Earlier"</button>
+    <button disabled={place.is_this_month} on.click={place.turn_to_today()}>"This month"</button>
+    <button on.click={place.turn_by(1)}>"Later"<Icon name={icons.chevron_right}/></button>
+    <button class="primary end" on.click={Window.print()}>
+      <Icon name={icons.printer}/>"Print"
+    </button>
+  </div>
+}
+
+view Day(box: DayBox, column: Int) {
+  number = days.date_of(box.day).day
+
+  <div
+    class="day"
+    role="group"
+    aria-label={days.with_weekday(box.day)}
+    data-day={number}
+    class.today={box.day == clock.today}
+    style.--column="{column}"
+  >
+    <div class="date">
+      <b>{number}</b>
+      <span class="in-list">{days.weekday_of(box.day).label}</span>
+      if not box.continued.is_empty() { <More box={box}/> }
+    </div>
+    for at, item in box.shown key at {
+      <DayItem item={item} text={item.text_in_box(settings.size)}/>
+    }
+    if box.shown.is_empty() and not box.continued.is_empty() {
+      <p class="see-list in-grid">"See list"</p>
+    }
+    // On a narrow screen the days run down the page, where each has all the room that it needs.
+    <div class="in-list">
+      for at, item in box.continued key at { <DayItem item={item} text={item.text()}/> }
+    </div>
+  </div>
+}
+
+view More(box: DayBox) {
+  count = box.continued.size
+
+  <button
+    class="more plain in-grid"
+    aria-label="{count} more on {days.short(box.day)}, in the list below"
+    on.click={Window.focus("continued-{box.day}")}
+  >
+    if settings.size.points <= 18 { "{count} more↓" } else { "+{count}↓" }
+  </button>
+}
+
+view Continued(month_name: Str, boxes: [DayBox]) {
+  <section class="continued">
+    <h3>"↓ {month_name}, continued"</h3>
+    for box in boxes {
+      <div id="continued-{box.day}" class="continued-day" tabindex="-1">
+        <h4>{days.with_weekday(box.day)}</h4>
+        <div>
+          for at, item in box.continued key at { <DayItem item={item} text={item.text()}/> }
+        </div>
+      </div>
+    }
+  </section>
+}
+
+view DayItem(item: Item, text: Str) {
+  match item {
+    :holiday(_) => <p class="item holiday">{text}</p>
+    :reminder(entry) => <p class="item {entry.kind.name}">{text}</p>
+  }
+}

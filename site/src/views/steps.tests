@@ -1,0 +1,20 @@
+// What the page tests have in common. Their clock starts on Monday, March 1, 2027.
+import test_tabs { BrowserTab, css, open_blank_tab }
+
+pub fn open(language: Str = "en-US") -> BrowserTab {
+  tab = open_blank_tab()
+  tab.resize(1280, 900)
+  tab.set_language(language)
+  tab.visit("/")
+  tab
+}
+
+pub fn in_box(tab: BrowserTab, day: Int) -> List<Text> {
+  tab.texts(css(".day[data-day='{day}'] > .item")).map(text => text.replace("\u{ad}", ""))
+}
+
+pub fn days_with(tab: BrowserTab, text: Str) -> List<Int> {
+  List.filled_by(31, at => at + 1).filter(day => in_box(tab, day).any(it => it.starts_with(text)))
+}
+
+pub fn month_shown(tab: BrowserTab) -> Text { tab.texts(css(".calendar h2")).join("") }
