@@ -16,6 +16,8 @@
   --chore-tint: light-dark(#eceeed, #333f3c);
   --visit: light-dark(#9a5b00, #f2c05c);
   --visit-tint: light-dark(#ffe39a, #574012);
+  --flag: light-dark(#a3320b, #ffab88);
+  --flag-tint: light-dark(#fff0e8, #3d2318);
   --holiday: light-dark(#9b1c1c, #ffb1a6);
 }
 
@@ -56,6 +58,24 @@ svg { flex: none; width: 1em; height: 1em; }
 
 .page, main { display: grid; grid-template-columns: minmax(0, 1fr); gap: 24px; }
 .page { max-width: 1120px; margin: 0 auto; padding: 20px 16px 80px; }
+
+input, select, textarea { height: auto; min-height: 52px; border: 2px solid var(--rule); background-color: var(--paper); }
+
+.panel {
+  display: grid;
+  grid-template-columns: minmax(0, 1fr);
+  gap: 14px;
+  padding: 20px;
+  border-radius: 14px;
+  background: var(--paper);
+  box-shadow: 0 1px 3px #0003;
+}
+
+.flag { padding: 14px 18px; border-left: 6px solid var(--flag); border-radius: 6px; background: var(--flag-tint); }
+.flag svg { margin-right: 8px; color: var(--flag); vertical-align: -0.12em; }
+
+.toasts { width: max-content; max-width: calc(100vw - 32px); font-size: 1rem; }
+.toast { flex-wrap: wrap; align-items: center; border: 2px solid var(--accent); font-size: 1rem; }
 
 @page { size: landscape; margin: 8mm; }
 

@@ -1,6 +1,8 @@
 // A large-print wall calendar that's filled in from everyday sentences.
 import site
+import widgets/toasts
 import ./state/settings
+import ./views/writing { NewLine }
 import ./views/masthead { Masthead }
 import ./views/month { Month }
 
@@ -10,7 +12,9 @@ view Page() {
   <div class="page" data-points={settings.size.points}>
     <Masthead/>
     <main>
+      <NewLine/>
       <Month/>
     </main>
+    <toasts.ToastList class="screen-only"/>
   </div>
 }

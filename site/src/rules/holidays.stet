@@ -96,7 +96,7 @@ pub fn Holidays.names_on(self, day: Day) -> List<Text> {
   for public in @country.holidays() {
     if @left_out.has(public.name) { continue }
     if public.when.falls_on(day) { names.push(public.name) }
-    if @counts_days_off and public.is_day_off(day) { names.push("{public.name} (day off)") }
+    if @counts_days_off and public.is_day_off(day) { names.push("{public.name} observed") }
   }
 
   names + @own.filter(own => own.falls_on(day)).map(own => own.name)

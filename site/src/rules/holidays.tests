@@ -18,11 +18,11 @@ test "Easter falls where the almanac says" {
 test "the American holidays of 2027, with the day off for the next New Year" {
   expect listed(Holidays {}, "2027-01-01", "2027-12-31") == [
     "January 1: New Year’s Day", "January 18: M. L. King Day", "February 15: Presidents’ Day",
-    "May 31: Memorial Day", "June 18: Juneteenth (day off)", "June 19: Juneteenth",
-    "July 4: Fourth of July", "July 5: Fourth of July (day off)", "September 6: Labor Day",
+    "May 31: Memorial Day", "June 18: Juneteenth observed", "June 19: Juneteenth",
+    "July 4: Fourth of July", "July 5: Fourth of July observed", "September 6: Labor Day",
     "October 11: Columbus Day", "November 11: Veterans Day", "November 25: Thanksgiving",
-    "December 24: Christmas Day (day off)", "December 25: Christmas Day",
-    "December 31: New Year’s Day (day off)",
+    "December 24: Christmas Day observed", "December 25: Christmas Day",
+    "December 31: New Year’s Day observed",
   ]
 }
 
@@ -30,9 +30,9 @@ test "the English holidays from the spring of 2027" {
   expect listed(Holidays { country: :england }, "2027-03-01", "2028-01-31") == [
     "March 26: Good Friday", "March 29: Easter Monday", "May 3: May bank holiday",
     "May 31: Spring bank holiday", "August 30: Summer bank holiday", "December 25: Christmas Day",
-    "December 26: Boxing Day", "December 27: Christmas Day (day off)",
-    "December 28: Boxing Day (day off)", "January 1: New Year’s Day",
-    "January 3: New Year’s Day (day off)",
+    "December 26: Boxing Day", "December 27: Christmas Day observed",
+    "December 28: Boxing Day observed", "January 1: New Year’s Day",
+    "January 3: New Year’s Day observed",
   ]
 }
 

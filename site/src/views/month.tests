@@ -17,7 +17,7 @@ test "later months have their holidays and exceptions" {
   expect month_shown(tab) == "August 2027" and days_with(tab, "Lunch").is_empty()
   tab.click("Earlier")
   expect days_with(tab, "Bins") == [7, 20] and in_box(tab, 7) == ["Bins (moved)"]
-  expect in_box(tab, 5) == ["Fourth of July (day off)"]
+  expect in_box(tab, 5) == ["Fourth of July observed"]
   tab.click("This month")
   expect month_shown(tab) == "March 2027"
 }

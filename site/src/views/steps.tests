@@ -18,3 +18,16 @@ pub fn days_with(tab: BrowserTab, text: Str) -> List<Int> {
 }
 
 pub fn month_shown(tab: BrowserTab) -> Text { tab.texts(css(".calendar h2")).join("") }
+
+pub const new_line = "What would you like to remember, and when?"
+
+pub fn add(tab: BrowserTab, line: Str) {
+  tab.type(new_line, line)
+  tab.press_in(new_line, "enter")
+}
+
+pub fn open_with(lines: [Str]) -> BrowserTab {
+  tab = open()
+  for line in lines { add(tab, line) }
+  tab
+}
