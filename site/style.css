@@ -60,6 +60,8 @@ svg { flex: none; width: 1em; height: 1em; }
 .page { max-width: 1120px; margin: 0 auto; padding: 20px 16px 80px; }
 
 input, select, textarea { height: auto; min-height: 52px; border: 2px solid var(--rule); background-color: var(--paper); }
+.tick { display: flex; align-items: center; gap: 12px; min-height: 48px; font-weight: normal; line-height: 1.2; }
+.tick input { flex: none; width: 1.25rem; height: 1.25rem; min-height: 0; margin: 0; appearance: auto; accent-color: var(--accent); }
 
 .panel {
   display: grid;

@@ -3,6 +3,7 @@ import site
 import widgets/toasts
 import ./state/settings
 import ./views/writing { NewLine }
+import ./views/lines { Lines }
 import ./views/masthead { Masthead }
 import ./views/month { Month }
 
@@ -14,6 +15,7 @@ view Page() {
     <main>
       <NewLine/>
       <Month/>
+      <Lines/>
     </main>
     <toasts.ToastList class="screen-only"/>
   </div>

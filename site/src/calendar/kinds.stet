@@ -1,10 +1,7 @@
 // Whether a line means company. The page guesses from its name, and she has the last word.
 import ../reading/words
 
-pub table Kind | label: Str {
-  chore        | "Chore or reminder"
-  visit        | "Visit or outing"
-}
+pub type Kind = chore | visit
 
 const visit_words: List<Text> = """
   visit visiting lunch dinner supper brunch tea coffee party picnic wedding outing trip away walk

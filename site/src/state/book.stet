@@ -1,33 +1,86 @@
-// Her notebook, as it's saved in this browser.
+// Her notebook, as it's saved in this browser, and every change that she can make to it.
 import browser
 import storage
+import extra/undo
 import widgets/toasts
 import ../calendar/entries
+import ../calendar/kinds { Kind }
 import ../calendar/notebook { Line, Notebook }
 import ../rules/holidays { Holidays }
 import ./clock
+
+const time_to_read = 20s
+
+var history = undo.History<Notebook>.new(max_steps: 100)
 
 var first_notebook = notebook.with_examples(clock.today, Holidays {
   country: holidays.country_for(navigator.language),
 })
 
-live saved = storage.slot("notebook", @first_notebook)
+live saved = storage.slot("notebook", @first_notebook, on.outside_change: forget_history())
 
 pub live current = @saved.value
 pub live plans = entries.plans_in(@current)
-
-const time_to_read = 20s
+pub live can_undo = @history.can_undo()
 
 pub fn add(line: Line) {
-  had_examples = @current.has_examples()
-  _ = @saved.change(it => it.add(line))
   news = match line.reading() {
     :understood(reminder) => "Added “{reminder.name}”."
     :flagged(_) => "Kept to fix later."
   }
 
-  toasts.show(
-    if had_examples { "{news} The examples have gone." } else { news },
-    duration: time_to_read,
-  )
+  aside = if @current.has_examples() { " The examples have gone." } else { "" }
+  change(news + aside, it => { _ = it.add(line) })
+}
+
+pub fn reword(id: u32, text: Str) {
+  today = clock.today
+  change_line(id, "The line has been changed.", line => line = line.reworded(text, today))
+}
+
+pub fn remove(id: u32) {
+  change("The line has been removed.", it => it.lines.retain((other, _) => other != id))
+}
+
+pub fn remove_examples() {
+  change("The examples have gone.", it => it.remove_examples())
+}
+
+pub fn set_kind(id: u32, kind: Kind) {
+  news = if kind == :visit { "It counts as a visit or outing." } else { "It’s just a reminder." }
+  change_line(id, news, line => line.kind = kind)
+}
+
+pub fn count_from_a_week_later(id: u32) {
+  change_line(id, "It now counts from a week later.", line => line.count_from_a_week_later())
+}
+
+pub fn undo_last() {
+  var earlier = copy @current
+  if @history.undo(edit earlier) { @saved.set(earlier) }
+  offer_undo.stop()
+}
+
+fn change_line(id: u32, news: Str, make_change: pure fn(edit Line)) {
+  change(news, it => if edit it.lines.get(id) is some(line) { make_change(edit line) })
+}
+
+fn change(news: Str, make_change: pure fn(edit Notebook)) {
+  before = copy @current
+  @saved.change(make_change)
+  if @current == before { return }
+  @history.record(before)
+  offer_undo(news)
+}
+
+action offer_undo(news: Text) {
+  restart if running
+
+  if await toasts.show_with_button(news, "Undo that", duration: time_to_read) { undo_last() }
+}
+
+// Otherwise Undo would wipe out what she has done in another tab.
+fn forget_history() {
+  @history.clear()
+  offer_undo.stop()
 }

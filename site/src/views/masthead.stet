@@ -1,11 +1,16 @@
 // The top of the page.
+import icons { Icon }
 import ../calendar/paper { LetterSize }
+import ../state/book
 import ../state/settings
 
 pub view Masthead() {
   <header class="masthead row screen-only">
     <h1>"Large Print Calendar"</h1>
     <SizePicker/>
+    <button disabled={not book.can_undo} on.click={book.undo_last()}>
+      <Icon name={icons.undo_2}/>"Undo"
+    </button>
   </header>
 }
 

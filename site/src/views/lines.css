@@ -1,0 +1,5 @@
+.lines { display: grid; grid-template-columns: minmax(0, 1fr); gap: 20px; outline: none; }
+h2 { margin-top: 16px; }
+h3 { padding-bottom: 12px; border-bottom: 2px solid var(--door); color: var(--accent); }
+.example { color: var(--ink); font-weight: normal; }
+.kind { margin-right: auto; }

@@ -1,0 +1,88 @@
+// Her lines, each with what the page made of it.
+import icons { Icon }
+import ../calendar/kinds
+import ../calendar/notebook { Line }
+import ../reading/sentence { Reminder }
+import ../state/book
+import ./read_back { Flag, ReadBack }
+import ./writing { LineForm }
+
+pub view Lines() {
+  <section class="lines screen-only" aria-labelledby="lines" tabindex="-1">
+    <h2 id="lines">"Your lines"</h2>
+    if book.current.lines.is_empty() {
+      <p>"There are none yet. Write your first at the top of the page."</p>
+    }
+    for id, line in book.current.lines key id { <LineCard id={id} line={line}/> }
+  </section>
+}
+
+view LineCard(id: u32, line: Line) {
+  var is_editing = false
+  var draft = ""
+
+  live reading = line.reading()
+
+  fn start_editing() {
+    (@is_editing, @draft) = (true, line.text)
+    Window.focus("wording-{id}")
+  }
+
+  fn stop_editing() {
+    @is_editing = false
+    Window.focus("line-{id}")
+  }
+
+  fn save(reworded: Line) {
+    book.reword(id, reworded.text)
+    stop_editing()
+  }
+
+  <article id="line-{id}" class="line panel" tabindex="-1" aria-label={line.text}>
+    if @is_editing {
+      <LineForm
+        id="wording-{id}"
+        label="Change the words"
+        button="Save"
+        text={edit @draft}
+        before={line}
+        on.save={save(value)}
+      />
+      <div><button on.click={stop_editing()}>"Leave it as it was"</button></div>
+    } else {
+      <h3>
+        {line.text} if line.is_example { <span class="example">" (an example)"</span> }
+      </h3>
+      match @reading {
+        :understood(reminder) => <ReadBack line={line} reminder={reminder}/>
+        :flagged(problem) => <Flag
+          text={line.text}
+          problem={problem}
+          on.fix={book.reword(id, value)}
+        />
+      }
+      <div class="row">
+        if @reading is :understood(reminder) { <Choices id={id} line={line} reminder={reminder}/> }
+        <button on.click={start_editing()}><Icon name={icons.pencil}/>"Change"</button>
+        <button on.click={book.remove(id)}><Icon name={icons.trash_2}/>"Remove"</button>
+      </div>
+    }
+  </article>
+}
+
+// These are the two things that a sentence may leave the page to guess.
+view Choices(id: u32, line: Line, reminder: Reminder) {
+  <label class="tick kind">
+    <input
+      type="checkbox"
+      checked={(line.kind else kinds.guess(reminder.name)) == :visit}
+      on.change={book.set_kind(id, if checked { :visit } else { :chore })}
+    />
+    "A visit or outing"
+  </label>
+  if reminder.rule.pattern is :weekly(_, interval, _)
+      and interval > 1
+      and reminder.rule.first is none {
+    <button on.click={book.count_from_a_week_later(id)}>"Count from a week later"</button>
+  }
+}

@@ -1,0 +1,71 @@
+import test_tabs { BrowserTab, css, in_row }
+import ./steps { add, days_with, open, open_with }
+
+with test_tabs
+
+fn lines(tab: BrowserTab) -> List<Text> { tab.texts(css(".line h3")) }
+
+test "a line shows its next dates, and she can pick the other weeks" {
+  tab = open_with(["bins every other Tuesday"])
+  expect tab.texts(css(".line .meaning p"))
+    == ["Bins", "Every other week on Tuesday, counting from March 2, 2027."]
+  tab.click("Count from a week later")
+  expect tab.texts(css(".line .next li"))
+    == ["Tuesday, March 9", "Tuesday, March 23", "Tuesday, April 6", "Tuesday, April 20"]
+  expect days_with(tab, "Bins") == [9, 23]
+}
+
+test "a change of words only counts once it's saved" {
+  tab = open_with(["bins on the first Monday"])
+  tab.click("Change")
+  tab.type("Change the words", "bins on the last Monday")
+  tab.click("Leave it as it was")
+  expect days_with(tab, "Bins") == [1]
+  tab.click("Change")
+  expect tab.value("Change the words") == "bins on the first Monday"
+  tab.type("Change the words", "bins on the last Monday")
+  tab.click("Save")
+  expect days_with(tab, "Bins") == [29]
+}
+
+test "a flagged line can be kept, and none of it applies until it's mended" {
+  tab = open_with(["bins every Tuesday exept March 9"])
+  tab.click("Keep it to fix later")
+  tab.reload()
+  expect tab.texts(css(".line mark")) == ["exept"] and days_with(tab, "Bins").is_empty()
+  tab.click("Write: except")
+  expect days_with(tab, "Bins") == [2, 16, 23, 30]
+}
+
+test "she can say what counts as a visit" {
+  tab = open_with(["Ann tomorrow"])
+  expect tab.count(css(".day > .visit")) == 0
+  tab.click("A visit or outing")
+  expect tab.texts(css(".day > .visit")) == ["Ann"]
+}
+
+test "removing and adding can both be undone" {
+  tab = open_with(["tea tomorrow", "bins on Mondays"])
+  tab.click(css("#line-7 button", text: "Remove"))
+  expect lines(tab) == ["bins on Mondays"] and days_with(tab, "Tea").is_empty()
+  tab.click("Undo that")
+  expect lines(tab) == ["tea tomorrow", "bins on Mondays"]
+  tab.click("Undo")
+  expect lines(tab) == ["tea tomorrow"]
+}
+
+test "two tabs keep each other's lines, and one can't undo over the other" {
+  (first, second) = (open(), open())
+  add(first, "tea tomorrow")
+  add(second, "bins on Mondays")
+  expect lines(first) == ["tea tomorrow", "bins on Mondays"]
+  expect first.is_disabled("Undo") and not first.is_visible("Undo that")
+}
+
+test "a line that couldn't be saved is still shown" {
+  tab = open()
+  tab.set_storage_full(true)
+  add(tab, "tea tomorrow")
+  expect lines(tab) == ["tea tomorrow"]
+  expect tab.screen().contains("couldn")
+}
