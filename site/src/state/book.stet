@@ -6,7 +6,9 @@ import widgets/toasts
 import ../calendar/entries
 import ../calendar/kinds { Kind }
 import ../calendar/notebook { Line, Notebook }
+import ../rules/days { CalendarDay }
 import ../rules/holidays { Holidays }
+import ../rules/schedule { Change }
 import ./clock
 
 const time_to_read = 20s
@@ -53,6 +55,16 @@ pub fn set_kind(id: u32, kind: Kind) {
 
 pub fn count_from_a_week_later(id: u32) {
   change_line(id, "It now counts from a week later.", line => line.count_from_a_week_later())
+}
+
+pub fn change_one(id: u32, usual: CalendarDay, made: Change?) {
+  news = match made {
+    some(:moved(day)) => "Moved to {days.seen_from(clock.today, day)}. The others stay put."
+    some(:skipped) => "Skipped. The others stay put."
+    none => "It’s back where it was."
+  }
+
+  change_line(id, news, line => line.change_one(usual, made))
 }
 
 pub fn undo_last() {

@@ -1,7 +1,11 @@
-// Where she is: the month that's showing.
+// Where she is: the month that's showing, and the entry that she last touched.
 import time { YearMonth }
 import ../rules/days { Day, Year }
 import ./clock
+
+pub data Touched { line_id: u32, usual: Day }
+
+pub var touched: Touched? = none
 
 // While this is none, the calendar follows today.
 var turned_to: YearMonth? = none
@@ -16,3 +20,20 @@ pub fn turn_by(months: Int) {
 }
 
 pub fn turn_to_today() { @turned_to = none }
+
+pub fn touch(line_id: u32, usual: Day) {
+  @touched = Touched { line_id, usual }
+  go_to_line(line_id)
+}
+
+pub fn go_to_line(line_id: u32) {
+  Window.focus("line-{line_id}")
+  Window.scroll_to("line-{line_id}")
+}
+
+pub fn go_to_day(day: Day) {
+  @touched = none
+  @turned_to = days.date_of(day).year_month()
+  Window.scroll_to("month")
+  Window.focus("day-{day}")
+}

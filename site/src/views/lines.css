@@ -3,3 +3,5 @@ h2 { margin-top: 16px; }
 h3 { padding-bottom: 12px; border-bottom: 2px solid var(--door); color: var(--accent); }
 .example { color: var(--ink); font-weight: normal; }
 .kind { margin-right: auto; }
+.line { scroll-margin-top: 20px; }
+.found { outline: 6px solid var(--accent); outline-offset: 0; }

@@ -4,6 +4,8 @@ import ../calendar/kinds
 import ../calendar/notebook { Line }
 import ../reading/sentence { Reminder }
 import ../state/book
+import ../state/place
+import ./one_date { ChangedDates, OneDate }
 import ./read_back { Flag, ReadBack }
 import ./writing { LineForm }
 
@@ -22,6 +24,7 @@ view LineCard(id: u32, line: Line) {
   var draft = ""
 
   live reading = line.reading()
+  live touched = if place.touched?.line_id == id { place.touched?.usual } else { none }
 
   fn start_editing() {
     (@is_editing, @draft) = (true, line.text)
@@ -38,7 +41,13 @@ view LineCard(id: u32, line: Line) {
     stop_editing()
   }
 
-  <article id="line-{id}" class="line panel" tabindex="-1" aria-label={line.text}>
+  <article
+    id="line-{id}"
+    class="line panel"
+    class.found={@touched is not none}
+    tabindex="-1"
+    aria-label={line.text}
+  >
     if @is_editing {
       <LineForm
         id="wording-{id}"
@@ -54,7 +63,14 @@ view LineCard(id: u32, line: Line) {
         {line.text} if line.is_example { <span class="example">" (an example)"</span> }
       </h3>
       match @reading {
-        :understood(reminder) => <ReadBack line={line} reminder={reminder}/>
+        :understood(reminder) => {
+          schedule = line.schedule(reminder.rule, book.current.holidays)
+          if @touched is some(usual) {
+            <OneDate key={usual} id={id} schedule={schedule} usual={usual}/>
+          }
+          <ReadBack line={line} reminder={reminder}/>
+          <ChangedDates id={id} schedule={schedule}/>
+        }
         :flagged(problem) => <Flag
           text={line.text}
           problem={problem}

@@ -1,4 +1,4 @@
-import test_tabs { BrowserTab, css, in_row }
+import test_tabs { BrowserTab, css }
 import ./steps { add, days_with, open, open_with }
 
 with test_tabs

@@ -63,6 +63,7 @@ h2 { font-size: 1.5rem; line-height: inherit; }
 /* The bar tells a visit from a chore on a printer that has no color. */
 .item.visit { box-shadow: inset 3px 0 var(--visit); background: var(--visit-tint); }
 .item.holiday { background: none; color: var(--holiday); font-style: italic; }
+button.item:hover { text-decoration: underline; }
 .more { width: auto; margin-left: auto; padding: 0 2px; color: var(--accent); font-weight: bold; }
 .see-list { padding-left: 3px; font-style: italic; }
 .in-list { display: none; }

@@ -56,7 +56,9 @@ view Day(box: DayBox, column: Int) {
   number = days.date_of(box.day).day
 
   <div
+    id="day-{box.day}"
     class="day"
+    tabindex="-1"
     role="group"
     aria-label={days.with_weekday(box.day)}
     data-day={number}
@@ -110,6 +112,11 @@ view Continued(month_name: Str, boxes: [DayBox]) {
 view DayItem(item: Item, text: Str) {
   match item {
     :holiday(_) => <p class="item holiday">{text}</p>
-    :reminder(entry) => <p class="item {entry.kind.name}">{text}</p>
+    :reminder(entry) => <button
+      class="item plain {entry.kind.name}"
+      on.click={place.touch(entry.line_id, entry.usual)}
+    >
+      {text}
+    </button>
   }
 }

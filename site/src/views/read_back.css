@@ -4,6 +4,7 @@
   gap: 14px 40px;
 }
 
+.meaning p + p, .next li { padding-top: 4px; }
 .next { margin: 0; padding: 0; list-style: none; }
 .next li { margin: 0; }
 .next i { color: var(--holiday); }

@@ -31,3 +31,5 @@ pub fn open_with(lines: [Str]) -> BrowserTab {
   for line in lines { add(tab, line) }
   tab
 }
+
+pub fn touch(tab: BrowserTab, day: Int) { tab.click(css(".day[data-day='{day}'] > button.item")) }
