@@ -13,9 +13,11 @@
   --ink: light-dark(#14191a, #f4f3ec);
   --rule: light-dark(#66726f, #8d9b97);
   --accent: light-dark(#14524b, #93dccf);
-  --chore-tint: light-dark(#eceeed, #333f3c);
+  --chore-tint: light-dark(#00000012, #ffffff1c);
   --visit: light-dark(#9a5b00, #f2c05c);
   --visit-tint: light-dark(#ffe39a, #574012);
+  --quiet: light-dark(#41759e, #93c1e6);
+  --quiet-tint: light-dark(#eaf4fd, #1b2e3d);
   --flag: light-dark(#a3320b, #ffab88);
   --flag-tint: light-dark(#fff0e8, #3d2318);
   --holiday: light-dark(#9b1c1c, #ffb1a6);

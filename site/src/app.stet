@@ -2,6 +2,7 @@
 import site
 import widgets/toasts
 import ./state/settings
+import ./views/notices { Notices }
 import ./views/writing { NewLine }
 import ./views/lines { Lines }
 import ./views/masthead { Masthead }
@@ -14,6 +15,7 @@ view Page() {
     <Masthead/>
     <main>
       <NewLine/>
+      <Notices/>
       <Month/>
       <Lines/>
     </main>

@@ -19,10 +19,17 @@ var first_notebook = notebook.with_examples(clock.today, Holidays {
   country: holidays.country_for(navigator.language),
 })
 
-live saved = storage.slot("notebook", @first_notebook, on.outside_change: forget_history())
+live saved = storage.slot(
+  "notebook",
+  @first_notebook,
+  shows_notice: false,
+  on.outside_change: forget_history(),
+)
 
 pub live current = @saved.value
 pub live plans = entries.plans_in(@current)
+pub live is_unreadable = @saved.is_unreadable
+pub live is_unsaved = @saved.has_failed
 pub live can_undo = @history.can_undo()
 
 pub fn add(line: Line) {

@@ -67,5 +67,5 @@ test "a line that couldn't be saved is still shown" {
   tab.set_storage_full(true)
   add(tab, "tea tomorrow")
   expect lines(tab) == ["tea tomorrow"]
-  expect tab.screen().contains("couldn")
+  expect tab.has_text(css("[role=alert].flag"), "couldn’t save")
 }

@@ -1,6 +1,6 @@
 /* The sizes in pixels here are the ones that calendar/paper.stet counts on. */
 
-.month { display: grid; grid-template-columns: minmax(0, 1fr); gap: 20px; }
+.month { scroll-margin-top: 16px; display: grid; grid-template-columns: minmax(0, 1fr); gap: 20px; }
 
 .paper {
   position: relative;
@@ -67,6 +67,9 @@ button.item:hover { text-decoration: underline; }
 .more { width: auto; margin-left: auto; padding: 0 2px; color: var(--accent); font-weight: bold; }
 .see-list { padding-left: 3px; font-style: italic; }
 .in-list { display: none; }
+.quiet { background: var(--quiet-tint); }
+.quiet :global(svg) { color: var(--quiet); vertical-align: top; }
+.leaf { display: flex; margin: 0 3px 0 auto; }
 
 .continued { padding-top: 20px; }
 .continued h3 { padding-bottom: 6px; border-bottom: 3px solid var(--ink); break-after: avoid; }

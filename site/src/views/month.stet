@@ -1,18 +1,28 @@
 // The sheet that goes on the refrigerator door.
 import icons { Icon }
+import ../calendar/quiet
 import ../calendar/sheet { DayBox, Item }
 import ../rules/days { Weekday }
 import ../state/book
 import ../state/clock
 import ../state/place
 import ../state/settings
+import ./notices { QuietNote }
 
 pub view Month() {
   live weeks = sheet.lay_out(
     book.plans, book.current.holidays, place.month, settings.first_weekday, settings.size,
   )
   live crowded = @weeks.flat_map(week => week.boxes.filter(box => not box.continued.is_empty()))
-  live name = days.month_of(sheet.days_in(place.month).first).label
+  live span = sheet.days_in(place.month)
+  live name = days.month_of(@span.first).label
+
+  // A calendar with nothing on it yet says nothing about her life.
+  live quiet_days = if settings.marks_quiet and not book.plans.is_empty() {
+    quiet.quiet_days(book.plans, @span, settings.quiet_after)
+  } else {
+    []
+  }
 
   <section id="month" class="month" aria-label="Calendar">
     <Turner/>
@@ -20,7 +30,12 @@ pub view Month() {
       <div class="calendar">
         <header>
           <h2 aria-live="polite">"{@name} {place.month.year}"</h2>
-          <p class="key"><span class="item visit">"Visit or outing"</span></p>
+          <p class="key">
+            <span class="item visit">"Visit or outing"</span>
+            if not @quiet_days.is_empty() {
+              <span class="item quiet"><Icon name={icons.leaf}/>" Quiet days"</span>
+            }
+          </p>
         </header>
         <div class="weekdays" aria-hidden="true">
           for column in 0..7 {
@@ -32,12 +47,15 @@ pub view Month() {
         </div>
         for week in @weeks {
           <div class="week" style.--room="{week.room}px">
-            for box in week.boxes { <Day box={box} column={box.day - week.start + 1}/> }
+            for box in week.boxes {
+              <Day box={box} column={box.day - week.start + 1} is_quiet={@quiet_days.has(box.day)}/>
+            }
           </div>
         }
       </div>
       if not @crowded.is_empty() { <Continued month_name={@name} boxes={@crowded}/> }
     </div>
+    if not @quiet_days.is_empty() { <QuietNote stretches={quiet.runs(@quiet_days)}/> }
   </section>
 }
 
@@ -52,7 +70,7 @@ view Turner() {
   </div>
 }
 
-view Day(box: DayBox, column: Int) {
+view Day(box: DayBox, column: Int, is_quiet: Bool) {
   number = days.date_of(box.day).day
 
   <div
@@ -62,13 +80,18 @@ view Day(box: DayBox, column: Int) {
     role="group"
     aria-label={days.with_weekday(box.day)}
     data-day={number}
+    class.quiet={is_quiet}
     class.today={box.day == clock.today}
     style.--column="{column}"
   >
     <div class="date">
       <b>{number}</b>
       <span class="in-list">{days.weekday_of(box.day).label}</span>
-      if not box.continued.is_empty() { <More box={box}/> }
+      if not box.continued.is_empty() {
+        <More box={box}/>
+      } else if is_quiet {
+        <span class="leaf"><Icon name={icons.leaf}/></span>
+      }
     </div>
     for at, item in box.shown key at {
       <DayItem item={item} text={item.text_in_box(settings.size)}/>
