@@ -78,6 +78,12 @@ input, select, textarea { height: auto; min-height: 52px; border: 2px solid var(
 .flag { padding: 14px 18px; border-left: 6px solid var(--flag); border-radius: 6px; background: var(--flag-tint); }
 .flag svg { margin-right: 8px; color: var(--flag); vertical-align: -0.12em; }
 
+dialog { width: 38rem; max-width: calc(100vw - 24px); padding: 24px; background: var(--paper); color: var(--ink); }
+dialog h2 { font-size: 1.35rem; }
+dialog section { display: grid; grid-template-columns: minmax(0, 1fr); gap: 12px; padding-top: 18px; border-top: 2px solid var(--door); }
+.choice { display: flex; flex-wrap: wrap; align-items: center; gap: 6px 12px; font-weight: normal; line-height: 1.2; }
+.choice > * { width: auto; max-width: 100%; }
+
 .toasts { width: max-content; max-width: calc(100vw - 32px); font-size: 1rem; }
 .toast { flex-wrap: wrap; align-items: center; border: 2px solid var(--accent); font-size: 1rem; }
 

@@ -104,6 +104,11 @@ pub fn Holidays.names_on(self, day: Day) -> List<Text> {
 
 pub fn Holidays.has(self, day: Day) -> Bool { not @names_on(day).is_empty() }
 
+pub fn Holidays.set_counted(edit self, name: Str, is_counted: Bool) {
+  @left_out.retain(other => other != name)
+  if not is_counted { @left_out.push(name) }
+}
+
 fn OwnHoliday.falls_on(self, day: Day) -> Bool {
   if not @is_yearly { return day == @day }
   Pattern.yearly(days.month_of(@day), :numbered(days.date_of(@day).day)).falls_on(day)

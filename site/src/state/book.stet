@@ -74,6 +74,10 @@ pub fn change_one(id: u32, usual: CalendarDay, made: Change?) {
   change_line(id, news, line => line.change_one(usual, made))
 }
 
+pub fn change_holidays(make_change: pure fn(edit Holidays)) {
+  change("The holidays have been changed.", it => make_change(edit it.holidays))
+}
+
 pub fn undo_last() {
   var earlier = copy @current
   if @history.undo(edit earlier) { @saved.set(earlier) }

@@ -22,3 +22,9 @@ pub live marks_quiet = @saved.value.marks_quiet
 pub live quiet_after = @saved.value.quiet_after
 
 pub fn set_size(chosen: LetterSize) { @saved.change(it => it.size = chosen) }
+
+pub fn set_first_weekday(chosen: Weekday) { @saved.change(it => it.first_weekday = chosen) }
+
+pub fn set_marks_quiet(chosen: Bool) { @saved.change(it => it.marks_quiet = chosen) }
+
+pub fn set_quiet_after(chosen: StretchLength) { @saved.change(it => it.quiet_after = chosen) }

@@ -3,15 +3,20 @@ import icons { Icon }
 import ../calendar/paper { LetterSize }
 import ../state/book
 import ../state/settings
+import ./preferences { Preferences }
 
 pub view Masthead() {
+  var shows_settings = false
+
   <header class="masthead row screen-only">
     <h1>"Large Print Calendar"</h1>
     <SizePicker/>
     <button disabled={not book.can_undo} on.click={book.undo_last()}>
       <Icon name={icons.undo_2}/>"Undo"
     </button>
+    <button on.click={@shows_settings = true}><Icon name={icons.settings}/>"Settings"</button>
   </header>
+  if @shows_settings { <Preferences on.close={@shows_settings = false}/> }
 }
 
 view SizePicker() {

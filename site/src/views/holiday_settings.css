@@ -1,0 +1,1 @@
+.holiday-names { display: grid; grid-template-columns: repeat(auto-fill, minmax(min(100%, 11rem), 1fr)); gap: 0 12px; }
