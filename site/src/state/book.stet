@@ -78,6 +78,10 @@ pub fn change_holidays(make_change: pure fn(edit Holidays)) {
   change("The holidays have been changed.", it => make_change(edit it.holidays))
 }
 
+pub fn replace_with(spare: Notebook) {
+  change("The copy has taken the place of your lines.", it => it = copy spare)
+}
+
 pub fn undo_last() {
   var earlier = copy @current
   if @history.undo(edit earlier) { @saved.set(earlier) }

@@ -2,6 +2,7 @@
 import widgets/dialog
 import ../state/settings
 import ./holiday_settings { HolidaySettings }
+import ./spare_copy { SpareCopy }
 
 pub view Preferences(on.close) {
   <dialog.Dialog aria-label="Settings" on.close={on.close()}>
@@ -12,6 +13,7 @@ pub view Preferences(on.close) {
       </div>
       <CalendarSettings/>
       <HolidaySettings/>
+      <SpareCopy/>
     </div>
   </dialog.Dialog>
 }
