@@ -56,8 +56,9 @@ view LineCard(id: u32, line: Line) {
         text={edit @draft}
         before={line}
         on.save={save(value)}
-      />
-      <div><button on.click={stop_editing()}>"Leave it as it was"</button></div>
+      >
+        <button type="button" on.click={stop_editing()}>"Leave it as it was"</button>
+      </LineForm>
     } else {
       <h3>
         {line.text} if line.is_example { <span class="example">" (an example)"</span> }

@@ -2,12 +2,19 @@
 import ../calendar/notebook { Line }
 import ../state/book
 import ../state/clock
+import ./phrasebook { Phrasebook }
 import ./read_back { Flag, ReadBack }
 
 const pause_in_typing = 1500ms
 
 pub view NewLine() {
   var text = ""
+  var shows_phrasebook = false
+
+  fn borrow(phrase: Str) {
+    (@text, @shows_phrasebook) = (phrase, false)
+    Window.focus("new-line")
+  }
 
   fn add(line: Line) {
     book.add(line)
@@ -23,11 +30,16 @@ pub view NewLine() {
       text={edit @text}
       before={Line("", clock.today)}
       on.save={add(value)}
-    />
+    >
+      <button type="button" on.click={@shows_phrasebook = true}>"What can I write?"</button>
+    </LineForm>
   </section>
+  if @shows_phrasebook {
+    <Phrasebook on.pick={borrow(value)} on.close={@shows_phrasebook = false}/>
+  }
 }
 
-// `before` is the line as it was before this wording.
+// `before` is the line as it was before this wording. The children are any further buttons.
 pub view LineForm(
   id: HtmlName,
   label: Str,
@@ -35,6 +47,7 @@ pub view LineForm(
   edit text: Text,
   before: Line,
   on.save: Line,
+  children: view(),
 ) {
   // A half-typed line is nearly always wrong, so it isn't flagged until she pauses or submits it.
   var paused_at = @text
@@ -72,6 +85,7 @@ pub view LineForm(
         on.keydown.enter.prevent={submit()}
       ></textarea>
       <button class="primary">{button}</button>
+      children()
     </div>
     <div class="answer" aria-live="polite">
       match @reading {
