@@ -87,10 +87,15 @@ dialog section { display: grid; grid-template-columns: minmax(0, 1fr); gap: 12px
 .toasts { width: max-content; max-width: calc(100vw - 32px); font-size: 1rem; }
 .toast { flex-wrap: wrap; align-items: center; border: 2px solid var(--accent); font-size: 1rem; }
 
+@media (max-width: 600px) {
+  .row > button, .row > .row { flex: 1 1 auto; }
+  .panel, dialog { padding: 14px; }
+}
+
 @page { size: landscape; margin: 8mm; }
 
 @media print {
-  .screen-only { display: none !important; }
+  .screen-only, .toasts { display: none !important; }
   body { background: none; print-color-adjust: exact; }
   .page, main { display: block; max-width: none; padding: 0; }
 }

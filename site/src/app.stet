@@ -19,6 +19,6 @@ view Page() {
       <Month/>
       <Lines/>
     </main>
-    <toasts.ToastList class="screen-only"/>
+    <toasts.ToastList/>
   </div>
 }

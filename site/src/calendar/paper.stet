@@ -26,14 +26,30 @@ pub fn LetterSize.entry_height(self, lines: Size) -> Size { lines * @line_height
 // In thousandths of the letter size, as lettering.stet measures.
 pub fn LetterSize.entry_width(self) -> Int { (sheet_width / 7 - entry_sides) * 750 / @points }
 
+// The largest letters would leave a box only one line, so their month takes two sheets.
+pub fn LetterSize.weeks_on_a_sheet(self) -> Size {
+  if @points >= 24 { 3 } else { 6 }
+}
+
+// Each week's height for entries, given the height that each could use.
+pub fn LetterSize.rooms(self, needs: [Int]) -> List<Size> {
+  weeks = min(needs.size, @weeks_on_a_sheet())
+  var rooms = List<Size>()
+  for sheet in needs.chunks(weeks) {
+    rooms += share(@room_for_entries(weeks) * sheet.size / weeks, sheet)
+  }
+
+  rooms
+}
+
 // The height that's left for entries, after the title, the weekdays and each week's dates.
-pub fn LetterSize.room_for_entries(self, weeks: Size) -> Size {
+fn LetterSize.room_for_entries(self, weeks: Size) -> Size {
   headings = @line_height() * 5 / 2 + headings_gap
   sheet_height - headings - weeks * (@line_height() + week_gap)
 }
 
 // Shares out a height evenly, except that a busy week may have what a quiet one doesn't need.
-pub fn share(total: Size, needs: [Int]) -> List<Size> {
+fn share(total: Size, needs: [Int]) -> List<Size> {
   require not needs.is_empty()
 
   // The weeks never add up to more than the sheet.

@@ -47,7 +47,7 @@ pub fn lay_out(
     weeks.push(Week { start, room: 0, boxes: in_month.map(day => DayBox(plans, holidays, day)) })
   }
 
-  rooms = paper.share(size.room_for_entries(weeks.size), weeks.map(week => week.need(size)))
+  rooms = size.rooms(weeks.map(week => week.need(size)))
   for at, edit week in weeks {
     week.room = rooms[at]
     for edit box in week.boxes { box.fill(rooms[at], size) }

@@ -20,8 +20,13 @@ test "weeks start on the day that she likes" {
 
 test "larger letters send more of a day to the list" {
   lines = ["pills daily", "cat daily", "post daily", "bins on Mondays"]
-  expect described(laid_out(lines, 5, :pt16)[5].boxes[1]) == "Pills, Cat | Post, Bins, Memorial Day"
-  expect described(laid_out(lines, 5, :pt28)[5].boxes[1]) == "Pills | Cat, Post, Bins, Memorial Day"
+  expect described(laid_out(lines, 3, :pt16)[1].boxes[1]) == "Pills, Cat, Post | Bins"
+  expect described(laid_out(lines, 3, :pt20)[1].boxes[1]) == "Pills, Cat | Post, Bins"
+}
+
+test "the largest letters have two sheets" {
+  lines = ["pills daily", "cat daily", "post daily", "bins on Mondays"]
+  expect described(laid_out(lines, 5, :pt28)[5].boxes[1]) == "Pills, Cat, Post | Bins, Memorial Day"
 }
 
 test "a busy week borrows room from the quiet ones" {

@@ -63,10 +63,25 @@ pub fn Schedule.arriving_on(self, day: Day) -> List<Day> {
 
 pub fn Schedule.upcoming(self, from: Day, count: Size) -> List<Occurrence> {
   var found = List<Occurrence>()
-  for day in from..from + 366 * years_searched {
+  for day in from..=@end_of_search(from) {
     for usual in @arriving_on(day) { found.push(Occurrence { usual, day }) }
     if found.size >= count { return found[..count] }
   }
 
   found
+}
+
+// Stopping where a line ends keeps the page quick when she has many old appointments.
+fn Schedule.end_of_search(self, from: Day) -> Day {
+  limit = from + 366 * years_searched
+  var end = @rule.last else limit
+  if @rule.pattern is :dates(spans) {
+    end = (spans.map(span => span.last).max() else from) + @rule.shift_days().abs()
+  }
+
+  for _, change in @changes {
+    if change is :moved(day) { end = max(end, day) }
+  }
+
+  min(end, limit)
 }

@@ -42,3 +42,11 @@ test "a rule that has ended has nothing coming up" {
   schedule.rule.last = today
   expect next_four(schedule) == ""
 }
+
+test "a single date is still found after a holiday or a move has put it later" {
+  var schedule = bins()
+  schedule.rule.pattern = :dates([days.Span { first: day("2027-06-01"), last: day("2027-06-01") }])
+  expect next_four(schedule) == "June 2"
+  schedule.changes[day("2027-06-01")] = :moved(day("2027-09-09"))
+  expect next_four(schedule) == "September 9"
+}

@@ -11,7 +11,7 @@ import ../rules/holidays { Holidays }
 import ../rules/schedule { Change }
 import ./clock
 
-const time_to_read = 20s
+const time_to_read = 15s
 
 var history = undo.History<Notebook>.new(max_steps: 100)
 
@@ -34,7 +34,7 @@ pub live can_undo = @history.can_undo()
 
 pub fn add(line: Line) {
   news = match line.reading() {
-    :understood(reminder) => "Added “{reminder.name}”."
+    :understood(_) => "The line has been added."
     :flagged(_) => "Kept to fix later."
   }
 

@@ -10,11 +10,13 @@ pub view Masthead() {
 
   <header class="masthead row screen-only">
     <h1>"Large Print Calendar"</h1>
-    <SizePicker/>
-    <button disabled={not book.can_undo} on.click={book.undo_last()}>
-      <Icon name={icons.undo_2}/>"Undo"
-    </button>
-    <button on.click={@shows_settings = true}><Icon name={icons.settings}/>"Settings"</button>
+    <div class="row">
+      <SizePicker/>
+      <button disabled={not book.can_undo} on.click={book.undo_last()}>
+        <Icon name={icons.undo_2}/>"Undo"
+      </button>
+      <button on.click={@shows_settings = true}><Icon name={icons.settings}/>"Settings"</button>
+    </div>
   </header>
   if @shows_settings { <Preferences on.close={@shows_settings = false}/> }
 }
@@ -23,7 +25,7 @@ view SizePicker() {
   live smaller = LetterSize.all.get(Int(settings.size) - 1)
   live larger = LetterSize.all.get(Int(settings.size) + 1)
 
-  <div class="row end" role="group" aria-label="Letter size">
+  <div class="row" role="group" aria-label="Letter size">
     <button
       aria-label="Smaller letters"
       disabled={@smaller is none}

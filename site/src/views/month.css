@@ -102,8 +102,12 @@ button.item:hover { text-decoration: underline; }
   }
 }
 
+@media screen and (min-width: 1000px) and (max-width: 1069px) {
+  .paper { margin-inline: -12px; padding-inline: 6px; }
+}
+
 /* Seven columns wouldn't fit here without smaller letters, so the days become a list. */
-@media screen and (max-width: 1069px) {
+@media screen and (max-width: 999px) {
   .weekdays, .in-grid, .continued { display: none; }
   .week, .in-list { display: block; }
   .week, .day:last-child { box-shadow: none; }
@@ -116,5 +120,6 @@ button.item:hover { text-decoration: underline; }
 @media print {
   .month { display: block; }
   .paper { min-width: 990px; padding: 0; box-shadow: none; }
+  .second-sheet { break-before: page; }
   .week { break-inside: avoid; }
 }

@@ -37,15 +37,8 @@ pub view Month() {
             }
           </p>
         </header>
-        <div class="weekdays" aria-hidden="true">
-          for column in 0..7 {
-            label = Weekday.all[(Int(settings.first_weekday) + column) % 7].label
-            <span>
-              {if settings.size.points <= 18 { label } else { label[..3] }}
-            </span>
-          }
-        </div>
-        for week in @weeks {
+        for at, week in @weeks {
+          if at % settings.size.weeks_on_a_sheet() == 0 { <Weekdays starts_second_sheet={at > 0}/> }
           <div class="week" style.--room="{week.room}px">
             for box in week.boxes {
               <Day box={box} column={box.day - week.start + 1} is_quiet={@quiet_days.has(box.day)}/>
@@ -62,11 +55,22 @@ pub view Month() {
 view Turner() {
   <div class="turner row screen-only">
     <button on.click={place.turn_by(-1)}><Icon name={icons.chevron_left}/>"Earlier"</button>
-    <button disabled={place.is_this_month} on.click={place.turn_to_today()}>"This month"</button>
     <button on.click={place.turn_by(1)}>"Later"<Icon name={icons.chevron_right}/></button>
+    <button disabled={place.is_this_month} on.click={place.turn_to_today()}>"This month"</button>
     <button class="primary end" on.click={Window.print()}>
       <Icon name={icons.printer}/>"Print"
     </button>
+  </div>
+}
+
+view Weekdays(starts_second_sheet: Bool) {
+  <div class="weekdays" class.second-sheet={starts_second_sheet} aria-hidden="true">
+    for column in 0..7 {
+      label = Weekday.all[(Int(settings.first_weekday) + column) % 7].label
+      <span>
+        {if settings.size.points <= 18 { label } else { label[..3] }}
+      </span>
+    }
   </div>
 }
 

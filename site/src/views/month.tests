@@ -1,5 +1,6 @@
 import test_tabs { css, wait }
-import ./steps { days_with, in_box, month_shown, open }
+import ../rules/helpers { day }
+import ./steps { days_with, in_box, month_shown, open, open_with }
 
 with test_tabs
 
@@ -38,4 +39,41 @@ test "her letter size is kept" {
   for _ in 0..3 { tab.click("Larger letters") }
   tab.reload()
   expect tab.is_visible("28 point") and tab.is_disabled("Larger letters")
+}
+
+const busy_day = [
+  "choir on March 9 at 7 pm",
+  "eye appointment on March 9 at 10 am",
+  "bins on March 9",
+  "lunch with Joan and her sister at the garden centre on March 9 at noon",
+  "water the ferns in the front room every day",
+]
+
+test "at every size, a crowded day's box and the list below it have everything, once" {
+  tab = open_with(busy_day)
+  tab.click("Smaller letters")
+  for _ in 0..each(0..5) { tab.click("Larger letters") }
+  below = tab.texts(css("#continued-{day("2027-03-09")} .item"))
+  expect in_box(tab, 9) + below == [
+    "Bins",
+    "Water the ferns in the front room",
+    "Eye appointment, 10 am",
+    "Lunch with Joan and her sister at the garden centre, 12 pm",
+    "Choir, 7 pm",
+  ]
+  tab.click("{below.size} more on March 9, in the list below")
+  expect tab.is_focused(css("#continued-{day("2027-03-09")}"))
+  tab.click(css(".continued .item", text: "Choir, 7 pm"))
+  expect tab.texts(css(".found h3")) == ["choir on March 9 at 7 pm"]
+}
+
+test "on a phone the days become a list, and the largest letters still fit" {
+  tab = open_with(busy_day)
+  for _ in 0..3 { tab.click("Larger letters") }
+  tab.resize(390, 800)
+  expect tab.texts(css(".day[data-day='9'] .item")).size == 5
+  tab.click(css(".day .item", text: "Bins"))
+  expect not tab.overflows_horizontally(css("html"))
+  tab.click("Settings")
+  expect not tab.overflows_horizontally(css("dialog"))
 }

@@ -1,0 +1,1 @@
+.masthead { justify-content: space-between; }
