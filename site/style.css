@@ -12,7 +12,7 @@
   --paper: light-dark(#fff, #1d2725);
   --ink: light-dark(#14191a, #f4f3ec);
   --rule: light-dark(#66726f, #8d9b97);
-  --accent: light-dark(#14524b, #93dccf);
+  --green: light-dark(#14524b, #93dccf);
   --chore-tint: light-dark(#00000012, #ffffff1c);
   --visit: light-dark(#9a5b00, #f2c05c);
   --visit-tint: light-dark(#ffe39a, #574012);
@@ -33,7 +33,7 @@
 body { background: var(--door); color: var(--ink); font-size: 1rem; line-height: 1.35; overflow-wrap: anywhere; }
 h1, h2, h3, h4, p { margin: 0; letter-spacing: 0; }
 h1, h2, h3, h4 { font-weight: bold; line-height: 1.2; }
-h1 { color: var(--accent); font-size: 1.35rem; }
+h1 { color: var(--green); font-size: 1.35rem; }
 h2 { font-size: 1.25rem; }
 h3 { font-size: 1.1rem; }
 h4, label, legend, button, input, select, textarea { font-size: 1rem; }
@@ -44,16 +44,16 @@ button:where(:not(.plain)) {
   max-width: 100%;
   padding: 6px 16px;
   gap: 8px;
-  border: 2px solid var(--accent);
+  border: 2px solid var(--green);
   background: var(--paper);
-  color: var(--accent);
+  color: var(--green);
   font-weight: bold;
   line-height: 1.2;
   white-space: normal;
 }
 
 button:where(:not(.plain):enabled:hover) { background: var(--door); }
-button.primary { background: var(--accent); color: var(--paper); }
+button.primary { background: var(--green); color: var(--paper); }
 :focus-visible { outline: 4px solid light-dark(#1558d6, #8ab8ff); outline-offset: 2px; }
 svg { flex: none; width: 1em; height: 1em; }
 .row { gap: 12px; }
@@ -63,7 +63,7 @@ svg { flex: none; width: 1em; height: 1em; }
 
 input, select, textarea { height: auto; min-height: 52px; border: 2px solid var(--rule); background-color: var(--paper); }
 .tick { display: flex; align-items: center; gap: 12px; min-height: 48px; font-weight: normal; line-height: 1.2; }
-.tick input { flex: none; width: 1.25rem; height: 1.25rem; min-height: 0; margin: 0; appearance: auto; accent-color: var(--accent); }
+.tick input { flex: none; width: 1.25rem; height: 1.25rem; min-height: 0; margin: 0; appearance: auto; accent-color: var(--green); }
 
 .panel {
   display: grid;
@@ -85,7 +85,7 @@ dialog section { display: grid; grid-template-columns: minmax(0, 1fr); gap: 12px
 .choice > * { width: auto; max-width: 100%; }
 
 .toasts { width: max-content; max-width: calc(100vw - 32px); font-size: 1rem; }
-.toast { flex-wrap: wrap; align-items: center; border: 2px solid var(--accent); font-size: 1rem; }
+.toast { flex-wrap: wrap; align-items: center; border: 2px solid var(--green); font-size: 1rem; }
 
 @media (max-width: 600px) {
   .row > button, .row > .row { flex: 1 1 auto; }
@@ -95,6 +95,8 @@ dialog section { display: grid; grid-template-columns: minmax(0, 1fr); gap: 12px
 @page { size: landscape; margin: 8mm; }
 
 @media print {
+  :root { color-scheme: light; }
+  * { transition: none !important; }
   .screen-only, .toasts { display: none !important; }
   body { background: none; print-color-adjust: exact; }
   .page, main { display: block; max-width: none; padding: 0; }

@@ -49,7 +49,7 @@ pub fn Line.schedule(self, rule: Rule, holidays: Holidays) -> Schedule {
 }
 
 // New dates are read from today. Old ones keep their meaning, and "every other" keeps its beat.
-pub fn Line.reworded(self, text: Str, today: CalendarDay) -> Line {
+pub fn Line.reworded(take self, text: Str, today: CalendarDay) -> Line {
   var line = Line { ..self, text, context: Context { ..@context, today }, is_example: false }
   if line.reading() is :understood(reminder) { line.context.settled = reminder.settled }
   line

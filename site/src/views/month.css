@@ -64,7 +64,7 @@ h2 { font-size: 1.5rem; line-height: inherit; }
 .item.visit { box-shadow: inset 3px 0 var(--visit); background: var(--visit-tint); }
 .item.holiday { background: none; color: var(--holiday); font-style: italic; }
 button.item:hover { text-decoration: underline; }
-.more { width: auto; margin-left: auto; padding: 0 2px; color: var(--accent); font-weight: bold; }
+.more { width: auto; margin-left: auto; padding: 0 2px; color: var(--green); font-weight: bold; }
 .see-list { padding-left: 3px; font-style: italic; }
 .in-list { display: none; }
 .quiet { background: var(--quiet-tint); }
@@ -119,7 +119,7 @@ button.item:hover { text-decoration: underline; }
 
 @media print {
   .month { display: block; }
-  .paper { min-width: 990px; padding: 0; box-shadow: none; }
+  .paper { min-width: 990px; padding: 0; box-shadow: none; overflow-x: clip; }
   .second-sheet { break-before: page; }
   .week { break-inside: avoid; }
 }

@@ -118,7 +118,8 @@ view More(box: DayBox) {
     aria-label="{count} more on {days.short(box.day)}, in the list below"
     on.click={Window.focus("continued-{box.day}")}
   >
-    if settings.size.points <= 18 { "{count} more↓" } else { "+{count}↓" }
+    // Anything that stuck out of a box would make the browser shrink the whole sheet.
+    if settings.size.points <= 18 and count < 10 { "{count} more↓" } else { "+{count}↓" }
   </button>
 }
 

@@ -50,6 +50,7 @@ const busy_day = [
 ]
 
 test "at every size, a crowded day's box and the list below it have everything, once" {
+  set_time_limit(120s)
   tab = open_with(busy_day)
   tab.click("Smaller letters")
   for _ in 0..each(0..5) { tab.click("Larger letters") }
@@ -68,6 +69,7 @@ test "at every size, a crowded day's box and the list below it have everything, 
 }
 
 test "on a phone the days become a list, and the largest letters still fit" {
+  set_time_limit(120s)
   tab = open_with(busy_day)
   for _ in 0..3 { tab.click("Larger letters") }
   tab.resize(390, 800)

@@ -1,0 +1,88 @@
+#!/usr/bin/env node
+// Prints the built page in Chromium, at each letter size and on both papers. A page test can't do
+// this, since it sees neither a font's size nor the sheets of paper.
+import assert from "node:assert/strict";
+import { inflateSync } from "node:zlib";
+import { openSite } from "./support/chromium.mjs";
+
+const papers = { A4: [11.69, 8.27], Letter: [11, 8.5] };
+const crowded = [
+  "pills every morning",
+  "eye appointment every 3 days at 10:30 am",
+  "lunch with Joan and her sister at the garden centre on Fridays",
+  "WWW MMM café 🎂 on Mondays",
+  "physiotherapy on Tuesdays, a day later after a holiday",
+  ...Array(12).fill("tea on the last Saturday"),
+];
+
+const page = await openSite(process.env.SITE);
+
+async function show(texts, points) {
+  const context = { today: 20878, counted_from: 20878 };
+  const lines = texts.map((text, id) => [id, { text, context }]);
+  const saved = { notebook: { lines, holidays: { country: "elsewhere" } }, settings: { size: `pt${points}` } };
+  await page.run((all) => Object.keys(all).forEach((key) => localStorage.setItem(key, JSON.stringify(all[key]))), saved);
+  await page.load();
+}
+
+// The next two run in the page.
+function smallestText() {
+  const visible = [...document.body.querySelectorAll("*")].filter((it) => it.checkVisibility());
+  return Math.min(...visible.map((it) => parseFloat(getComputedStyle(it).fontSize) * 0.75));
+}
+
+function boxesThatOverflow() {
+  const hasGrown = (box) => box.offsetHeight > parseFloat(getComputedStyle(box).minHeight) + 1;
+  const boxes = [...document.querySelectorAll(".day")];
+  return boxes.filter((box) => hasGrown(box) || box.scrollWidth > box.clientWidth).map((box) => box.ariaLabel);
+}
+
+// Chromium shrinks a page that's too wide for the paper, which shows in a sheet's first two
+// transforms. Together they turn a pixel into 0.75 of a point if nothing has been shrunk.
+async function print([paperWidth, paperHeight]) {
+  const { data } = await page.send("Page.printToPDF", { paperWidth, paperHeight });
+  const pdf = Buffer.from(data, "base64").toString("latin1");
+  const drawing = inflateSync(Buffer.from(pdf.match(/stream\n(.*?)\nendstream/s)[1], "latin1")).toString();
+  const [outer, inner] = [...drawing.matchAll(/^([\d.]+) .* cm$/gm)].map((match) => Number(match[1]));
+  return { sheets: pdf.match(/\/Type \/Page\b/g).length, scale: (outer * inner) / 0.75 };
+}
+
+async function checkSheetCount(points) {
+  await show(["bins on Tuesdays"], points);
+  for (const [name, paper] of Object.entries(papers)) {
+    assert.equal((await print(paper)).sheets, points >= 24 ? 2 : 1, `sheets of ${name} at ${points} point`);
+  }
+}
+
+async function checkCrowdedMonth(points) {
+  await show(crowded, points);
+  assert.ok(await page.run(() => document.querySelector(".continued") !== null), "the month is crowded");
+  for (const [name, paper] of Object.entries(papers)) {
+    assert.ok((await print(paper)).scale > 0.999, `shrunk on ${name} at ${points} point`);
+  }
+
+  await page.send("Emulation.setEmulatedMedia", { media: "print" });
+  assert.deepEqual(await page.run(boxesThatOverflow), [], `boxes overflow at ${points} point`);
+  await page.send("Emulation.setEmulatedMedia", { media: "" });
+}
+
+async function checkScreen(points) {
+  for (const selector of [".kind input", "button.item", ".masthead > div > button:last-child"]) {
+    await page.run((it) => document.querySelector(it).click(), selector);
+  }
+
+  await page.waitFor("dialog");
+  assert.ok((await page.run(smallestText)) > points - 0.01, `some text is under ${points} point`);
+}
+
+try {
+  // This is as wide as US Letter prints, which is the narrower paper.
+  await page.send("Emulation.setDeviceMetricsOverride", { width: 995, height: 800, deviceScaleFactor: 1, mobile: false });
+  for (const points of [16, 18, 20, 24, 28]) {
+    await checkSheetCount(points);
+    await checkCrowdedMonth(points);
+    await checkScreen(points);
+  }
+} finally {
+  await page.close();
+}
