@@ -12,6 +12,7 @@ const widths = [
 ]
 
 const soft_hyphen = "\u{ad}"
+const unbroken_space = "\u{a0}"
 const vowels = ascii_set("aeiouy")
 const consonants = ascii_set("bcdfghjklmnpqrstvwxz")
 const letters_kept_together = "ch ph sh th wh bl br cl cr dr fl fr gl gr pl pr tr"
@@ -28,6 +29,7 @@ pub fn width(text: Str) -> Int {
 fn letter_width(letter: Char) -> Int {
   match letter {
     ' '..='~' => widths[Int(letter) - 32]
+    '\u{a0}' => widths[0]
     '‘' | '’' => 222
     'À'..='ſ' => 780
     else => 1250
@@ -37,7 +39,7 @@ fn letter_width(letter: Char) -> Int {
 // Returns none if a word is too long for the box, even with a hyphen.
 pub fn wrap(text: Str, room: Int) -> Wrapped? {
   var words = List<Text>(), lines: Size = 0, used = room
-  for word in text.words() {
+  for word in unbroken_parts(text, room) {
     if used + width(" {word}") <= room {
       used += width(" {word}")
       words.push(word)
@@ -54,6 +56,20 @@ pub fn wrap(text: Str, room: Int) -> Wrapped? {
   }
 
   Wrapped { text: words.join(" "), lines }
+}
+
+// These are the words, except that "7 pm" stays on one line if it can.
+fn unbroken_parts(text: Str, room: Int) -> List<Text> {
+  var parts = List<Text>()
+  for word in text.words() {
+    if word is "am" | "pm" and parts.last() is some(hour) and width("{hour} {word}") <= room {
+      parts[parts.size - 1].add("{unbroken_space}{word}")
+    } else {
+      parts.push(word)
+    }
+  }
+
+  parts
 }
 
 // A word is only broken once, and between consonants, as in "appoint-ment".

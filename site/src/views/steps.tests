@@ -10,7 +10,8 @@ pub fn open(language: Str = "en-US") -> BrowserTab {
 }
 
 pub fn in_box(tab: BrowserTab, day: Int) -> List<Text> {
-  tab.texts(css(".day[data-day='{day}'] > .item")).map(text => text.replace("\u{ad}", ""))
+  tab.texts(css(".day[data-day='{day}'] > .item"))
+    .map(text => text.replace("\u{ad}", "").replace("\u{a0}", " "))
 }
 
 pub fn days_with(tab: BrowserTab, text: Str) -> List<Int> {
