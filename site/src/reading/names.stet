@@ -1,6 +1,7 @@
 // Reads what a reminder is for. A name can be any words at all, so it's the one place where
 // something about the dates could be swallowed. Whatever looks as if it might be is queried, and
 // quotation marks say that it really is part of the name.
+import ./limits
 import ./reader { Problem, Reader }
 import ./timing
 import ./vocabulary
@@ -11,6 +12,7 @@ const timing_words: List<Text> = """
   days week weeks month months year years fortnight biweekly bimonthly holiday holidays
   tonight yesterday january february march july august september october november december
   monday tuesday wednesday thursday friday saturday sunday am pm oclock
+  besides barring permitting depending
   """.words()
   .list()
   .map(word => "{word}")
@@ -43,7 +45,20 @@ pub fn read_name(edit reader: Reader) -> Text {
   last = reader.peek(ahead: -1)
   is_counting = vocabulary.ordinal(last) is not none and reader.peek() is not "on" | "every" | ""
   if unfinished.has(last) or is_counting { fail query(reader, reader.at - 1) }
+  refuse_limit_on_name(copy reader, start > 0)
   reader.typed(start)
+}
+
+// "With a break in August" mustn't be read as a name and then "only in August".
+fn refuse_limit_on_name(take ahead: Reader, follows_dates: Bool) {
+  start = ahead.at
+  if ahead.follows_comma() or ahead.peek() == "only" { return }
+  limit = limits.read_limit(edit ahead) else return
+  if not follows_dates and limit is not :only_in(_) { return }
+  fail ahead.problem(
+    start,
+    "If this is when it happens, put a comma before it. If it’s when it doesn’t, write “except”.",
+  )
 }
 
 fn is_clause_next(take ahead: Reader) -> Bool {

@@ -98,7 +98,12 @@ pub fn Reader.unexpected(self) -> Problem {
   word = @words[@at]
   var fixes = List<Text>()
   if vocabulary.correct_spelling(word.text) is some(meant) { fixes.push(meant) }
-  message = "I don’t understand “{@line[word.from..word.to]}” here."
+  message = match word.text {
+    "except" => "After “except”, I can read months, dates, days of the week, or “holidays”."
+    "and" | "but" => "I can’t join the rest on from here. It may need a line of its own."
+    else => "I don’t understand “{@line[word.from..word.to]}” here."
+  }
+
   Problem { from: word.from, to: word.to, message, fixes }
 }
 

@@ -75,8 +75,15 @@ pub fn read_which_days(edit reader: Reader) -> WhichDays? {
   var lead = Lead.bare
   if reader.accept("every|each") { lead = :every } else if reader.accept("on") { lead = :on }
   named = try read_named(edit reader, lead)
-  if vocabulary.plural_weekday(reader.peek(ahead: -1)) is not none { lead = :every }
+  if named is not :dates(_, _) and ends_in_plural(reader) { lead = :every }
   WhichDays { named, lead, place: reader.problem(start, "") }
+}
+
+fn ends_in_plural(reader: Reader) -> Bool {
+  last = reader.peek(ahead: -1)
+  vocabulary.plural_weekday(last) is not none
+    or last is "weekdays" | "weekends"
+    or reader.peek() is "mornings" | "afternoons" | "evenings" | "nights"
 }
 
 fn read_named(edit reader: Reader, lead: Lead) -> Named? {
@@ -135,9 +142,13 @@ fn by_itself(reader: Reader, which: WhichDays, from: Day) -> Pattern {
       message: "A yearly reminder takes one date, with no year.",
     }
     (:dates(spans, _), _) => :dates(spans)
-    (:weekdays([weekday]), :bare | :on) =>
-      fail either(which, "every {weekday.label}", "this {weekday.label}")
-    (:weekdays(weekdays), _) => weekly(weekdays, 1, from)
+    (:weekdays(weekdays), lead) => {
+      // A bare list, such as "Mon, Wed and Fri", is how a timetable is written.
+      is_timetable = lead == :bare and weekdays.size > 1 and weekdays != days.weekend
+      if lead == :every or is_timetable { return weekly(weekdays, 1, from) }
+      labels = weekdays.map(weekday => "{weekday.label}")
+      fail either(which, "every {labels.join(" and ")}", "this {labels.join(" and this ")}")
+    }
     (:picks([:numbered(n)]), :bare | :on) => {
       next = first_match(:monthly([:numbered(n)], 1, from), reader.context.today)
       fail either(which, "on the {days.ordinal(n)} of every month", "on {days.short(next)}")

@@ -27,7 +27,7 @@ fn read_reminder(edit reader: Reader) -> Reminder {
   var when = Timing {}, name = ""
   while not reader.is_done() {
     start = reader.at
-    if reader.attempt((edit it) => read_clause(edit it, has_name: name != "")) is some(clause) {
+    if reader.attempt((edit it) => read_clause(edit it, name != "")) is some(clause) {
       if not when.add(clause) { fail said_twice(reader, start) }
     } else if name == "" and reader.peek() is not "and" | "but" {
       if not reader.accept("-") { name = names.read_name(edit reader) }
@@ -48,13 +48,21 @@ fn read_reminder(edit reader: Reader) -> Reminder {
   Reminder { name, time: when.time, rule, settled: reader.settled }
 }
 
-fn read_clause(edit reader: Reader, has_name: Bool = false) -> Clause? {
-  reader.accept("and|but|-")
+fn read_clause(edit reader: Reader, has_name: Bool) -> Clause? {
+  reader.accept("-")
+  if reader.accept("and|but") { return read_afterthought(edit reader) }
   if timing.read_clause(edit reader) is some(clause) { return clause }
 
   // "Evening class" is a name, and "Tuesday evening" is a time.
   if not has_name and (reader.at == 0 or reader.follows_comma()) { return none }
   :time(:during(try times.read_part(edit reader)))
+}
+
+// "On Mondays and in August" doesn't mean the Mondays in August, so few clauses may be joined on.
+fn read_afterthought(edit reader: Reader) -> Clause? {
+  says_only = reader.peek() == "only"
+  clause = try timing.read_clause(edit reader)
+  if says_only or clause is :shift(_) | :except(_) { clause } else { none }
 }
 
 // The name can go on after the dates, as in "lunch on Fridays with Joan".

@@ -35,6 +35,9 @@ test "everyday phrases" {
     ("club on the first and third Monday", "Club: March 1, March 15, April 5"),
     ("water bill quarterly on the 15th", "Water bill: March 15, June 15, September 15"),
     ("mow on Saturdays from May to September", "Mow: May 1, May 8, May 15"),
+    ("bins out on Monday nights", "Bins out: March 1, March 8, March 15"),
+    ("walk on weekends, but only in June", "Walk: June 5, June 6, June 12"),
+    ("dentist on March 9, 10:30", "Dentist: March 9"),
     ("pills every day for 2 days", "Pills: March 1, March 2"),
     ("away from March 6 to 8, but not Sunday", "Away: March 6, March 8"),
     ("check-up at 3, March 9", "Check-up: March 9"),
@@ -80,10 +83,18 @@ test "whatever isn't understood is pointed at" {
     ("bins on the sixth Monday", "sixth"),
     ("bins on the second to last Friday", "to"),
     ("bins every Tuesday or Wednesday", "or"),
-    ("bins every Tuesday and on the last Friday", "and on the last Friday"),
+    ("bins every Tuesday and on the last Friday", "and"),
     ("bins every Tuesday at 25:00", "at"),
     ("every Tuesday if it's dry, washing", "if"),
     ("mow in the summer every Saturday", "in the summer"),
+    ("club on Mondays, and in August", "and"),
+    ("club on Mondays, but at 3pm in August", "but"),
+    ("club on Mondays with a break in August", "in August"),
+    ("Mondays, club, closed from June 3 to 9", "from June 3 to 9"),
+    ("every Tuesday, walk, weather permitting", "permitting"),
+    ("pills daily except Sunday mornings", "mornings"),
+    ("weekend away", "weekend"),
+    ("Ann on Tuesday and Thursday", "on Tuesday and Thursday"),
     ("swim twice a week", "twice"),
     ("sun cream every day", "every day"),
     ("dentist on 3/4", "3/4"),

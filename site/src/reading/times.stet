@@ -57,7 +57,7 @@ pub fn read_time(edit reader: Reader) -> Time? {
   last = reader.attempt(read_end)
 
   // A number alone could be anything.
-  is_announced = lead == "at" or (lead == "from" and last is not none)
+  is_announced = lead == "at" or lead.has(':') or (lead == "from" and last is not none)
   if not is_announced and (last else first).half is none { return none }
   if last is some(end) { :between(first, end) } else { :at(first) }
 }

@@ -45,7 +45,7 @@ pub fn read_clause(edit reader: Reader) -> Clause? {
 fn refuse_narrowed_exception(take ahead: Reader) {
   start = ahead.at
   if ahead.follows_comma() and ahead.peek() is not "in" | "during" { return }
-  if limits.read_limit(edit ahead) is none { return }
+  if limits.read_limit(edit ahead) is none and times.read_part(edit ahead) is none { return }
   fail ahead.problem(
     start,
     "I can’t limit an exception. If this is about the whole line, put it before the exception.",
