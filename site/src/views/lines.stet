@@ -1,16 +1,23 @@
 // Her lines, each with what the page made of it.
+import browser
 import icons { Icon }
 import ../calendar/kinds
 import ../calendar/notebook { Line }
 import ../reading/sentence { Reminder }
 import ../state/book
 import ../state/place
+import ./double_clicks { ignore_second_clicks }
 import ./one_date { ChangedDates, OneDate }
 import ./read_back { Flag, ReadBack }
 import ./writing { LineForm }
 
 pub view Lines() {
-  <section class="lines screen-only" aria-labelledby="lines" tabindex="-1">
+  <section
+    class="lines screen-only"
+    aria-labelledby="lines"
+    on.mount={ignore_second_clicks(element)}
+    tabindex="-1"
+  >
     <h2 id="lines">"Your lines"</h2>
     if book.current.lines.is_empty() {
       <p>"There are none yet. Write your first at the top of the page."</p>

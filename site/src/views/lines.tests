@@ -69,3 +69,12 @@ test "a line that couldn't be saved is still shown" {
   expect lines(tab) == ["tea tomorrow"]
   expect tab.has_text(css("[role=alert].flag"), "couldn’t save")
 }
+
+test "a double click counts once" {
+  test_tabs.browser_only()
+  tab = open()
+  tab.double_click(css("#line-2 button", text: "Remove"))
+  expect lines(tab).size == 5
+  tab.double_click(css("#line-1 button", text: "Count from a week later"))
+  expect days_with(tab, "Bins") == [9, 23]
+}

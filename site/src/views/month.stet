@@ -1,4 +1,5 @@
 // The sheet that goes on the refrigerator door.
+import browser
 import icons { Icon }
 import ../calendar/quiet
 import ../calendar/sheet { DayBox, Item }
@@ -7,6 +8,7 @@ import ../state/book
 import ../state/clock
 import ../state/place
 import ../state/settings
+import ./double_clicks { ignore_second_clicks }
 import ./notices { QuietNote }
 
 pub view Month() {
@@ -26,7 +28,7 @@ pub view Month() {
 
   <section id="month" class="month" aria-label="Calendar">
     <Turner/>
-    <div class="paper">
+    <div class="paper" on.mount={ignore_second_clicks(element)}>
       <div class="calendar">
         <header>
           <h2 aria-live="polite">"{@name} {place.month.year}"</h2>
