@@ -36,6 +36,12 @@ pub fn plans_in(notebook: Notebook) -> List<Plan> {
     }
   }
 
+  claim every plan in result {
+    any id, line in notebook.lines {
+      plan_for(id, line, notebook.holidays) is some(made) and identical(made, plan)
+    }
+  }
+
   var plans = List<Plan>()
   for id, line in notebook.lines {
     if plan_for(id, line, notebook.holidays) is some(plan) { plans.push(plan) }

@@ -71,8 +71,10 @@ test "a line that couldn't be saved is still shown" {
 }
 
 test "a double click counts once" {
-  test_tabs.browser_only()
   tab = open()
+
+  // These two lines are the same height, so one's Remove slides under the other's.
+  expect tab.bounding_box(css("#line-2")).height == tab.bounding_box(css("#line-3")).height
   tab.double_click(css("#line-2 button", text: "Remove"))
   expect lines(tab).size == 5
   tab.double_click(css("#line-1 button", text: "Count from a week later"))
