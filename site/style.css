@@ -84,11 +84,15 @@ dialog section { display: grid; grid-template-columns: minmax(0, 1fr); gap: 12px
 .choice { display: flex; flex-wrap: wrap; align-items: center; gap: 6px 12px; font-weight: normal; line-height: 1.2; }
 .choice > * { width: auto; max-width: 100%; }
 
-.toasts { width: max-content; max-width: calc(100vw - 32px); font-size: 1rem; }
-.toast { flex-wrap: wrap; align-items: center; border: 2px solid var(--green); font-size: 1rem; }
+.toasts { --toasts-inset: auto 16px 16px auto; width: max-content; max-width: calc(100vw - 32px); font-size: 1rem; }
+.toast { flex-wrap: wrap; padding: 12px 16px; align-items: center; border: 2px solid var(--green); font-size: 1rem; }
+
+/* The widget hints at its F8 key in small print. */
+.toast kbd { display: none; }
 
 @media (max-width: 600px) {
   .row > button, .row > .row { flex: 1 1 auto; }
+  .toast > :not(button, :empty) { flex-basis: 100%; }
   .panel, dialog { padding: 14px; }
 }
 

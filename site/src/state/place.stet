@@ -16,7 +16,11 @@ pub live is_this_month = @month == @this_month
 
 pub fn turn_by(months: Int) {
   next = @month.plus_months(months) else return
-  if Year.of(next.year) is not none { @turned_to = next }
+  if Year.of(next.year) is not none { turn_to(next) }
+}
+
+fn turn_to(wanted: YearMonth) {
+  @turned_to = if wanted == @this_month { none } else { wanted }
 }
 
 pub fn turn_to_today() { @turned_to = none }
@@ -33,7 +37,7 @@ pub fn go_to_line(line_id: u32) {
 
 pub fn go_to_day(day: Day) {
   @touched = none
-  @turned_to = days.date_of(day).year_month()
+  turn_to(days.date_of(day).year_month())
   Window.scroll_to("month")
   Window.focus("day-{day}")
 }

@@ -62,6 +62,9 @@ test "at every size, a crowded day's box and the list below it have everything, 
     "Lunch with Joan and her sister at the garden centre, 12 pm",
     "Choir, 7 pm",
   ]
+  marker = tab.texts(css(".day[data-day='9'] .more")).join("")
+  expect marker == "{below.size} more↓" or marker == "+{below.size}↓"
+  expect tab.texts(css("#continued-{day("2027-03-09")} h4")) == ["Tuesday, March 9"]
   tab.click("{below.size} more on March 9, in the list below")
   expect tab.is_focused(css("#continued-{day("2027-03-09")}"))
   tab.click(css(".continued .item", text: "Choir, 7 pm"))
@@ -74,6 +77,7 @@ test "on a phone the days become a list, and the largest letters still fit" {
   for _ in 0..3 { tab.click("Larger letters") }
   tab.resize(390, 800)
   expect tab.texts(css(".day[data-day='9'] .item")).size == 5
+  expect tab.bounding_box(css(".toast")).height < 800.0 / 3.0
   tab.click(css(".day .item", text: "Bins"))
   expect not tab.overflows_horizontally(css("html"))
   tab.click("Settings")

@@ -23,7 +23,7 @@ pub fn month_shown(tab: BrowserTab) -> Text { tab.texts(css(".calendar h2")).joi
 pub const new_line = "What would you like to remember, and when?"
 
 pub fn add(tab: BrowserTab, line: Str) {
-  tab.type(new_line, line)
+  tab.paste(new_line, line)
   tab.press_in(new_line, "enter")
 }
 

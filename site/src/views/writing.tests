@@ -21,6 +21,14 @@ test "a line is read back before it's added" {
   expect days_with(tab, "Recycling").is_empty()
 }
 
+test "the next dates begin with today, and name another year" {
+  tab = open()
+  tab.type(new_line, "Ann’s birthday on March 1")
+  expect tab.texts(css("form .next li"))[..2] == ["Monday, March 1", "Wednesday, March 1, 2028"]
+  tab.type(new_line, "dentist on February 1, 2027")
+  expect tab.is_visible("There are none in the next 10 years.")
+}
+
 test "her first line replaces the examples, is added once, and is still there next time" {
   tab = open()
   tab.type(new_line, "swim on Wednesdays")
