@@ -35,8 +35,8 @@ The proofs are about calls that return, and dates from 1970 to 2199. They don't 
 - Only tested: which days a pattern or an exception covers, which days are holidays, and when one causes a shift.
 
 **Nothing is dropped, or shrunk below her chosen size.**
-- Proved: a day's entries are all that's due on it, and nothing else. Dividing them between the box and the list below keeps each one, in order. By their worked-out heights, as many as fit from the top stay in the box.
-- Only tested: that every day gets a box, those heights, and the size of the letters. test/printing.mjs prints to PDF at each size on both papers, counts the sheets and checks that nothing was shrunk. The browser's own date picker and print dialog keep the browser's size.
+- Proved: a day's entries are all that's due on it, and nothing else. Dividing them between the box and the list below keeps each one, in order. Given their heights, the count of those that fit is exact.
+- Only tested: that every day gets a box, working out those heights and using that count, and the size of the letters. test/printing.mjs prints to PDF at each size on both papers, counts the sheets and checks that nothing was shrunk. The browser's own date picker and print dialog keep the browser's size.
 
 **Long stretches with no visit or outing are marked.**
 - Proved: given which days have company, a day is marked just when it lies in a long enough run without any.

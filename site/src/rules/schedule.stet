@@ -18,6 +18,9 @@ pub fn Schedule.change_to(self, usual: Day) -> Change? { @changes.get(try Calend
 
 // The day on which an occurrence really happens, if it does. This defines what the calendar shows.
 pub fn Schedule.day_for(self, usual: Day) -> Day? {
+  // A date that she hasn't touched is just where the sentence puts it.
+  claim if @change_to(usual) is none { result == @rule.planned_day(@holidays, usual) }
+
   planned = try @rule.planned_day(@holidays, usual)
   match @change_to(usual) {
     some(:moved(day)) => day
