@@ -1,5 +1,6 @@
+import clock { FakeClock }
 import test_tabs { BrowserTab, css }
-import ./steps { add, days_with, open, open_with }
+import ./steps { add, days_with, month_shown, open, open_with }
 
 with test_tabs
 
@@ -35,6 +36,52 @@ test "a flagged line can be kept, and none of it applies until it's mended" {
   expect tab.texts(css(".line mark")) == ["exept"] and days_with(tab, "Bins").is_empty()
   tab.click("Write: except")
   expect days_with(tab, "Bins") == [2, 16, 23, 30]
+}
+
+test "a line with a condition in its name is kept off every day" {
+  tab = open_with([
+    each(
+      "club on Thursdays with Ann, skip Thanksgiving",
+      "club, skip Thanksgiving, on Thursdays",
+      "club on Thursdays at the hall, no meeting on Thanksgiving",
+    ),
+  ])
+  expect tab.has_text(css("form .flag"), "“except November 25”")
+  tab.click("Keep it to fix later")
+  expect tab.count(css(".line mark")) == 1 and tab.count(css(".day > .item")) == 0
+}
+
+fn january_8() -> FakeClock { FakeClock { ms: 1_799_409_600_000 } }
+
+// This was saved on January 8, 2027, when both lines were accepted. January 14 is moved to the
+// 15th.
+const saved_earlier = `
+  {"lines":[
+  [7,{"text":"club on Thursdays with Ann, skip Thanksgiving",
+    "context":{"today":20826,"counted_from":20826,"settled":{}},
+    "changes":[[20832,{"moved":20833}]],"is_example":false}],
+  [8,{"text":"bins every other Tuesday",
+    "context":{"today":20826,"counted_from":20826,"settled":{}},"changes":[],"is_example":false}]],
+  "holidays":{"country":"united_states","left_out":[],"counts_days_off":true,"own":[]}}
+  `
+
+test "a saved line that's now flagged keeps its words and its moves" with Clock = january_8() {
+  tab = open()
+  tab.store(:local, "notebook", saved_earlier)
+  tab.reload()
+  expect month_shown(tab) == "January 2027"
+  expect lines(tab) == ["club on Thursdays with Ann, skip Thanksgiving", "bins every other Tuesday"]
+  expect tab.texts(css(".line mark")) == ["skip"]
+  expect tab.is_visible("1 line is not on the calendar yet.")
+  expect days_with(tab, "Club").is_empty() and days_with(tab, "Bins") == [12, 26]
+
+  tab.click(css("#line-7 button", text: "Change"))
+  tab.type("Change the words", "club on Thursdays with Ann, except November 25")
+  tab.click("Save")
+  expect not tab.is_visible("1 line is not on the calendar yet.")
+  expect days_with(tab, "Club with Ann") == [7, 15, 21, 28]
+  for _ in 0..10 { tab.click("Later") }
+  expect month_shown(tab) == "November 2027" and days_with(tab, "Club with Ann") == [4, 11, 18]
 }
 
 test "she can say what counts as a visit" {

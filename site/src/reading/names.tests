@@ -1,0 +1,84 @@
+// What a name may hold, and how it's printed. These lines are typed on Friday, January 8, 2027.
+import ../rules/days
+import ../rules/helpers { day }
+import ../rules/holidays { Holidays }
+import ../rules/schedule { Schedule }
+import ./reader { Context }
+import ./sentence { Reading }
+
+const today = day("2027-01-08")
+
+fn reading(line: Str) -> Reading { sentence.read(line, Context { today, counted_from: today }) }
+
+// The name, or else the words that were flagged.
+fn name_of(line: Str) -> Text {
+  match reading(line) {
+    :understood(reminder) => reminder.name
+    :flagged(problem) => "?{line[problem.from..problem.to]}"
+  }
+}
+
+fn next_dates(line: Str, count: Size, from: Str = "2027-01-08") -> Text {
+  :understood(reminder) = reading(line) else return "flagged"
+  next = Schedule { rule: reminder.rule, holidays: Holidays {} }.upcoming(day(from), count)
+  next.map(it => days.with_year(it.day)).join("; ")
+}
+
+// The line as it is once she has touched the flag's first button.
+fn mended(line: Str) -> Text {
+  :flagged(problem) = reading(line) else return "not flagged"
+  problem.mended(line, problem.fixes[0])
+}
+
+test "an exception or a limit isn't taken as part of a name" {
+  (line, flagged) = each(
+    ("club on Thursdays with Ann, skip Thanksgiving", "skip"),
+    ("club, skip Thanksgiving, on Thursdays", "skip"),
+    ("club on Thursdays with Ann [skip Thanksgiving]", "[skip"),
+    ("lunch on Fridays with Ann through Lent", "through"),
+    ("fish during Lent on Fridays", "during"),
+    ("swim on Mondays at the lido this summer", "this summer"),
+    ("swim on Mondays at the lido this summer?", "this summer?"),
+    ("swim all summer on Mondays", "all summer"),
+    (
+      "club on Thursdays at the hall, no meeting on Thanksgiving",
+      "at the hall, no meeting on Thanksgiving",
+    ),
+  )
+  expect name_of(line) == "?{flagged}"
+}
+
+test "an exception or a limit that can be read is still applied" {
+  choir = "choir on Thursdays at the hall, skip March 11"
+  expect name_of(choir) == "Choir at the hall"
+  expect next_dates(choir, 3, from: "2027-03-01") == "March 4, 2027; March 18, 2027; March 25, 2027"
+
+  lunch = "lunch on Fridays with Ann, beginning January 15, through January 22"
+  expect name_of(lunch) == "Lunch with Ann"
+  expect next_dates(lunch, 3) == "January 15, 2027; January 22, 2027"
+  expect next_dates("fish on Fridays during March", 1) == "March 5, 2027"
+}
+
+test "a name with no condition in it is kept whole" {
+  (line, name) = each(
+    ("“walk through the park” on Mondays", "Walk through the park"),
+    ("lunch with Ann, Joan and Tom on Fridays", "Lunch with Ann, Joan and Tom"),
+    ("lunch at noon with Ann, Joan and Tom on Fridays", "Lunch with Ann, Joan and Tom"),
+    ("on Fridays, lunch with Ann, Joan and Tom", "Lunch with Ann, Joan and Tom"),
+    ("lunch on Fridays, with Ann, at noon", "Lunch with Ann"),
+    ("visit from Ann on Fridays", "Visit from Ann"),
+    ("spring cleaning on March 3", "Spring cleaning"),
+    ("phone the skipper next door on Mondays", "Phone the skipper next door"),
+  )
+  expect name_of(line) == name
+}
+
+test "one touch keeps the flagged words in the name" {
+  (line, name) = each(
+    ("walk through the park on Mondays", "Walk through the park"),
+    ("plan next summer on March 3", "Plan next summer"),
+    ("lunch on Fridays with Ann, Joan and Tom", "Lunch with Ann, Joan and Tom"),
+    ("lunch on Fridays with “April”, Joan and Tom", "Lunch with April, Joan and Tom"),
+  )
+  expect name_of(mended(line)) == name
+}
