@@ -82,3 +82,54 @@ test "one touch keeps the flagged words in the name" {
   )
   expect name_of(mended(line)) == name
 }
+
+// Lines that are understood, with the name before the dates, after them, and on both sides.
+const sound_lines: List<Text> = [
+  "book club on Thursdays",
+  "every other Tuesday , green bins",
+  "lunch on the last Friday with Ann at the hall except in August",
+  "eye drops at 9 am daily from March 4 until June 9 at home",
+]
+
+// Wherever the words are put, the line is flagged. In quotation marks they can only be printed.
+fn expect_never_in_a_name(condition: Str) {
+  for sound in sound_lines {
+    :understood(original) = reading(sound) else panic("the line itself is understood")
+    parts = sound.words().list()
+    var times_printed = 0
+    for at in 0..=parts.size {
+      (before, after) = (parts[..at].join(" "), parts[at..].join(" "))
+      for (open, close) in [("", ""), (", ", ","), ("(", ")")] {
+        expect name_of("{before} {open}{condition}{close} {after}").starts_with("?")
+      }
+
+      if reading("{before} “{condition}” {after}") is :understood(quoted) {
+        expect quoted.name.lower_ascii().contains(condition.lower_ascii())
+        expect quoted.rule == original.rule
+        times_printed += 1
+      }
+    }
+
+    expect times_printed >= 2
+  }
+}
+
+test "no exception or limit that can't be applied gets onto the calendar" {
+  word = each("skip", "Skipping", "through", "thru", "DURING", "since", "beginning", "ending")
+  expect_never_in_a_name("{word} Lent")
+}
+
+test "no season gets onto the calendar" {
+  season = each("spring", "Summer", "autumn", "fall", "winter", "Christmas", "Easter", "term")
+  expect_never_in_a_name("{each("this", "Next", "all", "all the")} {season}")
+}
+
+test "no remark after the dates, more of the name and a comma gets onto the calendar" (
+  added: Text,
+) {
+  for dates in ["on Thursdays", "March 3", "at 2 pm daily", "weekly on Fridays except in May"] {
+    for detail in ["with Ann", "at the hall", "with “Ann” (and Tom)"] {
+      expect name_of("club {dates} {detail}, closed {added}").starts_with("?")
+    }
+  }
+}
