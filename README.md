@@ -25,7 +25,7 @@ The proofs are about calls that return, and dates from 1970 to 2199. They don't 
 
 **A line that isn't fully understood is flagged, and never partly applied.**
 - Proved: a flagged line gives the calendar nothing, and any other gives it the whole of the rule that was read.
-- Only tested: reading the English, deciding what to flag, and saying it back. A reminder's name can be any words, so a condition in words that the page has never heard of may be taken as part of the name. It's then printed in full on each entry.
+- Only tested: reading the English, deciding what to flag, and saying it back. A reminder's name can be any words, so a condition that the rules under [Names](#names) don't catch is taken as part of the name. It's then printed in full on each entry, and isn't applied.
 
 **Moving one occurrence never shifts the later ones.**
 - Proved: moving, skipping or putting back one date leaves every other date of that line where it was.
@@ -43,6 +43,20 @@ The proofs are about calls that return, and dates from 1970 to 2199. They don't 
 - Only tested: finding those days, in this month and its neighbors. What counts as a visit is guessed from its name, and each line has a tick box to correct that.
 
 Next dates, saving, Undo and using two tabs are only tested.
+
+## Names
+
+A line's name is whatever isn't read as a date, a time, an exception or a limit. Outside quotation marks, a line is flagged if its name would hold:
+- "skip", "skipping", "through", "thru", "during", "since", "beginning" or "ending".
+- a season after "this", "next" or "all", with or without "the". The seasons are spring, summer, autumn, fall and winter, and also Christmas, Easter and term.
+- a comma, in the part of a name that goes on after the dates with "with" or "at", as in `club on Thursdays at the hall, no meeting on Thanksgiving`.
+
+The flag marks the words, says what to write instead, and has a button to put them in quotation marks, which keep any words in a name. Words that can be applied still are, as in `choir on Thursdays at the hall, skip March 11`. A saved line that these rules catch keeps its words and its moves, and is flagged like any other.
+
+**Where these rules stop.** The page can't know every condition in English. These lines are accepted, with the condition printed and not applied, so read what the page says back:
+- Other words: `fish in Lent on Fridays`, or `swim on Mondays at the lido this June`.
+- Another mark in place of the comma: `club on Thursdays at the hall (no meeting on Thanksgiving)`, or the same with a semicolon.
+- A comma in the first part of a name, or before any dates: `club, no meeting on Thanksgiving, on Thursdays`. That's what lets `lunch with Ann, Joan and Tom on Fridays` through.
 
 ## Where the brief was silent
 

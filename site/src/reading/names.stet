@@ -1,6 +1,7 @@
 // Reads what a reminder is for. A name can be any words at all, so it's the one place where
 // something about the dates could be swallowed. Whatever looks as if it might be is queried, and
 // quotation marks say that it really is part of the name.
+import ./conditions
 import ./limits
 import ./reader { Problem, Reader }
 import ./timing
@@ -16,11 +17,6 @@ const timing_words: List<Text> = """
   """.words()
   .list()
   .map(word => "{word}")
-
-// These are about the dates only after a preposition: "in spring", but not "spring cleaning".
-const seasons: List<Text> = [
-  "spring", "summer", "autumn", "fall", "winter", "christmas", "easter", "term",
-]
 
 const prepositions: List<Text> = [
   "in", "during", "from", "to", "after", "before", "over", "at", "but",
@@ -46,6 +42,7 @@ pub fn read_name(edit reader: Reader) -> Text {
   is_counting = vocabulary.ordinal(last) is not none and reader.peek() is not "on" | "every" | ""
   if unfinished.has(last) or is_counting { fail query(reader, reader.at - 1) }
   refuse_limit_on_name(copy reader, start > 0)
+  conditions.refuse_in_name(copy reader, start)
   reader.typed(start)
 }
 
@@ -77,7 +74,7 @@ fn check_word(edit reader: Reader) {
     fail reader.problem(start, "This quotation mark needs another to close it.")
   }
 
-  if follows_preposition and (seasons.has(word) or vocabulary.month(word) is not none) {
+  if follows_preposition and (vocabulary.seasons.has(word) or vocabulary.month(word) is not none) {
     fail query(reader, start - before)
   }
 

@@ -2,6 +2,7 @@
 // no rule in it, so there's nothing that could be applied in part.
 import unicode
 import ../rules/rule { Rule }
+import ./conditions
 import ./names
 import ./reader { Context, Problem, Reader, Settled }
 import ./repeats
@@ -33,6 +34,7 @@ fn read_reminder(edit reader: Reader) -> Reminder {
       if not reader.accept("-") { name = names.read_name(edit reader) }
     } else if is_detail_next(reader) {
       name += " {names.read_name(edit reader)}"
+      if when.has_dates() { conditions.refuse_comma(reader, start) }
     } else {
       fail reader.unexpected()
     }
@@ -84,10 +86,9 @@ fn birthday(name: Str, when: Timing, rule: Rule) -> Rule? {
   if span.first == span.last { Rule { ..rule, pattern: repeats.yearly(span.first) } } else { none }
 }
 
-fn tidied(take name: Text) -> Text {
-  for mark in words.quotation_marks { name = name.replace(mark, "") }
+fn tidied(name: Str) -> Text {
   var tidy = ""
-  for letter in name.words().list().join(" ").chars {
+  for letter in words.unquoted(name).words().list().join(" ").chars {
     tidy.push_char(if tidy.is_empty() { unicode.upper_char(letter) } else { letter })
   }
 

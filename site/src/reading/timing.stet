@@ -76,6 +76,9 @@ pub fn Timing.add(edit self, clause: Clause) -> Bool {
 
 fn fill<T: Owned>(edit slot: T?, take value: T) -> Bool { replace(edit slot, some(value)) is none }
 
+// Whether anything has been said besides a time of day.
+pub fn Timing.has_dates(self) -> Bool { self != Timing { time: @time } }
+
 pub fn Timing.rule(self, edit reader: Reader) -> Rule {
   var last: Day? = none
   if @end is some(end) { last = end.last_day(edit reader, @first) }

@@ -7,6 +7,11 @@ const counts: List<Text> = [
 
 const ordinals: List<Text> = ["first", "second", "third", "fourth", "fifth"]
 
+// The word before says whether these are about the dates: "in spring", but not "spring cleaning".
+pub const seasons: List<Text> = [
+  "spring", "summer", "autumn", "fall", "winter", "christmas", "easter", "term",
+]
+
 // A slip in one of these would change what a line means, so it's worth querying.
 const often_misspelled: List<Text> = [
   "Monday", "Tuesday", "Wednesday", "Thursday", "Friday", "Saturday", "Sunday",

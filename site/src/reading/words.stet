@@ -24,12 +24,17 @@ pub fn split(line: Str) -> List<Word> {
   words
 }
 
+pub fn unquoted(take text: Text) -> Text {
+  for mark in quotation_marks { text = text.replace(mark, "") }
+  text
+}
+
 // A dot is only a space, since "Mar. 3" has no pause in it.
 const spaces: List<Text> = [" ", ".", "\t", "\n", "\u{a0}", "\u{202f}"]
 const pauses: List<Text> = [",", ";", ":", "!", "(", ")"]
 const dashes: List<Text> = ["-", "–", "—"]
 const ands: List<Text> = ["&", "/"]
-pub const quotation_marks: List<Text> = ["\"", "“", "”"]
+const quotation_marks: List<Text> = ["\"", "“", "”"]
 const word_ends: List<Text> = spaces + pauses + dashes + ands + quotation_marks
 const digits = ascii_set("0123456789")
 
