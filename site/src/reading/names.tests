@@ -4,6 +4,7 @@ import ../rules/helpers { day }
 import ../rules/holidays { Holidays }
 import ../rules/schedule { Schedule }
 import ./reader { Context }
+import ./restating
 import ./sentence { Reading }
 
 const today = day("2027-01-08")
@@ -132,4 +133,45 @@ test "no remark after the dates, more of the name and a comma gets onto the cale
       expect name_of("club {dates} {detail}, closed {added}").starts_with("?")
     }
   }
+}
+
+test "a number of times isn't taken as part of a name" {
+  (line, flagged) = each(
+    ("physio for 6 Mondays", "for 6"),
+    ("physio for the next six Mondays", "six Mondays"),
+    ("physio on Mondays at the clinic for 6 sessions", "for 6"),
+    ("physio on Mondays at the clinic for a dozen sessions", "for a dozen"),
+    ("club 1 and 3 Mondays", "3 Mondays"),
+    ("club 1/3 Mondays", "1/3 Mondays"),
+  )
+  expect name_of(line) == "?{flagged}"
+}
+
+test "a number that can be read is still applied" {
+  physio = "physio on Mondays for 6 weeks"
+  expect name_of(physio) == "Physio"
+  expect next_dates(physio, 7)
+    == "January 11, 2027; January 18, 2027; January 25, 2027; February 1, 2027; February 8, 2027; February 15, 2027"
+
+  :understood(swim) = reading("swim at 9 Mondays") else panic("it's understood")
+  expect swim.name == "Swim" and restating.restate(swim) == ["Every Monday, at 9:00."]
+}
+
+test "any other number stays in the name" {
+  (line, name) = each(
+    ("“table for 2” on March 3", "Table for 2"),
+    ("buy food for the cat every Monday", "Buy food for the cat"),
+    ("take 2 pills every day", "Take 2 pills"),
+    ("bridge in room 6 on Mondays", "Bridge in room 6"),
+    ("bridge in room 6, Mondays", "Bridge in room 6"),
+    ("tickets for £6 on March 3", "Tickets for £6"),
+    ("doctor for 2nd opinion on March 3", "Doctor for 2nd opinion"),
+  )
+  expect name_of(line) == name
+}
+
+test "one touch keeps a flagged number in the name, and leaves the days as they were" {
+  expect mended("table for 2 on March 3") == "table “for 2” on March 3"
+  expect mended("bridge in room 6 Mondays") == "bridge in room “6” Mondays"
+  expect name_of(mended("bridge in room 6 Mondays")) == "Bridge in room 6"
 }
