@@ -175,3 +175,32 @@ test "one touch keeps a flagged number in the name, and leaves the days as they 
   expect mended("bridge in room 6 Mondays") == "bridge in room “6” Mondays"
   expect name_of(mended("bridge in room 6 Mondays")) == "Bridge in room 6"
 }
+
+const counts_in_words: List<Str> = """
+  zero One two three four five SIX seven eight nine ten eleven twelve thirteen fourteen fifteen
+  sixteen seventeen eighteen nineteen twenty twenty-one thirty forty fifty sixty seventy eighty
+  ninety-nine ninety
+  """.words()
+    .list()
+  + ["a dozen", "a hundred", "two thousand"]
+
+fn expect_never_ignored(count: Str) {
+  expect_never_in_a_name("for {count} sessions")
+  for on_days in ["Mondays", "Tue and Thu", "Sundays at 3", "Friday March 5", "weekends"] {
+    for name in ["physio", "physio for", "physio, the next", "club 1 and"] {
+      expect name_of("{name} {count} {on_days}").starts_with("?")
+    }
+
+    expect name_of("physio “{count}” {on_days}") == "Physio {count}"
+  }
+}
+
+test "no number of times in figures gets onto the calendar" (count: u64) {
+  set_time_limit(120s)
+  expect_never_ignored("{count}")
+}
+
+test "no number of times in words gets onto the calendar" {
+  set_time_limit(120s)
+  for count in counts_in_words { expect_never_ignored(count) }
+}
