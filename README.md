@@ -49,14 +49,18 @@ Next dates, saving, Undo and using two tabs are only tested.
 A line's name is whatever isn't read as a date, a time, an exception or a limit. Outside quotation marks, a line is flagged if its name would hold:
 - "skip", "skipping", "through", "thru", "during", "since", "beginning" or "ending".
 - a season after "this", "next" or "all", with or without "the". The seasons are spring, summer, autumn, fall and winter, and also Christmas, Easter and term.
+- a count, in figures or words, straight after "for" or straight before a day of the week, as in `physio for 6 Mondays` or `club 1 and 3 Mondays`. "Weekdays" and "weekends" are days of the week too.
 - a comma, in the part of a name that goes on after the dates with "with" or "at", as in `club on Thursdays at the hall, no meeting on Thanksgiving`.
 
-The flag marks the words, says what to write instead, and has a button to put them in quotation marks, which keep any words in a name. Words that can be applied still are, as in `choir on Thursdays at the hall, skip March 11`. A saved line that these rules catch keeps its words and its moves, and is flagged like any other.
+The flag marks the words, says what to write instead, and has a button to put them in quotation marks, which keep any words in a name. Words that can be applied still are, as in `choir on Thursdays at the hall, skip March 11`, `physio on Mondays for 6 weeks` and `swim at 9 Mondays`. A saved line that these rules catch keeps its words and its moves, and is flagged like any other.
 
 **Where these rules stop.** The page can't know every condition in English. These lines are accepted, with the condition printed and not applied, so read what the page says back:
 - Other words: `fish in Lent on Fridays`, or `swim on Mondays at the lido this June`.
+- A count anywhere else: `physio, 6 sessions, on Mondays`. That's what lets `take 2 pills every day` and `bridge in room 6, Mondays` through.
 - Another mark in place of the comma: `club on Thursdays at the hall (no meeting on Thanksgiving)`, or the same with a semicolon.
 - A comma in the first part of a name, or before any dates: `club, no meeting on Thanksgiving, on Thursdays`. That's what lets `lunch with Ann, Joan and Tom on Fridays` through.
+
+A 0 or a number from 13 to 23, by itself, is read as an hour and not a count. So `physio 15 Mondays` is every Monday at 3 pm.
 
 ## Where the brief was silent
 

@@ -9,18 +9,53 @@ const limiting_words: List<Text> = [
 ]
 
 const how_to_limit = "give the dates, as in “except November 25” or “until June 4”"
+const how_to_count = "write it like “on Mondays for 6 weeks” or “the first and third Monday”"
 
 pub fn refuse_in_name(take reader: Reader, start: Int) {
   for at in start..reader.at {
     reader.at = at + 1
-    word = plain_word(reader, at)
-    if limiting_words.has(word) { refuse_words(reader, at, how_to_limit) }
-
-    lead = if plain_word(reader, at - 1) == "the" { at - 2 } else { at - 1 }
-    if vocabulary.seasons.has(word) and plain_word(reader, lead) is "this" | "next" | "all" {
-      refuse_words(reader, lead, how_to_limit)
-    }
+    if limiting_words.has(plain_word(reader, at)) { refuse_words(reader, at, how_to_limit) }
+    refuse_season(reader, at)
+    refuse_count_after_for(reader, at)
+    if is_count_of_days(reader, at) { refuse_count_of_days(copy reader, at) }
   }
+}
+
+fn refuse_season(reader: Reader, at: Int) {
+  lead = if plain_word(reader, at - 1) == "the" { at - 2 } else { at - 1 }
+  is_season = vocabulary.seasons.has(plain_word(reader, at))
+  if is_season and plain_word(reader, lead) is "this" | "next" | "all" {
+    refuse_words(reader, lead, how_to_limit)
+  }
+}
+
+fn refuse_count_after_for(reader: Reader, at: Int) {
+  word = plain_word(reader, at)
+  begins_with_a = word is "dozen" | "hundred" | "thousand" and plain_word(reader, at - 1) == "a"
+  lead = if begins_with_a { at - 2 } else { at - 1 }
+  if vocabulary.is_count(word) and plain_word(reader, lead) == "for" {
+    refuse_words(reader, lead, how_to_count)
+  }
+}
+
+// "6 Mondays", or "1/3 Mondays", whose two counts are one word. "Room 6, Mondays" isn't one.
+fn is_count_of_days(reader: Reader, at: Int) -> Bool {
+  not reader.follows_comma()
+    and is_weekday(plain_word(reader, at + 1))
+    and plain_word(reader, at).split_text("/").all(part => vocabulary.is_count(part))
+}
+
+fn refuse_count_of_days(take reader: Reader, at: Int) {
+  // Only the count goes in quotation marks, or the line would lose its day.
+  count = reader.typed(at)
+  reader.at += 1
+  fixes: List<Text> = ["“{count}” {reader.typed(at + 1)}"]
+  fail reader.problem(at, advice("“{reader.typed(at)}”", how_to_count), fixes: fixes)
+}
+
+fn is_weekday(word: Str) -> Bool {
+  (vocabulary.weekday(word) else vocabulary.plural_weekday(word)) is not none
+    or word is "weekday" | "weekdays" | "weekend" | "weekends"
 }
 
 // In "on Thursdays at the hall, no meeting on Thanksgiving", the comma is the only sign.

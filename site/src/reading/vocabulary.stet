@@ -5,6 +5,13 @@ const counts: List<Text> = [
   "one", "two", "three", "four", "five", "six", "seven", "eight", "nine", "ten", "eleven", "twelve",
 ]
 
+const other_counts: List<Text> = """
+  zero thirteen fourteen fifteen sixteen seventeen eighteen nineteen twenty thirty forty fifty sixty
+  seventy eighty ninety dozen hundred thousand
+  """.words()
+  .list()
+  .map(word => "{word}")
+
 const ordinals: List<Text> = ["first", "second", "third", "fourth", "fifth"]
 
 // The word before says whether these are about the dates: "in spring", but not "spring cleaning".
@@ -39,6 +46,12 @@ pub fn count(word: Str) -> Int? {
   if counts.find(word) is some(index) { return index + 1 }
   if word.size > 4 { return none }
   word.parse_digits(10)
+}
+
+// This knows a count when it sees one, even one that `count` can't read.
+pub fn is_count(word: Str) -> Bool {
+  is_figures = word != "" and word.bytes.all(byte => byte.is_digit())
+  is_figures or counts.has(word) or other_counts.has(word)
 }
 
 // "3rd" or "third"
