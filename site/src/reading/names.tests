@@ -215,3 +215,33 @@ test "no number of times in words gets onto the calendar" {
   set_time_limit(120s)
   for count in counts_in_words { expect_never_ignored(count) }
 }
+
+test "a birthday that “is” on a date comes every year" {
+  tom = "Tom's birthday is on March 3"
+  expect name_of(tom) == "Tom's birthday"
+  expect next_dates(tom, 4) == "March 3, 2027; March 3, 2028; March 3, 2029; March 3, 2030"
+
+  ours = "our anniversary is June 12"
+  expect name_of(ours) == "Our anniversary"
+  expect next_dates(ours, 2) == "June 12, 2027; June 12, 2028"
+}
+
+test "a party, or a birthday with a year, comes just once" {
+  party = "Joan's birthday party is on May 4"
+  expect name_of(party) == "Joan's birthday party" and next_dates(party, 2) == "May 4, 2027"
+  expect next_dates("Tom's birthday is on March 3, 2028", 2) == "March 3, 2028"
+}
+
+test "only a last word “is” or “are” is left out of a name" {
+  (line, name) = each(
+    ("bins are every Tuesday", "Bins"),
+    ("Tom is staying from June 3 to June 7", "Tom is staying"),
+    ("lunch is on Fridays with Ann", "Lunch is with Ann"),
+    ("“ask how Ann is” on Mondays", "Ask how Ann is"),
+    ("sell the car as-is on March 3", "Sell the car as-is"),
+    ("dot the i's on March 3", "Dot the i's"),
+    ("tennis on Mondays", "Tennis"),
+    ("is on March 3", "?is on March 3"),
+  )
+  expect name_of(line) == name
+}
