@@ -245,3 +245,27 @@ test "only a last word “is” or “are” is left out of a name" {
   )
   expect name_of(line) == name
 }
+
+const ways_to_join: List<Text> = [" is ", " are ", " IS ", ", is ", " is: ", " - is ", " is - "]
+
+test "a verb between a name and its dates changes nothing" {
+  name = each("bins", "Ann and Tom", "“Sunday roast”", "Tom’s 80th birthday", "what is left")
+  when = each("on March 3", "tomorrow", "every other Tuesday", "at 9 on Fridays", "June 3 to 7")
+  expect reading("{name} {when}") is :understood(_)
+  for joiner in ways_to_join {
+    expect reading("{name}{joiner}{when}") == reading("{name} {when}")
+  }
+}
+
+type DayOfYear = Int where 0 <= it < 365
+
+test "whatever is printed as a birthday or an anniversary comes every year" (number: DayOfYear) {
+  set_time_limit(120s)
+  date = days.short(day("2027-01-01") + number)
+  for name in ["Tom's birthday", "our ANNIVERSARY", "“Mrs March’s birthday”", "Ann’s “birthday”"] {
+    for joiner in ways_to_join + [" ", " on ", " is on "] {
+      expect next_dates("{name}{joiner}{date}", 2, from: "2029-01-01")
+        == "{date}, 2029; {date}, 2030"
+    }
+  }
+}
