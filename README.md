@@ -62,13 +62,17 @@ The flag marks the words, says what to write instead, and has a button to put th
 
 A 0 or a number from 13 to 23, by itself, is read as an hour and not a count. So `physio 15 Mondays` is every Monday at 3 pm.
 
+**"Is" and "are".** As the last word of a name, outside quotation marks, these are left out, so `bins are every Tuesday` is "Bins". Anywhere else they stay: `lunch is on Fridays with Ann` is "Lunch is with Ann".
+
+**Birthdays.** A name that then ends in "birthday" or "anniversary", in quotation marks or not, comes every year if it has one date and no year. `Tom's birthday is on March 3` does, but `Joan's birthday party is on May 4` and `birthday of Tom on March 3` come once.
+
 ## Where the brief was silent
 
 - "A day later after a holiday" is read as bin collections work: a holiday on that day, or earlier in its week from Monday on. "If it's a holiday" and "if the day before is a holiday" are narrower. A date is shifted once, even onto another holiday.
 - An exception cancels a date whether it names the usual day or the shifted one.
 - "Every other Tuesday" counts from the first one on or after the day that it's written, and a button counts from a week later. Without a start, a line fills earlier days too.
 - "Tomorrow" and "March 3" are fixed when they're typed, and keep that meaning when the line is reworded. With no year, a date is the next one, though a start may be up to 60 days back.
-- The 31st falls on the last day of a shorter month. A birthday or an anniversary comes every year.
+- The 31st falls on the last day of a shorter month.
 - Words with two meanings, such as "next Friday", "on the 15th" and "every second Tuesday", are flagged, with a button for each meaning. Quotation marks keep words in the name, as in “Sunday roast”.
 - A move belongs to its date. If new words or holidays take that date away, the moved entry goes too.
 - The holidays of the United States, of England and Wales, and of Canada are built in, by today's rules. The first choice is guessed from the browser's language. She can leave any out, and add her own.

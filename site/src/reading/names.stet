@@ -30,8 +30,8 @@ const unfinished: List<Text> = """
   .list()
   .map(word => "{word}")
 
-// Reads words up to the next clause, and gives them as they were typed.
-pub fn read_name(edit reader: Reader) -> Text {
+// Reads words up to the next clause, and gives their places in the line.
+pub fn read_name(edit reader: Reader) -> List<Int> {
   start = reader.at
   loop {
     check_word(edit reader)
@@ -43,7 +43,7 @@ pub fn read_name(edit reader: Reader) -> Text {
   if unfinished.has(last) or is_counting { fail query(reader, reader.at - 1) }
   refuse_limit_on_name(copy reader, start > 0)
   conditions.refuse_in_name(copy reader, start)
-  reader.typed(start)
+  List.filled_by(reader.at - start, step => start + step)
 }
 
 // "With a break in August" mustn't be read as a name and then "only in August".

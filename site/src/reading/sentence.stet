@@ -1,9 +1,9 @@
 // Reads a whole line. It's either understood to the last word or flagged, and a flagged reading has
 // no rule in it, so there's nothing that could be applied in part.
-import unicode
 import ../rules/rule { Rule }
 import ./conditions
 import ./names
+import ./printed_name
 import ./reader { Context, Problem, Reader, Settled }
 import ./repeats
 import ./times { Time }
@@ -25,24 +25,25 @@ pub fn read(line: Str, context: Context) -> Reading {
 }
 
 fn read_reminder(edit reader: Reader) -> Reminder {
-  var when = Timing {}, name = ""
+  var when = Timing {}, in_name = List<Int>()
   while not reader.is_done() {
     start = reader.at
-    if reader.attempt((edit it) => read_clause(edit it, name != "")) is some(clause) {
+    has_name = not in_name.is_empty()
+    if reader.attempt((edit it) => read_clause(edit it, has_name)) is some(clause) {
       if not when.add(clause) { fail said_twice(reader, start) }
-    } else if name == "" and reader.peek() is not "and" | "but" {
-      if not reader.accept("-") { name = names.read_name(edit reader) }
+    } else if not has_name and reader.peek() is not "and" | "but" {
+      if not reader.accept("-") { in_name = names.read_name(edit reader) }
     } else if is_detail_next(reader) {
-      name += " {names.read_name(edit reader)}"
+      in_name += names.read_name(edit reader)
       if when.has_dates() { conditions.refuse_comma(reader, start) }
     } else {
       fail reader.unexpected()
     }
   }
 
+  name = printed_name.of(reader, in_name)
   var rule = when.rule(edit reader)
   if birthday(name, when, rule) is some(yearly) { rule = yearly }
-  name = tidied(name)
   if name == "" {
     fail reader.problem(0, "What’s it for? Begin with a name, such as “Bins”.")
   }
@@ -84,13 +85,4 @@ fn birthday(name: Str, when: Timing, rule: Rule) -> Rule? {
   if words.split(name).last()?.text is not some("birthday" | "anniversary") { return none }
   :dates([span], false) = (try when.which_days).named else return none
   if span.first == span.last { Rule { ..rule, pattern: repeats.yearly(span.first) } } else { none }
-}
-
-fn tidied(name: Str) -> Text {
-  var tidy = ""
-  for letter in words.unquoted(name).words().list().join(" ").chars {
-    tidy.push_char(if tidy.is_empty() { unicode.upper_char(letter) } else { letter })
-  }
-
-  tidy
 }
