@@ -269,3 +269,31 @@ test "whatever is printed as a birthday or an anniversary comes every year" (num
     }
   }
 }
+
+test "a bracket around words of the name keeps both ends" {
+  (line, name) = each(
+    ("dentist (Dr Patel) on March 3", "Dentist (Dr Patel)"),
+    ("dentist on March 3 with Ann (bring forms)", "Dentist with Ann (bring forms)"),
+    ("dentist on March 3 (with Ann)", "Dentist (with Ann)"),
+    ("(new) dentist on March 3", "(New) dentist"),
+    ("dentist (Dr Patel) is on March 3", "Dentist (Dr Patel)"),
+    ("dentist (Dr Patel Jr.) on March 3", "Dentist (Dr Patel Jr.)"),
+    ("dentist (Dr Patel, 3 pm) on March 3", "Dentist (Dr Patel)"),
+    ("dentist (where Ann is) on March 3", "Dentist (where Ann is)"),
+    ("take pill(s) daily", "Take pill(s)"),
+  )
+  expect name_of(line) == name
+}
+
+test "no other bracket is added to a name" {
+  (line, name) = each(
+    ("dentist (on March 3)", "Dentist"),
+    ("dentist (March 3) with Ann", "Dentist with Ann"),
+    ("dentist (on March 3 with Ann)", "Dentist with Ann"),
+    ("Tom's birthday (is on March 3)", "Tom's birthday"),
+    ("dentist () on March 3", "Dentist"),
+    ("dentist (Dr Patel on March 3", "Dentist (Dr Patel"),
+    ("dentist) on March 3", "Dentist"),
+  )
+  expect name_of(line) == name
+}

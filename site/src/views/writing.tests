@@ -1,5 +1,5 @@
 import test_tabs { css, wait }
-import ./steps { add, days_with, new_line, open, open_with }
+import ./steps { add, days_with, in_box, new_line, open, open_with }
 
 with test_tabs
 
@@ -37,6 +37,11 @@ test "her first line replaces the examples, is added once, and is still there ne
   tab.reload()
   expect days_with(tab, "Swim") == [3, 10, 17, 24, 31]
   expect tab.count(css(".day > .item")) == 5
+}
+
+test "a day's box shows both ends of a bracket" {
+  tab = open_with(["dentist (Dr Patel) on March 3"])
+  expect in_box(tab, 3) == ["Dentist (Dr Patel)"]
 }
 
 test "a half-typed line is only flagged after a pause" {
