@@ -297,3 +297,59 @@ test "no other bracket is added to a name" {
   )
   expect name_of(line) == name
 }
+
+// Each word of the name has a Z in it, apart from the "with" and "at" that join them on.
+const lines_to_bracket: List<Text> = [
+  "Zoe Zak Zed on Fridays",
+  "Fridays Zoe “Zak” Zed",
+  "Zoe Zak on Fridays with Zed Zia at noon at Zoo",
+]
+
+fn is_of_name(parts: [Str], at: Int) -> Bool {
+  parts[at].has('Z') or (parts[at] is "with" | "at" and parts[at + 1].has('Z'))
+}
+
+// Each pair says which word a bracket opens before, and which it closes after.
+fn bracketed(parts: [Str], pairs: [(Int, Int)]) -> List<Text> {
+  List.filled_by(parts.size, at => {
+    (opened, closed) = (pairs.count(it => it.0 == at), pairs.count(it => it.1 == at))
+    "{"(".repeat(opened)}{parts[at]}{")".repeat(closed)}"
+  })
+}
+
+fn is_balanced(name: Str) -> Bool {
+  var depth = 0
+  for byte in name.bytes {
+    if byte == '(' { depth += 1 } else if byte == ')' { depth -= 1 }
+    if depth < 0 { return false }
+  }
+
+  depth == 0
+}
+
+test "brackets around any words never leave half a pair, and change no word or date" (
+  drawn: List<(u8, u8)>,
+) {
+  set_time_limit(120s)
+  for plain in lines_to_bracket {
+    parts = plain.words().list()
+    pairs = drawn.first_items(4).map(it => {
+      (a, b) = (it.0 % parts.size, it.1 % parts.size)
+      (min(a, b), max(a, b))
+    })
+
+    typed = bracketed(parts, pairs)
+    :understood(original) = reading(plain) else panic("the line itself is understood")
+    :understood(reminder) = reading(typed.join(" ")) else panic("brackets flag nothing here")
+    expect is_balanced(reminder.name)
+    expect reminder.name.replace("(", "").replace(")", "") == original.name
+    expect reminder.rule == original.rule and reminder.time == original.time
+
+    // If they hold only words of the name, they're all printed just where she put them.
+    places = List.filled_by(parts.size, at => at)
+    if pairs.all(((first, last)) => places[first..=last].all(at => is_of_name(parts, at))) {
+      printed = places.filter(at => is_of_name(parts, at)).map(at => typed[at]).join(" ")
+      expect reminder.name == printed.replace("“", "").replace("”", "")
+    }
+  }
+}
