@@ -66,6 +66,8 @@ A 0 or a number from 13 to 23, by itself, is read as an hour and not a count. So
 
 **Birthdays.** A name that then ends in "birthday" or "anniversary", in quotation marks or not, comes every year if it has one date and no year. `Tom's birthday is on March 3` does, but `Joan's birthday party is on May 4` and `birthday of Tom on March 3` come once.
 
+**Brackets.** A bracket that opens and closes around words of the name keeps both ends, as in "Dentist (Dr Patel)", and an "is" that it closes on stays in. Brackets around the dates go with the dates, and one with no partner isn't given one.
+
 ## Where the brief was silent
 
 - "A day later after a holiday" is read as bin collections work: a holiday on that day, or earlier in its week from Monday on. "If it's a holiday" and "if the day before is a holiday" are narrower. A date is shifted once, even onto another holiday.

@@ -79,6 +79,7 @@ test "one touch keeps the flagged words in the name" {
     ("walk through the park on Mondays", "Walk through the park"),
     ("plan next summer on March 3", "Plan next summer"),
     ("lunch on Fridays with Ann, Joan and Tom", "Lunch with Ann, Joan and Tom"),
+    ("dentist on March 3 with Ann (forms, pen)", "Dentist with Ann (forms, pen)"),
     ("lunch on Fridays with “April”, Joan and Tom", "Lunch with April, Joan and Tom"),
   )
   expect name_of(mended(line)) == name
