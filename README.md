@@ -27,6 +27,9 @@ The proofs are about calls that return, and dates from 1970 to 2199. They don't 
 - Proved: a flagged line gives the calendar nothing, and any other gives it the whole of the rule that was read.
 - Only tested: reading the English, deciding what to flag, and saying it back. A reminder's name can be any words, so a condition that the rules under [Names](#names) don't catch is taken as part of the name. It's then printed in full on each entry, and isn't applied.
 
+**No word that she typed is lost.** It's applied, printed in the name, or flagged, unless it only joins the others.
+- Only tested, as are all the rules under [Names](#names).
+
 **Moving one occurrence never shifts the later ones.**
 - Proved: moving, skipping or putting back one date leaves every other date of that line where it was.
 
@@ -70,7 +73,12 @@ A 0 or a number from 13 to 23, by itself, is read as an hour and not a count. So
 
 ## Where the brief was silent
 
+The owner has settled these three:
 - "A day later after a holiday" is read as bin collections work: a holiday on that day, or earlier in its week from Monday on. "If it's a holiday" and "if the day before is a holiday" are narrower. A date is shifted once, even onto another holiday.
+- A quiet stretch is six days, unless she changes it.
+- From 24 point up, the month takes two sheets.
+
+The rest are the page's own choices:
 - An exception cancels a date whether it names the usual day or the shifted one.
 - "Every other Tuesday" counts from the first one on or after the day that it's written, and a button counts from a week later. Without a start, a line fills earlier days too.
 - "Tomorrow" and "March 3" are fixed when they're typed, and keep that meaning when the line is reworded. With no year, a date is the next one, though a start may be up to 60 days back.
