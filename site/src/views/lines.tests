@@ -1,6 +1,6 @@
 import clock { FakeClock }
 import test_tabs { BrowserTab, css }
-import ./steps { add, days_with, month_shown, open, open_with }
+import ./steps { add, days_with, in_box, month_shown, open, open_with }
 
 with test_tabs
 
@@ -82,6 +82,41 @@ test "a saved line that's now flagged keeps its words and its moves" with Clock 
   expect days_with(tab, "Club with Ann") == [7, 15, 21, 28]
   for _ in 0..10 { tab.click("Later") }
   expect month_shown(tab) == "November 2027" and days_with(tab, "Club with Ann") == [4, 11, 18]
+}
+
+// Opens the page on one line that was saved on January 8, 2027.
+fn open_saved(text: Str, changes: Str) -> BrowserTab {
+  notebook = `
+    {"lines":[[7,{"text":"TEXT","context":{"today":20826,"counted_from":20826,"settled":{}},
+      "changes":CHANGES,"is_example":false}]],
+    "holidays":{"country":"united_states","left_out":[],"counts_days_off":true,"own":[]}}
+    `
+  tab = open()
+  tab.store(:local, "notebook", notebook.replace("TEXT", text).replace("CHANGES", changes))
+  tab.reload()
+  tab
+}
+
+test "a saved line gets its number back, and keeps its skipped day" with Clock = january_8() {
+  tab = open_saved("15 minute walk every day", `[[20832,"skipped"]]`)
+  expect month_shown(tab) == "January 2027"
+  for day in 1..=31 {
+    walks = in_box(tab, day).filter(entry => entry.contains("walk"))
+    expect walks.join("|") == if day == 14 { "" } else { "15 minute walk" }
+  }
+}
+
+test "a saved line with an unmarked time is flagged, and keeps its move" with Clock = january_8() {
+  tab = open_saved("club on Mondays 14.30", `[[20829,{"moved":20830}]]`)
+  expect lines(tab) == ["club on Mondays 14.30"] and tab.texts(css(".line mark")) == ["14.30"]
+  expect tab.is_visible("1 line is not on the calendar yet.")
+  expect days_with(tab, "Club").is_empty()
+
+  tab.click("Change")
+  tab.type("Change the words", "club on Mondays at 14.30")
+  tab.click("Save")
+  expect not tab.is_visible("1 line is not on the calendar yet.")
+  expect days_with(tab, "Club, 2:30 pm") == [4, 12, 18, 25]
 }
 
 test "she can say what counts as a visit" {

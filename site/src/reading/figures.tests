@@ -1,0 +1,61 @@
+// Which figures are a time of day. These lines are typed on Friday, January 8, 2027.
+import ../rules/helpers { day }
+import ./reader { Context }
+import ./restating
+import ./sentence { Reading }
+
+const today = day("2027-01-08")
+
+fn reading(line: Str) -> Reading { sentence.read(line, Context { today, counted_from: today }) }
+
+// The name and all that's said back, or else the words that were flagged.
+fn said(line: Str) -> Text {
+  match reading(line) {
+    :understood(reminder) => "{reminder.name}: {restating.restate(reminder).join(" ")}"
+    :flagged(problem) => "?{line[problem.from..problem.to]}"
+  }
+}
+
+const on_march_3 = "Just once, on Wednesday, March 3, 2027"
+
+test "a dose, a room, a price or an age stays in the name" {
+  (line, expected) = each(
+    ("20 mg statin every day", "20 mg statin: Every day."),
+    ("0.25 mg digoxin every day", "0.25 mg digoxin: Every day."),
+    ("15 minute walk every day", "15 minute walk: Every day."),
+    ("doctor in suite 20 on March 3", "Doctor in suite 20: {on_march_3}."),
+    ("pay milkman 15.50 on Fridays", "Pay milkman 15.50: Every Friday."),
+    ("Emma is 18 on March 3", "Emma is 18: {on_march_3}."),
+    ("visit Joan in ward 15 on Sundays", "Visit Joan in ward 15: Every Sunday."),
+    ("kids club ages 5-15 on Fridays", "Kids club ages 5-15: Every Friday."),
+    ("take 20 mg every day", "Take 20 mg: Every day."),
+    ("15 mg statin every day at 9pm", "15 mg statin: Every day, at 9 pm."),
+    ("doctor in suite 20 on March 3 at 10am", "Doctor in suite 20: {on_march_3}, at 10 am."),
+  )
+  expect said(line) == expected
+}
+
+test "unmarked figures that can't be part of the name are flagged" {
+  (line, flagged) = each(
+    ("physio 15 Mondays", "15 Mondays"),
+    ("club on Mondays 14.30", "14.30"),
+    ("club on Mondays 10", "10"),
+  )
+  expect said(line) == "?{flagged}"
+}
+
+test "marked figures are a time" {
+  (line, expected) = each(
+    ("club on Mondays at 14", "Club: Every Monday, at 2 pm."),
+    ("club 14:30 on Mondays", "Club: Every Monday, at 2:30 pm."),
+    ("club on Mondays at 14.30", "Club: Every Monday, at 2:30 pm."),
+    ("club on Mondays from 14 to 16", "Club: Every Monday, from 2 pm to 4 pm."),
+    ("club on Mondays 14:00-16:00", "Club: Every Monday, from 2 pm to 4 pm."),
+    ("bridge Tuesdays 2 to 4pm", "Bridge: Every Tuesday, from 2:00 to 4 pm."),
+    ("club on Mondays at 0", "Club: Every Monday, at 12 am."),
+    ("club on Mondays 14 o'clock", "Club: Every Monday, at 2 pm."),
+    ("club on Mondays at 3 o'clock", "Club: Every Monday, at 3:00."),
+    ("club on Mondays 10 to noon", "Club: Every Monday, from 10:00 to 12 pm."),
+  )
+  expect said(line) == expected
+}
