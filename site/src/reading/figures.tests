@@ -59,3 +59,18 @@ test "marked figures are a time" {
   )
   expect said(line) == expected
 }
+
+test "a date may have its day first" {
+  on_march_19 = "Just once, on Friday, March 19, 2027"
+  away = "Away: Every day from June 14, 2027 to June 21, 2027."
+  (line, expected) = each(
+    ("dentist 19 March", "Dentist: {on_march_19}."),
+    ("19 March dentist", "Dentist: {on_march_19}."),
+    ("dentist 19 March at 14:30", "Dentist: {on_march_19}, at 2:30 pm."),
+    ("Tom's birthday is 15 June", "Tom's birthday: Every year on June 15."),
+    ("away 14 to 21 June", away),
+    ("away 14-21 June", away),
+    ("club 14 and 21 June", "Club: Only on June 14, 2027 and on June 21, 2027."),
+  )
+  expect said(line) == expected
+}
