@@ -2,7 +2,7 @@
 import ../rules/helpers { day }
 import ./reader { Context }
 import ./restating
-import ./sentence { Reading }
+import ./sentence { Reading, Reminder }
 
 const today = day("2027-01-08")
 
@@ -73,4 +73,80 @@ test "a date may have its day first" {
     ("club 14 and 21 June", "Club: Only on June 14, 2027 and on June 21, 2027."),
   )
   expect said(line) == expected
+}
+
+// Every hour, and a little beyond, in each way that figures are written without a mark.
+fn unmarked_figures() -> List<Text> {
+  List
+    .filled_by(26, hour => hour)
+    .flat_map(hour => ["{hour}", "{hour.zero_pad(2)}.05", "{hour}.50"])
+}
+
+// Nothing in these marks a time, though "from" does begin a date.
+const unmarked_lines: List<Text> = [
+  "book club on Thursdays",
+  "every other Tuesday , green bins",
+  "lunch on the last Friday with Ann except on holidays",
+  "eye drops daily from tomorrow",
+]
+
+test "wherever unmarked figures are put, they're printed or flagged just as 10 is" {
+  set_time_limit(120s)
+  parts = each(unmarked_lines).words().list()
+  for at in 0..=parts.size {
+    for form in ["#", ", # ,", "- #", "5-#", "# to 24", "half past #"] {
+      line = "{parts[..at].join(" ")} {form} {parts[at..].join(" ")}"
+      for figures in unmarked_figures() {
+        usual = if figures.has('.') { "10.50" } else { "10" }
+        match (reading(line.replace("#", figures)), reading(line.replace("#", usual))) {
+          (:understood(found), :understood(wanted)) => {
+            expect found.time is none and found.name.contains(figures)
+            expect found.name == wanted.name.replace(usual, figures) and found.rule == wanted.rule
+          }
+          (found, wanted) => expect found is :flagged(_) and wanted is :flagged(_)
+        }
+      }
+    }
+  }
+}
+
+const unmarked_pieces: List<Text> = """
+  club room mg 0 7 13 14 20 23 0.25 9.30 15.50 June March Mondays daily on in for and to until - ,
+  except with
+  """.words()
+  .list()
+  .map(word => "{word}")
+
+test "no line without a mark is given a time" (picks: List<u8>) {
+  set_time_limit(120s)
+  parts = picks.first_items(8).map(pick => unmarked_pieces[pick % unmarked_pieces.size])
+  for at in 0..=parts.size {
+    line = "{parts[..at].join(" ")} club daily {parts[at..].join(" ")}"
+    expect reading(line) is :flagged(_) | :understood(Reminder { time: none, .. })
+  }
+}
+
+test "any date reads the same with its day first as with its month first" {
+  set_time_limit(120s)
+  month = each("January", "Mar", "May", "December")
+  for number in 1..=31 {
+    for form in [
+      "dentist #",
+      "# dentist",
+      "Tom's birthday is #",
+      "dentist at 14 # 2028",
+      "tea # 3pm",
+    ] {
+      wanted = said(form.replace("#", "{month} {number}"))
+      expect not wanted.starts_with("?") and said(form.replace("#", "{number} {month}")) == wanted
+    }
+
+    for later in number + 1..=31 {
+      for joiner in [" to ", "-", " and ", ", "] {
+        wanted = said("away {month} {number}{joiner}{later}")
+        expect not wanted.starts_with("?")
+          and said("away {number}{joiner}{later} {month}") == wanted
+      }
+    }
+  }
 }
