@@ -27,8 +27,11 @@ The proofs are about calls that return, and dates from 1970 to 2199. They don't 
 - Proved: a flagged line gives the calendar nothing, and any other gives it the whole of the rule that was read.
 - Only tested: reading the English, deciding what to flag, and saying it back. A reminder's name can be any words, so a condition that the rules under [Names](#names) don't catch is taken as part of the name. It's then printed in full on each entry, and isn't applied.
 
-**No word that she typed is lost.** It's applied, printed in the name, or flagged, unless it only joins the others.
+**No word or number that she typed is lost.** It's applied, printed in the name, or flagged, unless it only joins the others.
 - Only tested, as are all the rules under [Names](#names).
+
+**The calendar never shows a time that she didn't give as a time.**
+- Only tested. [Times of day](#times-of-day) says what gives one, and where that rule stops.
 
 **Moving one occurrence never shifts the later ones.**
 - Proved: moving, skipping or putting back one date leaves every other date of that line where it was.
@@ -47,6 +50,24 @@ The proofs are about calls that return, and dates from 1970 to 2199. They don't 
 
 Next dates, saving, Undo and using two tabs are only tested.
 
+## Times of day
+
+Figures are a time of day only when she marks them as one:
+- after "at", or as a range after "from": `at 14.30`, `from 14 to 16`.
+- with a colon: `14:30`.
+- with "am" or "pm": `2pm`. "Noon" and "midday" are 12 pm.
+
+A marked time may be on the 24-hour clock. "O'clock" is enough of a mark for 0 and 13 to 23, but `3 o'clock` needs its "at".
+
+Any other figures are a day of the month (`dentist 19 March`), part of the name (`20 mg statin every day`), or flagged (`physio 15 Mondays`).
+
+Saved lines are read by this rule too, and keep their words and their moves.
+
+**Where this rule stops.** It goes by the marks, and not by the sense, so read what the page says back:
+- A time with no mark, where a name can be, is printed in the name: `club 14.30 on Mondays` is "Club 14.30", and so is `Mondays club 14.30`. It doesn't count in putting a day's entries in order.
+- Marked figures are a time even if she meant something else: `kids club ages from 5 to 15 on Fridays`, or `read John 3:16 on Sundays`. Quotation marks keep them in the name.
+- Figures beside a date may be read as a day: `dentist March 3, 14` is on March 3 and March 14.
+
 ## Names
 
 A line's name is whatever isn't read as a date, a time, an exception or a limit. Outside quotation marks, a line is flagged if its name would hold:
@@ -62,8 +83,6 @@ The flag marks the words, says what to write instead, and has a button to put th
 - A count anywhere else: `physio, 6 sessions, on Mondays`. That's what lets `take 2 pills every day` and `bridge in room 6, Mondays` through.
 - Another mark in place of the comma: `club on Thursdays at the hall (no meeting on Thanksgiving)`, or the same with a semicolon.
 - A comma in the first part of a name, or before any dates: `club, no meeting on Thanksgiving, on Thursdays`. That's what lets `lunch with Ann, Joan and Tom on Fridays` through.
-
-A 0 or a number from 13 to 23, by itself, is read as an hour and not a count. So `physio 15 Mondays` is every Monday at 3 pm.
 
 **"Is" and "are".** As the last word of a name, outside quotation marks, these are left out, so `bins are every Tuesday` is "Bins". Anywhere else they stay: `lunch is on Fridays with Ann` is "Lunch is with Ann".
 

@@ -90,13 +90,20 @@ const unmarked_lines: List<Text> = [
   "eye drops daily from tomorrow",
 ]
 
-test "wherever unmarked figures are put, they're printed or flagged just as 10 is" {
+test "wherever unmarked figures are put, they're read just as 10 is" {
   set_time_limit(120s)
   parts = each(unmarked_lines).words().list()
   for at in 0..=parts.size {
     for form in ["#", ", # ,", "- #", "5-#", "# to 24", "half past #"] {
       line = "{parts[..at].join(" ")} {form} {parts[at..].join(" ")}"
       for figures in unmarked_figures() {
+        // Here they're a day of the month.
+        if line.contains("tomorrow - #") and not figures.has('.') {
+          as_day = said(line.replace("#", "January {figures}"))
+          expect said(line.replace("#", figures)) == as_day.replace("?January ", "?")
+          continue
+        }
+
         usual = if figures.has('.') { "10.50" } else { "10" }
         match (reading(line.replace("#", figures)), reading(line.replace("#", usual))) {
           (:understood(found), :understood(wanted)) => {

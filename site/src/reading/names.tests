@@ -157,7 +157,7 @@ test "a number that can be read is still applied" {
   :understood(swim) = reading("swim at 9 Mondays") else panic("it's understood")
   expect swim.name == "Swim" and restating.restate(swim) == ["Every Monday, at 9:00."]
 
-  :understood(later) = reading("swim 15 Mondays") else panic("it's understood")
+  :understood(later) = reading("swim at 15 Mondays") else panic("it's understood")
   expect later.name == "Swim" and restating.restate(later) == ["Every Monday, at 3 pm."]
 }
 
@@ -193,14 +193,8 @@ const counts_in_words: List<Str> = """
 fn expect_never_ignored(count: Str) {
   expect_never_in_a_name("for {count} sessions")
   for on_days in ["Mondays", "Tue and Thu", "Sundays at 3", "Friday March 5", "weekends"] {
-    for name in ["physio for", "physio, the next", "club 1 and"] {
+    for name in ["physio", "physio for", "physio, the next", "club 1 and"] {
       expect name_of("{name} {count} {on_days}").starts_with("?")
-    }
-
-    // By themselves, these figures are hours of the 24-hour clock.
-    is_hour = count.to_int() is some(0 | 13..=23)
-    if reading("physio {count} {on_days}") is :understood(reminder) {
-      expect is_hour and reminder.name == "Physio" and reminder.time is not none
     }
 
     expect name_of("physio “{count}” {on_days}") == "Physio {count}"

@@ -51,15 +51,26 @@ pub fn Time.narrowed_to(self, other: Time) -> Time? {
 }
 
 pub fn read_time(edit reader: Reader) -> Time? {
-  lead = reader.peek()
+  (start, lead) = (reader.at, reader.peek())
   reader.accept("at|from")
   first = try read_clock(edit reader)
   last = reader.attempt(read_end)
 
-  // A number alone could be anything.
+  // Figures with no mark could be anything: a dose, a room or a day of the month.
   is_announced = lead == "at" or lead.has(':') or (lead == "from" and last is not none)
-  if not is_announced and (last else first).half is none { return none }
+  is_marked = has_mark(reader, start) or has_word(reader, start, word => word == "oclock")
+  if not is_announced and not (is_marked and (last else first).half is not none) { return none }
   if last is some(end) { :between(first, end) } else { :at(first) }
+}
+
+// This looks at the words from `start` up to here, and at the "pm" that's left over in "14 pm".
+fn has_mark(reader: Reader, start: Int) -> Bool {
+  has_word(reader, start, word => word.has(':') or word is "am" | "pm" | "noon" | "midday")
+    or reader.peek() is "am" | "pm"
+}
+
+fn has_word(reader: Reader, start: Int, is_wanted: fn(Str) -> Bool) -> Bool {
+  reader.words[start..reader.at].any(word => is_wanted(word.text))
 }
 
 // There's no such end in "from 3 to 7 June".
