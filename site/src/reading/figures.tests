@@ -157,3 +157,28 @@ test "any date reads the same with its day first as with its month first" {
     }
   }
 }
+
+test "one mark serves both ends of a range" {
+  (line, expected) = each(
+    ("club 10-11:30 on Mondays", "Club: Every Monday, from 10:00 to 11:30."),
+    ("club on Mondays 10 - 11:30", "Club: Every Monday, from 10:00 to 11:30."),
+    ("club, 10 - 11:30 on Mondays", "Club: Every Monday, from 10:00 to 11:30."),
+    ("club 2pm - 4 on Mondays", "Club: Every Monday, from 2 pm to 4:00."),
+    ("club 2 - 4pm on Mondays", "Club: Every Monday, from 2:00 to 4 pm."),
+    ("club 14 - 16:00 on Mondays", "Club: Every Monday, from 2 pm to 4 pm."),
+    ("club 2-4pm March 3", "Club: {on_march_3}, from 2:00 to 4 pm."),
+    ("club 14-16:00 March 3", "Club: {on_march_3}, from 2 pm to 4 pm."),
+  )
+  expect said(line) == expected
+}
+
+test "a dash that only sets a time off from a name or a date makes no range" {
+  (line, expected) = each(
+    ("doctor in suite 20 - 10:30 on March 3", "Doctor in suite 20: {on_march_3}, at 10:30."),
+    ("8am - 2 pills every day", "?am"),
+    ("9pm - 20 mg statin every day", "?pm"),
+    ("9am - 3 March dentist", "Dentist: {on_march_3}, at 9 am."),
+    ("dentist March 3 - 4:30", "Dentist: {on_march_3}, at 4:30."),
+  )
+  expect said(line) == expected
+}
