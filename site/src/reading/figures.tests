@@ -182,3 +182,25 @@ test "a dash that only sets a time off from a name or a date makes no range" {
   )
   expect said(line) == expected
 }
+
+test "a range with a mark at either end reads as it does after “from”" {
+  set_time_limit(120s)
+  form = each("club # on Mondays", "club on Mondays #", "# club daily", "club # March 3, 2028")
+  marked: List<Text> = ["9:30", "14:00", "0:15", "9am", "2.30 pm", "noon"]
+  for mark in marked {
+    for other in marked + ["0", "4", "10.30", "16", "23.45"] {
+      for joiner in ["-", "–", " to ", " until "] {
+        for range in ["{mark}{joiner}{other}", "{other}{joiner}{mark}"] {
+          // Straight before a month, a whole number is its day.
+          if form.contains("# March") and range.ends_with(other) and other.to_int() is not none {
+            continue
+          }
+
+          wanted = said(form.replace("#", "from {range}"))
+          expect wanted.starts_with("Club: ") and wanted.contains(", from ")
+          expect said(form.replace("#", range)) == wanted
+        }
+      }
+    }
+  }
+}
