@@ -4,6 +4,7 @@
 import ./conditions
 import ./limits
 import ./reader { Problem, Reader }
+import ./times
 import ./timing
 import ./vocabulary
 
@@ -59,6 +60,7 @@ fn refuse_limit_on_name(take ahead: Reader, follows_dates: Bool) {
 }
 
 fn is_clause_next(take ahead: Reader) -> Bool {
+  if not ahead.follows_comma() and times.end_in_doubt(copy ahead) is some(:first) { return false }
   ahead.accept("-")
   timing.read_clause(edit ahead) is not none
 }

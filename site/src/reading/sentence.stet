@@ -54,6 +54,7 @@ fn read_reminder(edit reader: Reader) -> Reminder {
 fn read_clause(edit reader: Reader, has_name: Bool) -> Clause? {
   reader.accept("-")
   if reader.accept("and|but") { return read_afterthought(edit reader) }
+  if not has_name and times.end_in_doubt(copy reader) is some(:last) { return none }
   if timing.read_clause(edit reader) is some(clause) { return clause }
 
   // "Evening class" is a name, and "Tuesday evening" is a time.

@@ -4,6 +4,7 @@ import ./vocabulary
 
 pub type Time = during(Part) | at(ClockTime) | between(ClockTime, ClockTime)
 pub type Half = am | pm
+pub type RangeEnd = first | last
 pub data ClockTime { hour: Int, minute: Int, half: Half? }
 
 pub table Part | in_words: Str      | hour: Int {
@@ -50,34 +51,50 @@ pub fn Time.narrowed_to(self, other: Time) -> Time? {
   }
 }
 
+// Figures with no mark could be anything: a dose, a room or a day of the month.
 pub fn read_time(edit reader: Reader) -> Time? {
   (start, lead) = (reader.at, reader.peek())
   reader.accept("at|from")
   first = try read_clock(edit reader)
   last = reader.attempt(read_end)
 
-  // Figures with no mark could be anything: a dose, a room or a day of the month.
-  is_announced = lead == "at" or lead.has(':') or (lead == "from" and last is not none)
-  is_marked = has_mark(reader, start) or has_word(reader, start, word => word == "oclock")
-  if not is_announced and not (is_marked and (last else first).half is not none) { return none }
+  is_announced = lead == "at" or (lead == "from" and last is not none)
+  says_oclock = reader.words[start..reader.at].any(word => word.text == "oclock")
+  is_24_hour = says_oclock and (last else first).half is not none
+  if not (is_announced or has_mark(reader, start) or is_24_hour) { return none }
   if last is some(end) { :between(first, end) } else { :at(first) }
 }
 
 // This looks at the words from `start` up to here, and at the "pm" that's left over in "14 pm".
 fn has_mark(reader: Reader, start: Int) -> Bool {
-  has_word(reader, start, word => word.has(':') or word is "am" | "pm" | "noon" | "midday")
-    or reader.peek() is "am" | "pm"
+  reader.peek() is "am" | "pm"
+    or reader.words[start..reader.at].any(
+      word => word.text.has(':') or word.text is "am" | "pm" | "noon" | "midday"
+    )
 }
 
-fn has_word(reader: Reader, start: Int, is_wanted: fn(Str) -> Bool) -> Bool {
-  reader.words[start..reader.at].any(word => is_wanted(word.text))
-}
-
-// There's no such end in "from 3 to 7 June".
+// There's no such end in "from 3 to 7 June", though there is in "3 to 7 pm June 4".
 fn read_end(edit reader: Reader) -> ClockTime? {
   if not reader.accept_range_word() { return none }
   end = try read_clock(edit reader)
-  if reader.follows_comma() or vocabulary.month(reader.peek()) is none { end } else { none }
+  is_month_next = not reader.follows_comma() and vocabulary.month(reader.peek()) is not none
+  if is_month_next and vocabulary.is_count(reader.peek(ahead: -1)) { none } else { end }
+}
+
+// A dash with spaces around it may only set a time off from a name. This says which end of a
+// seeming range could be the name's: the first in "suite 20 - 10:30", the last in "8am - 2 pills".
+pub fn end_in_doubt(take ahead: Reader) -> RangeEnd? {
+  start = ahead.at
+  if ahead.peek().has(':') { return none }
+  _ = try read_clock(edit ahead)
+  (dash, is_first_marked) = (ahead.at, has_mark(ahead, start))
+  if ahead.peek() != "-" or ahead.words[dash - 1].to == ahead.words[dash].from { return none }
+  last = try read_end(edit ahead)
+  match (is_first_marked, has_mark(ahead, dash)) {
+    (false, true) if last.half is none => :first
+    (true, false) => :last
+    else => none
+  }
 }
 
 pub fn read_part(edit reader: Reader) -> Part? {
