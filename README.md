@@ -59,7 +59,7 @@ Figures are a time of day only when she marks them as one:
 
 One mark serves both ends of a range, as in `2 to 4pm` and `10-11:30`. A marked time may be on the 24-hour clock. "O'clock" is enough of a mark for 0 and 13 to 23, but `3 o'clock` needs its "at".
 
-Any other figures are a day of the month (`dentist 19 March`), part of the name (`20 mg statin every day`), or flagged (`physio 15 Mondays`).
+Any other figures are a day of the month (`dentist 19 March`), part of the name (`20 mg statin every day`), or flagged (`physio 15 Mondays`). Where they're flagged after the dates and could be a time, as in `club on Mondays 14.30`, the flag says to put "at" before them, or "from" before a range.
 
 Saved lines are read by this rule too, and keep their words and their moves.
 

@@ -1,6 +1,7 @@
 // A few simple signs that a name holds a condition, which would be printed and never applied. They
 // look only at words that no clause has taken: those from `start` up to the reader's place.
 import ./reader { Reader }
+import ./times
 import ./vocabulary
 import ./words
 
@@ -66,7 +67,9 @@ pub fn refuse_comma(reader: Reader, start: Int) {
     // The "with" or "at" stays outside the quotation marks, since it's what joins the rest on.
     first = reader.words[start]
     rest = words.unquoted(reader.line[first.to..reader.words[reader.at - 1].to])
-    fail reader.problem(start, advice("what follows the comma", how_to_limit), fixes: [
+    var message = advice("what follows the comma", how_to_limit)
+    if times.advice_to_mark(Reader { ..reader, at }) is some(hint) { message.add(" {hint.message}") }
+    fail reader.problem(start, message, fixes: [
       "{reader.line[first.from..first.to]} “{rest.trim()}”",
     ])
   }

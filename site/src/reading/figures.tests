@@ -204,3 +204,52 @@ test "a range with a mark at either end reads as it does after “from”" {
     }
   }
 }
+
+// What the flag says to put before the figures, if anything.
+fn advised(line: Str) -> Text {
+  :flagged(problem) = reading(line) else return "not flagged"
+  words: List<Text> = ["at", "from"]
+  words.filter(word => problem.message.contains("put “{word}” before")).join(" and ")
+}
+
+test "a flag on figures that could be a time says how to mark them" {
+  (line, word) = each(
+    ("club on Mondays 14.30", "at"),
+    ("club on Mondays 10", "at"),
+    ("club on Mondays 3 o'clock", "at"),
+    ("club on Mondays from 14", "at"),
+    ("club on Monday evenings 7", "at"),
+    ("club on Mondays at the hall, 14.30", "at"),
+    ("club on Mondays 14 to 16", "from"),
+    ("club on Mondays with Ann, 2-4", "from"),
+    ("club on Mondays 24", ""),
+    ("club on Mondays 10.75", ""),
+    ("club on Mondays at 2pm 15", ""),
+    ("club on Mondays with Ann, room 6", ""),
+  )
+  expect advised(line) == word
+}
+
+test "the flag's button marks any hour or range that follows the dates" {
+  set_time_limit(120s)
+  form = each(
+    "club on Mondays #",
+    "club on Mondays - #",
+    "club on 19 March # with Ann",
+    "club every other week (#) on Fridays",
+    "club daily, #, except in May",
+  )
+  for hour in 0..=23 {
+    for (figures, word) in [
+      ("{hour}", "at"),
+      ("{hour}.30", "at"),
+      ("{hour} to 23", "from"),
+      ("0.15-{hour}", "from"),
+    ] {
+      (line, marked) = (form.replace("#", figures), form.replace("#", "{word} {figures}"))
+      :flagged(problem) = reading(line) else panic("these figures have no mark")
+      expect advised(line) == word and problem.mended(line, problem.fixes[0]) == marked
+      expect reading(marked) is :understood(Reminder { time: some(_), .. })
+    }
+  }
+}

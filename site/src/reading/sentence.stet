@@ -37,7 +37,7 @@ fn read_reminder(edit reader: Reader) -> Reminder {
       in_name += names.read_name(edit reader)
       if when.has_dates() { conditions.refuse_comma(reader, start) }
     } else {
-      fail reader.unexpected()
+      fail not_understood(reader, when)
     }
   }
 
@@ -72,6 +72,11 @@ fn read_afterthought(edit reader: Reader) -> Clause? {
 // The name can go on after the dates, as in "lunch on Fridays with Joan".
 fn is_detail_next(reader: Reader) -> Bool {
   reader.peek() is "with" | "at" and not reader.peek(ahead: 1).bytes.any(byte => byte.is_digit())
+}
+
+fn not_understood(reader: Reader, when: Timing) -> Problem {
+  if when.time is some(:at(_) | :between(_, _)) { return reader.unexpected() }
+  times.advice_to_mark(copy reader) else reader.unexpected()
 }
 
 fn said_twice(reader: Reader, start: Int) -> Problem {

@@ -1,5 +1,5 @@
 // Reads a time of day, such as "at 10:30 am", "from 2 to 4 pm" or "in the evening".
-import ./reader { Reader }
+import ./reader { Problem, Reader }
 import ./vocabulary
 
 pub type Time = during(Part) | at(ClockTime) | between(ClockTime, ClockTime)
@@ -63,6 +63,19 @@ pub fn read_time(edit reader: Reader) -> Time? {
   is_24_hour = says_oclock and (last else first).half is not none
   if not (is_announced or has_mark(reader, start) or is_24_hour) { return none }
   if last is some(end) { :between(first, end) } else { :at(first) }
+}
+
+// Says how to mark the figures that come next, if they could be a time.
+pub fn advice_to_mark(take ahead: Reader) -> Problem? {
+  ahead.accept("-")
+  start = ahead.at
+  ahead.accept("from")
+  figures_start = ahead.at
+  _ = try read_clock(edit ahead)
+  mark = if ahead.attempt(read_end) is none { "at" } else { "from" }
+  figures = ahead.typed(figures_start)
+  message = "If “{figures}” is a time of day, put “{mark}” before it."
+  ahead.problem(start, message, fixes: ["{mark} {figures}"])
 }
 
 // This looks at the words from `start` up to here, and at the "pm" that's left over in "14 pm".

@@ -84,6 +84,14 @@ test "a saved line that's now flagged keeps its words and its moves" with Clock 
   expect month_shown(tab) == "November 2027" and days_with(tab, "Club with Ann") == [4, 11, 18]
 }
 
+test "one touch marks a flagged range as a time" {
+  tab = open_with(["club on Mondays 14 to 16"])
+  expect tab.is_visible("If “14 to 16” is a time of day, put “from” before it.")
+  tab.click("Write: from 14 to 16")
+  tab.click("Add")
+  expect days_with(tab, "Club, 2 pm to 4 pm") == [1, 8, 15, 22, 29]
+}
+
 // Opens the page on one line that was saved on January 8, 2027.
 fn open_saved(text: Str, changes: Str) -> BrowserTab {
   notebook = `
