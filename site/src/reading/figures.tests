@@ -253,3 +253,9 @@ test "the flag's button marks any hour or range that follows the dates" {
     }
   }
 }
+
+test "a dose that begins with its point keeps it" {
+  expect said(".25 mg digoxin every day") == ".25 mg digoxin: Every day."
+  expect said("every day.5 mg") == "5 mg: Every day."
+  expect said("every day ...5 mg") == "5 mg: Every day."
+}
