@@ -259,3 +259,17 @@ test "a dose that begins with its point keeps it" {
   expect said("every day.5 mg") == "5 mg: Every day."
   expect said("every day ...5 mg") == "5 mg: Every day."
 }
+
+test "any amount is printed just as it was typed, wherever it is in the name" (
+  whole: u16?,
+  fraction: u8?,
+) {
+  set_time_limit(120s)
+  amount = "{whole.map(it => "{it}") else ""}{fraction.map(it => ".{it}") else ""}"
+  if amount == "" { return }
+  for name in ["{amount} mg", "({amount} mg) drops", "Take {amount} mg", "Dose {amount}"] {
+    for form in ["# daily", "daily #", "daily, #", "daily - #", "at 9pm, # daily"] {
+      expect said(form.replace("#", name)).starts_with("{name}: Every day")
+    }
+  }
+}
