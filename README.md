@@ -89,6 +89,8 @@ The flag marks the words, says what to write instead, and has a button to put th
 
 **Birthdays.** A name that then ends in "birthday" or "anniversary", in quotation marks or not, comes every year if it has one date and no year. `Tom's birthday is on March 3` does, but `Joan's birthday party is on May 4` and `birthday of Tom on March 3` come once.
 
+**Points.** A number that begins a name keeps its point, as in `.25 mg digoxin every day`.
+
 **Brackets.** A bracket that opens and closes around words of the name keeps both ends, as in "Dentist (Dr Patel)", and an "is" that it closes on stays in. Brackets around the dates go with the dates, and one with no partner isn't given one.
 
 ## Where the brief was silent

@@ -7,12 +7,20 @@ pub fn of(reader: Reader, places: [Int]) -> Text {
   // This has a place for each byte of the line.
   var is_kept = List.filled(reader.line.size, false)
   for at in without_verb(reader, places) {
-    from = if places.has(at - 1) { reader.words[at - 1].to } else { reader.words[at].from }
+    from = if places.has(at - 1) { reader.words[at - 1].to } else { start_of(reader, at) }
     is_kept[from..reader.words[at].to].fill(true)
   }
 
   keep_brackets(reader, edit is_kept)
   tidied(kept_text(reader.line, is_kept))
+}
+
+// A dot falls between words, but the one in ".25 mg" belongs to its number.
+fn start_of(reader: Reader, at: Int) -> Int {
+  from = reader.words[at].from
+  before = reader.line[..from].strip_suffix(".") else return from
+  is_full_stop = before.ends_with(".") or reader.words.get(at - 1)?.to == before.size
+  if reader.line[from].is_digit() and not is_full_stop { before.size } else { from }
 }
 
 // In "bins are every Tuesday", the verb only joins the name to its dates.
