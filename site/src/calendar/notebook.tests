@@ -22,6 +22,16 @@ test "a date that's added a year later is read from then, and an old one stays p
   expect next_two(second, "2028-03-01") == "March 3, 2028; March 17, 2028"
 }
 
+// A line that was flagged when it was saved has none of its dates recorded.
+fn kept_to_fix_later(text: Str) -> Line {
+  Line { text, context: Context { today, counted_from: today } }
+}
+
+test "a saved line that's only now understood keeps its date when it's reworded" {
+  dentist = kept_to_fix_later("dentist 19 March").reworded("Dr Patel 19 March", day("2027-04-01"))
+  expect next_two(dentist, "2027-01-01") == "March 19, 2027"
+}
+
 test "she can pick the other weeks" {
   var bins = Line("bins every other Tuesday", today)
   bins.count_from_a_week_later()
