@@ -32,6 +32,18 @@ test "a saved line that's only now understood keeps its date when it's reworded"
   expect next_two(dentist, "2027-01-01") == "March 19, 2027"
 }
 
+type DaysLater = Int where 0 <= it <= 800
+
+test "a new name changes no date, however and whenever the line was saved" (later: DaysLater) {
+  for when in ["tomorrow", "14 to 21 June", "daily for 2 weeks", "daily from Friday until 19 May"] {
+    for saved in [Line("20 mg {when}", today), kept_to_fix_later("20 mg {when}")] {
+      :understood(before) = saved.reading() else panic("the line is understood")
+      reading = saved.reworded("statin {when}", today + later).reading()
+      expect reading is :understood(after) and after.rule == before.rule
+    }
+  }
+}
+
 test "she can pick the other weeks" {
   var bins = Line("bins every other Tuesday", today)
   bins.count_from_a_week_later()
