@@ -39,7 +39,7 @@ pub fn with_examples(today: CalendarDay, holidays: Holidays) -> Notebook {
 }
 
 pub fn Line.new(text: Str, today: CalendarDay) -> Line {
-  Line { text, context: Context { today, counted_from: today } }.reworded(text, today)
+  Line { text, context: Context { today, counted_from: today } }.with_dates_settled()
 }
 
 pub fn Line.reading(self) -> Reading { sentence.read(@text, @context) }
@@ -50,9 +50,19 @@ pub fn Line.schedule(self, rule: Rule, holidays: Holidays) -> Schedule {
 
 // New dates are read from today. Old ones keep their meaning, and "every other" keeps its beat.
 pub fn Line.reworded(take self, text: Str, today: CalendarDay) -> Line {
-  var line = Line { ..self, text, context: Context { ..@context, today }, is_example: false }
-  if line.reading() is :understood(reminder) { line.context.settled = reminder.settled }
-  line
+  // If it was flagged when it was saved, and is understood now, its dates aren't yet settled.
+  before = @with_dates_settled()
+  Line {
+    ..before,
+    text,
+    context: Context { ..before.context, today },
+    is_example: false,
+  }.with_dates_settled()
+}
+
+fn Line.with_dates_settled(take self) -> Line {
+  if @reading() is :understood(reminder) { @context.settled = reminder.settled }
+  self
 }
 
 // Moves or skips one occurrence, or with none, puts it back.
