@@ -68,7 +68,10 @@ pub fn refuse_comma(reader: Reader, start: Int) {
     first = reader.words[start]
     rest = words.unquoted(reader.line[first.to..reader.words[reader.at - 1].to])
     var message = advice("what follows the comma", how_to_limit)
-    if times.advice_to_mark(Reader { ..reader, at }) is some(hint) { message.add(" {hint.message}") }
+    if times.advice_to_mark(Reader { ..reader, at }) is some(hint) {
+      message.add(" {hint.message}")
+    }
+
     fail reader.problem(start, message, fixes: [
       "{reader.line[first.from..first.to]} “{rest.trim()}”",
     ])
