@@ -35,7 +35,40 @@ pub fn Exception.covers(self, holidays: Holidays, day: Day) -> Bool {
   }
 }
 
+// Whether its start, its end, its months or one of its exceptions leaves a day out.
+pub spec fn Rule.rules_out(self, holidays: Holidays, day: Day) -> Bool {
+  (@first is some(first) and day < first)
+    or (@last is some(last) and day > last)
+    or (@only_in is some(months) and not months.has(days.month_of(day)))
+    or any exception in @exceptions {
+      match exception {
+        :months(left_out) => left_out.has(days.month_of(day))
+        :dates(spans) => any span in spans { span.first <= day <= span.last }
+        :weekdays(left_out) => left_out.has(days.weekday_of(day))
+        :picks(picks) => any pick in picks { pick.falls_on(day) }
+        :holidays => holidays.has(day)
+      }
+    }
+}
+
+// Whether a holiday on one day would shift what's due on another.
+spec fn Trigger.reaches(self, holiday: Day, usual: Day) -> Bool {
+  match self {
+    :that_day => holiday == usual
+    :day_before => holiday + 1 == usual
+    // Day 4 was a Monday.
+    :that_week => holiday <= usual and (holiday - 4).floor_div(7) == (usual - 4).floor_div(7)
+  }
+}
+
+spec fn Rule.meets_holiday(self, holidays: Holidays, usual: Day) -> Bool {
+  @shift is some(shift)
+    and any day in usual - 6..=usual { shift.trigger.reaches(day, usual) and holidays.has(day) }
+}
+
 pub fn Rule.allows(self, holidays: Holidays, day: Day) -> Bool {
+  claim result == not @rules_out(holidays, day)
+
   if @first is some(first) and day < first { return false }
   if @last is some(last) and day > last { return false }
   if @only_in is some(months) and not months.has(days.month_of(day)) { return false }
@@ -46,6 +79,13 @@ pub fn Rule.shift_days(self) -> Int { @shift?.days else 0 }
 
 // The holiday, if there is one, that shifts an occurrence from its usual day.
 pub fn Rule.holiday_behind(self, holidays: Holidays, usual: Day) -> Day? {
+  claim (result is not none) == @meets_holiday(holidays, usual)
+
+  // The holiday that she's told of is a real one, and is the cause.
+  claim if result is some(day) {
+    holidays.has(day) and @shift is some(wanted) and wanted.trigger.reaches(day, usual)
+  }
+
   shift = try @shift
   (from, to) = match shift.trigger {
     :that_day => (usual, usual)
@@ -67,15 +107,20 @@ fn Rule.shifted(self, holidays: Holidays, usual: Day) -> Day {
 // Where the sentence alone puts the occurrence whose usual day is given, if it has one. An
 // exception cancels it whether it names the usual day or the one that a holiday shifts it to.
 pub fn Rule.planned_day(self, holidays: Holidays, usual: Day) -> Day? {
-  // A day of the pattern is never lost, unless a limit or an exception rules it out.
-  claim if @pattern.falls_on(usual)
-      and @allows(holidays, usual)
-      and @allows(holidays, @shifted(holidays, usual)) {
-    result is not none
-  }
+  spec due = if @meets_holiday(holidays, usual) { usual + (@shift?.days else 0) } else { usual }
 
-  claim if result is some(day) {
-    @pattern.falls_on(usual) and (day == usual or day == usual + @shift_days())
+  // It's shifted if there's a holiday, only if there is, and by just the days that she said.
+  claim if result is some(day) { day == due }
+
+  // A day of the pattern is lost just when a limit or an exception rules it out.
+  claim (result is not none)
+    == (@pattern.falls_on(usual)
+      and not @rules_out(holidays, usual)
+      and not @rules_out(holidays, due))
+
+  // Nothing moves after a week with no holiday in it.
+  claim if result is some(day) and day != usual {
+    any earlier: Day { usual - 7 < earlier <= usual and holidays.has(earlier) }
   }
 
   // Not even a holiday puts something on a day that she has ruled out.
