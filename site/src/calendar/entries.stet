@@ -19,6 +19,21 @@ pub fn plan_for(line_id: u32, line: Line, holidays: Holidays) -> Plan? {
       result is some(plan) and identical(plan.schedule, line.schedule(reminder.rule, holidays))
   }
 
+  // Its days go by her holidays and her moves, under the name and the time that were read.
+  claim if result is some(plan) and line.reading() is :understood(reminder) {
+    plan.line_id == line_id
+      and plan.name == reminder.name
+      and plan.time == reminder.time
+      and identical(plan.schedule, Schedule {
+        rule: reminder.rule,
+        holidays,
+        changes: line.changes,
+      })
+  }
+
+  // Her tick box overrules the guess.
+  claim if result is some(plan) and line.kind is some(chosen) { plan.kind == chosen }
+
   :understood(reminder) = line.reading() else return none
   Plan {
     line_id,
@@ -26,6 +41,12 @@ pub fn plan_for(line_id: u32, line: Line, holidays: Holidays) -> Plan? {
     time: reminder.time,
     kind: line.kind else kinds.guess(reminder.name),
     schedule: line.schedule(reminder.rule, holidays),
+  }
+}
+
+pub spec fn is_one_each(plans: [Plan]) -> Bool {
+  every later in 0..plans.size {
+    every earlier in 0..later { plans[earlier].line_id != plans[later].line_id }
   }
 }
 
@@ -42,8 +63,13 @@ pub fn plans_in(notebook: Notebook) -> List<Plan> {
     }
   }
 
+  // No line is there twice.
+  claim is_one_each(result)
+
   var plans = List<Plan>()
   for id, line in notebook.lines {
+    invariant is_one_each(plans) and every plan in plans { not _rest.has(plan.line_id) }
+
     if plan_for(id, line, notebook.holidays) is some(plan) { plans.push(plan) }
   }
 
@@ -61,16 +87,50 @@ pub fn entries_on(plans: [Plan], day: Day) -> List<Entry> {
 
   claim every entry in result {
     any plan in plans {
-      plan.line_id == entry.line_id and plan.schedule.day_for(entry.usual) == day
+      plan.schedule.day_for(entry.usual) == day and entry == plan.entry(entry.usual, day)
     }
   }
 
-  plans
-    .flat_map(plan => plan.schedule.arriving_on(day).map(usual => plan.entry(usual, day)))
-    .sorted_by(entry => entry.minutes)
+  // No occurrence is there twice.
+  claim if is_one_each(plans) { result.all_distinct(entry => (entry.line_id, entry.usual)) }
+
+  claim every at in 1..result.size { result[at - 1].minutes <= result[at].minutes }
+
+  var due = List<Entry>()
+  for at, plan in plans {
+    invariant every done in plans[..at] {
+      every usual: CalendarDay {
+        if done.schedule.day_for(usual) == day { due.has(done.entry(usual, day)) }
+      }
+    }
+
+    invariant every entry in due {
+      any done in plans[..at] {
+        done.schedule.day_for(entry.usual) == day and entry == done.entry(entry.usual, day)
+      }
+    }
+
+    invariant if is_one_each(plans) { due.all_distinct(entry => (entry.line_id, entry.usual)) }
+
+    due += plan.schedule.arriving_on(day).map(usual => plan.entry(usual, day))
+  }
+
+  due.sorted_by(entry => entry.minutes)
 }
 
 fn Plan.entry(self, usual: Day, day: Day) -> Entry {
+  // Touching it finds its own line, and its own date.
+  claim result.line_id == @line_id and result.usual == usual and result.kind == @kind
+  claim result.minutes == (@time?.minutes() else -1)
+
+  // It has the whole name, the time only if there is one, and "(moved)" only if it was.
+  claim match (@time, usual == day) {
+    (none, true) => result.text == @name
+    (none, false) => result.text == "{@name} (moved)"
+    (some(time), true) => result.text == "{@name}, {time.on_calendar()}"
+    (some(time), false) => result.text == "{@name}, {time.on_calendar()} (moved)"
+  }
+
   at_time = @time.map(time => ", {time.on_calendar()}") else ""
   moved = if usual == day { "" } else { " (moved)" }
   Entry {

@@ -12,3 +12,8 @@ test "a day's entries run from morning to night" {
 
 expect texts(["bins every Tuesday unless it snows"], "2027-03-02").is_empty()
 expect texts(["bins Tuesdays, a day later after a holiday"], "2027-06-02") == ["Bins (moved)"]
+
+test "entries at the same time keep the order of her lines" {
+  lines = ["tea daily at 4pm", "walk daily", "pills daily at 16:00", "bins daily", "cat daily"]
+  expect texts(lines, "2027-03-02") == ["Walk", "Bins", "Cat", "Tea, 4 pm", "Pills, 4 pm"]
+}

@@ -21,6 +21,16 @@ pub fn Schedule.day_for(self, usual: Day) -> Day? {
   // A date that she hasn't touched is just where the sentence puts it.
   claim if @change_to(usual) is none { result == @rule.planned_day(@holidays, usual) }
 
+  // One that she has moved is where she put it, for as long as the sentence has that date.
+  claim every changed, change in @changes {
+    if changed == usual {
+      match change {
+        :moved(day) if @rule.planned_day(@holidays, usual) is not none => result == day
+        else => result is none
+      }
+    }
+  }
+
   planned = try @rule.planned_day(@holidays, usual)
   match @change_to(usual) {
     some(:moved(day)) => day
