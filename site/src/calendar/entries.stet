@@ -121,7 +121,13 @@ pub fn entries_on(plans: [Plan], day: Day) -> List<Entry> {
 fn Plan.entry(self, usual: Day, day: Day) -> Entry {
   // Touching it finds its own line, and its own date.
   claim result.line_id == @line_id and result.usual == usual and result.kind == @kind
-  claim result.minutes == (@time?.minutes() else -1)
+
+  // One with no time sorts before any that has one.
+  claim if @time is some(time) {
+    result.minutes == time.minutes() >= 0
+  } else {
+    result.minutes == -1
+  }
 
   // It has the whole name, the time only if there is one, and "(moved)" only if it was.
   claim match (@time, usual == day) {

@@ -17,3 +17,8 @@ test "entries at the same time keep the order of her lines" {
   lines = ["tea daily at 4pm", "walk daily", "pills daily at 16:00", "bins daily", "cat daily"]
   expect texts(lines, "2027-03-02") == ["Walk", "Bins", "Cat", "Tea, 4 pm", "Pills, 4 pm"]
 }
+
+test "an evening that runs past midnight comes at the end of its day" {
+  expect texts(["party tomorrow from 10 to 1am", "tea daily at 4pm", "bins daily"], "2027-03-02")
+    == ["Bins", "Tea, 4 pm", "Party, 10:00 to 1 am"]
+}

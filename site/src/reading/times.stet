@@ -5,7 +5,9 @@ import ./vocabulary
 pub type Time = during(Part) | at(ClockTime) | between(ClockTime, ClockTime)
 pub type Half = am | pm
 pub type RangeEnd = first | last
-pub data ClockTime { hour: Int, minute: Int, half: Half? }
+pub type Hour = Int where 1 <= it <= 12
+pub type Minute = Int where 0 <= it <= 59
+pub data ClockTime { hour: Hour, minute: Minute, half: Half? }
 
 pub table Part | in_words: Str      | hour: Int {
   morning      | "in the morning"   | 8
@@ -32,6 +34,17 @@ pub fn Time.in_words(self) -> Text {
 
 // Minutes from midnight, which are a guess if need be. They only put a day's entries in order.
 pub fn Time.minutes(self) -> Int {
+  claim 0 <= result < 24 * 60
+
+  // Where she said am or pm, it's no guess.
+  claim match self {
+    :at(clock) | :between(clock, _) if clock.half is some(half) => result / 60 % 12
+        == clock.hour % 12
+      and result % 60 == clock.minute
+      and (result < 12 * 60) == (half == :am)
+    else => true
+  }
+
   match self {
     :during(part) => part.hour * 60
     :at(clock) => clock.minutes()
@@ -151,8 +164,9 @@ fn ClockTime.minutes(self) -> Int {
   (@hour % 12 + if (@half else likely) == :pm { 12 } else { 0 }) * 60 + @minute
 }
 
-// In "7 to 9 pm", the 7 is in the evening too.
+// In "7 to 9 pm", the 7 is in the evening too. In "10 to 1 am", the 10 is before midnight.
 fn ClockTime.minutes_before(self, end: ClockTime) -> Int {
   if @half is not none { return @minutes() }
-  end.minutes() - (end.minutes() - @minutes()).floor_mod(12 * 60)
+  length = (end.minutes() - @minutes()).floor_mod(12 * 60)
+  (end.minutes() - length).floor_mod(24 * 60)
 }
