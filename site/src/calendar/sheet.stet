@@ -30,7 +30,33 @@ fn Item.height(self, size: LetterSize) -> Size? {
 }
 
 pub fn days_in(month: YearMonth) -> Span {
+  claim result.first == month.first_day().day_number()
+  claim result.last - result.first + 1 == time.days_in_month(month.year, month.month)
+
   Span { first: month.first_day().day_number(), last: month.last_day().day_number() }
+}
+
+spec fn Week.days(self) -> [Day] { @boxes.map(box => box.day) }
+
+spec fn days_of(weeks: [Week]) -> [Day] { weeks.flat_map(week => week.days()) }
+
+// Between them, the box and the list below have the day's entries and then its holidays.
+spec fn DayBox.has_whole_day(self, plans: [Plan], holidays: Holidays) -> Bool {
+  @shown + @continued
+    == entries.entries_on(plans, @day).map(entry => Item.reminder(entry))
+      + holidays.names_on(@day).map(name => Item.holiday(name))
+}
+
+// The box doesn't overflow, and the list only begins with something that wouldn't have fitted.
+spec fn DayBox.is_filled(self, room: Int, size: LetterSize) -> Bool {
+  opaque
+  heights = @shown.map(item => item.height(size))
+  used = heights.sum(height => height else 0)
+  used <= room
+    and (every height in heights { height is not none })
+    and if @continued.first() is some(next) and next.height(size) is some(needed) {
+      used + needed > room
+    }
 }
 
 pub fn lay_out(
@@ -40,24 +66,109 @@ pub fn lay_out(
   first_weekday: Weekday,
   size: LetterSize,
 ) -> List<Week> {
-  span = days_in(month)
-  var weeks = List<Week>()
-  for start in days.on_or_after(span.first - 6, first_weekday)..=span.last by 7 {
-    in_month = List.filled_by(7, column => start + column).filter(day => span.has(day))
-    weeks.push(Week { start, room: 0, boxes: in_month.map(day => DayBox(plans, holidays, day)) })
+  // Each day of the month has one box, in order, and no other day has any.
+  claim days_of(result) == range_list(days_in(month).first, days_in(month).last + 1)
+
+  // Each stands under its own weekday.
+  claim every week in result {
+    days.weekday_of(week.start) == first_weekday
+      and every box in week.boxes { week.start <= box.day < week.start + 7 }
   }
 
-  rooms = size.rooms(weeks.map(week => week.need(size)))
-  for at, edit week in weeks {
-    week.room = rooms[at]
-    for edit box in week.boxes { box.fill(rooms[at], size) }
+  claim every week in result {
+    every box in week.boxes { box.has_whole_day(plans, holidays) }
+  }
+
+  claim every week in result {
+    every box in week.boxes { box.is_filled(week.room, size) }
+  }
+
+  unfilled = weeks_in(plans, holidays, days_in(month), first_weekday)
+  rooms = size.rooms(unfilled.map(week => week.need(size)))
+  var weeks = List<Week>()
+  for at, week in unfilled {
+    invariant weeks.size == at
+    invariant every done in 0..at {
+      weeks[done].start == unfilled[done].start and weeks[done].days() == unfilled[done].days()
+    }
+
+    invariant every done in weeks {
+      every box in done.boxes { box.has_whole_day(plans, holidays) }
+    }
+
+    invariant every done in weeks {
+      every box in done.boxes { box.is_filled(done.room, size) }
+    }
+
+    invariant every done in weeks {
+      days.weekday_of(done.start) == first_weekday
+        and every box in done.boxes { done.start <= box.day < done.start + 7 }
+    }
+
+    weeks.push(week.filled(rooms[at], size))
+  }
+
+  proof flat_map_same(weeks, week => week.days(), unfilled, week => week.days())
+  weeks
+}
+
+fn weeks_in(plans: [Plan], holidays: Holidays, span: Span, first_weekday: Weekday) -> List<Week> {
+  require span.first <= span.last
+  claim days_of(result) == range_list(span.first, span.last + 1)
+  claim every week in result {
+    days.weekday_of(week.start) == first_weekday
+      and every box in week.boxes { week.start <= box.day < week.start + 7 }
+  }
+
+  claim every week in result {
+    every box in week.boxes { box.has_whole_day(plans, holidays) }
+  }
+
+  var weeks = List<Week>(), start = days.on_or_after(span.first - 6, first_weekday)
+  while start <= span.last {
+    invariant start > span.first - 7 and days.since_monday(start) == Int(first_weekday)
+    invariant days_of(weeks) == range_list(span.first, start.clamp(span.first, span.last + 1))
+
+    weeks.push(Week(plans, holidays, span, start))
+    start += 7
   }
 
   weeks
 }
 
+fn Week.new(plans: [Plan], holidays: Holidays, span: Span, start: Day) -> Week {
+  require span.first - 7 < start <= span.last and span.first <= span.last
+  claim result.start == start
+  claim result.days() == range_list(max(start, span.first), min(start + 6, span.last) + 1)
+  claim every box in result.boxes {
+    start <= box.day < start + 7 and box.has_whole_day(plans, holidays)
+  }
+
+  (first, last) = (max(start, span.first), min(start + 6, span.last))
+  Week {
+    start,
+    room: 0,
+    boxes: List.filled_by(last + 1 - first, at => DayBox(plans, holidays, first + at)),
+  }
+}
+
+fn Week.filled(take self, room: Size, size: LetterSize) -> Week {
+  claim result.start == old @start and result.room == room and result.boxes.size == old @boxes.size
+  claim every at, box in result.boxes {
+    box.day == (old @boxes)[at].day
+      and box.shown + box.continued == (old @boxes)[at].shown + (old @boxes)[at].continued
+      and box.is_filled(room, size)
+  }
+
+  @room = room
+  for edit box in @boxes { box.fill(room, size) }
+  self
+}
+
 // Everything starts in the list below, and is brought up if there's room.
 fn DayBox.new(plans: [Plan], holidays: Holidays, day: Day) -> DayBox {
+  claim result.day == day and result.has_whole_day(plans, holidays)
+
   reminders = entries.entries_on(plans, day).map(entry => Item.reminder(entry))
   DayBox {
     day,
@@ -69,6 +180,7 @@ fn DayBox.new(plans: [Plan], holidays: Holidays, day: Day) -> DayBox {
 fn DayBox.fill(edit self, room: Size, size: LetterSize) {
   // However crowded the day, nothing is dropped, repeated or put out of order.
   claim @shown + @continued == old @shown + old @continued
+  claim @day == old @day and @is_filled(room, size)
 
   items = @shown + @continued
   count = count_that_fit(items.map(item => item.height(size)), room)
