@@ -31,15 +31,32 @@ pub fn LetterSize.weeks_on_a_sheet(self) -> Size {
   if @points >= 24 { 3 } else { 6 }
 }
 
+// Whether weeks with these heights for entries go on one sheet, with their dates and the headings.
+spec fn LetterSize.fits_a_sheet(self, rooms: [Size]) -> Bool {
+  headings = @line_height() * 5 / 2 + headings_gap
+  headings + rooms.size * (@line_height() + week_gap) + rooms.sum() <= sheet_height
+}
+
+// Whether a month's weeks go on one sheet, or from 24 point up, three to a sheet on two.
+pub spec fn LetterSize.fits_the_paper(self, rooms: [Size]) -> Bool {
+  opaque
+  if @points < 24 { return @fits_a_sheet(rooms) }
+  3 < rooms.size <= 6 and @fits_a_sheet(rooms[..3]) and @fits_a_sheet(rooms[3..])
+}
+
 // Each week's height for entries, given the height that each could use.
 pub fn LetterSize.rooms(self, needs: [Int]) -> List<Size> {
-  weeks = min(needs.size, @weeks_on_a_sheet())
-  var rooms = List<Size>()
-  for sheet in needs.chunks(weeks) {
-    rooms += share(@room_for_entries(weeks) * sheet.size / weeks, sheet)
-  }
+  require 4 <= needs.size <= 6
+  claim result.size == needs.size and @fits_the_paper(result)
 
-  rooms
+  // However busy the other weeks are, one that needs a line gets it.
+  claim every week, room in result { room >= min(needs[week], @entry_height(1)) }
+
+  weeks = min(needs.size, @weeks_on_a_sheet())
+  room = @room_for_entries(weeks)
+  first_sheet = share(room, needs[..weeks])
+  if weeks == needs.size { return first_sheet }
+  first_sheet + share(room * (needs.size - weeks) / weeks, needs[weeks..])
 }
 
 // The height that's left for entries, after the title, the weekdays and each week's dates.
@@ -55,8 +72,25 @@ fn share(total: Size, needs: [Int]) -> List<Size> {
   // The weeks never add up to more than the sheet.
   claim result.size == needs.size and result.sum() == total
 
+  // No week goes short while another has more than it needs, or more than an even share.
+  claim every short, room in result {
+    if room < needs[short] {
+      every other in 0..needs.size { result[other] <= min(max(needs[other], 0), room + 1) }
+    }
+  }
+
+  claim every week, room in result { room >= min(needs[week], total / needs.size) }
+
   var rooms = List.filled(needs.size, Size(0))
-  for _ in 0..total { rooms[neediest(rooms, needs)] += 1 }
+  for _ in 0..total {
+    invariant every short, room in rooms {
+      if room < needs[short] {
+        every other in 0..needs.size { rooms[other] <= min(max(needs[other], 0), room + 1) }
+      }
+    }
+
+    rooms[neediest(rooms, needs)] += 1
+  }
 
   rooms
 }

@@ -83,11 +83,15 @@ pub fn lay_out(
     every box in week.boxes { box.is_filled(week.room, size) }
   }
 
+  // The weeks fit on the paper, and each has room for a line at least.
+  claim size.fits_the_paper(result.map(week => week.room))
+  claim every week in result { week.room >= size.entry_height(1) }
+
   unfilled = weeks_in(plans, holidays, days_in(month), first_weekday)
   rooms = size.rooms(unfilled.map(week => week.need(size)))
   var weeks = List<Week>()
   for at, week in unfilled {
-    invariant weeks.size == at
+    invariant weeks.size == at and weeks.map(done => done.room) == rooms[..at]
     invariant every done in 0..at {
       weeks[done].start == unfilled[done].start and weeks[done].days() == unfilled[done].days()
     }
@@ -113,7 +117,8 @@ pub fn lay_out(
 }
 
 fn weeks_in(plans: [Plan], holidays: Holidays, span: Span, first_weekday: Weekday) -> List<Week> {
-  require span.first <= span.last
+  require 28 <= span.last + 1 - span.first <= 31
+  claim 4 <= result.size <= 6
   claim days_of(result) == range_list(span.first, span.last + 1)
   claim every week in result {
     days.weekday_of(week.start) == first_weekday
@@ -126,7 +131,8 @@ fn weeks_in(plans: [Plan], holidays: Holidays, span: Span, first_weekday: Weekda
 
   var weeks = List<Week>(), start = days.on_or_after(span.first - 6, first_weekday)
   while start <= span.last {
-    invariant start > span.first - 7 and days.since_monday(start) == Int(first_weekday)
+    invariant span.first - 7 < start - 7 * weeks.size <= span.first and start <= span.last + 7
+    invariant days.since_monday(start) == Int(first_weekday)
     invariant days_of(weeks) == range_list(span.first, start.clamp(span.first, span.last + 1))
 
     weeks.push(Week(plans, holidays, span, start))
@@ -210,6 +216,8 @@ fn count_that_fit(heights: [Size?], room: Size) -> Size {
 
 // Even an empty week gets a line, to write on.
 fn Week.need(self, size: LetterSize) -> Int {
+  claim result >= size.entry_height(1)
+
   tallest = @boxes.map(box => box.continued.sum(item => item.height(size) else 0)).max() else 0
   max(tallest, size.entry_height(1))
 }
