@@ -76,6 +76,13 @@ pub fn plans_in(notebook: Notebook) -> List<Plan> {
   plans
 }
 
+// This is quicker than making the day's entries, and `entries_on` claims that they agree.
+pub fn has_visit(plans: [Plan], day: Day) -> Bool { plans.any(plan => plan.is_visit_on(day)) }
+
+fn Plan.is_visit_on(self, day: Day) -> Bool {
+  @kind == :visit and not @schedule.arriving_on(day).is_empty()
+}
+
 // Those with no time come first, and the rest follow through the day.
 pub fn entries_on(plans: [Plan], day: Day) -> List<Entry> {
   // Everything that's due is there, and nothing else is.
@@ -95,6 +102,7 @@ pub fn entries_on(plans: [Plan], day: Day) -> List<Entry> {
   claim if is_one_each(plans) { result.all_distinct(entry => (entry.line_id, entry.usual)) }
 
   claim every at in 1..result.size { result[at - 1].minutes <= result[at].minutes }
+  claim result.any(entry => entry.kind == :visit) == any plan in plans { plan.is_visit_on(day) }
 
   var due = List<Entry>()
   for at, plan in plans {
@@ -112,7 +120,13 @@ pub fn entries_on(plans: [Plan], day: Day) -> List<Entry> {
 
     invariant if is_one_each(plans) { due.all_distinct(entry => (entry.line_id, entry.usual)) }
 
-    due += plan.schedule.arriving_on(day).map(usual => plan.entry(usual, day))
+    invariant due.any(entry => entry.kind == :visit)
+      == any done in plans[..at] { done.is_visit_on(day) }
+
+    arriving = plan.schedule.arriving_on(day).map(usual => plan.entry(usual, day))
+    prove arriving.is_empty() or arriving[0].kind == plan.kind
+    prove arriving.any(entry => entry.kind == :visit) == plan.is_visit_on(day)
+    due += arriving
   }
 
   due.sorted_by(entry => entry.minutes)

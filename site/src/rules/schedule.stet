@@ -75,9 +75,40 @@ pub fn Schedule.arriving_on(self, day: Day) -> List<Day> {
 }
 
 pub fn Schedule.upcoming(self, from: Day, count: Size) -> List<Occurrence> {
+  // Each is on the calendar on that day, and they're in order, once each.
+  claim result.size <= count
+  claim every next in result { next.day >= from and @day_for(next.usual) == next.day }
+  claim every later in 0..result.size {
+    every earlier in 0..later {
+      result[earlier].day <= result[later].day and result[earlier].usual != result[later].usual
+    }
+  }
+
+  // One is only left out if the list is full, of dates that are no later.
+  claim every usual: CalendarDay {
+    if @day_for(usual) is some(day) and from <= day <= from + 366 * years_searched {
+      result.has(Occurrence { usual, day })
+        or (result.size == count and every next in result { next.day <= day })
+    }
+  }
+
   var found = List<Occurrence>()
-  for day in from..=@end_of_search(from) {
-    for usual in @arriving_on(day) { found.push(Occurrence { usual, day }) }
+  for day in from..@end_of_search(from) + 1 {
+    invariant found.size <= count
+    invariant every next in found { from <= next.day < day and @day_for(next.usual) == next.day }
+    invariant every later in 0..found.size {
+      every earlier in 0..later {
+        found[earlier].day <= found[later].day and found[earlier].usual != found[later].usual
+      }
+    }
+
+    invariant every usual: CalendarDay {
+      if @day_for(usual) is some(done) and from <= done < day {
+        found.has(Occurrence { usual, day: done })
+      }
+    }
+
+    found += @arriving_on(day).map(usual => Occurrence { usual, day })
     if found.size >= count { return found[..count] }
   }
 
@@ -86,13 +117,27 @@ pub fn Schedule.upcoming(self, from: Day, count: Size) -> List<Occurrence> {
 
 // Stopping where a line ends keeps the page quick when she has many old appointments.
 fn Schedule.end_of_search(self, from: Day) -> Day {
+  claim every usual: CalendarDay {
+    if @day_for(usual) is some(day) and day <= from + 366 * years_searched { day <= result }
+  }
+
   limit = from + 366 * years_searched
   var end = @rule.last else limit
   if @rule.pattern is :dates(spans) {
     end = (spans.map(span => span.last).max() else from) + @rule.shift_days().abs()
   }
 
+  prove every usual: CalendarDay {
+    if @rule.planned_day(@holidays, usual) is some(day) and day <= limit { day <= end }
+  }
+
+  spec unmoved = end
   for _, change in @changes {
+    invariant end >= unmoved
+    invariant every done, made in @changes {
+      _rest.has(done) or made is not :moved(to) or to <= end
+    }
+
     if change is :moved(day) { end = max(end, day) }
   }
 
