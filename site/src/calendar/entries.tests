@@ -22,3 +22,17 @@ test "an evening that runs past midnight comes at the end of its day" {
   expect texts(["party tomorrow from 10 to 1am", "tea daily at 4pm", "bins daily"], "2027-03-02")
     == ["Bins", "Tea, 4 pm", "Party, 10:00 to 1 am"]
 }
+
+// Memorial Day is Monday, May 31.
+test "a holiday doesn't shift a date past its line's end, or out of its month" {
+  pills = "pills daily from May 24 until May 31, a day later after a holiday"
+  expect texts([pills], "2027-05-30") == ["Pills"] and texts([pills], "2027-06-01").is_empty()
+
+  bill = "bill monthly on the last day, only in May, the next day if it's a holiday"
+  expect texts([bill], "2028-05-31") == ["Bill"] and texts([bill], "2027-06-01").is_empty()
+}
+
+test "a holiday may shift a yearly date into the next month" {
+  fair = "fair on the last Monday in May, a day later after a holiday"
+  expect texts([fair], "2027-06-01") == ["Fair (moved)"]
+}

@@ -1,6 +1,6 @@
 // Gathers the clauses that say when, in any order, and makes one rule of them. A clause is never
 // dropped: one that's repeated, or doesn't go with the rest, is a problem.
-import ../rules/days { Day, Month, Span }
+import ../rules/days { CalendarDay, Day, Month, Span }
 import ../rules/pattern { Pattern }
 import ../rules/rule { Exception, HolidayShift, Rule }
 import ./exceptions
@@ -54,6 +54,35 @@ fn refuse_narrowed_exception(take ahead: Reader) {
 
 // Returns false if the line has already said that kind of thing.
 pub fn Timing.add(edit self, clause: Clause) -> Bool {
+  spec before = old self
+
+  // A clause is taken whole, and never in place of an earlier one.
+  claim match clause {
+    :shift(shift) => result == (before.shift is none)
+      and if result { self == Timing { ..before, shift } }
+    :except(found) => result
+      and @exceptions == before.exceptions + found
+      and self == Timing { ..before, exceptions: @exceptions }
+    :limit(:start(first)) => result == (before.first is none)
+      and if result { self == Timing { ..before, first } }
+    :limit(:end(end)) => result == (before.end is none)
+      and if result { self == Timing { ..before, end } }
+    :limit(:between(span)) => result == (before.first is none and before.end is none)
+      and if result {
+        self == Timing { ..before, first: span.first, end: End.on(:exact(span.last)) }
+      }
+    :limit(:only_in(only_in)) => result == (before.only_in is none)
+      and if result { self == Timing { ..before, only_in } }
+    :how_often(how_often) => result == (before.how_often is none)
+      and if result { self == Timing { ..before, how_often } }
+    :which_days(which_days) => result == (before.which_days is none)
+      and if result { self == Timing { ..before, which_days } }
+    :time(added) => {
+      time = if before.time is some(earlier) { earlier.narrowed_to(added) } else { some(added) }
+      result == (time is not none) and if result { self == Timing { ..before, time } }
+    }
+  }
+
   match clause {
     :shift(shift) => fill(edit @shift, shift)
     :except(found) => {
@@ -80,14 +109,20 @@ fn fill<T: Owned>(edit slot: T?, take value: T) -> Bool { replace(edit slot, som
 pub fn Timing.has_dates(self) -> Bool { self != Timing { time: @time } }
 
 pub fn Timing.rule(self, edit reader: Reader) -> Rule {
+  claim if succeeds { result.exceptions == @exceptions and result.shift == @shift }
+
   var last: Day? = none
   if @end is some(end) { last = end.last_day(edit reader, @first) }
   if (@first, last) is (some(a), some(b)) and a > b {
     fail reader.problem(0, "This ends before it begins.")
   }
 
-  var rule = Rule {
-    pattern: @pattern(reader, last),
+  @rule_with(@pattern(reader, last), last)
+}
+
+fn Timing.rule_with(self, pattern: Pattern, last: Day?) -> Rule {
+  spec as_said = Rule {
+    pattern,
     only_in: @only_in,
     first: @first,
     last,
@@ -95,14 +130,42 @@ pub fn Timing.rule(self, edit reader: Reader) -> Rule {
     shift: @shift,
   }
 
-  // These two say the same thing in a way that reads back better.
-  if (rule.pattern, @only_in) is (:monthly([pick], 1, _), some([month])) {
-    rule = Rule { ..rule, pattern: :yearly(month, pick), only_in: none }
-  } else if (rule.pattern, @first, last) is (:daily(1, _), some(a), some(b)) {
-    rule = Rule { ..rule, pattern: :dates([Span { first: a, last: b }]), first: none, last: none }
+  claim result.exceptions == @exceptions and result.shift == @shift
+
+  // However it's worded, the rule has just the days that the clauses give between them.
+  claim every day: CalendarDay {
+    if pattern.falls_on(day) returns is_due {
+      (result.pattern.falls_on(day) and result.is_within_limits(day))
+        == (is_due and as_said.is_within_limits(day))
+    }
   }
 
-  rule
+  // If a holiday can shift it, the limits are still there to stop it. But "the last Monday in May"
+  // is a date and not a limit, and may be shifted into June.
+  claim @shift is none
+    or result == as_said
+    or (@could_be_yearly()
+      and (pattern, @only_in) is (:monthly([pick], 1, _), some([month]))
+      and result == Rule { ..as_said, pattern: :yearly(month, pick), only_in: none })
+
+  rule = Rule {
+    pattern,
+    only_in: @only_in,
+    first: @first,
+    last,
+    exceptions: @exceptions,
+    shift: @shift,
+  }
+
+  // These two read back better, but have no limit left to stop a date that a holiday has shifted.
+  if (pattern, @only_in) is (:monthly([pick], 1, _), some([month]))
+      and (@shift is none or @could_be_yearly()) {
+    Rule { ..rule, pattern: :yearly(month, pick), only_in: none }
+  } else if (pattern, @first, last, @shift) is (:daily(1, _), some(a), some(b), none) {
+    Rule { ..rule, pattern: :dates([Span { first: a, last: b }]), first: none, last: none }
+  } else {
+    rule
+  }
 }
 
 fn Timing.pattern(self, reader: Reader, last: Day?) -> Pattern {

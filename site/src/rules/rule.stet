@@ -35,20 +35,22 @@ pub fn Exception.covers(self, holidays: Holidays, day: Day) -> Bool {
   }
 }
 
+pub spec fn Rule.is_within_limits(self, day: Day) -> Bool {
+  (@first else day) <= day <= (@last else day)
+    and if @only_in is some(months) { months.has(days.month_of(day)) }
+}
+
 // Whether its start, its end, its months or one of its exceptions leaves a day out.
-pub spec fn Rule.rules_out(self, holidays: Holidays, day: Day) -> Bool {
-  (@first is some(first) and day < first)
-    or (@last is some(last) and day > last)
-    or (@only_in is some(months) and not months.has(days.month_of(day)))
-    or any exception in @exceptions {
-      match exception {
-        :months(left_out) => left_out.has(days.month_of(day))
-        :dates(spans) => any span in spans { span.first <= day <= span.last }
-        :weekdays(left_out) => left_out.has(days.weekday_of(day))
-        :picks(picks) => any pick in picks { pick.falls_on(day) }
-        :holidays => holidays.has(day)
-      }
+spec fn Rule.rules_out(self, holidays: Holidays, day: Day) -> Bool {
+  not @is_within_limits(day) or any exception in @exceptions {
+    match exception {
+      :months(left_out) => left_out.has(days.month_of(day))
+      :dates(spans) => any span in spans { span.first <= day <= span.last }
+      :weekdays(left_out) => left_out.has(days.weekday_of(day))
+      :picks(picks) => any pick in picks { pick.falls_on(day) }
+      :holidays => holidays.has(day)
     }
+  }
 }
 
 // Whether a holiday on one day would shift what's due on another.
