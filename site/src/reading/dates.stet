@@ -162,9 +162,11 @@ fn read_number(edit reader: Reader) -> Int? {
   number = try (vocabulary.ordinal(reader.peek()) else reader.peek().parse_digits(10))
   reader.at += 1
 
-  // These are "3 pm" and "the 3rd Friday".
+  // These are "3 pm", "3 days later" and "the 3rd Friday".
   next = if reader.follows_comma() { "" } else { reader.peek() }
-  if number > 99 or next is "am" | "pm" | "oclock" or vocabulary.weekday(next) is not none {
+  if number > 99
+      or next is "am" | "pm" | "oclock" | "days"
+      or vocabulary.weekday(next) is not none {
     return none
   }
 

@@ -45,6 +45,11 @@ test "so is every limit and exception" {
     == "Every Monday. It comes 3 days earlier if that day is a holiday."
 }
 
+test "the days of a shift aren't taken for one more date" {
+  expect said("Mondays except March 8, 2 days later on holidays")
+    == "Every Monday. Not on March 8, 2027. It comes 2 days later if that day is a holiday."
+}
+
 test "a date that isn't the usual one has a reason" {
   var bins = Schedule {
     rule: understood("Tuesdays, a day later after a holiday").rule,
