@@ -109,3 +109,80 @@ test "so it does in any longer line that's accepted" (picks: List<(u8, Bool)>) {
     .map(((pick, has_comma)) => "{if has_comma { ", " } else { "" }}{clauses[pick % clauses.size]}")
   for clause in clauses { expect_every_word_to_count("club {clause} {rest.join(" ")}") }
 }
+
+fn mended(line: Str) -> Text {
+  :flagged(problem) = reading(line) else return "not flagged"
+  problem.mended(line, problem.fixes[0])
+}
+
+test "a stay isn't cut down to its first day, or to nothing" {
+  for date in ["on June 3", "tomorrow", "3 June 2028", "this Monday", "June 3 and 10", "June 3-5"] {
+    for end in ["for 3 days", "for a week", "for the next 2 years", "ending July 9, 2028"] {
+      for form in ["trip # @", "trip @, #", "# trip with Ann, @"] {
+        line = form.replace("#", date).replace("@", end)
+        expect (line, said(line)[..1]) == (line, "?")
+      }
+    }
+  }
+
+  expect said("trip on June 3 with Ann until June 9").starts_with("?")
+  expect said(mended("trip on June 3 for 2 weeks"))
+    == "Trip: Every day from June 3, 2027 to June 16, 2027."
+  expect said("our anniversary is June 12, for 2 years")
+    == "Our anniversary: Every year on June 12. Not after January 7, 2029."
+}
+
+test "“for” only ends a line if it says for how long" {
+  for part in ["morning", "afternoon", "evening", "night"] {
+    expect said("set alarm for {part} every day") == "Set alarm for {part}: Every day."
+  }
+
+  expect said("lay out clothes for the next day every evening")
+    == "Lay out clothes for the next day: Every day, in the evening."
+  expect said("meal plan for week on Sundays") == "?week"
+  expect said("pills daily for a week") == "Pills: Every day. Not after January 14, 2027."
+  expect said("pills daily for the next week") == said("pills daily for one week")
+}
+
+test "“every Tuesday” never puts anything on another day of the week" {
+  for ahead in 1..=14 {
+    (weekday, date) = (days.weekday_of(today + ahead).label, days.short(today + ahead))
+    for line in ["club every {weekday}, {date}", "club each {weekday} {date}"] {
+      expect said(line).starts_with("?")
+      expect said(mended(line)).starts_with("Club: Every {weekday}. Not before {date}, 2027.")
+    }
+  }
+}
+
+test "a run of days that ends with bare figures never goes round the year" {
+  expect said("Ann visiting tomorrow until 5") == "?tomorrow until 5"
+  for start in ["tomorrow", "January 9", "January 9, 2027", "2027-01-09", "from tomorrow"] {
+    for number in 1..=31 {
+      line = "Ann {start} until {number}"
+      if number < 9 {
+        expect said(line).starts_with("?")
+      } else {
+        expect said(line) == said("Ann January 9 to January {number}")
+      }
+    }
+  }
+}
+
+test "“except from” isn't applied to one day or month alone" {
+  for start in ["March 3", "tomorrow", "May", "Monday", "March 3 and 10"] {
+    expect said("pills daily {each("except", "but not")} from {start}").starts_with("?")
+  }
+
+  expect said("pills daily except from May to June") == "Pills: Every day. Not in May or June."
+  expect said("pills daily apart from May") == "Pills: Every day. Not in May."
+}
+
+test "“ten to three” isn't taken for five hours" {
+  for typed in ["at ten to three", "at five to 3", "ten to 3pm", "at Ten to noon"] {
+    line = "dentist tomorrow {typed}"
+    expect said(line) == "?{typed}" and said(mended(line)).contains(", from ")
+  }
+
+  expect said("club daily from ten to three") == "Club: Every day, from 10:00 to 3:00."
+  expect said("club daily at 10 to 3") == "Club: Every day, from 10:00 to 3:00."
+}

@@ -7,7 +7,7 @@ import ./vocabulary
 pub type Date = exact(Day) | loose(LooseDate)
 
 // A date whose year hasn't been worked out. `start` is its first word.
-pub type LooseDate { month: Month, number: Int, weekday: Weekday?, start: Int }
+pub type LooseDate { month: Month, number: Int, weekday: Weekday?, start: Int, names_month: Bool }
 
 // In a list such as "March 3 and 10", `month_before` is the month of the date before.
 pub fn read_date(edit reader: Reader, month_before: Month? = none) -> Date? {
@@ -18,7 +18,8 @@ pub fn read_date(edit reader: Reader, month_before: Month? = none) -> Date? {
   weekday = vocabulary.weekday(reader.peek())
   if weekday is not none { reader.at += 1 }
   (month, number) = try read_month_and_number(edit reader, month_before)
-  loose = LooseDate { month, number, weekday, start }
+  names_month = reader.words[start..reader.at].any(word => vocabulary.month(word.text) is not none)
+  loose = LooseDate { month, number, weekday, start, names_month }
   if reader.peek().size != 4 { return :loose(loose) }
   written = reader.peek().parse_digits(10) else return :loose(loose)
   reader.at += 1
@@ -58,6 +59,14 @@ pub fn ends_with_year(reader: Reader) -> Bool {
 pub fn span_between(edit reader: Reader, start: Int, from: Date, to: Date) -> Span {
   backward = reader.problem(start, "These dates end before they begin.")
   if (from, to) is (:loose(a), :loose(b)) and a.month == b.month and a.number > b.number {
+    fail backward
+  }
+
+  // "Tomorrow until 5" doesn't run on to the 5th of this month next year.
+  if (from, to) is (:exact(a), :loose(b))
+      and not b.names_month
+      and b.month == from.month()
+      and days.date_of(a).day > b.number {
     fail backward
   }
 

@@ -20,7 +20,24 @@ pub fn read_exceptions(edit reader: Reader) -> List<Exception>? {
 fn read_exception(edit reader: Reader) -> Exception? {
   // After a comma, these words may be about the whole line, and not about what's left out.
   if reader.follows_comma() and reader.peek() is "in" | "during" | "from" { return none }
+
+  // With no end, "except from March 3" could mean from then on.
+  needs_run = reader.peek() == "from"
   reader.accept("in|during|from|on")
+  exception = try read_left_out(edit reader)
+  if needs_run and not is_run(exception) { none } else { exception }
+}
+
+fn is_run(exception: Exception) -> Bool {
+  match exception {
+    :dates(spans) => spans[0].first < spans[0].last
+    :months(months) => months.size > 1
+    :weekdays(weekdays) => weekdays.size > 1
+    :picks(_) | :holidays => false
+  }
+}
+
+fn read_left_out(edit reader: Reader) -> Exception? {
   if accept_holiday(edit reader) { return :holidays }
   if reader.attempt(dates.read_spans) is some(spans) { return :dates(spans) }
   if lists.read_months(edit reader) is some(months) { return :months(months) }

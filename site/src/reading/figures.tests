@@ -97,7 +97,12 @@ test "wherever unmarked figures are put, they're read just as 10 is" {
     for form in ["#", ", # ,", "- #", "5-#", "# to 24", "half past #"] {
       line = "{parts[..at].join(" ")} {form} {parts[at..].join(" ")}"
       for figures in unmarked_figures() {
-        // Here they're a day of the month.
+        // Here they're a day of this month, and tomorrow is the 9th.
+        if line.contains("tomorrow - #") and figures.to_int() is some(0..=8) {
+          expect said(line.replace("#", figures)) == "?from tomorrow - {figures}"
+          continue
+        }
+
         if line.contains("tomorrow - #") and not figures.has('.') {
           as_day = said(line.replace("#", "January {figures}"))
           expect said(line.replace("#", figures)) == as_day.replace("?January ", "?")

@@ -47,12 +47,18 @@ fn read_start(edit reader: Reader) -> Limit? {
 }
 
 fn read_end(edit reader: Reader) -> Limit? {
-  if reader.accept("for the next|for a|for") {
-    return :end(:after(try repeats.read_length(edit reader)))
-  }
-
+  if reader.peek() == "for" { return :end(:after(try read_how_long(edit reader))) }
   if not reader.accept("until|till|through|ending") { return none }
   :end(:on(try read_boundary(edit reader)))
+}
+
+// "For morning" and "for the next day" say what it's for, and not for how long.
+fn read_how_long(edit reader: Reader) -> Length? {
+  has_article = reader.accept("for the next|for a")
+  if not has_article { reader.accept("for") }
+  has_count = vocabulary.count(reader.peek()) is not none
+  length = try repeats.read_length(edit reader)
+  if has_count or (has_article and length.unit != :day) { length } else { none }
 }
 
 fn read_boundary(edit reader: Reader) -> Date? {

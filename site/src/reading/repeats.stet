@@ -74,7 +74,16 @@ pub fn read_which_days(edit reader: Reader) -> WhichDays? {
   start = reader.at
   var lead = Lead.bare
   if reader.accept("every|each") { lead = :every } else if reader.accept("on") { lead = :on }
+  weekday = vocabulary.weekday(reader.peek())
   named = try read_named(edit reader, lead)
+  if (lead, weekday, named) is (:every, some(said), :dates([span], _)) and span.first == span.last {
+    fail reader.problem(
+      start,
+      "If this is the first of them, put “starting” before the date.",
+      fixes: ["every {said.label} starting {days.with_year(span.first)}"],
+    )
+  }
+
   if named is not :dates(_, _) and ends_in_plural(reader) { lead = :every }
   WhichDays { named, lead, place: reader.problem(start, "") }
 }

@@ -75,7 +75,17 @@ pub fn read_time(edit reader: Reader) -> Time? {
   says_oclock = reader.words[start..reader.at].any(word => word.text == "oclock")
   is_24_hour = says_oclock and (last else first).half is not none
   if not (is_announced or has_mark(reader, start) or is_24_hour) { return none }
-  if last is some(end) { :between(first, end) } else { :at(first) }
+  end = last else return :at(first)
+  if lead != "from" { refuse_minutes_to(reader, start) }
+  :between(first, end)
+}
+
+// "At ten to three" may be 2:50.
+fn refuse_minutes_to(reader: Reader, start: Int) {
+  at = if reader.words[start].text == "at" { start + 1 } else { start }
+  if reader.words[at].text is not "five" | "ten" or reader.words[at + 1].text != "to" { return }
+  message = "If this is just before the hour, write it in figures, like “at 2:50”. If it’s a start and an end, put “from” before it."
+  fail reader.problem(start, message, fixes: ["from {reader.typed(at)}"])
 }
 
 // Says how to mark the figures that come next, if they could be a time.

@@ -168,6 +168,19 @@ fn Timing.rule_with(self, pattern: Pattern, last: Day?) -> Rule {
   }
 }
 
+// An end can only take days away, so "on June 3 for 2 weeks" would have one day at most.
+pub fn Timing.refuse_end_after_dates(self) {
+  (some(WhichDays { named: :dates(spans, _), place, .. }), some(_)) =
+    (@which_days, @end) else return
+  var fixes = List<Text>()
+  if spans is [span] and span.first == span.last { fixes.push("from {days.with_year(span.first)}") }
+  fail Problem {
+    ..place,
+    message: "If it goes on for some days, put “from” before the first, and name no others.",
+    fixes,
+  }
+}
+
 fn Timing.pattern(self, reader: Reader, last: Day?) -> Pattern {
   from: Day = @first else reader.context.counted_from
   match (@which_days, @how_often) {
