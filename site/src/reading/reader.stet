@@ -35,6 +35,8 @@ pub fn Reader.follows_comma(self) -> Bool { @words.get(@at)?.follows_comma else 
 
 // Moves past the first of some phrases that comes next. They're written as "apart from|except".
 pub fn Reader.accept(edit self, phrases: Str) -> ignorable Bool {
+  claim if result { @at >= old @at } else { @at == old @at }
+
   for phrase in phrases.split('|') {
     if @size_if_next(phrase) is some(size) {
       @at += size
@@ -46,6 +48,8 @@ pub fn Reader.accept(edit self, phrases: Str) -> ignorable Bool {
 }
 
 fn Reader.size_if_next(self, phrase: Str) -> Int? {
+  claim (result else 0) >= 0
+
   var size = 0
   for wanted in phrase.words() {
     if @peek(ahead: size) != wanted { return none }

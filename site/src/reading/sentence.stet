@@ -16,6 +16,11 @@ pub data Reminder { name: Text, time: Time?, rule: Rule, settled: Settled }
 pub type Reading = understood(Reminder) | flagged(Problem)
 
 pub fn read(line: Str, context: Context) -> Reading {
+  // However many figures a line has, it gets no time of day unless something marks one.
+  claim if result is :understood(reminder) and times.is_by_the_clock(reminder.time) {
+    any word in words.split(line) { times.is_mark(word) }
+  }
+
   if line.char_count() > most_letters {
     return :flagged(Problem { from: 0, to: 0, message: "That’s too long for one line." })
   }
@@ -25,8 +30,16 @@ pub fn read(line: Str, context: Context) -> Reading {
 }
 
 fn read_reminder(edit reader: Reader) -> Reminder {
+  claim if succeeds and times.is_by_the_clock(result.time) {
+    any word in reader.words { times.is_mark(word) }
+  }
+
   var when = Timing {}, in_name = List<Int>()
   while not reader.is_done() {
+    invariant if times.is_by_the_clock(when.time) {
+      any word in reader.words { times.is_mark(word) }
+    }
+
     start = reader.at
     has_name = not in_name.is_empty()
     if reader.attempt((edit it) => read_clause(edit it, has_name)) is some(clause) {
@@ -53,6 +66,10 @@ fn read_reminder(edit reader: Reader) -> Reminder {
 }
 
 fn read_clause(edit reader: Reader, has_name: Bool) -> Clause? {
+  claim if succeeds and result is some(:time(time)) and times.is_by_the_clock(time) {
+    any word in reader.words { times.is_mark(word) }
+  }
+
   reader.accept("-")
   if reader.accept("and|but") { return read_afterthought(edit reader) }
   if not has_name and times.end_in_doubt(copy reader) is some(:last) { return none }

@@ -1,6 +1,7 @@
 // Reads a time of day, such as "at 10:30 am", "from 2 to 4 pm" or "in the evening".
 import ./reader { Problem, Reader }
 import ./vocabulary
+import ./words { Word }
 
 pub type Time = during(Part) | at(ClockTime) | between(ClockTime, ClockTime)
 pub type Half = am | pm
@@ -54,6 +55,13 @@ pub fn Time.minutes(self) -> Int {
 
 // Joins "in the evening" and "at 7". Returns none for two times that don't agree.
 pub fn Time.narrowed_to(self, other: Time) -> Time? {
+  // The hour and the minute are the ones that she gave, and so is any am or pm.
+  claim if result is some(joined) {
+    joined is :at(clock)
+      and (self, other) is (:at(given), :during(_)) | (:during(_), :at(given))
+      and clock == ClockTime { ..given, half: given.half else clock.half }
+  }
+
   match (self, other) {
     (:during(part), :at(clock)) | (:at(clock), :during(part)) => {
       is_early = part == :morning or (part == :night and clock.hour % 12 < 5)
@@ -64,8 +72,26 @@ pub fn Time.narrowed_to(self, other: Time) -> Time? {
   }
 }
 
+pub spec fn is_by_the_clock(time: Time?) -> Bool { time is some(:at(_) | :between(_, _)) }
+
+// Whether a word can make the figures beside it a time of day.
+pub spec fn is_mark(word: Word) -> Bool {
+  word.text.has(':') or word.text is "at" | "from" | "am" | "pm" | "noon" | "midday" | "oclock"
+}
+
 // Figures with no mark could be anything: a dose, a room or a day of the month.
 pub fn read_time(edit reader: Reader) -> Time? {
+  // The mark is one of the time's own words, or the "pm" that's left over in "14 pm".
+  claim if succeeds and result is not none {
+    any at in old reader.at..=reader.at {
+      reader.words.get(at) is some(word)
+        and is_mark(word)
+        and (word.text is not "at" | "from" or at == old reader.at)
+        and (word.text != "from" or result is some(:between(_, _)))
+        and (at < reader.at or word.text is "am" | "pm" | "at" | "from")
+    }
+  }
+
   (start, lead) = (reader.at, reader.peek())
   reader.accept("at|from")
   first = try read_clock(edit reader)
@@ -111,6 +137,8 @@ fn has_mark(reader: Reader, start: Int) -> Bool {
 
 // There's no such end in "from 3 to 7 June", though there is in "3 to 7 pm June 4".
 fn read_end(edit reader: Reader) -> ClockTime? {
+  claim reader.at >= old reader.at
+
   if not reader.accept_range_word() { return none }
   end = try read_clock(edit reader)
   is_month_next = not reader.follows_comma() and vocabulary.month(reader.peek()) is not none
@@ -141,6 +169,8 @@ pub fn read_part(edit reader: Reader) -> Part? {
 }
 
 fn read_clock(edit reader: Reader) -> ClockTime? {
+  claim reader.at >= old reader.at
+
   if reader.accept("12 noon|noon|midday") { return ClockTime { hour: 12, minute: 0, half: :pm } }
   is_half_past = reader.accept("half past")
   word = reader.peek().replace(".", ":")

@@ -29,6 +29,10 @@ pub data Timing {
 }
 
 pub fn read_clause(edit reader: Reader) -> Clause? {
+  claim if succeeds and result is some(:time(_)) {
+    any word in reader.words { times.is_mark(word) }
+  }
+
   if reader.attempt(exceptions.read_shift) is some(shift) { return :shift(shift) }
   if reader.attempt(exceptions.read_exceptions) is some(found) {
     refuse_narrowed_exception(reader)
