@@ -5,7 +5,7 @@ import ./times
 import ./vocabulary
 import ./words
 
-const limiting_words: List<Text> = [
+pub const limiting_words: List<Text> = [
   "skip", "skipping", "through", "thru", "during", "since", "beginning", "ending",
 ]
 
@@ -13,6 +13,10 @@ const how_to_limit = "give the dates, as in “except November 25” or “until
 const how_to_count = "write it like “on Mondays for 6 weeks” or “the first and third Monday”"
 
 pub fn refuse_in_name(take reader: Reader, start: Int) {
+  claim if succeeds {
+    every at in start..old reader.at { not limiting_words.has(plain_word(old reader, at)) }
+  }
+
   for at in start..reader.at {
     reader.at = at + 1
     if limiting_words.has(plain_word(reader, at)) { refuse_words(reader, at, how_to_limit) }
@@ -88,7 +92,7 @@ fn advice(fault: Str, remedy: Str) -> Text {
 }
 
 // These marks don't end a word, and mustn't hide one.
-fn plain_word(reader: Reader, at: Int) -> Text {
+pub fn plain_word(reader: Reader, at: Int) -> Text {
   var word: Text = reader.words.get(at)?.text else ""
   for mark in ["[", "]", "?", "‘", "…"] { word = word.replace(mark, "") }
   word

@@ -31,10 +31,37 @@ const unfinished: List<Text> = """
   .list()
   .map(word => "{word}")
 
+// Words that say when something doesn't happen, or only may. This list is kept apart from those
+// that the code looks in, so that taking a word out of one of them is noticed.
+const never_in_a_name: List<Text> = [
+  "except", "excluding", "unless", "if", "when", "not", "never", "only", "or", "maybe", "sometimes",
+  "usually", "every", "other", "until", "starting", "holiday", "holidays", "skip", "skipping",
+  "through", "thru", "during", "since", "beginning", "ending",
+]
+
+proof fn each_is_looked_for(word: Text) {
+  require never_in_a_name.has(word)
+  claim timing_words.has(word) or conditions.limiting_words.has(word)
+}
+
 // Reads words up to the next clause, and gives their places in the line.
 pub fn read_name(edit reader: Reader) -> List<Int> {
+  // Every word that it passes is in the name, and none is a condition.
+  claim if succeeds {
+    result == range_list(old reader.at, reader.at) and not result.is_empty()
+  }
+
+  claim if succeeds {
+    every at in result { not never_in_a_name.has(conditions.plain_word(reader, at)) }
+  }
+
   start = reader.at
   loop {
+    invariant reader.at >= start
+    invariant every at in start..reader.at {
+      not timing_words.has(conditions.plain_word(reader, at))
+    }
+
     check_word(edit reader)
     if reader.is_done() or is_clause_next(copy reader) { break }
   }
@@ -44,6 +71,16 @@ pub fn read_name(edit reader: Reader) -> List<Int> {
   if unfinished.has(last) or is_counting { fail query(reader, reader.at - 1) }
   refuse_limit_on_name(copy reader, start > 0)
   conditions.refuse_in_name(copy reader, start)
+  prove every at in start..reader.at {
+    not conditions.limiting_words.has(conditions.plain_word(reader, at))
+  }
+
+  prove every at in start..reader.at {
+    if never_in_a_name.has(conditions.plain_word(reader, at)) { false }
+  } by {
+    each_is_looked_for(conditions.plain_word(reader, at))
+  }
+
   List.filled_by(reader.at - start, step => start + step)
 }
 
@@ -66,6 +103,11 @@ fn is_clause_next(take ahead: Reader) -> Bool {
 }
 
 fn check_word(edit reader: Reader) {
+  claim if succeeds {
+    reader.at == old reader.at + 1
+      and not timing_words.has(conditions.plain_word(reader, old reader.at))
+  }
+
   word = reader.peek()
   before = if reader.peek(ahead: -1) == "the" { 2 } else { 1 }
   follows_preposition = prepositions.has(reader.peek(ahead: -before))
@@ -87,7 +129,8 @@ fn check_word(edit reader: Reader) {
     )
   }
 
-  if timing_words.has(word) or vocabulary.correct_spelling(word) is not none {
+  if timing_words.has(conditions.plain_word(reader, start))
+      or vocabulary.correct_spelling(word) is not none {
     fail query(reader, start)
   }
 }

@@ -121,6 +121,10 @@ test "no exception or limit that can't be applied gets onto the calendar" {
   expect_never_in_a_name("{word} Lent")
 }
 
+test "nor does a mark hide a condition" {
+  expect_never_in_a_name(each("[not Lent]", "maybe?", "sometimes…", "‘if dry’"))
+}
+
 test "no season gets onto the calendar" {
   season = each("spring", "Summer", "autumn", "fall", "winter", "Christmas", "Easter", "term")
   expect_never_in_a_name("{each("this", "Next", "all", "all the")} {season}")
