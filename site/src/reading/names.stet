@@ -48,7 +48,7 @@ proof fn each_is_looked_for(word: Text) {
 pub fn read_name(edit reader: Reader) -> List<Int> {
   // Every word that it passes is in the name, and none is a condition.
   claim if succeeds {
-    result == range_list(old reader.at, reader.at) and not result.is_empty()
+    every at: Int { result.has(at) == (old reader.at <= at < reader.at) }
   }
 
   claim if succeeds {
@@ -81,7 +81,9 @@ pub fn read_name(edit reader: Reader) -> List<Int> {
     each_is_looked_for(conditions.plain_word(reader, at))
   }
 
-  List.filled_by(reader.at - start, step => start + step)
+  places = List.filled_by(reader.at - start, step => start + step)
+  prove every at in start..reader.at { places[at - start] == at and places.has(at) }
+  places
 }
 
 // "With a break in August" mustn't be read as a name and then "only in August".

@@ -8,7 +8,7 @@ import ./reader { Context, Problem, Reader, Settled }
 import ./repeats
 import ./times { Time }
 import ./timing { Clause, Timing }
-import ./words
+import ./words { Word }
 
 const most_letters = 400
 
@@ -29,13 +29,27 @@ pub fn read(line: Str, context: Context) -> Reading {
   :understood(read_reminder(edit reader) catch problem { return :flagged(problem) })
 }
 
+// Whether a word is in the name, is in a clause that was taken, or is just a dash.
+spec fn is_accounted_for(
+  line_words: [Word],
+  at: Int,
+  in_name: [Int],
+  clauses: [(Int, Int)],
+) -> Bool {
+  in_name.has(at) or line_words.get(at)?.text == "-" or any run in clauses { run.0 <= at < run.1 }
+}
+
 fn read_reminder(edit reader: Reader) -> Reminder {
+  proved require reader.at == 0
   claim if succeeds and times.is_by_the_clock(result.time) {
     any word in reader.words { times.is_mark(word) }
   }
 
   var when = Timing {}, in_name = List<Int>()
+  spec var clauses = List<(Int, Int)>()
+  spec line_words = reader.words
   while not reader.is_done() {
+    invariant every at in 0..reader.at { is_accounted_for(line_words, at, in_name, clauses) }
     invariant if times.is_by_the_clock(when.time) {
       any word in reader.words { times.is_mark(word) }
     }
@@ -44,15 +58,26 @@ fn read_reminder(edit reader: Reader) -> Reminder {
     has_name = not in_name.is_empty()
     if reader.attempt((edit it) => read_clause(edit it, has_name)) is some(clause) {
       if not when.add(clause) { fail said_twice(reader, start) }
+      spec clauses = clauses + [(start, reader.at)]
     } else if not has_name and reader.peek() is not "and" | "but" {
-      if not reader.accept("-") { in_name = names.read_name(edit reader) }
+      if reader.peek() == "-" {
+        reader.at += 1
+        prove reader.at == start + 1 and line_words.get(start)?.text == "-"
+      } else {
+        in_name = names.read_name(edit reader)
+        prove every at in start..reader.at { in_name.has(at) }
+      }
     } else if is_detail_next(reader) {
       in_name += names.read_name(edit reader)
+      prove every at in start..reader.at { in_name.has(at) }
       if when.has_dates() { conditions.refuse_comma(reader, start) }
     } else {
       fail not_understood(reader, when)
     }
   }
+
+  // No line is accepted with a word left over, or passed by.
+  prove every at in 0..reader.words.size { is_accounted_for(line_words, at, in_name, clauses) }
 
   name = printed_name.of(reader, in_name)
   var rule = when.rule(edit reader)
@@ -106,6 +131,8 @@ fn said_twice(reader: Reader, start: Int) -> Problem {
 
 // "Joan's birthday on May 4" comes every year without being told to.
 fn birthday(name: Str, when: Timing, rule: Rule) -> Rule? {
+  claim if result is some(yearly) { yearly == Rule { ..rule, pattern: yearly.pattern } }
+
   if words.split(name).last()?.text is not some("birthday" | "anniversary") { return none }
   :dates([span], false) = (try when.which_days).named else return none
   if span.first == span.last { Rule { ..rule, pattern: repeats.yearly(span.first) } } else { none }
