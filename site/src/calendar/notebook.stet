@@ -50,6 +50,9 @@ pub fn Line.schedule(self, rule: Rule, holidays: Holidays) -> Schedule {
 
 // New dates are read from today. Old ones keep their meaning, and "every other" keeps its beat.
 pub fn Line.reworded(take self, text: Str, today: CalendarDay) -> Line {
+  claim result.text == text and result.context.counted_from == old @context.counted_from
+  claim identical(result.changes, old @changes) and result.kind == old @kind
+
   // If it was flagged when it was saved, and is understood now, its dates aren't yet settled.
   before = @with_dates_settled()
   Line {
@@ -90,6 +93,13 @@ pub fn Line.count_from_a_week_later(edit self) { @context.counted_from += 7 }
 
 // Her first line takes the place of the examples, so that none is ever printed as one of hers.
 pub fn Notebook.add(edit self, take line: Line) -> u32 {
+  claim @lines.get(result) == old line and @holidays == old @holidays
+
+  // It never takes the place of one of her own.
+  claim every id, earlier in old @lines {
+    id != result and @lines.get(id) == if earlier.is_example { none } else { some(earlier) }
+  }
+
   id = @next_id()
   @remove_examples()
   @lines[id] = line

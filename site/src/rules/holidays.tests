@@ -53,3 +53,35 @@ test "she can leave a holiday out, and add her own" {
   expect listed(hers, "2026-05-01", "2026-05-31") == ["May 10: Fair", "May 12: Vote"]
   expect listed(hers, "2027-05-01", "2027-05-31") == ["May 10: Fair"]
 }
+
+// The weekdays come round again in 28 years.
+test "each year has each holiday once, and one on a weekend gets a free weekday beside it" {
+  set_time_limit(120s)
+  holidays = Holidays { country: each(Country.united_states, :england, :canada) }
+  for year in 2027..2055 {
+    (first, last) = (day("{year}-01-01"), day("{year}-12-31"))
+    whole_year = List.filled_by(last + 1 - first, at => first + at)
+    for name in holidays.country.holiday_names() {
+      [date] = whole_year.filter(it => holidays.names_on(it).has(name))[..]
+        else panic("{name} comes once in {year}")
+      days_off = List
+        .filled_by(9, at => date - 4 + at)
+        .filter(it => holidays.names_on(it).has("{name} observed"))
+      expect days_off.size == if days.date_of(date).weekday() >= 6 { 1 } else { 0 }
+      for off in days_off {
+        expect days.date_of(off).weekday() <= 5 and holidays.names_on(off).size == 1
+        expect if holidays.country == :united_states {
+          (off - date).abs() == 1
+        } else {
+          1 <= off - date <= 2
+        }
+      }
+    }
+  }
+}
+
+test "Victoria Day is the last Monday before May 25" {
+  (year, date) = each((2026, "May 18"), (2028, "May 22"), (2032, "May 24"))
+  expect listed(Holidays { country: :canada }, "{year}-05-01", "{year}-05-31")
+    == ["{date}: Victoria Day"]
+}
