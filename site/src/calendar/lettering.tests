@@ -18,3 +18,35 @@ test "wrapping loses no word" (text: Text, room: u16) {
     expect plain(result.text) == plain(text.words().list().join(" "))
   }
 }
+
+// Sets the text as a browser would, if it only used a hyphen where it had to.
+fn lines_when_set(text: Str, room: Int) -> List<Text> {
+  var lines = List<Text>()
+  for word in text.split(' ') {
+    (start, rest) = word.cut_text(soft_hyphen)
+    if rest is some(ending) {
+      lines += ["{start}-", "{ending}"]
+    } else if lines.last() is some(line) and width("{line} {word}") <= room {
+      lines[lines.size - 1] = "{line} {word}"
+    } else {
+      lines.push(word)
+    }
+  }
+
+  lines
+}
+
+const sample_words: List<Text> = [
+  "a", "7", "pm", "Tom", "with", "lunch,", "café", "WWW", "appointment", "physiotherapy",
+]
+
+test "the lines that are counted are the lines that it takes, and none is too wide" (
+  picks: List<u8>,
+) {
+  text = picks.map(pick => sample_words[pick % sample_words.size]).join(" ")
+  for room in 3000..7000 by 250 {
+    result = wrap("Tea {text}", room) else continue
+    lines = lines_when_set(result.text, room)
+    expect lines.size == result.lines and lines.all(line => width(line) <= room)
+  }
+}

@@ -27,6 +27,29 @@ test "each kind of pattern is said back" {
     == "On the 30th of every month. If the month is too short, on its last day."
 }
 
+test "and so are the rarer ways of saying when" {
+  (timing, expected) = each(
+    ("every fortnight on Weds", "Every other week on Wednesday, counting from March 3, 2027."),
+    ("on weekdays", "Every Monday, Tuesday, Wednesday, Thursday and Friday."),
+    ("last day of the month", "On the last day of every month."),
+    (
+      "every 2 years from May 4",
+      "Every 24 months on the 4th, counting from May 4, 2027. Not before May 4, 2027.",
+    ),
+    ("daily unless it’s a holiday", "Every day. Not on a holiday."),
+    (
+      "daily, a day later if the day before is a holiday",
+      "Every day. It comes a day later if the day before is a holiday.",
+    ),
+    ("every night at 4", "Every day, at 4 am."),
+    ("every night at 5", "Every day, at 5 pm."),
+    // It's 60 days since December 31.
+    ("daily from December 31", "Every day. Not before December 31, 2026."),
+    ("daily from December 30", "Every day. Not before December 30, 2027."),
+  )
+  expect said(timing) == expected
+}
+
 test "so is every limit and exception" {
   line = "Fridays in May and June, starting May 9, until June 20, but not the last Friday, holidays or June 4, a day later after a holiday"
   expect restate(understood(line)) == [

@@ -96,6 +96,9 @@ test "whatever isn't understood is pointed at" {
     ("weekend away", "weekend"),
     ("Ann on Tuesday and Thursday", "on Tuesday and Thursday"),
     ("swim twice a week", "twice"),
+    ("boiler every 2 years on May 4", "every 2 years"),
+    ("away every May 4 to 9", "every May 4 to 9"),
+    ("away May 4 2028 to May 3 2028", "May 4 2028 to May 3 2028"),
     ("sun cream every day", "every day"),
     ("dentist on 3/4", "3/4"),
     ("dentist", ""),
