@@ -83,3 +83,22 @@ test "on a phone the days become a list, and the largest letters still fit" {
   tab.click("Settings")
   expect not tab.overflows_horizontally(css("dialog"))
 }
+
+// A word that's too wide for any box puts one entry below on the 9th, and all of them on the 12th.
+test "every day of the month is drawn with all that's due on it, in its box or below" {
+  set_time_limit(120s)
+  wide = "W".repeat(12)
+  tab = open_with(["pills every other day", "{wide} on March 9 and 12", "tea March 12 at 3pm"])
+  for _ in 0..each(0, 3) { tab.click("Larger letters") }
+  for number in 1..=31 {
+    var expected = List<Text>()
+    if number % 2 == 1 { expected.push("Pills") }
+    if number is 9 | 12 { expected.push(wide) }
+    if number == 12 { expected.push("Tea, 3 pm") }
+    below = tab.texts(css("#continued-{day("2027-03-01") + number - 1} .item"))
+    expect in_box(tab, number) + below == expected
+  }
+
+  expect tab.texts(css(".continued h4")) == ["Tuesday, March 9", "Friday, March 12"]
+  expect tab.texts(css(".day[data-day='12'] .see-list")) == ["See list"]
+}

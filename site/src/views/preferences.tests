@@ -1,5 +1,5 @@
 import test_tabs { css }
-import ./steps { days_with, in_box, open, open_with }
+import ./steps { days_with, in_box, open, open_with, touch }
 
 with test_tabs
 
@@ -41,4 +41,20 @@ test "the bins follow the holidays that she chooses" {
   expect in_box(tab, 15) == ["Town fair"] and days_with(tab, "Bins") == [2, 17, 30]
   tab.click("Remove Town fair")
   expect days_with(tab, "Bins") == [2, 16, 30]
+}
+
+test "the next dates follow her holidays and her moves, as the calendar does" {
+  tab = open_with(["bins every other Tuesday, a day later after a holiday"])
+  tab.click("Settings")
+  tab.type("Where you live", "England and Wales")
+  tab.click("Done")
+  touch(tab, 2)
+  tab.click("A day earlier")
+  expect days_with(tab, "Bins") == [1, 16, 31]
+  expect tab.texts(css(".line .next li")) == [
+    "Monday, March 1 (moved from March 2)",
+    "Tuesday, March 16",
+    "Wednesday, March 31 (a day later for Easter Monday)",
+    "Tuesday, April 13",
+  ]
 }
