@@ -77,7 +77,11 @@ pub fn plans_in(notebook: Notebook) -> List<Plan> {
 }
 
 // This is quicker than making the day's entries, and `entries_on` claims that they agree.
-pub fn has_visit(plans: [Plan], day: Day) -> Bool { plans.any(plan => plan.is_visit_on(day)) }
+pub fn has_visit(plans: [Plan], day: Day) -> Bool {
+  claim result == any plan in plans { plan.is_visit_on(day) }
+
+  plans.any(plan => plan.is_visit_on(day))
+}
 
 fn Plan.is_visit_on(self, day: Day) -> Bool {
   @kind == :visit and not @schedule.arriving_on(day).is_empty()
@@ -102,6 +106,8 @@ pub fn entries_on(plans: [Plan], day: Day) -> List<Entry> {
   claim if is_one_each(plans) { result.all_distinct(entry => (entry.line_id, entry.usual)) }
 
   claim every at in 1..result.size { result[at - 1].minutes <= result[at].minutes }
+
+  // A visit is drawn just on the days that count as having company.
   claim result.any(entry => entry.kind == :visit) == any plan in plans { plan.is_visit_on(day) }
 
   var due = List<Entry>()
@@ -123,10 +129,7 @@ pub fn entries_on(plans: [Plan], day: Day) -> List<Entry> {
     invariant due.any(entry => entry.kind == :visit)
       == any done in plans[..at] { done.is_visit_on(day) }
 
-    arriving = plan.schedule.arriving_on(day).map(usual => plan.entry(usual, day))
-    prove arriving.is_empty() or arriving[0].kind == plan.kind
-    prove arriving.any(entry => entry.kind == :visit) == plan.is_visit_on(day)
-    due += arriving
+    due += plan.schedule.arriving_on(day).map(usual => plan.entry(usual, day))
   }
 
   due.sorted_by(entry => entry.minutes)

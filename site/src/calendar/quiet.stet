@@ -32,7 +32,6 @@ pub fn quiet_days(plans: [Plan], shown: Span, shortest: StretchLength) -> List<D
 
   var quiet = List<Day>()
   for day in shown.first..shown.last + 1 {
-    invariant every done in shown.first..day { quiet.has(done) == is_quiet(plans, done, shortest) }
     invariant every done in quiet { shown.first <= done < day }
 
     proof looks_far_enough(plans, has_company, first, day, shortest)
@@ -42,6 +41,7 @@ pub fn quiet_days(plans: [Plan], shown: Span, shortest: StretchLength) -> List<D
   quiet
 }
 
+// The days that are looked up reach far enough either way to hold any stretch that has `day` in it.
 proof fn looks_far_enough(
   plans: [Plan],
   has_company: [Bool],
@@ -55,14 +55,6 @@ proof fn looks_far_enough(
 
   prove every start in day + 1 - shortest..=day {
     has_none(has_company, start - first, shortest) == has_no_visit(plans, start, shortest)
-  } by {
-    prove every other in start..start + shortest {
-      has_company[other - first] == entries.has_visit(plans, other)
-    }
-  }
-
-  prove every start in day - first + 1 - shortest..=day - first {
-    has_none(has_company, start, shortest) == has_no_visit(plans, start + first, shortest)
   }
 }
 
@@ -96,11 +88,8 @@ pub fn runs(quiet: [Day]) -> List<Span> {
   }
 
   var spans = List<Span>()
-  for at, day in quiet {
+  for day in quiet {
     invariant every span in spans { span.first <= span.last }
-    invariant every done: Day {
-      quiet[..at].has(done) == any span in spans { span.has(done) }
-    }
 
     if spans.last()?.last == day - 1 {
       spans[spans.size - 1].last = day

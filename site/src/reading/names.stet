@@ -40,8 +40,9 @@ const never_in_a_name: List<Text> = [
 ]
 
 proof fn each_is_looked_for(word: Text) {
-  require never_in_a_name.has(word)
-  claim timing_words.has(word) or conditions.limiting_words.has(word)
+  claim if never_in_a_name.has(word) {
+    timing_words.has(word) or conditions.limiting_words.has(word)
+  }
 }
 
 // Reads words up to the next clause, and gives their places in the line.
@@ -57,7 +58,6 @@ pub fn read_name(edit reader: Reader) -> List<Int> {
 
   start = reader.at
   loop {
-    invariant reader.at >= start
     invariant every at in start..reader.at {
       not timing_words.has(conditions.plain_word(reader, at))
     }
@@ -76,7 +76,7 @@ pub fn read_name(edit reader: Reader) -> List<Int> {
   }
 
   prove every at in start..reader.at {
-    if never_in_a_name.has(conditions.plain_word(reader, at)) { false }
+    not never_in_a_name.has(conditions.plain_word(reader, at))
   } by {
     each_is_looked_for(conditions.plain_word(reader, at))
   }

@@ -49,10 +49,9 @@ fn read_reminder(edit reader: Reader) -> Reminder {
   spec var clauses = List<(Int, Int)>()
   spec line_words = reader.words
   while not reader.is_done() {
+    // A clause that isn't found puts the reader back, so each word so far has been taken by
+    // something.
     invariant every at in 0..reader.at { is_accounted_for(line_words, at, in_name, clauses) }
-    invariant if times.is_by_the_clock(when.time) {
-      any word in reader.words { times.is_mark(word) }
-    }
 
     start = reader.at
     has_name = not in_name.is_empty()
@@ -60,16 +59,9 @@ fn read_reminder(edit reader: Reader) -> Reminder {
       if not when.add(clause) { fail said_twice(reader, start) }
       spec clauses = clauses + [(start, reader.at)]
     } else if not has_name and reader.peek() is not "and" | "but" {
-      if reader.peek() == "-" {
-        reader.at += 1
-        prove reader.at == start + 1 and line_words.get(start)?.text == "-"
-      } else {
-        in_name = names.read_name(edit reader)
-        prove every at in start..reader.at { in_name.has(at) }
-      }
+      if reader.peek() == "-" { reader.at += 1 } else { in_name = names.read_name(edit reader) }
     } else if is_detail_next(reader) {
       in_name += names.read_name(edit reader)
-      prove every at in start..reader.at { in_name.has(at) }
       if when.has_dates() { conditions.refuse_comma(reader, start) }
     } else {
       fail not_understood(reader, when)

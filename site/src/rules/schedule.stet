@@ -94,7 +94,6 @@ pub fn Schedule.upcoming(self, from: Day, count: Size) -> List<Occurrence> {
 
   var found = List<Occurrence>()
   for day in from..@end_of_search(from) + 1 {
-    invariant found.size <= count
     invariant every next in found { from <= next.day < day and @day_for(next.usual) == next.day }
     invariant every later in 0..found.size {
       every earlier in 0..later {
@@ -125,10 +124,6 @@ fn Schedule.end_of_search(self, from: Day) -> Day {
   var end = @rule.last else limit
   if @rule.pattern is :dates(spans) {
     end = (spans.map(span => span.last).max() else from) + @rule.shift_days().abs()
-  }
-
-  prove every usual: CalendarDay {
-    if @rule.planned_day(@holidays, usual) is some(day) and day <= limit { day <= end }
   }
 
   spec unmoved = end
