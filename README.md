@@ -21,34 +21,46 @@ To run it, you need Stet and Node 22.15 or later. The tests also need Chromium.
 
 ## The rules that it keeps
 
-The proofs are about calls that return, and dates from 1970 to 2199. They don't show that nothing panics, and what the views draw is only tested.
+The proofs are about calls that return, and dates from 1970 to 2199. They don't show that nothing panics. They take a date's weekday and month, and which days are holidays, from code that's only tested. What the views draw is only tested too.
 
 **A line that isn't fully understood is flagged, and never partly applied.**
 - Proved: a flagged line gives the calendar nothing, and any other gives it the whole of the rule that was read.
-- Only tested: reading the English, deciding what to flag, and saying it back. A reminder's name can be any words, so a condition that the rules under [Names](#names) don't catch is taken as part of the name. It's then printed in full on each entry, and isn't applied.
+- Proved: a line is only accepted if each word is in the name, is in a clause that was taken, or is a dash. No clause takes the place of an earlier one, and the rule has every exception and shift that was taken.
+- Proved: outside quotation marks, no word that's read as the name is "except", "unless", "not", "skip" or another of the 26 in names.stet's `never_in_a_name`.
+- Only tested: splitting a line into words, what each clause means, the rest of what's flagged, and saying it back. A reader that flagged every line would pass these proofs, and so would one that took Tuesday for Friday. So calendar/phrases.tests draws a meaning, words it in one of many ways, and expects it to be accepted with just the days that a diary gives. That only covers the wordings that it knows.
+- A reminder's name can be any words, so a condition that the rules under [Names](#names) don't catch is taken as part of the name. It's then printed in full on each entry, and isn't applied.
 
 **No word or number that she typed is lost.** It's applied, printed in the name, or flagged, unless it only joins the others.
-- Only tested, as are all the rules under [Names](#names).
+- Proved: no word is passed by, as above.
+- Only tested: that a clause uses each of its words, printing the name, and the other rules under [Names](#names). reading/clauses.tests puts clauses together, and expects a change to any number, day or month to change what's said back.
 
 **The calendar never shows a time that she didn't give as a time.**
-- Only tested. [Times of day](#times-of-day) says what gives one, and where that rule stops.
+- Proved: a line with no "at", "from", "am", "pm", "noon", "midday", "o'clock" or colon is given no time by the clock. Wherever figures are read as a time, the mark is theirs. An entry shows a time only if its line has one.
+- Only tested: that the hour and minute are the ones she typed, and that marked figures are accepted. [Times of day](#times-of-day) says what gives a time, and where that rule stops.
 
 **Moving one occurrence never shifts the later ones.**
-- Proved: moving, skipping or putting back one date leaves every other date of that line where it was.
+- Proved: moving, skipping or putting back one date leaves every other date of that line where it was. A moved date is where she put it, for as long as the sentence has that date. Rewording a line keeps its moves, and adding one keeps her others.
 
 **Exceptions are applied.**
-- Proved: a sentence never puts something on a day that its exceptions, months, start or end rule out, even after a holiday has shifted it. It loses a date only for one of those reasons. She can still move one there by hand.
-- Only tested: which days a pattern or an exception covers, which days are holidays, and when one causes a shift.
+- Proved: a sentence never puts something on a day that its exceptions, months, start or end rule out, even after a holiday has shifted it. It loses a date only for one of those reasons. She can still move one there by hand. One day of one month, such as "the last Monday in May", is a yearly date and not a limit, so a holiday may shift it into June.
+- Proved: a date is shifted just when a holiday falls where her words say, and by just her number of days.
+- Only tested: reading the limits and working out an end, which days a pattern or "the first Monday" covers, and which days are holidays.
+
+**The next dates agree with the calendar.**
+- Proved: each is on the calendar on that day, and they're in order, once each. None in the next ten years is left out, unless the list is full of dates that are no later.
 
 **Nothing is dropped, or shrunk below her chosen size.**
-- Proved: a day's entries are all that's due on it, and nothing else. Dividing them between the box and the list below keeps each one, in order. Given their heights, the count of those that fit is exact.
-- Only tested: that every day gets a box, working out those heights and using that count, and the size of the letters. test/printing.mjs prints to PDF at each size on both papers, counts the sheets and checks that nothing was shrunk. The browser's own date picker and print dialog keep the browser's size.
+- Proved: a day's entries are all that's due on it, once each, and nothing else. Each has its line's name and time, and says "(moved)" just when it isn't on its usual day. Those with no time come first, and the rest are in order of time.
+- Proved: each day of the month has one box, under its weekday. The box and the list below have all of the day's entries and holidays between them, in order.
+- Proved: going by the heights that the page works out, no box overflows, and a day's list only begins with something that wouldn't have fitted. The weeks fit on their sheets, and each has room for at least a line.
+- Only tested: those heights and the sheet's measurements, how much more room a busy week asks for, and the size of the letters. test/printing.mjs prints to PDF at each size on both papers, counts the sheets and checks that nothing was shrunk. The browser's own date picker and print dialog keep the browser's size.
+- Only tested: the guess that puts a time with no am or pm in order, and that entries at the same time keep the order of her lines.
 
 **Long stretches with no visit or outing are marked.**
-- Proved: given which days have company, a day is marked just when it lies in a long enough run without any.
-- Only tested: finding those days, in this month and its neighbors. What counts as a visit is guessed from its name, and each line has a tick box to correct that.
+- Proved: a day is marked just when it lies in a long enough run of days with no visit on the calendar, counting those in the months on either side. The day of a visit is never marked, wherever it has been moved. The stretches named below the calendar are just the marked days.
+- Only tested: what counts as a visit, which is guessed from its name, and that an empty calendar has no marks. Each line has a tick box to correct the guess, and it's proved that her choice wins.
 
-Next dates, saving, Undo and using two tabs are only tested.
+Saving, Undo and using two tabs are only tested.
 
 ## Times of day
 
@@ -57,7 +69,7 @@ Figures are a time of day only when she marks them as one:
 - with a colon: `14:30`.
 - with "am" or "pm": `2pm`. "Noon" and "midday" are 12 pm.
 
-One mark serves both ends of a range, as in `2 to 4pm` and `10-11:30`. A marked time may be on the 24-hour clock. "O'clock" is enough of a mark for 0 and 13 to 23, but `3 o'clock` needs its "at".
+One mark serves both ends of a range, as in `2 to 4pm` and `10-11:30`. A marked time may be on the 24-hour clock. "O'clock" is enough of a mark for 0 and 13 to 23, but `3 o'clock` needs its "at". `At ten to three` and `at five to three` are flagged, since they may mean just before the hour.
 
 Any other figures are a day of the month (`dentist 19 March`), part of the name (`20 mg statin every day`), or flagged (`physio 15 Mondays`). Where they're flagged after the dates and could be a time, as in `club on Mondays 14.30`, the flag says to put "at" before them, or "from" before a range.
 
@@ -105,6 +117,8 @@ The rest are the page's own choices:
 - "Every other Tuesday" counts from the first one on or after the day that it's written, and a button counts from a week later. Without a start, a line fills earlier days too.
 - "Tomorrow" and "March 3" are fixed when they're typed, and keep that meaning when the line is reworded. With no year, a date is the next one, though a start may be up to 60 days back.
 - The 31st falls on the last day of a shorter month.
+- A line that could only be applied in part is flagged: a named date with an end (`trip on June 3 for 2 weeks`), "every" with a weekday and one date (`every Tuesday, March 2`), "except from" with no end, and a run whose bare last number is earlier in the month than its start (`tomorrow until 5`, typed on the 8th).
+- "For" gives a length with a count, or as in "for a week" and "for the next month". So `plan meals for the next week on Sundays` ends after a week, but "for morning" and "for the next day" stay in the name.
 - Words with two meanings, such as "next Friday", "on the 15th" and "every second Tuesday", are flagged, with a button for each meaning. Quotation marks keep words in the name, as in “Sunday roast”.
 - A move belongs to its date. If new words or holidays take that date away, the moved entry goes too.
 - The holidays of the United States, of England and Wales, and of Canada are built in, by today's rules. The first choice is guessed from the browser's language. She can leave any out, and add her own.
