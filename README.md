@@ -26,7 +26,7 @@ The proofs are about calls that return, and dates from 1970 to 2199. They don't 
 **A line that isn't fully understood is flagged, and never partly applied.**
 - Proved: a flagged line gives the calendar nothing, and any other gives it the whole of the rule that was read.
 - Proved: a line is only accepted if each word is in the name, is in a clause that was taken, or is a dash. No clause takes the place of an earlier one, and the rule has every exception and shift that was taken.
-- Proved: outside quotation marks, no word that's read as the name is "except", "unless", "not", "skip" or another of the 26 in names.stet's `never_in_a_name`.
+- Proved: outside quotation marks, no word that's read as the name is "except", "unless", "not", "skip" or another of those in names.stet's `never_in_a_name`.
 - Only tested: splitting a line into words, what each clause means, the rest of what's flagged, and saying it back. A reader that flagged every line would pass these proofs, and so would one that took Tuesday for Friday. So calendar/phrases.tests draws a meaning, words it in one of many ways, and expects it to be accepted with just the days that a diary gives. That only covers the wordings that it knows.
 - A reminder's name can be any words, so a condition that the rules under [Names](#names) don't catch is taken as part of the name. It's then printed in full on each entry, and isn't applied.
 
@@ -35,7 +35,7 @@ The proofs are about calls that return, and dates from 1970 to 2199. They don't 
 - Only tested: that a clause uses each of its words, printing the name, and the other rules under [Names](#names). reading/clauses.tests puts clauses together, and expects a change to any number, day or month to change what's said back.
 
 **The calendar never shows a time that she didn't give as a time.**
-- Proved: a line with no "at", "from", "am", "pm", "noon", "midday", "o'clock" or colon is given no time by the clock. Wherever figures are read as a time, the mark is theirs. An entry shows a time only if its line has one.
+- Proved: a line with no "at", "from", "am", "pm", "noon", "midday", "o'clock" or colon is given no time by the clock. The one function that reads times takes figures only by a mark of their own. An entry shows a time only if its line has one.
 - Only tested: that the hour and minute are the ones she typed, and that marked figures are accepted. [Times of day](#times-of-day) says what gives a time, and where that rule stops.
 
 **Moving one occurrence never shifts the later ones.**

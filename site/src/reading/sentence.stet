@@ -56,8 +56,9 @@ fn read_reminder(edit reader: Reader) -> Reminder {
     start = reader.at
     has_name = not in_name.is_empty()
     if reader.attempt((edit it) => read_clause(edit it, has_name)) is some(clause) {
-      if not when.add(clause) { fail said_twice(reader, start) }
-      spec clauses = clauses + [(start, reader.at)]
+      is_taken = when.add(clause)
+      spec clauses = if is_taken { clauses + [(start, reader.at)] } else { clauses }
+      if not is_taken { fail said_twice(reader, start) }
     } else if not has_name and reader.peek() is not "and" | "but" {
       if reader.peek() == "-" { reader.at += 1 } else { in_name = names.read_name(edit reader) }
     } else if is_detail_next(reader) {
@@ -68,7 +69,8 @@ fn read_reminder(edit reader: Reader) -> Reminder {
     }
   }
 
-  // No line is accepted with a word left over, or passed by.
+  // No line is accepted with a word left over, or passed by. This step and the next are rules in
+  // README.md, and aren't here to help a claim, so don't delete one that fails.
   prove every at in 0..reader.words.size { is_accounted_for(line_words, at, in_name, clauses) }
 
   name = printed_name.of(reader, in_name)
@@ -79,6 +81,8 @@ fn read_reminder(edit reader: Reader) -> Reminder {
     fail reader.problem(0, "What’s it for? Begin with a name, such as “Bins”.")
   }
 
+  // Every exception and shift that was taken is in the rule.
+  prove rule.exceptions == when.exceptions and rule.shift == when.shift
   Reminder { name, time: when.time, rule, settled: reader.settled }
 }
 
