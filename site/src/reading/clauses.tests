@@ -1,24 +1,9 @@
 // Puts clauses together whether or not they belong together. The page may flag any such line, but
 // one that it accepts has to honor every word. These lines are typed on Friday, January 8, 2027.
 import ../rules/days
-import ../rules/helpers { day }
-import ../rules/holidays { Holidays }
-import ../rules/schedule { Schedule }
 import ./reader { Context }
-import ./restating
-import ./sentence { Reading }
-
-const today = day("2027-01-08")
-
-fn reading(line: Str) -> Reading { sentence.read(line, Context { today, counted_from: today }) }
-
-// The name and all that's said back, or else the words that were flagged.
-fn said(line: Str) -> Text {
-  match reading(line) {
-    :understood(reminder) => "{reminder.name}: {restating.restate(reminder).join(" ")}"
-    :flagged(problem) => "?{line[problem.from..problem.to]}"
-  }
-}
+import ./samples { mended, reading, said, today }
+import ./sentence
 
 // In each, [this|that] is one word, and another that would mean something else in its place.
 const clauses: List<Text> = """
@@ -108,11 +93,6 @@ test "so it does in any longer line that's accepted" (picks: List<(u8, Bool)>) {
   rest = picks.first_items(4)
     .map(((pick, has_comma)) => "{if has_comma { ", " } else { "" }}{clauses[pick % clauses.size]}")
   for clause in clauses { expect_every_word_to_count("club {clause} {rest.join(" ")}") }
-}
-
-fn mended(line: Str) -> Text {
-  :flagged(problem) = reading(line) else return "not flagged"
-  problem.mended(line, problem.fixes[0])
 }
 
 test "a stay isn't cut down to its first day, or to nothing" {

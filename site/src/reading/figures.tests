@@ -1,20 +1,6 @@
 // Which figures are a time of day. These lines are typed on Friday, January 8, 2027.
-import ../rules/helpers { day }
-import ./reader { Context }
-import ./restating
-import ./sentence { Reading, Reminder }
-
-const today = day("2027-01-08")
-
-fn reading(line: Str) -> Reading { sentence.read(line, Context { today, counted_from: today }) }
-
-// The name and all that's said back, or else the words that were flagged.
-fn said(line: Str) -> Text {
-  match reading(line) {
-    :understood(reminder) => "{reminder.name}: {restating.restate(reminder).join(" ")}"
-    :flagged(problem) => "?{line[problem.from..problem.to]}"
-  }
-}
+import ./samples { reading, said }
+import ./sentence { Reminder }
 
 const on_march_3 = "Just once, on Wednesday, March 3, 2027"
 

@@ -3,13 +3,8 @@ import ../rules/days
 import ../rules/helpers { day }
 import ../rules/holidays { Holidays }
 import ../rules/schedule { Schedule }
-import ./reader { Context }
 import ./restating
-import ./sentence { Reading }
-
-const today = day("2027-01-08")
-
-fn reading(line: Str) -> Reading { sentence.read(line, Context { today, counted_from: today }) }
+import ./samples { mended, reading }
 
 // The name, or else the words that were flagged.
 fn name_of(line: Str) -> Text {
@@ -23,12 +18,6 @@ fn next_dates(line: Str, count: Size, from: Str = "2027-01-08") -> Text {
   :understood(reminder) = reading(line) else return "flagged"
   next = Schedule { rule: reminder.rule, holidays: Holidays {} }.upcoming(day(from), count)
   next.map(it => days.with_year(it.day)).join("; ")
-}
-
-// The line as it is once she has touched the flag's first button.
-fn mended(line: Str) -> Text {
-  :flagged(problem) = reading(line) else return "not flagged"
-  problem.mended(line, problem.fixes[0])
 }
 
 test "an exception or a limit isn't taken as part of a name" {
