@@ -1,5 +1,5 @@
 // Where a name meets a date or a time. These lines are typed on Friday, January 8, 2027.
-import ./samples { said }
+import ./samples { reading, said }
 
 test "a dose after a time or a date isn't taken for more of it" {
   (line, flagged) = each(
@@ -12,4 +12,32 @@ test "a dose after a time or a date isn't taken for more of it" {
     ("March 3, 4th dose", "4th dose"),
   )
   expect said(line) == "?{flagged}"
+}
+
+// Each of these ends in a way that a number could carry on.
+const whens: List<Text> = [
+  "daily at 9", "daily at 9pm", "daily 8:30", "daily at noon", "daily from 9am", "tomorrow",
+  "March 3", "3 March", "March 3 and 5", "the 3rd of March", "daily from March 3",
+  "daily except March 3", "monthly on the 1st",
+]
+
+const ways_to_set_off: List<Text> = [", ", "; ", ": ", " - ", "- ", " -", " – ", "—"]
+
+fn names_that_begin_with_a_number() -> List<Text> {
+  List.filled_by(32, number => number).flat_map(n => ["{n} mg statin", "{n}-minute walk"])
+    + ["2.50 for milk", "two pills", "4th dose", "first aid class", "the first aid class"]
+}
+
+// Quotation marks leave no doubt about where a name begins, so they give the right answer.
+test "a name that follows its dates keeps its first number, or the line is flagged" {
+  set_time_limit(120s)
+  when = each(whens)
+  for mark in ways_to_set_off {
+    for name in names_that_begin_with_a_number() {
+      line = "{when}{mark}{name}"
+      if reading(line) is :understood(_) {
+        expect (line, said(line)) == (line, said("{when}{mark}“{name}”"))
+      }
+    }
+  }
 }
