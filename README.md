@@ -78,7 +78,7 @@ Saved lines are read by this rule too, and keep their words and their moves.
 **Where this rule stops.** It goes by the marks, and not by the sense, so read what the page says back:
 - A time with no mark, where a name can be, is printed in the name: `club 14.30 on Mondays` is "Club 14.30", and so is `Mondays club 14.30`. It doesn't count in putting a day's entries in order.
 - Marked figures are a time even if she meant something else: `kids club ages from 5 to 15 on Fridays`, or `read John 3:16 on Sundays`. Quotation marks keep them in the name.
-- A dash with spaces around it can join a range, or just set a time off from the name, and the page can't tell which. Straight after a name, `suite 20 - 10:30` keeps its 20, and so `club 10 - 11:30` is "Club 10". Before one, `8am - 2 pills` is flagged. Any other is a range, even `suite 20 - 10am`, `suite 20 - 14:30`, `8:30 - 2 pills` and `at 9pm - 20 mg statin`. A comma in place of the dash keeps the two apart, and "from" makes them a range.
+- A dash with spaces around it can join a range, or just set a time off from the name, and the page can't tell which. Straight after a name, `suite 20 - 10:30` keeps its 20, and so `club 10 - 11:30` is "Club 10". Any other is a range, even `suite 20 - 10am` and `suite 20 - 14:30`. A comma in place of the dash keeps the two apart, and "from" makes them a range.
 - Figures beside a date may be read as a day: `dentist March 3, 14` is on March 3 and March 14, and `doctor in suite 20, 3 March` is on March 3 and March 20. "On" or quotation marks keep the number in the name.
 
 ## Names
@@ -96,6 +96,9 @@ The flag marks the words, says what to write instead, and has a button to put th
 - A count anywhere else: `physio, 6 sessions, on Mondays`. That's what lets `take 2 pills every day` and `bridge in room 6, Mondays` through.
 - Another mark in place of the comma: `club on Thursdays at the hall (no meeting on Thanksgiving)`, or the same with a semicolon.
 - A comma in the first part of a name, or before any dates: `club, no meeting on Thanksgiving, on Thursdays`. That's what lets `lunch with Ann, Joan and Tom on Fridays` through.
+
+**Where a name meets its dates.** A word that could belong to either is flagged:
+- A number that a comma or a spaced dash sets off from a date or a time, with the name straight after it: `at 9pm - 20 mg statin`, or `tomorrow, 2 pills`.
 
 **"Is" and "are".** As the last word of a name, outside quotation marks, these are left out, so `bins are every Tuesday` is "Bins". Anywhere else they stay: `lunch is on Fridays with Ann` is "Lunch is with Ann".
 

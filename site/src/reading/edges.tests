@@ -1,5 +1,5 @@
 // Where a name meets a date or a time. These lines are typed on Friday, January 8, 2027.
-import ./samples { reading, said }
+import ./samples { mended, reading, said }
 
 test "a dose after a time or a date isn't taken for more of it" {
   (line, flagged) = each(
@@ -40,4 +40,23 @@ test "a name that follows its dates keeps its first number, or the line is flagg
       }
     }
   }
+}
+
+test "one touch says whether the number is the name's" {
+  statin = "at 9pm - 20 mg statin every day"
+  expect said(mended(statin)) == "20 mg statin: Every day, at 9 pm."
+  expect said(mended("at 2pm - 4 bridge on Mondays", button: 1))
+    == "Bridge: Every Monday, from 2 pm to 4:00."
+  expect said(mended("March 3, 10 dentist", button: 1)) == said("dentist March 3 and 10")
+}
+
+test "a number that can't be the name's isn't queried" {
+  (line, same) = each(
+    ("March 3 and 10 dentist", "dentist March 3 and 10"),
+    ("March 3, 2028 dentist", "dentist March 3, 2028"),
+    ("June 3-7 away", "away June 3-7"),
+    ("June 3 - 7 - away", "away June 3-7"),
+    ("at 2pm - 4 on Mondays, bridge", "bridge on Mondays from 2pm to 4"),
+  )
+  expect said(line) == said(same) and reading(line) is :understood(_)
 }

@@ -166,8 +166,8 @@ test "one mark serves both ends of a range" {
 test "a dash that only sets a time off from a name or a date makes no range" {
   (line, expected) = each(
     ("doctor in suite 20 - 10:30 on March 3", "Doctor in suite 20: {on_march_3}, at 10:30."),
-    ("8am - 2 pills every day", "?am"),
-    ("9pm - 20 mg statin every day", "?pm"),
+    ("8am - 2 pills every day", "?2 pills"),
+    ("9pm - 20 mg statin every day", "?20 mg"),
     ("9am - 3 March dentist", "Dentist: {on_march_3}, at 9 am."),
     ("dentist March 3 - 4:30", "Dentist: {on_march_3}, at 4:30."),
   )

@@ -99,7 +99,7 @@ fn refuse_limit_on_name(take ahead: Reader, follows_dates: Bool) {
 }
 
 fn is_clause_next(take ahead: Reader) -> Bool {
-  if not ahead.follows_comma() and times.end_in_doubt(copy ahead) is some(:first) { return false }
+  if not ahead.follows_comma() and times.is_number_before_time(copy ahead) { return false }
   ahead.accept("-")
   timing.read_clause(edit ahead) is not none
 }

@@ -33,6 +33,14 @@ pub fn Reader.peek(self, ahead: Int = 0) -> Text { @words.get(@at + ahead)?.text
 
 pub fn Reader.follows_comma(self) -> Bool { @words.get(@at)?.follows_comma else false }
 
+// Unlike the dash in "3-7" or "check-up", this kind may only set one part of a line off from
+// another.
+pub fn Reader.is_loose_dash(self, at: Int) -> Bool {
+  dash = @words.get(at) else return false
+  is_tight = @words.get(at - 1)?.to == dash.from and @words.get(at + 1)?.from == dash.to
+  dash.text == "-" and (not is_tight or @line[dash.from..dash.to] == "—")
+}
+
 // Moves past the first of some phrases that comes next. They're written as "apart from|except".
 pub fn Reader.accept(edit self, phrases: Str) -> ignorable Bool {
   claim if result { @at >= old @at } else { @at == old @at }

@@ -2,6 +2,7 @@
 // no rule in it, so there's nothing that could be applied in part.
 import ../rules/rule { Rule }
 import ./conditions
+import ./edges
 import ./names
 import ./printed_name
 import ./reader { Context, Problem, Reader, Settled }
@@ -59,6 +60,7 @@ fn read_reminder(edit reader: Reader) -> Reminder {
       is_taken = when.add(clause)
       spec clauses = if is_taken { clauses + [(start, reader.at)] } else { clauses }
       if not is_taken { fail said_twice(reader, start) }
+      if not has_name { edges.refuse_number_before_name(copy reader) }
     } else if not has_name and reader.peek() is not "and" | "but" {
       if reader.peek() == "-" { reader.at += 1 } else { in_name = names.read_name(edit reader) }
     } else if is_detail_next(reader) {
@@ -93,7 +95,6 @@ fn read_clause(edit reader: Reader, has_name: Bool) -> Clause? {
 
   reader.accept("-")
   if reader.accept("and|but") { return read_afterthought(edit reader) }
-  if not has_name and times.end_in_doubt(copy reader) is some(:last) { return none }
   if timing.read_clause(edit reader) is some(clause) { return clause }
 
   // "Evening class" is a name, and "Tuesday evening" is a time.

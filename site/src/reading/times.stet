@@ -5,7 +5,6 @@ import ./words { Word }
 
 pub type Time = during(Part) | at(ClockTime) | between(ClockTime, ClockTime)
 pub type Half = am | pm
-pub type RangeEnd = first | last
 pub type Hour = Int where 1 <= it <= 12
 pub type Minute = Int where 0 <= it <= 59
 pub data ClockTime { hour: Hour, minute: Minute, half: Half? }
@@ -145,20 +144,15 @@ fn read_end(edit reader: Reader) -> ClockTime? {
   if is_month_next and vocabulary.is_count(reader.peek(ahead: -1)) { none } else { end }
 }
 
-// A dash with spaces around it may only set a time off from a name. This says which end of a
-// seeming range could be the name's: the first in "suite 20 - 10:30", the last in "8am - 2 pills".
-pub fn end_in_doubt(take ahead: Reader) -> RangeEnd? {
+// A dash with spaces around it may only set a time off from a name, as in "suite 20 - 10:30".
+pub fn is_number_before_time(take ahead: Reader) -> Bool {
   start = ahead.at
-  if ahead.peek().has(':') { return none }
-  _ = try read_clock(edit ahead)
-  (dash, is_first_marked) = (ahead.at, has_mark(ahead, start))
-  if ahead.peek() != "-" or ahead.words[dash - 1].to == ahead.words[dash].from { return none }
-  last = try read_end(edit ahead)
-  match (is_first_marked, has_mark(ahead, dash)) {
-    (false, true) if last.half is none => :first
-    (true, false) => :last
-    else => none
-  }
+  if read_clock(edit ahead) is none or has_mark(ahead, start) { return false }
+  dash = ahead.at
+  ahead.is_loose_dash(dash)
+    and read_end(edit ahead) is some(last)
+    and has_mark(ahead, dash)
+    and last.half is none
 }
 
 pub fn read_part(edit reader: Reader) -> Part? {
