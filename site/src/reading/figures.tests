@@ -264,3 +264,13 @@ test "any amount is printed just as it was typed, wherever it is in the name" (
     }
   }
 }
+
+test "the start of a range of times isn't taken for another day" {
+  (line, times) = each(
+    ("dentist March 3, 2-4pm", "2:00 to 4 pm"),
+    ("dentist March 3, 2 - 4pm", "2:00 to 4 pm"),
+    ("dentist March 3, 10-11:30", "10:00 to 11:30"),
+    ("dentist March 3 - 10-11am", "10:00 to 11 am"),
+  )
+  expect said(line) == "Dentist: {on_march_3}, from {times}."
+}
