@@ -274,3 +274,31 @@ test "the start of a range of times isn't taken for another day" {
   )
   expect said(line) == "Dentist: {on_march_3}, from {times}."
 }
+
+test "a range after any date reads as it does after “from”, or is queried for its spaced dash" {
+  set_time_limit(120s)
+  when = each(
+    "March 3",
+    "3 March",
+    "tomorrow",
+    "March 3 and 5",
+    "June 3-7",
+    "daily except March 3",
+    "daily from March 3",
+  )
+  for mark in [" ", ", ", "; ", " - "] {
+    for joiner in ["-", " to ", " - "] {
+      for hour in 0..=23 {
+        for end in ["4pm", "11:30", "noon"] {
+          range = "{hour}{joiner}{end}"
+          (line, marked) = ("club {when}{mark}{range}", "club from {range}, {when}")
+          if reading(line) is :flagged(problem) {
+            expect (line, joiner, problem.fixes.first()) == (line, " - ", some("from {range}"))
+          } else {
+            expect (line, said(line)) == (line, said(marked))
+          }
+        }
+      }
+    }
+  }
+}
