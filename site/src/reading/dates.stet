@@ -2,6 +2,7 @@
 import time
 import ../rules/days { CalendarDay, Day, Month, Span, Weekday, Year }
 import ./reader { Reader }
+import ./times
 import ./vocabulary
 
 pub type Date = exact(Day) | loose(LooseDate)
@@ -30,8 +31,9 @@ pub fn read_date(edit reader: Reader, month_before: Month? = none) -> Date? {
 // Reads "March 3, 10 and 17" or "June 28 to July 5". Without a year, it's the next such date.
 pub fn read_spans(edit reader: Reader) -> List<Span>? {
   start = reader.at
-  var month_before: Month? = none, has_guessed_year = false
+  var month_before: Month? = none, has_guessed_year = false, count = 0
   reader.list((edit it) => {
+    if count > 0 and times.is_range_set_off(copy it, could_be_day: count > 1) { return none }
     it.accept("on")
     first = try read_date(edit it, month_before: month_before)
     last = it.attempt((edit rest) => read_range_end(edit rest, first)) else first
@@ -41,12 +43,13 @@ pub fn read_spans(edit reader: Reader) -> List<Span>? {
 
     has_guessed_year = has_guessed_year or (first is :loose(_) and last is :loose(_))
     month_before = last.month()
+    count += 1
     [span_between(edit it, start, first, last)]
   })
 }
 
 fn read_range_end(edit reader: Reader, first: Date) -> Date? {
-  if not reader.accept_range_word() { return none }
+  if not reader.accept_range_word() or times.is_range_set_off(copy reader) { return none }
   read_date(edit reader, month_before: first.month())
 }
 

@@ -1,5 +1,5 @@
 // Which figures are a time of day. These lines are typed on Friday, January 8, 2027.
-import ./samples { reading, said }
+import ./samples { mended, reading, said }
 import ./sentence { Reminder }
 
 const on_march_3 = "Just once, on Wednesday, March 3, 2027"
@@ -301,4 +301,10 @@ test "a range after any date reads as it does after “from”, or is queried fo
       }
     }
   }
+}
+
+test "a list of days with a dash before its time is queried, and one touch settles it" {
+  line = "club March 1, 8, 15 - 4pm"
+  expect said(line) == "?15 - 4pm"
+  expect said(mended(line, button: 1)) == said("club at 4pm on March 1, 8 and 15")
 }

@@ -4,6 +4,7 @@ import ./dates { Date }
 import ./lists
 import ./reader { Reader }
 import ./repeats { Length }
+import ./times
 import ./vocabulary
 
 // "Starting March 1", typed in April, means the one that has just gone.
@@ -26,7 +27,7 @@ fn read_between(edit reader: Reader) -> Limit? {
   joiners = if reader.peek() == "between" { "and" } else { "to|through|thru|until|till|-" }
   if not reader.accept("from|between") { return none }
   first = try dates.read_date(edit reader)
-  if not reader.accept(joiners) { return none }
+  if not reader.accept(joiners) or times.is_range_set_off(copy reader) { return none }
   last = try dates.read_date(edit reader, month_before: first.month())
   :between(dates.span_between(edit reader, start, first, last))
 }

@@ -144,6 +144,26 @@ fn read_end(edit reader: Reader) -> ClockTime? {
   if is_month_next and vocabulary.is_count(reader.peek(ahead: -1)) { none } else { end }
 }
 
+// After a date, the 2 of "March 3, 2-4pm" isn't another day. The 15 of "March 1, 8, 15 - 4pm" may
+// be.
+pub fn is_range_set_off(take ahead: Reader, could_be_day: Bool = true) -> Bool {
+  start = ahead.at
+  is_set_off = ahead.follows_comma() or ahead.is_loose_dash(start - 1)
+  if not is_set_off or not vocabulary.is_count(ahead.peek()) { return false }
+  if read_time(edit ahead) is not some(:between(_, _)) { return false }
+  if could_be_day and ahead.is_loose_dash(start + 1) { fail range_in_doubt(ahead, start) }
+  true
+}
+
+// The reader has just passed a number, a spaced dash and a time.
+fn range_in_doubt(reader: Reader, start: Int) -> Problem {
+  number = reader.line[reader.words[start].from..reader.words[start].to]
+  message =
+    "If “{number}” is when it starts, put “from” before it. If not, put “at” in place of the dash."
+  fixes: List<Text> = ["from {reader.typed(start)}", "{number} at {reader.typed(start + 2)}"]
+  reader.problem(start, message, fixes: fixes)
+}
+
 // A dash with spaces around it may only set a time off from a name, as in "suite 20 - 10:30".
 pub fn is_number_before_time(take ahead: Reader) -> Bool {
   start = ahead.at
