@@ -60,3 +60,12 @@ test "a number that can't be the name's isn't queried" {
   )
   expect said(line) == said(same) and reading(line) is :understood(_)
 }
+
+test "a dash between a name's number and a time isn't read by guesswork" {
+  (line, flagged) = each(
+    ("doctor in suite 20 - 10am on March 3", "20 - 10am"),
+    ("doctor in suite 20 - 14:30 on March 3", "20 - 14:30"),
+    ("club 10 - 11:30 on Mondays", "10 - 11:30"),
+  )
+  expect said(line) == "?{flagged}"
+}
