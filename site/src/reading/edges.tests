@@ -69,3 +69,28 @@ test "a dash between a name's number and a time isn't read by guesswork" {
   )
   expect said(line) == "?{flagged}"
 }
+
+test "a number and a dash after a name make a range just when it could be the start of one" {
+  set_time_limit(120s)
+  (end, minutes) = each(
+    ("10am", 600),
+    ("10:30", 630),
+    ("noon", 720),
+    ("14:30", 870),
+    ("4pm", 960),
+    ("23:15", 1395),
+  )
+  for number in 1..=23 {
+    for dash in [" - ", "- ", " -", "—"] {
+      line = "club {number}{dash}{end} daily"
+      as_range = said("club from {number} to {end} daily")
+      as_name = said("“club {number}” at {end} daily")
+      if reading(line) is :flagged(_) {
+        expect (said(mended(line)), said(mended(line, button: 1))) == (as_range, as_name)
+      } else {
+        could_start = number <= 12 or number * 60 < minutes
+        expect (line, said(line)) == (line, if could_start { as_range } else { as_name })
+      }
+    }
+  }
+}
