@@ -164,15 +164,19 @@ fn range_in_doubt(reader: Reader, start: Int) -> Problem {
   reader.problem(start, message, fixes: fixes)
 }
 
-// A dash with spaces around it may only set a time off from a name, as in "suite 20 - 10:30".
+// After a name, "club 2 - 4pm" is a range, and "suite 20 - 10:30" is a room and a time. Two signs
+// tell them apart, and if they disagree, she's asked.
 pub fn is_number_before_time(take ahead: Reader) -> Bool {
-  start = ahead.at
-  if read_clock(edit ahead) is none or has_mark(ahead, start) { return false }
-  dash = ahead.at
-  ahead.is_loose_dash(dash)
-    and read_end(edit ahead) is some(last)
-    and has_mark(ahead, dash)
-    and last.half is none
+  (start, dash) = (ahead.at, ahead.at + 1)
+  first = read_clock(edit ahead) else return false
+  if has_mark(ahead, start) or ahead.at != dash or not ahead.is_loose_dash(dash) { return false }
+  last = read_end(edit ahead) else return false
+  if not has_mark(ahead, dash) { return false }
+
+  could_be_start = first.half is none or first.minutes() < last.minutes()
+  end_says_which_half = last.half is not none
+  if could_be_start != end_says_which_half { fail range_in_doubt(ahead, start) }
+  not could_be_start
 }
 
 pub fn read_part(edit reader: Reader) -> Part? {
