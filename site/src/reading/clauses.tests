@@ -166,3 +166,13 @@ test "“ten to three” isn't taken for five hours" {
   expect said("club daily from ten to three") == "Club: Every day, from 10:00 to 3:00."
   expect said("club daily at 10 to 3") == "Club: Every day, from 10:00 to 3:00."
 }
+
+test "a room or an hour beside a date isn't taken for a day that's out of order" {
+  (line, flagged) = each(
+    ("doctor in suite 20, 3 March", "20, 3 March"),
+    ("dentist tomorrow, 3", "tomorrow, 3"),
+    ("dentist tomorrow and the 3rd", "tomorrow and the 3rd"),
+    ("Tom staying March 3, 2 nights", "March 3, 2"),
+  )
+  expect said(line) == "?{flagged}"
+}
