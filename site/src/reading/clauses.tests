@@ -176,3 +176,22 @@ test "a room or an hour beside a date isn't taken for a day that's out of order"
   )
   expect said(line) == "?{flagged}"
 }
+
+test "a day only borrows its month from a neighbor that it's in order with" {
+  set_time_limit(120s)
+  joiner = each(", ", " and ")
+  for first in 9..=31 {
+    for second in 1..=31 {
+      in_full = said("club January {first} and January {second}")
+      expect not in_full.starts_with("?")
+      for form in ["January #&@", "#&@ January", "2027-01-#&@"] {
+        line = form.replace("#", first.zero_pad(2)).replace("&", joiner).replace("@", "{second}")
+        if first < second {
+          expect (line, said("club {line}")) == (line, in_full)
+        } else {
+          expect (line, said("club {line}")[..1]) == (line, "?")
+        }
+      }
+    }
+  }
+}
