@@ -5,6 +5,8 @@ import ./reader { Reader }
 import ./times
 import ./vocabulary
 
+const out_of_order = "If these are all days, give each its month. Put “at” before a time, and quotation marks around part of the name."
+
 pub type Date = exact(Day) | loose(LooseDate)
 
 // A date whose year hasn't been worked out. `start` is its first word.
@@ -31,21 +33,35 @@ pub fn read_date(edit reader: Reader, month_before: Month? = none) -> Date? {
 // Reads "March 3, 10 and 17" or "June 28 to July 5". Without a year, it's the next such date.
 pub fn read_spans(edit reader: Reader) -> List<Span>? {
   start = reader.at
-  var month_before: Month? = none, has_guessed_year = false, count = 0
+  var earlier = List<Date>(), has_guessed_year = false
   reader.list((edit it) => {
-    if count > 0 and times.is_range_set_off(copy it, could_be_day: count > 1) { return none }
+    before = copy earlier.last()
+    if before is not none and times.is_range_set_off(copy it, could_be_day: earlier.size > 1) {
+      return none
+    }
+
     it.accept("on")
-    first = try read_date(edit it, month_before: month_before)
+    first = try read_date(edit it, month_before: before?.month())
+    if before is some(date) and is_out_of_order(date, first) {
+      fail it.problem(start, out_of_order)
+    }
+
     last = it.attempt((edit rest) => read_range_end(edit rest, first)) else first
     if has_guessed_year and ends_with_year(it) {
       fail it.problem(start, "Give each of these dates its year, or leave the year out.")
     }
 
     has_guessed_year = has_guessed_year or (first is :loose(_) and last is :loose(_))
-    month_before = last.month()
-    count += 1
+    earlier.push(last)
     [span_between(edit it, start, first, last)]
   })
+}
+
+// The 20 of "suite 20, 3 March" and the 3 of "tomorrow, 3" are unlikely to be days of that month.
+fn is_out_of_order(earlier: Date, later: Date) -> Bool {
+  (earlier.borrows_month() or later.borrows_month())
+    and earlier.month() == later.month()
+    and earlier.number() >= later.number()
 }
 
 fn read_range_end(edit reader: Reader, first: Date) -> Date? {
@@ -61,17 +77,10 @@ pub fn ends_with_year(reader: Reader) -> Bool {
 // A run with no year is the one that ends next, so it may already have begun.
 pub fn span_between(edit reader: Reader, start: Int, from: Date, to: Date) -> Span {
   backward = reader.problem(start, "These dates end before they begin.")
-  if (from, to) is (:loose(a), :loose(b)) and a.month == b.month and a.number > b.number {
-    fail backward
-  }
 
-  // "Tomorrow until 5" doesn't run on to the 5th of this month next year.
-  if (from, to) is (:exact(a), :loose(b))
-      and not b.names_month
-      and b.month == from.month()
-      and days.date_of(a).day > b.number {
-    fail backward
-  }
+  // Neither "June 7 to June 3" nor "tomorrow until 5" runs on round the year.
+  goes_back = from.month() == to.month() and from.number() > to.number()
+  if goes_back and ((from, to) is (:loose(_), :loose(_)) or to.borrows_month()) { fail backward }
 
   earliest = if from is :exact(day) { day } else { reader.context.today }
   last = to.on_or_after(edit reader, earliest)
@@ -105,6 +114,15 @@ pub fn Date.month(self) -> Month {
     :loose(loose) => loose.month
   }
 }
+
+fn Date.number(self) -> Int {
+  match self {
+    :exact(day) => days.date_of(day).day
+    :loose(loose) => loose.number
+  }
+}
+
+fn Date.borrows_month(self) -> Bool { self is :loose(loose) and not loose.names_month }
 
 // Searches forward if `direction` is 1, and back if it's -1. A February 29 can be eight years off.
 fn LooseDate.nearest(self, from: Day, direction: Int) -> Day? {
