@@ -94,3 +94,15 @@ test "a number and a dash after a name make a range just when it could be the st
     }
   }
 }
+
+test "half of a date or of how often isn't applied while the rest is printed" {
+  (line, flagged) = each(
+    ("dentist on the twenty-first of March", "twenty-first"),
+    ("dentist twenty second March", "twenty second"),
+    ("rent twenty-fifth of every month", "twenty-fifth"),
+    ("injection 3-monthly starting March 1", "3-monthly"),
+    ("boiler half-yearly starting March 1", "half-yearly"),
+    ("lie in non-weekdays", "non-weekdays"),
+  )
+  expect said(line) == "?{flagged}"
+}
