@@ -106,3 +106,31 @@ test "half of a date or of how often isn't applied while the rest is printed" {
   )
   expect said(line) == "?{flagged}"
 }
+
+const sound_whens: List<Text> = [
+  "weekly on Mondays", "monthly on the 9th", "yearly on May 9", "weekdays", "Mondays", "March 9",
+  "tomorrow", "first of March", "third Monday", "last Friday",
+]
+
+test "a word with a hyphen is never split between the name and the dates" (letters: List<u8>) {
+  set_time_limit(120s)
+  drawn = letters.first_items(6).map(it => "{Char('a' + it % 26)}").join("")
+  for when in sound_whens {
+    for front in ["z{drawn}", "4", "four", "twenty", "half", "pre"] {
+      expect said("club {front}-{when}").starts_with("?")
+    }
+
+    expect said("club z{drawn}z - {when}") == said("club z{drawn}z, {when}")
+    expect said("check-up {when}").starts_with("Check-up: ")
+  }
+}
+
+test "no day from the twenty-first on is put on another day" {
+  units: List<Text> = ["first", "second", "third", "fourth", "fifth", "sixth", "ninth"]
+  words = "{each("twenty", "Thirty")}{each("-", " ")}{each(units)}"
+  for form in ["club # March", "club on the # of March", "club the # of each month", "# May club"] {
+    expect said(form.replace("#", words)).starts_with("?")
+  }
+
+  expect said("Ann’s {words} on March 3") == said("“Ann’s {words}” on March 3")
+}
