@@ -100,6 +100,7 @@ The flag marks the words, says what to write instead, and has a button to put th
 
 **Where a name meets its dates.** A word that could belong to either is flagged:
 - A number that a comma or a spaced dash sets off from a date or a time, with the name straight after it: `at 9pm - 20 mg statin`, or `tomorrow, 2 pills`.
+- A word whose second half would be read as the dates: `twenty-first of March`, `3-monthly`, or `bins-Tuesdays`.
 
 **"Is" and "are".** As the last word of a name, outside quotation marks, these are left out, so `bins are every Tuesday` is "Bins". Anywhere else they stay: `lunch is on Fridays with Ann` is "Lunch is with Ann".
 

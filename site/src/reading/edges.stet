@@ -33,3 +33,20 @@ fn could_name_go_on(take ahead: Reader) -> Bool {
   if ahead.is_done() or ahead.peek() is "and" | "but" { return false }
   timing.read_clause(edit ahead) is none | some(:how_often(_))
 }
+
+// The reader is at the end of a name. "Twenty-first" isn't the first, nor "3-monthly" monthly.
+pub fn refuse_split_word(take ahead: Reader) {
+  if ahead.is_done() or ahead.follows_comma() { return }
+  (start, last) = (ahead.at - 1, ahead.peek(ahead: -1))
+  has_hyphen =
+    ahead.accept("-") and ahead.typed(start + 1) == "-" and not ahead.is_loose_dash(start + 1)
+  is_day_in_words = last is "twenty" | "thirty" and vocabulary.ordinal(ahead.peek()) is not none
+  ahead.at += 1
+  if is_day_in_words {
+    fail ahead.problem(start, "Write this day in figures, like “21st”.")
+  }
+
+  if not has_hyphen { return }
+  message = "I can’t read “{ahead.typed(start)}”. Say how often, like “every 3 months”, or put a comma between the name and its dates."
+  fail ahead.problem(start, message)
+}
