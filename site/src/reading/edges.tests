@@ -134,3 +134,20 @@ test "no day from the twenty-first on is put on another day" {
 
   expect said("Ann’s {words} on March 3") == said("“Ann’s {words}” on March 3")
 }
+
+test "an hour isn't shown without the minutes that she gave it" {
+  (line, flagged) = each(
+    ("pills quarter past 8pm daily", "past 8pm"),
+    ("pills half-past 8pm daily", "past 8pm"),
+    ("lunch half past noon daily", "past noon"),
+    ("daily at ten past 8 pills", "at ten past"),
+    ("at eight thirty take pills daily", "at eight thirty"),
+    ("daily at 8 30 pills", "at 8 30"),
+    ("pills at 20 to 8 daily", "at 20 to 8"),
+  )
+  expect said(line) == "?{flagged}"
+}
+
+test "at 12 in the evening, it isn't noon" {
+  expect said("pills daily at 12 in the evening") == "Pills: Every day, at 12 am."
+}
