@@ -151,3 +151,36 @@ test "an hour isn't shown without the minutes that she gave it" {
 test "at 12 in the evening, it isn't noon" {
   expect said("pills daily at 12 in the evening") == "Pills: Every day, at 12 am."
 }
+
+// Each is a way to say a time near 8 in the evening, and that time in figures.
+const spoken_times: List<(Text, Text)> = [
+  ("five past #", "8:05"), ("10 past #", "8:10"), ("quarter past #", "8:15"),
+  ("a quarter past #", "8:15"), ("20 past #", "8:20"), ("twenty-five past #", "8:25"),
+  ("ten minutes past #", "8:10"), ("half past #", "8:30"), ("half-past #", "8:30"),
+  ("half #", "8:30"), ("ten to #", "7:50"), ("quarter to #", "7:45"), ("20 to #", "7:40"),
+  ("twenty to #", "7:40"), ("eight oh five", "8:05"), ("eight ten", "8:10"),
+  ("eight thirty", "8:30"), ("eight forty-five", "8:45"), ("8 05", "8:05"), ("8 45", "8:45"),
+]
+
+test "however she says the minutes, the time that's shown is hers, if there is one" {
+  set_time_limit(120s)
+  (spoken, figures) = each(spoken_times)
+  for hour in ["8", "eight", "8pm", "8 o'clock"] {
+    for form in ["pills # daily", "pills daily #", "# pills daily", "daily #, pills"] {
+      for lead in ["", "at "] {
+        line = form.replace("#", lead + spoken.replace("#", hour))
+        if reading(line) is :understood(reminder) and reminder.time is some(time) {
+          expect (line, time.on_calendar().replace(" pm", "")) == (line, figures)
+        }
+      }
+    }
+  }
+}
+
+test "a time in the evening or at night is never from 5 am to 1 pm" {
+  part = each("in the evening", "at night")
+  for hour in 1..=12 {
+    :understood(reminder) = reading("pills daily at {hour}:30 {part}") else panic("it's understood")
+    expect not (5 * 60 <= (reminder.time?.minutes() else -1) < 13 * 60)
+  }
+}
