@@ -69,7 +69,7 @@ Figures are a time of day only when she marks them as one:
 - with a colon: `14:30`.
 - with "am" or "pm": `2pm`. "Noon" and "midday" are 12 pm.
 
-One mark serves both ends of a range, as in `2 to 4pm` and `10-11:30`. A marked time may be on the 24-hour clock. "O'clock" is enough of a mark for 0 and 13 to 23, but `3 o'clock` needs its "at". `At ten to three` and `at five to three` are flagged, since they may mean just before the hour.
+One mark serves both ends of a range, as in `2 to 4pm` and `10-11:30`. A marked time may be on the 24-hour clock. "O'clock" is enough of a mark for 0 and 13 to 23, but `3 o'clock` needs its "at". `At ten to three`, `at five to three` and `at 20 to 3` are flagged, since they may mean just before the hour, but `at 10 to 3` is a range. Of minutes in words, only "half past" is read.
 
 Any other figures are a day of the month (`dentist 19 March`), part of the name (`20 mg statin every day`), or flagged (`physio 15 Mondays`). Where they're flagged after the dates and could be a time, as in `club on Mondays 14.30`, the flag says to put "at" before them, or "from" before a range.
 
@@ -101,6 +101,7 @@ The flag marks the words, says what to write instead, and has a button to put th
 **Where a name meets its dates.** A word that could belong to either is flagged:
 - A number that a comma or a spaced dash sets off from a date or a time, with the name straight after it: `at 9pm - 20 mg statin`, or `tomorrow, 2 pills`.
 - A word whose second half would be read as the dates: `twenty-first of March`, `3-monthly`, or `bins-Tuesdays`.
+- Minutes beside an hour: `quarter past 8pm`, or `at 8 30 pills`.
 
 **"Is" and "are".** As the last word of a name, outside quotation marks, these are left out, so `bins are every Tuesday` is "Bins". Anywhere else they stay: `lunch is on Fridays with Ann` is "Lunch is with Ann".
 

@@ -1,13 +1,30 @@
 // Where a name meets a clause, a word may belong to either. The page asks, and doesn't guess.
 import ./reader { Reader }
+import ./times
 import ./timing
 import ./vocabulary
 
-// The reader has just taken a clause, and has no name yet. In "at 9pm - 20 mg statin" and
-// "tomorrow, 2 pills", the clause's last word may be the name's first.
-pub fn refuse_number_before_name(take ahead: Reader) {
+const write_in_figures = "Write this time in figures, like “8:15”. If some of it is part of the name, set that off with a comma."
+
+// The reader has just taken a clause, and has no name yet.
+pub fn check_before_name(reader: Reader) {
+  if not could_name_go_on(copy reader) { return }
+  refuse_last_number(copy reader)
+  refuse_minutes_after_hour(copy reader)
+}
+
+// The reader has just taken a name.
+pub fn check_after_name(reader: Reader) {
+  if reader.is_done() or reader.follows_comma() { return }
+  refuse_split_word(copy reader)
+  refuse_minutes_before_hour(copy reader)
+}
+
+// In "at 9pm - 20 mg statin" and "tomorrow, 2 pills", the clause's last word may be the name's
+// first.
+fn refuse_last_number(take ahead: Reader) {
   at = ahead.at - 1
-  if not is_number_set_off(ahead, at) or not could_name_go_on(copy ahead) { return }
+  if not is_number_set_off(ahead, at) { return }
   number = ahead.typed(at)
   ahead.at += if ahead.peek() == "-" { 2 } else { 1 }
   rest = ahead.typed(at)[number.size..]
@@ -34,9 +51,8 @@ fn could_name_go_on(take ahead: Reader) -> Bool {
   timing.read_clause(edit ahead) is none | some(:how_often(_))
 }
 
-// The reader is at the end of a name. "Twenty-first" isn't the first, nor "3-monthly" monthly.
-pub fn refuse_split_word(take ahead: Reader) {
-  if ahead.is_done() or ahead.follows_comma() { return }
+// "Twenty-first" isn't the first, nor "3-monthly" monthly.
+fn refuse_split_word(take ahead: Reader) {
   (start, last) = (ahead.at - 1, ahead.peek(ahead: -1))
   has_hyphen =
     ahead.accept("-") and ahead.typed(start + 1) == "-" and not ahead.is_loose_dash(start + 1)
@@ -49,4 +65,26 @@ pub fn refuse_split_word(take ahead: Reader) {
   if not has_hyphen { return }
   message = "I can’t read “{ahead.typed(start)}”. Say how often, like “every 3 months”, or put a comma between the name and its dates."
   fail ahead.problem(start, message)
+}
+
+// "At eight thirty" isn't 8:00, and "at ten past 8" isn't 10:00.
+fn refuse_minutes_after_hour(take ahead: Reader) {
+  if ahead.peek(ahead: -2) != "at" or not vocabulary.is_count(ahead.peek(ahead: -1)) { return }
+  next = ahead.peek()
+  is_minutes = match next.parse_digits(10) {
+    some(number) => next.size == 2 and number < 60
+    none => vocabulary.is_count(next) and (vocabulary.count(next) else 10) >= 10
+  }
+
+  ahead.at += 1
+  if is_minutes or next is "past" | "minutes" | "oh" {
+    fail ahead.problem(ahead.at - 3, write_in_figures)
+  }
+}
+
+// "Quarter past 8pm" isn't 8 pm. "Take half at 8pm" is.
+fn refuse_minutes_before_hour(take ahead: Reader) {
+  start = ahead.at - 1
+  if ahead.peek(ahead: -1) is not "past" | "half" or ahead.peek() is "at" | "from" { return }
+  if times.read_time(edit ahead) is not none { fail ahead.problem(start, write_in_figures) }
 }

@@ -184,3 +184,7 @@ test "a time in the evening or at night is never from 5 am to 1 pm" {
     expect not (5 * 60 <= (reminder.time?.minutes() else -1) < 13 * 60)
   }
 }
+
+expect said("club daily at 20 to 22") == "Club: Every day, from 8 pm to 10 pm."
+expect said("take half at 8pm daily") == "Take half: Every day, at 8 pm."
+expect said("daily at 8 2 pills") == "2 pills: Every day, at 8:00."

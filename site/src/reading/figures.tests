@@ -275,7 +275,7 @@ test "the start of a range of times isn't taken for another day" {
   expect said(line) == "Dentist: {on_march_3}, from {times}."
 }
 
-test "a range after any date reads as it does after “from”, or is queried for its spaced dash" {
+test "a range after any date reads as it does after “from”, unless it could mean two things" {
   set_time_limit(120s)
   when = each(
     "March 3",
@@ -293,7 +293,8 @@ test "a range after any date reads as it does after “from”, or is queried fo
           range = "{hour}{joiner}{end}"
           (line, marked) = ("club {when}{mark}{range}", "club from {range}, {when}")
           if reading(line) is :flagged(problem) {
-            expect (line, joiner, problem.fixes.first()) == (line, " - ", some("from {range}"))
+            is_in_doubt = joiner == " - " or range is "20 to 4pm" | "20 to noon"
+            expect (line, is_in_doubt, problem.fixes.first()) == (line, true, some("from {range}"))
           } else {
             expect (line, said(line)) == (line, said(marked))
           }

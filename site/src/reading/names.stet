@@ -70,7 +70,7 @@ pub fn read_name(edit reader: Reader) -> List<Int> {
   last = reader.peek(ahead: -1)
   is_counting = vocabulary.ordinal(last) is not none and reader.peek() is not "on" | "every" | ""
   if unfinished.has(last) or is_counting { fail query(reader, reader.at - 1) }
-  edges.refuse_split_word(copy reader)
+  edges.check_after_name(reader)
   refuse_limit_on_name(copy reader, start > 0)
   conditions.refuse_in_name(copy reader, start)
   prove every at in start..reader.at {

@@ -60,7 +60,7 @@ fn read_reminder(edit reader: Reader) -> Reminder {
       is_taken = when.add(clause)
       spec clauses = if is_taken { clauses + [(start, reader.at)] } else { clauses }
       if not is_taken { fail said_twice(reader, start) }
-      if not has_name { edges.refuse_number_before_name(copy reader) }
+      if not has_name { edges.check_before_name(reader) }
     } else if not has_name and reader.peek() is not "and" | "but" {
       if reader.peek() == "-" { reader.at += 1 } else { in_name = names.read_name(edit reader) }
     } else if is_detail_next(reader) {

@@ -63,7 +63,13 @@ pub fn Time.narrowed_to(self, other: Time) -> Time? {
 
   match (self, other) {
     (:during(part), :at(clock)) | (:at(clock), :during(part)) => {
-      is_early = part == :morning or (part == :night and clock.hour % 12 < 5)
+      is_early = match part {
+        :morning => true
+        :afternoon => false
+        :evening => clock.hour == 12
+        :night => clock.hour % 12 < 5
+      }
+
       half: Half = if is_early { :am } else { :pm }
       if (clock.half else half) == half { :at(ClockTime { ..clock, half }) } else { none }
     }
@@ -108,7 +114,13 @@ pub fn read_time(edit reader: Reader) -> Time? {
 // "At ten to three" may be 2:50.
 fn refuse_minutes_to(reader: Reader, start: Int) {
   at = if reader.words[start].text == "at" { start + 1 } else { start }
-  if reader.words[at].text is not "five" | "ten" or reader.words[at + 1].text != "to" { return }
+  (minutes, joiner, hour) =
+    (reader.words[at].text, reader.words[at + 1].text, reader.words[at + 2].text)
+
+  // "20 to 22" is on the 24-hour clock.
+  is_plain_hour = vocabulary.count(hour) is some(1..=12) or hour is "noon" | "midday"
+  is_minutes = minutes is "five" | "ten" or (minutes == "20" and is_plain_hour)
+  if not is_minutes or joiner != "to" { return }
   message = "If this is just before the hour, write it in figures, like “at 2:50”. If it’s a start and an end, put “from” before it."
   fail reader.problem(start, message, fixes: ["from {reader.typed(at)}"])
 }
