@@ -1,9 +1,46 @@
 // Which year a date is in, if she doesn't say. These lines are typed on Friday, January 8, 2027.
-import ./samples { said }
+import ../calendar/notebook { Line }
+import ../rules/days
+import ../rules/holidays { Holidays }
+import ../rules/rule { Rule }
+import ./samples { said, today }
 
 test "an exception with no year falls within its line" {
   expect said("choir on Thursdays starting September 2 except February 17")
     == "Choir: Every Thursday. Not before September 2, 2027. Not on February 17, 2028."
   expect said("away March 3 to 10 2028 except March 5")
     == "Away: Every day from March 3, 2028 to March 10, 2028. Not on March 5, 2028."
+}
+
+// A start that's further ahead than this is taken for the one that has just gone.
+type Ahead = Int where 0 <= it <= 300
+type DaysLater = Int where 0 <= it <= 1500
+
+fn rule_of(line: Line) -> Rule {
+  :understood(reminder) = line.reading() else panic("“{line.text}” is flagged")
+  reminder.rule
+}
+
+test "an exception takes out the days of the line that it names, however far ahead the line begins" (
+  later: DaysLater,
+  begins: Ahead,
+  within: Ahead,
+) {
+  set_time_limit(120s)
+  typed = today + later
+  (first, left_out) = (typed + begins, typed + begins + within)
+  for form in [
+    "pills daily starting {days.short(first)} except #",
+    "pills daily except #, starting {days.with_year(first)}",
+    "pills {days.with_year(first)} to {days.with_year(first + 310)}, but not #",
+  ] {
+    for more in [0, 3] {
+      run = if more == 0 { "" } else { " to {days.short(left_out + more)}" }
+      rule = rule_of(Line(form.replace("#", days.short(left_out) + run), typed))
+      for day in first..first + 310 {
+        is_shown = rule.planned_day(Holidays {}, day) is not none
+        expect is_shown == not (left_out <= day <= left_out + more)
+      }
+    }
+  }
 }
