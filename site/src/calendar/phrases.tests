@@ -109,8 +109,9 @@ fn full_date_words(number: Int) -> Text {
   ])
 }
 
-fn run_words(first: Int, last: Int) -> Text {
-  "{date_words(first)}{any_of([" to ", " - ", " through ", " until "])}{date_words(last)}"
+fn run_words(first: Int, last: Int, has_years: Bool = false) -> Text {
+  ends = [first, last].map(it => date_words(it) + if has_years { " {date(it).year}" } else { "" })
+  ends.join(any_of([" to ", " - ", " through ", " until "]))
 }
 
 fn Rhythm.words(self, typed: Int) -> Text {
@@ -146,11 +147,10 @@ fn Rhythm.words(self, typed: Int) -> Text {
   }
 }
 
-fn LeftOut.words(self, typed: Int) -> Text {
+fn LeftOut.words(self, typed: Int, has_years: Bool) -> Text {
   match self {
     :month(month) => "in {month_words(month)}"
-    :run_of_days(ahead, more) =>
-      "{any_of(["", "from "])}{run_words(typed + ahead, typed + ahead + more)}"
+    :run_of_days(ahead, more) => "{any_of(["", "from "])}{run_words(typed + ahead, typed + ahead + more, has_years: has_years)}"
     :weekday(weekday) => "on {weekday_in_full(weekday)}s"
     :nth_weekday(n, weekday) => "on {nth_words(n, weekday)}"
     :holidays => any_of(["holidays", "on a holiday", "on bank holidays"])
@@ -229,7 +229,12 @@ fn Meaning.words(self, name: Str, typed: Int) -> Text {
 
     // "The first Monday and the 9th of May" could both be in May, so the first Monday goes last.
     in_order = @left_out.sorted_by(it => it is :nth_weekday(_, _))
-    clauses.push("{lead} {in_order.map(it => it.words(typed)).join(any_of([" and ", " or "]))}")
+
+    // With no year, days that are over before the line begins would be those of the year after.
+    begins = if @rhythm is :once(ahead) | :run_of_days(ahead, _) { ahead } else { @start else 0 }
+    has_years = @left_out.any(it => it is :run_of_days(ahead, more) and ahead + more < begins)
+    parts = in_order.map(it => it.words(typed, has_years))
+    clauses.push("{lead} {parts.join(any_of([" and ", " or "]))}")
   }
 
   any_of(["{name} {clauses.join(", ")}", "{name}, {clauses.join("; ")}."])

@@ -30,8 +30,9 @@ pub fn read_date(edit reader: Reader, month_before: Month? = none) -> Date? {
   :exact(checked(reader, loose, days.of(year, month, number)))
 }
 
-// Reads "March 3, 10 and 17" or "June 28 to July 5". Without a year, it's the next such date.
-pub fn read_spans(edit reader: Reader) -> List<Span>? {
+// Reads "March 3, 10 and 17" or "June 28 to July 5". Without a year, it's the next such date
+// from `earliest` on.
+pub fn read_spans(edit reader: Reader, earliest: Day) -> List<Span>? {
   start = reader.at
   var earlier = List<Date>(), has_guessed_year = false
   reader.list((edit it) => {
@@ -53,7 +54,7 @@ pub fn read_spans(edit reader: Reader) -> List<Span>? {
 
     has_guessed_year = has_guessed_year or (first is :loose(_) and last is :loose(_))
     earlier.push(last)
-    [span_between(edit it, start, first, last)]
+    [span_between(edit it, start, first, last, earliest)]
   })
 }
 
@@ -75,15 +76,14 @@ pub fn ends_with_year(reader: Reader) -> Bool {
 }
 
 // A run with no year is the one that ends next, so it may already have begun.
-pub fn span_between(edit reader: Reader, start: Int, from: Date, to: Date) -> Span {
+pub fn span_between(edit reader: Reader, start: Int, from: Date, to: Date, earliest: Day) -> Span {
   backward = reader.problem(start, "These dates end before they begin.")
 
   // Neither "June 7 to June 3" nor "tomorrow until 5" runs on round the year.
   goes_back = from.month() == to.month() and from.number() > to.number()
   if goes_back and ((from, to) is (:loose(_), :loose(_)) or to.borrows_month()) { fail backward }
 
-  earliest = if from is :exact(day) { day } else { reader.context.today }
-  last = to.on_or_after(edit reader, earliest)
+  last = to.on_or_after(edit reader, if from is :exact(day) { day } else { earliest })
   first = match from {
     :exact(day) => day
     :loose(loose) => checked(reader, loose, loose.nearest(last, -1))

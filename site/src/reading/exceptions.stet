@@ -39,7 +39,10 @@ fn is_run(exception: Exception) -> Bool {
 
 fn read_left_out(edit reader: Reader) -> Exception? {
   if accept_holiday(edit reader) { return :holidays }
-  if reader.attempt(dates.read_spans) is some(spans) { return :dates(spans) }
+  if reader.attempt((edit it) => dates.read_spans(edit it, it.exceptions_from)) is some(spans) {
+    return :dates(spans)
+  }
+
   if lists.read_months(edit reader) is some(months) { return :months(months) }
   if lists.read_weekdays(edit reader, "on") is some(weekdays) { return :weekdays(weekdays) }
 

@@ -29,7 +29,7 @@ fn read_between(edit reader: Reader) -> Limit? {
   first = try dates.read_date(edit reader)
   if not reader.accept(joiners) or times.is_range_set_off(copy reader) { return none }
   last = try dates.read_date(edit reader, month_before: first.month())
-  :between(dates.span_between(edit reader, start, first, last))
+  :between(dates.span_between(edit reader, start, first, last, reader.context.today))
 }
 
 fn read_season(edit reader: Reader) -> Limit? {

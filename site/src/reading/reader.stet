@@ -17,6 +17,8 @@ pub data Reader {
   words: List<Word>,
   context: Context,
   at: Int = 0,
+  // An exception with no year is the next such date from this day on.
+  exceptions_from: Day,
   // The dates that this wording uses, which replace the context's when the line is saved.
   settled: Settled = Map(),
 }
@@ -24,7 +26,7 @@ pub data Reader {
 pub fn Problem.mended(self, line: Str, fix: Str) -> Text { "{line[..@from]}{fix}{line[@to..]}" }
 
 pub fn Reader.new(line: Str, context: Context) -> Reader {
-  Reader { line, words: words.split(line), context }
+  Reader { line, words: words.split(line), context, exceptions_from: context.today }
 }
 
 pub fn Reader.is_done(self) -> Bool { @at >= @words.size }

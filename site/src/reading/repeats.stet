@@ -96,7 +96,7 @@ fn ends_in_plural(reader: Reader) -> Bool {
 }
 
 fn read_named(edit reader: Reader, lead: Lead) -> Named? {
-  if reader.attempt(dates.read_spans) is some(spans) {
+  if reader.attempt((edit it) => dates.read_spans(edit it, it.context.today)) is some(spans) {
     return :dates(spans, dates.ends_with_year(reader))
   }
 

@@ -27,7 +27,13 @@ pub fn read(line: Str, context: Context) -> Reading {
   }
 
   var reader = Reader(line, context)
-  :understood(read_reminder(edit reader) catch problem { return :flagged(problem) })
+  reminder = read_reminder(edit reader) catch problem { return :flagged(problem) }
+  begins = reminder.rule.begins() else context.today
+  if begins <= context.today { return :understood(reminder) }
+
+  // The start may come after the exceptions, so it takes a second reading to give them their years.
+  var again = Reader { ..Reader(line, context), exceptions_from: begins }
+  :understood(read_reminder(edit again) catch problem { return :flagged(problem) })
 }
 
 // Whether a word is in the name, is in a clause that was taken, or is just a dash.

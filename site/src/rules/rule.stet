@@ -77,6 +77,12 @@ pub fn Rule.allows(self, holidays: Holidays, day: Day) -> Bool {
   not @exceptions.any(exception => exception.covers(holidays, day))
 }
 
+// Its start, or else the first of its named dates.
+pub fn Rule.begins(self) -> Day? {
+  :dates(spans) = @pattern else return @first
+  @first else spans.map(span => span.first).min()
+}
+
 pub fn Rule.shift_days(self) -> Int { @shift?.days else 0 }
 
 // The holiday, if there is one, that shifts an occurrence from its usual day.
