@@ -2,8 +2,9 @@
 import ../calendar/notebook { Line }
 import ../rules/days
 import ../rules/holidays { Holidays }
-import ../rules/rule { Rule }
+import ./restating
 import ./samples { said, today }
+import ./sentence { Reminder }
 
 test "an exception with no year falls within its line" {
   expect said("choir on Thursdays starting September 2 except February 17")
@@ -16,9 +17,9 @@ test "an exception with no year falls within its line" {
 type Ahead = Int where 0 <= it <= 300
 type DaysLater = Int where 0 <= it <= 1500
 
-fn rule_of(line: Line) -> Rule {
+fn reminder_of(line: Line) -> Reminder {
   :understood(reminder) = line.reading() else panic("“{line.text}” is flagged")
-  reminder.rule
+  reminder
 }
 
 test "an exception takes out the days of the line that it names, however far ahead the line begins" (
@@ -36,11 +37,17 @@ test "an exception takes out the days of the line that it names, however far ahe
   ] {
     for more in [0, 3] {
       run = if more == 0 { "" } else { " to {days.short(left_out + more)}" }
-      rule = rule_of(Line(form.replace("#", days.short(left_out) + run), typed))
+      rule = reminder_of(Line(form.replace("#", days.short(left_out) + run), typed)).rule
       for day in first..first + 310 {
         is_shown = rule.planned_day(Holidays {}, day) is not none
         expect is_shown == not (left_out <= day <= left_out + more)
       }
     }
   }
+}
+
+test "saving a line that has one date in two years changes neither" {
+  text = "pills daily except March 3 and June 1 2027 to March 3"
+  expect restating.restate(reminder_of(Line(text, today)))[1]
+    == "Not on March 3, 2027 or from June 1, 2027 to March 3, 2028."
 }
