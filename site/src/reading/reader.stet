@@ -123,6 +123,10 @@ pub fn Reader.unexpected(self) -> Problem {
 
 // Gives a loose date the meaning that it had before, so that an old line never drifts.
 pub fn Reader.settle(edit self, key: Str, fresh: Day) -> Day {
+  // What's saved has each day that's handed out, and no later date takes its place.
+  claim if succeeds { @settled.get(key) == result }
+  claim every words_used, meant in old @settled { @settled.get(words_used) == meant }
+
   day = (@context.settled.get(key) else CalendarDay.of(fresh))
     else fail @problem(@at - 1, "That’s too far away for this calendar.")
   @settled[key] = day
