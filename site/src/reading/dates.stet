@@ -83,7 +83,12 @@ pub fn span_between(edit reader: Reader, start: Int, from: Date, to: Date, earli
   goes_back = from.month() == to.month() and from.number() > to.number()
   if goes_back and ((from, to) is (:loose(_), :loose(_)) or to.borrows_month()) { fail backward }
 
-  last = to.on_or_after(edit reader, if from is :exact(day) { day } else { earliest })
+  // Only one end of a run is settled, since the other follows from it.
+  last = match (from, to) {
+    (:exact(day), :loose(loose)) => checked(reader, loose, loose.nearest(day, 1))
+    else => to.on_or_after(edit reader, earliest)
+  }
+
   first = match from {
     :exact(day) => day
     :loose(loose) => checked(reader, loose, loose.nearest(last, -1))

@@ -129,6 +129,10 @@ pub fn Reader.settle(edit self, key: Str, fresh: Day) -> Day {
 
   day = (@context.settled.get(key) else CalendarDay.of(fresh))
     else fail @problem(@at - 1, "That’s too far away for this calendar.")
+  if (@settled.get(key) else day) != day {
+    fail @problem(@at - 1, "This date is here twice, for different years. Give each its year.")
+  }
+
   @settled[key] = day
   day
 }

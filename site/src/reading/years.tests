@@ -51,3 +51,7 @@ test "saving a line that has one date in two years changes neither" {
   expect restating.restate(reminder_of(Line(text, today)))[1]
     == "Not on March 3, 2027 or from June 1, 2027 to March 3, 2028."
 }
+
+test "two uses of one date that can't both be saved are flagged" {
+  expect said("pills on March 3, starting September 2, except March 3") == "?3"
+}
