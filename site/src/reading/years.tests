@@ -55,3 +55,8 @@ test "saving a line that has one date in two years changes neither" {
 test "two uses of one date that can't both be saved are flagged" {
   expect said("pills on March 3, starting September 2, except March 3") == "?3"
 }
+
+test "a few days that have just gone don't become a year and a few days" {
+  expect said("antibiotics daily starting January 4 until January 7") == "?January 7"
+  expect said("swim on Mondays starting December 1 until December 31") == "?December 31"
+}
