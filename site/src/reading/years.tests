@@ -60,3 +60,24 @@ test "a few days that have just gone don't become a year and a few days" {
   expect said("antibiotics daily starting January 4 until January 7") == "?January 7"
   expect said("swim on Mondays starting December 1 until December 31") == "?December 31"
 }
+
+type Near = Int where -90 <= it <= 300
+
+test "a start and an end with no years are less than a year apart, or are flagged" (
+  later: DaysLater,
+  begins: Near,
+  length: Ahead,
+) {
+  set_time_limit(120s)
+  typed = today + later
+  (first, last) = (typed + begins, typed + begins + length)
+  text = "pills daily starting {days.short(first)}, ending {days.short(last)}"
+  match Line(text, typed).reading() {
+    :understood(reminder) => {
+      :dates([span]) = reminder.rule.pattern else panic("it's a run of days")
+      expect days.short(span.first) == days.short(first) and span.last - span.first < 366
+      expect days.short(span.last) == days.short(last)
+    }
+    :flagged(_) => expect last < typed or (begins < -60 and days.short(last) == "February 29")
+  }
+}
