@@ -1,7 +1,7 @@
 // Reads dates such as "March 3", "the 3rd of March 2027" and "tomorrow", alone or in lists.
 import time
 import ../rules/days { CalendarDay, Day, Month, Span, Weekday, Year }
-import ./reader { Reader }
+import ./reader { Problem, Reader }
 import ./times
 import ./vocabulary
 
@@ -9,8 +9,15 @@ const out_of_order = "If these are all days, give each its month. Put “at” b
 
 pub type Date = exact(Day) | loose(LooseDate)
 
-// A date whose year hasn't been worked out. `start` is its first word.
-pub type LooseDate { month: Month, number: Int, weekday: Weekday?, start: Int, names_month: Bool }
+// A date whose year hasn't been worked out. Its words are `start..end`.
+pub type LooseDate {
+  month: Month,
+  number: Int,
+  weekday: Weekday?,
+  start: Int,
+  end: Int,
+  names_month: Bool,
+}
 
 // In a list such as "March 3 and 10", `month_before` is the month of the date before.
 pub fn read_date(edit reader: Reader, month_before: Month? = none) -> Date? {
@@ -22,7 +29,7 @@ pub fn read_date(edit reader: Reader, month_before: Month? = none) -> Date? {
   if weekday is not none { reader.at += 1 }
   (month, number) = try read_month_and_number(edit reader, month_before)
   names_month = reader.words[start..reader.at].any(word => vocabulary.month(word.text) is not none)
-  loose = LooseDate { month, number, weekday, start, names_month }
+  loose = LooseDate { month, number, weekday, start, end: reader.at, names_month }
   if reader.peek().size != 4 { return :loose(loose) }
   written = reader.peek().parse_digits(10) else return :loose(loose)
   reader.at += 1
@@ -128,6 +135,10 @@ fn Date.number(self) -> Int {
 }
 
 fn Date.borrows_month(self) -> Bool { self is :loose(loose) and not loose.names_month }
+
+pub fn LooseDate.problem(self, reader: Reader, message: Str) -> Problem {
+  Reader { ..reader, at: @end }.problem(@start, message)
+}
 
 // Searches forward if `direction` is 1, and back if it's -1. A February 29 can be eight years off.
 fn LooseDate.nearest(self, from: Day, direction: Int) -> Day? {

@@ -9,6 +9,7 @@ import ./vocabulary
 
 // "Starting March 1", typed in April, means the one that has just gone.
 const days_looked_back = 60
+const a_year = Length { count: 1, unit: :year }
 
 pub type Limit = start(Day) | end(End) | between(Span) | only_in(List<Month>)
 
@@ -84,7 +85,16 @@ fn read_boundary(edit reader: Reader) -> Date? {
 pub fn End.last_day(self, edit reader: Reader, first: Day?) -> Day {
   today: Day = reader.context.today
   match self {
-    :on(date) => date.on_or_after(edit reader, max(today, first else today), role: "until")
+    :on(date) => {
+      last = date.on_or_after(edit reader, max(today, first else today), role: "until")
+
+      // The start may have gone, and the end that she meant with it.
+      if (first, date) is (some(day), :loose(loose)) and last >= day_after(day, a_year) {
+        fail loose.problem(reader, "This would be a year or more after the start. Give each its year.")
+      }
+
+      last
+    }
     :after(length) => {
       last = day_after(first else reader.settle("for", today), length) - 1
       days.CalendarDay.of(last) else fail reader.problem(0, "That’s too long for this calendar.")
