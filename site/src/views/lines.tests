@@ -1,5 +1,5 @@
 import clock { FakeClock }
-import test_tabs { BrowserTab, css }
+import test_tabs { BrowserTab, css, wait }
 import ./steps { add, days_with, in_box, month_shown, open, open_with }
 
 with test_tabs
@@ -169,4 +169,12 @@ test "a double click counts once" {
   expect lines(tab).size == 5
   tab.double_click(css("#line-1 button", text: "Count from a week later"))
   expect days_with(tab, "Bins") == [9, 23]
+}
+
+test "a kept line's “tomorrow” is still that day when she mends it later" {
+  tab = open_with([each("dentist tomorrow 10", "dentist tomorow at 10")])
+  tab.click("Keep it to fix later")
+  wait(72h)
+  tab.click(css(".line .flag button:first-child"))
+  expect days_with(tab, "Dentist, 10:00") == [2]
 }
