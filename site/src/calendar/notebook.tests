@@ -64,3 +64,36 @@ test "a notebook reads back as it was saved" {
   _ = notebook.add(line)
   expect json.try_decode<Notebook>(json.encode(notebook)) == notebook
 }
+
+test "a line that's mended on any later day reads as if she had typed it rightly" (
+  later: DaysLater,
+) {
+  set_time_limit(120s)
+  when = each(
+    "tomorrow",
+    "this Friday",
+    "on March 3",
+    "daily for 2 weeks",
+    "on Mondays from Friday until 19 May",
+    "daily starting September 2 except February 17",
+  )
+  meant = Line("drops {when} at 10", today).reading()
+  for slip in ["drops {when} 10.00", "drops maybe {when} at 10", "{when} at 10"] {
+    kept = Line(slip, today)
+    expect meant is :understood(_) and kept.reading() is :flagged(_)
+    still_wrong = kept.reworded("{slip} or so", today + later / 2)
+    for line in [kept, still_wrong] {
+      expect line.reworded("drops {when} at 10", today + later).reading() == meant
+    }
+  }
+}
+
+test "a date that she adds while mending is read from that day" (later: DaysLater) {
+  for text in ["tea tomorrow", "tea this Friday", "tea on March 3", "tea on Fridays for 2 weeks"] {
+    :understood(meant) = Line(text, today + later).reading() else panic("it's understood")
+    for slip in ["tea", "tea on Friday"] {
+      mended = Line(slip, today).reworded(text, today + later).reading()
+      expect mended is :understood(found) and found.settled == meant.settled
+    }
+  }
+}
