@@ -121,7 +121,7 @@ The owner has settled these three:
 The rest are the page's own choices:
 - An exception cancels a date whether it names the usual day or the shifted one.
 - "Every other Tuesday" counts from the first one on or after the day that it's written, and a button counts from a week later. Without a start, a line fills earlier days too.
-- "Tomorrow" and "March 3" are fixed when they're typed, and keep that meaning when the line is reworded. With no year, a date is the next one, though a start may be up to 60 days back. An end or an exception is the next one once the line has begun. An end that would then be a year or more after the start is flagged.
+- "Tomorrow" and "March 3" are fixed when they're typed, and keep that meaning when the line is reworded. So they do when a flagged line is mended, unless she types a new date into it, and then they're read from that day. With no year, a date is the next one, though a start may be up to 60 days back. An end or an exception is the next one once the line has begun. An end that would then be a year or more after the start is flagged.
 - The 31st falls on the last day of a shorter month.
 - A line that could only be applied in part is flagged: a named date with an end (`trip on June 3 for 2 weeks`), "every" with a weekday and one date (`every Tuesday, March 2`), "except from" with no end, and a run whose bare last number is earlier in the month than its start (`tomorrow until 5`, typed on the 8th).
 - "For" gives a length with a count, or as in "for a week" and "for the next month". So `plan meals for the next week on Sundays` ends after a week, but "for morning" and "for the next day" stay in the name.

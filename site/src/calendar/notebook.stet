@@ -1,5 +1,6 @@
 // Everything that she has written down. Lines are kept as she typed them, and read afresh.
 import json { Json }
+import ../reading/dates
 import ../reading/reader { Context, Settled }
 import ../reading/sentence { Reading }
 import ../rules/days { CalendarDay, Day }
@@ -53,14 +54,22 @@ pub fn Line.reworded(take self, text: Str, today: CalendarDay) -> Line {
   claim result.text == text and result.context.counted_from == old @context.counted_from
   claim identical(result.changes, old @changes) and result.kind == old @kind
 
+  read_from = if @is_only_mended_by(text) { @context.today } else { today }
+
   // If it was flagged when it was saved, and is understood now, its dates aren't yet settled.
   before = @with_dates_settled()
   Line {
     ..before,
     text,
-    context: Context { ..before.context, today },
+    context: Context { ..before.context, today: read_from },
     is_example: false,
   }.with_dates_settled()
+}
+
+// A flagged line's dates can't be settled, so it keeps its own day unless she gives it a new date.
+fn Line.is_only_mended_by(self, text: Str) -> Bool {
+  known = dates.loose_parts(@text, @context)
+  @reading() is :flagged(_) and dates.loose_parts(text, @context).all(part => known.has(part))
 }
 
 fn Line.with_dates_settled(take self) -> Line {

@@ -1,7 +1,7 @@
 // Reads dates such as "March 3", "the 3rd of March 2027" and "tomorrow", alone or in lists.
 import time
 import ../rules/days { CalendarDay, Day, Month, Span, Weekday, Year }
-import ./reader { Problem, Reader }
+import ./reader { Context, Problem, Reader }
 import ./times
 import ./vocabulary
 
@@ -182,6 +182,24 @@ fn read_relative(edit reader: Reader) -> Day? {
 
 pub fn coming(edit reader: Reader, weekday: Weekday) -> Day {
   reader.settle(weekday.name, days.on_or_after(reader.context.today, weekday))
+}
+
+// Whatever in a line, understood or not, may mean one day or another by when it's typed.
+pub fn loose_parts(line: Str, context: Context) -> List<Text> {
+  var reader = Reader(line, context), parts = List<Text>()
+  for at in 0..reader.words.size {
+    reader.at = at
+    word = reader.peek()
+    if word is "today" | "tomorrow" | "this" | "for" { parts.push(word) }
+    if (vocabulary.weekday(word) else vocabulary.plural_weekday(word)) is some(weekday) {
+      parts.push(weekday.name)
+    }
+
+    date = read_date(edit reader) catch _ { continue }
+    if date is some(:loose(loose)) { parts.push("{loose.month.name} {loose.number}") }
+  }
+
+  parts
 }
 
 // Only 2027-03-04 is read. 3/4 is March 4 to some people and April 3 to others.

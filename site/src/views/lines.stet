@@ -82,7 +82,7 @@ view LineCard(id: u32, line: Line) {
         :flagged(problem) => <Flag
           text={line.text}
           problem={problem}
-          on.fix={book.reword(id, value)}
+          on.fix={book.mend(id, value)}
         />
       }
       <div class="row">
