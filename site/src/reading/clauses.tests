@@ -195,3 +195,8 @@ test "a day only borrows its month from a neighbor that it's in order with" {
     }
   }
 }
+
+test "what a chore is for doesn't end it after one turn" {
+  expect said("plan meals for the next week on Sundays") == "?for the next week"
+  expect said("fill the pill box for a week every Sunday") == "?for a week"
+}
