@@ -200,3 +200,30 @@ test "what a chore is for doesn't end it after one turn" {
   expect said("plan meals for the next week on Sundays") == "?for the next week"
   expect said("fill the pill box for a week every Sunday") == "?for a week"
 }
+
+// The number of days in which each is sure to have had a second turn.
+const rhythms: List<(Text, Int)> = [
+  ("daily", 2), ("every 3 days", 6), ("on Mondays", 14), ("every other Friday", 28),
+  ("on Mondays and Fridays", 7), ("monthly on the 9th", 62), ("quarterly on the 9th", 184),
+  ("every March 3", 732),
+]
+
+test "a length straight after a name only ends a line that has time to repeat" {
+  set_time_limit(120s)
+  (rhythm, two_turns) = each(rhythms)
+  for (unit, unit_days) in [("days", 1), ("weeks", 7), ("months", 28), ("years", 365)] {
+    for count in 1..=4 {
+      line = "shop for {count} {unit} {rhythm}"
+      if reading(line) is :understood(reminder) {
+        // Some start has to give it a second turn.
+        length = (reminder.rule.last else panic("it has an end")) + 1 - today
+        turns =
+          List.filled_by(1200, at => today + at).filter(it => reminder.rule.pattern.falls_on(it))
+        expect (line, turns[1] - turns[0] < length or turns[2] - turns[1] < length) == (line, true)
+      } else {
+        expect (line, count * unit_days < two_turns) == (line, true)
+        expect said(mended(line)) == said("“shop for {count} {unit}” {rhythm}")
+      }
+    }
+  }
+}
