@@ -102,6 +102,7 @@ The flag marks the words, says what to write instead, and has a button to put th
 - A number that a comma or a spaced dash sets off from a date or a time, with the name straight after it: `at 9pm - 20 mg statin`, or `tomorrow, 2 pills`.
 - A word whose second half would be read as the dates: `twenty-first of March`, `3-monthly`, or `bins-Tuesdays`.
 - Minutes beside an hour: `quarter past 8pm`, or `at 8 30 pills`.
+- A length straight after the name that leaves no time for a second turn: `fill the pill box for a week every Sunday`.
 
 **"Is" and "are".** As the last word of a name, outside quotation marks, these are left out, so `bins are every Tuesday` is "Bins". Anywhere else they stay: `lunch is on Fridays with Ann` is "Lunch is with Ann".
 
@@ -124,7 +125,7 @@ The rest are the page's own choices:
 - "Tomorrow" and "March 3" are fixed when they're typed, and keep that meaning when the line is reworded. So they do when a flagged line is mended, unless she types a new date into it, and then they're read from that day. With no year, a date is the next one, though a start may be up to 60 days back. An end or an exception is the next one once the line has begun. An end that would then be a year or more after the start is flagged.
 - The 31st falls on the last day of a shorter month.
 - A line that could only be applied in part is flagged: a named date with an end (`trip on June 3 for 2 weeks`), "every" with a weekday and one date (`every Tuesday, March 2`), "except from" with no end, and a run whose bare last number is earlier in the month than its start (`tomorrow until 5`, typed on the 8th).
-- "For" gives a length with a count, or as in "for a week" and "for the next month". So `plan meals for the next week on Sundays` ends after a week, but "for morning" and "for the next day" stay in the name.
+- "For" gives a length with a count, or as in "for a week" and "for the next month". So `order pills for 3 months on the first Monday` ends after three months, but "for morning" and "for the next day" stay in the name.
 - Words with two meanings, such as "next Friday", "on the 15th" and "every second Tuesday", are flagged, with a button for each meaning. Quotation marks keep words in the name, as in “Sunday roast”.
 - A move belongs to its date. If new words or holidays take that date away, the moved entry goes too.
 - The holidays of the United States, of England and Wales, and of Canada are built in, by today's rules. The first choice is guessed from the browser's language. She can leave any out, and add her own.

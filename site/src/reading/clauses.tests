@@ -1,6 +1,8 @@
 // Puts clauses together whether or not they belong together. The page may flag any such line, but
 // one that it accepts has to honor every word. These lines are typed on Friday, January 8, 2027.
 import ../rules/days
+import ../rules/holidays { Holidays }
+import ../rules/schedule { Schedule }
 import ./reader { Context }
 import ./samples { mended, reading, said, today }
 import ./sentence
@@ -215,11 +217,8 @@ test "a length straight after a name only ends a line that has time to repeat" {
     for count in 1..=4 {
       line = "shop for {count} {unit} {rhythm}"
       if reading(line) is :understood(reminder) {
-        // Some start has to give it a second turn.
-        length = (reminder.rule.last else panic("it has an end")) + 1 - today
-        turns =
-          List.filled_by(1200, at => today + at).filter(it => reminder.rule.pattern.falls_on(it))
-        expect (line, turns[1] - turns[0] < length or turns[2] - turns[1] < length) == (line, true)
+        turns = Schedule { rule: reminder.rule, holidays: Holidays {} }.upcoming(today, 2)
+        expect (line, turns.size) == (line, 2)
       } else {
         expect (line, count * unit_days < two_turns) == (line, true)
         expect said(mended(line)) == said("“shop for {count} {unit}” {rhythm}")

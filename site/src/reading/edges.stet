@@ -1,4 +1,8 @@
 // Where a name meets a clause, a word may belong to either. The page asks, and doesn't guess.
+import ../rules/days { Day }
+import ../rules/pattern { Pattern }
+import ../rules/rule { Rule }
+import ./limits
 import ./reader { Reader }
 import ./times
 import ./timing
@@ -87,4 +91,29 @@ fn refuse_minutes_before_hour(take ahead: Reader) {
   start = ahead.at - 1
   if ahead.peek(ahead: -1) is not "past" | "half" or ahead.peek() is "at" | "from" { return }
   if times.read_time(edit ahead) is not none { fail ahead.problem(start, write_in_figures) }
+}
+
+// "Fill the pill box for a week every Sunday" says what it's for, and doesn't end after one Sunday.
+pub fn refuse_single_turn(take ahead: Reader, in_name: [Int], rule: Rule) {
+  last_day = rule.last else return
+  for last_word in in_name {
+    start = last_word + 1
+    ahead.at = start
+    if in_name.has(start) or ahead.follows_comma() { continue }
+    if limits.read_limit(edit ahead) is not some(:end(:after(_))) { continue }
+    if comes_twice(rule.pattern, limits.counted_from(edit ahead, rule.first), last_day) { return }
+    quoted = "“{ahead.typed(start)}”"
+    message = "With {quoted}, this would come once at most. If that’s part of the name, put it in quotation marks."
+    fail ahead.problem(start, message, fixes: [quoted])
+  }
+}
+
+fn comes_twice(pattern: Pattern, first: Day, last: Day) -> Bool {
+  var turns = 0
+  for day in first..=last {
+    if pattern.falls_on(day) { turns += 1 }
+    if turns == 2 { return true }
+  }
+
+  false
 }

@@ -90,16 +90,24 @@ pub fn End.last_day(self, edit reader: Reader, first: Day?) -> Day {
 
       // The start may have gone, and the end that she meant with it.
       if (first, date) is (some(day), :loose(loose)) and last >= day_after(day, a_year) {
-        fail loose.problem(reader, "This would be a year or more after the start. Give each its year.")
+        fail loose.problem(
+          reader,
+          "This would be a year or more after the start. Give each its year.",
+        )
       }
 
       last
     }
     :after(length) => {
-      last = day_after(first else reader.settle("for", today), length) - 1
+      last = day_after(counted_from(edit reader, first), length) - 1
       days.CalendarDay.of(last) else fail reader.problem(0, "That’s too long for this calendar.")
     }
   }
+}
+
+// With no start, a length is counted from the day that it was typed.
+pub fn counted_from(edit reader: Reader, first: Day?) -> Day {
+  first else reader.settle("for", reader.context.today)
 }
 
 fn day_after(first: Day, length: Length) -> Day {
