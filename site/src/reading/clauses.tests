@@ -226,3 +226,10 @@ test "a length straight after a name only ends a line that has time to repeat" {
     }
   }
 }
+
+test "an end with its day first doesn't turn days of the month into a run" {
+  expect said("pay the cleaner on the 1st and 15th until 20 June")
+    == "Pay the cleaner: On the 1st and the 15th of every month. Not after June 20, 2027."
+  expect said("rent monthly on the 1st, until 10 June")
+    == "Rent: On the 1st of every month. Not after June 10, 2027."
+}
