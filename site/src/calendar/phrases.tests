@@ -198,12 +198,8 @@ fn Meaning.start_and_end(self, typed: Int) -> List<Text> {
     clauses.push("{any_of(["starting", "beginning", "starting on"])} {full_date_words(first)}")
   }
 
-  // "May 4 until May 9" and "the 4th until 9 May" would be runs of days.
-  until: Text = if @rhythm is :yearly(_) | :months(_, _) {
-    "ending"
-  } else {
-    any_of(["until", "ending"])
-  }
+  // "May 4 until May 9" would be a run of days.
+  until: Text = if @rhythm is :yearly(_) { "ending" } else { any_of(["until", "ending"]) }
 
   match @end {
     some(:until(_)) => clauses.push("{until} {full_date_words(last)}")

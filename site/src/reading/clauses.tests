@@ -233,3 +233,32 @@ test "an end with its day first doesn't turn days of the month into a run" {
   expect said("rent monthly on the 1st, until 10 June")
     == "Rent: On the 1st of every month. Not after June 10, 2027."
 }
+
+test "after days of the month, an end reads the same with its day first as with its month first" {
+  set_time_limit(120s)
+  for clause in [
+    "on the 2nd",
+    "on the 1st and 15th",
+    "the 1st & 15th",
+    "every 5th",
+    "on the first",
+  ] {
+    for form in [
+      "club # until @",
+      "club #, till @",
+      "club monthly # until @",
+      "club daily except #, until @",
+    ] {
+      line = form.replace("#", clause)
+      wanted = said(line.replace("@", "June 20"))
+      for end in ["20 June", "the 20th of June"] {
+        found = said(line.replace("@", end))
+        if wanted.starts_with("?") {
+          expect (line, found[..1]) == (line, "?")
+        } else {
+          expect (line, found) == (line, wanted)
+        }
+      }
+    }
+  }
+}
