@@ -262,3 +262,5 @@ test "after days of the month, an end reads the same with its day first as with 
     }
   }
 }
+
+expect said("away the 14th until 21 June") == said("away June 14 to 21")

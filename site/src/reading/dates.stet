@@ -245,12 +245,13 @@ fn read_month_after(edit reader: Reader) -> Month? {
   month
 }
 
-// In "3 and 10 March", the 3 has to look ahead for its month.
+// In "3 and 10 March", the 3 has to look ahead for its month. In "the 3rd, until 10 March", it has
+// none.
 fn shared_month(take ahead: Reader) -> Month? {
-  while ahead.accept("and") or ahead.accept_range_word() or ahead.follows_comma() {
+  loop {
+    is_joined = ahead.accept("and") or ahead.follows_comma() or ahead.accept_range_word()
+    if not is_joined { return none }
     _ = try read_number(edit ahead)
     if ahead.attempt(read_month_after) is some(month) { return month }
   }
-
-  none
 }

@@ -96,7 +96,8 @@ fn ends_in_plural(reader: Reader) -> Bool {
 }
 
 fn read_named(edit reader: Reader, lead: Lead) -> Named? {
-  if reader.attempt((edit it) => dates.read_spans(edit it, it.context.today)) is some(spans) {
+  if not are_picks_with_end(copy reader, lead)
+      and reader.attempt((edit it) => dates.read_spans(edit it, it.context.today)) is some(spans) {
     return :dates(spans, dates.ends_with_year(reader))
   }
 
@@ -107,6 +108,13 @@ fn read_named(edit reader: Reader, lead: Lead) -> Named? {
   picks = try lists.read_picks(edit reader)
   if lead == :bare and picks is [:numbered(_) | :last_day] and reader.peek() != "of" { return none }
   :picks(picks)
+}
+
+// "On the 1st and 15th until 20 June" aren't days of June, but "away the 14th until 21 June" is a
+// run.
+fn are_picks_with_end(take ahead: Reader, lead: Lead) -> Bool {
+  picks = lists.read_picks(edit ahead) else return false
+  (lead != :bare or picks.size > 1) and ahead.peek() is "until" | "till"
 }
 
 // `from` is the day from which "every other" is counted.
