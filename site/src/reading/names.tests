@@ -341,3 +341,8 @@ test "brackets around any words never leave half a pair, and change no word or d
     }
   }
 }
+
+test "a condition that she stresses isn't taken as part of a name" {
+  expect name_of("swim *not* Mondays") == "?*not*"
+  expect name_of("swim on Mondays with Ann _except_ Lent") == "?_except_"
+}
