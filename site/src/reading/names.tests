@@ -346,3 +346,18 @@ test "a condition that she stresses isn't taken as part of a name" {
   expect name_of("swim *not* Mondays") == "?*not*"
   expect name_of("swim on Mondays with Ann _except_ Lent") == "?_except_"
 }
+
+test "no mark of any kind around a condition hides it" {
+  set_time_limit(120s)
+  ascii = List.filled_by(94, at => Char(u8(33 + at)))
+  others = ['«', '»', '‹', '„', '•', '¿', '\u{200b}', '\u{2009}', '\u{2011}', '\u{ad}', '🚫']
+  for mark in ascii + others {
+    if mark is '0'..='9' | 'a'..='z' | 'A'..='Z' | '"' { continue }
+    for condition in ["not", "unless", "skip"] {
+      for form in ["#@", "@#", "#@#", "##@##"] {
+        line = "swim {form.replace("@", condition).replace("#", "{mark}")} Ann on Mondays"
+        expect (line, name_of(line)[..1]) == (line, "?")
+      }
+    }
+  }
+}
