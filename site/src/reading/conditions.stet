@@ -1,5 +1,6 @@
 // A few simple signs that a name holds a condition, which would be printed and never applied. They
 // look only at words that no clause has taken: those from `start` up to the reader's place.
+import unicode
 import ./reader { Reader }
 import ./times
 import ./vocabulary
@@ -91,9 +92,16 @@ fn advice(fault: Str, remedy: Str) -> Text {
   "I can’t apply {fault}. If it’s about when, {remedy}. If it’s just part of the name, put it in quotation marks."
 }
 
-// These marks don't end a word, and mustn't hide one.
+// A mark at either end of a word mustn't hide it. But "£6" isn't a count, so figures keep most
+// marks.
 pub fn plain_word(reader: Reader, at: Int) -> Text {
   var word: Text = reader.words.get(at)?.text else ""
   for mark in ["[", "]", "?", "‘", "…"] { word = word.replace(mark, "") }
-  word
+  letters = word.chars.list()
+  if not letters.any(unicode.is_letter) { return word }
+  first = letters.find_where(is_letter_or_digit) else panic("it has a letter")
+  last = letters.find_last_where(is_letter_or_digit) else panic("it has a letter")
+  letters[first..=last].map(letter => "{letter}").join("")
 }
+
+fn is_letter_or_digit(letter: Char) -> Bool { unicode.is_letter(letter) or letter.is_digit() }

@@ -361,3 +361,5 @@ test "no mark of any kind around a condition hides it" {
     }
   }
 }
+
+expect name_of("noté *Ann* on Mondays") == "Noté *Ann*"
