@@ -68,8 +68,10 @@ pub fn Line.reworded(take self, text: Str, today: CalendarDay) -> Line {
 
 // A flagged line's dates can't be settled, so it keeps its own day unless she gives it a new date.
 fn Line.is_only_mended_by(self, text: Str) -> Bool {
+  is_too_long = max(@text.char_count(), text.char_count()) > sentence.most_letters
+  if is_too_long or @reading() is :understood(_) { return false }
   known = dates.loose_parts(@text, @context)
-  @reading() is :flagged(_) and dates.loose_parts(text, @context).all(part => known.has(part))
+  dates.loose_parts(text, @context).all(part => known.has(part))
 }
 
 fn Line.with_dates_settled(take self) -> Line {

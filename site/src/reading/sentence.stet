@@ -11,7 +11,7 @@ import ./times { Time }
 import ./timing { Clause, Timing }
 import ./words { Word }
 
-const most_letters = 400
+pub const most_letters = 400
 
 pub data Reminder { name: Text, time: Time?, rule: Rule, settled: Settled }
 pub type Reading = understood(Reminder) | flagged(Problem)
