@@ -50,3 +50,7 @@ test "the lines that are counted are the lines that it takes, and none is too wi
     expect lines.size == result.lines and lines.all(line => width(line) <= room)
   }
 }
+
+test "a joined letter is as wide as Arial sets it" {
+  expect width("Œ") >= 1000 and width("Æ") >= 1000 and width("œ") >= 944 and width("æ") >= 889
+}
