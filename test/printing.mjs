@@ -25,7 +25,7 @@ async function show(texts, points) {
   await page.load();
 }
 
-// The next two run in the page.
+// The next three run in the page.
 function smallestText() {
   const visible = [...document.body.querySelectorAll("*")].filter((it) => it.checkVisibility());
   return Math.min(...visible.map((it) => parseFloat(getComputedStyle(it).fontSize) * 0.75));
@@ -35,6 +35,12 @@ function boxesThatOverflow() {
   const hasGrown = (box) => box.offsetHeight > parseFloat(getComputedStyle(box).minHeight) + 1;
   const boxes = [...document.querySelectorAll(".day")];
   return boxes.filter((box) => hasGrown(box) || box.scrollWidth > box.clientWidth).map((box) => box.ariaLabel);
+}
+
+function wordsThatWrap() {
+  const lineHeight = parseFloat(getComputedStyle(document.querySelector(".paper")).lineHeight);
+  const words = [...document.querySelectorAll(".day > .item")];
+  return words.filter((it) => it.offsetHeight > 1.5 * lineHeight).map((it) => it.textContent);
 }
 
 // Chromium shrinks a page that's too wide for the paper, which shows in a sheet's first two
@@ -66,6 +72,19 @@ async function checkCrowdedMonth(points) {
   await page.send("Emulation.setEmulatedMedia", { media: "" });
 }
 
+// At 28 point, four of these letters all but fill a box's line, if the page has their width right.
+async function checkAccentedLetters() {
+  const letters = Array.from({ length: 192 }, (_, at) => String.fromCharCode(0xc0 + at));
+  await page.send("Emulation.setEmulatedMedia", { media: "print" });
+  while (letters.length > 0) {
+    await show(letters.splice(0, 30).map((it, at) => `${it.repeat(4)} September ${at + 1} 2029`), 28);
+    assert.ok(await page.run(() => document.querySelector(".day > .item") !== null), "some are in boxes");
+    assert.deepEqual(await page.run(wordsThatWrap), [], "words are wider than they were counted");
+  }
+
+  await page.send("Emulation.setEmulatedMedia", { media: "" });
+}
+
 async function checkScreen(points) {
   for (const selector of [".kind input", "button.item", ".masthead > div > button:last-child"]) {
     await page.run((it) => document.querySelector(it).click(), selector);
@@ -83,6 +102,8 @@ try {
     await checkCrowdedMonth(points);
     await checkScreen(points);
   }
+
+  await checkAccentedLetters();
 } finally {
   await page.close();
 }
