@@ -31,6 +31,7 @@ fn letter_width(letter: Char) -> Int {
     ' '..='~' => widths[Int(letter) - 32]
     '\u{a0}' => widths[0]
     '‘' | '’' => 222
+    'Æ' | 'æ' | 'Œ' | 'œ' | 'Ŵ' => 1000
     'À'..='ſ' => 780
     else => 1250
   }
