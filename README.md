@@ -2,6 +2,18 @@
 
 A web page that turns everyday sentences into a large-print month for the refrigerator door. It has no server, and keeps everything in the browser. It's written in Stet, whose pages are experimental, and has only been tried in Chromium.
 
+## Questions for the owner
+
+Each of these can put a wrong day on the door, or take a right one off, with no flag.
+
+1. **Should a moved entry outlive its date?** If she moves March 26 to the 25th, and later adds "except March 26 to 30", the moved entry goes too, and nothing says so. It could stay where she put it.
+2. **Should `except December 25` be every year?** It's only the next one. It could be every year, or the page could ask.
+3. **Should a holiday shift be able to cancel a date?** `bins every Tuesday until June 1, a day later after a holiday` loses its last collection, since June 2 is past the end. The end could go by the usual day instead.
+4. **Should the page ask about `club 2 - 4pm` and `club 14, 21 June`?** It reads them as a range and as two days, so `room 6 - 2pm` and `room 6, 19 March` lose their room. Asking would flag all four.
+5. **Should more words be flagged in a name?** `swim no Sundays` is on every Sunday. [Names](#names) has others. Flagging "no" would catch the worst, and `no milk on March 3` with them.
+6. **Should these ask which she means?** `away Friday to Monday` comes every week. `every other weekday` is all five days of every other week. `quarterly on the 25th in March, June, September and December`, typed in January, counts from January and so has no dates.
+7. **Should an example that she has moved or ticked become hers?** Only rewording makes it so. Otherwise it goes with her first line, and Undo brings it back.
+
 ## Using it
 
 Type a line, such as `bins every other Tuesday, a day later after a holiday` or `lunch with my niece on the last Friday except in August`. The page says it back and shows its next dates before you add it. **What can I write?** has more to borrow.
@@ -26,25 +38,26 @@ The proofs are about calls that return, and dates from 1970 to 2199. They don't 
 **A line that isn't fully understood is flagged, and never partly applied.**
 - Proved: a flagged line gives the calendar nothing, and any other gives it the whole of the rule that was read.
 - Proved: a line is only accepted if each word is in the name, is in a clause that was taken, or is a dash. No clause takes the place of an earlier one, and the rule has every exception and shift that was taken.
-- Proved: outside quotation marks, no word that's read as the name is "except", "unless", "not", "skip" or another of those in names.stet's `never_in_a_name`.
+- Proved: outside quotation marks, no word that's read as the name is "except", "unless", "not", "skip" or another of those in names.stet's `never_in_a_name`. Seeing past a mark at either end of a word is only tested, and a mark that joins two words, as in `Ann+not`, hides both.
 - Only tested: splitting a line into words, what each clause means, the rest of what's flagged, and saying it back. A reader that flagged every line would pass these proofs, and so would one that took Tuesday for Friday. So calendar/phrases.tests draws a meaning, words it in one of many ways, and expects it to be accepted with just the days that a diary gives. That only covers the wordings that it knows.
 - A reminder's name can be any words, so a condition that the rules under [Names](#names) don't catch is taken as part of the name. It's then printed in full on each entry, and isn't applied.
 
 **No word or number that she typed is lost.** It's applied, printed in the name, or flagged, unless it only joins the others.
-- Proved: no word is passed by, as above.
-- Only tested: that a clause uses each of its words, printing the name, and the other rules under [Names](#names). reading/clauses.tests puts clauses together, and expects a change to any number, day or month to change what's said back.
+- Proved: no word is passed by, as above. That would still hold if a clause took a number that belongs to the name.
+- Only tested: where the name ends and the dates begin, that a clause uses each of its words, printing the name, and the other rules under [Names](#names). reading/clauses.tests puts clauses together, and expects a change to any number, day or month to change what's said back. reading/edges.tests expects a name that begins with a number to read as it does in quotation marks, or to be flagged.
 
 **The calendar never shows a time that she didn't give as a time.**
 - Proved: a line with no "at", "from", "am", "pm", "noon", "midday", "o'clock" or colon is given no time by the clock. The one function that reads times takes figures only by a mark of their own. An entry shows a time only if its line has one.
 - Only tested: that the hour and minute are the ones she typed, and that marked figures are accepted. [Times of day](#times-of-day) says what gives a time, and where that rule stops.
 
 **Moving one occurrence never shifts the later ones.**
-- Proved: moving, skipping or putting back one date leaves every other date of that line where it was. A moved date is where she put it, for as long as the sentence has that date. Rewording a line keeps its moves, and adding one keeps her others.
+- Proved: moving, skipping or putting back one date leaves every other date of that line where it was. A moved date is where she put it, for as long as the sentence has that date. Rewording a line keeps its moves, and adding one keeps her others, though not an example that she has only moved or ticked.
+- Only tested: that rewording or mending a line leaves "tomorrow" and its other dates where they were.
 
 **Exceptions are applied.**
 - Proved: a sentence never puts something on a day that its exceptions, months, start or end rule out, even after a holiday has shifted it. It loses a date only for one of those reasons. She can still move one there by hand. One day of one month, such as "the last Monday in May", is a yearly date and not a limit, so a holiday may shift it into June.
 - Proved: a date is shifted just when a holiday falls where her words say, and by just her number of days.
-- Only tested: reading the limits and working out an end, which days a pattern or "the first Monday" covers, and which days are holidays.
+- Only tested: reading the limits, giving each date its year, working out an end, which days a pattern or "the first Monday" covers, and which days are holidays.
 
 **The next dates agree with the calendar.**
 - Proved: each is on the calendar on that day, and they're in order, once each. None in the next ten years is left out, unless the list is full of dates that are no later.
@@ -93,8 +106,8 @@ A line's name is whatever isn't read as a date, a time, an exception or a limit.
 The flag marks the words, says what to write instead, and has a button to put them in quotation marks, which keep any words in a name. Words that can be applied still are, as in `choir on Thursdays at the hall, skip March 11`, `physio on Mondays for 6 weeks` and `swim at 9 Mondays`. A saved line that these rules catch keeps its words and its moves, and is flagged like any other.
 
 **Where these rules stop.** The page can't know every condition in English. These lines are accepted, with the condition printed and not applied, so read what the page says back:
-- Other words: `fish in Lent on Fridays`, or `swim on Mondays at the lido this June`.
-- A count anywhere else: `physio, 6 sessions, on Mondays`. That's what lets `take 2 pills every day` and `bridge in room 6, Mondays` through.
+- Other words: `fish in Lent on Fridays`, `swim alt Tuesdays`, `swim no Sundays`, or `swim on Mondays at the lido this June`.
+- A count anywhere else: `physio, 6 sessions, on Mondays`, or `injection 3 monthly on the 1st`. That's what lets `take 2 pills every day` and `bridge in room 6, Mondays` through.
 - Another mark in place of the comma: `club on Thursdays at the hall (no meeting on Thanksgiving)`, or the same with a semicolon.
 - A comma in the first part of a name, or before any dates: `club, no meeting on Thanksgiving, on Thursdays`. That's what lets `lunch with Ann, Joan and Tom on Fridays` through.
 

@@ -49,7 +49,11 @@ pub fn reword(id: u32, text: Str) {
 
 // A flag's buttons are worked out from the day that its line was typed.
 pub fn mend(id: u32, text: Str) {
-  change_line(id, "The line has been changed.", line => line = line.reworded(text, line.context.today))
+  change_line(
+    id,
+    "The line has been changed.",
+    line => line = line.reworded(text, line.context.today),
+  )
 }
 
 pub fn remove(id: u32) {
