@@ -92,7 +92,7 @@ Saved lines are read by this rule too, and keep their words and their moves.
 - A time with no mark, where a name can be, is printed in the name: `club 14.30 on Mondays` is "Club 14.30", and so is `Mondays club 14.30`. It doesn't count in putting a day's entries in order.
 - Marked figures are a time even if she meant something else: `kids club ages from 5 to 15 on Fridays`, or `read John 3:16 on Sundays`. Quotation marks keep them in the name.
 - A dash with spaces around it can join a range, or just set a time off from the name. Straight after a name, `suite 20 - 10:30` keeps its 20, and `suite 20 - 10am` and `club 10 - 11:30` are flagged. But `club 2 - 4pm` is a range, and so is `room 6 - 2pm`. A comma in place of the dash keeps the two apart, and "from" makes them a range.
-- A marked range after a date is a time, as in `March 3, 2-4pm`. With a spaced dash after a list or a run of days, as in `March 1, 8, 15 - 4pm`, it's flagged.
+- A marked range after a date is a time, as in `March 3, 2-4pm`. So is `March 3, 10 - 4pm`. But `March 1, 8, 15 - 4pm` and `June 3 - 7 - 4pm` are flagged, since the number before the last dash may well be a day.
 - Other figures beside a date may be read as a day: `dentist March 3, 14` is on March 3 and March 14, and `doctor in room 6, 19 March` is on March 6 and March 19. "On" or quotation marks keep the number in the name. Out of order, as in `suite 20, 3 March`, they're flagged.
 
 ## Names
