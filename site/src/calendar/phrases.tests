@@ -226,9 +226,10 @@ fn Meaning.words(self, name: Str, typed: Int) -> Text {
     // "The first Monday and the 9th of May" could both be in May, so the first Monday goes last.
     in_order = @left_out.sorted_by(it => it is :nth_weekday(_, _))
 
-    // With no year, days that are over before the line begins would be those of the year after.
+    // With no year, days that are over before the line can come would be those of the year after.
     begins = if @rhythm is :once(ahead) | :run_of_days(ahead, _) { ahead } else { @start else 0 }
-    has_years = @left_out.any(it => it is :run_of_days(ahead, more) and ahead + more < begins)
+    soonest = begins - if @shift is some(shift) and shift.is_earlier { shift.days } else { 0 }
+    has_years = @left_out.any(it => it is :run_of_days(ahead, more) and ahead + more < soonest)
     parts = in_order.map(it => it.words(typed, has_years))
     clauses.push("{lead} {parts.join(any_of([" and ", " or "]))}")
   }
@@ -271,15 +272,16 @@ fn Rhythm.has_turn(self, typed: Int, number: Int) -> Bool {
   }
 }
 
-fn Meaning.is_wanted(self, typed: Int, holidays: [Int], number: Int) -> Bool {
-  it = date(number)
+fn Meaning.is_in_limits(self, typed: Int, number: Int) -> Bool {
   if @start is some(ahead) and number < typed + ahead { return false }
   if number > (@last_day(typed) else number) { return false }
-  if @season is some(season) and (it.month - season.first).floor_mod(12) > season.more {
-    return false
-  }
+  season = @season else return true
+  (date(number).month - season.first).floor_mod(12) <= season.more
+}
 
-  not @left_out.any(left_out => match left_out {
+fn Meaning.is_left_out(self, typed: Int, holidays: [Int], number: Int) -> Bool {
+  it = date(number)
+  @left_out.any(left_out => match left_out {
     :month(month) => it.month == month
     :run_of_days(ahead, more) => 0 <= number - typed - ahead <= more
     :weekday(weekday) => it.weekday() == weekday
@@ -307,7 +309,8 @@ fn Meaning.diary(self, typed: Int, holidays: [Int]) -> List<(Int, Int)> {
   var found = List<(Int, Int)>()
   for turn, usual in turns {
     due = @shift.map(shift => shift.applied(holidays, usual)) else usual
-    is_kept = @is_wanted(typed, holidays, usual) and @is_wanted(typed, holidays, due)
+    is_kept =
+      @is_in_limits(typed, usual) and not [usual, due].any(it => @is_left_out(typed, holidays, it))
     if (turn - first_turn) % gap == 0 and is_kept { found.push((due, usual)) }
   }
 

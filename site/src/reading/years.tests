@@ -81,3 +81,19 @@ test "a start and an end with no years are less than a year apart, or are flagge
     :flagged(_) => expect last < typed or (begins < -60 and days.short(last) == "February 29")
   }
 }
+
+test "an exception can name the day before the start that a holiday shifts the first date to" (
+  later: DaysLater,
+  begins: Ahead,
+) {
+  set_time_limit(120s)
+  typed = today + later
+  for early in 1..=min(7, begins) {
+    (first, left_out) = (typed + begins, typed + begins - early)
+    for when in ["daily starting {days.with_year(first)}", "on {days.with_year(first)}"] {
+      text = "pills {when}, {early} days earlier on holidays, except {days.short(left_out)}"
+      expect reminder_of(Line(text, typed)).rule.exceptions
+        == [:dates([days.Span { first: left_out, last: left_out }])]
+    }
+  }
+}

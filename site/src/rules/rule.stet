@@ -42,7 +42,11 @@ pub spec fn Rule.is_within_limits(self, day: Day) -> Bool {
 
 // Whether its start, its end, its months or one of its exceptions leaves a day out.
 spec fn Rule.rules_out(self, holidays: Holidays, day: Day) -> Bool {
-  not @is_within_limits(day) or any exception in @exceptions {
+  not @is_within_limits(day) or @has_exception_for(holidays, day)
+}
+
+spec fn Rule.has_exception_for(self, holidays: Holidays, day: Day) -> Bool {
+  any exception in @exceptions {
     match exception {
       :months(left_out) => left_out.has(days.month_of(day))
       :dates(spans) => any span in spans { span.first <= day <= span.last }
@@ -120,26 +124,37 @@ pub fn Rule.planned_day(self, holidays: Holidays, usual: Day) -> Day? {
   // It's shifted if there's a holiday, only if there is, and by just the days that she said.
   claim if result is some(day) { day == due }
 
-  // A day of the pattern is lost just when a limit or an exception rules it out.
+  // The limits go by the usual day alone, and the exceptions by both days.
   claim (result is not none)
     == (@pattern.falls_on(usual)
       and not @rules_out(holidays, usual)
-      and not @rules_out(holidays, due))
+      and not @has_exception_for(holidays, due))
 
   // Nothing moves after a week with no holiday in it.
   claim if result is some(day) and day != usual {
     any earlier: Day { usual - 7 < earlier <= usual and holidays.has(earlier) }
   }
 
-  // Not even a holiday puts something on a day that she has ruled out.
+  // Not even a holiday puts something on a day that an exception names, or brings a date in from
+  // outside the limits.
   claim if result is some(day) {
-    (@first else day) <= day <= (@last else day)
+    (@first else usual) <= usual <= (@last else usual)
       and every exception in @exceptions { not exception.covers(holidays, day) }
   }
 
-  claim if result is some(day) and @only_in is some(months) { months.has(days.month_of(day)) }
+  claim if result is some(_) and @only_in is some(months) { months.has(days.month_of(usual)) }
 
   if not @pattern.falls_on(usual) or not @allows(holidays, usual) { return none }
   shifted = @shifted(holidays, usual)
   if @allows(holidays, shifted) { shifted } else { none }
+}
+
+// Saying what to do about holidays never adds a date, and only loses one that an exception names.
+pub proof fn a_shift_loses_no_date(rule: Rule, shift: HolidayShift, holidays: Holidays, usual: Day) {
+  spec without = Rule { ..rule, shift: none }.planned_day(holidays, usual)
+  spec shifted = Rule { ..rule, shift }.planned_day(holidays, usual)
+  claim if shifted is not none { without is not none }
+  claim if without is not none and shifted is none {
+    rule.has_exception_for(holidays, usual + shift.days)
+  }
 }
