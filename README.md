@@ -8,7 +8,6 @@ Each of these can put a wrong day on the door, or take a right one off, with no 
 
 1. **Should a moved entry outlive its date?** If she moves March 26 to the 25th, and later adds "except March 26 to 30", the moved entry goes too, and nothing says so. It could stay where she put it.
 2. **Should `except December 25` be every year?** It's only the next one. It could be every year, or the page could ask.
-3. **Should a holiday shift be able to cancel a date?** `bins every Tuesday until June 1, a day later after a holiday` loses its last collection, since June 2 is past the end. The end could go by the usual day instead.
 4. **Should the page ask about `club 2 - 4pm` and `club 14, 21 June`?** It reads them as a range and as two days, so `room 6 - 2pm` and `room 6, 19 March` lose their room. Asking would flag all four.
 5. **Should more words be flagged in a name?** `swim no Sundays` is on every Sunday. [Names](#names) has others. Flagging "no" would catch the worst, and `no milk on March 3` with them.
 6. **Should these ask which she means?** `away Friday to Monday` comes every week. `every other weekday` is all five days of every other week. `quarterly on the 25th in March, June, September and December`, typed in January, counts from January and so has no dates.
@@ -54,8 +53,9 @@ The proofs are about calls that return, and dates from 1970 to 2199. They don't 
 - Proved: moving, skipping or putting back one date leaves every other date of that line where it was. A moved date is where she put it, for as long as the sentence has that date. Rewording a line keeps its moves, and adding one keeps her others, though not an example that she has only moved or ticked.
 - Only tested: that rewording or mending a line leaves "tomorrow" and its other dates where they were.
 
-**Exceptions are applied.**
-- Proved: a sentence never puts something on a day that its exceptions, months, start or end rule out, even after a holiday has shifted it. It loses a date only for one of those reasons. She can still move one there by hand. One day of one month, such as "the last Monday in May", is a yearly date and not a limit, so a holiday may shift it into June.
+**Exceptions are applied, and a holiday shift never loses a date unless one of them names it.**
+- Proved: a line's start, end and months go by the usual day alone. A date within them is kept and shifted, even to a day outside them, and a date outside them is never shifted in.
+- Proved: an exception cancels a date whether it names the usual day or the shifted one, and a sentence loses a date for no other reason. She can still move one by hand to a day that's ruled out.
 - Proved: a date is shifted just when a holiday falls where her words say, and by just her number of days.
 - Only tested: reading the limits, giving each date its year, working out an end, which days a pattern or "the first Monday" covers, and which days are holidays.
 
@@ -133,9 +133,8 @@ The owner has settled these three:
 - From 24 point up, the month takes two sheets.
 
 The rest are the page's own choices:
-- An exception cancels a date whether it names the usual day or the shifted one.
 - "Every other Tuesday" counts from the first one on or after the day that it's written, and a button counts from a week later. Without a start, a line fills earlier days too.
-- "Tomorrow" and "March 3" are fixed when they're typed, and keep that meaning when the line is reworded. So they do when a flagged line is mended, unless she types a new date into it, and then they're read from that day. With no year, a date is the next one, though a start may be up to 60 days back. An end or an exception is the next one once the line has begun. An end that would then be a year or more after the start is flagged.
+- "Tomorrow" and "March 3" are fixed when they're typed, and keep that meaning when the line is reworded. So they do when a flagged line is mended, unless she types a new date into it, and then they're read from that day. With no year, a date is the next one, though a start may be up to 60 days back. An end or an exception is the next one once the line has begun, and an exception may also name the days before that to which a holiday could shift it. An end that would then be a year or more after the start is flagged.
 - The 31st falls on the last day of a shorter month.
 - A line that could only be applied in part is flagged: a named date with an end (`trip on June 3 for 2 weeks`), "every" with a weekday and one date (`every Tuesday, March 2`), "except from" with no end, and a run whose bare last number is earlier in the month than its start (`tomorrow until 5`, typed on the 8th).
 - "For" gives a length with a count, or as in "for a week" and "for the next month". So `order pills for 3 months on the first Monday` ends after three months, but "for morning" and "for the next day" stay in the name.

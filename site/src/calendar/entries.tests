@@ -24,12 +24,13 @@ test "an evening that runs past midnight comes at the end of its day" {
 }
 
 // Memorial Day is Monday, May 31.
-test "a holiday doesn't shift a date past its line's end, or out of its month" {
+test "a holiday may shift a date past its line's end, or out of its month" {
   pills = "pills daily from May 24 until May 31, a day later after a holiday"
-  expect texts([pills], "2027-05-30") == ["Pills"] and texts([pills], "2027-06-01").is_empty()
+  expect texts([pills], "2027-05-30") == ["Pills"]
+    and texts([pills], "2027-06-01") == ["Pills (moved)"]
 
   bill = "bill monthly on the last day, only in May, the next day if it's a holiday"
-  expect texts([bill], "2028-05-31") == ["Bill"] and texts([bill], "2027-06-01").is_empty()
+  expect texts([bill], "2028-05-31") == ["Bill"] and texts([bill], "2027-06-01") == ["Bill (moved)"]
 }
 
 test "a holiday may shift a yearly date into the next month" {

@@ -144,14 +144,6 @@ fn Timing.rule_with(self, pattern: Pattern, last: Day?) -> Rule {
     }
   }
 
-  // If a holiday can shift it, the limits are still there to stop it. But "the last Monday in May"
-  // is a date and not a limit, and may be shifted into June.
-  claim @shift is none
-    or result == as_said
-    or (@could_be_yearly()
-      and (pattern, @only_in) is (:monthly([pick], 1, _), some([month]))
-      and result == Rule { ..as_said, pattern: :yearly(month, pick), only_in: none })
-
   rule = Rule {
     pattern,
     only_in: @only_in,
@@ -161,11 +153,10 @@ fn Timing.rule_with(self, pattern: Pattern, last: Day?) -> Rule {
     shift: @shift,
   }
 
-  // These two read back better, but have no limit left to stop a date that a holiday has shifted.
-  if (pattern, @only_in) is (:monthly([pick], 1, _), some([month]))
-      and (@shift is none or @could_be_yearly()) {
+  // These two read back better.
+  if (pattern, @only_in) is (:monthly([pick], 1, _), some([month])) {
     Rule { ..rule, pattern: :yearly(month, pick), only_in: none }
-  } else if (pattern, @first, last, @shift) is (:daily(1, _), some(a), some(b), none) {
+  } else if (pattern, @first, last) is (:daily(1, _), some(a), some(b)) {
     Rule { ..rule, pattern: :dates([Span { first: a, last: b }]), first: none, last: none }
   } else {
     rule

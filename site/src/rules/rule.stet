@@ -78,13 +78,17 @@ pub fn Rule.allows(self, holidays: Holidays, day: Day) -> Bool {
   if @first is some(first) and day < first { return false }
   if @last is some(last) and day > last { return false }
   if @only_in is some(months) and not months.has(days.month_of(day)) { return false }
-  not @exceptions.any(exception => exception.covers(holidays, day))
+  not @is_excepted(holidays, day)
 }
 
-// Its start, or else the first of its named dates.
+fn Rule.is_excepted(self, holidays: Holidays, day: Day) -> Bool {
+  @exceptions.any(exception => exception.covers(holidays, day))
+}
+
+// Its start, or else the first of its named dates, or as much sooner as a holiday could make that.
 pub fn Rule.begins(self) -> Day? {
-  :dates(spans) = @pattern else return @first
-  @first else spans.map(span => span.first).min()
+  named = if @pattern is :dates(spans) { spans.map(span => span.first).min() } else { none }
+  (try (@first else named)) + min(@shift_days(), 0)
 }
 
 pub fn Rule.shift_days(self) -> Int { @shift?.days else 0 }
@@ -142,19 +146,24 @@ pub fn Rule.planned_day(self, holidays: Holidays, usual: Day) -> Day? {
       and every exception in @exceptions { not exception.covers(holidays, day) }
   }
 
-  claim if result is some(_) and @only_in is some(months) { months.has(days.month_of(usual)) }
+  claim if result is not none and @only_in is some(months) { months.has(days.month_of(usual)) }
 
   if not @pattern.falls_on(usual) or not @allows(holidays, usual) { return none }
   shifted = @shifted(holidays, usual)
-  if @allows(holidays, shifted) { shifted } else { none }
+  if @is_excepted(holidays, shifted) { none } else { shifted }
 }
 
 // Saying what to do about holidays never adds a date, and only loses one that an exception names.
-pub proof fn a_shift_loses_no_date(rule: Rule, shift: HolidayShift, holidays: Holidays, usual: Day) {
-  spec without = Rule { ..rule, shift: none }.planned_day(holidays, usual)
-  spec shifted = Rule { ..rule, shift }.planned_day(holidays, usual)
-  claim if shifted is not none { without is not none }
-  claim if without is not none and shifted is none {
-    rule.has_exception_for(holidays, usual + shift.days)
+pub proof fn a_shift_loses_no_date(
+  rule: Rule,
+  shift: HolidayShift,
+  holidays: Holidays,
+  usual: Day,
+) {
+  claim if Rule { ..rule, shift: none }.planned_day(holidays, usual) returns without {
+    if Rule { ..rule, shift }.planned_day(holidays, usual) returns shifted {
+      (shifted is none) == (without is none)
+        or (shifted is none and rule.has_exception_for(holidays, usual + shift.days))
+    }
   }
 }

@@ -122,9 +122,8 @@ fn Schedule.end_of_search(self, from: Day) -> Day {
 
   limit = from + 366 * years_searched
   var end = @rule.last else limit
-  if @rule.pattern is :dates(spans) {
-    end = (spans.map(span => span.last).max() else from) + @rule.shift_days().abs()
-  }
+  if @rule.pattern is :dates(spans) { end = spans.map(span => span.last).max() else from }
+  end += @rule.shift_days().abs()
 
   spec unmoved = end
   for _, change in @changes {
