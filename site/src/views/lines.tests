@@ -1,6 +1,5 @@
-import clock { FakeClock }
 import test_tabs { BrowserTab, css, wait }
-import ./steps { add, days_with, in_box, month_shown, open, open_with }
+import ./steps { add, days_with, in_box, january_8, month_shown, open, open_with }
 
 with test_tabs
 
@@ -50,8 +49,6 @@ test "a line with a condition in its name is kept off every day" {
   tab.click("Keep it to fix later")
   expect tab.count(css(".line mark")) == 1 and tab.count(css(".day > .item")) == 0
 }
-
-fn january_8() -> FakeClock { FakeClock { ms: 1_799_409_600_000 } }
 
 // This was saved on January 8, 2027, when both lines were accepted. January 14 is moved to the
 // 15th.

@@ -1,5 +1,8 @@
 // What the page tests have in common. Their clock starts on Monday, March 1, 2027.
+import clock { FakeClock }
 import test_tabs { BrowserTab, css, open_blank_tab }
+
+pub fn january_8() -> FakeClock { FakeClock { ms: 1_799_409_600_000 } }
 
 pub fn open(language: Str = "en-US") -> BrowserTab {
   tab = open_blank_tab()
@@ -34,3 +37,10 @@ pub fn open_with(lines: [Str]) -> BrowserTab {
 }
 
 pub fn touch(tab: BrowserTab, day: Int) { tab.click(css(".day[data-day='{day}'] > button.item")) }
+
+// The page has to have just one line.
+pub fn reword(tab: BrowserTab, line: Str) {
+  tab.click("Change")
+  tab.type("Change the words", line)
+  tab.click("Save")
+}

@@ -1,0 +1,60 @@
+// What becomes of a moved entry when its line changes. Today is Friday, January 8, 2027.
+import test_tabs { BrowserTab, css }
+import ./steps { days_with, in_box, january_8, open_with, reword, touch }
+
+with test_tabs
+with Clock = january_8()
+
+// Shows March, with the 26th moved to the 25th.
+fn open_with_move(line: Str = "cleaner on Fridays") -> BrowserTab {
+  tab = open_with([line])
+  for _ in 0..2 { tab.click("Later") }
+  touch(tab, 26)
+  tab.click("A day earlier")
+  tab
+}
+
+test "a moved entry stays when the day that it came from is ruled out" {
+  tab = open_with_move()
+  reword(tab, "cleaner on Fridays {each("except March 26 to 30", "until March 25")}")
+  expect days_with(tab, "Cleaner") == [5, 12, 19, 25] and in_box(tab, 25) == ["Cleaner (moved)"]
+  expect tab.texts(css(".changed p")) == ["Friday, March 26 is moved to Thursday, March 25."]
+}
+
+test "one that stays is in the next dates, and counts as a visit" {
+  tab = open_with_move("lunch on Fridays")
+  reword(tab, "lunch on Fridays starting March 19 until March 25")
+  expect tab.texts(css(".line .next li"))
+    == ["Friday, March 19", "Thursday, March 25 (moved from March 26)"]
+  expect tab.texts(css(".quiet-note b")) == ["Quiet days: March 1 to 18, March 26 to 31."]
+  tab.click("Later")
+  expect days_with(tab, "Lunch").is_empty()
+}
+
+test "one that stays can be touched, moved and skipped" {
+  tab = open_with_move()
+  reword(tab, "cleaner on Fridays except March 26 to 30")
+  touch(tab, 25)
+  expect tab.texts(css(".which")) == ["Thursday, March 25 (moved from March 26)"]
+  tab.click("A day earlier")
+  expect days_with(tab, "Cleaner") == [5, 12, 19, 24]
+  touch(tab, 24)
+  tab.click("Skip it")
+  expect days_with(tab, "Cleaner") == [5, 12, 19]
+}
+
+test "it stays when a daily line is given a start and an end" {
+  tab = open_with_move("pills every day")
+  reword(tab, "pills every day from March 24 to March 25")
+  expect days_with(tab, "Pills") == [24, 25] and in_box(tab, 25) == ["Pills", "Pills (moved)"]
+}
+
+test "it stays when a monthly line is kept to one month" {
+  when = each("on the last Friday", "on the 26th of every month")
+  tab = open_with_move("cleaner {when}")
+  touch(tab, 25)
+  tab.type("Or pick a date:", "2027-04-02")
+  tab.click("Move it")
+  reword(tab, "cleaner {when}, only in April")
+  expect in_box(tab, 2) == ["Cleaner (moved)"]
+}
