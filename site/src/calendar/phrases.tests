@@ -300,18 +300,28 @@ fn Shift.applied(self, holidays: [Int], usual: Int) -> Int {
   if not is_shifted { usual } else if @is_earlier { usual - @days } else { usual + @days }
 }
 
-// Each is a day on the calendar, and the day that it would have been on with no holiday.
-fn Meaning.diary(self, typed: Int, holidays: [Int]) -> List<(Int, Int)> {
-  turns = List.filled_by(500, at => typed - 50 + at).filter(it => @rhythm.has_turn(typed, it))
+fn Rhythm.turns(self, typed: Int) -> List<Int> {
+  List.filled_by(500, at => typed - 50 + at).filter(it => @has_turn(typed, it))
+}
+
+// Each is a day on the calendar, and the day that it would have been on with no holiday or move.
+fn Meaning.diary(self, typed: Int, holidays: [Int], moved: Map<Int, Int>) -> List<(Int, Int)> {
+  turns = @rhythm.turns(typed)
   gap = if @rhythm is :days(n) | :weeks(_, n) | :months(_, n) { n } else { 1 }
   first_turn = turns.count(it => it < typed + (@start else 0))
 
   var found = List<(Int, Int)>()
   for turn, usual in turns {
+    if (turn - first_turn) % gap != 0 { continue }
     due = @shift.map(shift => shift.applied(holidays, usual)) else usual
     is_kept =
       @is_in_limits(typed, usual) and not [usual, due].any(it => @is_left_out(typed, holidays, it))
-    if (turn - first_turn) % gap == 0 and is_kept { found.push((due, usual)) }
+    if moved.get(usual) is some(to) {
+      is_free = @is_in_limits(typed, to) and not @is_left_out(typed, holidays, to)
+      if is_kept or is_free { found.push((to, usual)) }
+    } else if is_kept {
+      found.push((due, usual))
+    }
   }
 
   found.sorted()
@@ -324,6 +334,7 @@ test "however and whenever a line is put into words, the calendar shows what was
   drawn: Meaning,
   later: DaysLater,
   holidays_ahead: List<Ahead>,
+  moves: List<(u8, Ahead)>,
 ) {
   set_time_limit(120s)
   var meaning = Meaning { ..drawn, left_out: drawn.left_out.first_items(3) }
@@ -336,7 +347,13 @@ test "however and whenever a line is put into words, the calendar shows what was
   own = holidays.map(it => OwnHoliday { name: "Fair", day: it, is_yearly: false })
   name = any_of(names)
   text = meaning.words(name, typed)
-  plan = entries.plan_for(1, Line(text, typed), Holidays { country: :elsewhere, own })
+
+  // She may have moved any turn under earlier words, whether or not these rule it out.
+  turns = meaning.rhythm.turns(typed)
+  moved = Map.of(moves, ((which, ahead)) => (turns[which % turns.size], typed + ahead))
+  var line = Line(text, typed)
+  for usual, to in moved { line.change_one(usual, :moved(to)) }
+  plan = entries.plan_for(1, line, Holidays { country: :elsewhere, own })
     else panic("“{text}” is flagged")
 
   printed = "{name}{meaning.clock.map(clock => ", {clock.printed()}") else ""}"
@@ -348,6 +365,6 @@ test "however and whenever a line is put into words, the calendar shows what was
     }
   }
 
-  wanted = meaning.diary(typed, holidays).filter(it => typed - 40 <= it.0 < typed + 400)
+  wanted = meaning.diary(typed, holidays, moved).filter(it => typed - 40 <= it.0 < typed + 400)
   expect (text, found) == (text, wanted)
 }

@@ -144,6 +144,9 @@ fn Timing.rule_with(self, pattern: Pattern, last: Day?) -> Rule {
     }
   }
 
+  // A limit stays a limit, since a moved entry outlasts one but not a change of the repeat.
+  claim result == as_said
+
   rule = Rule {
     pattern,
     only_in: @only_in,

@@ -41,7 +41,7 @@ pub spec fn Rule.is_within_limits(self, day: Day) -> Bool {
 }
 
 // Whether its start, its end, its months or one of its exceptions leaves a day out.
-spec fn Rule.rules_out(self, holidays: Holidays, day: Day) -> Bool {
+pub spec fn Rule.rules_out(self, holidays: Holidays, day: Day) -> Bool {
   not @is_within_limits(day) or @has_exception_for(holidays, day)
 }
 

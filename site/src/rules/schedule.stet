@@ -21,11 +21,14 @@ pub fn Schedule.day_for(self, usual: Day) -> Day? {
   // A date that she hasn't touched is just where the sentence puts it.
   claim if @change_to(usual) is none { result == @rule.planned_day(@holidays, usual) }
 
-  // One that she has moved is where she put it, for as long as the sentence has that date.
+  // One that she has moved is where she put it. It goes just when the repeat no longer has its
+  // usual day, or the sentence has lost that date and rules out the new day too.
   claim every changed, change in @changes {
     if changed == usual {
       match change {
         :moved(day) if @rule.planned_day(@holidays, usual) is not none => result == day
+        :moved(day) if @rule.pattern.falls_on(usual) and not @rule.rules_out(@holidays, day) =>
+          result == day
         else => result is none
       }
     }
