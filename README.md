@@ -6,7 +6,6 @@ A web page that turns everyday sentences into a large-print month for the refrig
 
 Each of these can put a wrong day on the door, or take a right one off, with no flag.
 
-1. **Should a moved entry outlive its date?** If she moves March 26 to the 25th, and later adds "except March 26 to 30", the moved entry goes too, and nothing says so. It could stay where she put it.
 2. **Should `except December 25` be every year?** It's only the next one. It could be every year, or the page could ask.
 4. **Should the page ask about `club 2 - 4pm` and `club 14, 21 June`?** It reads them as a range and as two days, so `room 6 - 2pm` and `room 6, 19 March` lose their room. Asking would flag all four.
 5. **Should more words be flagged in a name?** `swim no Sundays` is on every Sunday. [Names](#names) has others. Flagging "no" would catch the worst, and `no milk on March 3` with them.
@@ -50,7 +49,8 @@ The proofs are about calls that return, and dates from 1970 to 2199. They don't 
 - Only tested: that the hour and minute are the ones she typed, and that marked figures are accepted. [Times of day](#times-of-day) says what gives a time, and where that rule stops.
 
 **Moving one occurrence never shifts the later ones.**
-- Proved: moving, skipping or putting back one date leaves every other date of that line where it was. A moved date is where she put it, for as long as the sentence has that date. Rewording a line keeps its moves, and adding one keeps her others, though not an example that she has only moved or ticked.
+- Proved: moving, skipping or putting back one date leaves every other date of that line where it was. Rewording a line keeps its moves, and adding one keeps her others, though not an example that she has only moved or ticked.
+- Proved: a moved entry stays where she put it, even when the line's exceptions, start, end or months rule out the day that it came from. It goes just when they rule out its new day too, or when the repeat no longer has its usual day.
 - Only tested: that rewording or mending a line leaves "tomorrow" and its other dates where they were.
 
 **Exceptions are applied, and a holiday shift never loses a date unless one of them names it.**
@@ -139,7 +139,7 @@ The rest are the page's own choices:
 - A line that could only be applied in part is flagged: a named date with an end (`trip on June 3 for 2 weeks`), "every" with a weekday and one date (`every Tuesday, March 2`), "except from" with no end, and a run whose bare last number is earlier in the month than its start (`tomorrow until 5`, typed on the 8th).
 - "For" gives a length with a count, or as in "for a week" and "for the next month". So `order pills for 3 months on the first Monday` ends after three months, but "for morning" and "for the next day" stay in the name.
 - Words with two meanings, such as "next Friday", "on the 15th" and "every second Tuesday", are flagged, with a button for each meaning. Quotation marks keep words in the name, as in “Sunday roast”.
-- A move belongs to its date. If new words or holidays take that date away, the moved entry goes too.
+- Dates that are named one by one, or as in `June 3-7`, are a line's repeat, so a moved entry goes if its own is no longer named. The May of "the last Monday in May" is a limit, like any other months.
 - The holidays of the United States, of England and Wales, and of Canada are built in, by today's rules. The first choice is guessed from the browser's language. She can leave any out, and add her own.
 - The examples go when she adds her first line. On a narrow screen the days become a list.
 

@@ -7,7 +7,7 @@ import ../rules/schedule { Schedule }
 import ./sentence { Reminder }
 
 pub fn restate(reminder: Reminder) -> List<Text> {
-  rule = reminder.rule
+  rule = reminder.rule.in_short()
   at_time = reminder.time.map(time => ", {time.in_words()}") else ""
   var sentences: List<Text> = ["{how_often(rule.pattern)}{at_time}."]
   if has_late_date(rule.pattern) {
@@ -25,8 +25,8 @@ pub fn restate(reminder: Reminder) -> List<Text> {
 // Why an occurrence isn't on its usual day, if it isn't.
 pub fn reason(schedule: Schedule, usual: Day) -> Text? {
   day = try schedule.day_for(usual)
-  planned = try schedule.rule.planned_day(schedule.holidays, usual)
-  if day != planned { return "moved from {days.short(planned)}" }
+  home = schedule.rule.home_day(schedule.holidays, usual)
+  if day != home { return "moved from {days.short(home)}" }
   holiday = try schedule.rule.holiday_behind(schedule.holidays, usual)
   "{distance(day - usual)} for {joined(schedule.holidays.names_on(holiday), "and")}"
 }

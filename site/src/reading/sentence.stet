@@ -85,7 +85,7 @@ fn read_reminder(edit reader: Reader) -> Reminder {
   var rule = when.rule(edit reader)
   if birthday(name, when, rule) is some(yearly) { rule = yearly }
   if rule.pattern is :dates(_) { when.refuse_end_after_dates() }
-  edges.refuse_single_turn(copy reader, in_name, rule)
+  edges.refuse_single_turn(copy reader, in_name, rule.in_short())
   if name == "" {
     fail reader.problem(0, "What’s it for? Begin with a name, such as “Bins”.")
   }

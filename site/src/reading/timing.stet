@@ -1,6 +1,6 @@
 // Gathers the clauses that say when, in any order, and makes one rule of them. A clause is never
 // dropped: one that's repeated, or doesn't go with the rest, is a problem.
-import ../rules/days { CalendarDay, Day, Month, Span }
+import ../rules/days { Day, Month }
 import ../rules/pattern { Pattern }
 import ../rules/rule { Exception, HolidayShift, Rule }
 import ./exceptions
@@ -115,54 +115,26 @@ pub fn Timing.has_dates(self) -> Bool { self != Timing { time: @time } }
 pub fn Timing.rule(self, edit reader: Reader) -> Rule {
   claim if succeeds { result.exceptions == @exceptions and result.shift == @shift }
 
+  // A limit stays a limit, since a moved entry outlasts one but not a change of the repeat.
+  claim if succeeds {
+    result.only_in == @only_in
+      and result.first == @first
+      and (result.last is none) == (@end is none)
+  }
+
   var last: Day? = none
   if @end is some(end) { last = end.last_day(edit reader, @first) }
   if (@first, last) is (some(a), some(b)) and a > b {
     fail reader.problem(0, "This ends before it begins.")
   }
 
-  @rule_with(@pattern(reader, last), last)
-}
-
-fn Timing.rule_with(self, pattern: Pattern, last: Day?) -> Rule {
-  spec as_said = Rule {
-    pattern,
+  Rule {
+    pattern: @pattern(reader, last),
     only_in: @only_in,
     first: @first,
     last,
     exceptions: @exceptions,
     shift: @shift,
-  }
-
-  claim result.exceptions == @exceptions and result.shift == @shift
-
-  // However it's worded, the rule has just the days that the clauses give between them.
-  claim every day: CalendarDay {
-    if pattern.falls_on(day) returns is_due {
-      (result.pattern.falls_on(day) and result.is_within_limits(day))
-        == (is_due and as_said.is_within_limits(day))
-    }
-  }
-
-  // A limit stays a limit, since a moved entry outlasts one but not a change of the repeat.
-  claim result == as_said
-
-  rule = Rule {
-    pattern,
-    only_in: @only_in,
-    first: @first,
-    last,
-    exceptions: @exceptions,
-    shift: @shift,
-  }
-
-  // These two read back better.
-  if (pattern, @only_in) is (:monthly([pick], 1, _), some([month])) {
-    Rule { ..rule, pattern: :yearly(month, pick), only_in: none }
-  } else if (pattern, @first, last) is (:daily(1, _), some(a), some(b)) {
-    Rule { ..rule, pattern: :dates([Span { first: a, last: b }]), first: none, last: none }
-  } else {
-    rule
   }
 }
 

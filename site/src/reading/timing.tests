@@ -13,7 +13,7 @@ fn read(line: Str) -> Rule? {
 expect read("every other week on Fridays until June 1")
   == read("until June 1, Fridays, fortnightly")
 
-expect read("the second Sunday of May every year")
+expect read("the second Sunday of May every year")?.in_short()
   == Rule { pattern: :yearly(:may, :nth(2, :sunday)) }
 
 expect read("every 6 weeks from March 4")?.pattern

@@ -74,7 +74,7 @@ test "a start and an end with no years are less than a year apart, or are flagge
   text = "pills daily starting {days.short(first)}, ending {days.short(last)}"
   match Line(text, typed).reading() {
     :understood(reminder) => {
-      :dates([span]) = reminder.rule.pattern else panic("it's a run of days")
+      :dates([span]) = reminder.rule.in_short().pattern else panic("it's a run of days")
       expect days.short(span.first) == days.short(first) and span.last - span.first < 366
       expect days.short(span.last) == days.short(last)
     }

@@ -1,5 +1,5 @@
 // Everything that a sentence says about which days: a pattern, its limits and its exceptions.
-import ./days { Day, Month, Span, Weekday }
+import ./days { CalendarDay, Day, Month, Span, Weekday }
 import ./holidays { Holidays }
 import ./pattern { MonthDay, Pattern }
 
@@ -91,6 +91,27 @@ pub fn Rule.begins(self) -> Day? {
   (try (@first else named)) + min(@shift_days(), 0)
 }
 
+// One day of one month as a yearly date, and every day from a start to an end as a run of dates.
+pub fn Rule.in_short(self) -> Rule {
+  claim result.exceptions == @exceptions and result.shift == @shift
+
+  // It has just the same days.
+  claim every day: CalendarDay {
+    if @pattern.falls_on(day) returns is_due {
+      (result.pattern.falls_on(day) and result.is_within_limits(day))
+        == (is_due and @is_within_limits(day))
+    }
+  }
+
+  if (@pattern, @only_in) is (:monthly([pick], 1, _), some([month])) {
+    Rule { ..self, pattern: :yearly(month, pick), only_in: none }
+  } else if (@pattern, @first, @last) is (:daily(1, _), some(first), some(last)) {
+    Rule { ..self, pattern: :dates([Span { first, last }]), first: none, last: none }
+  } else {
+    self
+  }
+}
+
 pub fn Rule.shift_days(self) -> Int { @shift?.days else 0 }
 
 // The holiday, if there is one, that shifts an occurrence from its usual day.
@@ -116,8 +137,10 @@ pub fn Rule.holiday_behind(self, holidays: Holidays, usual: Day) -> Day? {
   none
 }
 
-fn Rule.shifted(self, holidays: Holidays, usual: Day) -> Day {
-  if @holiday_behind(holidays, usual) is none { usual } else { usual + @shift_days() }
+// The day that an occurrence is moved from, and put back on. One that's ruled out isn't shifted.
+pub fn Rule.home_day(self, holidays: Holidays, usual: Day) -> Day {
+  is_shifted = @allows(holidays, usual) and @holiday_behind(holidays, usual) is not none
+  if is_shifted { usual + @shift_days() } else { usual }
 }
 
 // Where the sentence alone puts the occurrence whose usual day is given, if it has one. An
@@ -149,7 +172,7 @@ pub fn Rule.planned_day(self, holidays: Holidays, usual: Day) -> Day? {
   claim if result is not none and @only_in is some(months) { months.has(days.month_of(usual)) }
 
   if not @pattern.falls_on(usual) or not @allows(holidays, usual) { return none }
-  shifted = @shifted(holidays, usual)
+  shifted = @home_day(holidays, usual)
   if @is_excepted(holidays, shifted) { none } else { shifted }
 }
 

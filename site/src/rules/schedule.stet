@@ -34,9 +34,13 @@ pub fn Schedule.day_for(self, usual: Day) -> Day? {
     }
   }
 
-  planned = try @rule.planned_day(@holidays, usual)
+  planned = @rule.planned_day(@holidays, usual)
   match @change_to(usual) {
-    some(:moved(day)) => day
+    some(:moved(day)) => {
+      stays =
+        planned is not none or (@rule.pattern.falls_on(usual) and @rule.allows(@holidays, day))
+      if stays { day } else { none }
+    }
     some(:skipped) => none
     none => planned
   }

@@ -34,7 +34,7 @@ view MoveForm(id: u32, schedule: Schedule, usual: CalendarDay, day: Day) {
 
   fn move_to(wanted: Day) {
     target = CalendarDay.of(wanted) else return
-    is_back = schedule.rule.planned_day(schedule.holidays, usual) == wanted
+    is_back = schedule.rule.home_day(schedule.holidays, usual) == wanted
     book.change_one(id, usual, if is_back { none } else { :moved(target) })
     place.go_to_day(target)
   }
@@ -69,19 +69,20 @@ pub view ChangedDates(id: u32, schedule: Schedule) {
   earliest = min(Int(clock.today), Int(place.month.first_day().day_number()))
 
   for usual in schedule.changes.keys().sorted() {
-    planned = schedule.rule.planned_day(schedule.holidays, usual) else continue
+    home = schedule.rule.home_day(schedule.holidays, usual)
     moved_to = schedule.day_for(usual)
-    if max(planned, moved_to else planned) < earliest { continue }
+    last = moved_to else schedule.rule.planned_day(schedule.holidays, usual) else continue
+    if max(home, last) < earliest { continue }
     <div class="changed row">
       <p>
-        {days.seen_from(clock.today, planned)}
+        {days.seen_from(clock.today, home)}
         if moved_to is some(day) {
           " is moved to {days.seen_from(clock.today, day)}."
         } else {
           " is skipped."
         }
       </p>
-      <button on.click={book.change_one(id, usual, none)}>"Put back {days.short(planned)}"</button>
+      <button on.click={book.change_one(id, usual, none)}>"Put back {days.short(home)}"</button>
     </div>
   }
 }
