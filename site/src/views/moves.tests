@@ -58,3 +58,65 @@ test "it stays when a monthly line is kept to one month" {
   reword(tab, "cleaner {when}, only in April")
   expect in_box(tab, 2) == ["Cleaner (moved)"]
 }
+
+const gone = "“Cleaner”, moved to Thursday, March 25, has gone from the calendar."
+
+fn is_told(tab: BrowserTab, news: Str) -> Bool { tab.has_text(css(".toast"), news) }
+
+test "she's told when new words take a moved entry off, and Undo brings it back" {
+  (words, left) = each(
+    ("cleaner on Fridays except March 22 to 30", "5 12 19"),
+    ("cleaner on Mondays", "1 8 15 22 29"),
+  )
+  tab = open_with_move()
+  reword(tab, words)
+  expect days_with(tab, "Cleaner").map(day => "{day}").join(" ") == left
+  expect is_told(tab, "The line has been changed. {gone}")
+  tab.click("Undo that")
+  expect tab.texts(css(".line h3")) == ["cleaner on Fridays"]
+  expect days_with(tab, "Cleaner") == [5, 12, 19, 25] and in_box(tab, 25) == ["Cleaner (moved)"]
+}
+
+test "putting one back on a day that's ruled out takes it off, and says so" {
+  tab = open_with_move()
+  reword(tab, "cleaner on Fridays {each("except March 26 to 30", "until March 25")}")
+  expect not is_told(tab, "has gone")
+  if each(true, false) {
+    tab.click("Put back March 26")
+  } else {
+    touch(tab, 25)
+    tab.click("A day later")
+  }
+
+  expect days_with(tab, "Cleaner") == [5, 12, 19] and tab.count(css(".changed")) == 0
+  expect is_told(tab, "It can’t be on Friday, March 26, which your words rule out. {gone}")
+  tab.click("Undo")
+  expect in_box(tab, 25) == ["Cleaner (moved)"]
+}
+
+// March 26 is Good Friday.
+test "she's told when a change of holidays takes one off" {
+  tab = open_with_move("cleaner on Fridays except holidays and March 25")
+  expect in_box(tab, 25) == ["Cleaner (moved)"]
+  tab.click("Settings")
+  tab.type("Where you live", "England and Wales")
+  expect days_with(tab, "Cleaner") == [5, 12, 19]
+  expect is_told(tab, "The holidays have been changed. {gone}")
+}
+
+test "its line goes on saying that it has gone, until its day is over" {
+  tab = open_with_move()
+  reword(tab, "cleaner on Mondays")
+  tab.reload()
+  expect tab.texts(css(".changed p"))
+    == ["The entry moved from March 26 to Thursday, March 25 has gone from the calendar."]
+}
+
+test "one that's already over goes without a word" {
+  tab = open_with(["cleaner on Fridays"])
+  touch(tab, 8)
+  tab.click("A day earlier")
+  reword(tab, "cleaner on Mondays")
+  expect days_with(tab, "Cleaner") == [4, 11, 18, 25]
+  expect not is_told(tab, "has gone") and tab.count(css(".changed")) == 0
+}
