@@ -1,5 +1,5 @@
 // What becomes of a moved entry when its line changes. Today is Friday, January 8, 2027.
-import test_tabs { BrowserTab, css }
+import test_tabs { BrowserTab, css, wait }
 import ./steps { days_with, in_box, january_8, open_with, reword, touch }
 
 with test_tabs
@@ -119,4 +119,83 @@ test "one that's already over goes without a word" {
   reword(tab, "cleaner on Mondays")
   expect days_with(tab, "Cleaner") == [4, 11, 18, 25]
   expect not is_told(tab, "has gone") and tab.count(css(".changed")) == 0
+}
+
+type Step =
+  | rule_out_both
+  | rule_out_old_day
+  | other_weekday
+  | keep_flagged
+  | first_words
+  | count_later
+  | other_holidays
+  | put_back
+  | move_to_ruled_out
+  | skip
+  | remove
+  | undo
+
+// March 26 is 11 weeks from today.
+const first_words = "cleaner every 11 weeks on Friday except holidays and March 27"
+
+fn Step.is_offered(self, tab: BrowserTab) -> Bool {
+  match self {
+    :count_later => tab.is_visible("Count from a week later")
+    :put_back => tab.is_visible("Put back March 26")
+    :move_to_ruled_out | :skip => days_with(tab, "Cleaner (moved)") == [25]
+    :other_holidays | :undo => true
+    else => tab.is_visible("Change")
+  }
+}
+
+fn Step.take_in(self, tab: BrowserTab) {
+  match self {
+    :rule_out_both => reword(tab, "{first_words} and March 22 to 26")
+    :rule_out_old_day => reword(tab, "{first_words} and March 26")
+    :other_weekday => reword(tab, "cleaner on Mondays")
+    :keep_flagged => {
+      reword(tab, "cleaner most Fridays")
+      tab.click("Keep it to fix later")
+    }
+    :first_words => reword(tab, first_words)
+    :count_later => tab.click("Count from a week later")
+    :other_holidays => {
+      tab.click("Settings")
+      tab.type("Where you live", "England and Wales")
+      tab.type("Its name", "Town fair")
+      tab.type("Its date", "2027-03-25")
+      tab.click("Add the holiday")
+      tab.click("Done")
+    }
+    :put_back => tab.click("Put back March 26")
+    :move_to_ruled_out => {
+      touch(tab, 25)
+      tab.type("Or pick a date:", "2027-03-27")
+      tab.click("Move it")
+    }
+    :skip => {
+      touch(tab, 25)
+      tab.click("Skip it")
+    }
+    :remove => tab.click("Remove")
+    :undo => tab.click("Undo")
+  }
+}
+
+fn is_on_calendar(tab: BrowserTab) -> Bool {
+  [25, 26, 27].any(day => in_box(tab, day).any(entry => entry.starts_with("Cleaner")))
+}
+
+test "whatever she does, she's told just when a moved entry leaves the calendar" {
+  set_time_limit(120s)
+  tab = open_with_move(line: first_words)
+  earlier: List<Step> = each([], [:rule_out_old_day], [:other_weekday, :first_words])
+  for step in earlier + [each(Step.all)] {
+    if not step.is_offered(tab) { continue }
+    was_there = is_on_calendar(tab)
+    wait(20s)
+    step.take_in(tab)
+    expect (step, tab.texts(css(".toast")).any(news => news.contains(gone)))
+      == (step, was_there and not is_on_calendar(tab))
+  }
 }
