@@ -53,6 +53,11 @@ The proofs are about calls that return, and dates from 1970 to 2199. They don't 
 - Proved: a moved entry stays where she put it, even when the line's exceptions, start, end or months rule out the day that it came from. It goes just when they rule out its new day too, or when the repeat no longer has its usual day.
 - Only tested: that rewording or mending a line leaves "tomorrow" and its other dates where they were.
 
+**A coming entry that she moved never leaves the calendar without her being told.**
+- Proved: given the calendar before a change and after it, the page finds just the moved entries, dated today or later, that were on it and no longer are. Each has its own name and date.
+- Only tested: that it looks after every change and every Undo, and says what it found beside "Undo that". The entry's line goes on saying so until that day is over, for as long as the move is kept. The move comes back if later words allow it.
+- Putting an entry back on a day that's ruled out takes it off the calendar. So does moving it to another such day, once the day that it came from is ruled out.
+
 **Exceptions are applied, and a holiday shift never loses a date unless one of them names it.**
 - Proved: a line's start, end and months go by the usual day alone. A date within them is kept and shifted, even to a day outside them, and a date outside them is never shifted in.
 - Proved: an exception cancels a date whether it names the usual day or the shifted one, and a sentence loses a date for no other reason. She can still move one by hand to a day that's ruled out.

@@ -111,7 +111,7 @@ fn weekday_list(weekdays: [Weekday], joiner: Str) -> Text {
   joined(weekdays.map(it => "{it.label}"), joiner)
 }
 
-fn joined(items: [Text], joiner: Str) -> Text {
+pub fn joined(items: [Text], joiner: Str) -> Text {
   if items.size < 2 { return items.join("") }
   "{items[..items.size - 1].join(", ")} {joiner} {items[items.size - 1]}"
 }

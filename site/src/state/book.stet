@@ -5,10 +5,11 @@ import extra/undo
 import widgets/toasts
 import ../calendar/entries
 import ../calendar/kinds { Kind }
+import ../calendar/losses
 import ../calendar/notebook { Line, Notebook }
-import ../rules/days { CalendarDay }
+import ../rules/days { CalendarDay, Day }
 import ../rules/holidays { Holidays }
-import ../rules/schedule { Change }
+import ../rules/schedule { Change, Schedule }
 import ./clock
 
 const time_to_read = 15s
@@ -74,13 +75,19 @@ pub fn count_from_a_week_later(id: u32) {
 }
 
 pub fn change_one(id: u32, usual: CalendarDay, made: Change?) {
-  news = match made {
-    some(:moved(day)) => "Moved to {days.seen_from(clock.today, day)}. The others stay put."
-    some(:skipped) => "Skipped. The others stay put."
-    none => "It’s back where it was."
-  }
+  var changed = copy (@current.lines.get(id) else return)
+  changed.change_one(usual, made)
+  plan = entries.plan_for(id, changed, @current.holidays) else return
+  change_line(id, news_of_one(plan.schedule, usual), line => line.change_one(usual, made))
+}
 
-  change_line(id, news, line => line.change_one(usual, made))
+fn news_of_one(schedule: Schedule, usual: Day) -> Text {
+  made = schedule.change_to(usual)
+  if made == some(:skipped) { return "Skipped. The others stay put." }
+  day = if made is some(:moved(to)) { Int(to) } else { schedule.rule.home_day(schedule.holidays, usual) }
+  date = days.seen_from(clock.today, day)
+  if schedule.day_for(usual) is none { return "It can’t be on {date}, which your words rule out." }
+  if made is none { "It’s back where it was." } else { "Moved to {date}. The others stay put." }
 }
 
 pub fn change_holidays(make_change: pure fn(edit Holidays)) {
@@ -93,8 +100,11 @@ pub fn replace_with(spare: Notebook) {
 
 pub fn undo_last() {
   var earlier = copy @current
+  planned = copy @plans
   if @history.undo(edit earlier) { @saved.set(earlier) }
   offer_undo.stop()
+  gone = losses.news(planned, @plans, clock.today)
+  if not gone.is_empty() { toasts.show(gone.join(" "), duration: time_to_read) }
 }
 
 fn change_line(id: u32, news: Str, make_change: pure fn(edit Line)) {
@@ -103,10 +113,11 @@ fn change_line(id: u32, news: Str, make_change: pure fn(edit Line)) {
 
 fn change(news: Str, make_change: pure fn(edit Notebook)) {
   before = copy @current
+  planned = copy @plans
   @saved.change(make_change)
   if @current == before { return }
   @history.record(before)
-  offer_undo(news)
+  offer_undo("{news} {losses.news(planned, @plans, clock.today).join(" ")}".trim())
 }
 
 action offer_undo(news: Text) {

@@ -142,7 +142,7 @@ fn Step.is_offered(self, tab: BrowserTab) -> Bool {
   match self {
     :count_later => tab.is_visible("Count from a week later")
     :put_back => tab.is_visible("Put back March 26")
-    :move_to_ruled_out | :skip => days_with(tab, "Cleaner (moved)") == [25]
+    :move_to_ruled_out | :skip => in_box(tab, 25).has("Cleaner (moved)")
     :other_holidays | :undo => true
     else => tab.is_visible("Change")
   }
@@ -198,4 +198,17 @@ test "whatever she does, she's told just when a moved entry leaves the calendar"
     expect (step, tab.texts(css(".toast")).any(news => news.contains(gone)))
       == (step, was_there and not is_on_calendar(tab))
   }
+}
+
+test "every date that goes is named, in order, and today's is among them" {
+  tab = open_with_move()
+  tab.click("This month")
+  touch(tab, 15)
+  tab.type("Or pick a date:", "2027-01-08")
+  tab.click("Move it")
+  reword(tab, "cleaner on Mondays")
+  expect is_told(
+    tab,
+    "“Cleaner”, moved to Friday, January 8 and Thursday, March 25, has gone from the calendar.",
+  )
 }

@@ -71,6 +71,17 @@ pub view ChangedDates(id: u32, schedule: Schedule) {
   for usual in schedule.changes.keys().sorted() {
     home = schedule.rule.home_day(schedule.holidays, usual)
     moved_to = schedule.day_for(usual)
+    if moved_to is none and schedule.change_to(usual) is some(:moved(day)) {
+      if day >= clock.today {
+        <div class="changed">
+          <p>
+            "The entry moved from {days.short(home)} to {days.seen_from(clock.today, day)} "
+            "has gone from the calendar."
+          </p>
+        </div>
+      }
+      continue
+    }
     last = moved_to else schedule.rule.planned_day(schedule.holidays, usual) else continue
     if max(home, last) < earliest { continue }
     <div class="changed row">
