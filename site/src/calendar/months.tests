@@ -1,4 +1,5 @@
 // A repeat of every so many months that names its months. Today is Friday, January 8, 2027.
+import time
 import ../reading/samples { today }
 import ../rules/days { Day }
 import ../rules/holidays { Holidays }
@@ -23,4 +24,31 @@ test "a bill comes in the months that she names" {
     ("quarterly on the 25th", "January 25, April 25, July 25, October 25"),
   )
   expect next_four("rent {when}").map(days.short).join(", ") == dates
+}
+
+type Gap = Int where 2 <= it <= 12
+type DaysLater = Int where 0 <= it <= 1500
+type Ahead = Int where 0 <= it <= 300
+
+test "it begins on the same day as it would if it came monthly, whenever it's written" (
+  gap: Gap,
+  month: time.Month,
+  others: List<time.Month>,
+  later: DaysLater,
+  ahead: Ahead,
+) {
+  set_time_limit(120s)
+  typed = today + later
+  months = ([month] + others.first_items(3)).map(it => "{time.month_names[it - 1]}").join(" and ")
+  start = "starting {days.with_year(typed + ahead)}"
+  for which in [
+    "on the 25th",
+    "on the 1st and 31st",
+    "on the last Friday",
+    start,
+    "on the 9th {start}",
+  ] {
+    wanted = next_four("rent monthly {which}, in {months}", typed: typed)[0]
+    expect next_four("rent every {gap} months {which}, in {months}", typed: typed).first() == wanted
+  }
 }

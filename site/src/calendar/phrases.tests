@@ -274,7 +274,10 @@ fn Rhythm.has_turn(self, typed: Int, number: Int) -> Bool {
 
 fn Meaning.is_in_limits(self, typed: Int, number: Int) -> Bool {
   if @start is some(ahead) and number < typed + ahead { return false }
-  if number > (@last_day(typed) else number) { return false }
+  number <= (@last_day(typed) else number) and @is_in_season(number)
+}
+
+fn Meaning.is_in_season(self, number: Int) -> Bool {
   season = @season else return true
   (date(number).month - season.first).floor_mod(12) <= season.more
 }
@@ -301,14 +304,16 @@ fn Shift.applied(self, holidays: [Int], usual: Int) -> Int {
 }
 
 fn Rhythm.turns(self, typed: Int) -> List<Int> {
-  List.filled_by(500, at => typed - 50 + at).filter(it => @has_turn(typed, it))
+  List.filled_by(600, at => typed - 50 + at).filter(it => @has_turn(typed, it))
 }
 
 // Each is a day on the calendar, and the day that it would have been on with no holiday or move.
 fn Meaning.diary(self, typed: Int, holidays: [Int], moved: Map<Int, Int>) -> List<(Int, Int)> {
   turns = @rhythm.turns(typed)
   gap = if @rhythm is :days(n) | :weeks(_, n) | :months(_, n) { n } else { 1 }
-  first_turn = turns.count(it => it < typed + (@start else 0))
+  first_turn = turns.find_where(
+    it => it >= typed + (@start else 0) and (@rhythm is not :months(_, _) or @is_in_season(it))
+  ) else 0
 
   var found = List<(Int, Int)>()
   for turn, usual in turns {
