@@ -9,7 +9,7 @@ Each of these can put a wrong day on the door, or take a right one off, with no 
 2. **Should `except December 25` be every year?** It's only the next one. It could be every year, or the page could ask.
 4. **Should the page ask about `club 2 - 4pm` and `club 14, 21 June`?** It reads them as a range and as two days, so `room 6 - 2pm` and `room 6, 19 March` lose their room. Asking would flag all four.
 5. **Should more words be flagged in a name?** `swim no Sundays` is on every Sunday. [Names](#names) has others. Flagging "no" would catch the worst, and `no milk on March 3` with them.
-6. **Should these ask which she means?** `away Friday to Monday` comes every week. `every other weekday` is all five days of every other week. `quarterly on the 25th in March, June, September and December`, typed in January, counts from January and so has no dates.
+6. **Should these ask which she means?** `away Friday to Monday` comes every week. `every other weekday` is all five days of every other week.
 7. **Should an example that she has moved or ticked become hers?** Only rewording makes it so. Otherwise it goes with her first line, and Undo brings it back.
 
 ## Using it
@@ -139,6 +139,7 @@ The owner has settled these three:
 
 The rest are the page's own choices:
 - "Every other Tuesday" counts from the first one on or after the day that it's written, and a button counts from a week later. Without a start, a line fills earlier days too.
+- "Quarterly" or "every 6 months", with its months named, counts from its first day in one of them, on or after its start or else the day that it's written. A named month that's off that beat has no date.
 - "Tomorrow" and "March 3" are fixed when they're typed, and keep that meaning when the line is reworded. So they do when a flagged line is mended, unless she types a new date into it, and then they're read from that day. With no year, a date is the next one, though a start may be up to 60 days back. An end or an exception is the next one once the line has begun, and an exception may also name the days before that to which a holiday could shift it. An end that would then be a year or more after the start is flagged.
 - The 31st falls on the last day of a shorter month.
 - A line that could only be applied in part is flagged: a named date with an end (`trip on June 3 for 2 weeks`), "every" with a weekday and one date (`every Tuesday, March 2`), "except from" with no end, and a run whose bare last number is earlier in the month than its start (`tomorrow until 5`, typed on the 8th).

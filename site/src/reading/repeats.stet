@@ -1,5 +1,5 @@
 // Reads how often something comes and on which days, and puts the two together as a pattern.
-import ../rules/days { Day, Span, Weekday }
+import ../rules/days { Day, Month, Span, Weekday }
 import ../rules/pattern { Interval, MonthDay, Pattern }
 import ./dates
 import ./lists
@@ -194,6 +194,17 @@ fn weekly(weekdays: [Weekday], interval: Interval, from: Day) -> Pattern {
 
 fn monthly(picks: [MonthDay], interval: Interval, from: Day) -> Pattern {
   :monthly(picks, interval, first_match(:monthly(picks, 1, from), from))
+}
+
+// Every so many months is counted from its first day in a month that she names, or it could miss
+// them all.
+pub fn counted_in(pattern: Pattern, only_in: List<Month>?) -> Pattern {
+  (:monthly(picks, interval, from), some(months)) = (pattern, only_in) else return pattern
+  if interval == 1 { return pattern }
+  each_month = Pattern.monthly(picks, 1, from)
+  var first = from
+  while not months.has(days.month_of(first)) { first = first_match(each_month, first + 1) }
+  :monthly(picks, interval, first)
 }
 
 pub fn yearly(day: Day) -> Pattern {

@@ -129,7 +129,7 @@ pub fn Timing.rule(self, edit reader: Reader) -> Rule {
   }
 
   Rule {
-    pattern: @pattern(reader, last),
+    pattern: repeats.counted_in(@pattern(reader, last), @only_in),
     only_in: @only_in,
     first: @first,
     last,
