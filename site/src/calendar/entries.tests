@@ -18,6 +18,13 @@ test "entries at the same time keep the order of her lines" {
   expect texts(lines, "2027-03-02") == ["Walk", "Bins", "Cat", "Tea, 4 pm", "Pills, 4 pm"]
 }
 
+test "an hour that's written with its zero comes in the morning" {
+  lines = ["lunch tomorrow at noon", "taxi tomorrow at 06:30", "clinic tomorrow at 08:00"]
+  expect texts(lines, "2027-03-02") == ["Taxi, 6:30 am", "Clinic, 8 am", "Lunch, 12 pm"]
+  expect texts(["pills every day at 06:30 in the evening", "tea daily at 6:30"], "2027-03-02")
+    == ["Pills, 6:30 pm", "Tea, 6:30"]
+}
+
 test "an evening that runs past midnight comes at the end of its day" {
   expect texts(["party tomorrow from 10 to 1am", "tea daily at 4pm", "bins daily"], "2027-03-02")
     == ["Bins", "Tea, 4 pm", "Party, 10:00 to 1 am"]
