@@ -175,11 +175,17 @@ fn Clock.printed(self) -> Text {
 }
 
 fn Clock.words(self) -> Text {
-  if 1 <= @hour <= 12 {
+  if 10 <= @hour <= 12 {
     return any_of(["at {@printed()}", @printed().replace(" ", "")])
   }
 
-  any_of(["at {@printed()}", "{@hour}:{@minute.zero_pad(2)}", "at {@hour}.{@minute.zero_pad(2)}"])
+  (hour, minute) = (@hour.zero_pad(2), @minute.zero_pad(2))
+  any_of([
+    "at {@printed()}",
+    @printed().replace(" ", ""),
+    "{hour}:{minute}",
+    "at {@hour.zero_pad(if @hour == 0 { 1 } else { 2 })}.{minute}",
+  ])
 }
 
 fn Meaning.start_and_end(self, typed: Int) -> List<Text> {

@@ -309,3 +309,46 @@ test "a list of days with a dash before its time is queried, and one touch settl
   expect said(line) == "?15 - 4pm"
   expect said(mended(line, button: 1)) == said("club at 4pm on March 1, 8 and 15")
 }
+
+// In each, # is the hour with its zero. It has to read as the hour without it, and then the words.
+const zeros: List<(Text, Text)> = [
+  ("club daily at #", "club daily at # am"),
+  ("club daily #:30", "club daily #:30 am"),
+  ("at #.15, club daily", "at #.15 am, club daily"),
+  ("club daily at # o'clock", "club daily at # am"),
+  ("club every morning at #:30", "club daily #:30 am"),
+  ("club daily from #:00 to 17:00", "club daily from # am to 5 pm"),
+  ("club daily from #:00 to noon", "club daily from # am to noon"),
+  ("club daily from #:30 to 1pm", "club daily from #:30 am to 1pm"),
+  ("club daily #:00-#:45", "club daily from # am to #:45 am"),
+  ("club daily from 10pm to #:00", "club daily from 10pm to # am"),
+  ("club daily 23:00-#:00", "club daily from 11pm to # am"),
+  // Her words say otherwise.
+  ("club daily at #:30 pm", "club daily at #:30 pm"),
+  ("club daily at #:30 in the evening", "club daily at #:30 pm"),
+  ("club every afternoon at #:30", "club daily at #:30 pm"),
+  ("club daily at #:30 at night", "club daily at #:30 at night"),
+  ("club daily from #:00 to 10pm", "club daily from #:00 to 10pm"),
+  ("club daily from noon to #:00", "club daily from noon to #:00"),
+  ("evening pills daily at #:30", "evening pills daily at #:30"),
+  // This zero isn't the hour's.
+  ("club 03 March at @:30", "club 3 March at #:30"),
+]
+
+test "an hour with its zero is in the morning, unless her words say otherwise" {
+  for (form, meant) in zeros {
+    for hour in 1..=9 {
+      (line, wanted) =
+        (form.replace("#", "0{hour}").replace("@", "{hour}"), said(meant.replace("#", "{hour}")))
+      expect not wanted.starts_with("?") and (line, said(line)) == (line, wanted)
+    }
+  }
+}
+
+test "a nightly dose is only put in the morning in the small hours" {
+  expect said("pills nightly at 09:00") == "Pills: Every day, at 9:00."
+  expect said("pills nightly at 02:00") == "Pills: Every day, at 2 am."
+}
+
+expect said("doctor in suite 20 - 09:30 on March 3")
+  == "Doctor in suite 20: {on_march_3}, at 9:30 am."
