@@ -46,7 +46,7 @@ The proofs are about calls that return, and dates from 1970 to 2199. They don't 
 
 **The calendar never shows a time that she didn't give as a time.**
 - Proved: a line with no "at", "from", "am", "pm", "noon", "midday", "o'clock" or colon is given no time by the clock. The one function that reads times takes figures only by a mark of their own. An entry shows a time only if its line has one.
-- Only tested: that the hour and minute are the ones she typed, and that marked figures are accepted. [Times of day](#times-of-day) says what gives a time, and where that rule stops.
+- Only tested: that the hour and minute are the ones she typed, which half of the day they're in, and that marked figures are accepted. [Times of day](#times-of-day) says what gives a time, and where that rule stops.
 
 **Moving one occurrence never shifts the later ones.**
 - Proved: moving, skipping or putting back one date leaves every other date of that line where it was. Rewording a line keeps its moves, and adding one keeps her others, though not an example that she has only moved or ticked.
@@ -88,6 +88,8 @@ Figures are a time of day only when she marks them as one:
 - with "am" or "pm": `2pm`. "Noon" and "midday" are 12 pm.
 
 One mark serves both ends of a range, as in `2 to 4pm` and `10-11:30`. A marked time may be on the 24-hour clock. "O'clock" is enough of a mark for 0 and 13 to 23, but `3 o'clock` needs its "at". `At ten to three`, `at five to three` and `at 20 to 3` are flagged, since they may mean just before the hour, but `at 10 to 3` is a range. Of minutes in words, only "half past" is read.
+
+An hour from 01 to 09, written with its zero, is in the morning, so `06:30` is 6:30 am, while `6:30` is printed as it's typed. Her words can say otherwise: `06:30 in the evening` is 6:30 pm. The zero is also passed over if a "pm" can serve both ends of a range, as in `02:00 to 4pm`, or if the line has a word for later in the day, as in `evening pills daily at 06:30` and `pills nightly at 09:00`. Those are printed with no am or pm. Other words, such as "supper", say nothing about it.
 
 Any other figures are a day of the month (`dentist 19 March`), part of the name (`20 mg statin every day`), or flagged (`physio 15 Mondays`). Where they're flagged after the dates and could be a time, as in `club on Mondays 14.30`, the flag says to put "at" before them, or "from" before a range.
 

@@ -63,18 +63,22 @@ pub fn Time.narrowed_to(self, other: Time) -> Time? {
 
   match (self, other) {
     (:during(part), :at(clock)) | (:at(clock), :during(part)) => {
-      is_early = match part {
-        :morning => true
-        :afternoon => false
-        :evening => clock.hour == 12
-        :night => clock.hour % 12 < 5
-      }
-
-      half: Half = if is_early { :am } else { :pm }
+      half = part.half_at(clock.hour)
       if (clock.half else half) == half { :at(ClockTime { ..clock, half }) } else { none }
     }
     else => none
   }
+}
+
+fn Part.half_at(self, hour: Hour) -> Half {
+  is_early = match self {
+    :morning => true
+    :afternoon => false
+    :evening => hour == 12
+    :night => hour % 12 < 5
+  }
+
+  if is_early { :am } else { :pm }
 }
 
 pub spec fn is_by_the_clock(time: Time?) -> Bool { time is some(:at(_) | :between(_, _)) }
@@ -100,15 +104,35 @@ pub fn read_time(edit reader: Reader) -> Time? {
   (start, lead) = (reader.at, reader.peek())
   reader.accept("at|from")
   first = try read_clock(edit reader)
+  middle = reader.at
   last = reader.attempt(read_end)
 
   is_announced = lead == "at" or (lead == "from" and last is not none)
   says_oclock = reader.words[start..reader.at].any(word => word.text == "oclock")
   is_24_hour = says_oclock and (last else first).half is not none
   if not (is_announced or has_mark(reader, start) or is_24_hour) { return none }
-  end = last else return :at(first)
+  end = last else return :at(first.by_its_zero(reader, start, middle))
   if lead != "from" { refuse_minutes_to(reader, start) }
-  :between(first, end)
+
+  // The "pm" of "02:00 to 4 pm" serves both ends. That of "09:00 to 5 pm" can't.
+  says_pm = reader.words[start..reader.at].any(word => word.text is "pm" | "noon" | "midday")
+  if says_pm and (first.hour % 12, first.minute) < (end.hour % 12, end.minute) {
+    return :between(first, end)
+  }
+
+  :between(first.by_its_zero(reader, start, middle), end.by_its_zero(reader, middle, reader.at))
+}
+
+// "06:30" is in the morning, but not if the line speaks of the evening, even in its name. Its words
+// are `from..to`.
+fn ClockTime.by_its_zero(self, reader: Reader, from: Int, to: Int) -> ClockTime {
+  // It's the same hour and minute, and her own am or pm stands.
+  claim result == self or (@half is none and result == ClockTime { ..self, half: :am })
+
+  has_zero = @hour <= 9 and reader.words[from..to].any(word => word.text.starts_with("0"))
+  if @half is not none or not has_zero { return self }
+  parts = reader.words.filter_map(word => part_named(word.text.strip_suffix("ly") else word.text))
+  if parts.any(part => part.half_at(@hour) == :pm) { self } else { ClockTime { ..self, half: :am } }
 }
 
 // "At ten to three" may be 2:50.
@@ -195,8 +219,10 @@ pub fn read_part(edit reader: Reader) -> Part? {
   reader.accept("in the|at")
   word = reader.peek()
   reader.at += 1
-  Part.from_name(word.strip_suffix("s") else word)
+  part_named(word)
 }
+
+fn part_named(word: Str) -> Part? { Part.from_name(word.strip_suffix("s") else word) }
 
 fn read_clock(edit reader: Reader) -> ClockTime? {
   claim reader.at >= old reader.at
