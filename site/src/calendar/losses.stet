@@ -13,7 +13,10 @@ pub fn news(before: [Plan], after: [Plan], today: Day) -> List<Text> {
   }
 
   dates.map(
-    (name, lost) => "“{name}”, moved to {restating.joined(lost, "and")}, has gone from the calendar."
+    (
+      name,
+      lost,
+    ) => "“{name}”, moved to {restating.joined(lost, "and")}, has gone from the calendar."
   )
 }
 
@@ -21,7 +24,9 @@ spec fn is_lost(plan: Plan, usual: CalendarDay, day: Day, after: [Plan], today: 
   plan.schedule.changes.get(usual) is some(:moved(_))
     and plan.schedule.day_for(usual) == day
     and day >= today
-    and every later in after { later.line_id != plan.line_id or later.schedule.day_for(usual) is none }
+    and every later in after {
+      later.line_id != plan.line_id or later.schedule.day_for(usual) is none
+    }
 }
 
 fn between(before: [Plan], after: [Plan], today: Day) -> List<Loss> {
@@ -35,7 +40,8 @@ fn between(before: [Plan], after: [Plan], today: Day) -> List<Loss> {
   // She's never told that one has gone when it hasn't.
   claim every loss in result {
     any plan in before {
-      plan.name == loss.name and any usual: CalendarDay { is_lost(plan, usual, loss.day, after, today) }
+      plan.name == loss.name
+        and any usual: CalendarDay { is_lost(plan, usual, loss.day, after, today) }
     }
   }
 
@@ -44,8 +50,9 @@ fn between(before: [Plan], after: [Plan], today: Day) -> List<Loss> {
     for usual, change in plan.schedule.changes {
       :moved(day) = change else continue
       if day < today or plan.schedule.day_for(usual) is none { continue }
-      is_kept =
-        after.any(later => later.line_id == plan.line_id and later.schedule.day_for(usual) is not none)
+      is_kept = after.any(
+        later => later.line_id == plan.line_id and later.schedule.day_for(usual) is not none
+      )
       if not is_kept { lost.push(Loss { name: plan.name, day }) }
     }
   }

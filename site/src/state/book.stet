@@ -84,7 +84,12 @@ pub fn change_one(id: u32, usual: CalendarDay, made: Change?) {
 fn news_of_one(schedule: Schedule, usual: Day) -> Text {
   made = schedule.change_to(usual)
   if made == some(:skipped) { return "Skipped. The others stay put." }
-  day = if made is some(:moved(to)) { Int(to) } else { schedule.rule.home_day(schedule.holidays, usual) }
+  day = if made is some(:moved(to)) {
+    Int(to)
+  } else {
+    schedule.rule.home_day(schedule.holidays, usual)
+  }
+
   date = days.seen_from(clock.today, day)
   if schedule.day_for(usual) is none { return "It can’t be on {date}, which your words rule out." }
   if made is none { "It’s back where it was." } else { "Moved to {date}. The others stay put." }
