@@ -264,3 +264,12 @@ test "after days of the month, an end reads the same with its day first as with 
 }
 
 expect said("away the 14th until 21 June") == said("away June 14 to 21")
+
+test "a day between “June 3” and “12 July” isn't given to either" {
+  expect said("away June 3-7 and 12 July") == "?7"
+  expect said("away June 3, 5 and 12 July") == "?5"
+  expect said("walk every day except June 3-7 and 12 July") == "?7"
+  expect said("away June 3-7 and July 12")
+    == "Away: Only from June 3, 2027 to June 7, 2027 and on July 12, 2027."
+  expect said("away June 3 and 12 July") == "Away: Only on June 3, 2027 and on July 12, 2027."
+}
