@@ -273,3 +273,65 @@ test "a day between “June 3” and “12 July” isn't given to either" {
     == "Away: Only from June 3, 2027 to June 7, 2027 and on July 12, 2027."
   expect said("away June 3 and 12 July") == "Away: Only on June 3, 2027 and on July 12, 2027."
 }
+
+fn is_asked_for_month(line: Str) -> Bool {
+  reading(line) is :flagged(problem) and problem.message.contains("Give each day its month.")
+}
+
+test "a day with a month on each side of it is flagged, and one touch gives it either" {
+  set_time_limit(120s)
+  form = each("away #", "# away", "walk daily except #", "walk daily, but not on #, at 9am")
+  for first in ["June 3", "Thursday, Jun the 3rd", "2027-06-03", "1 May and June 3"] {
+    for (before, after) in [
+      ("-", " and "),
+      (", ", " & "),
+      (" to ", ", "),
+      (" and ", " - "),
+      (", ", " and on "),
+    ] {
+      for day in ["7", "the 7th"] {
+        for last in ["12 July", "the 12th of July", "Monday 12 July"] {
+          list = form.replace("#", "{first}{before}@{after}{last}")
+          line = list.replace("@", day)
+          expect (line, is_asked_for_month(line)) == (line, true)
+          for button, month in ["June", "July"] {
+            wanted = said(list.replace("@", "{month} 7"))
+            expect not wanted.starts_with("?")
+            expect (line, said(mended(line, button: button))) == (line, wanted)
+          }
+        }
+      }
+    }
+  }
+}
+
+test "so is one among several, after a year, or in a limit" {
+  expect is_asked_for_month(
+    each(
+      "away June 3, 5, 7-9 and 12 July",
+      "away May 30 to June 3, 5 and 12 July",
+      "away June 3 2027, 5 and 12 July 2027",
+      "away June 3, 5 and 12 June",
+      "away from June 3 to 7 and 12 July",
+      "walk daily except June 3-7 or 12 July",
+      "walk daily except June 3 or 5 and 12 July",
+      "walk daily except from June 3 to 7 and from 12 to 14 July",
+    )
+  )
+}
+
+test "a day that has only one month to take still takes it" {
+  (line, meant) = each(
+    ("away 3 June, 5 and 12 July", "away June 3, July 5 and July 12"),
+    ("away 3-7 June and 12 July", "away June 3 to June 7 and July 12"),
+    ("away June 3, 5 and July 12", "away June 3, June 5 and July 12"),
+    ("away June 3 and 5 July and 12 July", "away June 3, July 5 and July 12"),
+    ("walk daily except June 3-7, until 12 July", "walk daily until July 12 except June 3-7"),
+    ("walk daily except June 3-7, from 12 May", "walk daily from May 12 except June 3-7"),
+    (
+      "rent from March 1, on the 1st and 15th until 20 June",
+      "rent on the 1st and 15th from March 1 to June 20",
+    ),
+  )
+  expect not said(meant).starts_with("?") and said(line) == said(meant)
+}
