@@ -146,6 +146,7 @@ The rest are the page's own choices:
 - The 31st falls on the last day of a shorter month.
 - A line that could only be applied in part is flagged: a named date with an end (`trip on June 3 for 2 weeks`), "every" with a weekday and one date (`every Tuesday, March 2`), "except from" with no end, and a run whose bare last number is earlier in the month than its start (`tomorrow until 5`, typed on the 8th).
 - "For" gives a length with a count, or as in "for a week" and "for the next month". So `order pills for 3 months on the first Monday` ends after three months, but "for morning" and "for the next day" stay in the name.
+- A day with no month of its own, between a date with its month first and one with its day first, is flagged, in an exception too. For `June 3-7 and 12 July`, there's a button for June 7 and one for 7 July. `2027-06-03` has its month first, but "tomorrow" doesn't, so `tomorrow until 12 and 20 July` runs to July 12.
 - Words with two meanings, such as "next Friday", "on the 15th" and "every second Tuesday", are flagged, with a button for each meaning. Quotation marks keep words in the name, as in “Sunday roast”.
 - Dates that are named one by one, or as in `June 3-7`, are a line's repeat, so a moved entry goes if its own is no longer named. The May of "the last Monday in May" is a limit, like any other months.
 - The holidays of the United States, of England and Wales, and of Canada are built in, by today's rules. The first choice is guessed from the browser's language. She can leave any out, and add her own.

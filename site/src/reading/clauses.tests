@@ -283,7 +283,7 @@ test "a day with a month on each side of it is flagged, and one touch gives it e
   form = each("away #", "# away", "walk daily except #", "walk daily, but not on #, at 9am")
   for first in ["June 3", "Thursday, Jun the 3rd", "2027-06-03", "1 May and June 3"] {
     for (before, after) in [
-      ("-", " and "),
+      ("–", " and "),
       (", ", " & "),
       (" to ", ", "),
       (" and ", " - "),

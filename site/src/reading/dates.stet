@@ -49,7 +49,7 @@ pub fn read_spans(edit reader: Reader, earliest: Day) -> List<Span>? {
     }
 
     it.accept("on")
-    first = try read_date(edit it, month_before: before?.month())
+    first = try read_listed_date(edit it, before?.month())
     if before is some(date) and is_out_of_order(date, first) {
       fail it.problem(start, out_of_order)
     }
@@ -74,7 +74,46 @@ fn is_out_of_order(earlier: Date, later: Date) -> Bool {
 
 fn read_range_end(edit reader: Reader, first: Date) -> Date? {
   if not reader.accept_range_word() or times.is_range_set_off(copy reader) { return none }
-  read_date(edit reader, month_before: first.month())
+  read_listed_date(edit reader, first.month())
+}
+
+fn read_listed_date(edit reader: Reader, month_before: Month?) -> Date? {
+  start = reader.at
+  date = try read_date(edit reader, month_before: month_before)
+  refuse_day_between_months(copy reader, start, date)
+  date
+}
+
+// The 7 of "June 3-7 and 12 July" could be in either month. The reader has just passed `date`,
+// whose words begin at `start`.
+pub fn refuse_day_between_months(take ahead: Reader, start: Int, date: Date) {
+  lead = if vocabulary.weekday(ahead.words[start].text) is none { start } else { start + 1 }
+  word = ahead.words.get(lead)?.text else return
+  if vocabulary.month(word) is none and time.Date.parse(word) is none { return }
+  day_start = read_joined_day(edit ahead) else return
+  if ahead.attempt(read_month_after) is not none { return }
+  (day, place) = (ahead.typed(day_start), ahead.problem(day_start, ""))
+  while read_joined_day(edit ahead) is not none {
+    later = ahead.attempt(read_month_after) else continue
+    fail Problem {
+      ..place,
+      message: "I can’t tell which date “{day}” goes with. Give each day its month.",
+      fixes: ["{date.month().label} {day}", "{day} {later.label}"],
+    }
+  }
+}
+
+// Moves past "and on Monday the 12th", or just ", 12", and gives where its number begins.
+fn read_joined_day(edit reader: Reader) -> Int? {
+  is_joined = reader.accept("and from|or from|nor from|and|or|nor")
+    or reader.follows_comma()
+    or reader.accept_range_word()
+  if not is_joined { return none }
+  reader.accept("on")
+  if vocabulary.weekday(reader.peek()) is not none { reader.at += 1 }
+  start = reader.at
+  _ = try read_number(edit reader)
+  start
 }
 
 pub fn ends_with_year(reader: Reader) -> Bool {

@@ -28,7 +28,9 @@ fn read_between(edit reader: Reader) -> Limit? {
   joiners = if reader.peek() == "between" { "and" } else { "to|through|thru|until|till|-" }
   if not reader.accept("from|between") { return none }
   first = try dates.read_date(edit reader)
+  after_first = copy reader
   if not reader.accept(joiners) or times.is_range_set_off(copy reader) { return none }
+  dates.refuse_day_between_months(after_first, start + 1, first)
   last = try dates.read_date(edit reader, month_before: first.month())
   :between(dates.span_between(edit reader, start, first, last, reader.context.today))
 }
