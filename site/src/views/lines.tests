@@ -175,3 +175,35 @@ test "a kept line's “tomorrow” is still that day when she mends it later" {
   tab.click(css(".line .flag button:first-child"))
   expect days_with(tab, "Dentist, 10:00") == [2]
 }
+
+test "a date that's shifted out of its months is listed with its reason" with Clock = january_8() {
+  tab = open_with([
+    "pay the rent on the 1st in January, April, July and October, or the day before if it's a holiday",
+  ])
+  expect tab.texts(css(".line .next li")) == [
+    "Thursday, April 1",
+    "Thursday, July 1",
+    "Friday, October 1",
+    "Friday, December 31 (a day earlier for New Year’s Day)",
+  ]
+}
+
+test "a saved move comes back, though its old day is ruled out" with Clock = january_8() {
+  tab = open_saved("cleaner on Fridays except January 15 to 19", `[[20833,{"moved":20832}]]`)
+  expect days_with(tab, "Cleaner") == [1, 8, 14, 22, 29]
+}
+
+test "a saved move that the new count leaves out is reported" with Clock = january_8() {
+  tab = open_saved("rent every 2 months on the 1st in March and April", `[[20909,{"moved":20910}]]`)
+  expect tab.texts(css(".changed p"))
+    == ["The entry moved from April 1 to Friday, April 2 has gone from the calendar."]
+}
+
+test "one touch gives a day its month" with Clock = january_8() {
+  tab = open_with(["away June 3-7 and 12 July"])
+  expect tab.is_visible("I can’t tell which date “7” goes with. Give each day its month.")
+  tab.click("Write: June 7")
+  tab.click("Add")
+  for _ in 0..5 { tab.click("Later") }
+  expect days_with(tab, "Away") == [3, 4, 5, 6, 7]
+}
