@@ -87,6 +87,9 @@ dialog section { display: grid; grid-template-columns: minmax(0, 1fr); gap: 12px
 .toasts { --toasts-inset: auto 16px 16px auto; width: max-content; max-width: calc(100vw - 32px); font-size: 1rem; }
 .toast { flex-wrap: wrap; padding: 12px 16px; align-items: center; border: 2px solid var(--green); font-size: 1rem; }
 
+/* However many dates it names, its Undo button stays in sight. */
+.toast > :not(button, :empty) { max-height: 50vh; overflow-y: auto; }
+
 /* The widget hints at its F8 key in small print. */
 .toast kbd { display: none; }
 
