@@ -12,12 +12,11 @@ pub fn news(before: [Plan], after: [Plan], today: Day) -> List<Text> {
     dates.get_or_insert(loss.name, []).push(days.seen_from(today, loss.day))
   }
 
-  dates.map(
-    (
-      name,
-      lost,
-    ) => "“{name}”, moved to {restating.joined(lost, "and")}, has gone from the calendar."
-  )
+  dates.map(sentence)
+}
+
+fn sentence(name: Text, dates: List<Text>) -> Text {
+  "“{name}”, moved to {restating.joined(dates, "and")}, has gone from the calendar."
 }
 
 spec fn is_lost(plan: Plan, usual: CalendarDay, day: Day, after: [Plan], today: Day) -> Bool {
