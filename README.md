@@ -2,16 +2,6 @@
 
 A web page that turns everyday sentences into a large-print month for the refrigerator door. It has no server, and keeps everything in the browser. It's written in Stet, whose pages are experimental, and has only been tried in Chromium.
 
-## Questions for the owner
-
-Each of these can put a wrong day on the door, or take a right one off, with no flag.
-
-2. **Should `except December 25` be every year?** It's only the next one. It could be every year, or the page could ask.
-4. **Should the page ask about `club 2 - 4pm` and `club 14, 21 June`?** It reads them as a range and as two days, so `room 6 - 2pm` and `room 6, 19 March` lose their room. Asking would flag all four.
-5. **Should more words be flagged in a name?** `swim no Sundays` is on every Sunday. [Names](#names) has others. Flagging "no" would catch the worst, and `no milk on March 3` with them.
-6. **Should these ask which she means?** `away Friday to Monday` comes every week. `every other weekday` is all five days of every other week.
-7. **Should an example that she has moved or ticked become hers?** Only rewording makes it so. Otherwise it goes with her first line, and Undo brings it back.
-
 ## Using it
 
 Type a line, such as `bins every other Tuesday, a day later after a holiday` or `lunch with my niece on the last Friday except in August`. The page says it back and shows its next dates before you add it. **What can I write?** has more to borrow.
@@ -50,19 +40,20 @@ The proofs are about calls that return, and dates from 1970 to 2199. They don't 
 
 **Moving one occurrence never shifts the later ones.**
 - Proved: moving, skipping or putting back one date leaves every other date of that line where it was. Rewording a line keeps its moves, and adding one keeps her others, though not an example that she has only moved or ticked.
-- Proved: a moved entry stays where she put it, even when the line's exceptions, start, end or months rule out the day that it came from. It goes just when they rule out its new day too, or when the repeat no longer has its usual day.
+- Proved: a moved entry stays where she put it, even when the line's exceptions, start, end or months rule out the day that it came from. It goes just when they rule out its new day too, or when the repeat no longer has its usual day. Which days the repeat has is only tested.
 - Only tested: that rewording or mending a line leaves "tomorrow" and its other dates where they were.
 
 **A coming entry that she moved never leaves the calendar without her being told.**
 - Proved: given the calendar before a change and after it, the page finds just the moved entries, dated today or later, that were on it and no longer are. Each has its own name and date.
-- Only tested: that it looks after every change and every Undo, and says what it found beside "Undo that". The entry's line goes on saying so until that day is over, for as long as the move is kept. The move comes back if later words allow it.
+- Only tested: that it compares them at every change and every Undo, and the notice that names what it found.
+- A move that new words or holidays take off is still saved. Its line says that it has gone until that day is over, and it comes back if a later change allows it.
 - Putting an entry back on a day that's ruled out takes it off the calendar. So does moving it to another such day, once the day that it came from is ruled out.
 
 **Exceptions are applied, and a holiday shift never loses a date unless one of them names it.**
 - Proved: a line's start, end and months go by the usual day alone. A date within them is kept and shifted, even to a day outside them, and a date outside them is never shifted in.
-- Proved: an exception cancels a date whether it names the usual day or the shifted one, and a sentence loses a date for no other reason. She can still move one by hand to a day that's ruled out.
+- Proved: an exception cancels a date whether it names the usual day or the shifted one, and a date within the limits is lost for no other reason. She can still move one by hand to a day that's ruled out.
 - Proved: a date is shifted just when a holiday falls where her words say, and by just her number of days.
-- Only tested: reading the limits, giving each date its year, working out an end, which days a pattern or "the first Monday" covers, and which days are holidays.
+- Only tested: reading the limits, giving each date its year, working out an end, where a repeat is counted from, which days a pattern or "the first Monday" covers, and which days are holidays.
 
 **The next dates agree with the calendar.**
 - Proved: each is on the calendar on that day, and they're in order, once each. None in the next ten years is left out, unless the list is full of dates that are no later.
@@ -132,16 +123,26 @@ The flag marks the words, says what to write instead, and has a button to put th
 
 **Brackets.** A bracket that opens and closes around words of the name keeps both ends, as in "Dentist (Dr Patel)", and an "is" that it closes on stays in. Brackets around the dates go with the dates, and one with no partner isn't given one.
 
+## Limits
+
+The owner has accepted these. Each can put a wrong day on the door, or take a right one off, with no flag, so read what the page says back.
+
+- `except December 25` is only the next one, and not every year.
+- `club 2 - 4pm` is a range and `club 14, 21 June` is two days, so `room 6 - 2pm` and `room 6, 19 March` lose their room.
+- `swim no Sundays` is on every Sunday. [Names](#names) has other conditions that are printed and not applied.
+- `away Friday to Monday` comes every week, and `every other weekday` is all five days of every other week.
+- An example becomes hers only by rewording. One that she has only moved or ticked goes with her first line, and Undo brings it back.
+
 ## Where the brief was silent
 
-The owner has settled these three:
+The owner has settled these:
 - "A day later after a holiday" is read as bin collections work: a holiday on that day, or earlier in its week from Monday on. "If it's a holiday" and "if the day before is a holiday" are narrower. A date is shifted once, even onto another holiday.
 - A quiet stretch is six days, unless she changes it.
 - From 24 point up, the month takes two sheets.
+- "Quarterly" or "every 6 months", with its months named, counts from its first day in one of them, on or after its start or else the day that it's written. A named month that's off that beat has no date.
 
 The rest are the page's own choices:
 - "Every other Tuesday" counts from the first one on or after the day that it's written, and a button counts from a week later. Without a start, a line fills earlier days too.
-- "Quarterly" or "every 6 months", with its months named, counts from its first day in one of them, on or after its start or else the day that it's written. A named month that's off that beat has no date.
 - "Tomorrow" and "March 3" are fixed when they're typed, and keep that meaning when the line is reworded. So they do when a flagged line is mended, unless she types a new date into it, and then they're read from that day. With no year, a date is the next one, though a start may be up to 60 days back. An end or an exception is the next one once the line has begun, and an exception may also name the days before that to which a holiday could shift it. An end that would then be a year or more after the start is flagged.
 - The 31st falls on the last day of a shorter month.
 - A line that could only be applied in part is flagged: a named date with an end (`trip on June 3 for 2 weeks`), "every" with a weekday and one date (`every Tuesday, March 2`), "except from" with no end, and a run whose bare last number is earlier in the month than its start (`tomorrow until 5`, typed on the 8th).
