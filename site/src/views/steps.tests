@@ -41,6 +41,7 @@ pub fn touch(tab: BrowserTab, day: Int) { tab.click(css(".day[data-day='{day}'] 
 // The page has to have just one line.
 pub fn reword(tab: BrowserTab, line: Str) {
   tab.click("Change")
-  tab.type("Change the words", line)
+  tab.type("Change the words", "")
+  tab.paste("Change the words", line)
   tab.click("Save")
 }
