@@ -7,8 +7,10 @@ A web page that turns everyday sentences into a large-print month for the refrig
 Type a line, such as `bins every other Tuesday, a day later after a holiday` or `lunch with my niece on the last Friday except in August`. The page says it back and shows its next dates before you add it. **What can I write?** has more to borrow.
 
 - **Touch an entry** to find its sentence. There you can move or skip that one date, or change the words.
+- **Several times a day** go in one line, as in `pills every day at 8am and 8pm` or `eye drops three times a day`. Touch one to skip it alone.
+- **Daily routines** go on a tick chart after the calendar, with a square to tick by pen for each. Any line's **On the tick chart** puts it there, or takes it off.
 - **A− and A+** set the letters of the page and the printout, from 16 to 28 point.
-- **Print** on A4 or US Letter, on its side and at 100%. The month takes one sheet, or two from 24 point up. The list for crowded days follows it.
+- **Print** on A4 or US Letter, on its side and at 100%. The month takes one sheet, or two from 24 point up. The list for crowded days follows it, and the tick chart starts a new sheet.
 - **A leaf and a pale blue** mark six or more days in a row with no visit or outing.
 - **Settings** has that number, the first day of the week, the holidays, and a spare copy to save or bring back.
 
@@ -92,6 +94,25 @@ Saved lines are read by this rule too, and keep their words and their moves.
 - A dash with spaces around it can join a range, or just set a time off from the name. Straight after a name, `suite 20 - 10:30` keeps its 20, and `suite 20 - 10am` and `club 10 - 11:30` are flagged. But `club 2 - 4pm` is a range, and so is `room 6 - 2pm`. A comma in place of the dash keeps the two apart, and "from" makes them a range.
 - A marked range after a date is a time, as in `March 3, 2-4pm`. So is `March 3, 10 - 4pm`. But `March 1, 8, 15 - 4pm` and `June 3 - 7 - 4pm` are flagged, since the number before the last dash may well be a day.
 - Other figures beside a date may be read as a day: `dentist March 3, 14` is on March 3 and March 14, and `doctor in room 6, 19 March` is on March 6 and March 19. "On" or quotation marks keep the number in the name. Out of order, as in `suite 20, 3 March`, they're flagged.
+
+## Several times a day
+
+A line may list up to six times, with commas or "and": `at 8am, 2pm and 8pm`, or `every morning and evening`. Each is a part of the day, or a clock time that's known to be am or pm without help from the others. A range, the same time again, or anything else in a list is flagged with advice.
+
+A count, from `twice a day` to `6 times daily`, means every day unless the line has another repeat. Its entries have no time, and are labelled "1 of 3" and so on. If she lists times too, they're used, and a count that disagrees is flagged.
+
+A line that can be read with one time, or none, is read that way. So `morning and evening pills every day` and `pills morning and evening every day` keep those words in their names, and `pills every morning, at 8am` has one time.
+
+**Skipping one time.** Moves, skips, exceptions and holiday shifts take a date with all its times. She can also skip one time alone, and put it back. That skip follows its date if the date moves, and counts whenever the line has that time or label. A date with every time skipped counts as skipped, for the next dates and for quiet days.
+
+## The tick chart
+
+A line starts on the chart if it repeats every day, whatever its limits and exceptions, unless it's a visit or outing. Named dates start in the boxes. Her own choice wins, and lasts through rewording. Choices and skips are saved, go in the spare copy, and can be undone.
+
+- A line on the chart leaves the boxes and the list. Its dates stay the same, and a visit still counts as one.
+- There's a row for each time or label of each line, in the order of a day's entries. A row with nothing due that month is left out, and with no rows there's no chart.
+- Each entry that's due is an empty square under its weekday and date, and a moved one says so. Touching it is like touching an entry. The page doesn't record doses taken.
+- The month is split into runs of days, to fit the paper or a phone. Each part has its own names and day headings, and each sheet names the month.
 
 ## Names
 
