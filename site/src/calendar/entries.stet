@@ -1,5 +1,5 @@
 // What's written on each day of the calendar.
-import ../reading/times { Time }
+import ../reading/slots { Slot }
 import ../rules/days { CalendarDay, Day }
 import ../rules/holidays { Holidays }
 import ../rules/schedule { Schedule }
@@ -7,9 +7,9 @@ import ./kinds { Kind }
 import ./notebook { Line, Notebook }
 
 // A line that has been understood. The calendar is filled from these alone.
-pub data Plan { line_id: u32, name: Text, time: Time?, kind: Kind, schedule: Schedule }
+pub data Plan { line_id: u32, name: Text, slots: List<Slot>, kind: Kind, schedule: Schedule }
 
-pub data Entry { line_id: u32, usual: Day, text: Text, kind: Kind, minutes: Int }
+pub data Entry { line_id: u32, usual: Day, slot: Slot, text: Text, kind: Kind }
 
 pub fn plan_for(line_id: u32, line: Line, holidays: Holidays) -> Plan? {
   // A flagged line has no plan, and any other has the whole of its rule.
@@ -19,11 +19,11 @@ pub fn plan_for(line_id: u32, line: Line, holidays: Holidays) -> Plan? {
       result is some(plan) and identical(plan.schedule, line.schedule(reminder.rule, holidays))
   }
 
-  // Its days go by her holidays and her moves, under the name and the time that were read.
+  // Its days go by her holidays and her moves, under the name and the times that were read.
   claim if result is some(plan) and line.reading() is :understood(reminder) {
     plan.line_id == line_id
       and plan.name == reminder.name
-      and plan.time == reminder.time
+      and plan.slots == reminder.slots
       and identical(plan.schedule, Schedule {
         rule: reminder.rule,
         holidays,
@@ -38,7 +38,7 @@ pub fn plan_for(line_id: u32, line: Line, holidays: Holidays) -> Plan? {
   Plan {
     line_id,
     name: reminder.name,
-    time: reminder.time,
+    slots: reminder.slots,
     kind: line.kind else kinds.guess(reminder.name),
     schedule: line.schedule(reminder.rule, holidays),
   }
@@ -92,20 +92,25 @@ pub fn entries_on(plans: [Plan], day: Day) -> List<Entry> {
   // Everything that's due is there, and nothing else is.
   claim every plan in plans {
     every usual: CalendarDay {
-      if plan.schedule.day_for(usual) == day { result.has(plan.entry(usual, day)) }
+      every slot in plan.slots {
+        if plan.schedule.day_for(usual) == day { result.has(plan.entry(usual, slot, day)) }
+      }
     }
   }
 
   claim every entry in result {
     any plan in plans {
-      plan.schedule.day_for(entry.usual) == day and entry == plan.entry(entry.usual, day)
+      plan.schedule.day_for(entry.usual) == day
+        and entry == plan.entry(entry.usual, entry.slot, day)
     }
   }
 
   // No occurrence is there twice.
-  claim if is_one_each(plans) { result.all_distinct(entry => (entry.line_id, entry.usual)) }
+  claim if is_one_each(plans) {
+    result.all_distinct(entry => (entry.line_id, entry.usual, entry.slot))
+  }
 
-  claim every at in 1..result.size { result[at - 1].minutes <= result[at].minutes }
+  claim every at in 1..result.size { result[at - 1].slot.minutes() <= result[at].slot.minutes() }
 
   // A visit is drawn just on the days that count as having company.
   claim result.any(entry => entry.kind == :visit) == any plan in plans { plan.is_visit_on(day) }
@@ -114,53 +119,51 @@ pub fn entries_on(plans: [Plan], day: Day) -> List<Entry> {
   for at, plan in plans {
     invariant every done in plans[..at] {
       every usual: CalendarDay {
-        if done.schedule.day_for(usual) == day { due.has(done.entry(usual, day)) }
+        every slot in done.slots {
+          if done.schedule.day_for(usual) == day { due.has(done.entry(usual, slot, day)) }
+        }
       }
     }
 
     invariant every entry in due {
       any done in plans[..at] {
-        done.schedule.day_for(entry.usual) == day and entry == done.entry(entry.usual, day)
+        done.schedule.day_for(entry.usual) == day
+          and entry == done.entry(entry.usual, entry.slot, day)
       }
     }
 
-    invariant if is_one_each(plans) { due.all_distinct(entry => (entry.line_id, entry.usual)) }
+    invariant if is_one_each(plans) {
+      due.all_distinct(entry => (entry.line_id, entry.usual, entry.slot))
+    }
 
     invariant due.any(entry => entry.kind == :visit)
       == any done in plans[..at] { done.is_visit_on(day) }
 
-    due += plan.schedule.arriving_on(day).map(usual => plan.entry(usual, day))
+    for usual in plan.schedule.arriving_on(day) {
+      due += plan.slots.map(slot => plan.entry(usual, slot, day))
+    }
   }
 
-  due.sorted_by(entry => entry.minutes)
+  due.sorted_by(entry => entry.slot.minutes())
 }
 
-fn Plan.entry(self, usual: Day, day: Day) -> Entry {
-  // Touching it finds its own line, and its own date.
+fn Plan.entry(self, usual: Day, slot: Slot, day: Day) -> Entry {
+  // Touching it finds its own line, its own date and its own time.
   claim result.line_id == @line_id and result.usual == usual and result.kind == @kind
-
-  // One with no time sorts before any that has one.
-  claim if @time is some(time) {
-    result.minutes == time.minutes() >= 0
-  } else {
-    result.minutes == -1
-  }
+  claim result.slot == slot
 
   // It has the whole name, the time only if there is one, and "(moved)" only if it was.
-  claim match (@time, usual == day) {
-    (none, true) => result.text == @name
-    (none, false) => result.text == "{@name} (moved)"
-    (some(time), true) => result.text == "{@name}, {time.on_calendar()}"
-    (some(time), false) => result.text == "{@name}, {time.on_calendar()} (moved)"
+  claim match (slot, usual == day) {
+    (:untimed, true) => result.text == @name
+    (:untimed, false) => result.text == "{@name} (moved)"
+    (:timed(time), true) => result.text == "{@name}, {time.on_calendar()}"
+    (:timed(time), false) => result.text == "{@name}, {time.on_calendar()} (moved)"
   }
 
-  at_time = @time.map(time => ", {time.on_calendar()}") else ""
   moved = if usual == day { "" } else { " (moved)" }
-  Entry {
-    line_id: @line_id,
-    usual,
-    text: "{@name}{at_time}{moved}",
-    kind: @kind,
-    minutes: @time?.minutes() else -1,
-  }
+  Entry { line_id: @line_id, usual, slot, text: "{@name_for(slot)}{moved}", kind: @kind }
+}
+
+fn Plan.name_for(self, slot: Slot) -> Text {
+  if slot.label() is some(label) { "{@name}, {label}" } else { @name }
 }

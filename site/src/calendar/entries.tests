@@ -44,3 +44,14 @@ test "a holiday may shift a yearly date into the next month" {
   fair = "fair on the last Monday in May, a day later after a holiday"
   expect texts([fair], "2027-06-01") == ["Fair (moved)"]
 }
+
+test "each of a line's times is an entry of its own, in the usual order" {
+  lines = ["nurse on Tuesdays at 5pm and 9am", "lunch tomorrow at noon", "bins on Tuesdays"]
+  expect texts(lines, "2027-03-02") == ["Bins", "Nurse, 9 am", "Lunch, 12 pm", "Nurse, 5 pm"]
+}
+
+test "a holiday shifts a date with all its times" {
+  nurse = "nurse on Mondays at 9am and 5pm, a day later after a holiday"
+  expect texts([nurse], "2027-05-31").is_empty()
+  expect texts([nurse], "2027-06-01") == ["Nurse, 9 am (moved)", "Nurse, 5 pm (moved)"]
+}

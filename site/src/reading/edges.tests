@@ -169,8 +169,9 @@ test "however she says the minutes, the time that's shown is hers, if there is o
     for form in ["pills # daily", "pills daily #", "# pills daily", "daily #, pills"] {
       for lead in ["", "at "] {
         line = form.replace("#", lead + spoken.replace("#", hour))
-        if reading(line) is :understood(reminder) and reminder.time is some(time) {
-          expect (line, time.on_calendar().replace(" pm", "")) == (line, figures)
+        :understood(reminder) = reading(line) else continue
+        for label in reminder.slots.filter_map(slot => slot.label()) {
+          expect (line, label.replace(" pm", "")) == (line, figures)
         }
       }
     }
@@ -181,7 +182,7 @@ test "a time in the evening or at night is never from 5 am to 1 pm" {
   part = each("in the evening", "at night")
   for hour in 1..=12 {
     :understood(reminder) = reading("pills daily at {hour}:30 {part}") else panic("it's understood")
-    expect not (5 * 60 <= (reminder.time?.minutes() else -1) < 13 * 60)
+    expect reminder.slots is [slot] and not (5 * 60 <= slot.minutes() < 13 * 60)
   }
 }
 

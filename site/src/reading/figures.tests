@@ -98,7 +98,7 @@ test "wherever unmarked figures are put, they're read just as 10 is" {
         usual = if figures.has('.') { "10.50" } else { "10" }
         match (reading(line.replace("#", figures)), reading(line.replace("#", usual))) {
           (:understood(found), :understood(wanted)) => {
-            expect found.time is none and found.name.contains(figures)
+            expect found.slots == [:untimed] and found.name.contains(figures)
             expect found.name == wanted.name.replace(usual, figures) and found.rule == wanted.rule
           }
           (found, wanted) => expect found is :flagged(_) and wanted is :flagged(_)
@@ -120,7 +120,7 @@ test "no line without a mark is given a time" (picks: List<u8>) {
   parts = picks.first_items(8).map(pick => unmarked_pieces[pick % unmarked_pieces.size])
   for at in 0..=parts.size {
     line = "{parts[..at].join(" ")} club daily {parts[at..].join(" ")}"
-    expect reading(line) is :flagged(_) | :understood(Reminder { time: none, .. })
+    expect reading(line) is :flagged(_) | :understood(Reminder { slots: [:untimed], .. })
   }
 }
 
@@ -240,7 +240,7 @@ test "the flag's button marks any hour or range that follows the dates" {
       (line, marked) = (form.replace("#", figures), form.replace("#", "{word} {figures}"))
       :flagged(problem) = reading(line) else panic("these figures have no mark")
       expect advised(line) == word and problem.mended(line, problem.fixes[0]) == marked
-      expect reading(marked) is :understood(Reminder { time: some(_), .. })
+      expect reading(marked) is :understood(Reminder { slots: [:timed(_)], .. })
     }
   }
 }

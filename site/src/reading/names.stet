@@ -5,6 +5,7 @@ import ./conditions
 import ./edges
 import ./limits
 import ./reader { Problem, Reader }
+import ./time_lists
 import ./times
 import ./timing
 import ./vocabulary
@@ -103,7 +104,8 @@ fn refuse_limit_on_name(take ahead: Reader, follows_dates: Bool) {
 fn is_clause_next(take ahead: Reader) -> Bool {
   if not ahead.follows_comma() and times.is_number_before_time(copy ahead) { return false }
   ahead.accept("-")
-  timing.read_clause(edit ahead) is not none
+  ahead.attempt((edit it) => time_lists.read_list(edit it, true)) is not none
+    or timing.read_clause(edit ahead) is not none
 }
 
 fn check_word(edit reader: Reader) {

@@ -331,7 +331,7 @@ test "brackets around any words never leave half a pair, and change no word or d
     :understood(reminder) = reading(typed.join(" ")) else panic("brackets flag nothing here")
     expect is_balanced(reminder.name)
     expect reminder.name.replace("(", "").replace(")", "") == original.name
-    expect reminder.rule == original.rule and reminder.time == original.time
+    expect reminder.rule == original.rule and reminder.slots == original.slots
 
     // If they hold only words of the name, they're all printed just where she put them.
     places = List.filled_by(parts.size, at => at)

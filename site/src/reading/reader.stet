@@ -19,6 +19,8 @@ pub data Reader {
   at: Int = 0,
   // An exception with no year is the next such date from this day on.
   exceptions_from: Day,
+  // Whether the line may have several times a day.
+  allows_several: Bool = false,
   // The dates that this wording uses, which replace the context's when the line is saved.
   settled: Settled = Map(),
 }

@@ -5,11 +5,11 @@ import ../rules/pattern { MonthDay, Pattern }
 import ../rules/rule { Exception, HolidayShift }
 import ../rules/schedule { Schedule }
 import ./sentence { Reminder }
+import ./slots { Slot }
 
 pub fn restate(reminder: Reminder) -> List<Text> {
   rule = reminder.rule.in_short()
-  at_time = reminder.time.map(time => ", {time.in_words()}") else ""
-  var sentences: List<Text> = ["{how_often(rule.pattern)}{at_time}."]
+  var sentences: List<Text> = ["{how_often(rule.pattern)}{times_of_day(reminder.slots)}."]
   if has_late_date(rule.pattern) {
     sentences.push("If the month is too short, on its last day.")
   }
@@ -29,6 +29,18 @@ pub fn reason(schedule: Schedule, usual: Day) -> Text? {
   if day != home { return "moved from {days.short(home)}" }
   holiday = try schedule.rule.holiday_behind(schedule.holidays, usual)
   "{distance(day - usual)} for {joined(schedule.holidays.names_on(holiday), "and")}"
+}
+
+// One "at" serves a run of times by the clock.
+fn times_of_day(slots: [Slot]) -> Text {
+  var phrases = List<Text>()
+  for at, slot in slots {
+    :timed(time) = slot else continue
+    shares_at = time is :at(_) and slots.get(at - 1) is some(:timed(:at(_)))
+    phrases.push(if shares_at { time.on_calendar() } else { time.in_words() })
+  }
+
+  if phrases.is_empty() { "" } else { ", {joined(phrases, "and")}" }
 }
 
 fn how_often(pattern: Pattern) -> Text {

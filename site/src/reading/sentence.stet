@@ -7,18 +7,20 @@ import ./names
 import ./printed_name
 import ./reader { Context, Problem, Reader, Settled }
 import ./repeats
-import ./times { Time }
+import ./slots { Slot }
+import ./time_lists
+import ./times
 import ./timing { Clause, Timing }
 import ./words { Word }
 
 pub const most_letters = 400
 
-pub data Reminder { name: Text, time: Time?, rule: Rule, settled: Settled }
+pub data Reminder { name: Text, slots: List<Slot>, rule: Rule, settled: Settled }
 pub type Reading = understood(Reminder) | flagged(Problem)
 
 pub fn read(line: Str, context: Context) -> Reading {
   // However many figures a line has, it gets no time of day unless something marks one.
-  claim if result is :understood(reminder) and times.is_by_the_clock(reminder.time) {
+  claim if result is :understood(reminder) and slots.has_clock_time(reminder.slots) {
     any word in words.split(line) { times.is_mark(word) }
   }
 
@@ -26,13 +28,29 @@ pub fn read(line: Str, context: Context) -> Reading {
     return :flagged(Problem { from: 0, to: 0, message: "That’s too long for one line." })
   }
 
-  var reader = Reader(line, context)
+  // One time is tried first, so "pills morning and evening every day" keeps its whole name.
+  reader = Reader(line, context)
+  simple = read_with(reader)
+  if simple is :understood(_) {
+    simple
+  } else {
+    read_with(Reader { ..reader, allows_several: true })
+  }
+}
+
+fn read_with(fresh: Reader) -> Reading {
+  proved require fresh.at == 0
+  claim if result is :understood(reminder) and slots.has_clock_time(reminder.slots) {
+    any word in fresh.words { times.is_mark(word) }
+  }
+
+  var reader = copy fresh
   reminder = read_reminder(edit reader) catch problem { return :flagged(problem) }
-  begins = reminder.rule.begins() else context.today
-  if begins <= context.today { return :understood(reminder) }
+  begins = reminder.rule.begins() else fresh.context.today
+  if begins <= fresh.context.today { return :understood(reminder) }
 
   // The start may come after the exceptions, so it takes a second reading to give them their years.
-  var again = Reader { ..Reader(line, context), exceptions_from: begins }
+  var again = Reader { ..fresh, exceptions_from: begins }
   :understood(read_reminder(edit again) catch problem { return :flagged(problem) })
 }
 
@@ -48,7 +66,7 @@ spec fn is_accounted_for(
 
 fn read_reminder(edit reader: Reader) -> Reminder {
   proved require reader.at == 0
-  claim if succeeds and times.is_by_the_clock(result.time) {
+  claim if succeeds and slots.has_clock_time(result.slots) {
     any word in reader.words { times.is_mark(word) }
   }
 
@@ -92,7 +110,7 @@ fn read_reminder(edit reader: Reader) -> Reminder {
 
   // Every exception and shift that was taken is in the rule.
   prove rule.exceptions == when.exceptions and rule.shift == when.shift
-  Reminder { name, time: when.time, rule, settled: reader.settled }
+  Reminder { name, slots: slots.of(when.time, when.listed), rule, settled: reader.settled }
 }
 
 fn read_clause(edit reader: Reader, has_name: Bool) -> Clause? {
@@ -102,10 +120,15 @@ fn read_clause(edit reader: Reader, has_name: Bool) -> Clause? {
 
   reader.accept("-")
   if reader.accept("and|but") { return read_afterthought(edit reader) }
-  if timing.read_clause(edit reader) is some(clause) { return clause }
 
   // "Evening class" is a name, and "Tuesday evening" is a time.
-  if not has_name and (reader.at == 0 or reader.follows_comma()) { return none }
+  could_be_name = not has_name and (reader.at == 0 or reader.follows_comma())
+  if reader.attempt((edit it) => time_lists.read_list(edit it, could_be_name)) is some(listed) {
+    return :listed(listed)
+  }
+
+  if timing.read_clause(edit reader) is some(clause) { return clause }
+  if could_be_name { return none }
   :time(:during(try times.read_part(edit reader)))
 }
 

@@ -81,6 +81,17 @@ fn Part.half_at(self, hour: Hour) -> Half {
   if is_early { :am } else { :pm }
 }
 
+// Whether someone might give that time for this part of the day. Noon is in none of them.
+pub fn Part.holds(self, clock: ClockTime) -> Bool {
+  minutes = clock.minutes()
+  match self {
+    :morning => minutes < 12 * 60
+    :afternoon => 12 * 60 < minutes < 18 * 60
+    :evening => minutes >= 16 * 60
+    :night => not (5 * 60 <= minutes < 17 * 60)
+  }
+}
+
 pub spec fn is_by_the_clock(time: Time?) -> Bool { time is some(:at(_) | :between(_, _)) }
 
 // Whether a word can make the figures beside it a time of day.
@@ -125,7 +136,7 @@ pub fn read_time(edit reader: Reader) -> Time? {
 
 // "06:30" is in the morning, but not if the line speaks of the evening, even in its name. Its words
 // are `from..to`.
-fn ClockTime.by_its_zero(self, reader: Reader, from: Int, to: Int) -> ClockTime {
+pub fn ClockTime.by_its_zero(self, reader: Reader, from: Int, to: Int) -> ClockTime {
   // It's the same hour and minute, and her own am or pm stands.
   claim result == self or (@half is none and result == ClockTime { ..self, half: :am })
 
@@ -222,9 +233,9 @@ pub fn read_part(edit reader: Reader) -> Part? {
   part_named(word)
 }
 
-fn part_named(word: Str) -> Part? { Part.from_name(word.strip_suffix("s") else word) }
+pub fn part_named(word: Str) -> Part? { Part.from_name(word.strip_suffix("s") else word) }
 
-fn read_clock(edit reader: Reader) -> ClockTime? {
+pub fn read_clock(edit reader: Reader) -> ClockTime? {
   claim reader.at >= old reader.at
 
   if reader.accept("12 noon|noon|midday") { return ClockTime { hour: 12, minute: 0, half: :pm } }

@@ -7,6 +7,7 @@ import ./exceptions
 import ./limits { End, Limit }
 import ./reader { Problem, Reader }
 import ./repeats { HowOften, WhichDays }
+import ./slots { Listed }
 import ./times { Time }
 
 pub type Clause =
@@ -14,6 +15,7 @@ pub type Clause =
   | except(List<Exception>)
   | limit(Limit)
   | time(Time)
+  | listed(Listed)
   | how_often(HowOften)
   | which_days(WhichDays)
 
@@ -21,6 +23,7 @@ pub data Timing {
   how_often: HowOften? = none,
   which_days: WhichDays? = none,
   time: Time? = none,
+  listed: Listed? = none,
   only_in: List<Month>? = none,
   first: Day? = none,
   end: End? = none,
@@ -81,6 +84,8 @@ pub fn Timing.add(edit self, clause: Clause) -> Bool {
       and if result { self == Timing { ..before, how_often } }
     :which_days(which_days) => result == (before.which_days is none)
       and if result { self == Timing { ..before, which_days } }
+    :listed(listed) => result == (before.listed is none)
+      and if result { self == Timing { ..before, listed } }
     :time(added) => {
       time = if before.time is some(earlier) { earlier.narrowed_to(added) } else { some(added) }
       result == (time is not none) and if result { self == Timing { ..before, time } }
@@ -102,6 +107,7 @@ pub fn Timing.add(edit self, clause: Clause) -> Bool {
       @time = if @time is some(part) { part.narrowed_to(time) else return false } else { time }
       true
     }
+    :listed(listed) => fill(edit @listed, listed)
     :how_often(how_often) => fill(edit @how_often, how_often)
     :which_days(which_days) => fill(edit @which_days, which_days)
   }
@@ -109,8 +115,8 @@ pub fn Timing.add(edit self, clause: Clause) -> Bool {
 
 fn fill<T: Owned>(edit slot: T?, take value: T) -> Bool { replace(edit slot, some(value)) is none }
 
-// Whether anything has been said besides a time of day.
-pub fn Timing.has_dates(self) -> Bool { self != Timing { time: @time } }
+// Whether anything has been said besides times of day.
+pub fn Timing.has_dates(self) -> Bool { self != Timing { time: @time, listed: @listed } }
 
 pub fn Timing.rule(self, edit reader: Reader) -> Rule {
   claim if succeeds { result.exceptions == @exceptions and result.shift == @shift }
