@@ -158,6 +158,8 @@ fn Plan.entry(self, usual: Day, slot: Slot, day: Day) -> Entry {
     (:untimed, false) => result.text == "{@name} (moved)"
     (:timed(time), true) => result.text == "{@name}, {time.on_calendar()}"
     (:timed(time), false) => result.text == "{@name}, {time.on_calendar()} (moved)"
+    (:numbered(number, count), true) => result.text == "{@name}, {number} of {count}"
+    (:numbered(number, count), false) => result.text == "{@name}, {number} of {count} (moved)"
   }
 
   moved = if usual == day { "" } else { " (moved)" }

@@ -55,3 +55,9 @@ test "a holiday shifts a date with all its times" {
   expect texts([nurse], "2027-05-31").is_empty()
   expect texts([nurse], "2027-06-01") == ["Nurse, 9 am (moved)", "Nurse, 5 pm (moved)"]
 }
+
+test "counted entries are numbered, and come with those that have no time" {
+  lines = ["tea daily at 6am", "drops twice a day on Tuesdays", "bins on Tuesdays"]
+  expect texts(lines, "2027-03-02") == ["Drops, 1 of 2", "Drops, 2 of 2", "Bins", "Tea, 6 am"]
+  expect texts(lines, "2027-03-03") == ["Tea, 6 am"]
+}

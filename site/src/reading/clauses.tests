@@ -43,6 +43,9 @@ const clauses: List<Text> = """
   [10:30|10:45] [am|pm]
   from [2|3] to [4|5] [pm|am]
   in the [morning|evening]
+  at [8am|9am] and [7pm|8pm]
+  [morning|afternoon] and [evening|night]
+  [2|3] times a day
   with [Ann|Tom]
   at the [hall|pool]
   [15|20]

@@ -265,10 +265,10 @@ fn read_number(edit reader: Reader) -> Int? {
   number = try (vocabulary.ordinal(reader.peek()) else reader.peek().parse_digits(10))
   reader.at += 1
 
-  // These are "3 pm", "3 days later" and "the 3rd Friday".
+  // These are "3 pm", "3 days later", "3 times a day" and "the 3rd Friday".
   next = if reader.follows_comma() { "" } else { reader.peek() }
   if number > 99
-      or next is "am" | "pm" | "oclock" | "days"
+      or next is "am" | "pm" | "oclock" | "days" | "times"
       or vocabulary.weekday(next) is not none {
     return none
   }

@@ -2,6 +2,7 @@
 import ../rules/days { Day }
 import ../rules/pattern { Pattern }
 import ../rules/rule { Rule }
+import ./counts
 import ./limits
 import ./reader { Reader }
 import ./times
@@ -22,6 +23,7 @@ pub fn check_after_name(reader: Reader) {
   if reader.is_done() or reader.follows_comma() { return }
   refuse_split_word(copy reader)
   refuse_minutes_before_hour(copy reader)
+  refuse_loose_count(copy reader)
 }
 
 // In "at 9pm - 20 mg statin" and "tomorrow, 2 pills", the clause's last word may be the name's
@@ -91,6 +93,15 @@ fn refuse_minutes_before_hour(take ahead: Reader) {
   start = ahead.at - 1
   if ahead.peek(ahead: -1) is not "past" | "half" or ahead.peek() is "at" | "from" { return }
   if times.read_time(edit ahead) is not none { fail ahead.problem(start, write_in_figures) }
+}
+
+// Neither "no more than 3 times a day" nor "2 - 3 times a day" is three doses.
+fn refuse_loose_count(take ahead: Reader) {
+  (start, last) = (ahead.at - 1, ahead.peek(ahead: -1))
+  is_range = ahead.accept("-") and vocabulary.is_count(last)
+  if not is_range and last is not "least" | "than" | "max" | "maximum" | "twenty" { return }
+  if counts.read_count(edit ahead) is none { return }
+  fail ahead.problem(start, "Say just how many times a day, or put a comma before the count.")
 }
 
 // "Fill the pill box for a week every Sunday" says what it's for, and doesn't end after one Sunday.

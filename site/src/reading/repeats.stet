@@ -10,7 +10,7 @@ pub type Unit = day | week | month | year
 pub data Length { count: Interval, unit: Unit }
 
 // Each keeps a `place` in the line, to point at if the other turns out not to go with it.
-pub data HowOften { gap: Length, place: Problem }
+pub data HowOften { gap: Length, says_once: Bool, place: Problem }
 pub data WhichDays { named: Named, lead: Lead, place: Problem }
 
 pub type Named = dates(List<Span>, has_year: Bool) | weekdays(List<Weekday>) | picks(List<MonthDay>)
@@ -31,7 +31,7 @@ table adverb(word: Str) -> Length? {
 pub fn read_how_often(edit reader: Reader) -> HowOften? {
   start = reader.at
   gap = try read_gap(edit reader)
-  HowOften { gap, place: reader.problem(start, "") }
+  HowOften { gap, says_once: reader.words[start].text == "once", place: reader.problem(start, "") }
 }
 
 fn read_gap(edit reader: Reader) -> Length? {

@@ -31,8 +31,12 @@ pub fn reason(schedule: Schedule, usual: Day) -> Text? {
   "{distance(day - usual)} for {joined(schedule.holidays.names_on(holiday), "and")}"
 }
 
-// One "at" serves a run of times by the clock.
 fn times_of_day(slots: [Slot]) -> Text {
+  if slots is [:numbered(_, count), ..] {
+    return if count == 2 { ", twice a day" } else { ", {count} times a day" }
+  }
+
+  // One "at" serves a run of times by the clock.
   var phrases = List<Text>()
   for at, slot in slots {
     :timed(time) = slot else continue

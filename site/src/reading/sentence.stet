@@ -110,7 +110,7 @@ fn read_reminder(edit reader: Reader) -> Reminder {
 
   // Every exception and shift that was taken is in the rule.
   prove rule.exceptions == when.exceptions and rule.shift == when.shift
-  Reminder { name, slots: slots.of(when.time, when.listed), rule, settled: reader.settled }
+  Reminder { name, slots: when.slots(), rule, settled: reader.settled }
 }
 
 fn read_clause(edit reader: Reader, has_name: Bool) -> Clause? {

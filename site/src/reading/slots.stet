@@ -4,16 +4,19 @@ import ./times { Time }
 
 pub const most_a_day = 6
 
-pub type Slot = untimed | timed(Time)
+pub type Count = Int where 2 <= it <= most_a_day
+pub type Slot = untimed | timed(Time) | numbered(number: Int, out_of: Count)
 
-// It keeps a `place` in the line, to point at if the rest turns out not to go with it.
+// Each keeps a `place` in the line, to point at if the rest turns out not to go with it.
 pub data Listed { times: List<Time>, place: Problem }
+pub data Counted { count: Count, place: Problem }
 
 // What follows the name on the calendar.
 pub fn Slot.label(self) -> Text? {
   match self {
     :untimed => none
     :timed(time) => time.on_calendar()
+    :numbered(number, count) => "{number} of {count}"
   }
 }
 
@@ -28,7 +31,28 @@ pub spec fn has_clock_time(slots: [Slot]) -> Bool {
   any slot in slots { slot is :timed(time) and times.is_by_the_clock(time) }
 }
 
-pub fn of(time: Time?, listed: Listed?) -> List<Slot> {
+pub fn of(time: Time?, listed: Listed?, counted: Counted?) -> List<Slot> {
+  // There are just as many as she counted.
+  claim if succeeds and counted is some(said) { result.size == said.count }
+
+  given = of_times(time, listed)
+  Counted { count, place } = counted else return given
+  if given == [:untimed] {
+    return List.filled_by(count, at => Slot.numbered(at + 1, count))
+  }
+
+  if given.size != count { fail miscounted(place, given.size) }
+  given
+}
+
+pub fn miscounted(place: Problem, given: Int) -> Problem {
+  Problem {
+    ..place,
+    message: "The line has {given.with_noun("time", "times")} of day, which doesn’t go with this. List every time, or none, or leave this out.",
+  }
+}
+
+fn of_times(time: Time?, listed: Listed?) -> List<Slot> {
   list = listed else return [if time is some(only) { :timed(only) } else { :untimed }]
 
   // "At 8pm and 10pm every night" says nothing more by its "night".

@@ -249,7 +249,7 @@ pub fn read_clock(edit reader: Reader) -> ClockTime? {
     minute = try figures.parse_digits(10)
   }
 
-  if hour > 23 or minute > 59 { return none }
+  if hour > 23 or minute > 59 or reader.peek(ahead: 1) == "times" { return none }
   reader.at += 1
   reader.accept("oclock")
   if hour == 0 { return ClockTime { hour: 12, minute, half: :am } }

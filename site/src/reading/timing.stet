@@ -3,11 +3,12 @@
 import ../rules/days { Day, Month }
 import ../rules/pattern { Pattern }
 import ../rules/rule { Exception, HolidayShift, Rule }
+import ./counts
 import ./exceptions
 import ./limits { End, Limit }
 import ./reader { Problem, Reader }
 import ./repeats { HowOften, WhichDays }
-import ./slots { Listed }
+import ./slots { Counted, Listed, Slot }
 import ./times { Time }
 
 pub type Clause =
@@ -16,6 +17,7 @@ pub type Clause =
   | limit(Limit)
   | time(Time)
   | listed(Listed)
+  | counted(Counted)
   | how_often(HowOften)
   | which_days(WhichDays)
 
@@ -24,6 +26,7 @@ pub data Timing {
   which_days: WhichDays? = none,
   time: Time? = none,
   listed: Listed? = none,
+  counted: Counted? = none,
   only_in: List<Month>? = none,
   first: Day? = none,
   end: End? = none,
@@ -36,6 +39,7 @@ pub fn read_clause(edit reader: Reader) -> Clause? {
     any word in reader.words { times.is_mark(word) }
   }
 
+  if reader.attempt(counts.read_count) is some(counted) { return :counted(counted) }
   if reader.attempt(exceptions.read_shift) is some(shift) { return :shift(shift) }
   if reader.attempt(exceptions.read_exceptions) is some(found) {
     refuse_narrowed_exception(reader)
@@ -86,6 +90,8 @@ pub fn Timing.add(edit self, clause: Clause) -> Bool {
       and if result { self == Timing { ..before, which_days } }
     :listed(listed) => result == (before.listed is none)
       and if result { self == Timing { ..before, listed } }
+    :counted(counted) => result == (before.counted is none)
+      and if result { self == Timing { ..before, counted } }
     :time(added) => {
       time = if before.time is some(earlier) { earlier.narrowed_to(added) } else { some(added) }
       result == (time is not none) and if result { self == Timing { ..before, time } }
@@ -108,6 +114,7 @@ pub fn Timing.add(edit self, clause: Clause) -> Bool {
       true
     }
     :listed(listed) => fill(edit @listed, listed)
+    :counted(counted) => fill(edit @counted, counted)
     :how_often(how_often) => fill(edit @how_often, how_often)
     :which_days(which_days) => fill(edit @which_days, which_days)
   }
@@ -117,6 +124,17 @@ fn fill<T: Owned>(edit slot: T?, take value: T) -> Bool { replace(edit slot, som
 
 // Whether anything has been said besides times of day.
 pub fn Timing.has_dates(self) -> Bool { self != Timing { time: @time, listed: @listed } }
+
+pub fn Timing.slots(self) -> List<Slot> {
+  found = slots.of(@time, @listed, @counted)
+
+  // "Once a day" is a count too.
+  if found.size > 1 and @how_often is some(often) and often.says_once and often.gap.unit == :day {
+    fail slots.miscounted(often.place, found.size)
+  }
+
+  found
+}
 
 pub fn Timing.rule(self, edit reader: Reader) -> Rule {
   claim if succeeds { result.exceptions == @exceptions and result.shift == @shift }
@@ -166,6 +184,7 @@ fn Timing.pattern(self, reader: Reader, last: Day?) -> Pattern {
     (some(which), _) => repeats.combine(reader, which, @how_often, from)
     (none, some(often)) if often.gap.unit == :day => :daily(often.gap.count, from)
     (none, some(often)) => repeats.from_start(often, @first)
+    (none, none) if @counted is not none => :daily(1, from)
     (none, none) if @first is not none and last is not none => :daily(1, from)
     (none, none) => fail Problem {
       from: reader.line.size,

@@ -13,6 +13,15 @@ const topics: List<Topic> = [
     ],
   },
   Topic {
+    title: "Several times a day",
+    lines: [
+      "pills every day at 8am, 2pm and 8pm",
+      "metformin every morning and evening",
+      "inhaler twice a day",
+      "eye drops 3 times daily for 10 days",
+    ],
+  },
+  Topic {
     title: "Months and years",
     lines: [
       "pay the rent on the 1st of every month",
