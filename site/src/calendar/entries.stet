@@ -5,9 +5,17 @@ import ../rules/holidays { Holidays }
 import ../rules/schedule { Schedule }
 import ./kinds { Kind }
 import ./notebook { Line, Notebook }
+import ./skips { Skips }
 
 // A line that has been understood. The calendar is filled from these alone.
-pub data Plan { line_id: u32, name: Text, slots: List<Slot>, kind: Kind, schedule: Schedule }
+pub data Plan {
+  line_id: u32,
+  name: Text,
+  slots: List<Slot>,
+  kind: Kind,
+  schedule: Schedule,
+  skips: Skips,
+}
 
 pub data Entry { line_id: u32, usual: Day, slot: Slot, text: Text, kind: Kind }
 
@@ -15,20 +23,20 @@ pub fn plan_for(line_id: u32, line: Line, holidays: Holidays) -> Plan? {
   // A flagged line has no plan, and any other has the whole of its rule.
   claim match line.reading() {
     :flagged(_) => result is none
-    :understood(reminder) =>
-      result is some(plan) and identical(plan.schedule, line.schedule(reminder.rule, holidays))
+    :understood(reminder) => result is some(plan) and plan.schedule.rule == reminder.rule
   }
 
-  // Its days go by her holidays and her moves, under the name and the times that were read.
+  // Its days go by her holidays, moves and skips, under the name and the times that were read.
   claim if result is some(plan) and line.reading() is :understood(reminder) {
     plan.line_id == line_id
       and plan.name == reminder.name
       and plan.slots == reminder.slots
-      and identical(plan.schedule, Schedule {
+      and identical(plan.skips, line.skips)
+      and identical(plan.schedule, skips.applied(line.skips, reminder.slots, Schedule {
         rule: reminder.rule,
         holidays,
         changes: line.changes,
-      })
+      }))
   }
 
   // Her tick box overrules the guess.
@@ -40,8 +48,14 @@ pub fn plan_for(line_id: u32, line: Line, holidays: Holidays) -> Plan? {
     name: reminder.name,
     slots: reminder.slots,
     kind: line.kind else kinds.guess(reminder.name),
-    schedule: line.schedule(reminder.rule, holidays),
+    schedule: line.schedule_left(reminder, holidays),
+    skips: line.skips,
   }
+}
+
+// Whether one time of one date happens on a day.
+pub spec fn Plan.is_due(self, usual: Day, slot: Slot, day: Day) -> Bool {
+  @schedule.day_for(usual) == day and @slots.has(slot) and not skips.has(@skips, usual, slot)
 }
 
 pub spec fn is_one_each(plans: [Plan]) -> Bool {
@@ -93,14 +107,14 @@ pub fn entries_on(plans: [Plan], day: Day) -> List<Entry> {
   claim every plan in plans {
     every usual: CalendarDay {
       every slot in plan.slots {
-        if plan.schedule.day_for(usual) == day { result.has(plan.entry(usual, slot, day)) }
+        if plan.is_due(usual, slot, day) { result.has(plan.entry(usual, slot, day)) }
       }
     }
   }
 
   claim every entry in result {
     any plan in plans {
-      plan.schedule.day_for(entry.usual) == day
+      plan.is_due(entry.usual, entry.slot, day)
         and entry == plan.entry(entry.usual, entry.slot, day)
     }
   }
@@ -120,14 +134,14 @@ pub fn entries_on(plans: [Plan], day: Day) -> List<Entry> {
     invariant every done in plans[..at] {
       every usual: CalendarDay {
         every slot in done.slots {
-          if done.schedule.day_for(usual) == day { due.has(done.entry(usual, slot, day)) }
+          if done.is_due(usual, slot, day) { due.has(done.entry(usual, slot, day)) }
         }
       }
     }
 
     invariant every entry in due {
       any done in plans[..at] {
-        done.schedule.day_for(entry.usual) == day
+        done.is_due(entry.usual, entry.slot, day)
           and entry == done.entry(entry.usual, entry.slot, day)
       }
     }
@@ -140,7 +154,9 @@ pub fn entries_on(plans: [Plan], day: Day) -> List<Entry> {
       == any done in plans[..at] { done.is_visit_on(day) }
 
     for usual in plan.schedule.arriving_on(day) {
-      due += plan.slots.map(slot => plan.entry(usual, slot, day))
+      due += plan.slots
+        .filter(slot => not skips.has(plan.skips, usual, slot))
+        .map(slot => plan.entry(usual, slot, day))
     }
   }
 

@@ -2,12 +2,13 @@
 import json { Json }
 import ../reading/dates
 import ../reading/reader { Context, Settled }
-import ../reading/sentence { Reading }
+import ../reading/sentence { Reading, Reminder }
 import ../rules/days { CalendarDay, Day }
 import ../rules/holidays { Holidays }
 import ../rules/rule { Rule }
 import ../rules/schedule { Change, Changes, Schedule }
 import ./kinds { Kind }
+import ./skips { Skip, Skips }
 
 pub data Line {
   text: Text,
@@ -15,6 +16,7 @@ pub data Line {
   // This is none until she overrules the page's guess.
   kind: Kind? = none,
   changes: Changes = Map(),
+  skips: Skips = Set(),
   is_example: Bool = false,
 }
 
@@ -49,10 +51,16 @@ pub fn Line.schedule(self, rule: Rule, holidays: Holidays) -> Schedule {
   Schedule { rule, holidays, changes: @changes }
 }
 
+// The same, less the dates on which she has skipped every time.
+pub fn Line.schedule_left(self, reminder: Reminder, holidays: Holidays) -> Schedule {
+  skips.applied(@skips, reminder.slots, @schedule(reminder.rule, holidays))
+}
+
 // New dates are read from today. Old ones keep their meaning, and "every other" keeps its beat.
 pub fn Line.reworded(take self, text: Str, today: CalendarDay) -> Line {
   claim result.text == text and result.context.counted_from == old @context.counted_from
   claim identical(result.changes, old @changes) and result.kind == old @kind
+  claim identical(result.skips, old @skips)
 
   read_from = if @is_only_mended_by(text) { @context.today } else { today }
 
@@ -97,6 +105,16 @@ pub fn Line.change_one(edit self, usual: CalendarDay, change: Change?) {
     some(made) => @changes[usual] = made
     none => _ = @changes.swap_remove(usual)
   }
+}
+
+// Skips one time of one date, or puts it back.
+pub fn Line.set_skipped(edit self, skip: Skip, is_skipped: Bool) {
+  claim @skips.has(skip) == is_skipped and identical(self, Line { ..old self, skips: @skips })
+  claim every other: Skip {
+    other == skip or @skips.has(other) == (old @skips).has(other)
+  }
+
+  if is_skipped { _ = @skips.add(skip) } else { _ = @skips.swap_remove(skip) }
 }
 
 // "Every other Tuesday" doesn't say which ones, so she may have to pick the others.

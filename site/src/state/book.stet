@@ -7,6 +7,7 @@ import ../calendar/entries
 import ../calendar/kinds { Kind }
 import ../calendar/losses
 import ../calendar/notebook { Line, Notebook }
+import ../calendar/skips { Skip }
 import ../rules/days { CalendarDay, Day }
 import ../rules/holidays { Holidays }
 import ../rules/schedule { Change, Schedule }
@@ -77,8 +78,14 @@ pub fn count_from_a_week_later(id: u32) {
 pub fn change_one(id: u32, usual: CalendarDay, made: Change?) {
   var changed = copy (@current.lines.get(id) else return)
   changed.change_one(usual, made)
-  plan = entries.plan_for(id, changed, @current.holidays) else return
-  change_line(id, news_of_one(plan.schedule, usual), line => line.change_one(usual, made))
+  :understood(reminder) = changed.reading() else return
+  news = news_of_one(changed.schedule(reminder.rule, @current.holidays), usual)
+  change_line(id, news, line => line.change_one(usual, made))
+}
+
+pub fn set_skipped(id: u32, skip: Skip, is_skipped: Bool) {
+  news = if is_skipped { "That one time is skipped. The others stay put." } else { "It’s back." }
+  change_line(id, news, line => line.set_skipped(skip, is_skipped))
 }
 
 fn news_of_one(schedule: Schedule, usual: Day) -> Text {

@@ -1,9 +1,10 @@
 // Where she is: the month that's showing, and the entry that she last touched.
 import time { YearMonth }
+import ../reading/slots { Slot }
 import ../rules/days { Day, Year }
 import ./clock
 
-pub data Touched { line_id: u32, usual: Day }
+pub data Touched { line_id: u32, usual: Day, slot: Slot }
 
 pub var touched: Touched? = none
 
@@ -25,8 +26,8 @@ fn turn_to(wanted: YearMonth) {
 
 pub fn turn_to_today() { @turned_to = none }
 
-pub fn touch(line_id: u32, usual: Day) {
-  @touched = Touched { line_id, usual }
+pub fn touch(line_id: u32, usual: Day, slot: Slot) {
+  @touched = Touched { line_id, usual, slot }
   go_to_line(line_id)
 }
 

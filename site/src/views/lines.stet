@@ -7,7 +7,7 @@ import ../reading/sentence { Reminder }
 import ../state/book
 import ../state/place
 import ./double_clicks { ignore_second_clicks }
-import ./one_date { ChangedDates, OneDate }
+import ./one_date { ChangedDates, OneDate, SkippedTimes }
 import ./read_back { Flag, ReadBack }
 import ./writing { LineForm }
 
@@ -31,7 +31,7 @@ view LineCard(id: u32, line: Line) {
   var draft = ""
 
   live reading = line.reading()
-  live touched = if place.touched?.line_id == id { place.touched?.usual } else { none }
+  live touched = if place.touched?.line_id == id { place.touched } else { none }
 
   fn start_editing() {
     (@is_editing, @draft) = (true, line.text)
@@ -73,11 +73,13 @@ view LineCard(id: u32, line: Line) {
       match @reading {
         :understood(reminder) => {
           schedule = line.schedule(reminder.rule, book.current.holidays)
-          if @touched is some(usual) {
-            <OneDate key={usual} id={id} schedule={schedule} usual={usual}/>
+          if @touched is some(entry)
+              and book.plans.first_where(it => it.line_id == id) is some(plan) {
+            <OneDate key={entry.usual} plan={plan} usual={entry.usual} slot={entry.slot}/>
           }
           <ReadBack line={line} reminder={reminder}/>
           <ChangedDates id={id} schedule={schedule}/>
+          <SkippedTimes id={id} schedule={schedule} slots={reminder.slots} skipped={line.skips}/>
         }
         :flagged(problem) => <Flag
           text={line.text}

@@ -144,7 +144,7 @@ view DayItem(item: Item, text: Str) {
     :holiday(_) => <p class="item holiday">{text}</p>
     :reminder(entry) => <button
       class="item plain {entry.kind.name}"
-      on.click={place.touch(entry.line_id, entry.usual)}
+      on.click={place.touch(entry.line_id, entry.usual, entry.slot)}
     >
       {text}
     </button>

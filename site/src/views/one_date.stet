@@ -1,7 +1,10 @@
 // Moving or skipping a single date, and putting it back.
 import icons { Icon }
 import time
+import ../calendar/entries { Plan }
+import ../calendar/skips { Skip, Skips }
 import ../reading/restating
+import ../reading/slots { Slot }
 import ../rules/days { CalendarDay, Day }
 import ../rules/schedule { Schedule }
 import ../state/book
@@ -9,7 +12,8 @@ import ../state/clock
 import ../state/place
 
 // The entry that she touched.
-pub view OneDate(id: u32, schedule: Schedule, usual: Day) {
+pub view OneDate(plan: Plan, usual: Day, slot: Slot) {
+  (id, schedule) = (plan.line_id, plan.schedule)
   day = schedule.day_for(usual) else return
 
   <div class="one-date">
@@ -21,12 +25,37 @@ pub view OneDate(id: u32, schedule: Schedule, usual: Day) {
       <Icon name={icons.arrow_up}/>"Back to the calendar"
     </button>
     if CalendarDay.of(usual) is some(known) {
-      <MoveForm key={day} id={id} schedule={schedule} usual={known} day={day}/>
+      has_several = plan.slots.size > 1
+      if has_several and plan.slots.has(slot) and not skips.has(plan.skips, usual, slot) {
+        <SkipOneTime id={id} skip={Skip { usual: known, slot }} day={day}/>
+      }
+      <MoveForm
+        key={day}
+        id={id}
+        schedule={schedule}
+        usual={known}
+        day={day}
+        has_several={has_several}
+      />
     }
   </div>
 }
 
-view MoveForm(id: u32, schedule: Schedule, usual: CalendarDay, day: Day) {
+view SkipOneTime(id: u32, skip: Skip, day: Day) {
+  fn skip_it() {
+    book.set_skipped(id, skip, true)
+    place.go_to_day(day)
+  }
+
+  label = skip.slot.label() else return
+
+  <div class="row">
+    "Just this time:"
+    <button on.click={skip_it()}>"Skip {label} alone"</button>
+  </div>
+}
+
+view MoveForm(id: u32, schedule: Schedule, usual: CalendarDay, day: Day, has_several: Bool) {
   var chosen: time.Date? = days.date_of(day)
   var is_refused = false
 
@@ -49,7 +78,7 @@ view MoveForm(id: u32, schedule: Schedule, usual: CalendarDay, day: Day) {
   }
 
   <div class="row">
-    "Just this once:"
+    if has_several { "This date, with all its times:" } else { "Just this once:" }
     <button on.click={move_to(day - 1)}>"A day earlier"</button>
     <button on.click={move_to(day + 1)}>"A day later"</button>
     <button on.click={skip_it()}>"Skip it"</button>
@@ -65,9 +94,9 @@ view MoveForm(id: u32, schedule: Schedule, usual: CalendarDay, day: Day) {
 }
 
 // Changes that are over aren't listed, unless she has turned back to their month.
-pub view ChangedDates(id: u32, schedule: Schedule) {
-  earliest = min(Int(clock.today), Int(place.month.first_day().day_number()))
+live earliest = min(Int(clock.today), Int(place.month.first_day().day_number()))
 
+pub view ChangedDates(id: u32, schedule: Schedule) {
   for usual in schedule.changes.keys().sorted() {
     home = schedule.rule.home_day(schedule.holidays, usual)
     moved_to = schedule.day_for(usual)
@@ -83,7 +112,7 @@ pub view ChangedDates(id: u32, schedule: Schedule) {
       continue
     }
     last = moved_to else schedule.rule.planned_day(schedule.holidays, usual) else continue
-    if max(home, last) < earliest { continue }
+    if max(home, last) < @earliest { continue }
     <div class="changed row">
       <p>
         {days.seen_from(clock.today, home)}
@@ -94,6 +123,21 @@ pub view ChangedDates(id: u32, schedule: Schedule) {
         }
       </p>
       <button on.click={book.change_one(id, usual, none)}>"Put back {days.short(home)}"</button>
+    </div>
+  }
+}
+
+// A skip isn't listed while the line doesn't have its time, or its date.
+pub view SkippedTimes(id: u32, schedule: Schedule, slots: [Slot], skipped: Skips) {
+  for skip in skipped.keys().sorted_by(it => (it.usual, slots.find(it.slot) else 0)) key skip {
+    day = schedule.day_for(skip.usual) else continue
+    label = skip.slot.label() else continue
+    if day < @earliest or not slots.has(skip.slot) { continue }
+    <div class="changed row">
+      <p>"{days.seen_from(clock.today, day)} ({label}) is skipped."</p>
+      <button on.click={book.set_skipped(id, skip, false)}>
+        "Put back {days.short(day)} ({label})"
+      </button>
     </div>
   }
 }

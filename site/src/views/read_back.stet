@@ -12,7 +12,7 @@ import ../state/clock
 const dates_shown = 4
 
 pub view ReadBack(line: Line, reminder: Reminder) {
-  live schedule = line.schedule(reminder.rule, book.current.holidays)
+  live schedule = line.schedule_left(reminder, book.current.holidays)
   live upcoming = @schedule.upcoming(clock.today, dates_shown)
 
   <div class="read-back">

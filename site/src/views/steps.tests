@@ -2,6 +2,8 @@
 import clock { FakeClock }
 import test_tabs { BrowserTab, css, open_blank_tab }
 
+pub const new_years_eve = 20_818
+
 pub fn january_8() -> FakeClock { FakeClock { ms: 1_799_409_600_000 } }
 
 pub fn open(language: Str = "en-US") -> BrowserTab {
@@ -44,4 +46,9 @@ pub fn reword(tab: BrowserTab, line: Str) {
   tab.type("Change the words", "")
   tab.paste("Change the words", line)
   tab.click("Save")
+}
+
+// What's in a day's box in January 2027, and then in the list below.
+pub fn in_january(tab: BrowserTab, day: Int) -> List<Text> {
+  in_box(tab, day) + tab.texts(css("#continued-{new_years_eve + day} .item"))
 }
