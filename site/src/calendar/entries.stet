@@ -13,6 +13,7 @@ pub data Plan {
   name: Text,
   slots: List<Slot>,
   kind: Kind,
+  is_on_chart: Bool,
   schedule: Schedule,
   skips: Skips,
 }
@@ -39,7 +40,8 @@ pub fn plan_for(line_id: u32, line: Line, holidays: Holidays) -> Plan? {
       }))
   }
 
-  // Her tick box overrules the guess.
+  // Her tick boxes overrule the guesses.
+  claim if result is some(plan) and line.chose_chart is some(chosen) { plan.is_on_chart == chosen }
   claim if result is some(plan) and line.kind is some(chosen) { plan.kind == chosen }
 
   :understood(reminder) = line.reading() else return none
@@ -47,7 +49,8 @@ pub fn plan_for(line_id: u32, line: Line, holidays: Holidays) -> Plan? {
     line_id,
     name: reminder.name,
     slots: reminder.slots,
-    kind: line.kind else kinds.guess(reminder.name),
+    kind: line.kind_for(reminder),
+    is_on_chart: line.is_on_chart(reminder),
     schedule: line.schedule_left(reminder, holidays),
     skips: line.skips,
   }
@@ -182,6 +185,6 @@ fn Plan.entry(self, usual: Day, slot: Slot, day: Day) -> Entry {
   Entry { line_id: @line_id, usual, slot, text: "{@name_for(slot)}{moved}", kind: @kind }
 }
 
-fn Plan.name_for(self, slot: Slot) -> Text {
+pub fn Plan.name_for(self, slot: Slot) -> Text {
   if slot.label() is some(label) { "{@name}, {label}" } else { @name }
 }

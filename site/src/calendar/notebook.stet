@@ -13,8 +13,9 @@ import ./skips { Skip, Skips }
 pub data Line {
   text: Text,
   context: Context,
-  // This is none until she overrules the page's guess.
+  // These two are none until she overrules the page's guess.
   kind: Kind? = none,
+  chose_chart: Bool? = none,
   changes: Changes = Map(),
   skips: Skips = Set(),
   is_example: Bool = false,
@@ -47,6 +48,12 @@ pub fn Line.new(text: Str, today: CalendarDay) -> Line {
 
 pub fn Line.reading(self) -> Reading { sentence.read(@text, @context) }
 
+pub fn Line.kind_for(self, reminder: Reminder) -> Kind { @kind else kinds.guess(reminder.name) }
+
+pub fn Line.is_on_chart(self, reminder: Reminder) -> Bool {
+  @chose_chart else (reminder.is_daily and @kind_for(reminder) != :visit)
+}
+
 pub fn Line.schedule(self, rule: Rule, holidays: Holidays) -> Schedule {
   Schedule { rule, holidays, changes: @changes }
 }
@@ -60,7 +67,7 @@ pub fn Line.schedule_left(self, reminder: Reminder, holidays: Holidays) -> Sched
 pub fn Line.reworded(take self, text: Str, today: CalendarDay) -> Line {
   claim result.text == text and result.context.counted_from == old @context.counted_from
   claim identical(result.changes, old @changes) and result.kind == old @kind
-  claim identical(result.skips, old @skips)
+  claim identical(result.skips, old @skips) and result.chose_chart == old @chose_chart
 
   read_from = if @is_only_mended_by(text) { @context.today } else { today }
 

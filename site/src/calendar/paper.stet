@@ -1,4 +1,5 @@
 // The measurements of the printed sheet, in CSS pixels. views/month.css draws to the same ones.
+import ./lettering
 
 pub table LetterSize | points: Int {
   pt16               | 16
@@ -9,7 +10,7 @@ pub table LetterSize | points: Int {
 }
 
 // This much of a sheet on its side can be printed on, whether it's A4 or US Letter.
-const sheet_width = 990
+pub const sheet_width = 990
 const sheet_height = 728
 
 // What borders and padding take from an entry's width, and add to each height.
@@ -17,6 +18,10 @@ const entry_sides = 11
 const entry_gap = 3
 const week_gap = 5
 const headings_gap = 14
+const chart_day_sides = 8
+
+// In letter sizes, which is enough for "September 2029" in bold.
+const least_name_letters = 9
 
 // A line is 1.125 times the letter size, and a point is 4/3 of a pixel.
 fn LetterSize.line_height(self) -> Size { @points * 3 / 2 }
@@ -25,6 +30,17 @@ pub fn LetterSize.entry_height(self, lines: Size) -> Size { lines * @line_height
 
 // In thousandths of the letter size, as lettering.stet measures.
 pub fn LetterSize.entry_width(self) -> Int { (sheet_width / 7 - entry_sides) * 750 / @points }
+
+// A day of the tick chart is as wide as the widest word that it may have.
+pub fn LetterSize.chart_day_width(self, has_moves: Bool) -> Int {
+  word = if has_moves { "moved" } else { "Wed" }
+  (lettering.width(word) * @points).ceil_div(750) + chart_day_sides
+}
+
+// On paper, the days leave room beside them for the names.
+pub fn LetterSize.width_for_chart_days(self) -> Int {
+  sheet_width - least_name_letters * @points * 4 / 3
+}
 
 // The largest letters would leave a box only one line, so their month takes two sheets.
 pub fn LetterSize.weeks_on_a_sheet(self) -> Size {

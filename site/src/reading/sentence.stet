@@ -15,7 +15,7 @@ import ./words { Word }
 
 pub const most_letters = 400
 
-pub data Reminder { name: Text, slots: List<Slot>, rule: Rule, settled: Settled }
+pub data Reminder { name: Text, slots: List<Slot>, rule: Rule, is_daily: Bool, settled: Settled }
 pub type Reading = understood(Reminder) | flagged(Problem)
 
 pub fn read(line: Str, context: Context) -> Reading {
@@ -110,7 +110,8 @@ fn read_reminder(edit reader: Reader) -> Reminder {
 
   // Every exception and shift that was taken is in the rule.
   prove rule.exceptions == when.exceptions and rule.shift == when.shift
-  Reminder { name, slots: when.slots(), rule, settled: reader.settled }
+  is_daily = when.has_repeat() and rule.pattern.is_every_day()
+  Reminder { name, slots: when.slots(), rule, is_daily, settled: reader.settled }
 }
 
 fn read_clause(edit reader: Reader, has_name: Bool) -> Clause? {

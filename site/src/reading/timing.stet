@@ -125,6 +125,11 @@ fn fill<T: Owned>(edit slot: T?, take value: T) -> Bool { replace(edit slot, som
 // Whether anything has been said besides times of day.
 pub fn Timing.has_dates(self) -> Bool { self != Timing { time: @time, listed: @listed } }
 
+// A bare "from June 3 to June 7" comes on each of those days, but it's a stay and not a routine.
+pub fn Timing.has_repeat(self) -> Bool {
+  @how_often is not none or @which_days is not none or @counted is not none
+}
+
 pub fn Timing.slots(self) -> List<Slot> {
   found = slots.of(@time, @listed, @counted)
 

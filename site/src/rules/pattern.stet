@@ -38,6 +38,14 @@ pub fn Pattern.falls_on(self, day: Day) -> Bool {
   }
 }
 
+pub fn Pattern.is_every_day(self) -> Bool {
+  match self {
+    :daily(interval, _) => interval == 1
+    :weekly(weekdays, interval, _) => interval == 1 and Weekday.all.all(it => weekdays.has(it))
+    else => false
+  }
+}
+
 fn months_between(from: Day, to: Day) -> Int {
   days.date_of(from).year_month().months_until(days.date_of(to).year_month())
 }

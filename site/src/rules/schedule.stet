@@ -2,7 +2,7 @@
 //
 // An occurrence is known by its usual day, which is the one that the pattern gives it. A change is
 // filed under that day and the rule is left alone, which is why no other occurrence can move.
-import ./days { CalendarDay, Day }
+import ./days { CalendarDay, Day, Span }
 import ./holidays { Holidays }
 import ./rule { Rule }
 
@@ -76,6 +76,15 @@ pub fn Schedule.arriving_on(self, day: Day) -> List<Day> {
     }
 
     if not found.has(usual) and @day_for(usual) == day { found.push(usual) }
+  }
+
+  found
+}
+
+pub fn Schedule.during(self, span: Span) -> List<Occurrence> {
+  var found = List<Occurrence>()
+  for day in span.first..span.last + 1 {
+    found += @arriving_on(day).map(usual => Occurrence { usual, day })
   }
 
   found

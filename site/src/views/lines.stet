@@ -1,7 +1,6 @@
 // Her lines, each with what the page made of it.
 import browser
 import icons { Icon }
-import ../calendar/kinds
 import ../calendar/notebook { Line }
 import ../reading/sentence { Reminder }
 import ../state/book
@@ -101,7 +100,7 @@ view Choices(id: u32, line: Line, reminder: Reminder) {
   <label class="tick kind">
     <input
       type="checkbox"
-      checked={(line.kind else kinds.guess(reminder.name)) == :visit}
+      checked={line.kind_for(reminder) == :visit}
       on.change={book.set_kind(id, if checked { :visit } else { :chore })}
     />
     "A visit or outing"
