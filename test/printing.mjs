@@ -19,7 +19,7 @@ const page = await openSite(process.env.SITE);
 
 async function show(texts, points) {
   const context = { today: 20878, counted_from: 20878 };
-  const lines = texts.map((text, id) => [id, { text, context }]);
+  const lines = texts.map((text, id) => [id, { text, context, chose_chart: false }]);
   const saved = { notebook: { lines, holidays: { country: "elsewhere" } }, settings: { size: `pt${points}` } };
   await page.run((all) => Object.keys(all).forEach((key) => localStorage.setItem(key, JSON.stringify(all[key]))), saved);
   await page.load();

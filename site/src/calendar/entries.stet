@@ -18,7 +18,7 @@ pub data Plan {
   skips: Skips,
 }
 
-pub data Entry { line_id: u32, usual: Day, slot: Slot, text: Text, kind: Kind }
+pub data Entry { line_id: u32, usual: Day, slot: Slot, text: Text, kind: Kind, is_on_chart: Bool }
 
 pub fn plan_for(line_id: u32, line: Line, holidays: Holidays) -> Plan? {
   // A flagged line has no plan, and any other has the whole of its rule.
@@ -169,7 +169,7 @@ pub fn entries_on(plans: [Plan], day: Day) -> List<Entry> {
 fn Plan.entry(self, usual: Day, slot: Slot, day: Day) -> Entry {
   // Touching it finds its own line, its own date and its own time.
   claim result.line_id == @line_id and result.usual == usual and result.kind == @kind
-  claim result.slot == slot
+  claim result.slot == slot and result.is_on_chart == @is_on_chart
 
   // It has the whole name, the time only if there is one, and "(moved)" only if it was.
   claim match (slot, usual == day) {
@@ -182,7 +182,14 @@ fn Plan.entry(self, usual: Day, slot: Slot, day: Day) -> Entry {
   }
 
   moved = if usual == day { "" } else { " (moved)" }
-  Entry { line_id: @line_id, usual, slot, text: "{@name_for(slot)}{moved}", kind: @kind }
+  Entry {
+    line_id: @line_id,
+    usual,
+    slot,
+    text: "{@name_for(slot)}{moved}",
+    kind: @kind,
+    is_on_chart: @is_on_chart,
+  }
 }
 
 pub fn Plan.name_for(self, slot: Slot) -> Text {

@@ -3,8 +3,8 @@ import ../rules/holidays { Holidays }
 import ./entries { Plan }
 import ./notebook { Line, Notebook }
 
-pub fn plans_of(lines: [Str]) -> List<Plan> {
+pub fn plans_of(lines: [Str], chose_chart: Bool? = none) -> List<Plan> {
   var notebook = Notebook { lines: Map(), holidays: Holidays {} }
-  for line in lines { _ = notebook.add(Line(line, today)) }
+  for line in lines { _ = notebook.add(Line { ..Line(line, today), chose_chart }) }
   entries.plans_in(notebook)
 }

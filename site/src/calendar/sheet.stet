@@ -40,10 +40,13 @@ spec fn Week.days(self) -> [Day] { @boxes.map(box => box.day) }
 
 spec fn days_of(weeks: [Week]) -> [Day] { weeks.flat_map(week => week.days()) }
 
-// Between them, the box and the list below have the day's entries and then its holidays.
+// Between them, the box and the list below have the day's entries that aren't on the tick chart,
+// and then its holidays.
 spec fn DayBox.has_whole_day(self, plans: [Plan], holidays: Holidays) -> Bool {
   @shown + @continued
-    == entries.entries_on(plans, @day).map(entry => Item.reminder(entry))
+    == entries.entries_on(plans, @day)
+        .filter(entry => not entry.is_on_chart)
+        .map(entry => Item.reminder(entry))
       + holidays.names_on(@day).map(name => Item.holiday(name))
 }
 
@@ -175,7 +178,9 @@ fn Week.filled(take self, room: Size, size: LetterSize) -> Week {
 fn DayBox.new(plans: [Plan], holidays: Holidays, day: Day) -> DayBox {
   claim result.day == day and result.has_whole_day(plans, holidays)
 
-  reminders = entries.entries_on(plans, day).map(entry => Item.reminder(entry))
+  reminders = entries.entries_on(plans, day)
+    .filter(entry => not entry.is_on_chart)
+    .map(entry => Item.reminder(entry))
   DayBox {
     day,
     shown: [],

@@ -6,7 +6,13 @@ fn laid_out(
   size: LetterSize,
   first: Weekday = :sunday,
 ) -> List<Week> {
-  lay_out(plans_of(lines), Holidays {}, YearMonth { year: 2027, month }, first, size)
+  lay_out(
+    plans_of(lines, chose_chart: false),
+    Holidays {},
+    YearMonth { year: 2027, month },
+    first,
+    size,
+  )
 }
 
 fn described(box: DayBox) -> Text {
@@ -43,7 +49,7 @@ test "every day of the month has a box, with all of its entries" (
   boxes = laid_out(lines, month, size, first: first).flat_map(week => week.boxes)
   expect boxes.map(box => Int(days.date_of(box.day).day))
     == List.filled_by(time.days_in_month(2027, month), at => at + 1)
-  plans = plans_of(lines)
+  plans = plans_of(lines, chose_chart: false)
   for box in boxes {
     found = (box.shown + box.continued).filter(item => item is :reminder(_))
     expect found == entries.entries_on(plans, box.day).map(entry => Item.reminder(entry))

@@ -71,6 +71,11 @@ pub fn set_kind(id: u32, kind: Kind) {
   change_line(id, news, line => line.kind = kind)
 }
 
+pub fn set_on_chart(id: u32, is_on_chart: Bool) {
+  news = if is_on_chart { "It’s on the tick chart." } else { "It’s in the calendar’s boxes." }
+  change_line(id, news, line => line.chose_chart = is_on_chart)
+}
+
 pub fn count_from_a_week_later(id: u32) {
   change_line(id, "It now counts from a week later.", line => line.count_from_a_week_later())
 }

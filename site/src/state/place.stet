@@ -4,7 +4,7 @@ import ../reading/slots { Slot }
 import ../rules/days { Day, Year }
 import ./clock
 
-pub data Touched { line_id: u32, usual: Day, slot: Slot }
+pub data Touched { line_id: u32, usual: Day, slot: Slot, is_square: Bool }
 
 pub var touched: Touched? = none
 
@@ -26,8 +26,8 @@ fn turn_to(wanted: YearMonth) {
 
 pub fn turn_to_today() { @turned_to = none }
 
-pub fn touch(line_id: u32, usual: Day, slot: Slot) {
-  @touched = Touched { line_id, usual, slot }
+pub fn touch(line_id: u32, usual: Day, slot: Slot, is_square: Bool = false) {
+  @touched = Touched { line_id, usual, slot, is_square }
   go_to_line(line_id)
 }
 
@@ -37,8 +37,20 @@ pub fn go_to_line(line_id: u32) {
 }
 
 pub fn go_to_day(day: Day) {
+  was_square = @touched?.is_square else false
   @touched = none
   turn_to(days.date_of(day).year_month())
   Window.scroll_to("month")
   Window.focus("day-{day}")
+
+  // If that was the chart's last square, these find nothing, and she stays at the day's box.
+  if was_square {
+    Window.scroll_to("chart-day-{day}")
+    Window.focus("chart-day-{day}")
+  }
+}
+
+pub fn go_to_chart() {
+  Window.focus("chart")
+  Window.scroll_to("chart")
 }

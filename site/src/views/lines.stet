@@ -95,7 +95,7 @@ view LineCard(id: u32, line: Line) {
   </article>
 }
 
-// These are the two things that a sentence may leave the page to guess.
+// These are the things that a sentence may leave the page to guess.
 view Choices(id: u32, line: Line, reminder: Reminder) {
   <label class="tick kind">
     <input
@@ -104,6 +104,14 @@ view Choices(id: u32, line: Line, reminder: Reminder) {
       on.change={book.set_kind(id, if checked { :visit } else { :chore })}
     />
     "A visit or outing"
+  </label>
+  <label class="tick on-chart">
+    <input
+      type="checkbox"
+      checked={line.is_on_chart(reminder)}
+      on.change={book.set_on_chart(id, checked)}
+    />
+    "On the tick chart"
   </label>
   if reminder.rule.pattern is :weekly(_, interval, _)
       and interval > 1

@@ -40,7 +40,7 @@ h2 { font-size: 1.5rem; line-height: inherit; }
 .date { display: flex; align-items: center; gap: 2px; white-space: nowrap; }
 .date b { padding: 0 3px; border-radius: 5px; }
 
-.item, .more {
+.item, .more, .to-chart {
   display: block;
   height: auto;
   min-height: 0;
@@ -64,7 +64,8 @@ h2 { font-size: 1.5rem; line-height: inherit; }
 .item.visit { box-shadow: inset 3px 0 var(--visit); background: var(--visit-tint); }
 .item.holiday { background: none; color: var(--holiday); font-style: italic; }
 button.item:hover { text-decoration: underline; }
-.more { width: auto; margin-left: auto; padding: 0 2px; color: var(--green); font-weight: bold; }
+.more, .to-chart { width: auto; margin-left: auto; padding: 0 2px; color: var(--green); font-weight: bold; }
+.calendar > footer { padding-top: 6px; }
 .see-list { padding-left: 3px; font-style: italic; }
 .in-list { display: none; }
 .quiet { background: var(--quiet-tint); }

@@ -1,6 +1,7 @@
 // The sheet that goes on the refrigerator door.
 import browser
 import icons { Icon }
+import ../calendar/chart
 import ../calendar/quiet
 import ../calendar/sheet { DayBox, Item }
 import ../rules/days { Weekday }
@@ -10,6 +11,7 @@ import ../state/place
 import ../state/settings
 import ./double_clicks { ignore_second_clicks }
 import ./notices { QuietNote }
+import ./tick_chart { TickChart }
 
 pub view Month() {
   live weeks = sheet.lay_out(
@@ -18,6 +20,12 @@ pub view Month() {
   live crowded = @weeks.flat_map(week => week.boxes.filter(box => not box.continued.is_empty()))
   live span = sheet.days_in(place.month)
   live name = days.month_of(@span.first).label
+  live title = "{@name} {place.month.year}"
+  live rows = chart.rows_in(book.plans, @span)
+
+  // The largest letters leave no room beside the title, but there's a line to spare on their second
+  // sheet.
+  live has_two_sheets = @weeks.size > settings.size.weeks_on_a_sheet()
 
   // A calendar with nothing on it yet says nothing about her life.
   live quiet_days = if settings.marks_quiet and not book.plans.is_empty() {
@@ -31,12 +39,13 @@ pub view Month() {
     <div class="paper" on.mount={ignore_second_clicks(element)}>
       <div class="calendar">
         <header>
-          <h2 aria-live="polite">"{@name} {place.month.year}"</h2>
+          <h2 aria-live="polite">{@title}</h2>
           <p class="key">
             <span class="item visit">"Visit or outing"</span>
             if not @quiet_days.is_empty() {
               <span class="item quiet"><Icon name={icons.leaf}/>" Quiet days"</span>
             }
+            if not @rows.is_empty() and not @has_two_sheets { <ToChart/> }
           </p>
         </header>
         for at, week in @weeks {
@@ -47,8 +56,10 @@ pub view Month() {
             }
           </div>
         }
+        if not @rows.is_empty() and @has_two_sheets { <footer><ToChart/></footer> }
       </div>
       if not @crowded.is_empty() { <Continued month_name={@name} boxes={@crowded}/> }
+      if not @rows.is_empty() { <TickChart rows={@rows} month={@span} title={@title}/> }
     </div>
     if not @quiet_days.is_empty() { <QuietNote stretches={quiet.runs(@quiet_days)}/> }
   </section>
@@ -63,6 +74,10 @@ view Turner() {
       <Icon name={icons.printer}/>"Print"
     </button>
   </div>
+}
+
+view ToChart() {
+  <button class="to-chart plain" on.click={place.go_to_chart()}>"See tick chart↓"</button>
 }
 
 view Weekdays(starts_second_sheet: Bool) {

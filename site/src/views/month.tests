@@ -1,6 +1,6 @@
 import test_tabs { css, wait }
 import ../rules/helpers { day }
-import ./steps { days_with, in_box, month_shown, open, open_with }
+import ./steps { days_with, in_box, month_shown, open, open_with, take_off_chart }
 
 with test_tabs
 
@@ -52,6 +52,7 @@ const busy_day = [
 test "at every size, a crowded day's box and the list below it have everything, once" {
   set_time_limit(120s)
   tab = open_with(busy_day)
+  take_off_chart(tab)
   tab.click("Smaller letters")
   for _ in 0..each(0..5) { tab.click("Larger letters") }
   below = tab.texts(css("#continued-{day("2027-03-09")} .item"))
@@ -74,6 +75,7 @@ test "at every size, a crowded day's box and the list below it have everything, 
 test "on a phone the days become a list, and the largest letters still fit" {
   set_time_limit(120s)
   tab = open_with(busy_day)
+  take_off_chart(tab)
   for _ in 0..3 { tab.click("Larger letters") }
   tab.resize(390, 800)
   expect tab.texts(css(".day[data-day='9'] .item")).size == 5

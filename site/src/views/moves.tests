@@ -1,6 +1,6 @@
 // What becomes of a moved entry when its line changes. Today is Friday, January 8, 2027.
 import test_tabs { BrowserTab, css, wait }
-import ./steps { days_with, in_box, january_8, open_with, reword, touch }
+import ./steps { days_with, in_box, january_8, open_with, reword, take_off_chart, touch }
 
 with test_tabs
 with Clock = january_8()
@@ -8,6 +8,7 @@ with Clock = january_8()
 // Shows March, with the 26th moved to the 25th.
 fn open_with_move(line: Str = "cleaner on Fridays") -> BrowserTab {
   tab = open_with([line])
+  if line.contains("every day") { take_off_chart(tab) }
   for _ in 0..2 { tab.click("Later") }
   touch(tab, 26)
   tab.click("A day earlier")

@@ -52,3 +52,6 @@ pub fn reword(tab: BrowserTab, line: Str) {
 pub fn in_january(tab: BrowserTab, day: Int) -> List<Text> {
   in_box(tab, day) + tab.texts(css("#continued-{new_years_eve + day} .item"))
 }
+
+// The page has to have just one line that's on the chart.
+pub fn take_off_chart(tab: BrowserTab) { tab.click(css(".on-chart input:checked")) }
