@@ -95,7 +95,7 @@ pub fn set_skipped(id: u32, skip: Skip, is_skipped: Bool) {
 
 fn news_of_one(schedule: Schedule, usual: Day) -> Text {
   made = schedule.change_to(usual)
-  if made == some(:skipped) { return "Skipped. The others stay put." }
+  if made is some(:skipped) { return "Skipped. The others stay put." }
   day = if made is some(:moved(to)) {
     Int(to)
   } else {

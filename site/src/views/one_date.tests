@@ -81,3 +81,11 @@ test "rewording the line that she touched takes away a date that it no longer ha
   tab.click("Save")
   expect not tab.is_visible("Skip it") and days_with(tab, "Bins") == [1]
 }
+
+test "the notice says whether it was moved or skipped" {
+  (button, news) = each(("A day later", "Moved to Wednesday, March 17."), ("Skip it", "Skipped."))
+  tab = open_with([bins])
+  touch(tab, 16)
+  tab.click(button)
+  expect tab.has_text(css(".toast"), "{news} The others stay put.")
+}
