@@ -2,10 +2,9 @@
 // Prints the built page in Chromium, at each letter size and on both papers. A page test can't do
 // this, since it sees neither a font's size nor the sheets of paper.
 import assert from "node:assert/strict";
-import { inflateSync } from "node:zlib";
 import { openSite } from "./support/chromium.mjs";
+import { papers, printSheets } from "./support/pdf.mjs";
 
-const papers = { A4: [11.69, 8.27], Letter: [11, 8.5] };
 const crowded = [
   "pills every morning",
   "eye appointment every 3 days at 10:30 am",
@@ -17,9 +16,9 @@ const crowded = [
 
 const page = await openSite(process.env.SITE);
 
-async function show(texts, points) {
+async function show(texts, points, chose_chart = false) {
   const context = { today: 20878, counted_from: 20878 };
-  const lines = texts.map((text, id) => [id, { text, context, chose_chart: false }]);
+  const lines = texts.map((text, id) => [id, { text, context, chose_chart }]);
   const saved = { notebook: { lines, holidays: { country: "elsewhere" } }, settings: { size: `pt${points}` } };
   await page.run((all) => Object.keys(all).forEach((key) => localStorage.setItem(key, JSON.stringify(all[key]))), saved);
   await page.load();
@@ -43,20 +42,14 @@ function wordsThatWrap() {
   return words.filter((it) => it.offsetHeight > 1.5 * lineHeight).map((it) => it.textContent);
 }
 
-// Chromium shrinks a page that's too wide for the paper, which shows in a sheet's first two
-// transforms. Together they turn a pixel into 0.75 of a point if nothing has been shrunk.
-async function print([paperWidth, paperHeight]) {
-  const { data } = await page.send("Page.printToPDF", { paperWidth, paperHeight });
-  const pdf = Buffer.from(data, "base64").toString("latin1");
-  const drawing = inflateSync(Buffer.from(pdf.match(/stream\n(.*?)\nendstream/s)[1], "latin1")).toString();
-  const [outer, inner] = [...drawing.matchAll(/^([\d.]+) .* cm$/gm)].map((match) => Number(match[1]));
-  return { sheets: pdf.match(/\/Type \/Page\b/g).length, scale: (outer * inner) / 0.75 };
-}
-
 async function checkSheetCount(points) {
-  await show(["bins on Tuesdays"], points);
-  for (const [name, paper] of Object.entries(papers)) {
-    assert.equal((await print(paper)).sheets, points >= 24 ? 2 : 1, `sheets of ${name} at ${points} point`);
+  // Pointing to a tick chart mustn't push the month on to another sheet.
+  for (const hasChart of [false, true]) {
+    await show(["bins on Tuesdays"], points, hasChart);
+    for (const [name, paper] of Object.entries(papers)) {
+      const sheets = (await printSheets(page, paper)).filter((sheet) => !(hasChart && sheet.text.startsWith("Tickchart")));
+      assert.equal(sheets.length, points >= 24 ? 2 : 1, `sheets of ${name} at ${points} point`);
+    }
   }
 }
 
@@ -64,7 +57,7 @@ async function checkCrowdedMonth(points) {
   await show(crowded, points);
   assert.ok(await page.run(() => document.querySelector(".continued") !== null), "the month is crowded");
   for (const [name, paper] of Object.entries(papers)) {
-    assert.ok((await print(paper)).scale > 0.999, `shrunk on ${name} at ${points} point`);
+    assert.ok((await printSheets(page, paper))[0].scale > 0.999, `shrunk on ${name} at ${points} point`);
   }
 
   await page.send("Emulation.setEmulatedMedia", { media: "print" });

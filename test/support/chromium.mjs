@@ -7,8 +7,7 @@ import { tmpdir } from "node:os";
 import { join } from "node:path";
 import { setTimeout as sleep } from "node:timers/promises";
 
-// A month with six weeks and the longest name is the hardest to fit.
-const pretendDate = `{ const offset = Date.parse("2029-09-10T12:00") - Date.now(), now = Date.now;
+const pretendDate = (today) => `{ const offset = Date.parse("${today}T12:00") - Date.now(), now = Date.now;
   Date.now = () => now() + offset; }`;
 
 async function serve(folder) {
@@ -39,7 +38,8 @@ function connect(browser) {
     });
 }
 
-export async function openSite(folder) {
+// A month with six weeks and the longest name is the hardest to fit.
+export async function openSite(folder, today = "2029-09-10") {
   const server = await serve(folder);
   const profile = await mkdtemp(join(tmpdir(), "calendar-"));
   const flags = ["--headless", "--no-sandbox", "--hide-scrollbars", "--remote-debugging-pipe", `--user-data-dir=${profile}`];
@@ -81,7 +81,7 @@ export async function openSite(folder) {
   };
 
   await page.send("Page.enable");
-  await page.send("Page.addScriptToEvaluateOnNewDocument", { source: pretendDate });
+  await page.send("Page.addScriptToEvaluateOnNewDocument", { source: pretendDate(today) });
   await page.load();
   return page;
 }
