@@ -5,18 +5,23 @@ import ../rules/holidays { Holidays }
 import ../rules/schedule { Schedule }
 import ./kinds { Kind }
 import ./notebook { Line, Notebook }
-import ./skips { Skips }
+import ./skips { Skip, Skips }
 
 // A line that has been understood. The calendar is filled from these alone.
-pub data Plan {
-  line_id: u32,
-  name: Text,
-  slots: List<Slot>,
-  kind: Kind,
-  is_on_chart: Bool,
-  schedule: Schedule,
-  skips: Skips,
+pub type Plan {
+  pub readonly line_id: u32,
+  pub readonly name: Text,
+  pub readonly slots: List<Slot>,
+  pub readonly kind: Kind,
+  pub readonly is_on_chart: Bool,
+  pub readonly schedule: Schedule,
+  pub readonly skips: Skips,
 }
+  claim slots.are_sound(@slots)
+  // A date is only on its schedule while it has a time left.
+  claim every usual: CalendarDay {
+    if skips.has_all(@skips, usual, @slots) { @schedule.changes.get(usual) is some(:skipped) }
+  }
 
 pub data Entry { line_id: u32, usual: Day, slot: Slot, text: Text, kind: Kind, is_on_chart: Bool }
 
@@ -40,6 +45,23 @@ pub fn plan_for(line_id: u32, line: Line, holidays: Holidays) -> Plan? {
       }))
   }
 
+  // A time is due on its date's day unless she has skipped that very time of that very date.
+  claim if result is some(plan) and line.reading() is :understood(reminder) {
+    every usual: CalendarDay, slot: Slot, day: Day {
+      plan.is_due(usual, slot, day)
+        == (line.schedule(reminder.rule, holidays).day_for(usual) == day
+          and reminder.slots.has(slot)
+          and not skips.has(line.skips, usual, slot))
+    }
+  }
+
+  // Left to itself, a line is on the chart just if it's daily, and isn't a visit.
+  claim if result is some(plan)
+      and line.reading() is :understood(reminder)
+      and line.chose_chart is none {
+    plan.is_on_chart == (reminder.is_daily and plan.kind != :visit)
+  }
+
   // Her tick boxes overrule the guesses.
   claim if result is some(plan) and line.chose_chart is some(chosen) { plan.is_on_chart == chosen }
   claim if result is some(plan) and line.kind is some(chosen) { plan.kind == chosen }
@@ -59,6 +81,25 @@ pub fn plan_for(line_id: u32, line: Line, holidays: Holidays) -> Plan? {
 // Whether one time of one date happens on a day.
 pub spec fn Plan.is_due(self, usual: Day, slot: Slot, day: Day) -> Bool {
   @schedule.day_for(usual) == day and @slots.has(slot) and not skips.has(@skips, usual, slot)
+}
+
+// Skipping one time, or putting it back, changes no other time or date.
+pub proof fn a_skip_changes_nothing_else(
+  id: u32,
+  line: Line,
+  changed: Line,
+  skip: Skip,
+  holidays: Holidays,
+) {
+  require changed.differs_only_by(line, skip)
+  claim if plan_for(id, line, holidays) is some(before) {
+    if plan_for(id, changed, holidays) returns made {
+      made is some(after) and every usual: CalendarDay, slot: Slot, day: Day {
+        Skip { usual, slot } == skip
+          or after.is_due(usual, slot, day) == before.is_due(usual, slot, day)
+      }
+    }
+  }
 }
 
 pub spec fn is_one_each(plans: [Plan]) -> Bool {
@@ -149,6 +190,10 @@ pub fn entries_on(plans: [Plan], day: Day) -> List<Entry> {
       }
     }
 
+    invariant every entry in due {
+      any done in plans[..at] { entry.line_id == done.line_id }
+    }
+
     invariant if is_one_each(plans) {
       due.all_distinct(entry => (entry.line_id, entry.usual, entry.slot))
     }
@@ -156,14 +201,63 @@ pub fn entries_on(plans: [Plan], day: Day) -> List<Entry> {
     invariant due.any(entry => entry.kind == :visit)
       == any done in plans[..at] { done.is_visit_on(day) }
 
-    for usual in plan.schedule.arriving_on(day) {
-      due += plan.slots
-        .filter(slot => not skips.has(plan.skips, usual, slot))
-        .map(slot => plan.entry(usual, slot, day))
+    added = plan.entries_on(day)
+    prove if is_one_each(plans) {
+      every entry in due { entry.line_id != plan.line_id }
     }
+
+    due += added
   }
 
   due.sorted_by(entry => entry.slot.minutes())
+}
+
+fn Plan.entries_on(self, day: Day) -> List<Entry> {
+  claim every usual: CalendarDay, slot: Slot {
+    if @is_due(usual, slot, day) { result.has(@entry(usual, slot, day)) }
+  }
+
+  claim every entry in result {
+    @is_due(entry.usual, entry.slot, day) and entry == @entry(entry.usual, entry.slot, day)
+  }
+
+  claim result.all_distinct(entry => (entry.usual, entry.slot))
+  claim every entry in result { entry.line_id == @line_id and entry.kind == @kind }
+  claim result.any(entry => entry.kind == :visit) == @is_visit_on(day)
+
+  dates = @schedule.arriving_on(day)
+  var due = List<Entry>()
+  for at, usual in dates {
+    invariant every done in dates[..at] {
+      every slot: Slot {
+        if @is_due(done, slot, day) { due.has(@entry(done, slot, day)) }
+      }
+    }
+
+    invariant every entry in due {
+      dates[..at].has(entry.usual)
+        and @is_due(entry.usual, entry.slot, day)
+        and entry == @entry(entry.usual, entry.slot, day)
+    }
+
+    invariant due.all_distinct(entry => (entry.usual, entry.slot))
+    invariant due.is_empty() == (at == 0)
+
+    due += @slots_left(usual).map(slot => @entry(usual, slot, day))
+  }
+
+  due
+}
+
+fn Plan.slots_left(self, usual: Day) -> List<Slot> {
+  claim every slot: Slot {
+    result.has(slot) == (@slots.has(slot) and not skips.has(@skips, usual, slot))
+  }
+
+  claim result.all_distinct(slot => slot)
+  claim result.is_empty() == skips.has_all(@skips, usual, @slots)
+
+  @slots.filter(slot => not skips.has(@skips, usual, slot))
 }
 
 fn Plan.entry(self, usual: Day, slot: Slot, day: Day) -> Entry {

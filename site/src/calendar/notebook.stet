@@ -114,12 +114,15 @@ pub fn Line.change_one(edit self, usual: CalendarDay, change: Change?) {
   }
 }
 
+pub spec fn Line.differs_only_by(self, before: Line, skip: Skip) -> Bool {
+  identical(self, Line { ..before, skips: @skips }) and every other: Skip {
+    other == skip or @skips.has(other) == before.skips.has(other)
+  }
+}
+
 // Skips one time of one date, or puts it back.
 pub fn Line.set_skipped(edit self, skip: Skip, is_skipped: Bool) {
-  claim @skips.has(skip) == is_skipped and identical(self, Line { ..old self, skips: @skips })
-  claim every other: Skip {
-    other == skip or @skips.has(other) == (old @skips).has(other)
-  }
+  claim @skips.has(skip) == is_skipped and @differs_only_by(old self, skip)
 
   if is_skipped { _ = @skips.add(skip) } else { _ = @skips.swap_remove(skip) }
 }

@@ -15,13 +15,27 @@ import ./words { Word }
 
 pub const most_letters = 400
 
-pub data Reminder { name: Text, slots: List<Slot>, rule: Rule, is_daily: Bool, settled: Settled }
+pub type Reminder {
+  pub readonly name: Text,
+  pub readonly slots: List<Slot>,
+  pub readonly rule: Rule,
+  pub readonly is_daily: Bool,
+  pub readonly settled: Settled,
+}
+  claim slots.are_sound(@slots)
+
 pub type Reading = understood(Reminder) | flagged(Problem)
 
 pub fn read(line: Str, context: Context) -> Reading {
   // However many figures a line has, it gets no time of day unless something marks one.
   claim if result is :understood(reminder) and slots.has_clock_time(reminder.slots) {
     any word in words.split(line) { times.is_mark(word) }
+  }
+
+  // A line that can be read with one time, or none, is never read with more.
+  claim if line.char_count() <= most_letters
+      and read_with(Reader(line, context)) is :understood(simple) {
+    result is :understood(reminder) and reminder == simple
   }
 
   if line.char_count() > most_letters {
@@ -77,6 +91,9 @@ fn read_reminder(edit reader: Reader) -> Reminder {
     // A clause that isn't found puts the reader back, so each word so far has been taken by
     // something.
     invariant every at in 0..reader.at { is_accounted_for(line_words, at, in_name, clauses) }
+    invariant if when.has_clock_time() {
+      any word in line_words { times.is_mark(word) }
+    }
 
     start = reader.at
     has_name = not in_name.is_empty()
@@ -116,6 +133,10 @@ fn read_reminder(edit reader: Reader) -> Reminder {
 
 fn read_clause(edit reader: Reader, has_name: Bool) -> Clause? {
   claim if succeeds and result is some(:time(time)) and times.is_by_the_clock(time) {
+    any word in reader.words { times.is_mark(word) }
+  }
+
+  claim if succeeds and result is some(:listed(listed)) and listed.has_clock_time() {
     any word in reader.words { times.is_mark(word) }
   }
 

@@ -1,5 +1,6 @@
 // The entries that a line has on each of its dates: one, or one for each of its times.
 import ./reader { Problem }
+import ./time_lists { Listed }
 import ./times { Time }
 
 pub const most_a_day = 6
@@ -7,8 +8,7 @@ pub const most_a_day = 6
 pub type Count = Int where 2 <= it <= most_a_day
 pub type Slot = untimed | timed(Time) | numbered(number: Int, out_of: Count)
 
-// Each keeps a `place` in the line, to point at if the rest turns out not to go with it.
-pub data Listed { times: List<Time>, place: Problem }
+// It keeps a `place` in the line, to point at if the rest turns out not to go with it.
 pub data Counted { count: Count, place: Problem }
 
 // What follows the name on the calendar.
@@ -27,11 +27,31 @@ pub fn Slot.minutes(self) -> Int {
   if self is :timed(time) { time.minutes() } else { -1 }
 }
 
+// A line has from one to six, and none of them twice.
+pub spec fn are_sound(slots: [Slot]) -> Bool {
+  1 <= slots.size <= most_a_day and slots.all_distinct(slot => slot)
+}
+
 pub spec fn has_clock_time(slots: [Slot]) -> Bool {
   any slot in slots { slot is :timed(time) and times.is_by_the_clock(time) }
 }
 
 pub fn of(time: Time?, listed: Listed?, counted: Counted?) -> List<Slot> {
+  claim if succeeds { are_sound(result) }
+
+  // They have every time that she listed, and no time that she didn't give.
+  claim if succeeds and listed is some(list) {
+    every given in list.times { result.has(:timed(given)) }
+  }
+
+  claim if succeeds {
+    every slot in result {
+      if slot is :timed(found) {
+        time == found or (listed is some(list) and list.times.has(found))
+      }
+    }
+  }
+
   // There are just as many as she counted.
   claim if succeeds and counted is some(said) { result.size == said.count }
 

@@ -2,10 +2,18 @@
 // like one of its times is gathered first, so that one that can't be used is flagged, and isn't
 // left to become part of the name.
 import ./reader { Problem, Reader }
-import ./slots { Listed, most_a_day }
+import ./slots { most_a_day }
 import ./times { Time }
 import ./timing
 import ./vocabulary
+
+// `place` is what to point at if the rest of the line turns out not to go with it.
+pub type Listed { pub readonly times: List<Time>, pub readonly place: Problem }
+  claim 1 <= @times.size <= most_a_day and @times.all_distinct(time => time)
+
+pub spec fn Listed.has_clock_time(self) -> Bool {
+  any time in @times { times.is_by_the_clock(time) }
+}
 
 // Figures with no mark could be a dose or a day, and "bedtime" is no time that the page knows.
 type Meaning = time(Time) | unmarked(Time) | vague
@@ -13,12 +21,33 @@ type Meaning = time(Time) | unmarked(Time) | vague
 // Its words are `from..to`.
 data Item { meaning: Meaning, from: Int, to: Int, follows_and: Bool = false }
 
+// An hour is only taken for a time in a line that has a mark.
+spec fn Meaning.is_marked(self, reader: Reader) -> Bool {
+  self is not :time(:at(_) | :between(_, _)) or any word in reader.words { times.is_mark(word) }
+}
+
 // `could_be_name` says that these words may be part of a name, as in "morning and evening pills".
 pub fn read_list(edit reader: Reader, could_be_name: Bool) -> Listed? {
+  claim if succeeds and result is some(listed) and listed.has_clock_time() {
+    any word in reader.words { times.is_mark(word) }
+  }
+
+  // No hour in a list is left to a guess, and none is a range.
+  claim if succeeds and result is some(listed) {
+    every time in listed.times {
+      time is :during(_) or (time is :at(clock) and clock.half is not none)
+    }
+  }
+
   if not reader.allows_several { return none }
   start = reader.at
   var items: List<Item> = [try read_item(edit reader, [])]
-  while reader.attempt((edit it) => read_joined(edit it, items)) is some(next) { items.push(next) }
+  while reader.attempt((edit it) => read_joined(edit it, items)) is some(next) {
+    invariant every item in items { item.meaning.is_marked(reader) }
+
+    items.push(next)
+  }
+
   if not is_list(items) or (could_be_name and is_name(reader, items)) { return none }
 
   var found = List<Time>()
@@ -68,6 +97,8 @@ fn runs_on(take ahead: Reader) -> Bool {
 }
 
 fn read_joined(edit reader: Reader, earlier: [Item]) -> Item? {
+  claim if succeeds and result is some(item) { item.meaning.is_marked(reader) }
+
   follows_and = reader.accept("and")
   if not follows_and and not reader.follows_comma() { return none }
 
@@ -95,6 +126,8 @@ fn read_item(edit reader: Reader, earlier: [Item]) -> Item? {
 }
 
 fn read_meaning(edit reader: Reader, earlier: [Item]) -> Meaning? {
+  claim if succeeds and result is some(meaning) { meaning.is_marked(reader) }
+
   from = reader.at
   if reader.attempt(times.read_part) is some(part) {
     // The 8 of "morning and evening at 8" may be meant for both.
@@ -153,6 +186,11 @@ fn ends_with_part(reader: Reader, to: Int) -> Bool {
 
 // The reader has just passed this item.
 fn Item.known_time(self, reader: Reader, items: [Item]) -> Time {
+  claim if succeeds {
+    (result is :during(_) and @meaning == :time(result))
+      or (result is :at(known) and known.half is not none and @meaning is :time(:at(_)))
+  }
+
   typed = reader.typed(@from)
   match @meaning {
     :time(:during(part)) => :during(part)

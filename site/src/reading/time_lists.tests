@@ -1,5 +1,4 @@
 import ./samples { mended, reading, said }
-import ./sentence { Reminder }
 
 test "a list of times is said back, in the order of the day" {
   (when, times) = each(
@@ -118,7 +117,7 @@ test "any times, in any order and words, are all read, or flagged if one is ther
   ] {
     line = form.replace("#", list)
     labels = match reading(line) {
-      :understood(Reminder { slots, .. }) => slots.filter_map(slot => slot.label())
+      :understood(reminder) => reminder.slots.filter_map(slot => slot.label())
       :flagged(_) => []
     }
 

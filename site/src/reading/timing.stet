@@ -8,7 +8,8 @@ import ./exceptions
 import ./limits { End, Limit }
 import ./reader { Problem, Reader }
 import ./repeats { HowOften, WhichDays }
-import ./slots { Counted, Listed, Slot }
+import ./slots { Counted, Slot }
+import ./time_lists { Listed }
 import ./times { Time }
 
 pub type Clause =
@@ -130,7 +131,14 @@ pub fn Timing.has_repeat(self) -> Bool {
   @how_often is not none or @which_days is not none or @counted is not none
 }
 
+pub spec fn Timing.has_clock_time(self) -> Bool {
+  times.is_by_the_clock(@time) or (@listed is some(listed) and listed.has_clock_time())
+}
+
 pub fn Timing.slots(self) -> List<Slot> {
+  claim if succeeds { slots.are_sound(result) }
+  claim if succeeds and slots.has_clock_time(result) { @has_clock_time() }
+
   found = slots.of(@time, @listed, @counted)
 
   // "Once a day" is a count too.

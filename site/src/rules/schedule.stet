@@ -82,8 +82,27 @@ pub fn Schedule.arriving_on(self, day: Day) -> List<Day> {
 }
 
 pub fn Schedule.during(self, span: Span) -> List<Occurrence> {
+  // It has just what happens on those days, once each.
+  claim every usual: CalendarDay {
+    if @day_for(usual) is some(day) and span.has(day) { result.has(Occurrence { usual, day }) }
+  }
+
+  claim every date in result { span.has(date.day) and @day_for(date.usual) == date.day }
+  claim result.all_distinct(date => date.usual)
+
   var found = List<Occurrence>()
   for day in span.first..span.last + 1 {
+    invariant every date in found {
+      span.first <= date.day < day and @day_for(date.usual) == date.day
+    }
+
+    invariant found.all_distinct(date => date.usual)
+    invariant every usual: CalendarDay {
+      if @day_for(usual) is some(done) and span.first <= done < day {
+        found.has(Occurrence { usual, day: done })
+      }
+    }
+
     found += @arriving_on(day).map(usual => Occurrence { usual, day })
   }
 
