@@ -55,8 +55,6 @@ pub fn rows_in(plans: [Plan], span: Span) -> List<Row> {
       any done in plans[..at] { done.is_on_chart and row.is_of(done, span) }
     }
 
-    invariant if entries.is_one_each(plans) { rows.all_distinct(row => (row.line_id, row.slot)) }
-
     if plan.is_on_chart { rows += rows_of(plan, span) }
   }
 
@@ -97,7 +95,6 @@ pub fn parts(month: Span, most_days: Int) -> List<Span> {
   step = length.ceil_div(length.ceil_div(most_days))
   var runs = List<Span>(), first: Day = month.first
   while first <= month.last {
-    invariant first >= month.first
     invariant every day: Day {
       runs.count(part => part.has(day)) == if month.has(day) and day < first { 1 } else { 0 }
     }

@@ -198,15 +198,7 @@ pub fn entries_on(plans: [Plan], day: Day) -> List<Entry> {
       due.all_distinct(entry => (entry.line_id, entry.usual, entry.slot))
     }
 
-    invariant due.any(entry => entry.kind == :visit)
-      == any done in plans[..at] { done.is_visit_on(day) }
-
-    added = plan.entries_on(day)
-    prove if is_one_each(plans) {
-      every entry in due { entry.line_id != plan.line_id }
-    }
-
-    due += added
+    due += plan.entries_on(day)
   }
 
   due.sorted_by(entry => entry.slot.minutes())

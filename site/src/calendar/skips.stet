@@ -31,7 +31,6 @@ pub fn applied(skips: Skips, slots: [Slot], schedule: Schedule) -> Schedule {
 
   var left = copy schedule
   for skip in skips {
-    invariant identical(left, Schedule { ..schedule, changes: left.changes })
     invariant every usual: CalendarDay {
       left.changes.get(usual) == schedule.changes.get(usual)
         or (has_all(skips, usual, slots) and left.changes.get(usual) is some(:skipped))

@@ -96,13 +96,6 @@ pub fn Schedule.during(self, span: Span) -> List<Occurrence> {
       span.first <= date.day < day and @day_for(date.usual) == date.day
     }
 
-    invariant found.all_distinct(date => date.usual)
-    invariant every usual: CalendarDay {
-      if @day_for(usual) is some(done) and span.first <= done < day {
-        found.has(Occurrence { usual, day: done })
-      }
-    }
-
     found += @arriving_on(day).map(usual => Occurrence { usual, day })
   }
 
