@@ -42,7 +42,10 @@ pub fn read_list(edit reader: Reader, could_be_name: Bool) -> Listed? {
   if not reader.allows_several { return none }
   start = reader.at
   var items: List<Item> = [try read_item(edit reader, [])]
-  while reader.attempt((edit it) => read_joined(edit it, items)) is some(next) {
+
+  // One too many is enough to flag, and a name is looked at from each of its words.
+  while items.size <= most_a_day
+      and reader.attempt((edit it) => read_joined(edit it, items)) is some(next) {
     invariant every item in items { item.meaning.is_marked(reader) }
 
     items.push(next)

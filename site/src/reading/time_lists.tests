@@ -124,3 +124,15 @@ test "any times, in any order and words, are all read, or flagged if one is ther
     expect (line, labels) == (line, picked.sorted().filter(_ => is_valid).map(it => wordings[it].0))
   }
 }
+
+test "a list of any length over six is flagged, however it begins" {
+  for count in 7..=23 {
+    list = List
+      .filled_by(count, at => "{at.zero_pad(2)}:15")
+      .join(", ")
+      .replace("10:15, 11:15, 12:15", "10am, 11am, noon")
+    for form in ["pills daily #", "pills 1, 2, 3, 4, 5, 6, 7, # daily", "# pills daily"] {
+      expect said(form.replace("#", list)).starts_with("?")
+    }
+  }
+}
