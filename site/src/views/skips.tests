@@ -1,6 +1,6 @@
 // Skipping one time of a date. Today is Friday, January 8, 2027.
 import test_tabs { BrowserTab, css }
-import ./steps { in_box, in_january, january_8, new_years_eve, open_with, reword }
+import ./steps { in_box, in_january, january_8, new_years_eve, open, open_with, reword }
 
 with test_tabs
 with Clock = january_8()
@@ -105,4 +105,17 @@ test "a moved date that loses its last time is reported, and comes back where sh
   expect tab.has_text(css(".toast"), "“Nurse”, moved to Tuesday, January 12, has gone")
   tab.click("Put back January 12 (9 am)")
   expect in_january(tab, 11).is_empty() and in_january(tab, 12) == ["Nurse, 9 am (moved)"]
+}
+
+test "two tabs keep each other's skips, and each other's choice of the chart" {
+  first = open_with([nurse])
+  second = open()
+  touch_at(first, 11, 1)
+  touch_at(second, 11, 2)
+  first.click("Skip 9 am alone")
+  first.click("On the tick chart")
+  second.click("Skip 5 pm alone")
+  for tab in [first, second] {
+    expect tab.count(css(".square")) == 6 and not next_dates(tab).has("Monday, January 11")
+  }
 }
