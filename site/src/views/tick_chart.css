@@ -41,11 +41,12 @@ thead th { border-bottom: 3px solid var(--ink); }
 .square:hover { background: var(--door); }
 .moved { break-before: avoid; }
 
-/* On a narrow screen each name goes above its squares, and the days stay in sight. */
+/* On a narrow screen each name goes above its squares, and the days stay in sight as the title scrolls off. */
 .stacked :is(table, thead, tbody) { display: block; }
-.stacked thead { position: sticky; top: 0; background: var(--paper); }
+.stacked thead { position: sticky; top: calc(-2.25rem - 14px); background: var(--paper); }
 .stacked tr { display: grid; grid-template-columns: repeat(var(--days), minmax(0, 1fr)); }
 .stacked .name { grid-column: 1 / -1; width: auto; padding: 10px 0 4px; border: 0; }
+.stacked .square { scroll-margin-top: 3.5rem; }
 .stacked :is(td, .when):last-child { border-right: 0; }
 
 @media screen {

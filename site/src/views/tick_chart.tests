@@ -243,6 +243,11 @@ test "on a phone the chart has fewer days side by side, and all its squares" {
   tab.click(css(".stacked .square[aria-label$='2 of 2, Saturday, January 9']"))
   expect not tab.overflows_horizontally(css("html"))
   tab.click("Skip 2 of 2 alone")
+
+  // She comes back to the top of that part, with its first row clear of the days.
+  heading = tab.bounding_box(css("#chart-day-{new_years_eve + 9}"))
+  first_row = css("table:has(#chart-day-{new_years_eve + 9}) tbody tr:first-child")
+  expect -1.0 <= heading.y and heading.y + heading.height <= tab.bounding_box(first_row).y + 1.0
   expect tab.count(css(".stacked .square")) == 61
     and tab.is_focused(css(".stacked #chart-day-{new_years_eve + 9}"))
 }
