@@ -37,17 +37,24 @@ The proofs are about calls that return, and dates from 1970 to 2199. They don't 
 - Only tested: where the name ends and the dates begin, that a clause uses each of its words, printing the name, and the other rules under [Names](#names). reading/clauses.tests puts clauses together, and expects a change to any number, day or month to change what's said back. reading/edges.tests expects a name that begins with a number to read as it does in quotation marks, or to be flagged.
 
 **The calendar never shows a time that she didn't give as a time.**
-- Proved: a line with no "at", "from", "am", "pm", "noon", "midday", "o'clock" or colon is given no time by the clock. The one function that reads times takes figures only by a mark of their own. An entry shows a time only if its line has one.
-- Only tested: that the hour and minute are the ones she typed, which half of the day they're in, and that marked figures are accepted. [Times of day](#times-of-day) says what gives a time, and where that rule stops.
+- Proved: a line with no "at", "from", "am", "pm", "noon", "midday", "o'clock" or colon is given no time by the clock. Outside a list, figures are taken only by a mark of their own. An entry shows a time only if its line has it.
+- Proved: each time in a list that's accepted is a part of the day, or an hour with its am or pm. A line has from one to six entries a date, with no time or label twice. They have every time of its list, and are as many as any count from "twice" up.
+- Only tested: that the hour and minute are the ones she typed, which half of the day they're in, where a list begins and ends, which of its figures are marked, and that marked figures are accepted. [Times of day](#times-of-day) says what gives a time, and where that rule stops.
 
 **Moving one occurrence never shifts the later ones.**
 - Proved: moving, skipping or putting back one date leaves every other date of that line where it was. Rewording a line keeps its moves, and adding one keeps her others, though not an example that she has only moved or ticked.
 - Proved: a moved entry stays where she put it, even when the line's exceptions, start, end or months rule out the day that it came from. It goes just when they rule out its new day too, or when the repeat no longer has its usual day. Which days the repeat has is only tested.
 - Only tested: that rewording or mending a line leaves "tomorrow" and its other dates where they were.
 
+**Skipping one time changes no other time or date.**
+- Proved: a time is due on its date's day, wherever that has been moved, unless she has skipped that time of that date. Skipping it or putting it back leaves every other time and date of the line as it was. Rewording keeps her skips.
+- Proved: a date with every time skipped is off the line's schedule, which is what quiet days go by.
+- Only tested: that the buttons skip the entry that she touched, and that the next dates use that same schedule.
+
 **A coming entry that she moved never leaves the calendar without her being told.**
 - Proved: given the calendar before a change and after it, the page finds just the moved entries, dated today or later, that were on it and no longer are. Each has its own name and date.
 - Only tested: that it compares them at every change and every Undo, and the notice that names what it found.
+- This goes by dates. A moved date that loses one of its times and keeps another hasn't gone.
 - A move that new words or holidays take off is still saved. Its line says that it has gone until that day is over, and it comes back if a later change allows it.
 - Putting an entry back on a day that's ruled out takes it off the calendar. So does moving it to another such day, once the day that it came from is ruled out.
 
@@ -60,12 +67,16 @@ The proofs are about calls that return, and dates from 1970 to 2199. They don't 
 **The next dates agree with the calendar.**
 - Proved: each is on the calendar on that day, and they're in order, once each. None in the next ten years is left out, unless the list is full of dates that are no later.
 
-**Nothing is dropped, or shrunk below her chosen size.**
-- Proved: a day's entries are all that's due on it, once each, and nothing else. Each has its line's name and time, and says "(moved)" just when it isn't on its usual day. Those with no time come first, and the rest are in order of time.
-- Proved: each day of the month has one box, under its weekday. The box and the list below have all of the day's entries and holidays between them, in order.
+**Everything that's due is shown just once, and nothing is shrunk below her chosen size.**
+- Proved: a day's entries are all that's due on it, once each, and nothing else. Each has its line's name and its own time or label, and says "(moved)" just when it isn't on its usual day. Those with no time come first, and the rest are in order of time.
+- Proved: each day of the month has one box, under its weekday. The box and the list below have the day's holidays between them, and just those of its entries whose lines aren't on the chart, in order.
+- Proved: everything that's due in the month for a line on the chart has one square, in the row for its time or label, and nothing else has any. No row is empty or there twice, and they're in order of time.
+- Proved: each day is in just one part of the chart, and no part has more days than the page works out there's room for.
+- Proved: her choice of the chart wins, and rewording keeps it. Until she chooses, a line is on it just if it's daily and isn't a visit. Which lines are daily is only tested.
 - Proved: going by the heights that the page works out, no box overflows, and a day's list only begins with something that wouldn't have fitted. The weeks fit on their sheets, and each has room for at least a line.
 - Only tested: those heights and the sheet's measurements, how much more room a busy week asks for, and the size of the letters. test/printing.mjs prints to PDF at each size on both papers, counts the sheets and checks that nothing was shrunk. The browser's own date picker and print dialog keep the browser's size.
-- Only tested: the guess that puts a time with no am or pm in order, and that entries at the same time keep the order of her lines.
+- Only tested: that the chart is never cut off or shrunk. The browser breaks it across sheets and repeats its headings. test/printing_chart.mjs prints 48 rows at each size on both papers, and reads back each sheet's month, days, names and squares.
+- Only tested: the guess that puts a time with no am or pm in order, and that entries and rows at the same time keep the order of her lines.
 
 **Long stretches with no visit or outing are marked.**
 - Proved: a day is marked just when it lies in a long enough run of days with no visit on the calendar, counting those in the months on either side. The day of a visit is never marked, wherever it has been moved. The stretches named below the calendar are just the marked days.
@@ -80,7 +91,7 @@ Figures are a time of day only when she marks them as one:
 - with a colon: `14:30`.
 - with "am" or "pm": `2pm`. "Noon" and "midday" are 12 pm.
 
-One mark serves both ends of a range, as in `2 to 4pm` and `10-11:30`. A marked time may be on the 24-hour clock. "O'clock" is enough of a mark for 0 and 13 to 23, but `3 o'clock` needs its "at". `At ten to three`, `at five to three` and `at 20 to 3` are flagged, since they may mean just before the hour, but `at 10 to 3` is a range. Of minutes in words, only "half past" is read.
+One mark serves both ends of a range, as in `2 to 4pm` and `10-11:30`, and [a list's "at"](#several-times-a-day) can serve its later times. A marked time may be on the 24-hour clock. "O'clock" is enough of a mark for 0 and 13 to 23, but `3 o'clock` needs its "at". `At ten to three`, `at five to three` and `at 20 to 3` are flagged, since they may mean just before the hour, but `at 10 to 3` is a range. Of minutes in words, only "half past" is read.
 
 An hour from 01 to 09, written with its zero, is in the morning, so `06:30` is 6:30 am, while `6:30` is printed as it's typed. Her words can say otherwise: `06:30 in the evening` is 6:30 pm. The zero is also passed over if a "pm" can serve both ends of a range, as in `02:00 to 4pm`, or if the line has a word for later in the day, as in `evening pills daily at 06:30` and `pills nightly at 09:00`. Those are printed with no am or pm. Other words, such as "supper", say nothing about it.
 
@@ -103,16 +114,23 @@ A count, from `twice a day` to `6 times daily`, means every day unless the line 
 
 A line that can be read with one time, or none, is read that way. So `morning and evening pills every day` and `pills morning and evening every day` keep those words in their names, and `pills every morning, at 8am` has one time.
 
+- Each time in a list needs its mark, so `at 8am and 20` is flagged. The list's "at" serves figures that are written like its first, as in `at 08.00 and 20.00`. It also serves those with their own part of the day, as in `at 8am and 6 in the evening`, though not the 1 to 4 of `at 8am and 2 at night`, which may be a dose.
+- A part of the day, a comma, and an hour in that part might be one time or two. So `every morning and evening, at 8am and 8pm` is flagged. With "and", as in `every evening and at 10pm`, they're two.
+- "Bedtime", "midnight", "with breakfast" and the like are flagged among several times. Other words aren't known as times, so `pills at dawn, noon and 8pm daily` is "Pills at dawn", twice.
+- "Once a day" disagrees with a list. `every 8 hours`, `2 - 3 times a day` and `at least twice a day` are flagged.
+
 **Skipping one time.** Moves, skips, exceptions and holiday shifts take a date with all its times. She can also skip one time alone, and put it back. That skip follows its date if the date moves, and counts whenever the line has that time or label. A date with every time skipped counts as skipped, for the next dates and for quiet days.
 
 ## The tick chart
 
-A line starts on the chart if it repeats every day, whatever its limits and exceptions, unless it's a visit or outing. Named dates start in the boxes. Her own choice wins, and lasts through rewording. Choices and skips are saved, go in the spare copy, and can be undone.
+A line starts on the chart if it repeats every day, whatever its limits and exceptions, unless it's a visit or outing. Named dates start in the boxes, even as `every day June 3-7`, and so does a bare `from June 3 to June 7`. `every day from June 3 to June 7` starts on the chart. Her own choice wins, and lasts through rewording. Choices and skips are saved, go in the spare copy, and can be undone.
 
 - A line on the chart leaves the boxes and the list. Its dates stay the same, and a visit still counts as one.
 - There's a row for each time or label of each line, in the order of a day's entries. A row with nothing due that month is left out, and with no rows there's no chart.
 - Each entry that's due is an empty square under its weekday and date, and a moved one says so. Touching it is like touching an entry. The page doesn't record doses taken.
-- The month is split into runs of days, to fit the paper or a phone. Each part has its own names and day headings, and each sheet names the month.
+- The month is split into runs of days, to fit the paper or a phone. Each part has its own names and day headings, and each sheet names the month. A month with a moved square has wider days, and may take more parts.
+- The calendar says "See tick chart" beside its title, or from 24 point up, at the foot of its second sheet.
+- A row that's taller than a sheet, from a very long name or many dates moved to one day, runs on to the next. That sheet has the headings, but doesn't repeat the name.
 
 ## Names
 
@@ -176,6 +194,6 @@ The rest are the page's own choices:
 
 ## The code
 
-In site/src, rules/ has dates, holidays and moves, and reading/ turns a line into a rule and back into words. calendar/ has the notebook and lays out the sheet. Those three have no vars or views, and hold all the claims. state/ has the vars, and views/ draws them.
+In site/src, rules/ has dates, holidays and moves, and reading/ turns a line into a rule and back into words. calendar/ has the notebook and lays out the sheet and the chart. Those three have no vars or views, and hold all the claims. state/ has the vars, and views/ draws them.
 
-The page uses Stet's look, icons, dialog, toasts and undo. It leaves out extra/data_table, since the month is a sheet measured for paper and has no records to sort or filter.
+The page uses Stet's look, icons, dialog, toasts and undo. It leaves out extra/data_table, since the month and the chart are measured for paper and have no records to sort or filter.
