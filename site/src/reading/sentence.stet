@@ -112,8 +112,8 @@ fn read_reminder(edit reader: Reader) -> Reminder {
     }
   }
 
-  // No line is accepted with a word left over, or passed by. This step and the next are rules in
-  // README.md, and aren't here to help a claim, so don't delete one that fails.
+  // No line is accepted with a word left over, or passed by. This step and the next two are rules
+  // in README.md, and aren't here to help a claim, so don't delete one that fails.
   prove every at in 0..reader.words.size { is_accounted_for(line_words, at, in_name, clauses) }
 
   name = printed_name.of(reader, in_name)
@@ -127,8 +127,12 @@ fn read_reminder(edit reader: Reader) -> Reminder {
 
   // Every exception and shift that was taken is in the rule.
   prove rule.exceptions == when.exceptions and rule.shift == when.shift
+  day_slots = when.slots()
+
+  // So is any list of times, and any count.
+  prove when.is_met_by(day_slots)
   is_daily = when.has_repeat() and rule.pattern.is_every_day()
-  Reminder { name, slots: when.slots(), rule, is_daily, settled: reader.settled }
+  Reminder { name, slots: day_slots, rule, is_daily, settled: reader.settled }
 }
 
 fn read_clause(edit reader: Reader, has_name: Bool) -> Clause? {

@@ -135,9 +135,17 @@ pub spec fn Timing.has_clock_time(self) -> Bool {
   times.is_by_the_clock(@time) or (@listed is some(listed) and listed.has_clock_time())
 }
 
+// Whether these have every time of its list, and are as many as its count.
+pub spec fn Timing.is_met_by(self, found: [Slot]) -> Bool {
+  (if @listed is some(listed) {
+    every time in listed.times { found.has(:timed(time)) }
+  }) and if @counted is some(counted) { found.size == counted.count }
+}
+
 pub fn Timing.slots(self) -> List<Slot> {
   claim if succeeds { slots.are_sound(result) }
   claim if succeeds and slots.has_clock_time(result) { @has_clock_time() }
+  claim if succeeds { @is_met_by(result) }
 
   found = slots.of(@time, @listed, @counted)
 
