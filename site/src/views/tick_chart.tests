@@ -1,5 +1,5 @@
 // Today is Friday, January 8, 2027.
-import test_tabs { BrowserTab, css }
+import test_tabs { BrowserTab, css, wait }
 import ./steps {
   add, days_with, in_box, in_january, january_8, new_years_eve, open, open_with, reword,
 }
@@ -189,18 +189,24 @@ const saved_earlier = `
   "holidays":{"country":"united_states","left_out":[],"counts_days_off":true,"own":[]}}
   `
 
-test "saved lines and old copies are read by the new rules" {
+// Tries it both as what the browser kept, and as a spare copy.
+fn open_saved(saved: Str) -> BrowserTab {
   tab = open()
   if each(true, false) {
-    tab.store(:local, "notebook", saved_earlier)
+    tab.store(:local, "notebook", saved)
     tab.reload()
   } else {
-    tab.add_file("copy.json", "application/json", saved_earlier.bytes)
+    tab.add_file("copy.json", "application/json", saved.bytes)
     tab.click("Settings")
     tab.type("Replace them with a copy", "copy.json")
     tab.click("Done")
   }
 
+  tab
+}
+
+test "saved lines and old copies are read by the new rules" {
+  tab = open_saved(saved_earlier)
   expect row_names(tab) == ["Drops, 1 of 2", "Drops, 2 of 2", "Pills, morning"]
   expect headings_over(tab, 3) == headings(dates_from(1, 13) + [16] + dates_from(16, 31))
 }
@@ -250,4 +256,49 @@ test "on a phone the chart has fewer days side by side, and all its squares" {
   expect -1.0 <= heading.y and heading.y + heading.height <= tab.bounding_box(first_row).y + 1.0
   expect tab.count(css(".stacked .square")) == 61
     and tab.is_focused(css(".stacked #chart-day-{new_years_eve + 9}"))
+}
+
+// Each of the rows has one square on each of those days, and no other.
+fn expect_course(tab: BrowserTab, rows: Int, first: Int, last: Int) {
+  expect squares(tab) == rows * (last + 1 - first)
+  for row in 1..=rows {
+    expect headings_over(tab, row) == headings(dates_from(first, last))
+  }
+}
+
+test "a seven-day course has squares on seven days" {
+  tab = open_with(["amoxicillin three times a day for 7 days"])
+  expect_course(tab, 3, 8, 14)
+  expect tab.texts(css(".line .meaning p"))
+    == ["Amoxicillin", "Every day from January 8, 2027 to January 14, 2027, 3 times a day."]
+  tab.click("Earlier")
+  expect not has_chart(tab)
+}
+
+test "a course with a start of its own is counted from that" {
+  expect_course(open_with(["eye drops 3 times daily for 10 days starting January 4"]), 3, 4, 13)
+}
+
+// This was saved on January 8, when a length gave a line no first day.
+const saved_course = `
+  {"lines":[[1,{"text":"amoxicillin three times a day for 7 days",
+    "context":{"today":20826,"counted_from":20826,"settled":{"for":20826}},
+    "changes":[],"skips":[],"is_example":false}]],
+  "holidays":{"country":"united_states","left_out":[],"counts_days_off":true,"own":[]}}
+  `
+
+test "a course keeps its first day when it's opened later, and when it's reworded" {
+  set_time_limit(120s)
+  tab = if each(true, false) {
+    open_with(["amoxicillin three times a day for 7 days"])
+  } else {
+    open_saved(saved_course)
+  }
+
+  wait(96h)
+  tab.reload()
+  expect tab.texts(css(".line .next li"))[0] == "Tuesday, January 12"
+  expect_course(tab, 3, 8, 14)
+  reword(tab, "amoxicillin 500 mg three times a day for 10 days")
+  expect_course(tab, 3, 8, 17)
 }
