@@ -279,7 +279,8 @@ fn Rhythm.has_turn(self, typed: Int, number: Int) -> Bool {
 }
 
 fn Meaning.is_in_limits(self, typed: Int, number: Int) -> Bool {
-  if @start is some(ahead) and number < typed + ahead { return false }
+  has_first_day = @start is not none or @end is some(:lasting(_))
+  if has_first_day and number < typed + (@start else 0) { return false }
   number <= (@last_day(typed) else number) and @is_in_season(number)
 }
 

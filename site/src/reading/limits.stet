@@ -107,6 +107,15 @@ pub fn End.last_day(self, edit reader: Reader, first: Day?) -> Day {
   }
 }
 
+// Whether `first..=last` is that long. Months and years are left to the date library.
+pub spec fn lasts(first: Day, last: Day, length: Length) -> Bool {
+  match length.unit {
+    :day => last - first + 1 == length.count
+    :week => last - first + 1 == 7 * length.count
+    :month | :year => last + 1 == day_after(first, length)
+  }
+}
+
 // With no start, a length is counted from the day that it was typed.
 pub fn counted_from(edit reader: Reader, first: Day?) -> Day {
   first else reader.settle("for", reader.context.today)

@@ -112,7 +112,7 @@ fn read_reminder(edit reader: Reader) -> Reminder {
     }
   }
 
-  // No line is accepted with a word left over, or passed by. This step and the next two are rules
+  // No line is accepted with a word left over, or passed by. This step and the next three are rules
   // in README.md, and aren't here to help a claim, so don't delete one that fails.
   prove every at in 0..reader.words.size { is_accounted_for(line_words, at, in_name, clauses) }
 
@@ -127,6 +127,9 @@ fn read_reminder(edit reader: Reader) -> Reminder {
 
   // Every exception and shift that was taken is in the rule.
   prove rule.exceptions == when.exceptions and rule.shift == when.shift
+
+  // So is any length, at both of its ends.
+  prove when.is_kept_to_length(rule)
   day_slots = when.slots()
 
   // So is any list of times, and any count.

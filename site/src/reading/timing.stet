@@ -157,15 +157,29 @@ pub fn Timing.slots(self) -> List<Slot> {
   found
 }
 
+// Whether a rule's limits take in just as many days as any length that she gave.
+pub spec fn Timing.is_kept_to_length(self, rule: Rule) -> Bool {
+  if @end is some(:after(length)) {
+    (rule.first, rule.last) is (some(first), some(last)) and limits.lasts(first, last, length)
+  }
+}
+
 pub fn Timing.rule(self, edit reader: Reader) -> Rule {
   claim if succeeds { result.exceptions == @exceptions and result.shift == @shift }
 
   // A limit stays a limit, since a moved entry outlasts one but not a change of the repeat.
   claim if succeeds {
     result.only_in == @only_in
-      and result.first == @first
       and (result.last is none) == (@end is none)
+      and if @first is not none or @end is not some(:after(_)) { result.first == @first }
   }
+
+  // A length with no start begins on the day that's saved for it.
+  claim if succeeds and @first is none and @end is some(:after(_)) {
+    reader.settled.get("for") is some(day) and result.first == Int(day)
+  }
+
+  claim if succeeds { @is_kept_to_length(result) }
 
   var last: Day? = none
   if @end is some(end) { last = end.last_day(edit reader, @first) }
