@@ -64,6 +64,10 @@ The proofs are about calls that return, and dates from 1970 to 2199. They don't 
 - Proved: a date is shifted just when a holiday falls where her words say, and by just her number of days.
 - Only tested: reading the limits, giving each date its year, working out an end, where a repeat is counted from, which days a pattern or "the first Monday" covers, and which days are holidays.
 
+**A line with a length has no date outside it, unless a holiday shifts it there or she moves it there.**
+- Proved: a length of days or weeks gives a line a start and an end that take in just that many days. With no start of her own, it begins on the day that's saved for it. The rules above for a start and an end then apply.
+- Only tested: reading the length, how many days a length of months or years has, and that the saved day is the one on which she first gave a length, and stays put through rewording.
+
 **The next dates agree with the calendar.**
 - Proved: each is on the calendar on that day, and they're in order, once each. None in the next ten years is left out, unless the list is full of dates that are no later.
 
@@ -181,7 +185,8 @@ The owner has settled these:
 - "Quarterly" or "every 6 months", with its months named, counts from its first day in one of them, on or after its start or else the day that it's written. A named month that's off that beat has no date.
 
 The rest are the page's own choices:
-- "Every other Tuesday" counts from the first one on or after the day that it's written, and a button counts from a week later. Without a start, a line fills earlier days too.
+- "Every other Tuesday" counts from the first one on or after the day that it's written, and a button counts from a week later. With no start and no length, a line fills earlier days too, even if it has an end.
+- A line with a length and no start begins on the day that the length was first typed, and both ends are said back. That day doesn't set the beat of "every other", and it doesn't say which days: `haircut every 6 weeks for a year` is still asked for its first date. Saved lines are read this way too. A move from before that day to after the end is then off the calendar, and its line says so.
 - "Tomorrow" and "March 3" are fixed when they're typed, and keep that meaning when the line is reworded. So they do when a flagged line is mended, unless she types a new date into it, and then they're read from that day. With no year, a date is the next one, though a start may be up to 60 days back. An end or an exception is the next one once the line has begun, and an exception may also name the days before that to which a holiday could shift it. An end that would then be a year or more after the start is flagged.
 - The 31st falls on the last day of a shorter month.
 - A line that could only be applied in part is flagged: a named date with an end (`trip on June 3 for 2 weeks`), "every" with a weekday and one date (`every Tuesday, March 2`), "except from" with no end, and a run whose bare last number is earlier in the month than its start (`tomorrow until 5`, typed on the 8th).

@@ -39,3 +39,15 @@ test "the first visit may come before the start, unless an exception names it" {
   expect days_of(cleaner) == ["January 17", "January 25", "February 1"]
   expect days_of("{cleaner}, except January 17") == ["January 25", "February 1"]
 }
+
+test "a length's first day is a start like any other" {
+  when = each(
+    "on Mondays for 3 weeks, or the day before if it's a holiday",
+    "on Sundays for 3 weeks, a day later if it's a holiday",
+    "every other day for a month, 2 days earlier after a holiday",
+  )
+  typed = today + 10
+  (implied, named) = (Line("cleaner {when}", typed), Line("cleaner starting today {when}", typed))
+  (:understood(a), :understood(b)) = (implied.reading(), named.reading()) else panic("it's flagged")
+  expect a.rule == b.rule
+}

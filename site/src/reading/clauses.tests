@@ -114,7 +114,7 @@ test "a stay isn't cut down to its first day, or to nothing" {
   expect said(mended("trip on June 3 for 2 weeks"))
     == "Trip: Every day from June 3, 2027 to June 16, 2027."
   expect said("our anniversary is June 12, for 2 years")
-    == "Our anniversary: Every year on June 12. Not after January 7, 2029."
+    == "Our anniversary: Every year on June 12. Not before January 8, 2027. Not after January 7, 2029."
 }
 
 test "“for” only ends a line if it says for how long" {
@@ -125,7 +125,8 @@ test "“for” only ends a line if it says for how long" {
   expect said("lay out clothes for the next day every evening")
     == "Lay out clothes for the next day: Every day, in the evening."
   expect said("meal plan for week on Sundays") == "?week"
-  expect said("pills daily for a week") == "Pills: Every day. Not after January 14, 2027."
+  expect said("pills daily for a week")
+    == "Pills: Every day from January 8, 2027 to January 14, 2027."
   expect said("pills daily for the next week") == said("pills daily for one week")
 }
 

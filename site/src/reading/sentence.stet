@@ -20,6 +20,8 @@ pub type Reminder {
   pub readonly slots: List<Slot>,
   pub readonly rule: Rule,
   pub readonly is_daily: Bool,
+  // A length gives the rule a first day too, but only a start that she names sets the beat.
+  pub readonly names_start: Bool,
   pub readonly settled: Settled,
 }
   claim slots.are_sound(@slots)
@@ -120,7 +122,9 @@ fn read_reminder(edit reader: Reader) -> Reminder {
   var rule = when.rule(edit reader)
   if birthday(name, when, rule) is some(yearly) { rule = yearly }
   if rule.pattern is :dates(_) { when.refuse_end_after_dates() }
-  edges.refuse_single_turn(copy reader, in_name, rule.in_short())
+
+  // With a start of her own, every day for a length is a run of dates, which may be just one.
+  edges.refuse_single_turn(copy reader, in_name, Rule { ..rule, first: when.first }.in_short())
   if name == "" {
     fail reader.problem(0, "What’s it for? Begin with a name, such as “Bins”.")
   }
@@ -135,7 +139,8 @@ fn read_reminder(edit reader: Reader) -> Reminder {
   // So is any list of times, and any count.
   prove when.is_met_by(day_slots)
   is_daily = when.has_repeat() and rule.pattern.is_every_day()
-  Reminder { name, slots: day_slots, rule, is_daily, settled: reader.settled }
+  names_start = when.first is not none
+  Reminder { name, slots: day_slots, rule, is_daily, names_start, settled: reader.settled }
 }
 
 fn read_clause(edit reader: Reader, has_name: Bool) -> Clause? {

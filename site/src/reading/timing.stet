@@ -181,16 +181,17 @@ pub fn Timing.rule(self, edit reader: Reader) -> Rule {
 
   claim if succeeds { @is_kept_to_length(result) }
 
-  var last: Day? = none
-  if @end is some(end) { last = end.last_day(edit reader, @first) }
-  if (@first, last) is (some(a), some(b)) and a > b {
+  var first = @first, last: Day? = none
+  if @end is some(:after(_)) { first = limits.counted_from(edit reader, @first) }
+  if @end is some(end) { last = end.last_day(edit reader, first) }
+  if (first, last) is (some(a), some(b)) and a > b {
     fail reader.problem(0, "This ends before it begins.")
   }
 
   Rule {
     pattern: repeats.counted_in(@pattern(reader, last), @only_in),
     only_in: @only_in,
-    first: @first,
+    first,
     last,
     exceptions: @exceptions,
     shift: @shift,

@@ -115,7 +115,7 @@ view Choices(id: u32, line: Line, reminder: Reminder) {
   </label>
   if reminder.rule.pattern is :weekly(_, interval, _)
       and interval > 1
-      and reminder.rule.first is none {
+      and not reminder.names_start {
     <button on.click={book.count_from_a_week_later(id)}>"Count from a week later"</button>
   }
 }
