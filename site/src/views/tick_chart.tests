@@ -302,3 +302,67 @@ test "a course keeps its first day when it's opened later, and when it's reworde
   reword(tab, "amoxicillin 500 mg three times a day for 10 days")
   expect_course(tab, 3, 8, 17)
 }
+
+test "the parts of the day that end a name each have a row" {
+  (line, parts) = each(
+    ("metformin morning and evening every day", "morning evening"),
+    ("metformin in the morning and at night every day", "morning night"),
+    ("metformin morning, afternoon and evening daily", "morning afternoon evening"),
+  )
+  tab = open_with([line])
+  rows = parts.words().list().map(part => "Metformin, {part}")
+  expect row_names(tab) == rows and tab.texts(css(".line .meaning p"))[0] == "Metformin"
+  expect_course(tab, rows.size, 1, 31)
+}
+
+test "they each have an entry in the boxes too" {
+  tab = open_with(["nurse morning and evening on Mondays"])
+  expect days_with(tab, "Nurse") == [4, 11, 18, 25]
+  for day in [4, 11, 18, 25] {
+    expect in_january(tab, day) == ["Nurse, morning", "Nurse, evening"]
+  }
+}
+
+test "a course of mornings and nights has a square for each dose" {
+  expect_course(open_with(["drops morning and night every day for 5 days"]), 2, 8, 12)
+}
+
+test "parts of the day that stay in a name have one row" {
+  name = each(
+    "Morning and evening pills",
+    "Metformin in the morning",
+    "Morning and evening",
+    "“Metformin morning and evening”",
+  )
+  tab = open_with(["{name.lower_ascii()} every day"])
+  expect row_names(tab) == [name.replace("“", "").replace("”", "")] and squares(tab) == 31
+}
+
+test "parts of the day that can't be the line's times are flagged with advice" {
+  (line, advice) = each(
+    ("metformin morning and evening every day at 8am", "The line has another time besides these."),
+    ("metformin morning and morning every day", "This time is here twice."),
+  )
+  tab = open_with([line])
+  expect tab.screen().contains(advice)
+  tab.click("Keep it to fix later")
+  expect tab.count(css(".line mark")) == 1 and not has_chart(tab) and entries_in(tab, ".day") == 0
+}
+
+// This was saved when it had one row. January 12 is skipped, and the 14th is moved to the 15th.
+const saved_with_one_row = `
+  {"lines":[[1,{"text":"metformin morning and evening every day",
+    "context":{"today":20826,"counted_from":20826,"settled":{}},
+    "changes":[[20830,"skipped"],[20832,{"moved":20833}]],"skips":[],"is_example":false}]],
+  "holidays":{"country":"united_states","left_out":[],"counts_days_off":true,"own":[]}}
+  `
+
+test "a saved line gains its second row, and keeps its skip and its move" {
+  tab = open_saved(saved_with_one_row)
+  expect row_names(tab) == ["Metformin, morning", "Metformin, evening"]
+  expect squares_by_row(tab) == [30, 30] and tab.count(css(".moved")) == 2
+  for at, name in row_names(tab) {
+    expect headings_over(tab, at + 1) == headings(dates_from(1, 11) + [13, 15] + dates_from(15, 31))
+    expect tab.count(css(".square[aria-label='{name} (moved), Friday, January 15'] + .moved")) == 1
+  }
+}
