@@ -1,0 +1,107 @@
+// Parts of the day beside a name, which are either the line's times or more of its name.
+import ../rules/rule { Rule }
+import ./samples { reading, said }
+import ./times { Part }
+
+// A part of the day, and which of the ways to write it and to join it on.
+data Worded { part: Part, way: u8, joiner: u8 }
+
+fn in_words(list: [Worded]) -> Text {
+  var text = ""
+  for at, Worded { part, way, joiner } in list {
+    if at > 0 { text.add([" and ", ", ", ", and ", " & ", "/"][joiner % 5]) }
+    ways: List<Text> = [part.name, part.in_words, "{part.name}s", part.name.upper_ascii()]
+    text.add(ways[way % ways.size])
+  }
+
+  text
+}
+
+// Each is printed just as it's typed.
+const names: List<Text> = [
+  "Metformin", "20 mg statin", "Take 2", "Drops 1 and 2", "Night cream", "Pills with food",
+  "Inhaler (blue)",
+]
+
+const repeats: List<Text> = [
+  "every day", "on Mondays", "tomorrow", "daily for 5 days", "every other day starting March 3",
+  "except Sundays, daily", "from June 3 to June 7",
+]
+
+data Understood { name: Text, labels: List<Text>, rule: Rule }
+
+fn understood(line: Str) -> Understood? {
+  :understood(reminder) = reading(line) else return none
+  labels = reminder.slots.filter_map(slot => slot.label())
+  Understood { name: reminder.name, labels, rule: reminder.rule }
+}
+
+fn rule_of(when: Str) -> Rule {
+  understood("it {when}")?.rule else panic("“{when}” is flagged")
+}
+
+test "each part of the day that ends a name before its dates has an entry, or the line is flagged" (
+  first: Worded,
+  second: Worded,
+  more: List<Worded>,
+  which: (u8, u8),
+) {
+  list = [first, second] + more.first_items(2)
+  (name, when) = (names[which.0 % names.size], repeats[which.1 % repeats.size])
+  labels = Part.all.filter(part => list.any(it => it.part == part)).map(part => "{part.name}")
+  for (form, detail) in [
+    ("N # W", ""),
+    ("N, #, W", ""),
+    ("N - # - W", ""),
+    ("N (#) W", ""),
+    ("N # are W", ""),
+    ("N # W with Ann", " with Ann"),
+  ] {
+    line = form
+      .replace("N ", "{name} ")
+      .replace("N,", "{name},")
+      .replace(" W", " {when}")
+      .replace("#", in_words(list))
+    meant = Understood { name: name + detail, labels, rule: rule_of(when) }
+    expect (line, understood(line)) == (line, if labels.size == list.size { meant } else { none })
+  }
+}
+
+test "another time anywhere else in such a line is flagged" (first: Worded, second: Worded) {
+  parts = in_words([first, second])
+  for time in ["at 8am", "at 8pm", "at noon", "from 2 to 4pm"] {
+    for line in [
+      "pills {parts} daily {time}",
+      "pills {parts} {time} daily",
+      "{time}, pills {parts} daily",
+    ] {
+      expect (line, understood(line)) == (line, none)
+    }
+  }
+}
+
+test "anywhere else in a name, they're printed and give no time" (
+  first: Worded,
+  more: List<Worded>,
+  which: u8,
+) {
+  (parts, when) = (in_words([first] + more.first_items(3)), repeats[which % repeats.size])
+  for (line, name) in [
+    ("“pills {parts}” {when}", "pills {parts}"),
+    ("pills “{parts}” {when}", "pills {parts}"),
+    ("{parts} pills {when}", "{parts} pills"),
+    ("pills {parts} with food {when}", "pills {parts} with food"),
+    ("{parts} {when}", parts),
+    ("pills {in_words([first])} {when}", "pills {in_words([first])}"),
+    ("{when}, pills {parts}", "pills {parts}"),
+  ] {
+    printed = name[..1].upper_ascii() + name[1..]
+    expect (line, understood(line))
+      == (line, some(Understood { name: printed, labels: [], rule: rule_of(when) }))
+  }
+}
+
+test "so they are in the part of a name that goes on after the dates" {
+  expect said("pills daily with food morning and night, until March 3")
+    == "Pills with food morning and night: Every day. Not after March 3, 2027."
+}
