@@ -39,7 +39,7 @@ The proofs are about calls that return, and dates from 1970 to 2199. They don't 
 **The calendar never shows a time that she didn't give as a time.**
 - Proved: a line with no "at", "from", "am", "pm", "noon", "midday", "o'clock" or colon is given no time by the clock. Outside a list, figures are taken only by a mark of their own. An entry shows a time only if its line has it.
 - Proved: each time in a list that's accepted is a part of the day, or an hour with its am or pm. A line has from one to six entries a date, with no time or label twice. They have every time of its list, and are as many as any count from "twice" up.
-- Only tested: that the hour and minute are the ones she typed, which half of the day they're in, where a list begins and ends, which of its figures are marked, and that marked figures are accepted. [Times of day](#times-of-day) says what gives a time, and where that rule stops.
+- Only tested: that the hour and minute are the ones she typed, which half of the day they're in, where a list begins and ends, that parts of the day at the end of a name become one, which of its figures are marked, and that marked figures are accepted. [Times of day](#times-of-day) says what gives a time, and where that rule stops.
 
 **Moving one occurrence never shifts the later ones.**
 - Proved: moving, skipping or putting back one date leaves every other date of that line where it was. Rewording a line keeps its moves, and adding one keeps her others, though not an example that she has only moved or ticked.
@@ -116,7 +116,7 @@ A line may list up to six times, with commas or "and": `at 8am, 2pm and 8pm`, or
 
 A count, from `twice a day` to `6 times daily`, means every day unless the line has another repeat. Its entries have no time, and are labelled "1 of 3" and so on. If she lists times too, they're used, and a count that disagrees is flagged.
 
-A line that can be read with one time, or none, is read that way. So `morning and evening pills every day` and `pills morning and evening every day` keep those words in their names, and `pills every morning, at 8am` has one time.
+Apart from [parts of the day that end a name](#parts-of-the-day-that-end-a-name), a line that can be read with one time, or none, is read that way. So `morning and evening pills every day` keeps those words in its name, and `pills every morning, at 8am` has one time.
 
 - Each time in a list needs its mark, so `at 8am and 20` is flagged. The list's "at" serves figures that are written like its first, as in `at 08.00 and 20.00`. It also serves those with their own part of the day, as in `at 8am and 6 in the evening`, though not the 1 to 4 of `at 8am and 2 at night`, which may be a dose.
 - A part of the day, a comma, and an hour in that part might be one time or two. So `every morning and evening, at 8am and 8pm` is flagged. With "and", as in `every evening and at 10pm`, they're two.
@@ -124,6 +124,21 @@ A line that can be read with one time, or none, is read that way. So `morning an
 - "Once a day" disagrees with a list. `every 8 hours`, `2 - 3 times a day` and `at least twice a day` are flagged.
 
 **Skipping one time.** Moves, skips, exceptions and holiday shifts take a date with all its times. She can also skip one time alone, and put it back. That skip follows its date if the date moves, and counts whenever the line has that time or label. A date with every time skipped counts as skipped, for the next dates and for quiet days.
+
+### Parts of the day that end a name
+
+If the part of a name before the dates would end with two or more parts of the day, joined by commas or "and", they're the line's list of times, with their "in the" or "at". So `metformin morning and evening every day` is "Metformin", twice. A part that's there twice is flagged, and so is any other time in the line, even in `pills morning and evening at 8pm daily`. So is a name that's left hanging, as in `pills for morning and evening daily` and `pills mid-morning and evening daily`.
+
+Saved lines are read by this rule too, and keep their words, moves, skips and tick boxes.
+
+**Where this rule stops.** These keep the words in the name, and have one entry or square a day, so read what the page says back:
+- They're in quotation marks, or are the whole name, as in `morning and evening every day`.
+- More of the name follows them straight away: `pills morning and evening with food daily`, or `pills morning, evening and bedtime daily`.
+- No dates follow the name, as in `daily pills morning and evening`, or they're in the part that goes on after the dates, as in `pills daily with food morning and evening`. A start, an end or an exception counts as dates.
+- There's just one: `metformin in the morning every day`.
+- Something else is between them: `in the morning and the evening`, `2 in the morning and 1 at night`, `morning and late evening`, a bracket or a semicolon.
+
+It goes by the words, and not by the sense. With no comma, `pills morning afternoon and evening daily` is "Pills morning", twice, while `quiz night, afternoon and evening on Fridays` is "Quiz", three times.
 
 ## The tick chart
 

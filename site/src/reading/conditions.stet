@@ -67,7 +67,7 @@ fn is_weekday(word: Str) -> Bool {
 // In "on Thursdays at the hall, no meeting on Thanksgiving", the comma is the only sign.
 pub fn refuse_comma(reader: Reader, start: Int) {
   for at in start + 1..reader.at {
-    if not reader.line[reader.words[at - 1].to..reader.words[at].from].has(',') { continue }
+    if not reader.has_real_comma_before(at) { continue }
 
     // The "with" or "at" stays outside the quotation marks, since it's what joins the rest on.
     first = reader.words[start]

@@ -105,3 +105,27 @@ test "so they are in the part of a name that goes on after the dates" {
   expect said("pills daily with food morning and night, until March 3")
     == "Pills with food morning and night: Every day. Not after March 3, 2027."
 }
+
+test "a name's first part gives them up, whatever is before it and whatever follows the dates" {
+  twice = "Every day, in the morning and in the evening."
+  expect said("except Sundays, pills morning and evening daily")
+    == "Pills: {twice} Not on a Sunday."
+  expect said("morning and evening every day with food") == "With food: {twice}"
+  expect said("“pills at night” morning and evening daily") == "Pills at night: {twice}"
+}
+
+test "they're flagged where any other list would be" {
+  (line, flagged) = each(
+    ("pills at bedtime, morning and evening daily", "at bedtime"),
+    ("pills morning and evening once a day", "once a day"),
+    ("pills morning and evening every night", "morning and evening"),
+    ("pills for morning and evening daily", "for"),
+    ("pills mid-morning and evening daily", "mid-morning"),
+  )
+  expect said(line) == "?{flagged}"
+}
+
+test "only a comma or “and” joins them" {
+  name = each("Quiz night (afternoon)", "Coffee morning: evening", "Pills morning and the evening")
+  expect said("{name} on Fridays") == "{name}: Every Friday."
+}

@@ -24,7 +24,7 @@ fn start_of(reader: Reader, at: Int) -> Int {
 }
 
 // In "bins are every Tuesday", the verb only joins the name to its dates.
-fn without_verb(reader: Reader, places: [Int]) -> [Int] {
+pub fn without_verb(reader: Reader, places: [Int]) -> [Int] {
   last = places.last() else return places
   word = reader.words[last]
 

@@ -21,6 +21,8 @@ pub data Reader {
   exceptions_from: Day,
   // Whether the line may have several times a day.
   allows_several: Bool = false,
+  // Where some parts of the day begin that are a list of times, and not the end of the name.
+  parts_at: Int? = none,
   // The dates that this wording uses, which replace the context's when the line is saved.
   settled: Settled = Map(),
 }
@@ -36,6 +38,12 @@ pub fn Reader.is_done(self) -> Bool { @at >= @words.size }
 pub fn Reader.peek(self, ahead: Int = 0) -> Text { @words.get(@at + ahead)?.text else "" }
 
 pub fn Reader.follows_comma(self) -> Bool { @words.get(@at)?.follows_comma else false }
+
+// `follows_comma` also takes a bracket, a colon and the like for one.
+pub fn Reader.has_real_comma_before(self, at: Int) -> Bool {
+  (some(before), some(word)) = (@words.get(at - 1), @words.get(at)) else return false
+  @line[before.to..word.from].has(',')
+}
 
 // Unlike the dash in "3-7" or "check-up", this kind may only set one part of a line off from
 // another.

@@ -23,6 +23,8 @@ pub type Reminder {
   // A length gives the rule a first day too, but only a start that she names sets the beat.
   pub readonly names_start: Bool,
   pub readonly settled: Settled,
+  // If the name ends with parts of the day, this says where, and the line has to be read again.
+  parts_at: Int?,
 }
   claim slots.are_sound(@slots)
 
@@ -34,9 +36,11 @@ pub fn read(line: Str, context: Context) -> Reading {
     any word in words.split(line) { times.is_mark(word) }
   }
 
-  // A line that can be read with one time, or none, is never read with more.
+  // A line that can be read with one time, or none, is only read with more if its name would end
+  // with parts of the day.
   claim if line.char_count() <= most_letters
-      and read_with(Reader(line, context)) is :understood(simple) {
+      and read_with(Reader(line, context)) is :understood(simple)
+      and simple.parts_at is none {
     result is :understood(reminder) and reminder == simple
   }
 
@@ -44,14 +48,19 @@ pub fn read(line: Str, context: Context) -> Reading {
     return :flagged(Problem { from: 0, to: 0, message: "That’s too long for one line." })
   }
 
-  // One time is tried first, so "pills morning and evening every day" keeps its whole name.
-  reader = Reader(line, context)
-  simple = read_with(reader)
-  if simple is :understood(_) {
-    simple
-  } else {
-    read_with(Reader { ..reader, allows_several: true })
+  // One time is tried first, so "pills morning and evening with food daily" keeps its whole name.
+  var reader = Reader(line, context), reading = read_with(reader)
+  if reading is :flagged(_) {
+    reader.allows_several = true
+    reading = read_with(reader)
   }
+
+  // Only a whole reading shows where the name ends and the dates begin.
+  if reading is :understood(reminder) and reminder.parts_at is some(parts_at) {
+    return read_with(Reader { ..reader, parts_at })
+  }
+
+  reading
 }
 
 fn read_with(fresh: Reader) -> Reading {
@@ -86,7 +95,7 @@ fn read_reminder(edit reader: Reader) -> Reminder {
     any word in reader.words { times.is_mark(word) }
   }
 
-  var when = Timing {}, in_name = List<Int>()
+  var when = Timing {}, in_name = List<Int>(), dates_at: Int? = none
   spec var clauses = List<(Int, Int)>()
   spec line_words = reader.words
   while not reader.is_done() {
@@ -104,6 +113,7 @@ fn read_reminder(edit reader: Reader) -> Reminder {
       spec clauses = if is_taken { clauses + [(start, reader.at)] } else { clauses }
       if not is_taken { fail said_twice(reader, start) }
       if not has_name { edges.check_before_name(reader) }
+      if has_name and clause is not :time(_) | :listed(_) { dates_at = dates_at else start }
     } else if not has_name and reader.peek() is not "and" | "but" {
       if reader.peek() == "-" { reader.at += 1 } else { in_name = names.read_name(edit reader) }
     } else if is_detail_next(reader) {
@@ -140,7 +150,22 @@ fn read_reminder(edit reader: Reader) -> Reminder {
   prove when.is_met_by(day_slots)
   is_daily = when.has_repeat() and rule.pattern.is_every_day()
   names_start = when.first is not none
-  Reminder { name, slots: day_slots, rule, is_daily, names_start, settled: reader.settled }
+  printed = printed_name.without_verb(reader, in_name)
+  parts_at = if dates_at is some(at) {
+    time_lists.parts_ending_name(copy reader, printed, at)
+  } else {
+    none
+  }
+
+  Reminder {
+    name,
+    slots: day_slots,
+    rule,
+    is_daily,
+    names_start,
+    settled: reader.settled,
+    parts_at,
+  }
 }
 
 fn read_clause(edit reader: Reader, has_name: Bool) -> Clause? {

@@ -39,22 +39,24 @@ pub fn read_list(edit reader: Reader, could_be_name: Bool) -> Listed? {
     }
   }
 
-  if not reader.allows_several { return none }
   start = reader.at
-  var items: List<Item> = [try read_item(edit reader, [])]
-
-  // One too many is enough to flag, and a name is looked at from each of its words.
-  while items.size <= most_a_day
-      and reader.attempt((edit it) => read_joined(edit it, items)) is some(next) {
-    invariant every item in items { item.meaning.is_marked(reader) }
-
-    items.push(next)
+  ends_name = reader.parts_at == start
+  items = try if ends_name {
+    read_parts(edit reader)
+  } else {
+    read_items(edit reader, could_be_name)
   }
 
-  if not is_list(items) or (could_be_name and is_name(reader, items)) { return none }
-
   var found = List<Time>()
-  for item in items {
+  for at, item in items {
+    invariant found.size == at and found.all_distinct(time => time)
+    invariant every time in found {
+      time is :during(_)
+        or (time is :at(clock)
+          and clock.half is not none
+          and any word in reader.words { times.is_mark(word) })
+    }
+
     reader.at = item.to
     time = item.known_time(reader, items)
     if found.has(time) {
@@ -69,7 +71,74 @@ pub fn read_list(edit reader: Reader, could_be_name: Bool) -> Listed? {
   }
 
   refuse_hour_of_part(reader, items, found)
-  Listed { times: found, place: reader.problem(start, "") }
+  place = reader.problem(start, "")
+
+  // In "walks morning and evening are on Mondays", the verb only joins the name to its dates.
+  if ends_name { reader.accept("is|are|- is|- are") }
+  Listed { times: found, place }
+}
+
+fn read_items(edit reader: Reader, could_be_name: Bool) -> List<Item>? {
+  claim if succeeds and result is some(items) {
+    not items.is_empty() and every item in items { item.meaning.is_marked(reader) }
+  }
+
+  if not reader.allows_several { return none }
+  var items: List<Item> = [try read_item(edit reader, [])]
+
+  // One too many is enough to flag, and a name is looked at from each of its words.
+  while items.size <= most_a_day
+      and reader.attempt((edit it) => read_joined(edit it, items)) is some(next) {
+    invariant every item in items { item.meaning.is_marked(reader) }
+
+    items.push(next)
+  }
+
+  if not is_list(items) or (could_be_name and is_name(reader, items)) { none } else { items }
+}
+
+// Where they begin, if the name ends with two or more parts of the day before the dates at
+// `dates_at`, and they aren't the whole of it. `name` has the places of its words.
+pub fn parts_ending_name(take ahead: Reader, name: [Int], dates_at: Int) -> Int? {
+  before_dates = name.filter(at => at < dates_at)
+  end = (try before_dates.last()) + 1
+  for from in before_dates {
+    ahead.at = from
+    if read_parts(edit ahead) is none or ahead.at != end { continue }
+    return if end - from == name.size { none } else { from }
+  }
+
+  none
+}
+
+// Two or more parts of the day. Any "at bedtime" before them is gathered too, to be flagged.
+fn read_parts(edit reader: Reader) -> List<Item>? {
+  claim if result is some(items) {
+    items.size >= 2 and every item in items { item.meaning is :time(:during(_)) | :vague }
+  }
+
+  var items: List<Item> = [try read_part(edit reader, false)]
+  while reader.attempt(read_joined_part) is some(next) { items.push(next) }
+  [.., one, other] = items else return none
+  if (one.meaning, other.meaning) is (:time(_), :time(_)) { items } else { none }
+}
+
+// The bracket in "quiz night (afternoon)" joins nothing.
+fn read_joined_part(edit reader: Reader) -> Item? {
+  follows_and = reader.accept("and")
+  if not follows_and and not reader.has_real_comma_before(reader.at) { return none }
+  read_part(edit reader, follows_and)
+}
+
+fn read_part(edit reader: Reader, follows_and: Bool) -> Item? {
+  from = reader.at
+  meaning: Meaning = if accept_vague_time(edit reader) {
+    :vague
+  } else {
+    :time(:during(try times.read_part(edit reader)))
+  }
+
+  Item { meaning, from, to: reader.at, follows_and }
 }
 
 // "Every morning, at 8am" is one time, and so is "in room 6, 2pm".

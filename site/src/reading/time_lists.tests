@@ -77,7 +77,8 @@ test "a name keeps its words beside a list" {
 
 test "a line that can be read with one time, or none, still is" {
   expect said("morning and evening pills every day") == "Morning and evening pills: Every day."
-  expect said("pills morning and evening every day") == "Pills morning and evening: Every day."
+  expect said("pills morning and evening with food every day")
+    == "Pills morning and evening with food: Every day."
   expect said("pills every morning, at 8am") == "Pills: Every day, at 8 am."
   expect said("coffee morning, 2pm on Fridays") == "Coffee morning: Every Friday, at 2 pm."
   expect said("pills every morning, at 8am exept Sundays") == "?exept"

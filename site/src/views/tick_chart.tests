@@ -319,7 +319,8 @@ test "they each have an entry in the boxes too" {
   tab = open_with(["nurse morning and evening on Mondays"])
   expect days_with(tab, "Nurse") == [4, 11, 18, 25]
   for day in [4, 11, 18, 25] {
-    expect in_january(tab, day) == ["Nurse, morning", "Nurse, evening"]
+    holidays: List<Text> = if day == 18 { ["M. L. King Day"] } else { [] }
+    expect in_january(tab, day) == ["Nurse, morning", "Nurse, evening"] + holidays
   }
 }
 
