@@ -131,7 +131,7 @@ If the part of a name before the dates would end with two or more parts of the d
 
 Saved lines are read by this rule too, and keep their words, moves, skips and tick boxes.
 
-**Where this rule stops.** These keep the words in the name, and have one entry or square a day, so read what the page says back:
+**Where this rule stops.** In these the words stay in the name, and give no extra entry or square, so read what the page says back:
 - They're in quotation marks, or are the whole name, as in `morning and evening every day`.
 - More of the name follows them straight away: `pills morning and evening with food daily`, or `pills morning, evening and bedtime daily`.
 - No dates follow the name, as in `daily pills morning and evening`, or they're in the part that goes on after the dates, as in `pills daily with food morning and evening`. A start, an end or an exception counts as dates.
@@ -201,7 +201,7 @@ The owner has settled these:
 
 The rest are the page's own choices:
 - "Every other Tuesday" counts from the first one on or after the day that it's written, and a button counts from a week later. With no start and no length, a line fills earlier days too, even if it has an end.
-- A line with a length and no start begins on the day that the length was first typed, and both ends are said back. That day doesn't set the beat of "every other", and it doesn't say which days: `haircut every 6 weeks for a year` is still asked for its first date. Saved lines are read this way too. A move from before that day to after the end is then off the calendar, and its line says so.
+- A line with a length and no start begins on the day that the length was first typed, and both ends are said back. That day doesn't set the beat of "every other" or "quarterly", and it doesn't say which days, so `haircut every 6 weeks for a year` is asked for its first date. Saved lines are read this way too. A saved move from before that day only shows if its new day is one that the line allows. If a coming one doesn't, its line says that it has gone.
 - "Tomorrow" and "March 3" are fixed when they're typed, and keep that meaning when the line is reworded. So they do when a flagged line is mended, unless she types a new date into it, and then they're read from that day. With no year, a date is the next one, though a start may be up to 60 days back. An end or an exception is the next one once the line has begun, and an exception may also name the days before that to which a holiday could shift it. An end that would then be a year or more after the start is flagged.
 - The 31st falls on the last day of a shorter month.
 - A line that could only be applied in part is flagged: a named date with an end (`trip on June 3 for 2 weeks`), "every" with a weekday and one date (`every Tuesday, March 2`), "except from" with no end, and a run whose bare last number is earlier in the month than its start (`tomorrow until 5`, typed on the 8th).
