@@ -8,6 +8,7 @@ Type a line, such as `bins every other Tuesday, a day later after a holiday` or 
 
 - **Touch an entry** to find its sentence. There you can move or skip that one date, or change the words.
 - **Several times a day** go in one line, as in `pills every day at 8am and 8pm` or `eye drops three times a day`. Touch one to skip it alone.
+- **A course** ends after so many dates, as in `physio on Mondays for 6 sessions` or `physio for 6 Mondays`. The page says which is the last.
 - **Daily routines** go on a tick chart after the calendar, with a square to tick by pen for each. Any line's **On the tick chart** puts it there, or takes it off.
 - **A− and A+** set the letters of the page and the printout, from 16 to 28 point.
 - **Print** on A4 or US Letter, on its side and at 100%. The month takes one sheet, or two from 24 point up. The list for crowded days follows it, and the tick chart starts a new sheet.
@@ -67,6 +68,8 @@ The proofs are about calls that return, and dates from 1970 to 2199. They don't 
 **A line with a length has no date outside it, unless a holiday shifts it there or she moves it there.**
 - Proved: a length of days or weeks gives a line a start and an end that take in just that many days. With no start of her own, it begins on the day that's saved for it. The rules above for a start and an end then apply.
 - Only tested: reading the length, how many days a length of months or years has, and that the saved day is the one on which she first gave a length, and stays put through rewording.
+
+**A course that she adds has just as many dates as she asked for.**
 
 **The next dates agree with the calendar.**
 - Proved: each is on the calendar on that day, and they're in order, once each. None in the next ten years is left out, unless the list is full of dates that are no later.
@@ -140,6 +143,21 @@ Saved lines are read by this rule too, and keep their words, moves, skips and ti
 
 It goes by the words, and not by the sense. With no comma, `pills morning afternoon and evening daily` is "Pills morning", twice, while `quiz night, afternoon and evening on Fridays` is "Quiz", three times.
 
+## Courses
+
+A repeating line may have `for 6 sessions` or `for 6 visits` wherever it could have a length. `For 6 Mondays`, with any of the seven days, means `on Mondays for 6 sessions`. The number is from 2 to 99 in figures, or up to twelve in words.
+
+- The course is the line's first so many dates. They're counted from its start, or else from the day that it was first given a course or a length. Rewording doesn't restart it.
+- A date that its exceptions or its months leave out doesn't count, so the course runs on. A date that a holiday shifts counts once, even if it lands on another of them, or before the start. The course is counted again if she changes her holidays.
+- The page says back the number and the last date, before she adds the line and afterwards.
+- A number out of range is flagged with advice. So is a course with an end, a length, named dates or several times a day, and one that can't have all its dates by the end of 2199, as in `for 6 Mondays except Mondays`. With no repeat, she's asked when it is.
+
+**Moving and skipping.** These never change another date, so one that she skips by hand isn't made up. To make it up, she can move it, or name it after "except". An entry that she moved stays even if new words leave out the day that it came from, and is then an extra one. If her changes alter the number or the last date, the line says what they are now.
+
+**Where this rule stops.**
+- Other wordings aren't courses. `6 times`, `for 20 doses`, `for 6 weekdays`, `for 6 Monday mornings`, `for 6 Mondays and Thursdays` and `table for 2, Fridays` are flagged. `physio, 6 sessions, on Mondays` and `physio for the next 6 sessions on Mondays` keep those words in the name, and never end.
+- It goes by the words, and not by the sense, so `dinner for 2 Fridays` is "Dinner", twice. Quotation marks keep the words in the name.
+
 ## The tick chart
 
 A line starts on the chart if it repeats every day, whatever its limits and exceptions, unless it's a visit or outing. Named dates start in the boxes, even as `every day June 3-7`, and so does a bare `from June 3 to June 7`. `every day from June 3 to June 7` starts on the chart. Her own choice wins, and lasts through rewording. Choices and skips are saved, go in the spare copy, and can be undone.
@@ -156,10 +174,10 @@ A line starts on the chart if it repeats every day, whatever its limits and exce
 A line's name is whatever isn't read as a date, a time, an exception or a limit. Outside quotation marks, a line is flagged if its name would hold:
 - "skip", "skipping", "through", "thru", "during", "since", "beginning" or "ending".
 - a season after "this", "next" or "all", with or without "the". The seasons are spring, summer, autumn, fall and winter, and also Christmas, Easter and term.
-- a count, in figures or words, straight after "for" or straight before a day of the week, as in `physio for 6 Mondays` or `club 1 and 3 Mondays`. "Weekdays" and "weekends" are days of the week too.
+- a count, in figures or words, straight after "for" or straight before a day of the week, as in `pills for 20 doses daily` or `club 1 and 3 Mondays`. "Weekdays" and "weekends" are days of the week too.
 - a comma, in the part of a name that goes on after the dates with "with" or "at", as in `club on Thursdays at the hall, no meeting on Thanksgiving`.
 
-The flag marks the words, says what to write instead, and has a button to put them in quotation marks, which keep any words in a name. Words that can be applied still are, as in `choir on Thursdays at the hall, skip March 11`, `physio on Mondays for 6 weeks` and `swim at 9 Mondays`. A saved line that these rules catch keeps its words and its moves, and is flagged like any other.
+The flag marks the words, says what to write instead, and has a button to put them in quotation marks, which keep any words in a name. Words that can be applied still are, as in `choir on Thursdays at the hall, skip March 11`, `physio on Mondays for 6 weeks`, `physio for 6 Mondays` and `swim at 9 Mondays`. A saved line that these rules catch keeps its words and its moves, and is flagged like any other.
 
 **Where these rules stop.** The page can't know every condition in English. These lines are accepted, with the condition printed and not applied, so read what the page says back:
 - Other words: `fish in Lent on Fridays`, `swim alt Tuesdays`, `swim no Sundays`, or `swim on Mondays at the lido this June`.
@@ -200,7 +218,7 @@ The owner has settled these:
 - "Quarterly" or "every 6 months", with its months named, counts from its first day in one of them, on or after its start or else the day that it's written. A named month that's off that beat has no date.
 
 The rest are the page's own choices:
-- "Every other Tuesday" counts from the first one on or after the day that it's written, and a button counts from a week later. With no start and no length, a line fills earlier days too, even if it has an end.
+- "Every other Tuesday" counts from the first one on or after the day that it's written, and a button counts from a week later. With no start, length or course, a line fills earlier days too, even if it has an end.
 - A line with a length and no start begins on the day that the length was first typed, and both ends are said back. That day doesn't set the beat of "every other" or "quarterly", and it doesn't say which days, so `haircut every 6 weeks for a year` is asked for its first date. Saved lines are read this way too. A saved move from before that day only shows if its new day is one that the line allows. If a coming one doesn't, its line says that it has gone.
 - "Tomorrow" and "March 3" are fixed when they're typed, and keep that meaning when the line is reworded. So they do when a flagged line is mended, unless she types a new date into it, and then they're read from that day. With no year, a date is the next one, though a start may be up to 60 days back. An end or an exception is the next one once the line has begun, and an exception may also name the days before that to which a holiday could shift it. An end that would then be a year or more after the start is flagged.
 - The 31st falls on the last day of a shorter month.
