@@ -27,13 +27,13 @@ pub data Entry { line_id: u32, usual: Day, slot: Slot, text: Text, kind: Kind, i
 
 pub fn plan_for(line_id: u32, line: Line, holidays: Holidays) -> Plan? {
   // A flagged line has no plan, and any other has the whole of its rule.
-  claim match line.reading() {
+  claim match line.reading(holidays) {
     :flagged(_) => result is none
     :understood(reminder) => result is some(plan) and plan.schedule.rule == reminder.rule
   }
 
   // Its days go by her holidays, moves and skips, under the name and the times that were read.
-  claim if result is some(plan) and line.reading() is :understood(reminder) {
+  claim if result is some(plan) and line.reading(holidays) is :understood(reminder) {
     plan.line_id == line_id
       and plan.name == reminder.name
       and plan.slots == reminder.slots
@@ -46,7 +46,7 @@ pub fn plan_for(line_id: u32, line: Line, holidays: Holidays) -> Plan? {
   }
 
   // A time is due on its date's day unless she has skipped that very time of that very date.
-  claim if result is some(plan) and line.reading() is :understood(reminder) {
+  claim if result is some(plan) and line.reading(holidays) is :understood(reminder) {
     every usual: CalendarDay, slot: Slot, day: Day {
       plan.is_due(usual, slot, day)
         == (line.schedule(reminder.rule, holidays).day_for(usual) == day
@@ -57,7 +57,7 @@ pub fn plan_for(line_id: u32, line: Line, holidays: Holidays) -> Plan? {
 
   // Left to itself, a line is on the chart just if it's daily, and isn't a visit.
   claim if result is some(plan)
-      and line.reading() is :understood(reminder)
+      and line.reading(holidays) is :understood(reminder)
       and line.chose_chart is none {
     plan.is_on_chart == (reminder.is_daily and plan.kind != :visit)
   }
@@ -66,7 +66,7 @@ pub fn plan_for(line_id: u32, line: Line, holidays: Holidays) -> Plan? {
   claim if result is some(plan) and line.chose_chart is some(chosen) { plan.is_on_chart == chosen }
   claim if result is some(plan) and line.kind is some(chosen) { plan.kind == chosen }
 
-  :understood(reminder) = line.reading() else return none
+  :understood(reminder) = line.reading(holidays) else return none
   Plan {
     line_id,
     name: reminder.name,

@@ -46,7 +46,9 @@ pub fn Line.new(text: Str, today: CalendarDay) -> Line {
   Line { text, context: Context { today, counted_from: today } }.with_dates_settled()
 }
 
-pub fn Line.reading(self) -> Reading { sentence.read(@text, @context) }
+pub fn Line.reading(self, holidays: Holidays) -> Reading {
+  sentence.read(@text, @context, holidays)
+}
 
 pub fn Line.kind_for(self, reminder: Reminder) -> Kind { @kind else kinds.guess(reminder.name) }
 
@@ -84,13 +86,13 @@ pub fn Line.reworded(take self, text: Str, today: CalendarDay) -> Line {
 // A flagged line's dates can't be settled, so it keeps its own day unless she gives it a new date.
 fn Line.is_only_mended_by(self, text: Str) -> Bool {
   is_too_long = max(@text.char_count(), text.char_count()) > sentence.most_letters
-  if is_too_long or @reading() is :understood(_) { return false }
+  if is_too_long or sentence.settled_dates(@text, @context) is not none { return false }
   known = dates.loose_parts(@text, @context)
   dates.loose_parts(text, @context).all(part => known.has(part))
 }
 
 fn Line.with_dates_settled(take self) -> Line {
-  if @reading() is :understood(reminder) { @context.settled = reminder.settled }
+  if sentence.settled_dates(@text, @context) is some(settled) { @context.settled = settled }
   self
 }
 
@@ -100,8 +102,8 @@ pub fn Line.change_one(edit self, usual: CalendarDay, change: Change?) {
   claim identical(self, Line { ..old self, changes: @changes })
 
   // Every other occurrence stays exactly where it was, whatever the holidays are.
-  claim if (old self).reading() is :understood(reminder) {
-    every holidays: Holidays, other: CalendarDay {
+  claim every holidays: Holidays, other: CalendarDay {
+    if (old self).reading(holidays) is :understood(reminder) {
       other == usual
         or @schedule(reminder.rule, holidays).day_for(other)
           == (old self).schedule(reminder.rule, holidays).day_for(other)

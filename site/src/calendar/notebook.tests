@@ -1,7 +1,7 @@
 import ../rules/helpers { day, today }
 
 fn next_two(line: Line, from: Str) -> Text {
-  :understood(reminder) = line.reading() else return "flagged"
+  :understood(reminder) = line.reading(Holidays {}) else return "flagged"
   next = line.schedule(reminder.rule, Holidays {}).upcoming(day(from), 2)
   next.map(it => days.with_year(it.day)).join("; ")
 }
@@ -37,8 +37,8 @@ type DaysLater = Int where 0 <= it <= 800
 test "a new name changes no date, however and whenever the line was saved" (later: DaysLater) {
   for when in ["tomorrow", "14 to 21 June", "daily for 2 weeks", "daily from Friday until 19 May"] {
     for saved in [Line("20 mg {when}", today), kept_to_fix_later("20 mg {when}")] {
-      :understood(before) = saved.reading() else panic("the line is understood")
-      reading = saved.reworded("statin {when}", today + later).reading()
+      :understood(before) = saved.reading(Holidays {}) else panic("the line is understood")
+      reading = saved.reworded("statin {when}", today + later).reading(Holidays {})
       expect reading is :understood(after) and after.rule == before.rule
     }
   }
@@ -52,7 +52,7 @@ test "she can pick the other weeks" {
 
 test "her first line replaces the examples, but not one that she has reworded" {
   var notebook = with_examples(today, Holidays {})
-  expect notebook.lines.all((_, line) => line.reading() is :understood(_))
+  expect notebook.lines.all((_, line) => line.reading(Holidays {}) is :understood(_))
   if edit notebook.lines.get(1) is some(line) { line = line.reworded("bins on Mondays", today) }
   _ = notebook.add(Line("tea tomorrow", today))
   expect notebook.lines.values().map(line => line.text) == ["bins on Mondays", "tea tomorrow"]
@@ -77,22 +77,23 @@ test "a line that's mended on any later day reads as if she had typed it rightly
     "on Mondays from Friday until 19 May",
     "daily starting September 2 except February 17",
   )
-  meant = Line("drops {when} at 10", today).reading()
+  meant = Line("drops {when} at 10", today).reading(Holidays {})
   for slip in ["drops {when} 10.00", "drops maybe {when} at 10", "{when} at 10"] {
     kept = Line(slip, today)
-    expect meant is :understood(_) and kept.reading() is :flagged(_)
+    expect meant is :understood(_) and kept.reading(Holidays {}) is :flagged(_)
     still_wrong = kept.reworded("{slip} or so", today + later / 2)
     for line in [kept, still_wrong] {
-      expect line.reworded("drops {when} at 10", today + later).reading() == meant
+      expect line.reworded("drops {when} at 10", today + later).reading(Holidays {}) == meant
     }
   }
 }
 
 test "a date that she adds while mending is read from that day" (later: DaysLater) {
   for text in ["tea tomorrow", "tea this Friday", "tea on March 3", "tea on Fridays for 2 weeks"] {
-    :understood(meant) = Line(text, today + later).reading() else panic("it's understood")
+    :understood(meant) =
+      Line(text, today + later).reading(Holidays {}) else panic("it's understood")
     for slip in ["tea", "tea on Friday"] {
-      mended = Line(slip, today).reworded(text, today + later).reading()
+      mended = Line(slip, today).reworded(text, today + later).reading(Holidays {})
       expect mended is :understood(found) and found.settled == meant.settled
     }
   }

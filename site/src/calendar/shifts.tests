@@ -48,6 +48,7 @@ test "a length's first day is a start like any other" {
   )
   typed = today + 10
   (implied, named) = (Line("cleaner {when}", typed), Line("cleaner starting today {when}", typed))
-  (:understood(a), :understood(b)) = (implied.reading(), named.reading()) else panic("it's flagged")
+  (:understood(a), :understood(b)) =
+    (implied.reading(Holidays {}), named.reading(Holidays {})) else panic("it's flagged")
   expect a.rule == b.rule
 }

@@ -79,7 +79,7 @@ fn expect_every_word_to_count(form: Str) {
 
   // Once it's saved, it's read with its dates as they were settled, and has to mean the same.
   saved = Context { today, counted_from: today, settled: reminder.settled }
-  expect sentence.read(line, saved) == reading(line)
+  expect sentence.read(line, saved, Holidays {}) == reading(line)
 }
 
 test "if two clauses are accepted together, changing any word of them changes what's said back" {

@@ -11,7 +11,9 @@ pub const limiting_words: List<Text> = [
 ]
 
 const how_to_limit = "give the dates, as in “except November 25” or “until June 4”"
-const how_to_count = "write it like “on Mondays for 6 weeks” or “the first and third Monday”"
+
+const how_to_count =
+  "write it like “on Mondays for 6 weeks”, “for 6 sessions” or “the first and third Monday”"
 
 pub fn refuse_in_name(take reader: Reader, start: Int) {
   claim if succeeds {

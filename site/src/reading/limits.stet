@@ -1,5 +1,6 @@
 // Reads when a reminder starts and ends, and which months it's kept to.
 import ../rules/days { Day, Month, Span }
+import ./bookings { Booking }
 import ./dates { Date }
 import ./lists
 import ./reader { Reader }
@@ -11,7 +12,7 @@ import ./vocabulary
 const days_looked_back = 60
 const a_year = Length { count: 1, unit: :year }
 
-pub type Limit = start(Day) | end(End) | between(Span) | only_in(List<Month>)
+pub type Limit = start(Day) | end(End) | between(Span) | only_in(List<Month>) | course(Booking)
 
 // An end can't be worked out until the start is known.
 pub type End = on(Date) | after(Length)
@@ -51,6 +52,7 @@ fn read_start(edit reader: Reader) -> Limit? {
 }
 
 fn read_end(edit reader: Reader) -> Limit? {
+  if reader.attempt(bookings.read_booking) is some(booking) { return :course(booking) }
   if reader.peek() == "for" { return :end(:after(try read_how_long(edit reader))) }
   if not reader.accept("until|till|through|ending") { return none }
   :end(:on(try read_boundary(edit reader)))
@@ -116,7 +118,7 @@ pub spec fn lasts(first: Day, last: Day, length: Length) -> Bool {
   }
 }
 
-// With no start, a length is counted from the day that it was typed.
+// With no start, a length or a course is counted from the day that it was typed.
 pub fn counted_from(edit reader: Reader, first: Day?) -> Day {
   first else reader.settle("for", reader.context.today)
 }

@@ -133,7 +133,8 @@ test "a number of times isn't taken as part of a name" {
   (line, flagged) = each(
     ("physio for 6 Mondays", "for 6"),
     ("physio for the next six Mondays", "six Mondays"),
-    ("physio on Mondays at the clinic for 6 sessions", "for 6"),
+    ("physio on Mondays at the clinic for 6 sessions", "for 6 sessions"),
+    ("physio on Mondays at the clinic for 6 doses", "for 6"),
     ("physio on Mondays at the clinic for a dozen sessions", "for a dozen"),
     ("club 1 and 3 Mondays", "3 Mondays"),
     ("club 1/3 Mondays", "1/3 Mondays"),
@@ -183,8 +184,14 @@ const counts_in_words: List<Str> = """
     .list()
   + ["a dozen", "a hundred", "two thousand"]
 
+// These numbers make a course, and bookings.tests expects them to be applied.
+fn is_for_a_course(count: Str) -> Bool {
+  count.to_int() is some(2..=99) or counts_in_words[2..=12].has(count)
+}
+
 fn expect_never_ignored(count: Str) {
-  expect_never_in_a_name("for {count} sessions")
+  expect_never_in_a_name("for {count} doses")
+  if not is_for_a_course(count) { expect_never_in_a_name("for {count} sessions") }
   for on_days in ["Mondays", "Tue and Thu", "Sundays at 3", "Friday March 5", "weekends"] {
     for name in ["physio", "physio for", "physio, the next", "club 1 and"] {
       expect name_of("{name} {count} {on_days}").starts_with("?")

@@ -2,13 +2,15 @@
 // so they say what the calendar will really do.
 import ../rules/days { Day, Month, Span, Weekday }
 import ../rules/pattern { MonthDay, Pattern }
-import ../rules/rule { Exception, HolidayShift }
+import ../rules/rule { Exception, HolidayShift, Rule }
 import ../rules/schedule { Schedule }
 import ./sentence { Reminder }
 import ./slots { Slot }
 
 pub fn restate(reminder: Reminder) -> List<Text> {
-  rule = reminder.rule.in_short()
+  // A course's end is said as its last date, which a holiday may have shifted.
+  last = if reminder.course is none { reminder.rule.last } else { none }
+  rule = Rule { ..reminder.rule, last }.in_short()
   var sentences: List<Text> = ["{how_often(rule.pattern)}{times_of_day(reminder.slots)}."]
   if has_late_date(rule.pattern) {
     sentences.push("If the month is too short, on its last day.")
@@ -19,7 +21,16 @@ pub fn restate(reminder: Reminder) -> List<Text> {
   if rule.last is some(day) { sentences.push("Not after {days.with_year(day)}.") }
   for exception in rule.exceptions { sentences.push("Not {left_out(exception)}.") }
   if rule.shift is some(shift) { sentences.push(holiday_shift(shift)) }
+  if reminder.course is some(course) {
+    sentences.push("It has {in_all(course.map(it => it.day))}.")
+  }
+
   sentences
+}
+
+fn in_all(course: [Day]) -> Text {
+  last = course.max() else return "no dates"
+  "{course.size.with_noun("date", "dates")} in all, ending on {days.in_full(last)}"
 }
 
 // Why an occurrence isn't on its usual day, if it isn't.

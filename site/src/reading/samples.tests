@@ -1,12 +1,15 @@
 // What the tests of whole lines have in common. Lines are typed on Friday, January 8, 2027.
 import ../rules/helpers { day }
+import ../rules/holidays { Holidays }
 import ./reader { Context }
 import ./restating
 import ./sentence { Reading }
 
 pub const today = day("2027-01-08")
 
-pub fn reading(line: Str) -> Reading { sentence.read(line, Context { today, counted_from: today }) }
+pub fn reading(line: Str) -> Reading {
+  sentence.read(line, Context { today, counted_from: today }, Holidays {})
+}
 
 // The name and all that's said back, or else the words that were flagged.
 pub fn said(line: Str) -> Text {

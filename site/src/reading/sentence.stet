@@ -1,6 +1,10 @@
 // Reads a whole line. It's either understood to the last word or flagged, and a flagged reading has
 // no rule in it, so there's nothing that could be applied in part.
+import ../rules/course
+import ../rules/holidays { Holidays }
 import ../rules/rule { Rule }
+import ../rules/schedule { Occurrence }
+import ./bookings { Booked }
 import ./conditions
 import ./edges
 import ./names
@@ -25,13 +29,38 @@ pub type Reminder {
   pub readonly settled: Settled,
   // If the name ends with parts of the day, this says where, and the line has to be read again.
   parts_at: Int?,
+  // A course is first read as a number, and is then given its dates and its end.
+  booked: Booked?,
+  pub readonly course: List<Occurrence>? = none,
 }
   claim slots.are_sound(@slots)
 
 pub type Reading = understood(Reminder) | flagged(Problem)
 
-pub fn read(line: Str, context: Context) -> Reading {
+pub fn read(line: Str, context: Context, holidays: Holidays) -> Reading {
   // However many figures a line has, it gets no time of day unless something marks one.
+  claim if result is :understood(reminder) and slots.has_clock_time(reminder.slots) {
+    any word in words.split(line) { times.is_mark(word) }
+  }
+
+  // Her holidays make no difference to how any other line is read than a course.
+  claim if read_words(line, context) is not :understood(Reminder { booked: some(_), .. }) {
+    result == read_words(line, context)
+  }
+
+  reading = read_words(line, context)
+  :understood(reminder) = reading else return reading
+  booked = reminder.booked else return reading
+  found = course.of(reminder.rule, holidays, booked.count) else return :flagged(booked.cannot_end())
+  :understood(Reminder { ..reminder, rule: found.rule, course: found.dates })
+}
+
+// What a line's loose dates mean, if its words are understood. That doesn't depend on her holidays.
+pub fn settled_dates(line: Str, context: Context) -> Settled? {
+  if read_words(line, context) is :understood(reminder) { reminder.settled } else { none }
+}
+
+fn read_words(line: Str, context: Context) -> Reading {
   claim if result is :understood(reminder) and slots.has_clock_time(reminder.slots) {
     any word in words.split(line) { times.is_mark(word) }
   }
@@ -148,6 +177,9 @@ fn read_reminder(edit reader: Reader) -> Reminder {
 
   // So is any list of times, and any count.
   prove when.is_met_by(day_slots)
+
+  var booked: Booked? = none
+  if when.booking is some(booking) { booked = booking.checked(when, rule, day_slots, in_name) }
   is_daily = when.has_repeat() and rule.pattern.is_every_day()
   names_start = when.first is not none
   printed = printed_name.without_verb(reader, in_name)
@@ -165,6 +197,7 @@ fn read_reminder(edit reader: Reader) -> Reminder {
     names_start,
     settled: reader.settled,
     parts_at,
+    booked,
   }
 }
 

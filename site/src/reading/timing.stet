@@ -3,6 +3,7 @@
 import ../rules/days { Day, Month }
 import ../rules/pattern { Pattern }
 import ../rules/rule { Exception, HolidayShift, Rule }
+import ./bookings { Booking }
 import ./counts
 import ./exceptions
 import ./limits { End, Limit }
@@ -31,6 +32,7 @@ pub data Timing {
   only_in: List<Month>? = none,
   first: Day? = none,
   end: End? = none,
+  booking: Booking? = none,
   exceptions: List<Exception> = [],
   shift: HolidayShift? = none,
 }
@@ -85,6 +87,8 @@ pub fn Timing.add(edit self, clause: Clause) -> Bool {
       }
     :limit(:only_in(only_in)) => result == (before.only_in is none)
       and if result { self == Timing { ..before, only_in } }
+    :limit(:course(booking)) => result == (before.booking is none)
+      and if result { self == Timing { ..before, booking } }
     :how_often(how_often) => result == (before.how_often is none)
       and if result { self == Timing { ..before, how_often } }
     :which_days(which_days) => result == (before.which_days is none)
@@ -110,6 +114,7 @@ pub fn Timing.add(edit self, clause: Clause) -> Bool {
     :limit(:between(span)) =>
       fill(edit @first, span.first) and fill(edit @end, :on(:exact(span.last)))
     :limit(:only_in(months)) => fill(edit @only_in, months)
+    :limit(:course(booking)) => fill(edit @booking, booking)
     :time(time) => {
       @time = if @time is some(part) { part.narrowed_to(time) else return false } else { time }
       true
@@ -164,6 +169,7 @@ pub spec fn Timing.is_kept_to_length(self, rule: Rule) -> Bool {
   }
 }
 
+// A course has no end yet, since that depends on her holidays.
 pub fn Timing.rule(self, edit reader: Reader) -> Rule {
   claim if succeeds { result.exceptions == @exceptions and result.shift == @shift }
 
@@ -171,18 +177,23 @@ pub fn Timing.rule(self, edit reader: Reader) -> Rule {
   claim if succeeds {
     result.only_in == @only_in
       and (result.last is none) == (@end is none)
-      and if @first is not none or @end is not some(:after(_)) { result.first == @first }
+      and if @first is not none or (@end is not some(:after(_)) and @booking is none) {
+        result.first == @first
+      }
   }
 
-  // A length with no start begins on the day that's saved for it.
-  claim if succeeds and @first is none and @end is some(:after(_)) {
+  // A length or a course with no start begins on the day that's saved for it.
+  claim if succeeds and @first is none and (@end is some(:after(_)) or @booking is not none) {
     reader.settled.get("for") is some(day) and result.first == Int(day)
   }
 
   claim if succeeds { @is_kept_to_length(result) }
 
   var first = @first, last: Day? = none
-  if @end is some(:after(_)) { first = limits.counted_from(edit reader, @first) }
+  if @end is some(:after(_)) or @booking is not none {
+    first = limits.counted_from(edit reader, @first)
+  }
+
   if @end is some(end) { last = end.last_day(edit reader, first) }
   if (first, last) is (some(a), some(b)) and a > b {
     fail reader.problem(0, "This ends before it begins.")

@@ -18,7 +18,7 @@ type Ahead = Int where 0 <= it <= 300
 type DaysLater = Int where 0 <= it <= 1500
 
 fn reminder_of(line: Line) -> Reminder {
-  :understood(reminder) = line.reading() else panic("“{line.text}” is flagged")
+  :understood(reminder) = line.reading(Holidays {}) else panic("“{line.text}” is flagged")
   reminder
 }
 
@@ -72,7 +72,7 @@ test "a start and an end with no years are less than a year apart, or are flagge
   typed = today + later
   (first, last) = (typed + begins, typed + begins + length)
   text = "pills daily starting {days.short(first)}, ending {days.short(last)}"
-  match Line(text, typed).reading() {
+  match Line(text, typed).reading(Holidays {}) {
     :understood(reminder) => {
       :dates([span]) = reminder.rule.in_short().pattern else panic("it's a run of days")
       expect days.short(span.first) == days.short(first) and span.last - span.first < 366

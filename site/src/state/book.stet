@@ -35,7 +35,7 @@ pub live is_unsaved = @saved.has_failed
 pub live can_undo = @history.can_undo()
 
 pub fn add(line: Line) {
-  news = match line.reading() {
+  news = match line.reading(@current.holidays) {
     :understood(_) => "The line has been added."
     :flagged(_) => "Kept to fix later."
   }
@@ -83,7 +83,7 @@ pub fn count_from_a_week_later(id: u32) {
 pub fn change_one(id: u32, usual: CalendarDay, made: Change?) {
   var changed = copy (@current.lines.get(id) else return)
   changed.change_one(usual, made)
-  :understood(reminder) = changed.reading() else return
+  :understood(reminder) = changed.reading(@current.holidays) else return
   news = news_of_one(changed.schedule(reminder.rule, @current.holidays), usual)
   change_line(id, news, line => line.change_one(usual, made))
 }

@@ -29,7 +29,7 @@ view LineCard(id: u32, line: Line) {
   var is_editing = false
   var draft = ""
 
-  live reading = line.reading()
+  live reading = line.reading(book.current.holidays)
   live touched = if place.touched?.line_id == id { place.touched } else { none }
 
   fn start_editing() {

@@ -1,11 +1,14 @@
 import test_tabs
 import ../calendar/notebook { Line }
 import ../rules/helpers { today }
+import ../rules/holidays { Holidays }
 import ./steps { new_line, open }
 
 test "every line that's offered is understood, all year round" {
   for line in topics.flat_map(topic => topic.lines) {
-    for day in today..today + 366 by 5 { expect Line(line, day).reading() is :understood(_) }
+    for day in today..today + 366 by 5 {
+      expect Line(line, day).reading(Holidays {}) is :understood(_)
+    }
   }
 }
 

@@ -53,7 +53,7 @@ pub view LineForm(
   var paused_at = @text
 
   live line = before.reworded(@text.trim(), clock.today)
-  live reading = @line.reading()
+  live reading = @line.reading(book.current.holidays)
 
   task notice_a_pause {
     restart on @text

@@ -1,0 +1,104 @@
+// Reads how many dates a course is to have, as in "for 6 sessions".
+import ../rules/course { Sessions }
+import ../rules/rule { Rule }
+import ./reader { Problem, Reader }
+import ./slots { Slot }
+import ./timing { Timing }
+import ./vocabulary
+
+// Its words begin at `start`, and `count` is none if her number is out of range.
+pub data Booking { count: Sessions?, start: Int, place: Problem }
+
+// One that goes with the rest of its line.
+pub data Booked { count: Sessions, place: Problem }
+
+pub fn read_booking(edit reader: Reader) -> Booking? {
+  start = reader.at
+  if not reader.accept("for") or reader.follows_comma() { return none }
+  if not vocabulary.is_count(reader.peek()) { return none }
+  number = read_number(edit reader)
+  if reader.follows_comma() { return none }
+
+  // "For 1 session" is read so that she can be told what the number may be.
+  noun = if number == 1 and not reader.peek().ends_with("s") {
+    "{reader.peek()}s"
+  } else {
+    reader.peek()
+  }
+
+  if noun is not "sessions" | "visits" { return none }
+  reader.at += 1
+  place = reader.problem(start, "", fixes: ["“{reader.typed(start)}”"])
+  Booking { count: Sessions.of(number else 0), start, place }
+}
+
+// Moves past a count, and gives none for one such as "twenty-one" or "6-8" that can't be read.
+fn read_number(edit reader: Reader) -> Int? {
+  var number = vocabulary.count(reader.peek())
+  loop {
+    reader.at += 1
+    dashes = if reader.peek() == "-" { 1 } else { 0 }
+    if reader.follows_comma() or not vocabulary.is_count(reader.peek(ahead: dashes)) {
+      return number
+    }
+
+    reader.at += dashes
+    number = none
+  }
+}
+
+// `in_name` has the places of the name's words.
+pub fn Booking.checked(
+  self,
+  when: Timing,
+  rule: Rule,
+  day_slots: [Slot],
+  in_name: [Int],
+) -> Booked {
+  claim succeeds
+    == (@count is not none
+      and when.end is none
+      and rule.pattern is not :dates(_)
+      and day_slots.size <= 1)
+
+  claim if succeeds { @count == result.count }
+
+  // Anywhere but beside the name, quotation marks would only earn another flag.
+  place = if in_name.has(@start - 1) { copy @place } else { Problem { ..@place, fixes: [] } }
+  count = @count else fail advised(
+    place,
+    "A course can have from 2 to 99 dates. Give one number, in figures if it’s over twelve.",
+  )
+
+  if when.end is not none {
+    fail advised(place, "A course ends by itself. Leave out either this, or the end or the length.")
+  }
+
+  if rule.pattern is :dates(_) {
+    fail advised(
+      place,
+      "A course needs a repeat, and not named dates. Write it like “on Mondays for 6 sessions starting June 7”.",
+    )
+  }
+
+  if day_slots.size > 1 {
+    fail advised(
+      place,
+      "A course has just one time a day. Give each time its own line, or write a length, like “for 6 weeks”.",
+    )
+  }
+
+  Booked { count, place }
+}
+
+pub fn Booked.cannot_end(self) -> Problem {
+  advised(
+    @place,
+    "I can’t find {@count} dates for this before the calendar ends. Check what the line leaves out, or ask for fewer.",
+  )
+}
+
+fn advised(place: Problem, advice: Str) -> Problem {
+  or_else = " If it’s just part of the name, put it in quotation marks."
+  Problem { ..place, message: if place.fixes.is_empty() { advice } else { advice + or_else } }
+}
