@@ -1,13 +1,15 @@
-// Reads how many dates a course is to have, as in "for 6 sessions".
+// Reads how many dates a course is to have, as in "for 6 sessions" or "for 6 Mondays".
 import ../rules/course { Sessions }
 import ../rules/rule { Rule }
+import ./lists
 import ./reader { Problem, Reader }
+import ./repeats { Named, WhichDays }
 import ./slots { Slot }
 import ./timing { Timing }
 import ./vocabulary
 
 // Its words begin at `start`, and `count` is none if her number is out of range.
-pub data Booking { count: Sessions?, start: Int, place: Problem }
+pub data Booking { count: Sessions?, which_days: WhichDays?, start: Int, place: Problem }
 
 // One that goes with the rest of its line.
 pub data Booked { count: Sessions, place: Problem }
@@ -19,17 +21,22 @@ pub fn read_booking(edit reader: Reader) -> Booking? {
   number = read_number(edit reader)
   if reader.follows_comma() { return none }
 
-  // "For 1 session" is read so that she can be told what the number may be.
-  noun = if number == 1 and not reader.peek().ends_with("s") {
-    "{reader.peek()}s"
-  } else {
-    reader.peek()
+  // "For 1 session" is read too, so that she can be told what the number may be.
+  word = reader.peek()
+  plural = if number == 1 and not word.ends_with("s") { "{word}s" } else { word }
+  (count, up_to_number) = (Sessions.of(number else 0), reader.typed(start))
+  if plural is "sessions" | "visits" {
+    reader.at += 1
+    place = reader.problem(start, "", fixes: ["“{reader.typed(start)}”"])
+    return Booking { count, which_days: none, start, place }
   }
 
-  if noun is not "sessions" | "visits" { return none }
-  reader.at += 1
-  place = reader.problem(start, "", fixes: ["“{reader.typed(start)}”"])
-  Booking { count: Sessions.of(number else 0), start, place }
+  if vocabulary.plural_weekday(plural) is none { return none }
+  named = Named.weekdays([try lists.read_weekday(edit reader)])
+
+  // The day stays outside the quotation marks, or the line would lose it.
+  place = reader.problem(start, "", fixes: ["“{up_to_number}” {reader.typed(reader.at - 1)}"])
+  Booking { count, which_days: WhichDays { named, lead: :every, place }, start, place }
 }
 
 // Moves past a count, and gives none for one such as "twenty-one" or "6-8" that can't be read.

@@ -16,7 +16,11 @@ fn advice(line: Str) -> Text {
 }
 
 test "a course has its dates, and says back how many and which is last" {
-  line = each("physio on Mondays for 6 sessions", "physio for six visits on Mondays")
+  line = each(
+    "physio on Mondays for 6 sessions",
+    "physio for six Mondays",
+    "physio for 6 visits on Mondays",
+  )
   expect dates_of(line) == "January 11, January 18, January 25, February 1, February 8, February 15"
   expect said(line)
     == "Physio: Every Monday. Not before January 8, 2027. It has 6 dates in all, ending on Monday, February 15, 2027."
@@ -70,6 +74,30 @@ test "a course can be written just where a length can, and is never left in the 
   }
 }
 
+test "“for 6 Mondays” means “on Mondays for 6 sessions”, with any day of the week" {
+  weekday = each(days.Weekday.all).label
+  for form in [
+    "physio #",
+    "#, physio",
+    "physio # at 10am with Ann, except on holidays",
+    "physio every other week # starting March 1",
+  ] {
+    meant = said(form.replace("#", "on {weekday}s for 6 sessions"))
+    expect meant.starts_with("Physio") and said(form.replace("#", "for 6 {weekday}s")) == meant
+  }
+}
+
+test "it has to be the line's only days" {
+  (line, flagged) = each(
+    ("physio on Fridays for 6 Mondays", "for 6 Mondays"),
+    ("physio for 6 Mondays on March 3", "on March 3"),
+    ("physio for 6 Mondays and Thursdays", "and"),
+    ("physio for 6 Mondays, Thursdays", "Thursdays"),
+    ("physio for 6 Mondays monthly", "monthly"),
+  )
+  expect said(line) == "?{flagged}"
+}
+
 test "a number out of range is flagged" {
   typed = each(
     "for 0 sessions",
@@ -82,8 +110,11 @@ test "a number out of range is flagged" {
     "for twenty-one sessions",
     "for two hundred visits",
     "for 6-8 sessions",
+    "for 1 Monday",
+    "for 100 Mondays",
   )
-  line = each("physio on Mondays {typed}", "physio {typed} on Mondays")
+  repeat = if typed.contains("Monday") { "weekly" } else { "on Mondays" }
+  line = each("physio {repeat} {typed}", "physio {typed} {repeat}")
   expect said(line) == "?{typed}" and advice(line).contains("from 2 to 99")
 }
 
@@ -120,6 +151,7 @@ test "one touch keeps the words in the name, if that's where they are" {
   expect said(mended("pay for 6 sessions on March 3"))
     == "Pay for 6 sessions: Just once, on Wednesday, March 3, 2027."
   expect said(mended("pay for 1 visit on Mondays")) == "Pay for 1 visit: Every Monday."
+  expect said(mended("table for 1 Fridays")) == "Table for 1: Every Friday."
   expect reading("physio on Mondays for 100 sessions") is :flagged(Problem { fixes: [], .. })
 }
 
@@ -130,6 +162,10 @@ test "other wordings aren't courses" {
     ("physio for 6 session on Mondays", "?for 6"),
     ("physio for 6, sessions on Mondays", "?for 6"),
     ("physio for, 6 sessions on Mondays", "?for, 6"),
+    ("physio for 6 Monday mornings", "?for 6"),
+    ("table for 2, Fridays", "?for 2"),
+    ("table for 2 - Fridays", "?for 2"),
+    ("table for 1 Friday March 5", "?for 1"),
     ("physio, 6 sessions, on Mondays", "Physio, 6 sessions: Every Monday."),
     ("physio “for 6 sessions” on Mondays", "Physio for 6 sessions: Every Monday."),
     ("pay for the next 6 visits on Mondays", "Pay for the next 6 visits: Every Monday."),

@@ -77,7 +77,7 @@ pub fn read_month(edit reader: Reader) -> Month? {
   month
 }
 
-fn read_weekday(edit reader: Reader) -> Weekday? {
+pub fn read_weekday(edit reader: Reader) -> Weekday? {
   weekday = try (vocabulary.weekday(reader.peek()) else vocabulary.plural_weekday(reader.peek()))
   if is_date_next(reader) { return none }
   reader.at += 1

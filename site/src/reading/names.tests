@@ -131,7 +131,7 @@ test "no remark after the dates, more of the name and a comma gets onto the cale
 
 test "a number of times isn't taken as part of a name" {
   (line, flagged) = each(
-    ("physio for 6 Mondays", "for 6"),
+    ("physio for 6 weekdays", "for 6"),
     ("physio for the next six Mondays", "six Mondays"),
     ("physio on Mondays at the clinic for 6 sessions", "for 6 sessions"),
     ("physio on Mondays at the clinic for 6 doses", "for 6"),
@@ -194,7 +194,12 @@ fn expect_never_ignored(count: Str) {
   if not is_for_a_course(count) { expect_never_in_a_name("for {count} sessions") }
   for on_days in ["Mondays", "Tue and Thu", "Sundays at 3", "Friday March 5", "weekends"] {
     for name in ["physio", "physio for", "physio, the next", "club 1 and"] {
-      expect name_of("{name} {count} {on_days}").starts_with("?")
+      line = "{name} {count} {on_days}"
+      if is_for_a_course(count) and name == "physio for" and on_days is "Mondays" | "Sundays at 3" {
+        expect name_of(line) == "Physio"
+      } else {
+        expect name_of(line).starts_with("?")
+      }
     }
 
     expect name_of("physio “{count}” {on_days}") == "Physio {count}"

@@ -87,8 +87,11 @@ pub fn Timing.add(edit self, clause: Clause) -> Bool {
       }
     :limit(:only_in(only_in)) => result == (before.only_in is none)
       and if result { self == Timing { ..before, only_in } }
-    :limit(:course(booking)) => result == (before.booking is none)
-      and if result { self == Timing { ..before, booking } }
+    :limit(:course(booking)) => result
+        == (before.booking is none and (before.which_days is none or booking.which_days is none))
+      and if result {
+        self == Timing { ..before, booking, which_days: booking.which_days else before.which_days }
+      }
     :how_often(how_often) => result == (before.how_often is none)
       and if result { self == Timing { ..before, how_often } }
     :which_days(which_days) => result == (before.which_days is none)
@@ -115,6 +118,7 @@ pub fn Timing.add(edit self, clause: Clause) -> Bool {
       fill(edit @first, span.first) and fill(edit @end, :on(:exact(span.last)))
     :limit(:only_in(months)) => fill(edit @only_in, months)
     :limit(:course(booking)) => fill(edit @booking, booking)
+      and (booking.which_days is not some(which_days) or fill(edit @which_days, which_days))
     :time(time) => {
       @time = if @time is some(part) { part.narrowed_to(time) else return false } else { time }
       true
