@@ -1,21 +1,9 @@
 // Lines with a length and no start, in the calendar's boxes. Today is Friday, January 8, 2027.
-import test_tabs { BrowserTab, css, wait }
-import ./steps { days_with, in_box, january_8, open, open_with, reword, touch }
+import test_tabs { css, wait }
+import ./steps { days_by_month, days_with, in_box, january_8, open, open_with, reword, touch }
 
 with test_tabs
 with Clock = january_8()
-
-// Its days in December, January, February and March. January is shown before and after.
-fn days_by_month(tab: BrowserTab, name: Str) -> List<List<Int>> {
-  var found = List<List<Int>>()
-  for turn in ["Earlier", "Later", "Later", "Later"] {
-    tab.click(turn)
-    found.push(days_with(tab, name))
-  }
-
-  tab.click("This month")
-  found
-}
 
 test "six weeks of Mondays have none before they were written, unless she moves one there" {
   tab = open_with(["physio on Mondays for 6 weeks"])

@@ -22,6 +22,14 @@ const topics: List<Topic> = [
     ],
   },
   Topic {
+    title: "A course of so many dates",
+    lines: [
+      "physio on Mondays for 6 sessions, except on holidays",
+      "nurse on Mondays and Thursdays at 10 am for 5 visits",
+      "art class for six Wednesdays",
+    ],
+  },
+  Topic {
     title: "Months and years",
     lines: [
       "pay the rent on the 1st of every month",

@@ -23,6 +23,18 @@ pub fn days_with(tab: BrowserTab, text: Str) -> List<Int> {
   List.filled_by(31, at => at + 1).filter(day => in_box(tab, day).any(it => it.starts_with(text)))
 }
 
+// Its days in December, January, February and March. January is shown before and after.
+pub fn days_by_month(tab: BrowserTab, name: Str) -> List<List<Int>> {
+  var found = List<List<Int>>()
+  for turn in ["Earlier", "Later", "Later", "Later"] {
+    tab.click(turn)
+    found.push(days_with(tab, name))
+  }
+
+  tab.click("This month")
+  found
+}
+
 pub fn month_shown(tab: BrowserTab) -> Text { tab.texts(css(".calendar h2")).join("") }
 
 pub const new_line = "What would you like to remember, and when?"
