@@ -28,6 +28,16 @@ pub fn restate(reminder: Reminder) -> List<Text> {
   sentences
 }
 
+// What her moves and skips have made of a course, if they alter its number or its last date.
+pub fn course_as_changed(reminder: Reminder, schedule: Schedule) -> Text? {
+  planned = try reminder.course
+
+  // An entry that she moved can outlast the day that it came from.
+  usual_days = Set.of(planned.map(it => it.usual) + schedule.changes.keys().map(it => Int(it)))
+  now = in_all(usual_days.keys().filter_map(usual => schedule.day_for(usual)))
+  if now == in_all(planned.map(it => it.day)) { none } else { "With your changes, it has {now}." }
+}
+
 fn in_all(course: [Day]) -> Text {
   last = course.max() else return "no dates"
   "{course.size.with_noun("date", "dates")} in all, ending on {days.in_full(last)}"

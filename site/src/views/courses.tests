@@ -1,7 +1,7 @@
 // Courses, in the calendar's boxes. Today is Friday, January 8, 2027, and January 18 and
 // February 15 are holidays.
 import test_tabs { BrowserTab, css, wait }
-import ./steps { days_by_month, january_8, new_line, open, open_with, reword }
+import ./steps { days_by_month, january_8, new_line, open, open_with, reword, touch }
 
 with test_tabs
 with Clock = january_8()
@@ -122,6 +122,58 @@ test "a course is counted again when she changes her holidays" {
   tab.press("escape")
   expect days_by_month(tab, "Physio") == [[], [11, 18, 25], [1, 8, 22], []]
   expect last_said(tab) == "It has 6 dates in all, ending on Monday, February 22, 2027."
+}
+
+test "moving or skipping one date changes no other, and the line says what she's left with" {
+  set_time_limit(120s)
+  tab = open_with(["physio for 3 Mondays"])
+  touch(tab, 11)
+  tab.click("A day later")
+  expect last_said(tab) == "It has 3 dates in all, ending on Monday, January 25, 2027."
+  touch(tab, 25)
+  tab.click("A day later")
+  expect last_said(tab)
+    == "With your changes, it has 3 dates in all, ending on Tuesday, January 26, 2027."
+  touch(tab, 18)
+  tab.click("Skip it")
+  expect days_by_month(tab, "Physio") == [[], [12, 26], [], []]
+  expect last_said(tab)
+    == "With your changes, it has 2 dates in all, ending on Tuesday, January 26, 2027."
+
+  // Naming the skipped date makes it up.
+  reword(tab, "physio for 3 Mondays except January 18")
+  expect days_by_month(tab, "Physio") == [[], [12, 26], [1], []]
+  expect last_said(tab) == "It has 3 dates in all, ending on Monday, February 1, 2027."
+}
+
+test "a moved entry that outlasts its own day is an extra one, and the line says so" {
+  tab = open_with(["physio for 3 Mondays"])
+  touch(tab, 18)
+  tab.click("A day later")
+  reword(tab, "physio for 3 Mondays except on holidays")
+  expect days_by_month(tab, "Physio") == [[], [11, 19, 25], [1], []]
+  expect last_said(tab)
+    == "With your changes, it has 4 dates in all, ending on Monday, February 1, 2027."
+}
+
+test "she's told if a shorter course takes off an entry that she moved" {
+  tab = open_with(["physio for 3 Mondays"])
+  touch(tab, 25)
+  tab.click("A day later")
+  reword(tab, "physio for 2 Mondays")
+  expect tab.screen()
+    .contains("“Physio”, moved to Tuesday, January 26, has gone from the calendar.")
+  expect days_by_month(tab, "Physio") == [[], [11, 18], [], []]
+}
+
+test "a course with every date skipped has no last date" {
+  tab = open_with(["physio for 2 Mondays"])
+  for day in [11, 18] {
+    touch(tab, day)
+    tab.click("Skip it")
+  }
+
+  expect last_said(tab) == "With your changes, it has no dates."
 }
 
 // She typed it on January 1, when it was flagged.

@@ -19,6 +19,7 @@ pub view ReadBack(line: Line, reminder: Reminder) {
     <div class="meaning">
       <p><b>{reminder.name}</b></p>
       for at, sentence in restating.restate(reminder) key at { <p>{sentence}</p> }
+      if restating.course_as_changed(reminder, @schedule) is some(sentence) { <p>{sentence}</p> }
     </div>
     <div>
       <p><b>"Next dates"</b></p>
