@@ -11,6 +11,7 @@ import ./notebook { Line }
 // Each date is so many days after the line is typed.
 type Ahead = Int where 1 <= it <= 150
 type Few = Int where 1 <= it <= 4
+type Sessions = Int where 2 <= it <= 99
 type Weekday = Int where 1 <= it <= 7
 
 type Rhythm =
@@ -25,7 +26,7 @@ type Rhythm =
   | once(Ahead)
   | run_of_days(Ahead, more: Few)
 
-type End = until(days: Ahead) | lasting(weeks: Few)
+type End = until(days: Ahead) | lasting(weeks: Few) | course(Sessions)
 
 type LeftOut =
   | month(time.Month)
@@ -211,6 +212,7 @@ fn Meaning.start_and_end(self, typed: Int) -> List<Text> {
     some(:until(_)) => clauses.push("{until} {full_date_words(last)}")
     some(:lasting(weeks)) =>
       clauses.push(any_of(["for {count_words(weeks)} weeks", "for {7 * weeks} days"]))
+    some(:course(count)) => clauses.push("for {count} {any_of(["sessions", "visits"])}")
     none => {}
   }
 
@@ -250,6 +252,7 @@ fn Meaning.last_day(self, typed: Int) -> Int? {
   match try @end {
     :until(days) => first + days
     :lasting(weeks) => first + 7 * weeks - 1
+    :course(_) => none
   }
 }
 
@@ -279,7 +282,7 @@ fn Rhythm.has_turn(self, typed: Int, number: Int) -> Bool {
 }
 
 fn Meaning.is_in_limits(self, typed: Int, number: Int) -> Bool {
-  has_first_day = @start is not none or @end is some(:lasting(_))
+  has_first_day = @start is not none or @end is some(:lasting(_) | :course(_))
   if has_first_day and number < typed + (@start else 0) { return false }
   number <= (@last_day(typed) else number) and @is_in_season(number)
 }
@@ -314,24 +317,55 @@ fn Rhythm.turns(self, typed: Int) -> List<Int> {
   List.filled_by(600, at => typed - 50 + at).filter(it => @has_turn(typed, it))
 }
 
+fn Rhythm.gap(self) -> Int {
+  if self is :days(n) | :weeks(_, n) | :months(_, n) { n } else { 1 }
+}
+
+// The day that a turn comes on, unless it's left out.
+fn Meaning.kept_day(self, typed: Int, holidays: [Int], usual: Int) -> Int? {
+  due = @shift.map(shift => shift.applied(holidays, usual)) else usual
+  is_kept =
+    @is_in_limits(typed, usual) and not [usual, due].any(it => @is_left_out(typed, holidays, it))
+  if is_kept { due } else { none }
+}
+
+// Ticks off a course's dates one by one, and gives the turn that's its last, if it ever has one.
+fn Meaning.last_turn(self, typed: Int, holidays: [Int], count: Sessions) -> Int? {
+  var turns = 0, had = 0
+  for usual in typed + (@start else 0)..=day("2199-12-31") {
+    if not @rhythm.has_turn(typed, usual) { continue }
+    if turns == 0 and @rhythm is :months(_, _) and not @is_in_season(usual) { continue }
+    if turns % @rhythm.gap() == 0 and @kept_day(typed, holidays, usual) is not none { had += 1 }
+    if had == count { return usual }
+    turns += 1
+  }
+
+  none
+}
+
 // Each is a day on the calendar, and the day that it would have been on with no holiday or move.
-fn Meaning.diary(self, typed: Int, holidays: [Int], moved: Map<Int, Int>) -> List<(Int, Int)> {
+fn Meaning.diary(
+  self,
+  typed: Int,
+  holidays: [Int],
+  moved: Map<Int, Int>,
+  last_turn: Int?,
+) -> List<(Int, Int)> {
   turns = @rhythm.turns(typed)
-  gap = if @rhythm is :days(n) | :weeks(_, n) | :months(_, n) { n } else { 1 }
   first_turn = turns.find_where(
     it => it >= typed + (@start else 0) and (@rhythm is not :months(_, _) or @is_in_season(it))
   ) else 0
 
   var found = List<(Int, Int)>()
   for turn, usual in turns {
-    if (turn - first_turn) % gap != 0 { continue }
-    due = @shift.map(shift => shift.applied(holidays, usual)) else usual
-    is_kept =
-      @is_in_limits(typed, usual) and not [usual, due].any(it => @is_left_out(typed, holidays, it))
+    if (turn - first_turn) % @rhythm.gap() != 0 { continue }
+    kept = if usual > (last_turn else usual) { none } else { @kept_day(typed, holidays, usual) }
     if moved.get(usual) is some(to) {
-      is_free = @is_in_limits(typed, to) and not @is_left_out(typed, holidays, to)
-      if is_kept or is_free { found.push((to, usual)) }
-    } else if is_kept {
+      is_free = @is_in_limits(typed, to)
+        and to <= (last_turn else to)
+        and not @is_left_out(typed, holidays, to)
+      if kept is not none or is_free { found.push((to, usual)) }
+    } else if kept is some(due) {
       found.push((due, usual))
     }
   }
@@ -365,8 +399,17 @@ test "however and whenever a line is put into words, the calendar shows what was
   moved = Map.of(moves, ((which, ahead)) => (turns[which % turns.size], typed + ahead))
   var line = Line(text, typed)
   for usual, to in moved { line.change_one(usual, :moved(to)) }
-  plan = entries.plan_for(1, line, Holidays { country: :elsewhere, own })
-    else panic("“{text}” is flagged")
+  planned = entries.plan_for(1, line, Holidays { country: :elsewhere, own })
+
+  // A course is flagged just if it can never have all its dates.
+  var last_turn: Int? = none
+  if meaning.end is some(:course(count)) {
+    last_turn = meaning.last_turn(typed, holidays, count)
+    expect (text, planned is none) == (text, last_turn is none)
+    if last_turn is none { return }
+  }
+
+  plan = planned else panic("“{text}” is flagged")
 
   printed = "{name}{meaning.clock.map(clock => ", {clock.printed()}") else ""}"
   var found = List<(Int, Int)>()
@@ -377,6 +420,7 @@ test "however and whenever a line is put into words, the calendar shows what was
     }
   }
 
-  wanted = meaning.diary(typed, holidays, moved).filter(it => typed - 40 <= it.0 < typed + 400)
+  wanted =
+    meaning.diary(typed, holidays, moved, last_turn).filter(it => typed - 40 <= it.0 < typed + 400)
   expect (text, found) == (text, wanted)
 }

@@ -31,6 +31,8 @@ const clauses: List<Text> = """
   from [January|February] [4|5] to [June|July] [9|10]
   until [June|July] [9|10]
   for [3|4] [weeks|months]
+  for [3|4] sessions
+  for [3|4] [Tuesdays|Fridays]
   in [March|April]
   from [January|February] to [May|June]
   except in [August|October]
