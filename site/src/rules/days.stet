@@ -7,8 +7,8 @@ pub type Day = Int
 // The years that can be typed, shown or saved. They stop well short of what a time.Date can hold,
 // so that a search can run past either end.
 pub type Year = Int where 1970 <= it <= 2199
-pub type CalendarDay = Int where 0 <= it <= end_of_calendar
-pub const end_of_calendar = 84_005
+pub type CalendarDay = Int where 0 <= it <= 84_005
+pub const end_of_calendar: CalendarDay = 84_005
 
 // A run of days, which includes both ends.
 pub data Span { first: Day, last: Day }
