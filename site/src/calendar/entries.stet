@@ -2,7 +2,7 @@
 import ../reading/slots { Slot }
 import ../rules/days { CalendarDay, Day }
 import ../rules/holidays { Holidays }
-import ../rules/schedule { Schedule }
+import ../rules/schedule { Occurrence, Schedule }
 import ./kinds { Kind }
 import ./notebook { Line, Notebook }
 import ./skips { Skip, Skips }
@@ -99,6 +99,22 @@ pub proof fn a_skip_changes_nothing_else(
           or after.is_due(usual, slot, day) == before.is_due(usual, slot, day)
       }
     }
+  }
+}
+
+// Until she moves or skips one, the calendar has every session that she booked, and no more.
+pub proof fn a_course_is_whole(id: u32, line: Line, holidays: Holidays) {
+  require line.changes.is_empty() and line.skips.is_empty()
+  claim if plan_for(id, line, holidays) is some(plan)
+      and line.reading(holidays) is :understood(reminder)
+      and reminder.booked is some(booked) {
+    reminder.course is some(dates)
+      and dates.size == booked.count
+      and dates.all_distinct(date => date.usual)
+      and plan.slots.size == 1
+      and every usual: CalendarDay, day: Day {
+        plan.is_due(usual, plan.slots[0], day) == dates.has(Occurrence { usual, day })
+      }
   }
 }
 

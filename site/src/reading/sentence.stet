@@ -30,10 +30,14 @@ pub type Reminder {
   // If the name ends with parts of the day, this says where, and the line has to be read again.
   parts_at: Int?,
   // A course is first read as a number, and is then given its dates and its end.
-  booked: Booked?,
+  pub readonly booked: Booked?,
   pub readonly course: List<Occurrence>? = none,
 }
   claim slots.are_sound(@slots)
+  // A course has a first day, one time a day, and no end but its own.
+  claim if @booked is not none {
+    @rule.first is not none and @slots.size == 1 and (@rule.last is none) == (@course is none)
+  }
 
 pub type Reading = understood(Reminder) | flagged(Problem)
 
@@ -43,7 +47,22 @@ pub fn read(line: Str, context: Context, holidays: Holidays) -> Reading {
     any word in words.split(line) { times.is_mark(word) }
   }
 
-  // Her holidays make no difference to how any other line is read than a course.
+  // A course is only accepted with just as many dates as she asked for.
+  claim if result is :understood(reminder) and reminder.booked is some(booked) {
+    reminder.course is some(dates)
+      and dates.size == booked.count
+      and course.are_all_of(dates, reminder.rule, holidays)
+  }
+
+  // It gains those dates and an end, and loses nothing that was read.
+  claim if result is :understood(reminder) {
+    read_words(line, context) is :understood(as_read)
+      and reminder.rule == Rule { ..as_read.rule, last: reminder.rule.last }
+      and (reminder.name, reminder.slots, reminder.booked)
+        == (as_read.name, as_read.slots, as_read.booked)
+  }
+
+  // Her holidays make no difference to how any other line is read.
   claim if read_words(line, context) is not :understood(Reminder { booked: some(_), .. }) {
     result == read_words(line, context)
   }
@@ -61,6 +80,7 @@ pub fn settled_dates(line: Str, context: Context) -> Settled? {
 }
 
 fn read_words(line: Str, context: Context) -> Reading {
+  claim if result is :understood(reminder) { reminder.course is none }
   claim if result is :understood(reminder) and slots.has_clock_time(reminder.slots) {
     any word in words.split(line) { times.is_mark(word) }
   }
@@ -94,6 +114,7 @@ fn read_words(line: Str, context: Context) -> Reading {
 
 fn read_with(fresh: Reader) -> Reading {
   proved require fresh.at == 0
+  claim if result is :understood(reminder) { reminder.course is none }
   claim if result is :understood(reminder) and slots.has_clock_time(reminder.slots) {
     any word in fresh.words { times.is_mark(word) }
   }
@@ -120,6 +141,7 @@ spec fn is_accounted_for(
 
 fn read_reminder(edit reader: Reader) -> Reminder {
   proved require reader.at == 0
+  claim if succeeds { result.course is none }
   claim if succeeds and slots.has_clock_time(result.slots) {
     any word in reader.words { times.is_mark(word) }
   }
@@ -153,7 +175,7 @@ fn read_reminder(edit reader: Reader) -> Reminder {
     }
   }
 
-  // No line is accepted with a word left over, or passed by. This step and the next three are rules
+  // No line is accepted with a word left over, or passed by. This step and the next four are rules
   // in README.md, and aren't here to help a claim, so don't delete one that fails.
   prove every at in 0..reader.words.size { is_accounted_for(line_words, at, in_name, clauses) }
 
@@ -180,6 +202,9 @@ fn read_reminder(edit reader: Reader) -> Reminder {
 
   var booked: Booked? = none
   if when.booking is some(booking) { booked = booking.checked(when, rule, day_slots, in_name) }
+
+  // And so is the number of any course.
+  prove if when.booking is some(booking) { booked is some(kept) and booking.count == kept.count }
   is_daily = when.has_repeat() and rule.pattern.is_every_day()
   names_start = when.first is not none
   printed = printed_name.without_verb(reader, in_name)
