@@ -70,6 +70,10 @@ The proofs are about calls that return, and dates from 1970 to 2199. They don't 
 - Only tested: reading the length, how many days a length of months or years has, and that the saved day is the one on which she first gave a length, and stays put through rewording.
 
 **A course that she adds has just as many dates as she asked for.**
+- Proved: a course is only accepted with just the number of dates that was read, and one entry for each. Until she moves or skips one, the calendar has all of those and no others, whatever her holidays are.
+- Proved: they're the line's first dates, from its start or else the day that's saved for it. The course only gives the line an end, so the rules above for exceptions, shifts and moves apply.
+- Proved: counting them only fails if there are too few by the end of 2199, or a holiday shifts one off the calendar.
+- Only tested: reading the number and the day of the week, that the saved day stays put through rewording, and the number and last date that are said back.
 
 **The next dates agree with the calendar.**
 - Proved: each is on the calendar on that day, and they're in order, once each. None in the next ten years is left out, unless the list is full of dates that are no later.
@@ -152,7 +156,7 @@ A repeating line may have `for 6 sessions` or `for 6 visits` wherever it could h
 - The page says back the number and the last date, before she adds the line and afterwards.
 - A number out of range is flagged with advice. So is a course with an end, a length, named dates or several times a day, and one that can't have all its dates by the end of 2199, as in `for 6 Mondays except Mondays`. With no repeat, she's asked when it is.
 
-**Moving and skipping.** These never change another date, so one that she skips by hand isn't made up. To make it up, she can move it, or name it after "except". An entry that she moved stays even if new words leave out the day that it came from, and is then an extra one. If her changes alter the number or the last date, the line says what they are now.
+**Moving and skipping.** These never change another date, so one that she skips by hand isn't made up. To make it up, she can move it, or name it after "except", with its year if it's already over. An entry that she moved stays even if new words leave out the day that it came from, and is then an extra one. If her changes alter the number or the last date, the line says what they are now.
 
 **Where this rule stops.**
 - Other wordings aren't courses. `6 times`, `for 20 doses`, `for 6 weekdays`, `for 6 Monday mornings`, `for 6 Mondays and Thursdays` and `table for 2, Fridays` are flagged. `physio, 6 sessions, on Mondays` and `physio for the next 6 sessions on Mondays` keep those words in the name, and never end.

@@ -89,6 +89,10 @@ test "neither a later day nor new words restart a course" {
     reword(tab, line)
     expect days_by_month(tab, "Physio") == [[], [11, 18, 25], [1, 8, 15, 22], [1]]
   }
+
+  // One that she missed can still be made up.
+  reword(tab, "physio for 6 Mondays except January 18, 2027")
+  expect days_by_month(tab, "Physio") == [[], [11, 25], [1, 8, 15, 22], []]
 }
 
 test "a course that can't be applied is flagged, and isn't added" {
