@@ -26,6 +26,8 @@ To run it, you need Stet and Node 22.15 or later. The tests also need Chromium.
 
 The proofs are about calls that return, and dates from 1970 to 2199. They don't show that nothing panics. They take a date's weekday and month, and which days are holidays, from code that's only tested. What the views draw is only tested too.
 
+**No proof says that a line begins or ends on the day that she meant.** Three things are only tested: the year of a date that has none, the day that a length or a course with no start is counted from, and that these stay put when she rewords or mends a line. [REVIEWS.md](REVIEWS.md) has cases where each goes wrong.
+
 **A line that isn't fully understood is flagged, and never partly applied.**
 - Proved: a flagged line gives the calendar nothing, and any other gives it the whole of the rule that was read.
 - Proved: a line is only accepted if each word is in the name, is in a clause that was taken, or is a dash. No clause takes the place of an earlier one, and the rule has every exception and shift that was taken.
@@ -43,9 +45,9 @@ The proofs are about calls that return, and dates from 1970 to 2199. They don't 
 - Only tested: that the hour and minute are the ones she typed, which half of the day they're in, where a list begins and ends, that parts of the day at the end of a name become one, which of its figures are marked, and that marked figures are accepted. [Times of day](#times-of-day) says what gives a time, and where that rule stops.
 
 **Moving one occurrence never shifts the later ones.**
-- Proved: moving, skipping or putting back one date leaves every other date of that line where it was. Rewording a line keeps its moves, and adding one keeps her others, though not an example that she has only moved or ticked.
+- Proved: moving, skipping or putting back one date leaves every other date of that line where it was. Her moves stay saved when she rewords the line.
+- Proved: adding a line keeps her other lines, though not an example that she has only moved or ticked.
 - Proved: a moved entry stays where she put it, even when the line's exceptions, start, end or months rule out the day that it came from. It goes just when they rule out its new day too, or when the repeat no longer has its usual day. Which days the repeat has is only tested.
-- Only tested: that rewording or mending a line leaves "tomorrow" and its other dates where they were.
 
 **Skipping one time changes no other time or date.**
 - Proved: a time is due on its date's day, wherever that has been moved, unless she has skipped that time of that date. Skipping it or putting it back leaves every other time and date of the line as it was. Rewording keeps her skips.
@@ -63,17 +65,17 @@ The proofs are about calls that return, and dates from 1970 to 2199. They don't 
 - Proved: a line's start, end and months go by the usual day alone. A date within them is kept and shifted, even to a day outside them, and a date outside them is never shifted in.
 - Proved: an exception cancels a date whether it names the usual day or the shifted one, and a date within the limits is lost for no other reason. She can still move one by hand to a day that's ruled out.
 - Proved: a date is shifted just when a holiday falls where her words say, and by just her number of days.
-- Only tested: reading the limits, giving each date its year, working out an end, where a repeat is counted from, which days a pattern or "the first Monday" covers, and which days are holidays.
+- Only tested: reading the limits, working out an end, where a repeat is counted from, which days a pattern or "the first Monday" covers, and which days are holidays.
 
 **A line with a length has no date outside it, unless a holiday shifts it there or she moves it there.**
-- Proved: a length of days or weeks gives a line a start and an end that take in just that many days. With no start of her own, it begins on the day that's saved for it. The rules above for a start and an end then apply.
-- Only tested: reading the length, how many days a length of months or years has, and that the saved day is the one on which she first gave a length, and stays put through rewording.
+- Proved: a length of days or weeks gives a line a start and an end that take in just that many days. The rules above for a start and an end then apply.
+- Only tested: reading the length, and how many days a length of months or years has.
 
 **A course that she adds has just as many dates as she asked for.**
-- Proved: a course is only accepted with just the number of dates that was read, and one entry for each. Until she moves or skips one, the calendar has all of those and no others, whatever her holidays are.
-- Proved: they're the line's first dates, from its start or else the day that's saved for it. The course only gives the line an end, so the rules above for exceptions, shifts and moves apply.
-- Proved: counting them only fails if there are too few by the end of 2199, or a holiday shifts one off the calendar.
-- Only tested: reading the number and the day of the week, that the saved day stays put through rewording, and the number and last date that are said back.
+- Proved: while its line has no moves or skips, an accepted course has just as many entries on the calendar as the number that was read, whatever her holidays are. That counts any that are already over, and a holiday shift can put two on one day.
+- Proved: they're the line's first dates, from the day that it begins. A course only gives its line an end, so the rules above for exceptions, shifts and moves apply.
+- Proved: the page always finds that many dates, unless there are too few by the end of 2199, or a holiday shifts one outside the years 1970 to 2199.
+- Only tested: which words are read as a course, its number and its day of the week, and the number and last date that are said back.
 
 **The next dates agree with the calendar.**
 - Proved: each is on the calendar on that day, and they're in order, once each. None in the next ten years is left out, unless the list is full of dates that are no later.
