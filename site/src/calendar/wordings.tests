@@ -1,0 +1,50 @@
+// What the tests of a line's wordings have in common. Lines are added on Friday, January 8, 2027.
+import json
+import ../reading/samples { today }
+import ../rules/days { Day, Span }
+import ../rules/helpers { day }
+import ../rules/holidays { Holidays }
+import ../rules/rule { Rule }
+import ./notebook { Line, Notebook }
+
+pub fn added(text: Str, on: Day = today) -> Line { reopened(Line(text, on)) }
+
+fn reopened(line: Line) -> Line {
+  var notebook = Notebook { lines: Map(), holidays: Holidays {} }
+  id = notebook.add(line)
+  (json.try_decode<Notebook>(json.encode(notebook)) else panic("it reads back")).lines[id]
+}
+
+// A line as it was saved before each date had a role. She last changed it on `changed_on`.
+pub fn saved_earlier(text: Str, changed_on: Str, settled: [(Str, Str)]) -> Line {
+  var line = added("")
+  (line.text, line.context.today) = (text, day(changed_on))
+  for (words, meant) in settled { line.context.settled[words] = day(meant) }
+  line
+}
+
+pub fn rule_of(line: Line) -> Rule {
+  match line.reading(Holidays {}) {
+    :understood(reminder) => reminder.rule
+    :flagged(problem) => panic("“{line.text}” is flagged: {problem.message}")
+  }
+}
+
+// Its days from `from` to `to`, as in "01-08..01-17 01-19", or else its flag. 2027 goes unsaid.
+pub fn shown(line: Line, from: Str = "2026-01-01", to: Str = "2029-12-31") -> Text {
+  if line.reading(Holidays {}) is :flagged(problem) { return problem.message }
+  var runs = List<Span>()
+  within = Span { first: day(from), last: day(to) }
+  for date in line.schedule(rule_of(line), Holidays {}).during(within) {
+    first = if runs.last()?.last == date.day - 1 { runs.pop()?.first } else { none }
+    runs.push(Span { first: first else date.day, last: date.day })
+  }
+
+  runs
+    .map(run => {
+      first = days.date_of(run.first)
+      if run.first == run.last { "{first}" } else { "{first}..{days.date_of(run.last)}" }
+    })
+    .join(" ")
+    .replace("2027-", "")
+}
