@@ -1,5 +1,9 @@
 // An end that comes after an exception. These lines are added on Friday, January 8, 2027.
-import ./wordings { added, saved_earlier, shown }
+import sim
+import ../reading/samples { today }
+import ../rules/days
+import ../rules/holidays { Holidays }
+import ./wordings { added, rule_of, saved_earlier, shown }
 
 test "an end that's set off from an exception ends the line" {
   line = each(
@@ -30,4 +34,44 @@ test "a saved line gets its end back" {
     ("on march 1", "2027-03-01"),
   ])
   expect shown(line) == "2026-01-01..01-17 01-19..03-01"
+}
+
+// Every kind of thing that can be left out. @ is the date that's drawn.
+const left_out: List<Text> = [
+  "@", "on @", "tomorrow", "this Friday", "2027-02-03", "February 3 and 10", "3 and 10 February",
+  "February 3 to 10", "from February 3 to 10", "from February 3 to 10 and @", "in February",
+  "February and April", "from February to April", "Sundays", "on Saturday", "Monday to Wednesday",
+  "weekends", "the first Monday", "the 9th of every month", "holidays", "Sundays and @",
+  "@ or in April",
+]
+
+type Ahead = Int where 1 <= it <= 300
+
+test "an end means the same after any exception that's set off as it does before it" (
+  missed: Ahead,
+  last: Ahead,
+) {
+  set_time_limit(120s)
+  lead = sim.one_of(["except", "but not", "apart from", "skip"])
+  (date, weekday) = (days.short(today + last), days.weekday_of(today + last).label)
+  for kind in left_out {
+    exception = "{lead} {kind.replace("@", days.short(today + missed))}"
+    for end in [date, "{date} 2028", weekday, "this {weekday}", "tomorrow"] {
+      meant = rule_of(added("pills daily ending {end}, {exception}"))
+      until = sim.one_of(["until", "till", "through"])
+      for form in [", #, ", " #; ", " (#) "] {
+        text = "pills daily{form.replace("#", exception)}{until} {end}"
+        expect (text, rule_of(added(text))) == (text, meant)
+      }
+    }
+  }
+}
+
+test "an end that can't be read there is flagged, and isn't left out" {
+  line = each(
+    "pills daily, except in July, until September",
+    "pills daily, except January 18, until 25",
+    "pills daily, except January 18, thru March 1",
+  )
+  expect added(line).reading(Holidays {}) is :flagged(_)
 }
