@@ -209,6 +209,7 @@ The flag marks the words, says what to write instead, and has a button to put th
 
 The owner has accepted these. Each can put a wrong day on the door, or take a right one off, with no flag, so read what the page says back.
 
+- After an exception, "until", "till" or "through" only gives the line's end if it follows a comma, a semicolon or a closing bracket, as in `pills every day, except January 18, until March 1`. With no such mark, or straight after the first date of an "except from", it ends the run that's left out. So `except January 18 until March 1` and `except from January 18, until March 1` both leave out six weeks, and the line never ends.
 - `except December 25` is only the next one, and not every year.
 - `club 2 - 4pm` is a range and `club 14, 21 June` is two days, so `room 6 - 2pm` and `room 6, 19 March` lose their room.
 - `swim no Sundays` is on every Sunday. [Names](#names) has other conditions that are printed and not applied.

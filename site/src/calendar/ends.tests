@@ -10,6 +10,7 @@ test "an end that's set off from an exception ends the line" {
     "pills every day, except January 18, until March 1",
     "pills every day (except January 18) until March 1",
     "pills every day; except January 18; through March 1",
+    "pills every day, apart from January 18, till March 1",
   )
   expect shown(added(line), from: "2027-01-01") == "01-01..01-17 01-19..03-01"
 }
@@ -38,10 +39,27 @@ test "a saved line gets its end back" {
 
 // Every kind of thing that can be left out. @ is the date that's drawn.
 const left_out: List<Text> = [
-  "@", "on @", "tomorrow", "this Friday", "2027-02-03", "February 3 and 10", "3 and 10 February",
-  "February 3 to 10", "from February 3 to 10", "from February 3 to 10 and @", "in February",
-  "February and April", "from February to April", "Sundays", "on Saturday", "Monday to Wednesday",
-  "weekends", "the first Monday", "the 9th of every month", "holidays", "Sundays and @",
+  "@",
+  "on @",
+  "tomorrow",
+  "this Friday",
+  "2027-02-03",
+  "February 3 and 10",
+  "3 and 10 February",
+  "February 3 to 10",
+  "from February 3 to 10",
+  "from February 3 to February 10 and @",
+  "in February",
+  "February and April",
+  "from February to April",
+  "Sundays",
+  "on Saturday",
+  "Monday to Wednesday",
+  "weekends",
+  "the first Monday",
+  "the 9th of every month",
+  "holidays",
+  "Sundays and @",
   "@ or in April",
 ]
 

@@ -39,7 +39,7 @@ pub fn read_date(edit reader: Reader, month_before: Month? = none) -> Date? {
 
 // Reads "March 3, 10 and 17" or "June 28 to July 5". Without a year, it's the next such date
 // from `earliest` on.
-pub fn read_spans(edit reader: Reader, earliest: Day) -> List<Span>? {
+pub fn read_spans(edit reader: Reader, earliest: Day, is_left_out: Bool = false) -> List<Span>? {
   start = reader.at
   var earlier = List<Date>(), has_guessed_year = false
   reader.list((edit it) => {
@@ -48,13 +48,21 @@ pub fn read_spans(edit reader: Reader, earliest: Day) -> List<Span>? {
       return none
     }
 
+    item = it.at
     it.accept("on")
     first = try read_listed_date(edit it, before?.month())
     if before is some(date) and is_out_of_order(date, first) {
       fail it.problem(start, out_of_order)
     }
 
-    last = it.attempt((edit rest) => read_range_end(edit rest, first)) else first
+    stands_alone = is_left_out and it.is_line_end_next(item)
+    end = if stands_alone {
+      none
+    } else {
+      it.attempt((edit rest) => read_range_end(edit rest, first))
+    }
+
+    last = end else first
     if has_guessed_year and ends_with_year(it) {
       fail it.problem(start, "Give each of these dates its year, or leave the year out.")
     }

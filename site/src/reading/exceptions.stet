@@ -39,12 +39,15 @@ fn is_run(exception: Exception) -> Bool {
 
 fn read_left_out(edit reader: Reader) -> Exception? {
   if accept_holiday(edit reader) { return :holidays }
-  if reader.attempt((edit it) => dates.read_spans(edit it, it.exceptions_from)) is some(spans) {
+  if reader.attempt((edit it) => dates.read_spans(edit it, it.exceptions_from, is_left_out: true))
+      is some(spans) {
     return :dates(spans)
   }
 
-  if lists.read_months(edit reader) is some(months) { return :months(months) }
-  if lists.read_weekdays(edit reader, "on") is some(weekdays) { return :weekdays(weekdays) }
+  if lists.read_months(edit reader, is_left_out: true) is some(months) { return :months(months) }
+  if lists.read_weekdays(edit reader, "on", is_left_out: true) is some(weekdays) {
+    return :weekdays(weekdays)
+  }
 
   start = reader.at
   picks = try lists.read_picks(edit reader)

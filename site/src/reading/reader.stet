@@ -40,9 +40,19 @@ pub fn Reader.peek(self, ahead: Int = 0) -> Text { @words.get(@at + ahead)?.text
 pub fn Reader.follows_comma(self) -> Bool { @words.get(@at)?.follows_comma else false }
 
 // `follows_comma` also takes a bracket, a colon and the like for one.
-pub fn Reader.has_real_comma_before(self, at: Int) -> Bool {
-  (some(before), some(word)) = (@words.get(at - 1), @words.get(at)) else return false
-  @line[before.to..word.from].has(',')
+pub fn Reader.has_real_comma_before(self, at: Int) -> Bool { @marks_before(at).has(',') }
+
+fn Reader.marks_before(self, at: Int) -> Text {
+  (some(before), some(word)) = (@words.get(at - 1), @words.get(at)) else return ""
+  @line[before.to..word.from]
+}
+
+// "Except January 18, until March 1" has the line's end, but "except from January 18, until March 1"
+// is a run. The reader has just passed something that's left out, whose words begin at `start`.
+pub fn Reader.is_line_end_next(self, start: Int) -> Bool {
+  @peek() is "until" | "till" | "through" | "thru"
+    and @marks_before(@at).bytes.any(mark => mark is ',' | ';' | ')')
+    and (@words.get(start - 1)?.text != "from" or @words.get(start - 2)?.text == "apart")
 }
 
 // Unlike the dash in "3-7" or "check-up", this kind may only set one part of a line off from
