@@ -9,6 +9,8 @@ import ./notebook { Line, Notebook }
 
 pub fn added(text: Str, on: Day = today) -> Line { reopened(Line(text, on)) }
 
+pub fn changed(line: Line, on: Day, text: Str) -> Line { reopened(line.reworded(text, on)) }
+
 fn reopened(line: Line) -> Line {
   var notebook = Notebook { lines: Map(), holidays: Holidays {} }
   id = notebook.add(line)
