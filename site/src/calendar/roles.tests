@@ -1,6 +1,9 @@
 // The same words in another part of a line. These lines are added on Friday, January 8, 2027.
+import ../reading/samples { today }
+import ../rules/days { Day }
 import ../rules/helpers { day }
-import ./wordings { added, changed, shown }
+import ../rules/rule { Rule }
+import ./wordings { added, changed, rule_of, shown }
 
 const january_20 = day("2027-01-20")
 
@@ -26,4 +29,80 @@ test "so they are if the line was kept to fix later" {
   )
   line = changed(kept, january_20, "warfarin every day {after}")
   expect shown(line, from: "2027-01-01", to: "2027-01-31") == meant
+}
+
+type Words = today | tomorrow | this_tuesday | march_3
+type Use = named | start | end | exception
+type DaysLater = Int where 1 <= it <= 500
+
+// A line has one use of the words, and may also leave out the day that they name.
+data Wording { use: Use, also_excepted: Bool }
+
+fn Wording.uses(self) -> List<Use> {
+  if @also_excepted and @use is :start | :end { [@use, :exception] } else { [@use] }
+}
+
+fn Wording.text(self, words: Words) -> Text {
+  said = if words == :march_3 { "March 3" } else { words.name.replace("_", " ") }
+  clauses = @uses().map(use => match use {
+    :named => "on {said}"
+    :start => "starting {said}"
+    :end => "until {said}"
+    :exception => "except {said}"
+  })
+
+  "pills {if @use == :named { "" } else { "daily " }}{clauses.join(", ")}"
+}
+
+// Turns the pages of a diary until it comes to the day.
+fn Words.next_from(self, first: Day) -> Day {
+  var found = if self == :tomorrow { first + 1 } else { first }
+  while (self == :this_tuesday and days.weekday_of(found) != :tuesday)
+      or (self == :march_3 and days.short(found) != "March 3") {
+    found += 1
+  }
+
+  found
+}
+
+fn day_in(rule: Rule, use: Use) -> Day? {
+  match use {
+    :named => if rule.pattern is :dates([span]) { span.first } else { none }
+    :start => rule.first
+    :end => rule.last
+    :exception => if rule.exceptions is [:dates([span])] { span.first } else { none }
+  }
+}
+
+test "through any rewordings, each use of a date means what it did on the day that it was added" (
+  words: Words,
+  steps: List<(Wording, DaysLater)>,
+  was_flagged: Bool,
+) {
+  set_time_limit(120s)
+  var line = added(""), now = today, meant = Map<Use, Day>()
+  for at, (wording, later) in steps.first_items(6) {
+    now += later
+    meant.retain((use, _) => wording.uses().has(use))
+    for use in wording.uses() {
+      from = match (words, use) {
+        (:march_3, :start) => now - 60
+        (:march_3, :exception) => max(now, meant.get(:start) else now)
+        else => now
+      }
+
+      _ = meant.get_or_insert(use, words.next_from(from))
+    }
+
+    // A flagged line's bare date has no sure role, since the word before it may be the slip.
+    if at == 0 and was_flagged and wording.use != :named {
+      line = changed(line, now, "{wording.text(words)}, maybe")
+      continue
+    }
+
+    line = changed(line, now, wording.text(words))
+    for use, day in meant {
+      expect (line.text, day_in(rule_of(line), use)) == (line.text, some(day))
+    }
+  }
 }
