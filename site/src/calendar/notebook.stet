@@ -1,7 +1,7 @@
 // Everything that she has written down. Lines are kept as she typed them, and read afresh.
 import json { Json }
-import ../reading/dates
-import ../reading/reader { Context, Settled }
+import ../reading/mending
+import ../reading/reader { Context }
 import ../reading/sentence { Reading, Reminder }
 import ../rules/days { CalendarDay, Day }
 import ../rules/holidays { Holidays }
@@ -71,28 +71,24 @@ pub fn Line.reworded(take self, text: Str, today: CalendarDay) -> Line {
   claim identical(result.changes, old @changes) and result.kind == old @kind
   claim identical(result.skips, old @skips) and result.chose_chart == old @chose_chart
 
-  read_from = if @is_only_mended_by(text) { @context.today } else { today }
-
-  // If it was flagged when it was saved, and is understood now, its dates aren't yet settled.
-  before = @with_dates_settled()
-  Line {
-    ..before,
-    text,
-    context: Context { ..before.context, today: read_from },
-    is_example: false,
-  }.with_dates_settled()
+  context = @context_for(text, today)
+  Line { ..self, text, context, is_example: false }.with_dates_settled()
 }
 
-// A flagged line's dates can't be settled, so it keeps its own day unless she gives it a new date.
-fn Line.is_only_mended_by(self, text: Str) -> Bool {
+fn Line.context_for(self, text: Str, today: CalendarDay) -> Context {
+  // If it was flagged when it was saved, and is understood now, its dates aren't yet settled.
+  if sentence.settled(@text, @context) is some(settled) { return Context { ..settled, today } }
   is_too_long = max(@text.char_count(), text.char_count()) > sentence.most_letters
-  if is_too_long or sentence.settled_dates(@text, @context) is not none { return false }
-  known = dates.loose_parts(@text, @context)
-  dates.loose_parts(text, @context).all(part => known.has(part))
+  if is_too_long { return Context { ..@context, today } }
+
+  // A flagged line keeps its own day, unless she gives it a new date. Then the others need keeping.
+  if today == @context.today or mending.adds_no_date(@text, text, @context) { return @context }
+  found = mending.dates_in(@text, @context).filter(date => not @context.kept.has(date))
+  Context { ..@context, today, kept: @context.kept + found }
 }
 
 fn Line.with_dates_settled(take self) -> Line {
-  if sentence.settled_dates(@text, @context) is some(settled) { @context.settled = settled }
+  if sentence.settled(@text, @context) is some(settled) { @context = settled }
   self
 }
 

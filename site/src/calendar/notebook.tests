@@ -94,7 +94,8 @@ test "a date that she adds while mending is read from that day" (later: DaysLate
       Line(text, today + later).reading(Holidays {}) else panic("it's understood")
     for slip in ["tea", "tea on Friday"] {
       mended = Line(slip, today).reworded(text, today + later).reading(Holidays {})
-      expect mended is :understood(found) and found.settled == meant.settled
+      expect mended is :understood(found)
+        and (found.settled, found.kept) == (meant.settled, meant.kept)
     }
   }
 }

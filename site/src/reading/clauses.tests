@@ -80,7 +80,7 @@ fn expect_every_word_to_count(form: Str) {
   }
 
   // Once it's saved, it's read with its dates as they were settled, and has to mean the same.
-  saved = Context { today, counted_from: today, settled: reminder.settled }
+  saved = Context { today, counted_from: today, settled: reminder.settled, kept: reminder.kept }
   expect sentence.read(line, saved, Holidays {}) == reading(line)
 }
 

@@ -1,13 +1,15 @@
 // Reads dates such as "March 3", "the 3rd of March 2027" and "tomorrow", alone or in lists.
 import time
 import ../rules/days { CalendarDay, Day, Month, Span, Weekday, Year }
+import ./kept { Role }
 import ./reader { Context, Problem, Reader }
 import ./times
 import ./vocabulary
 
 const out_of_order = "If these are all days, give each its month. Put “at” before a time, and quotation marks around part of the name."
 
-pub type Date = exact(Day) | loose(LooseDate)
+// A relative date, such as "tomorrow", is read from today until it's known what its role is.
+pub type Date = exact(Day) | relative(words: Text, day: Day) | loose(LooseDate)
 
 // A date whose year hasn't been worked out. Its words are `start..end`.
 pub type LooseDate {
@@ -21,7 +23,7 @@ pub type LooseDate {
 
 // In a list such as "March 3 and 10", `month_before` is the month of the date before.
 pub fn read_date(edit reader: Reader, month_before: Month? = none) -> Date? {
-  if reader.attempt(read_relative) is some(day) { return :exact(day) }
+  if reader.attempt(read_relative) is some(date) { return date }
   if read_figures(edit reader) is some(day) { return :exact(day) }
 
   start = reader.at
@@ -40,6 +42,12 @@ pub fn read_date(edit reader: Reader, month_before: Month? = none) -> Date? {
 // Reads "March 3, 10 and 17" or "June 28 to July 5". Without a year, it's the next such date
 // from `earliest` on.
 pub fn read_spans(edit reader: Reader, earliest: Day, is_left_out: Bool = false) -> List<Span>? {
+  (alone, run_start, run_end): (Role, Role, Role) = if is_left_out {
+    (:exception, :exception, :exception)
+  } else {
+    (:alone, :run_start, :run_end)
+  }
+
   start = reader.at
   var earlier = List<Date>(), has_guessed_year = false
   reader.list((edit it) => {
@@ -50,7 +58,8 @@ pub fn read_spans(edit reader: Reader, earliest: Day, is_left_out: Bool = false)
 
     item = it.at
     it.accept("on")
-    first = try read_listed_date(edit it, before?.month())
+    typed = try read_listed_date(edit it, before?.month())
+    var first = typed.in_role(it, run_start)
     if before is some(date) and is_out_of_order(date, first) {
       fail it.problem(start, out_of_order)
     }
@@ -62,14 +71,16 @@ pub fn read_spans(edit reader: Reader, earliest: Day, is_left_out: Bool = false)
       it.attempt((edit rest) => read_range_end(edit rest, first))
     }
 
-    last = end else first
+    if end is none { first = typed.in_role(it, alone) }
+    last = if end is some(date) { date.in_role(it, run_end) } else { copy first }
     if has_guessed_year and ends_with_year(it) {
       fail it.problem(start, "Give each of these dates its year, or leave the year out.")
     }
 
     has_guessed_year = has_guessed_year or (first is :loose(_) and last is :loose(_))
     earlier.push(last)
-    [span_between(edit it, start, first, last, earliest)]
+    roles = if end is none { (alone, alone) } else { (run_start, run_end) }
+    [span_between(edit it, start, first, last, earliest, roles)]
   })
 }
 
@@ -130,7 +141,14 @@ pub fn ends_with_year(reader: Reader) -> Bool {
 }
 
 // A run with no year is the one that ends next, so it may already have begun.
-pub fn span_between(edit reader: Reader, start: Int, from: Date, to: Date, earliest: Day) -> Span {
+pub fn span_between(
+  edit reader: Reader,
+  start: Int,
+  from: Date,
+  to: Date,
+  earliest: Day,
+  roles: (Role, Role),
+) -> Span {
   backward = reader.problem(start, "These dates end before they begin.")
 
   // Neither "June 7 to June 3" nor "tomorrow until 5" runs on round the year.
@@ -139,44 +157,71 @@ pub fn span_between(edit reader: Reader, start: Int, from: Date, to: Date, earli
 
   // Only one end of a run is settled, since the other follows from it.
   last = match (from, to) {
-    (:exact(day), :loose(loose)) => checked(reader, loose, loose.nearest(day, 1))
-    else => to.on_or_after(edit reader, earliest)
+    (:exact(day) | :relative(_, day), :loose(loose)) =>
+      checked(reader, loose, loose.nearest(day, 1))
+    else => to.on_or_after(edit reader, earliest, roles.1)
   }
 
   first = match from {
-    :exact(day) => day
     :loose(loose) => checked(reader, loose, loose.nearest(last, -1))
+    else => from.on_or_after(edit reader, earliest, roles.0)
   }
 
   if first > last { fail backward }
   Span { first, last }
 }
 
-// `role` tells apart two uses of one date, as in "starting May 1, until May 1".
-pub fn Date.on_or_after(self, edit reader: Reader, earliest: Day, role: Str = "on") -> Day {
-  match self {
-    :exact(day) => day
-    :loose(loose) => {
-      var found = loose.nearest(earliest, 1)
-      if found is some(day) {
-        found = reader.settle("{role} {loose.month.name} {loose.number}", day)
-      }
+// The day that a date already has in its role, or else the next one.
+pub fn Date.on_or_after(self, edit reader: Reader, earliest: Day, role: Role) -> Day {
+  known = reader.kept_day(role, @words())
+  day = match self {
+    :exact(found) | :relative(_, found) => known else found
+    :loose(loose) => checked(
+      reader,
+      loose,
+      known else saved_earlier(reader, role, @words()) else loose.nearest(earliest, 1),
+    )
+  }
 
-      checked(reader, loose, found)
-    }
+  reader.keep(role, @words(), day)
+  day
+}
+
+// Before dates had roles, a line saved these, and of a run just its last.
+fn saved_earlier(reader: Reader, role: Role, words: Str) -> Day? {
+  lead = match role {
+    :start => "from"
+    :end => "until"
+    else => "on"
+  }
+
+  try reader.context.settled.get("{lead} {words}")
+}
+
+// A relative date needs its role before another date can borrow its month.
+pub fn Date.in_role(self, reader: Reader, role: Role) -> Date {
+  :relative(words, day) = self else return self
+  :relative(words, reader.kept_day(role, words) else day)
+}
+
+fn Date.words(self) -> Text {
+  match self {
+    :exact(day) => "{days.date_of(day)}"
+    :relative(words, _) => words
+    :loose(loose) => "{loose.month.name} {loose.number}"
   }
 }
 
 pub fn Date.month(self) -> Month {
   match self {
-    :exact(day) => days.month_of(day)
+    :exact(day) | :relative(_, day) => days.month_of(day)
     :loose(loose) => loose.month
   }
 }
 
 fn Date.number(self) -> Int {
   match self {
-    :exact(day) => days.date_of(day).day
+    :exact(day) | :relative(_, day) => days.date_of(day).day
     :loose(loose) => loose.number
   }
 }
@@ -210,25 +255,29 @@ fn checked(reader: Reader, loose: LooseDate, found: Day?) -> Day {
   day
 }
 
-fn read_relative(edit reader: Reader) -> Day? {
+fn read_relative(edit reader: Reader) -> Date? {
   start = reader.at
   today: Day = reader.context.today
-  if reader.accept("today") { return reader.settle("today", today) }
-  if reader.accept("tomorrow") { return reader.settle("tomorrow", today + 1) }
+  if reader.accept("today") { return relative(reader, "today", today) }
+  if reader.accept("tomorrow") { return relative(reader, "tomorrow", today + 1) }
 
   is_next = reader.accept("next")
   if not is_next and not reader.accept("this coming|this") { return none }
   weekday = try vocabulary.weekday(reader.peek())
   reader.at += 1
-  if not is_next { return coming(edit reader, weekday) }
+  if not is_next { return coming(reader, weekday) }
 
   sooner = days.on_or_after(today + 1, weekday)
   message = "People mean different days by “{reader.typed(start)}”. Which is it?"
   fail reader.problem(start, message, fixes: [days.short(sooner), days.short(sooner + 7)])
 }
 
-pub fn coming(edit reader: Reader, weekday: Weekday) -> Day {
-  reader.settle(weekday.name, days.on_or_after(reader.context.today, weekday))
+pub fn coming(reader: Reader, weekday: Weekday) -> Date {
+  relative(reader, weekday.name, days.on_or_after(reader.context.today, weekday))
+}
+
+fn relative(reader: Reader, words: Str, from_today: Day) -> Date {
+  :relative(words, reader.context.settled.get(words) else from_today)
 }
 
 // Whatever in a line, understood or not, may mean one day or another by when it's typed.
@@ -243,7 +292,7 @@ pub fn loose_parts(line: Str, context: Context) -> List<Text> {
     }
 
     date = read_date(edit reader) catch _ { continue }
-    if date is some(:loose(loose)) { parts.push("{loose.month.name} {loose.number}") }
+    if date is some(found) and found is :loose(_) { parts.push(found.words()) }
   }
 
   parts

@@ -62,6 +62,6 @@ expect read("March 3, 4 pm") == "stopped at 4"
 test "a date keeps the meaning that it had when it was typed" {
   var first = Reader("tomorrow and March 9", Context { today, counted_from: today })
   _ = read_spans(edit first, today)
-  later = Context { today: day("2027-08-01"), counted_from: today, settled: first.settled }
+  later = Context { today: day("2027-08-01"), counted_from: today, kept: first.kept }
   expect read("tomorrow and March 9 and 10", context: later) == "2027-03-02 2027-03-09 2028-03-10"
 }

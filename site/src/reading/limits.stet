@@ -28,12 +28,21 @@ fn read_between(edit reader: Reader) -> Limit? {
   start = reader.at
   joiners = if reader.peek() == "between" { "and" } else { "to|through|thru|until|till|-" }
   if not reader.accept("from|between") { return none }
-  first = try dates.read_date(edit reader)
+  first = (try dates.read_date(edit reader)).in_role(reader, :run_start)
   after_first = copy reader
   if not reader.accept(joiners) or times.is_range_set_off(copy reader) { return none }
   dates.refuse_day_between_months(after_first, start + 1, first)
-  last = try dates.read_date(edit reader, month_before: first.month())
-  :between(dates.span_between(edit reader, start, first, last, reader.context.today))
+  last = (try dates.read_date(edit reader, month_before: first.month())).in_role(reader, :run_end)
+  :between(
+    dates.span_between(
+      edit reader,
+      start,
+      first,
+      last,
+      reader.context.today,
+      (:run_start, :run_end),
+    )
+  )
 }
 
 fn read_season(edit reader: Reader) -> Limit? {
@@ -48,7 +57,7 @@ fn read_season(edit reader: Reader) -> Limit? {
 fn read_start(edit reader: Reader) -> Limit? {
   if not reader.accept("starting from|starting|beginning|from") { return none }
   date = try read_boundary(edit reader)
-  :start(date.on_or_after(edit reader, reader.context.today - days_looked_back, role: "from"))
+  :start(date.on_or_after(edit reader, reader.context.today - days_looked_back, :start))
 }
 
 fn read_end(edit reader: Reader) -> Limit? {
@@ -73,7 +82,7 @@ fn read_boundary(edit reader: Reader) -> Date? {
   if reader.attempt((edit it) => dates.read_date(edit it)) is some(date) { return date }
   if vocabulary.weekday(reader.peek()) is some(weekday) {
     reader.at += 1
-    return :exact(dates.coming(edit reader, weekday))
+    return dates.coming(reader, weekday)
   }
 
   // "Until June" could stop before June or after it.
@@ -90,7 +99,7 @@ pub fn End.last_day(self, edit reader: Reader, first: Day?) -> Day {
   today: Day = reader.context.today
   match self {
     :on(date) => {
-      last = date.on_or_after(edit reader, max(today, first else today), role: "until")
+      last = date.on_or_after(edit reader, max(today, first else today), :end)
 
       // The start may have gone, and the end that she meant with it.
       if (first, date) is (some(day), :loose(loose)) and last >= day_after(day, a_year) {

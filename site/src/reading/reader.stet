@@ -1,13 +1,20 @@
 // A place in a line's words, and the way to report that some of them weren't understood.
 import ../rules/days { CalendarDay, Day }
+import ./kept { Kept, Role }
 import ./vocabulary
 import ./words { Word }
 
-// What each loose date, such as "tomorrow" or "March 3", meant when it was first typed.
+// The day that a length or a course is counted from, under "for". A line that was saved before its
+// dates had roles has those here too, until it's next changed.
 pub type Settled = Map<Text, CalendarDay>
 
 // "Every other" is counted from `counted_from`, unless the line says when it starts.
-pub data Context { today: CalendarDay, counted_from: CalendarDay, settled: Settled = Map() }
+pub data Context {
+  today: CalendarDay,
+  counted_from: CalendarDay,
+  settled: Settled = Map(),
+  kept: List<Kept> = [],
+}
 
 // The words at fault are the bytes `from..to`, and each fix is something to put in their place.
 pub data Problem { from: Int, to: Int, message: Text, fixes: List<Text> = [] }
@@ -25,6 +32,7 @@ pub data Reader {
   parts_at: Int? = none,
   // The dates that this wording uses, which replace the context's when the line is saved.
   settled: Settled = Map(),
+  kept: List<Kept> = [],
 }
 
 pub fn Problem.mended(self, line: Str, fix: Str) -> Text { "{line[..@from]}{fix}{line[@to..]}" }
@@ -47,8 +55,8 @@ fn Reader.marks_before(self, at: Int) -> Text {
   @line[before.to..word.from]
 }
 
-// "Except January 18, until March 1" has the line's end, but "except from January 18, until March 1"
-// is a run. The reader has just passed something that's left out, whose words begin at `start`.
+// "Except January 18, until March 1" has the line's end, but "except from January 18, until March
+// 1" is a run. The reader has just passed something that's left out, whose words begin at `start`.
 pub fn Reader.is_line_end_next(self, start: Int) -> Bool {
   @peek() is "until" | "till" | "through" | "thru"
     and @marks_before(@at).bytes.any(mark => mark is ',' | ';' | ')')
@@ -141,18 +149,31 @@ pub fn Reader.unexpected(self) -> Problem {
   Problem { from: word.from, to: word.to, message, fixes }
 }
 
-// Gives a loose date the meaning that it had before, so that an old line never drifts.
+pub fn Reader.kept_day(self, role: Role, words_used: Str) -> Day? {
+  try kept.day_of(@context.kept, role, words_used)
+}
+
+pub fn Reader.keep(edit self, role: Role, words_used: Str, day: Day) {
+  date = Kept { role, words: words_used, day: @on_calendar(day) }
+  if @kept.has(date) { return }
+  if @kept.any(it => it.role == role and it.words == words_used) {
+    fail @problem(@at - 1, "This date is here twice, for different years. Give each its year.")
+  }
+
+  @kept.push(date)
+}
+
+fn Reader.on_calendar(self, day: Day) -> CalendarDay {
+  CalendarDay.of(day) else fail @problem(@at - 1, "That’s too far away for this calendar.")
+}
+
+// Gives a day the meaning that it had before, so that an old line never drifts.
 pub fn Reader.settle(edit self, key: Str, fresh: Day) -> Day {
   // What's saved has each day that's handed out, and no later date takes its place.
   claim if succeeds { @settled.get(key) == result }
   claim every words_used, meant in old @settled { @settled.get(words_used) == meant }
 
-  day = (@context.settled.get(key) else CalendarDay.of(fresh))
-    else fail @problem(@at - 1, "That’s too far away for this calendar.")
-  if (@settled.get(key) else day) != day {
-    fail @problem(@at - 1, "This date is here twice, for different years. Give each its year.")
-  }
-
+  day = @settled.get(key) else @context.settled.get(key) else @on_calendar(fresh)
   @settled[key] = day
   day
 }

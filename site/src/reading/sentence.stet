@@ -7,6 +7,7 @@ import ../rules/schedule { Occurrence }
 import ./bookings { Booked }
 import ./conditions
 import ./edges
+import ./kept { Kept }
 import ./names
 import ./printed_name
 import ./reader { Context, Problem, Reader, Settled }
@@ -27,6 +28,7 @@ pub type Reminder {
   // A length gives the rule a first day too, but only a start that she names sets the beat.
   pub readonly names_start: Bool,
   pub readonly settled: Settled,
+  pub readonly kept: List<Kept>,
   // If the name ends with parts of the day, this says where, and the line has to be read again.
   parts_at: Int?,
   // A course is first read as a number, and is then given its dates and its end.
@@ -74,9 +76,11 @@ pub fn read(line: Str, context: Context, holidays: Holidays) -> Reading {
   :understood(Reminder { ..reminder, rule: found.rule, course: found.dates })
 }
 
-// What a line's loose dates mean, if its words are understood. That doesn't depend on her holidays.
-pub fn settled_dates(line: Str, context: Context) -> Settled? {
-  if read_words(line, context) is :understood(reminder) { reminder.settled } else { none }
+// The context to save with a line, if its words are understood. That doesn't depend on her
+// holidays.
+pub fn settled(line: Str, context: Context) -> Context? {
+  :understood(reminder) = read_words(line, context) else return none
+  Context { ..context, settled: reminder.settled, kept: reminder.kept }
 }
 
 fn read_words(line: Str, context: Context) -> Reading {
@@ -221,6 +225,7 @@ fn read_reminder(edit reader: Reader) -> Reminder {
     is_daily,
     names_start,
     settled: reader.settled,
+    kept: reader.kept,
     parts_at,
     booked,
   }

@@ -52,8 +52,13 @@ test "saving a line that has one date in two years changes neither" {
     == "Not on March 3, 2027 or from June 1, 2027 to March 3, 2028."
 }
 
-test "two uses of one date that can't both be saved are flagged" {
-  expect said("pills on March 3, starting September 2, except March 3") == "?3"
+test "two uses of one date are each saved with their own year" {
+  line = Line("pills on March 3, starting September 2, except March 3", today)
+  expect restating.restate(reminder_of(line)) == [
+    "Just once, on Wednesday, March 3, 2027.",
+    "Not before September 2, 2027.",
+    "Not on March 3, 2028.",
+  ]
 }
 
 test "a few days that have just gone don't become a year and a few days" {

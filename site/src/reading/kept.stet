@@ -1,0 +1,41 @@
+// What a line's dates meant when she typed them, so that they mean the same on any later day.
+import ../rules/days { CalendarDay }
+
+// What a date does in its line. A run is the line's own, as in "June 3-7" or "from June 3 to 7".
+pub type Role = alone | run_start | run_end | start | end | exception
+
+// `words` are the same however the date was spelled, as "march 3" or "tomorrow".
+pub data Kept { role: Role, words: Text, day: CalendarDay }
+
+// Whether words that had one role are still the same date in another.
+pub table carries_over(before: Role, now: Role) -> Bool {
+  :alone     | :run_start or :run_end => true
+  :run_start | :alone or :start       => true
+  :run_end   | :alone or :end         => true
+  :start     | :run_start             => true
+  :end       | :run_end               => true
+  _          | _                      => before == now
+}
+
+// The day that some words already have in a role. It's none if they're new to it.
+pub fn day_of(dates: [Kept], role: Role, words: Str) -> CalendarDay? {
+  // A start, an end or an exception never takes its day from one of the other two.
+  claim if result is some(day) {
+    any it in dates {
+      it.words == words
+        and it.day == day
+        and (it.role == :exception) == (role == :exception)
+        and (it.role, role) is not (:start | :run_start, :end | :run_end)
+          | (:end | :run_end, :start | :run_start)
+    }
+  }
+
+  // Words that stay in their role keep a day that they had in it.
+  claim if any it in dates { it.words == words and it.role == role } {
+    any it in dates { it.words == words and it.role == role and result == it.day }
+  }
+
+  found = dates.first_where(it => it.words == words and it.role == role)
+    else dates.first_where(it => it.words == words and carries_over(it.role, role))
+  found?.day
+}

@@ -1,0 +1,47 @@
+// What can be made of the dates in a line that's flagged, so that they don't drift before it's
+// mended.
+import ./dates
+import ./kept { Kept }
+import ./reader { Context, Reader }
+import ./timing { Timing }
+
+// Whether `mended` has only the dates that `flagged` has, and puts none of them to a new use.
+pub fn adds_no_date(flagged: Str, mended: Str, context: Context) -> Bool {
+  known = dates.loose_parts(flagged, context)
+  if not dates.loose_parts(mended, context).all(part => known.has(part)) { return false }
+  earlier = dates_in(flagged, context)
+  dates_in(mended, context).all(date => {
+    uses = earlier.filter(it => it.words == date.words)
+
+    // The date in "exept tomorrow" seems to stand alone, so only these three roles are sure.
+    uses.is_empty()
+      or uses.any(
+        it => it.role is not :start | :end | :exception or kept.carries_over(it.role, date.role)
+      )
+  })
+}
+
+// The dates of those clauses that can be read.
+pub fn dates_in(line: Str, context: Context) -> List<Kept> {
+  var trial = Reader(line, context)
+  begins = read_clauses(edit trial).first else context.today
+  var reader = Reader { ..Reader(line, context), exceptions_from: max(begins, context.today) }
+  when = read_clauses(edit reader)
+  if when.end is some(end) {
+    _ = end.last_day(edit reader, when.first) catch _ {}
+  }
+
+  reader.kept
+}
+
+// Passes over whatever isn't understood.
+fn read_clauses(edit reader: Reader) -> Timing {
+  var when = Timing {}
+  while not reader.is_done() {
+    start = reader.at
+    clause = timing.read_clause(edit reader) catch _ { none }
+    if clause is some(found) { _ = when.add(found) } else { reader.at = start + 1 }
+  }
+
+  when
+}
