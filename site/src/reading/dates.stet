@@ -8,6 +8,17 @@ import ./vocabulary
 
 const out_of_order = "If these are all days, give each its month. Put “at” before a time, and quotation marks around part of the name."
 
+// "Starting March 1", typed in April, means the one that has just gone.
+pub const days_looked_back = 60
+
+// What some dates are to their line, and the roles that this gives the first and the last.
+pub table Run | first: Role | last: Role {
+  one_day     | :alone      | :alone
+  named       | :run_start  | :run_end
+  limits      | :run_start  | :run_end
+  left_out    | :exception  | :exception
+}
+
 // A relative date, such as "tomorrow", is read from today until it's known what its role is.
 pub type Date = exact(Day) | relative(words: Text, day: Day) | loose(LooseDate)
 
@@ -36,18 +47,12 @@ pub fn read_date(edit reader: Reader, month_before: Month? = none) -> Date? {
   written = reader.peek().parse_digits(10) else return :loose(loose)
   reader.at += 1
   year = Year.of(written) else fail reader.problem(start, "That’s too far away for this calendar.")
-  :exact(checked(reader, loose, days.of(year, month, number)))
+  :exact(Date.loose(loose).checked(reader, days.of(year, month, number)))
 }
 
 // Reads "March 3, 10 and 17" or "June 28 to July 5". Without a year, it's the next such date
 // from `earliest` on.
 pub fn read_spans(edit reader: Reader, earliest: Day, is_left_out: Bool = false) -> List<Span>? {
-  (alone, run_start, run_end): (Role, Role, Role) = if is_left_out {
-    (:exception, :exception, :exception)
-  } else {
-    (:alone, :run_start, :run_end)
-  }
-
   start = reader.at
   var earlier = List<Date>(), has_guessed_year = false
   reader.list((edit it) => {
@@ -59,7 +64,8 @@ pub fn read_spans(edit reader: Reader, earliest: Day, is_left_out: Bool = false)
     item = it.at
     it.accept("on")
     typed = try read_listed_date(edit it, before?.month())
-    var first = typed.in_role(it, run_start)
+    var run: Run = if is_left_out { :left_out } else { :named }
+    var first = typed.in_role(it, run.first)
     if before is some(date) and is_out_of_order(date, first) {
       fail it.problem(start, out_of_order)
     }
@@ -71,16 +77,15 @@ pub fn read_spans(edit reader: Reader, earliest: Day, is_left_out: Bool = false)
       it.attempt((edit rest) => read_range_end(edit rest, first))
     }
 
-    if end is none { first = typed.in_role(it, alone) }
-    last = if end is some(date) { date.in_role(it, run_end) } else { copy first }
+    if end is none and run == :named { (run, first) = (:one_day, typed.in_role(it, :alone)) }
+    last = if end is some(date) { date.in_role(it, run.last) } else { copy first }
     if has_guessed_year and ends_with_year(it) {
       fail it.problem(start, "Give each of these dates its year, or leave the year out.")
     }
 
     has_guessed_year = has_guessed_year or (first is :loose(_) and last is :loose(_))
     earlier.push(last)
-    roles = if end is none { (alone, alone) } else { (run_start, run_end) }
-    [span_between(edit it, start, first, last, earliest, roles)]
+    [span_between(edit it, start, first, last, earliest, run)]
   })
 }
 
@@ -140,49 +145,99 @@ pub fn ends_with_year(reader: Reader) -> Bool {
   figures.size == 4 and figures.parse_digits(10) is not none
 }
 
-// A run with no year is the one that ends next, so it may already have begun.
+// The reader has just passed a run's words. Both its ends are kept, since she may take either away.
 pub fn span_between(
   edit reader: Reader,
   start: Int,
   from: Date,
   to: Date,
   earliest: Day,
-  roles: (Role, Role),
+  run: Run,
 ) -> Span {
+  phrase = "{from.words()} to {to.words()}"
+  unchanged =
+    (reader.kept_in(phrase, run.first, from.words()), reader.kept_in(phrase, run.last, to.words()))
+  span = if unchanged is (some(first), some(last)) {
+    Span { last: to.checked(reader, last), first: from.checked(reader, first) }
+  } else {
+    new_span(reader, start, from, to, earliest, run)
+  }
+
+  reader.keep(run.first, from.words(), span.first, phrase: phrase)
+  reader.keep(run.last, to.words(), span.last, phrase: phrase)
+  span
+}
+
+// An end that the line already had stays where it was. With neither, a run with no year is the one
+// that ends next, so it may already have begun.
+fn new_span(reader: Reader, start: Int, from: Date, to: Date, earliest: Day, run: Run) -> Span {
+  today: Day = reader.context.today
   backward = reader.problem(start, "These dates end before they begin.")
+  (kept_first, kept_last): (Day?, Day?) = if shares_year(reader, from, to) {
+    (none, none)
+  } else {
+    (reader.spare_day(run.first, from.words()), reader.spare_day(run.last, to.words()))
+  }
 
-  // Neither "June 7 to June 3" nor "tomorrow until 5" runs on round the year.
+  // Neither "June 7 to June 3" nor "tomorrow until 5" runs on round the year. A line that has begun
+  // may, as it does after "starting".
   goes_back = from.month() == to.month() and from.number() > to.number()
-  if goes_back and ((from, to) is (:loose(_), :loose(_)) or to.borrows_month()) { fail backward }
-
-  // Only one end of a run is settled, since the other follows from it.
-  last = match (from, to) {
-    (:exact(day) | :relative(_, day), :loose(loose)) =>
-      checked(reader, loose, loose.nearest(day, 1))
-    else => to.on_or_after(edit reader, earliest, roles.1)
+  has_begun = run == :limits and (kept_first else today) < today
+  if goes_back
+      and (to.borrows_month() or ((from, to) is (:loose(_), :loose(_)) and not has_begun)) {
+    fail backward
   }
 
-  first = match from {
-    :loose(loose) => checked(reader, loose, loose.nearest(last, -1))
-    else => from.on_or_after(edit reader, earliest, roles.0)
-  }
+  // Days that she names or leaves out may have just gone, but the line's own end is still to come.
+  soonest = if run == :limits { today } else { today - days_looked_back }
+  last = to.checked(reader, to.day() else kept_last else match (kept_first, from.day()) {
+    (some(day), _) => to.nearest(max(day, soonest), 1)
+    (none, some(day)) => to.nearest(day, 1)
+    (none, none) => saved_earlier(reader, run.last, to.words()) else to.nearest(earliest, 1)
+  })
 
+  first = from.checked(reader, from.day() else kept_first else from.nearest(last, -1))
   if first > last { fail backward }
+  if (kept_first else kept_last) is not none { to.refuse_a_year_after(reader, first, last) }
+
+  // A new start that's close at hand isn't last year's, just because the old end has gone by.
+  if kept_first is none
+      and kept_last is not none
+      and last < today
+      and to is not :exact(_)
+      and from.nearest(today - days_looked_back, 1) is some(near)
+      and last < near <= today + days_looked_back {
+    fail backward
+  }
+
   Span { first, last }
 }
 
-// The day that a date already has in its role, or else the next one.
-pub fn Date.on_or_after(self, edit reader: Reader, earliest: Day, role: Role) -> Day {
-  known = reader.kept_day(role, @words())
-  day = match self {
-    :exact(found) | :relative(_, found) => known else found
-    :loose(loose) => checked(
-      reader,
-      loose,
-      known else saved_earlier(reader, role, @words()) else loose.nearest(earliest, 1),
-    )
+// In "June 3 to 7, 2028", the one year serves both days, as the one month does.
+fn shares_year(reader: Reader, from: Date, to: Date) -> Bool {
+  match (from, to) {
+    (:exact(_), _) => to.borrows_month()
+    (:loose(loose), :exact(_)) => reader.peek(ahead: -1).size == 4
+      and reader.words[loose.start..reader.at].count(
+        word => vocabulary.month(word.text) is not none
+      ) == 1
+    else => false
   }
+}
 
+// The start may have gone, and the end that she meant with it.
+pub fn Date.refuse_a_year_after(self, reader: Reader, first: Day, last: Day) {
+  :loose(loose) = self else return
+  if days.date_of(first).plus_months(12) is some(limit) and last >= limit.day_number() {
+    message = "This would be a year or more after the start. Give each its year."
+    fail Reader { ..reader, at: loose.end }.problem(loose.start, message)
+  }
+}
+
+// The day that a start or an end already has, or else the next one.
+pub fn Date.on_or_after(self, edit reader: Reader, earliest: Day, role: Role) -> Day {
+  known = reader.kept_day(role, @words()) else @day() else saved_earlier(reader, role, @words())
+  day = @checked(reader, known else @nearest(earliest, 1))
   reader.keep(role, @words(), day)
   day
 }
@@ -202,6 +257,11 @@ fn saved_earlier(reader: Reader, role: Role, words: Str) -> Day? {
 pub fn Date.in_role(self, reader: Reader, role: Role) -> Date {
   :relative(words, day) = self else return self
   :relative(words, reader.kept_day(role, words) else day)
+}
+
+// A loose date has none yet.
+fn Date.day(self) -> Day? {
+  if self is :exact(day) | :relative(_, day) { day } else { none }
 }
 
 fn Date.words(self) -> Text {
@@ -228,21 +288,20 @@ fn Date.number(self) -> Int {
 
 fn Date.borrows_month(self) -> Bool { self is :loose(loose) and not loose.names_month }
 
-pub fn LooseDate.problem(self, reader: Reader, message: Str) -> Problem {
-  Reader { ..reader, at: @end }.problem(@start, message)
-}
-
 // Searches forward if `direction` is 1, and back if it's -1. A February 29 can be eight years off.
-fn LooseDate.nearest(self, from: Day, direction: Int) -> Day? {
+fn Date.nearest(self, from: Day, direction: Int) -> Day? {
+  :loose(loose) = self else return none
   for years in 0..=8 {
-    day = days.of(days.date_of(from).year + years * direction, @month, @number) else continue
+    day = days.of(days.date_of(from).year + years * direction, loose.month, loose.number)
+      else continue
     if (day - from) * direction >= 0 { return day }
   }
 
   none
 }
 
-fn checked(reader: Reader, loose: LooseDate, found: Day?) -> Day {
+fn Date.checked(self, reader: Reader, found: Day?) -> Day {
+  :loose(loose) = self else return found else panic("any other date has its day")
   day = found else fail reader.problem(loose.start, "There’s no such day in {loose.month.label}.")
   actual = days.weekday_of(day)
   if loose.weekday is some(said) and said != actual {

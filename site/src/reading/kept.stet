@@ -4,8 +4,9 @@ import ../rules/days { CalendarDay }
 // What a date does in its line. A run is the line's own, as in "June 3-7" or "from June 3 to 7".
 pub type Role = alone | run_start | run_end | start | end | exception
 
-// `words` are the same however the date was spelled, as "march 3" or "tomorrow".
-pub data Kept { role: Role, words: Text, day: CalendarDay }
+// `words` are the same however the date was spelled, as "march 3" or "tomorrow". `phrase` has
+// those of both ends of its run, since two runs can have the same words in different years.
+pub data Kept { role: Role, words: Text, phrase: Text, day: CalendarDay }
 
 // Whether words that had one role are still the same date in another.
 pub table carries_over(before: Role, now: Role) -> Bool {

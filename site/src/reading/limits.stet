@@ -8,10 +8,6 @@ import ./repeats { Length }
 import ./times
 import ./vocabulary
 
-// "Starting March 1", typed in April, means the one that has just gone.
-const days_looked_back = 60
-const a_year = Length { count: 1, unit: :year }
-
 pub type Limit = start(Day) | end(End) | between(Span) | only_in(List<Month>) | course(Booking)
 
 // An end can't be worked out until the start is known.
@@ -33,16 +29,7 @@ fn read_between(edit reader: Reader) -> Limit? {
   if not reader.accept(joiners) or times.is_range_set_off(copy reader) { return none }
   dates.refuse_day_between_months(after_first, start + 1, first)
   last = (try dates.read_date(edit reader, month_before: first.month())).in_role(reader, :run_end)
-  :between(
-    dates.span_between(
-      edit reader,
-      start,
-      first,
-      last,
-      reader.context.today,
-      (:run_start, :run_end),
-    )
-  )
+  :between(dates.span_between(edit reader, start, first, last, reader.context.today, :limits))
 }
 
 fn read_season(edit reader: Reader) -> Limit? {
@@ -57,7 +44,7 @@ fn read_season(edit reader: Reader) -> Limit? {
 fn read_start(edit reader: Reader) -> Limit? {
   if not reader.accept("starting from|starting|beginning|from") { return none }
   date = try read_boundary(edit reader)
-  :start(date.on_or_after(edit reader, reader.context.today - days_looked_back, :start))
+  :start(date.on_or_after(edit reader, reader.context.today - dates.days_looked_back, :start))
 }
 
 fn read_end(edit reader: Reader) -> Limit? {
@@ -100,15 +87,7 @@ pub fn End.last_day(self, edit reader: Reader, first: Day?) -> Day {
   match self {
     :on(date) => {
       last = date.on_or_after(edit reader, max(today, first else today), :end)
-
-      // The start may have gone, and the end that she meant with it.
-      if (first, date) is (some(day), :loose(loose)) and last >= day_after(day, a_year) {
-        fail loose.problem(
-          reader,
-          "This would be a year or more after the start. Give each its year.",
-        )
-      }
-
+      if first is some(day) { date.refuse_a_year_after(reader, day, last) }
       last
     }
     :after(length) => {

@@ -153,14 +153,22 @@ pub fn Reader.kept_day(self, role: Role, words_used: Str) -> Day? {
   try kept.day_of(@context.kept, role, words_used)
 }
 
-pub fn Reader.keep(edit self, role: Role, words_used: Str, day: Day) {
-  date = Kept { role, words: words_used, day: @on_calendar(day) }
-  if @kept.has(date) { return }
-  if @kept.any(it => it.role == role and it.words == words_used) {
-    fail @problem(@at - 1, "This date is here twice, for different years. Give each its year.")
-  }
+// The same, if an earlier part of the line hasn't taken that date just as it was.
+pub fn Reader.spare_day(self, role: Role, words_used: Str) -> Day? {
+  try kept.day_of(@context.kept.filter(date => not @kept.has(date)), role, words_used)
+}
 
-  @kept.push(date)
+// The same, if they were in just this run.
+pub fn Reader.kept_in(self, phrase: Str, role: Role, words_used: Str) -> Day? {
+  found = @context.kept.first_where(
+    it => it.phrase == phrase and it.role == role and it.words == words_used
+  )
+  (try found).day
+}
+
+pub fn Reader.keep(edit self, role: Role, words_used: Str, day: Day, phrase: Str = "") {
+  date = Kept { role, words: words_used, phrase, day: @on_calendar(day) }
+  if not @kept.has(date) { @kept.push(date) }
 }
 
 fn Reader.on_calendar(self, day: Day) -> CalendarDay {
