@@ -30,11 +30,16 @@ test "with no such mark, or after “except from”, it ends the run that's left
   expect shown(added(line)) == "2026-01-01..01-17 01-23..2029-12-31"
 }
 
-test "a saved line gets its end back" {
-  line = saved_earlier("pills every day, except January 18, until March 1", "2027-01-08", [
+test "a saved line gets its end back, in the year that she meant" {
+  renamed_on = each("2027-01-08", "2027-01-27", "2027-04-01")
+  line = saved_earlier("pills every day, except January 18, until March 1", renamed_on, [
     ("on march 1", "2027-03-01"),
   ])
   expect shown(line) == "2026-01-01..01-17 01-19..03-01"
+  relative = saved_earlier("pills every day, except tomorrow, until March 1", renamed_on, [
+    ("tomorrow", "2027-01-09"),
+  ])
+  expect shown(relative) == "2026-01-01..01-08 01-10..03-01"
 }
 
 // Every kind of thing that can be left out. @ is the date that's drawn.

@@ -71,6 +71,7 @@ pub fn read_spans(edit reader: Reader, earliest: Day, is_left_out: Bool = false)
     }
 
     stands_alone = is_left_out and it.is_line_end_next(item)
+    if stands_alone { recover_swallowed_end(edit it, first, earliest) }
     end = if stands_alone {
       none
     } else {
@@ -251,6 +252,18 @@ fn saved_earlier(reader: Reader, role: Role, words: Str) -> Day? {
   }
 
   try reader.context.settled.get("{lead} {words}")
+}
+
+// Such a line may have saved an exception and its own end as one run, which has the year of each.
+fn recover_swallowed_end(edit reader: Reader, left_out: Date, earliest: Day) {
+  if reader.context.settled.all((key, _) => key == "for") { return }
+  var ahead = copy reader
+  end = (read_range_end(edit ahead, left_out) catch _ { none }) else return
+  if end is :exact(_) { return }
+  span = new_span(ahead, reader.at, left_out, end, earliest, :left_out) catch _ { return }
+  for (key, day) in [("on {left_out.words()}", span.first), ("until {end.words()}", span.last)] {
+    _ = reader.context.settled.get_or_insert(key, reader.on_calendar(day))
+  }
 }
 
 // A relative date needs its role before another date can borrow its month.

@@ -171,7 +171,7 @@ pub fn Reader.keep(edit self, role: Role, words_used: Str, day: Day, phrase: Str
   if not @kept.has(date) { @kept.push(date) }
 }
 
-fn Reader.on_calendar(self, day: Day) -> CalendarDay {
+pub fn Reader.on_calendar(self, day: Day) -> CalendarDay {
   CalendarDay.of(day) else fail @problem(@at - 1, "That’s too far away for this calendar.")
 }
 
