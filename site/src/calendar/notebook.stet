@@ -126,7 +126,10 @@ pub fn Line.set_skipped(edit self, skip: Skip, is_skipped: Bool) {
 }
 
 // "Every other Tuesday" doesn't say which ones, so she may have to pick the others.
-pub fn Line.count_from_a_week_later(edit self) { @context.counted_from += 7 }
+pub fn Line.count_from_a_week_later(edit self) {
+  @context.counted_from += 7
+  if edit @context.beat is some(beat) { beat.put_back_a_week() }
+}
 
 // Her first line takes the place of the examples, so that none is ever printed as one of hers.
 pub fn Notebook.add(edit self, take line: Line) -> u32 {

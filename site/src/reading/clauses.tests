@@ -80,7 +80,14 @@ fn expect_every_word_to_count(form: Str) {
   }
 
   // Once it's saved, it's read with its dates as they were settled, and has to mean the same.
-  saved = Context { today, counted_from: today, settled: reminder.settled, kept: reminder.kept }
+  saved = Context {
+    today,
+    counted_from: today,
+    settled: reminder.settled,
+    kept: reminder.kept,
+    beat: reminder.beat,
+  }
+
   expect sentence.read(line, saved, Holidays {}) == reading(line)
 }
 

@@ -106,9 +106,12 @@ pub spec fn lasts(first: Day, last: Day, length: Length) -> Bool {
   }
 }
 
-// With no start, a length or a course is counted from the day that it was typed.
+// With no start, a length or a course is counted from the one that it had, if that has gone by, or
+// else from the day that it was typed.
 pub fn counted_from(edit reader: Reader, first: Day?) -> Day {
-  first else reader.settle("for", reader.context.today)
+  if first is some(day) { return day }
+  begun = if reader.beat(none) is some(beat) and beat.has_length { beat.start } else { none }
+  reader.settle("for", begun else reader.context.today)
 }
 
 fn day_after(first: Day, length: Length) -> Day {

@@ -1,5 +1,6 @@
 // A place in a line's words, and the way to report that some of them weren't understood.
 import ../rules/days { CalendarDay, Day }
+import ./beats { Beat }
 import ./kept { Kept, Role }
 import ./vocabulary
 import ./words { Word }
@@ -8,12 +9,14 @@ import ./words { Word }
 // dates had roles has those here too, until it's next changed.
 pub type Settled = Map<Text, CalendarDay>
 
-// "Every other" is counted from `counted_from`, unless the line says when it starts.
+// "Every other" is counted from `counted_from`, unless the line says when it starts, or already has
+// a beat.
 pub data Context {
   today: CalendarDay,
   counted_from: CalendarDay,
   settled: Settled = Map(),
   kept: List<Kept> = [],
+  beat: Beat? = none,
 }
 
 // The words at fault are the bytes `from..to`, and each fix is something to put in their place.
@@ -147,6 +150,12 @@ pub fn Reader.unexpected(self) -> Problem {
   }
 
   Problem { from: word.from, to: word.to, message, fixes }
+}
+
+// The line's beat, unless she has typed a new start or taken out one that was still to come.
+pub fn Reader.beat(self, start: Day?) -> Beat? {
+  beat = try @context.beat
+  if beat.goes_on(start, @context.today) { beat } else { none }
 }
 
 pub fn Reader.kept_day(self, role: Role, words_used: Str) -> Day? {

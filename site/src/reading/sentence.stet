@@ -4,6 +4,7 @@ import ../rules/course
 import ../rules/holidays { Holidays }
 import ../rules/rule { Rule }
 import ../rules/schedule { Occurrence }
+import ./beats { Beat }
 import ./bookings { Booked }
 import ./conditions
 import ./edges
@@ -29,6 +30,7 @@ pub type Reminder {
   pub readonly names_start: Bool,
   pub readonly settled: Settled,
   pub readonly kept: List<Kept>,
+  pub readonly beat: Beat?,
   // If the name ends with parts of the day, this says where, and the line has to be read again.
   parts_at: Int?,
   // A course is first read as a number, and is then given its dates and its end.
@@ -80,7 +82,7 @@ pub fn read(line: Str, context: Context, holidays: Holidays) -> Reading {
 // holidays.
 pub fn settled(line: Str, context: Context) -> Context? {
   :understood(reminder) = read_words(line, context) else return none
-  Context { ..context, settled: reminder.settled, kept: reminder.kept }
+  Context { ..context, settled: reminder.settled, kept: reminder.kept, beat: reminder.beat }
 }
 
 fn read_words(line: Str, context: Context) -> Reading {
@@ -226,6 +228,7 @@ fn read_reminder(edit reader: Reader) -> Reminder {
     names_start,
     settled: reader.settled,
     kept: reader.kept,
+    beat: when.beat(rule.pattern),
     parts_at,
     booked,
   }

@@ -1,8 +1,9 @@
 // Gathers the clauses that say when, in any order, and makes one rule of them. A clause is never
 // dropped: one that's repeated, or doesn't go with the rest, is a problem.
-import ../rules/days { Day, Month }
+import ../rules/days { CalendarDay, Day, Month }
 import ../rules/pattern { Pattern }
 import ../rules/rule { Exception, HolidayShift, Rule }
+import ./beats { Beat }
 import ./bookings { Booking }
 import ./counts
 import ./exceptions
@@ -194,23 +195,32 @@ pub fn Timing.rule(self, edit reader: Reader) -> Rule {
   claim if succeeds { @is_kept_to_length(result) }
 
   var first = @first, last: Day? = none
-  if @end is some(:after(_)) or @booking is not none {
-    first = limits.counted_from(edit reader, @first)
-  }
+  if @has_length() { first = limits.counted_from(edit reader, @first) }
 
   if @end is some(end) { last = end.last_day(edit reader, first) }
   if (first, last) is (some(a), some(b)) and a > b {
     fail reader.problem(0, "This ends before it begins.")
   }
 
+  beat = reader.beat(@first)
+  fresh = repeats.counted_in(@pattern(reader, last, beat), @only_in)
   Rule {
-    pattern: repeats.counted_in(@pattern(reader, last), @only_in),
+    pattern: if beat is some(earlier) { earlier.applied(fresh, @first, @only_in) } else { fresh },
     only_in: @only_in,
     first,
     last,
     exceptions: @exceptions,
     shift: @shift,
   }
+}
+
+// A course has one too, as a number of dates.
+fn Timing.has_length(self) -> Bool { @end is some(:after(_)) or @booking is not none }
+
+pub fn Timing.beat(self, pattern: Pattern) -> Beat? {
+  if pattern is :dates(_) { return none }
+  start = @first.map(day => CalendarDay(day))
+  Beat { pattern, start, names_days: @which_days is not none, has_length: @has_length() }
 }
 
 // An end can only take days away, so "on June 3 for 2 weeks" would have one day at most.
@@ -226,7 +236,7 @@ pub fn Timing.refuse_end_after_dates(self) {
   }
 }
 
-fn Timing.pattern(self, reader: Reader, last: Day?) -> Pattern {
+fn Timing.pattern(self, reader: Reader, last: Day?, beat: Beat?) -> Pattern {
   from: Day = @first else reader.context.counted_from
   match (@which_days, @how_often) {
     // "The second Sunday of May" needs no more words to repeat.
@@ -234,7 +244,17 @@ fn Timing.pattern(self, reader: Reader, last: Day?) -> Pattern {
       if @only_in is not none and @could_be_yearly() => :monthly(picks, 1, from)
     (some(which), _) => repeats.combine(reader, which, @how_often, from)
     (none, some(often)) if often.gap.unit == :day => :daily(often.gap.count, from)
-    (none, some(often)) => repeats.from_start(often, @first)
+    (none, some(often)) => {
+      // "Every 6 weeks" keeps the day that it took from a start that has gone by.
+      if @first is none
+          and beat is some(earlier)
+          and not earlier.names_days
+          and earlier.has_gap_of(repeats.from_start(often, from)) {
+        return earlier.pattern
+      }
+
+      repeats.from_start(often, @first)
+    }
     (none, none) if @counted is not none => :daily(1, from)
     (none, none) if @first is not none and last is not none => :daily(1, from)
     (none, none) => fail Problem {
