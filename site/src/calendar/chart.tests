@@ -64,7 +64,7 @@ type Step =
 test "whatever she moves and skips, the squares are those that a diary has" (steps: List<Step>) {
   set_time_limit(120s)
   start = today - 5
-  var line = Line("drops 3 times a day", today)
+  var line = Line("drops 3 times a day", today, Holidays {})
   var diary = List.filled_by(41, at => some(start + at)), is_off = List.filled(41, [false; 3])
   for step in steps {
     match step {

@@ -54,7 +54,13 @@ test "in any course, days that have gone are left out unless the next of them co
   gone = Span { first: now - ago - more, last: now - ago }
   run = if more == 0 { "" } else { " to {days.short(gone.last)}" }
   line = changed(course, now, "{course.text} except {days.short(gone.first)}{run}")
-  next = Span { first: a_year_on(gone.first), last: a_year_on(gone.last) }
+
+  // As in any line, the next one is the next once it has begun.
+  var next = Span { first: a_year_on(gone.first), last: a_year_on(gone.last) }
+  if next.last < first {
+    next = Span { first: a_year_on(next.first), last: a_year_on(next.last) }
+  }
+
   is_missed = first <= gone.last and next.first > first + gap * (count - 1)
   expect rule_of(line).exceptions == [:dates([if is_missed { gone } else { next }])]
 }

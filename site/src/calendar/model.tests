@@ -54,7 +54,7 @@ test "a line with an exception, holidays and moves lands where a diary says" (
   }
 
   exceptions = "except in {time.month_names[away - 1]}, a day later after a holiday"
-  var line = Line("bins {when} from March 1 to December 15, {exceptions}", today)
+  var line = Line("bins {when} from March 1 to December 15, {exceptions}", today, Holidays {})
 
   usual = usual_days(weekday, rhythm)
     .filter(it => date(it).month != away and date(after_holidays(it)).month != away)

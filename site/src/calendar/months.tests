@@ -7,7 +7,8 @@ import ./entries
 import ./notebook { Line }
 
 fn next_four(text: Str, typed: Day = today) -> List<Day> {
-  plan = entries.plan_for(1, Line(text, typed), Holidays {}) else panic("“{text}” is flagged")
+  plan = entries.plan_for(1, Line(text, typed, Holidays {}), Holidays {})
+    else panic("“{text}” is flagged")
   plan.schedule.upcoming(typed, 4).map(next => next.day)
 }
 

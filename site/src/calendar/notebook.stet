@@ -36,14 +36,14 @@ const examples: List<Text> = [
 pub fn with_examples(today: CalendarDay, holidays: Holidays) -> Notebook {
   var notebook = Notebook { lines: Map(), holidays }
   for text in examples {
-    notebook.lines[notebook.next_id()] = Line { ..Line(text, today), is_example: true }
+    notebook.lines[notebook.next_id()] = Line { ..Line(text, today, holidays), is_example: true }
   }
 
   notebook
 }
 
-pub fn Line.new(text: Str, today: CalendarDay) -> Line {
-  Line { text, context: Context { today, counted_from: today } }.with_dates_settled()
+pub fn Line.new(text: Str, today: CalendarDay, holidays: Holidays) -> Line {
+  Line { text, context: Context { today, counted_from: today } }.with_dates_settled(holidays)
 }
 
 pub fn Line.reading(self, holidays: Holidays) -> Reading {
@@ -66,18 +66,21 @@ pub fn Line.schedule_left(self, reminder: Reminder, holidays: Holidays) -> Sched
 }
 
 // New dates are read from today. Old ones keep their meaning, and "every other" keeps its beat.
-pub fn Line.reworded(take self, text: Str, today: CalendarDay) -> Line {
+pub fn Line.reworded(take self, text: Str, today: CalendarDay, holidays: Holidays) -> Line {
   claim result.text == text and result.context.counted_from == old @context.counted_from
   claim identical(result.changes, old @changes) and result.kind == old @kind
   claim identical(result.skips, old @skips) and result.chose_chart == old @chose_chart
 
-  context = @context_for(text, today)
-  Line { ..self, text, context, is_example: false }.with_dates_settled()
+  context = @context_for(text, today, holidays)
+  Line { ..self, text, context, is_example: false }.with_dates_settled(holidays)
 }
 
-fn Line.context_for(self, text: Str, today: CalendarDay) -> Context {
+fn Line.context_for(self, text: Str, today: CalendarDay, holidays: Holidays) -> Context {
   // If it was flagged when it was saved, and is understood now, its dates aren't yet settled.
-  if sentence.settled(@text, @context) is some(settled) { return Context { ..settled, today } }
+  if sentence.settled(@text, @context, holidays) is some(settled) {
+    return Context { ..settled, today }
+  }
+
   is_too_long = max(@text.char_count(), text.char_count()) > sentence.most_letters
   if is_too_long { return Context { ..@context, today } }
 
@@ -87,8 +90,8 @@ fn Line.context_for(self, text: Str, today: CalendarDay) -> Context {
   Context { ..@context, today, kept: @context.kept + found }
 }
 
-fn Line.with_dates_settled(take self) -> Line {
-  if sentence.settled(@text, @context) is some(settled) { @context = settled }
+fn Line.with_dates_settled(take self, holidays: Holidays) -> Line {
+  if sentence.settled(@text, @context, holidays) is some(settled) { @context = settled }
   self
 }
 

@@ -7,17 +7,17 @@ fn next_two(line: Line, from: Str) -> Text {
 }
 
 test "rewording a line a week later keeps its beat and its moves, even by way of a mistake" {
-  var bins = Line("bins every other Tuesday", today)
+  var bins = Line("bins every other Tuesday", today, Holidays {})
   bins.change_one(day("2027-03-30"), :moved(day("2027-03-31")))
-  bins = bins.reworded("recycling every othr Tuesday", today + 7)
+  bins = bins.reworded("recycling every othr Tuesday", today + 7, Holidays {})
   expect next_two(bins, "2027-03-08") == "flagged"
-  bins = bins.reworded("recycling every other Tuesday", today + 7)
+  bins = bins.reworded("recycling every other Tuesday", today + 7, Holidays {})
   expect next_two(bins, "2027-03-08") == "March 16, 2027; March 31, 2027"
 }
 
 test "a date that's added a year later is read from then, and an old one stays put" {
-  first = Line("swim on Fridays starting tomorrow", today)
-  second = first.reworded("{first.text}, except March 10", day("2028-03-01"))
+  first = Line("swim on Fridays starting tomorrow", today, Holidays {})
+  second = first.reworded("{first.text}, except March 10", day("2028-03-01"), Holidays {})
   expect next_two(second, "2027-01-01") == "March 5, 2027; March 12, 2027"
   expect next_two(second, "2028-03-01") == "March 3, 2028; March 17, 2028"
 }
@@ -28,7 +28,8 @@ fn kept_to_fix_later(text: Str) -> Line {
 }
 
 test "a saved line that's only now understood keeps its date when it's reworded" {
-  dentist = kept_to_fix_later("dentist 19 March").reworded("Dr Patel 19 March", day("2027-04-01"))
+  dentist = kept_to_fix_later("dentist 19 March")
+    .reworded("Dr Patel 19 March", day("2027-04-01"), Holidays {})
   expect next_two(dentist, "2027-01-01") == "March 19, 2027"
 }
 
@@ -36,16 +37,16 @@ type DaysLater = Int where 0 <= it <= 800
 
 test "a new name changes no date, however and whenever the line was saved" (later: DaysLater) {
   for when in ["tomorrow", "14 to 21 June", "daily for 2 weeks", "daily from Friday until 19 May"] {
-    for saved in [Line("20 mg {when}", today), kept_to_fix_later("20 mg {when}")] {
+    for saved in [Line("20 mg {when}", today, Holidays {}), kept_to_fix_later("20 mg {when}")] {
       :understood(before) = saved.reading(Holidays {}) else panic("the line is understood")
-      reading = saved.reworded("statin {when}", today + later).reading(Holidays {})
+      reading = saved.reworded("statin {when}", today + later, Holidays {}).reading(Holidays {})
       expect reading is :understood(after) and after.rule == before.rule
     }
   }
 }
 
 test "she can pick the other weeks" {
-  var bins = Line("bins every other Tuesday", today)
+  var bins = Line("bins every other Tuesday", today, Holidays {})
   bins.count_from_a_week_later()
   expect next_two(bins, "2027-03-01") == "March 9, 2027; March 23, 2027"
 }
@@ -53,13 +54,16 @@ test "she can pick the other weeks" {
 test "her first line replaces the examples, but not one that she has reworded" {
   var notebook = with_examples(today, Holidays {})
   expect notebook.lines.all((_, line) => line.reading(Holidays {}) is :understood(_))
-  if edit notebook.lines.get(1) is some(line) { line = line.reworded("bins on Mondays", today) }
-  _ = notebook.add(Line("tea tomorrow", today))
+  if edit notebook.lines.get(1) is some(line) {
+    line = line.reworded("bins on Mondays", today, Holidays {})
+  }
+
+  _ = notebook.add(Line("tea tomorrow", today, Holidays {}))
   expect notebook.lines.values().map(line => line.text) == ["bins on Mondays", "tea tomorrow"]
 }
 
 test "a notebook reads back as it was saved" {
-  var notebook = with_examples(today, Holidays {}), line = Line("tea tomorrow", today)
+  var notebook = with_examples(today, Holidays {}), line = Line("tea tomorrow", today, Holidays {})
   line.change_one(today + 1, :moved(today + 3))
   _ = notebook.add(line)
   expect json.try_decode<Notebook>(json.encode(notebook)) == notebook
@@ -77,13 +81,14 @@ test "a line that's mended on any later day reads as if she had typed it rightly
     "on Mondays from Friday until 19 May",
     "daily starting September 2 except February 17",
   )
-  meant = Line("drops {when} at 10", today).reading(Holidays {})
+  meant = Line("drops {when} at 10", today, Holidays {}).reading(Holidays {})
   for slip in ["drops {when} 10.00", "drops maybe {when} at 10", "{when} at 10"] {
-    kept = Line(slip, today)
+    kept = Line(slip, today, Holidays {})
     expect meant is :understood(_) and kept.reading(Holidays {}) is :flagged(_)
-    still_wrong = kept.reworded("{slip} or so", today + later / 2)
+    still_wrong = kept.reworded("{slip} or so", today + later / 2, Holidays {})
     for line in [kept, still_wrong] {
-      expect line.reworded("drops {when} at 10", today + later).reading(Holidays {}) == meant
+      expect line.reworded("drops {when} at 10", today + later, Holidays {}).reading(Holidays {})
+        == meant
     }
   }
 }
@@ -91,9 +96,11 @@ test "a line that's mended on any later day reads as if she had typed it rightly
 test "a date that she adds while mending is read from that day" (later: DaysLater) {
   for text in ["tea tomorrow", "tea this Friday", "tea on March 3", "tea on Fridays for 2 weeks"] {
     :understood(meant) =
-      Line(text, today + later).reading(Holidays {}) else panic("it's understood")
+      Line(text, today + later, Holidays {}).reading(Holidays {}) else panic("it's understood")
     for slip in ["tea", "tea on Friday"] {
-      mended = Line(slip, today).reworded(text, today + later).reading(Holidays {})
+      mended = Line(slip, today, Holidays {})
+        .reworded(text, today + later, Holidays {})
+        .reading(Holidays {})
       expect mended is :understood(found)
         and (found.settled, found.kept) == (meant.settled, meant.kept)
     }

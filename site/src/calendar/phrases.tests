@@ -397,9 +397,10 @@ test "however and whenever a line is put into words, the calendar shows what was
   // She may have moved any turn under earlier words, whether or not these rule it out.
   turns = meaning.rhythm.turns(typed)
   moved = Map.of(moves, ((which, ahead)) => (turns[which % turns.size], typed + ahead))
-  var line = Line(text, typed)
+  her_holidays = Holidays { country: :elsewhere, own }
+  var line = Line(text, typed, her_holidays)
   for usual, to in moved { line.change_one(usual, :moved(to)) }
-  planned = entries.plan_for(1, line, Holidays { country: :elsewhere, own })
+  planned = entries.plan_for(1, line, her_holidays)
 
   // A course is flagged just if it can never have all its dates.
   var last_turn: Int? = none

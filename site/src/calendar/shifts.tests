@@ -7,7 +7,8 @@ import ./notebook { Line }
 
 // The days of 2027 that have it on the calendar, which its next dates have to agree with.
 fn days_of(text: Str) -> List<Text> {
-  plan = entries.plan_for(1, Line(text, today), Holidays {}) else panic("“{text}” is flagged")
+  plan = entries.plan_for(1, Line(text, today, Holidays {}), Holidays {})
+    else panic("“{text}” is flagged")
   year = List.filled_by(358, at => today + at)
   shown = year.flat_map(day => entries.entries_on([plan], day).map(_ => day))
   expect plan.schedule.upcoming(today, 99).map(next => next.day).filter(day => year.has(day))
@@ -47,7 +48,10 @@ test "a length's first day is a start like any other" {
     "every other day for a month, 2 days earlier after a holiday",
   )
   typed = today + 10
-  (implied, named) = (Line("cleaner {when}", typed), Line("cleaner starting today {when}", typed))
+  (implied, named) = (
+    Line("cleaner {when}", typed, Holidays {}),
+    Line("cleaner starting today {when}", typed, Holidays {}),
+  )
   (:understood(a), :understood(b)) =
     (implied.reading(Holidays {}), named.reading(Holidays {})) else panic("it's flagged")
   expect a.rule == b.rule

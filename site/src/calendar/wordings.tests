@@ -7,9 +7,11 @@ import ../rules/holidays { Holidays }
 import ../rules/rule { Rule }
 import ./notebook { Line, Notebook }
 
-pub fn added(text: Str, on: Day = today) -> Line { reopened(Line(text, on)) }
+pub fn added(text: Str, on: Day = today) -> Line { reopened(Line(text, on, Holidays {})) }
 
-pub fn changed(line: Line, on: Day, text: Str) -> Line { reopened(line.reworded(text, on)) }
+pub fn changed(line: Line, on: Day, text: Str) -> Line {
+  reopened(line.reworded(text, on, Holidays {}))
+}
 
 fn reopened(line: Line) -> Line {
   var notebook = Notebook { lines: Map(), holidays: Holidays {} }

@@ -189,12 +189,10 @@ fn new_span(reader: Reader, start: Int, from: Date, to: Date, earliest: Day, run
     fail backward
   }
 
-  // Days that she names or leaves out may have just gone, but the line's own end is still to come.
-  soonest = if run == :limits { today } else { today - days_looked_back }
   last = to.checked(reader, to.day() else kept_last else match (kept_first, from.day()) {
-    (some(day), _) => to.nearest(max(day, soonest), 1)
+    (some(day), _) => new_end(reader, day, to, run)
     (none, some(day)) => to.nearest(day, 1)
-    (none, none) => saved_earlier(reader, run.last, to.words()) else to.nearest(earliest, 1)
+    (none, none) => next_end(reader, from, to, earliest, run)
   })
 
   first = from.checked(reader, from.day() else kept_first else from.nearest(last, -1))
@@ -212,6 +210,32 @@ fn new_span(reader: Reader, start: Int, from: Date, to: Date, earliest: Day, run
   }
 
   Span { first, last }
+}
+
+// The end that she has put to a run that already had its first day.
+fn new_end(reader: Reader, first: Day, to: Date, run: Run) -> Day? {
+  today: Day = reader.context.today
+  next = try to.nearest(max(first, today), 1)
+  if run == :limits { return next }
+
+  // Days that she names or leaves out may have just gone.
+  nearest = try to.nearest(first, 1)
+  is_in_course =
+    run == :left_out and (reader.course_days == :sought or is_missed(reader, nearest, next))
+  if nearest >= today - days_looked_back or is_in_course { nearest } else { next }
+}
+
+fn next_end(reader: Reader, from: Date, to: Date, earliest: Day, run: Run) -> Day? {
+  next = try (saved_earlier(reader, run.last, to.words()) else to.nearest(earliest, 1))
+  gone = try to.nearest(next - 1, -1)
+  if run == :left_out and is_missed(reader, gone, try from.nearest(next, -1)) { gone } else { next }
+}
+
+// Whether a course had begun by a day that has gone, and will be over before the next such day.
+fn is_missed(reader: Reader, gone: Day, next: Day) -> Bool {
+  reader.course_days is :found(course)
+    and course.first <= gone < reader.context.today
+    and next > course.last
 }
 
 // In "June 3 to 7, 2028", the one year serves both days, as the one month does.
@@ -317,7 +341,7 @@ fn Date.checked(self, reader: Reader, found: Day?) -> Day {
   :loose(loose) = self else return found else panic("any other date has its day")
   day = found else fail reader.problem(loose.start, "There’s no such day in {loose.month.label}.")
   actual = days.weekday_of(day)
-  if loose.weekday is some(said) and said != actual {
+  if loose.weekday is some(said) and said != actual and reader.course_days != :sought {
     fail reader.problem(
       loose.start,
       "{days.with_year(day)} is a {actual.label}, not a {said.label}.",

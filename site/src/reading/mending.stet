@@ -4,6 +4,7 @@ import ./dates
 import ./kept { Kept }
 import ./reader { Context, Reader }
 import ./timing { Timing }
+import ./vocabulary
 
 // Whether `mended` has only the dates that `flagged` has, and puts none of them to a new use.
 pub fn adds_no_date(flagged: Str, mended: Str, context: Context) -> Bool {
@@ -31,8 +32,13 @@ pub fn dates_in(line: Str, context: Context) -> List<Kept> {
     _ = end.last_day(edit reader, when.first) catch _ {}
   }
 
-  reader.kept
+  // The year of a course's exception depends on its last date, which a flagged line hasn't got.
+  reader.kept.filter(
+    date => when.booking is none or date.role != :exception or not names_month(date)
+  )
 }
+
+fn names_month(date: Kept) -> Bool { vocabulary.month(date.words.cut(' ').0) is not none }
 
 // Passes over whatever isn't understood.
 fn read_clauses(edit reader: Reader) -> Timing {

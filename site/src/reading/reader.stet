@@ -1,5 +1,5 @@
 // A place in a line's words, and the way to report that some of them weren't understood.
-import ../rules/days { CalendarDay, Day }
+import ../rules/days { CalendarDay, Day, Span }
 import ./beats { Beat }
 import ./kept { Kept, Role }
 import ./vocabulary
@@ -22,6 +22,10 @@ pub data Context {
 // The words at fault are the bytes `from..to`, and each fix is something to put in their place.
 pub data Problem { from: Int, to: Int, message: Text, fixes: List<Text> = [] }
 
+// A course's first and last days say whether an exception is one that she has missed. While they're
+// being sought, no date is flagged for its year.
+pub type CourseDays = no_course | sought | found(Span)
+
 pub data Reader {
   line: Text,
   words: List<Word>,
@@ -29,6 +33,7 @@ pub data Reader {
   at: Int = 0,
   // An exception with no year is the next such date from this day on.
   exceptions_from: Day,
+  course_days: CourseDays = :no_course,
   // Whether the line may have several times a day.
   allows_several: Bool = false,
   // Where some parts of the day begin that are a list of times, and not the end of the name.

@@ -1,6 +1,7 @@
 // Reads a whole line. It's either understood to the last word or flagged, and a flagged reading has
 // no rule in it, so there's nothing that could be applied in part.
 import ../rules/course
+import ../rules/days { Span }
 import ../rules/holidays { Holidays }
 import ../rules/rule { Rule }
 import ../rules/schedule { Occurrence }
@@ -11,7 +12,7 @@ import ./edges
 import ./kept { Kept }
 import ./names
 import ./printed_name
-import ./reader { Context, Problem, Reader, Settled }
+import ./reader { Context, CourseDays, Problem, Reader, Settled }
 import ./repeats
 import ./slots { Slot }
 import ./time_lists
@@ -60,32 +61,53 @@ pub fn read(line: Str, context: Context, holidays: Holidays) -> Reading {
 
   // It gains those dates and an end, and loses nothing that was read.
   claim if result is :understood(reminder) {
-    read_words(line, context) is :understood(as_read)
+    read_with_years(line, context, holidays) is :understood(as_read)
       and reminder.rule == Rule { ..as_read.rule, last: reminder.rule.last }
       and (reminder.name, reminder.slots, reminder.booked)
         == (as_read.name, as_read.slots, as_read.booked)
   }
 
   // Her holidays make no difference to how any other line is read.
-  claim if read_words(line, context) is not :understood(Reminder { booked: some(_), .. }) {
+  claim if not is_course(read_words(line, context))
+      and not is_course(read_words(line, context, :sought)) {
     result == read_words(line, context)
   }
 
-  reading = read_words(line, context)
+  reading = read_with_years(line, context, holidays)
   :understood(reminder) = reading else return reading
   booked = reminder.booked else return reading
   found = course.of(reminder.rule, holidays, booked.count) else return :flagged(booked.cannot_end())
   :understood(Reminder { ..reminder, rule: found.rule, course: found.dates })
 }
 
-// The context to save with a line, if its words are understood. That doesn't depend on her
-// holidays.
-pub fn settled(line: Str, context: Context) -> Context? {
-  :understood(reminder) = read_words(line, context) else return none
+spec fn is_course(reading: Reading) -> Bool {
+  reading is :understood(Reminder { booked: some(_), .. })
+}
+
+// The context to save with a line, if its words are understood.
+pub fn settled(line: Str, context: Context, holidays: Holidays) -> Context? {
+  :understood(reminder) = read_with_years(line, context, holidays) else return none
   Context { ..context, settled: reminder.settled, kept: reminder.kept, beat: reminder.beat }
 }
 
-fn read_words(line: Str, context: Context) -> Reading {
+// A course with new dates is read again, once it's known which of them have been missed.
+fn read_with_years(line: Str, context: Context, holidays: Holidays) -> Reading {
+  plain = read_words(line, context)
+  may_have_missed = match plain {
+    :understood(reminder) => reminder.booked is not none and reminder.kept != context.kept
+    :flagged(_) => line.lower_ascii().contains("for")
+  }
+
+  if not may_have_missed { return plain }
+  :understood(trial) = read_words(line, context, :sought) else return plain
+  booked = trial.booked else return plain
+  found = course.of(trial.rule, holidays, booked.count) else return plain
+  (some(first), some(last)) = (found.rule.begins(), found.dates.map(it => it.day).max())
+    else panic("a course has a first day and a last")
+  read_words(line, context, :found(Span { first, last }))
+}
+
+fn read_words(line: Str, context: Context, course_days: CourseDays = :no_course) -> Reading {
   claim if result is :understood(reminder) { reminder.course is none }
   claim if result is :understood(reminder) and slots.has_clock_time(reminder.slots) {
     any word in words.split(line) { times.is_mark(word) }
@@ -94,7 +116,7 @@ fn read_words(line: Str, context: Context) -> Reading {
   // A line that can be read with one time, or none, is only read with more if its name would end
   // with parts of the day.
   claim if line.char_count() <= most_letters
-      and read_with(Reader(line, context)) is :understood(simple)
+      and read_with(Reader { ..Reader(line, context), course_days }) is :understood(simple)
       and simple.parts_at is none {
     result is :understood(reminder) and reminder == simple
   }
@@ -104,7 +126,7 @@ fn read_words(line: Str, context: Context) -> Reading {
   }
 
   // One time is tried first, so "pills morning and evening with food daily" keeps its whole name.
-  var reader = Reader(line, context), reading = read_with(reader)
+  var reader = Reader { ..Reader(line, context), course_days }, reading = read_with(reader)
   if reading is :flagged(_) {
     reader.allows_several = true
     reading = read_with(reader)

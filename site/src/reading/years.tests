@@ -37,7 +37,8 @@ test "an exception takes out the days of the line that it names, however far ahe
   ] {
     for more in [0, 3] {
       run = if more == 0 { "" } else { " to {days.short(left_out + more)}" }
-      rule = reminder_of(Line(form.replace("#", days.short(left_out) + run), typed)).rule
+      rule =
+        reminder_of(Line(form.replace("#", days.short(left_out) + run), typed, Holidays {})).rule
       for day in first..first + 310 {
         is_shown = rule.planned_day(Holidays {}, day) is not none
         expect is_shown == not (left_out <= day <= left_out + more)
@@ -48,12 +49,12 @@ test "an exception takes out the days of the line that it names, however far ahe
 
 test "saving a line that has one date in two years changes neither" {
   text = "pills daily except March 3 and June 1 2027 to March 3"
-  expect restating.restate(reminder_of(Line(text, today)))[1]
+  expect restating.restate(reminder_of(Line(text, today, Holidays {})))[1]
     == "Not on March 3, 2027 or from June 1, 2027 to March 3, 2028."
 }
 
 test "two uses of one date are each saved with their own year" {
-  line = Line("pills on March 3, starting September 2, except March 3", today)
+  line = Line("pills on March 3, starting September 2, except March 3", today, Holidays {})
   expect restating.restate(reminder_of(line)) == [
     "Just once, on Wednesday, March 3, 2027.",
     "Not before September 2, 2027.",
@@ -77,7 +78,7 @@ test "a start and an end with no years are less than a year apart, or are flagge
   typed = today + later
   (first, last) = (typed + begins, typed + begins + length)
   text = "pills daily starting {days.short(first)}, ending {days.short(last)}"
-  match Line(text, typed).reading(Holidays {}) {
+  match Line(text, typed, Holidays {}).reading(Holidays {}) {
     :understood(reminder) => {
       :dates([span]) = reminder.rule.in_short().pattern else panic("it's a run of days")
       expect days.short(span.first) == days.short(first) and span.last - span.first < 366
@@ -97,7 +98,7 @@ test "an exception can name the day before the start that a holiday shifts the f
     (first, left_out) = (typed + begins, typed + begins - early)
     for when in ["daily starting {days.with_year(first)}", "on {days.with_year(first)}"] {
       text = "pills {when}, {early} days earlier on holidays, except {days.short(left_out)}"
-      expect reminder_of(Line(text, typed)).rule.exceptions
+      expect reminder_of(Line(text, typed, Holidays {})).rule.exceptions
         == [:dates([days.Span { first: left_out, last: left_out }])]
     }
   }

@@ -45,16 +45,21 @@ pub fn add(line: Line) {
 }
 
 pub fn reword(id: u32, text: Str) {
-  today = clock.today
-  change_line(id, "The line has been changed.", line => line = line.reworded(text, today))
+  (today, her_holidays) = (clock.today, copy @current.holidays)
+  change_line(
+    id,
+    "The line has been changed.",
+    line => line = line.reworded(text, today, her_holidays),
+  )
 }
 
 // A flag's buttons are worked out from the day that its line was typed.
 pub fn mend(id: u32, text: Str) {
+  her_holidays = copy @current.holidays
   change_line(
     id,
     "The line has been changed.",
-    line => line = line.reworded(text, line.context.today),
+    line => line = line.reworded(text, line.context.today, her_holidays),
   )
 }
 

@@ -7,7 +7,7 @@ import ./steps { new_line, open }
 test "every line that's offered is understood, all year round" {
   for line in topics.flat_map(topic => topic.lines) {
     for day in today..today + 366 by 5 {
-      expect Line(line, day).reading(Holidays {}) is :understood(_)
+      expect Line(line, day, Holidays {}).reading(Holidays {}) is :understood(_)
     }
   }
 }

@@ -28,7 +28,7 @@ pub view NewLine() {
       label="What would you like to remember, and when?"
       button="Add"
       text={edit @text}
-      before={Line("", clock.today)}
+      before={Line("", clock.today, book.current.holidays)}
       on.save={add(value)}
     >
       <button type="button" on.click={@shows_phrasebook = true}>"What can I write?"</button>
@@ -52,7 +52,7 @@ pub view LineForm(
   // A half-typed line is nearly always wrong, so it isn't flagged until she pauses or submits it.
   var paused_at = @text
 
-  live line = before.reworded(@text.trim(), clock.today)
+  live line = before.reworded(@text.trim(), clock.today, book.current.holidays)
   live reading = @line.reading(book.current.holidays)
 
   task notice_a_pause {
