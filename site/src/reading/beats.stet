@@ -56,8 +56,6 @@ pub fn Beat.applied(self, fresh: Pattern, start: Day?, only_in: List<Month>?) ->
 
 // The day that `weekdays` are to be counted from, if `had` were counted from `from`.
 fn first_in_week(had: [Weekday], from: Day, weekdays: [Weekday]) -> Day {
-  require not weekdays.is_empty()
-
   // Each day that she keeps is in the week that it was in, so none of its dates changes.
   claim every weekday in weekdays {
     if had.has(weekday) {
@@ -66,15 +64,28 @@ fn first_in_week(had: [Weekday], from: Day, weekdays: [Weekday]) -> Day {
   }
 
   if weekdays == had { return from }
-  kept = weekdays.filter(it => had.has(it)).map(it => days.on_or_after(from, it))
+  wanted = week_joined(had, from, weekdays)
+  splits_old_days =
+    weekdays.any(it => had.has(it) and days.on_or_after(wanted, it) != days.on_or_after(from, it))
+  first_of(weekdays, if splits_old_days { from } else { wanted })
+}
 
-  // A week is from Monday on, but a Sunday stays with the days that she names beside it.
+// A week is from Monday on, but a Sunday stays with the days that she names beside it.
+fn week_joined(had: [Weekday], from: Day, weekdays: [Weekday]) -> Day {
+  kept = weekdays.filter(it => had.has(it)).map(it => days.on_or_after(from, it))
   usual = had.filter(it => it != :sunday).map(it => days.on_or_after(from, it)).min() else from
-  sure = kept.min() else days.on_or_after(usual - days.since_monday(usual), weekdays[0])
-  opening: Weekday = if weekdays.has(:sunday) { weekdays[0] } else { :monday }
-  wanted = days.on_or_after(sure - 6, opening)
-  week = if kept.all(day => wanted <= day < wanted + 7) { wanted } else { from }
-  weekdays.map(it => days.on_or_after(week, it)).min() else panic("there's a weekday")
+  within = kept.min() else days.on_or_after(usual - days.since_monday(usual), weekdays[0])
+  days.on_or_after(within - 6, if weekdays.has(:sunday) { weekdays[0] } else { :monday })
+}
+
+// It's said back, so it's one of her days.
+fn first_of(weekdays: [Weekday], from: Day) -> Day {
+  claim every weekday in weekdays {
+    days.on_or_after(result, weekday) == days.on_or_after(from, weekday)
+  }
+
+  first = weekdays.min_by(it => days.on_or_after(from, it)) else panic("a repeat has a weekday")
+  days.on_or_after(from, first)
 }
 
 // Only its month counts, but it's said back, so it's one of her days if there is one.
