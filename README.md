@@ -26,7 +26,12 @@ To run it, you need Stet and Node 22.15 or later. The tests also need Chromium.
 
 The proofs are about calls that return, and dates from 1970 to 2199. They don't show that nothing panics. They take a date's weekday and month, and which days are holidays, from code that's only tested. What the views draw is only tested too.
 
-**No proof says that a line begins or ends on the day that she meant.** Three things are only tested: the year of a date that has none, the day that a length or a course with no start is counted from, and that these stay put when she rewords or mends a line. [REVIEWS.md](REVIEWS.md) has cases where each goes wrong.
+**No proof says that a line begins or ends on the day that she meant.** Two things are only tested: the year of a date that has none, and the day that a length or a course with no start is counted from. [Limits](#limits) has cases where each goes wrong.
+
+**Changing some of a line's words never changes what the rest of its dates mean, and an end or exception that she adds is read from that day.**
+- Proved: when words are looked up among the dates that a line has kept, a start, an end or an exception never gets its day from one of the other two, and words that stay in their role get a day that they had in it.
+- Proved: when a line's weeks are carried on, each weekday that she keeps stays in the week that it was in.
+- Only tested: which role words have, saving their dates, the years of a run, when a count is carried on, months, added days, and taking out a start. In calendar/, roles.tests, runs.tests and beats.tests draw rewordings on later days. [Changing the words](#changing-the-words) has the rules, and where they stop.
 
 **A line that isn't fully understood is flagged, and never partly applied.**
 - Proved: a flagged line gives the calendar nothing, and any other gives it the whole of the rule that was read.
@@ -75,7 +80,7 @@ The proofs are about calls that return, and dates from 1970 to 2199. They don't 
 - Proved: while its line has no moves or skips, an accepted course has just as many entries on the calendar as the number that was read, whatever her holidays are. That counts any that are already over, and a holiday shift can put two on one day.
 - Proved: they're the line's first dates, from the day that it begins. A course only gives its line an end, so the rules above for exceptions, shifts and moves apply.
 - Proved: the page always finds that many dates, unless there are too few by the end of 2199, or a holiday shifts one outside the years 1970 to 2199.
-- Only tested: which words are read as a course, its number and its day of the week, and the number and last date that are said back.
+- Only tested: which words are read as a course, its number and its day of the week, the year of a session that she has missed, and the number and last date that are said back.
 
 **The next dates agree with the calendar.**
 - Proved: each is on the calendar on that day, and they're in order, once each. None in the next ten years is left out, unless the list is full of dates that are no later.
@@ -155,14 +160,32 @@ A repeating line may have `for 6 sessions` or `for 6 visits` wherever it could h
 
 - The course is the line's first so many dates. They're counted from its start, or else from the day that it was first given a course or a length. Rewording doesn't restart it.
 - A date that its exceptions or its months leave out doesn't count, so the course runs on. A date that a holiday shifts counts once, even if it lands on another of them, or before the start. The course is counted again if she changes her holidays.
+- An exception with no year means the one that has just gone, if the course had begun by then and the next one would be after its last date. A run of days goes back whole, if the course had begun by its end. The year is then kept, whatever becomes of the course or her holidays. A saved course whose exception went to the next year is read this way too.
 - The page says back the number and the last date, before she adds the line and afterwards.
 - A number out of range is flagged with advice. So is a course with an end, a length, named dates or several times a day, and one that can't have all its dates by the end of 2199, as in `for 6 Mondays except Mondays`. With no repeat, she's asked when it is.
 
-**Moving and skipping.** These never change another date, so one that she skips by hand isn't made up. To make it up, she can move it, or name it after "except", with its year if it's already over. An entry that she moved stays even if new words leave out the day that it came from, and is then an extra one. If her changes alter the number or the last date, the line says what they are now.
+**Moving and skipping.** These never change another date, so one that she skips by hand isn't made up. To make it up, she can move it, or name it after "except". It only needs its year if the course runs on to the same date next year. An entry that she moved stays even if new words leave out the day that it came from, and is then an extra one. If her changes alter the number or the last date, the line says what they are now.
 
 **Where this rule stops.**
 - Other wordings aren't courses. `6 times`, `for 20 doses`, `for 6 weekdays`, `for 6 Monday mornings`, `for 6 Mondays and Thursdays` and `table for 2, Fridays` are flagged. `physio, 6 sessions, on Mondays` and `physio for the next 6 sessions on Mondays` keep those words in the name, and never end.
 - It goes by the words, and not by the sense, so `dinner for 2 Fridays` is "Dinner", twice. Quotation marks keep the words in the name.
+
+## Changing the words
+
+**Dates.** Words that stay in the same role, as a start, an end, an exception or a named date, keep their date. Words that she newly uses in a role are read from that day, whatever the line said elsewhere.
+- Either end of a run keeps its year when she adds, changes or removes the other, in an exception too. A named date counts as the same date when it becomes an end of a run, or is left over from one.
+- A new end with no year is the next one, and is flagged if that's a year or more after the start. The end of an exception or of named days may also be up to 60 days back, so on January 26, `except January 18` can become `except January 18 to 25`.
+- A new first day with no year is the last one before the run's end. But if that end has gone by, a first day that's after it and within 60 days of today is flagged.
+- A year after days that share a month serves both, as in `June 3 to 7, 2028`. Otherwise it's only its own date's, so to move a whole run to another year she gives both their year.
+- A flagged line keeps the day that it was typed on, unless she gives it a new date, or a new use for an old one. Then the dates that could be read in it are kept, and the rest are read from that day, as are a course's exceptions that name a month. A date with no "starting", "until" or "except" that could be read isn't counted as having a new use, since that word may be the slip.
+
+**The count.** While the gap stays the same and she types no new start, the days that she keeps stay on their beat, and added days join those weeks or months.
+- A week is from Monday on, but a Sunday stays with the days that she names beside it, as in `Saturday and Sunday` or `Sunday and Monday`.
+- The line is counted afresh if she keeps none of its days and its start is one of the new ones, or if all the months that she names are off its beat.
+- Taking out a start that's today or earlier changes no coming date. A length or a course is still counted from it, and `haircut every 6 weeks` keeps the day that it took from it. Any other line then fills earlier days too, and a holiday could shift one of those to a coming day. With no repeat left, she's asked when it is.
+- If the start was still to come, the line is counted as if it had never had one, and a length or a course begins on the day of the change.
+
+Saved lines keep their words, moves, skips, tick boxes and dates, though one whose exception had swallowed its end now has that end. A date or a count that an earlier rewording put wrong stays as it was saved, until she gives its year or a start.
 
 ## The tick chart
 
@@ -216,18 +239,42 @@ The owner has accepted these. Each can put a wrong day on the door, or take a ri
 - `away Friday to Monday` comes every week, and `every other weekday` is all five days of every other week.
 - An example becomes hers only by rewording. One that she has only moved or ticked goes with her first line, and Undo brings it back.
 
+These are from [REVIEWS.md](REVIEWS.md), and the owner has left them as they are. Each can put a wrong day or too few squares on the door, with no flag.
+
+| If she writes | She gets | This works |
+|-|-|-|
+| `for 7 days` or `for 6 sessions`, in a flagged line whose name already had "for" | a count from the day of the flagged line | add `starting today` |
+| a new length in an old line, for a new prescription | a count from the old first day | add `starting today` |
+| `from February 1 to January 31`, in January | the year that's just ending | `starting February 1 until January 31` |
+| `except in August 12-2pm` | only August 12 left out, and a time of 2 pm | `except in August, 12-2pm` |
+| `from June 3 to June 7 every year` | June 3, once | `from June 3 to June 7`, in a new line each year |
+| `from January 15 for 5 days every month` | January 15, once | `on the 15th, 16th, 17th, 18th and 19th of every month` |
+| `from Saturday until Saturday` | one day | `from January 9 until January 16` |
+| `for 3 visits each day`, or `for 2 sessions each week` | a course of that many in all | `3 times a day`, or just the days of the week |
+| `pills 3x daily` or `pills thrice daily` | one square a day | `pills 3 times daily` |
+| `daily pills morning and evening`, or `pills morning and evening with food daily` | one square a day | `pills with food every morning and evening` |
+| `on Fridays except the last of the month` | the month's last day left out | `except the last Friday` |
+| `except the first Saturday and Sunday` | every Sunday left out | `except the first Saturday and the first Sunday` |
+| `on March 7, 2028, 14 and 21` | the 14th and 21st of the next March | each date with its month and year |
+| `Tom's birthday March 3 1985` | one day in 1985 | `Tom's birthday March 3` |
+| a course on Mondays and Tuesdays, `a day later if it's a holiday` | two sessions on one day | `except holidays` |
+| a new weekday for a course that has begun | earlier days counted as had | a new start, and the number that are left |
+
+The printout doesn't say that a flagged line was left off, so mend any before printing.
+
 ## Where the brief was silent
 
 The owner has settled these:
 - "A day later after a holiday" is read as bin collections work: a holiday on that day, or earlier in its week from Monday on. "If it's a holiday" and "if the day before is a holiday" are narrower. A date is shifted once, even onto another holiday.
 - A quiet stretch is six days, unless she changes it.
 - From 24 point up, the month takes two sheets.
+- A session that she skips by hand isn't made up, one that she moves can stay as an extra, and a course is counted again when the holidays change.
 - "Quarterly" or "every 6 months", with its months named, counts from its first day in one of them, on or after its start or else the day that it's written. A named month that's off that beat has no date.
 
 The rest are the page's own choices:
 - "Every other Tuesday" counts from the first one on or after the day that it's written, and a button counts from a week later. With no start, length or course, a line fills earlier days too, even if it has an end.
 - A line with a length and no start begins on the day that the length was first typed, and both ends are said back. That day doesn't set the beat of "every other" or "quarterly", and it doesn't say which days, so `haircut every 6 weeks for a year` is asked for its first date. Saved lines are read this way too. A saved move from before that day only shows if its new day is one that the line allows. If a coming one doesn't, its line says that it has gone.
-- "Tomorrow" and "March 3" are fixed when they're typed, and keep that meaning when the line is reworded. So they do when a flagged line is mended, unless she types a new date into it, and then they're read from that day. With no year, a date is the next one, though a start may be up to 60 days back. An end or an exception is the next one once the line has begun, and an exception may also name the days before that to which a holiday could shift it. An end that would then be a year or more after the start is flagged.
+- "Tomorrow" and "March 3" are fixed when they're typed, and [keep that meaning](#changing-the-words) when the line is reworded or mended. With no year, a date is the next one, though a start may be up to 60 days back. An end or an exception is the next one once the line has begun, apart from [a missed session](#courses), and an exception may also name the days before that to which a holiday could shift it. An end that would then be a year or more after the start is flagged.
 - The 31st falls on the last day of a shorter month.
 - A line that could only be applied in part is flagged: a named date with an end (`trip on June 3 for 2 weeks`), "every" with a weekday and one date (`every Tuesday, March 2`), "except from" with no end, and a run whose bare last number is earlier in the month than its start (`tomorrow until 5`, typed on the 8th).
 - "For" gives a length with a count, or as in "for a week" and "for the next month". So `order pills for 3 months on the first Monday` ends after three months, but "for morning" and "for the next day" stay in the name.
