@@ -174,10 +174,7 @@ pub fn Reader.spare_day(self, role: Role, words_used: Str) -> Day? {
 
 // The same, if they were in just this run.
 pub fn Reader.kept_in(self, phrase: Str, role: Role, words_used: Str) -> Day? {
-  found = @context.kept.first_where(
-    it => it.phrase == phrase and it.role == role and it.words == words_used
-  )
-  (try found).day
+  try kept.day_of(@context.kept.filter(date => date.phrase == phrase), role, words_used)
 }
 
 pub fn Reader.keep(edit self, role: Role, words_used: Str, day: Day, phrase: Str = "") {
