@@ -1,7 +1,9 @@
 // Naming a session that has gone by. These lines are added on Friday, January 8, 2027.
+import ../reading/restating
 import ../reading/samples { today }
 import ../rules/days { Day, Span }
 import ../rules/helpers { day }
+import ../rules/holidays { Holidays }
 import ./wordings { added, changed, rule_of, saved_earlier, shown }
 
 const january_27 = day("2027-01-27")
@@ -14,7 +16,15 @@ test "a missed session is made up, and stays so when the course is made longer" 
   expect shown(longer, to: "2027-02-01") == "01-11 01-18 02-01"
 }
 
-test "so it is in a new line" {
+test "it keeps its year when the line stops being a course" {
+  course = added("physio on Mondays for 6 sessions")
+  missed = changed(course, january_27, "{course.text} except January 25")
+  line = changed(missed, january_27 + 1, "physio on Mondays except January 25")
+  expect line.reading(Holidays {}) is :understood(reminder)
+    and restating.restate(reminder) == ["Every Monday.", "Not on January 25, 2027."]
+}
+
+test "a missed session is made up in a new line" {
   expect shown(added("physio on Mondays for 6 sessions starting December 14 except January 4"))
     == "2026-12-14 2026-12-21 2026-12-28 01-11 01-18 01-25"
 }

@@ -27,6 +27,11 @@ test "a bill comes in the months that she names" {
   expect next_four("rent {when}").map(days.short).join(", ") == dates
 }
 
+test "every other month is counted from the first of its days that's still to come" {
+  club = "book club on the first Wednesday of every other month"
+  expect next_four(club).map(days.short).join(", ") == "February 3, April 7, June 2, August 4"
+}
+
 type Gap = Int where 2 <= it <= 12
 type DaysLater = Int where 0 <= it <= 1500
 type Ahead = Int where 0 <= it <= 300

@@ -3,7 +3,7 @@ import ../reading/samples { today }
 import ../rules/days { Day }
 import ../rules/helpers { day }
 import ../rules/rule { Rule }
-import ./wordings { added, changed, rule_of, shown }
+import ./wordings { added, changed, rule_of, saved_earlier, shown }
 
 const january_20 = day("2027-01-20")
 
@@ -29,6 +29,15 @@ test "so they are if the line was kept to fix later" {
   )
   line = changed(kept, january_20, "warfarin every day {after}")
   expect shown(line, from: "2027-01-01", to: "2027-01-31") == meant
+}
+
+test "so they are if it was saved before dates had roles" {
+  saved = saved_earlier("warfarin every day starting tomorrow", "2027-01-08", [
+    ("tomorrow", "2027-01-09"),
+  ])
+  expect shown(saved, to: "2027-01-31") == "01-09..01-31"
+  line = changed(saved, january_20, "{saved.text} except tomorrow")
+  expect shown(line, to: "2027-01-31") == "01-09..01-20 01-22..01-31"
 }
 
 type Words = today | tomorrow | this_tuesday | march_3

@@ -47,6 +47,8 @@ test "an exception or a limit that can be read is still applied" {
   expect name_of(lunch) == "Lunch with Ann"
   expect next_dates(lunch, 3) == "January 15, 2027; January 22, 2027"
   expect next_dates("fish on Fridays during March", 1) == "March 5, 2027"
+  expect next_dates("choir on Thursdays with the exception of January 21 and 28", 4)
+    == "January 14, 2027; February 4, 2027; February 11, 2027; February 18, 2027"
 }
 
 test "a name with no condition in it is kept whole" {
