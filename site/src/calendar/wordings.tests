@@ -1,5 +1,6 @@
 // What the tests of a line's wordings have in common. Lines are added on Friday, January 8, 2027.
 import json
+import ../reading/older_saves { OlderLine, older_save }
 import ../reading/samples { today }
 import ../rules/days { Day, Span }
 import ../rules/helpers { day }
@@ -15,16 +16,17 @@ pub fn changed(line: Line, on: Day, text: Str) -> Line {
 
 fn reopened(line: Line) -> Line {
   var notebook = Notebook { lines: Map(), holidays: Holidays {} }
-  id = notebook.add(line)
-  (json.try_decode<Notebook>(json.encode(notebook)) else panic("it reads back")).lines[id]
+  _ = notebook.add(line)
+  only_line_in(json.encode(notebook))
 }
 
 // A line as it was saved before each date had a role. She last changed it on `changed_on`.
-pub fn saved_earlier(text: Str, changed_on: Str, settled: [(Str, Str)]) -> Line {
-  var line = added("")
-  (line.text, line.context.today) = (text, day(changed_on))
-  for (words, meant) in settled { line.context.settled[words] = day(meant) }
-  line
+pub fn saved_earlier(text: Str, changed_on: Str, settled: List<(Text, Text)>) -> Line {
+  only_line_in(older_save(:before_roles, [OlderLine { text, changed_on, settled }]))
+}
+
+fn only_line_in(saved: Str) -> Line {
+  (json.try_decode<Notebook>(saved) else panic("it reads back")).lines[1]
 }
 
 pub fn rule_of(line: Line) -> Rule {

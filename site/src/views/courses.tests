@@ -1,7 +1,8 @@
 // Courses, in the calendar's boxes. Today is Friday, January 8, 2027, and January 18 and
 // February 15 are holidays.
 import test_tabs { BrowserTab, css, wait }
-import ./steps { days_by_month, january_8, new_line, open, open_with, reword, touch }
+import ../reading/older_saves { OlderLine }
+import ./steps { days_by_month, january_8, new_line, open, open_saved, open_with, reword, touch }
 
 with test_tabs
 with Clock = january_8()
@@ -180,18 +181,10 @@ test "a course with every date skipped has no last date" {
   expect last_said(tab) == "With your changes, it has no dates."
 }
 
-// She typed it on January 1, when it was flagged.
-const kept_to_fix_later = `
-  {"lines":[[1,{"text":"physio for 6 Mondays",
-    "context":{"today":20819,"counted_from":20819,"settled":{}},
-    "changes":[],"skips":[],"is_example":false}]],
-  "holidays":{"country":"united_states","left_out":[],"counts_days_off":true,"own":[]}}
-  `
-
 test "a course that was kept to fix later is counted from the day that she typed it" {
-  tab = open()
-  tab.store(:local, "notebook", kept_to_fix_later)
-  tab.reload()
+  // It was flagged when she typed it.
+  physio = OlderLine { text: "physio for 6 Mondays", added_on: "2027-01-01" }
+  tab = open_saved(:before_roles, [physio])
   expect days_by_month(tab, "Physio") == [[], [4, 11, 18, 25], [1, 8], []]
   reword(tab, "physio for 7 Mondays")
   expect days_by_month(tab, "Physio") == [[], [4, 11, 18, 25], [1, 8, 15], []]

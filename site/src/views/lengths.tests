@@ -1,6 +1,9 @@
 // Lines with a length and no start, in the calendar's boxes. Today is Friday, January 8, 2027.
 import test_tabs { css, wait }
-import ./steps { days_by_month, days_with, in_box, january_8, open, open_with, reword, touch }
+import ../reading/older_saves { OlderLine }
+import ./steps {
+  days_by_month, days_with, in_box, january_8, open, open_saved, open_with, reword, touch,
+}
 
 with test_tabs
 with Clock = january_8()
@@ -38,18 +41,15 @@ test "a length that's added later begins then, and keeps the line's beat" {
   expect days_by_month(tab, "Cleaner") == [[], [26], [9, 23], []]
 }
 
-// December 28 is moved to January 12, and January 4 to March 2, which is after the end.
-const saved_with_early_moves = `
-  {"lines":[[1,{"text":"physio on Mondays for 6 weeks",
-    "context":{"today":20826,"counted_from":20826,"settled":{"for":20826}},
-    "changes":[[20815,{"moved":20830}],[20822,{"moved":20879}]],"skips":[],"is_example":false}]],
-  "holidays":{"country":"united_states","left_out":[],"counts_days_off":true,"own":[]}}
-  `
-
 test "a saved move from before the first day stays within the length, or else she's told" {
-  tab = open()
-  tab.store(:local, "notebook", saved_with_early_moves)
-  tab.reload()
+  // March 2 is after the end.
+  physio = OlderLine {
+    text: "physio on Mondays for 6 weeks",
+    settled: [("for", "2027-01-08")],
+    moved: [("2026-12-28", "2027-01-12"), ("2027-01-04", "2027-03-02")],
+  }
+
+  tab = open_saved(:before_roles, [physio])
   expect days_by_month(tab, "Physio") == [[], [11, 12, 18, 25], [1, 8, 15], []]
   expect tab.texts(css(".changed p"))
     .has("The entry moved from January 4 to Tuesday, March 2 has gone from the calendar.")

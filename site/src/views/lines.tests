@@ -1,5 +1,6 @@
 import test_tabs { BrowserTab, css, wait }
-import ./steps { add, days_with, in_box, january_8, month_shown, open, open_with }
+import ../reading/older_saves { OlderLine }
+import ./steps { add, days_with, in_box, january_8, month_shown, open, open_saved, open_with }
 
 with test_tabs
 
@@ -50,22 +51,15 @@ test "a line with a condition in its name is kept off every day" {
   expect tab.count(css(".line mark")) == 1 and tab.count(css(".day > .item")) == 0
 }
 
-// This was saved on January 8, 2027, when both lines were accepted. January 14 is moved to the
-// 15th.
-const saved_earlier = `
-  {"lines":[
-  [7,{"text":"club on Thursdays with Ann, skip Thanksgiving",
-    "context":{"today":20826,"counted_from":20826,"settled":{}},
-    "changes":[[20832,{"moved":20833}]],"is_example":false}],
-  [8,{"text":"bins every other Tuesday",
-    "context":{"today":20826,"counted_from":20826,"settled":{}},"changes":[],"is_example":false}]],
-  "holidays":{"country":"united_states","left_out":[],"counts_days_off":true,"own":[]}}
-  `
-
 test "a saved line that's now flagged keeps its words and its moves" with Clock = january_8() {
-  tab = open()
-  tab.store(:local, "notebook", saved_earlier)
-  tab.reload()
+  // Both lines were accepted when they were saved.
+  club = OlderLine {
+    id: 7,
+    text: "club on Thursdays with Ann, skip Thanksgiving",
+    moved: [("2027-01-14", "2027-01-15")],
+  }
+
+  tab = open_saved(:before_skips, [club, OlderLine { id: 8, text: "bins every other Tuesday" }])
   expect month_shown(tab) == "January 2027"
   expect lines(tab) == ["club on Thursdays with Ann, skip Thanksgiving", "bins every other Tuesday"]
   expect tab.texts(css(".line mark")) == ["skip"]
@@ -89,21 +83,9 @@ test "one touch marks a flagged range as a time" {
   expect days_with(tab, "Club, 2 pm to 4 pm") == [1, 8, 15, 22, 29]
 }
 
-// Opens the page on one line that was saved on January 8, 2027.
-fn open_saved(text: Str, changes: Str) -> BrowserTab {
-  notebook = `
-    {"lines":[[7,{"text":"TEXT","context":{"today":20826,"counted_from":20826,"settled":{}},
-      "changes":CHANGES,"is_example":false}]],
-    "holidays":{"country":"united_states","left_out":[],"counts_days_off":true,"own":[]}}
-    `
-  tab = open()
-  tab.store(:local, "notebook", notebook.replace("TEXT", text).replace("CHANGES", changes))
-  tab.reload()
-  tab
-}
-
 test "a saved line gets its number back, and keeps its skipped day" with Clock = january_8() {
-  tab = open_saved("15 minute walk every day", `[[20832,"skipped"]]`)
+  walk = OlderLine { id: 7, text: "15 minute walk every day", skipped: ["2027-01-14"] }
+  tab = open_saved(:before_skips, [walk])
   expect month_shown(tab) == "January 2027"
   for day in 1..=31 {
     walks = in_box(tab, day).filter(entry => entry.contains("walk"))
@@ -112,7 +94,8 @@ test "a saved line gets its number back, and keeps its skipped day" with Clock =
 }
 
 test "a saved line with an unmarked time is flagged, and keeps its move" with Clock = january_8() {
-  tab = open_saved("club on Mondays 14.30", `[[20829,{"moved":20830}]]`)
+  club = OlderLine { id: 7, text: "club on Mondays 14.30", moved: [("2027-01-11", "2027-01-12")] }
+  tab = open_saved(:before_skips, [club])
   expect lines(tab) == ["club on Mondays 14.30"] and tab.texts(css(".line mark")) == ["14.30"]
   expect tab.is_visible("1 line is not on the calendar yet.")
   expect days_with(tab, "Club").is_empty()
@@ -189,12 +172,24 @@ test "a date that's shifted out of its months is listed with its reason" with Cl
 }
 
 test "a saved move comes back, though its old day is ruled out" with Clock = january_8() {
-  tab = open_saved("cleaner on Fridays except January 15 to 19", `[[20833,{"moved":20832}]]`)
+  cleaner = OlderLine {
+    id: 7,
+    text: "cleaner on Fridays except January 15 to 19",
+    moved: [("2027-01-15", "2027-01-14")],
+  }
+
+  tab = open_saved(:before_skips, [cleaner])
   expect days_with(tab, "Cleaner") == [1, 8, 14, 22, 29]
 }
 
 test "a saved move that the new count leaves out is reported" with Clock = january_8() {
-  tab = open_saved("rent every 2 months on the 1st in March and April", `[[20909,{"moved":20910}]]`)
+  rent = OlderLine {
+    id: 7,
+    text: "rent every 2 months on the 1st in March and April",
+    moved: [("2027-04-01", "2027-04-02")],
+  }
+
+  tab = open_saved(:before_skips, [rent])
   expect tab.texts(css(".changed p"))
     == ["The entry moved from April 1 to Friday, April 2 has gone from the calendar."]
 }

@@ -1,6 +1,7 @@
 // What the page tests have in common. Their clock starts on Monday, March 1, 2027.
 import clock { FakeClock }
 import test_tabs { BrowserTab, css, open_blank_tab }
+import ../reading/older_saves { OlderLine, Version, older_save }
 
 pub const new_years_eve = 20_818
 
@@ -47,6 +48,22 @@ pub fn add(tab: BrowserTab, line: Str) {
 pub fn open_with(lines: [Str]) -> BrowserTab {
   tab = open()
   for line in lines { add(tab, line) }
+  tab
+}
+
+// Tries an older save both as what the browser kept, and as a spare copy.
+pub fn open_saved(version: Version, lines: [OlderLine]) -> BrowserTab {
+  (tab, saved) = (open(), older_save(version, lines))
+  if each(true, false) {
+    tab.store(:local, "notebook", saved)
+    tab.reload()
+  } else {
+    tab.add_file("copy.json", "application/json", saved.bytes)
+    tab.click("Settings")
+    tab.type("Replace them with a copy", "copy.json")
+    tab.click("Done")
+  }
+
   tab
 }
 

@@ -1,7 +1,8 @@
 // Today is Friday, January 8, 2027.
 import test_tabs { BrowserTab, css, wait }
+import ../reading/older_saves { OlderLine }
 import ./steps {
-  add, days_with, in_box, in_january, january_8, new_years_eve, open, open_with, reword,
+  add, days_with, in_box, in_january, january_8, new_years_eve, open, open_saved, open_with, reword,
 }
 
 with test_tabs
@@ -179,34 +180,16 @@ test "skipping the last square leaves her at its day in the calendar" {
   expect not has_chart(tab) and tab.is_focused(css(".day[data-day='9']"))
 }
 
-// This was saved before there was a chart. January 14 is skipped, and the 15th is moved to the
-// 16th.
-const saved_earlier = `
-  {"lines":[[7,{"text":"pills every morning","context":{"today":20826,"counted_from":20826,"settled":{}},
-    "changes":[[20832,"skipped"],[20833,{"moved":20834}]],"is_example":false}],
-  [8,{"text":"drops twice a day","context":{"today":20826,"counted_from":20826,"settled":{}},
-    "changes":[],"is_example":false}]],
-  "holidays":{"country":"united_states","left_out":[],"counts_days_off":true,"own":[]}}
-  `
-
-// Tries it both as what the browser kept, and as a spare copy.
-fn open_saved(saved: Str) -> BrowserTab {
-  tab = open()
-  if each(true, false) {
-    tab.store(:local, "notebook", saved)
-    tab.reload()
-  } else {
-    tab.add_file("copy.json", "application/json", saved.bytes)
-    tab.click("Settings")
-    tab.type("Replace them with a copy", "copy.json")
-    tab.click("Done")
+test "saved lines and old copies are read by the new rules" {
+  // These were saved before there was a chart.
+  pills = OlderLine {
+    id: 7,
+    text: "pills every morning",
+    skipped: ["2027-01-14"],
+    moved: [("2027-01-15", "2027-01-16")],
   }
 
-  tab
-}
-
-test "saved lines and old copies are read by the new rules" {
-  tab = open_saved(saved_earlier)
+  tab = open_saved(:before_skips, [pills, OlderLine { id: 8, text: "drops twice a day" }])
   expect row_names(tab) == ["Drops, 1 of 2", "Drops, 2 of 2", "Pills, morning"]
   expect headings_over(tab, 3) == headings(dates_from(1, 13) + [16] + dates_from(16, 31))
 }
@@ -279,20 +262,14 @@ test "a course with a start of its own is counted from that" {
   expect_course(open_with(["eye drops 3 times daily for 10 days starting January 4"]), 3, 4, 13)
 }
 
-// This was saved on January 8, when a length gave a line no first day.
-const saved_course = `
-  {"lines":[[1,{"text":"amoxicillin three times a day for 7 days",
-    "context":{"today":20826,"counted_from":20826,"settled":{"for":20826}},
-    "changes":[],"skips":[],"is_example":false}]],
-  "holidays":{"country":"united_states","left_out":[],"counts_days_off":true,"own":[]}}
-  `
-
 test "a course keeps its first day when it's opened later, and when it's reworded" {
   set_time_limit(120s)
+  text = "amoxicillin three times a day for 7 days"
   tab = if each(true, false) {
-    open_with(["amoxicillin three times a day for 7 days"])
+    open_with([text])
   } else {
-    open_saved(saved_course)
+    // This was saved when a length gave a line no first day.
+    open_saved(:before_roles, [OlderLine { text, settled: [("for", "2027-01-08")] }])
   }
 
   wait(96h)
@@ -350,16 +327,15 @@ test "parts of the day that can't be the line's times are flagged with advice" {
   expect tab.count(css(".line mark")) == 1 and not has_chart(tab) and entries_in(tab, ".day") == 0
 }
 
-// This was saved when it had one row. January 12 is skipped, and the 14th is moved to the 15th.
-const saved_with_one_row = `
-  {"lines":[[1,{"text":"metformin morning and evening every day",
-    "context":{"today":20826,"counted_from":20826,"settled":{}},
-    "changes":[[20830,"skipped"],[20832,{"moved":20833}]],"skips":[],"is_example":false}]],
-  "holidays":{"country":"united_states","left_out":[],"counts_days_off":true,"own":[]}}
-  `
-
 test "a saved line gains its second row, and keeps its skip and its move" {
-  tab = open_saved(saved_with_one_row)
+  // This was saved when it had one row.
+  metformin = OlderLine {
+    text: "metformin morning and evening every day",
+    skipped: ["2027-01-12"],
+    moved: [("2027-01-14", "2027-01-15")],
+  }
+
+  tab = open_saved(:before_roles, [metformin])
   expect row_names(tab) == ["Metformin, morning", "Metformin, evening"]
   expect squares_by_row(tab) == [30, 30] and tab.count(css(".moved")) == 2
   for at, name in row_names(tab) {
