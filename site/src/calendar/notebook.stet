@@ -1,5 +1,6 @@
 // Everything that she has written down. Lines are kept as she typed them, and read afresh.
 import json { Json }
+import ../reading/kept { Memory }
 import ../reading/mending
 import ../reading/reader { Context }
 import ../reading/sentence { Reading, Reminder }
@@ -43,7 +44,7 @@ pub fn with_examples(today: CalendarDay, holidays: Holidays) -> Notebook {
 }
 
 pub fn Line.new(text: Str, today: CalendarDay, holidays: Holidays) -> Line {
-  Line { text, context: Context { today, counted_from: today } }.with_dates_settled(holidays)
+  Line { text, context: Context(today) }.with_dates_kept(holidays)
 }
 
 pub fn Line.reading(self, holidays: Holidays) -> Reading {
@@ -72,13 +73,13 @@ pub fn Line.reworded(take self, text: Str, today: CalendarDay, holidays: Holiday
   claim identical(result.skips, old @skips) and result.chose_chart == old @chose_chart
 
   context = @context_for(text, today, holidays)
-  Line { ..self, text, context, is_example: false }.with_dates_settled(holidays)
+  Line { ..self, text, context, is_example: false }.with_dates_kept(holidays)
 }
 
 fn Line.context_for(self, text: Str, today: CalendarDay, holidays: Holidays) -> Context {
-  // If it was flagged when it was saved, and is understood now, its dates aren't yet settled.
-  if sentence.settled(@text, @context, holidays) is some(settled) {
-    return Context { ..settled, today }
+  // If it was flagged when it was saved, and is understood now, its dates aren't yet kept.
+  if sentence.context_to_save(@text, @context, holidays) is some(context) {
+    return Context { ..context, today }
   }
 
   is_too_long = max(@text.char_count(), text.char_count()) > sentence.most_letters
@@ -86,12 +87,13 @@ fn Line.context_for(self, text: Str, today: CalendarDay, holidays: Holidays) -> 
 
   // A flagged line keeps its own day, unless she gives it a new date. Then the others need keeping.
   if today == @context.today or mending.adds_no_date(@text, text, @context) { return @context }
-  found = mending.dates_in(@text, @context).filter(date => not @context.kept.has(date))
-  Context { ..@context, today, kept: @context.kept + found }
+  had = @context.memory.dates
+  found = mending.dates_in(@text, @context).filter(date => not had.has(date))
+  Context { ..@context, today, memory: Memory { ..@context.memory, dates: had + found } }
 }
 
-fn Line.with_dates_settled(take self, holidays: Holidays) -> Line {
-  if sentence.settled(@text, @context, holidays) is some(settled) { @context = settled }
+fn Line.with_dates_kept(take self, holidays: Holidays) -> Line {
+  if sentence.context_to_save(@text, @context, holidays) is some(context) { @context = context }
   self
 }
 
@@ -131,7 +133,7 @@ pub fn Line.set_skipped(edit self, skip: Skip, is_skipped: Bool) {
 // "Every other Tuesday" doesn't say which ones, so she may have to pick the others.
 pub fn Line.count_from_a_week_later(edit self) {
   @context.counted_from += 7
-  if edit @context.beat is some(beat) { beat.put_back_a_week() }
+  if edit @context.memory.beat is some(beat) { beat.put_back_a_week() }
 }
 
 // Her first line takes the place of the examples, so that none is ever printed as one of hers.

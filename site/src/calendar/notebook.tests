@@ -1,3 +1,4 @@
+import ../reading/older_saves { OlderLine, older_save }
 import ../rules/helpers { day, today }
 
 fn next_two(line: Line, from: Str) -> Text {
@@ -23,9 +24,7 @@ test "a date that's added a year later is read from then, and an old one stays p
 }
 
 // A line that was flagged when it was saved has none of its dates recorded.
-fn kept_to_fix_later(text: Str) -> Line {
-  Line { text, context: Context { today, counted_from: today } }
-}
+fn kept_to_fix_later(text: Str) -> Line { Line { text, context: Context(today) } }
 
 test "a saved line that's only now understood keeps its date when it's reworded" {
   dentist = kept_to_fix_later("dentist 19 March")
@@ -69,6 +68,24 @@ test "a notebook reads back as it was saved" {
   expect json.try_decode<Notebook>(json.encode(notebook)) == notebook
 }
 
+test "a length's first day is saved where it always was" {
+  var notebook = Notebook { lines: Map(), holidays: Holidays {} }
+  _ = notebook.add(Line("tea daily for 3 days", today, Holidays {}))
+  saved = json.encode(notebook)
+  expect saved.contains(`{"today":20878,"counted_from":20878,"settled":{"for":20878},"kept":[],`)
+  expect saved.contains(`"has_length":true`) and json.try_decode<Notebook>(saved) == notebook
+}
+
+test "an older line keeps its dates when the notebook is saved again" {
+  line = OlderLine {
+    text: "tea daily for 3 days except tomorrow",
+    settled: [("tomorrow", "2027-01-09"), ("for", "2027-01-08")],
+  }
+
+  notebook = json.decode<Notebook>(older_save(:before_roles, [line]))
+  expect json.encode(notebook).contains(`"settled":{"tomorrow":20827,"for":20826}`)
+}
+
 test "a line that's mended on any later day reads as if she had typed it rightly" (
   later: DaysLater,
 ) {
@@ -102,7 +119,8 @@ test "a date that she adds while mending is read from that day" (later: DaysLate
         .reworded(text, today + later, Holidays {})
         .reading(Holidays {})
       expect mended is :understood(found)
-        and (found.settled, found.kept) == (meant.settled, meant.kept)
+        and found.memory.dates == meant.memory.dates
+        and found.memory.first_day == meant.memory.first_day
     }
   }
 }

@@ -79,15 +79,8 @@ fn expect_every_word_to_count(form: Str) {
     expect (line, said(other)) != (line, as_typed)
   }
 
-  // Once it's saved, it's read with its dates as they were settled, and has to mean the same.
-  saved = Context {
-    today,
-    counted_from: today,
-    settled: reminder.settled,
-    kept: reminder.kept,
-    beat: reminder.beat,
-  }
-
+  // Once it's saved, it's read with what it remembers, and has to mean the same.
+  saved = Context { ..Context(today), memory: reminder.memory }
   expect sentence.read(line, saved, Holidays {}) == reading(line)
 }
 

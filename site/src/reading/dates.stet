@@ -2,6 +2,7 @@
 import time
 import ../rules/days { CalendarDay, Day, Month, Span, Weekday, Year }
 import ./kept { Role }
+import ./older_saves
 import ./reader { Context, Problem, Reader }
 import ./times
 import ./vocabulary
@@ -71,7 +72,7 @@ pub fn read_spans(edit reader: Reader, earliest: Day, is_left_out: Bool = false)
     }
 
     stands_alone = is_left_out and it.is_line_end_next(item)
-    if stands_alone { recover_swallowed_end(edit it, first, earliest) }
+    if stands_alone { older_saves.recover_swallowed_end(edit it, first, earliest) }
     end = if stands_alone {
       none
     } else {
@@ -97,7 +98,7 @@ fn is_out_of_order(earlier: Date, later: Date) -> Bool {
     and earlier.number() >= later.number()
 }
 
-fn read_range_end(edit reader: Reader, first: Date) -> Date? {
+pub fn read_range_end(edit reader: Reader, first: Date) -> Date? {
   if not reader.accept_range_word() or times.is_range_set_off(copy reader) { return none }
   read_listed_date(edit reader, first.month())
 }
@@ -171,7 +172,7 @@ pub fn span_between(
 
 // An end that the line already had stays where it was. With neither, a run with no year is the one
 // that ends next, so it may already have begun.
-fn new_span(reader: Reader, start: Int, from: Date, to: Date, earliest: Day, run: Run) -> Span {
+pub fn new_span(reader: Reader, start: Int, from: Date, to: Date, earliest: Day, run: Run) -> Span {
   today: Day = reader.context.today
   backward = reader.problem(start, "These dates end before they begin.")
   (kept_first, kept_last): (Day?, Day?) = if shares_year(reader, from, to) {
@@ -226,7 +227,7 @@ fn new_end(reader: Reader, first: Day, to: Date, run: Run) -> Day? {
 }
 
 fn next_end(reader: Reader, from: Date, to: Date, earliest: Day, run: Run) -> Day? {
-  next = try (saved_earlier(reader, run.last, to.words()) else to.nearest(earliest, 1))
+  next = try (older_saves.loose_day(reader, run.last, to.words()) else to.nearest(earliest, 1))
   gone = try to.nearest(next - 1, -1)
   if run == :left_out and is_missed(reader, gone, try from.nearest(next, -1)) { gone } else { next }
 }
@@ -261,33 +262,11 @@ pub fn Date.refuse_a_year_after(self, reader: Reader, first: Day, last: Day) {
 
 // The day that a start or an end already has, or else the next one.
 pub fn Date.on_or_after(self, edit reader: Reader, earliest: Day, role: Role) -> Day {
-  known = reader.kept_day(role, @words()) else @day() else saved_earlier(reader, role, @words())
+  known =
+    reader.kept_day(role, @words()) else @day() else older_saves.loose_day(reader, role, @words())
   day = @checked(reader, known else @nearest(earliest, 1))
   reader.keep(role, @words(), day)
   day
-}
-
-// Before dates had roles, a line saved these, and of a run just its last.
-fn saved_earlier(reader: Reader, role: Role, words: Str) -> Day? {
-  lead = match role {
-    :start => "from"
-    :end => "until"
-    else => "on"
-  }
-
-  try reader.context.settled.get("{lead} {words}")
-}
-
-// Such a line may have saved an exception and its own end as one run, which has the year of each.
-fn recover_swallowed_end(edit reader: Reader, left_out: Date, earliest: Day) {
-  if reader.context.settled.all((key, _) => key == "for") { return }
-  var ahead = copy reader
-  end = (read_range_end(edit ahead, left_out) catch _ { none }) else return
-  if end is :exact(_) { return }
-  span = new_span(ahead, reader.at, left_out, end, earliest, :left_out) catch _ { return }
-  for (key, day) in [("on {left_out.words()}", span.first), ("until {end.words()}", span.last)] {
-    _ = reader.context.settled.get_or_insert(key, reader.on_calendar(day))
-  }
 }
 
 // A relative date needs its role before another date can borrow its month.
@@ -301,7 +280,7 @@ fn Date.day(self) -> Day? {
   if self is :exact(day) | :relative(_, day) { day } else { none }
 }
 
-fn Date.words(self) -> Text {
+pub fn Date.words(self) -> Text {
   match self {
     :exact(day) => "{days.date_of(day)}"
     :relative(words, _) => words
@@ -373,7 +352,7 @@ pub fn coming(reader: Reader, weekday: Weekday) -> Date {
 }
 
 fn relative(reader: Reader, words: Str, from_today: Day) -> Date {
-  :relative(words, reader.context.settled.get(words) else from_today)
+  :relative(words, older_saves.relative_day(reader, words) else from_today)
 }
 
 // Whatever in a line, understood or not, may mean one day or another by when it's typed.

@@ -3,7 +3,7 @@ import ../rules/helpers { day, today }
 import ./reader { Context, Problem }
 
 fn read<T: Owned, E>(line: Str, read_it: fn(edit Reader) -> T? fails E) -> T? fails E {
-  var reader = Reader(line, Context { today, counted_from: today })
+  var reader = Reader(line, Context(today))
   found = read_it(edit reader)
   if reader.is_done() { found } else { none }
 }

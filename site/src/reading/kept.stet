@@ -1,5 +1,14 @@
 // What a line's dates meant when she typed them, so that they mean the same on any later day.
 import ../rules/days { CalendarDay }
+import ./beats { Beat }
+
+// All that a line remembers from the last wording that was understood.
+pub data Memory {
+  dates: List<Kept> = [],
+  // The day that a length or a course begins on, if the line has no start.
+  first_day: CalendarDay? = none,
+  beat: Beat? = none,
+}
 
 // What a date does in its line. A run is the line's own, as in "June 3-7" or "from June 3 to 7".
 pub type Role = alone | run_start | run_end | start | end | exception

@@ -111,7 +111,7 @@ pub spec fn lasts(first: Day, last: Day, length: Length) -> Bool {
 pub fn counted_from(edit reader: Reader, first: Day?) -> Day {
   if first is some(day) { return day }
   begun = if reader.beat(none) is some(beat) and beat.has_length { beat.start } else { none }
-  reader.settle("for", begun else reader.context.today)
+  reader.keep_first_day(begun else reader.context.today)
 }
 
 fn day_after(first: Day, length: Length) -> Day {

@@ -2,12 +2,12 @@ import ../rules/helpers { day, today }
 import ./reader { Context, Problem }
 
 fn read(line: Str) -> Limit? {
-  var reader = Reader(line, Context { today, counted_from: today })
+  var reader = Reader(line, Context(today))
   read_limit(edit reader)
 }
 
 fn last_day(line: Str, first: Day? = none) -> Day? {
-  var reader = Reader(line, Context { today, counted_from: today })
+  var reader = Reader(line, Context(today))
   some(:end(end)) = read_limit(edit reader) else return none
   end.last_day(edit reader, first)
 }

@@ -33,7 +33,7 @@ pub fn dates_in(line: Str, context: Context) -> List<Kept> {
   }
 
   // The year of a course's exception depends on its last date, which a flagged line hasn't got.
-  reader.kept.filter(
+  reader.to_remember.dates.filter(
     date => when.booking is none or date.role != :exception or not names_month(date)
   )
 }

@@ -1,23 +1,27 @@
 // A place in a line's words, and the way to report that some of them weren't understood.
 import ../rules/days { CalendarDay, Day, Span }
 import ./beats { Beat }
-import ./kept { Kept, Role }
+import ./kept { Kept, Memory, Role }
+import ./older_saves { OlderDates, SavedContext }
 import ./vocabulary
 import ./words { Word }
-
-// The day that a length or a course is counted from, under "for". A line that was saved before its
-// dates had roles has those here too, until it's next changed.
-pub type Settled = Map<Text, CalendarDay>
 
 // "Every other" is counted from `counted_from`, unless the line says when it starts, or already has
 // a beat.
 pub data Context {
   today: CalendarDay,
   counted_from: CalendarDay,
-  settled: Settled = Map(),
-  kept: List<Kept> = [],
-  beat: Beat? = none,
+  memory: Memory = Memory {},
+  older_dates: OlderDates = OlderDates(),
 }
+
+pub Context is StandIn {
+  fn stand_in(self) -> SavedContext { older_saves.as_saved(self) }
+  fn from_stand_in(take value: SavedContext) -> Context? { older_saves.opened(value) }
+}
+
+// The context of a line that's first typed today.
+pub fn Context.new(today: CalendarDay) -> Context { Context { today, counted_from: today } }
 
 // The words at fault are the bytes `from..to`, and each fix is something to put in their place.
 pub data Problem { from: Int, to: Int, message: Text, fixes: List<Text> = [] }
@@ -38,9 +42,10 @@ pub data Reader {
   allows_several: Bool = false,
   // Where some parts of the day begin that are a list of times, and not the end of the name.
   parts_at: Int? = none,
-  // The dates that this wording uses, which replace the context's when the line is saved.
-  settled: Settled = Map(),
-  kept: List<Kept> = [],
+  // What this wording uses, which replaces the context's memory when the line is saved.
+  to_remember: Memory = Memory {},
+  // Only older_saves.stet uses these.
+  recovered: OlderDates = OlderDates(),
 }
 
 pub fn Problem.mended(self, line: Str, fix: Str) -> Text { "{line[..@from]}{fix}{line[@to..]}" }
@@ -159,40 +164,45 @@ pub fn Reader.unexpected(self) -> Problem {
 
 // The line's beat, unless she has typed a new start or taken out one that was still to come.
 pub fn Reader.beat(self, start: Day?) -> Beat? {
-  beat = try @context.beat
+  beat = try @context.memory.beat
   if beat.goes_on(start, @context.today) { beat } else { none }
 }
 
 pub fn Reader.kept_day(self, role: Role, words_used: Str) -> Day? {
-  try kept.day_of(@context.kept, role, words_used)
+  try kept.day_of(@context.memory.dates, role, words_used)
 }
 
 // The same, if an earlier part of the line hasn't taken that date just as it was.
 pub fn Reader.spare_day(self, role: Role, words_used: Str) -> Day? {
-  try kept.day_of(@context.kept.filter(date => not @kept.has(date)), role, words_used)
+  try kept.day_of(
+    @context.memory.dates.filter(date => not @to_remember.dates.has(date)),
+    role,
+    words_used,
+  )
 }
 
 // The same, if they were in just this run.
 pub fn Reader.kept_in(self, phrase: Str, role: Role, words_used: Str) -> Day? {
-  try kept.day_of(@context.kept.filter(date => date.phrase == phrase), role, words_used)
+  try kept.day_of(@context.memory.dates.filter(date => date.phrase == phrase), role, words_used)
 }
 
 pub fn Reader.keep(edit self, role: Role, words_used: Str, day: Day, phrase: Str = "") {
   date = Kept { role, words: words_used, phrase, day: @on_calendar(day) }
-  if not @kept.has(date) { @kept.push(date) }
+  if not @to_remember.dates.has(date) { @to_remember.dates.push(date) }
 }
 
 pub fn Reader.on_calendar(self, day: Day) -> CalendarDay {
   CalendarDay.of(day) else fail @problem(@at - 1, "That’s too far away for this calendar.")
 }
 
-// Gives a day the meaning that it had before, so that an old line never drifts.
-pub fn Reader.settle(edit self, key: Str, fresh: Day) -> Day {
-  // What's saved has each day that's handed out, and no later date takes its place.
-  claim if succeeds { @settled.get(key) == result }
-  claim every words_used, meant in old @settled { @settled.get(words_used) == meant }
+// The day that a length or a course with no start begins on. It's `fresh` only if the line has none
+// yet, so that an old line never drifts.
+pub fn Reader.keep_first_day(edit self, fresh: Day) -> Day {
+  // The day that's handed out is saved, and no later one takes its place.
+  claim if succeeds { @to_remember.first_day == result }
+  claim if old @to_remember.first_day is some(meant) { @to_remember.first_day == meant }
 
-  day = @settled.get(key) else @context.settled.get(key) else @on_calendar(fresh)
-  @settled[key] = day
+  day = @to_remember.first_day else @context.memory.first_day else @on_calendar(fresh)
+  @to_remember.first_day = day
   day
 }

@@ -2,7 +2,7 @@ import ../rules/helpers { day, today }
 import ./reader { Context }
 
 fn read(line: Str, from: Day = today) -> Pattern {
-  var reader = Reader(line, Context { today, counted_from: today })
+  var reader = Reader(line, Context(today))
   how_often = reader.attempt(read_how_often)
   which = read_which_days(edit reader) else panic("the line names its days")
   combine(reader, which, how_often, from)
@@ -24,7 +24,7 @@ expect read("monthly on Tuesdays") fails Problem { from: 0, to: 7, .. }
 
 test "these name no days" {
   line = each("on the sixth Monday", "80th birthday", "on the last working day")
-  var reader = Reader(line, Context { today, counted_from: today })
+  var reader = Reader(line, Context(today))
   expect read_which_days(edit reader) is none
 }
 

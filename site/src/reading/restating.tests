@@ -3,7 +3,7 @@ import ../rules/holidays { Holidays }
 import ./reader { Context }
 
 fn understood(timing: Str) -> Reminder {
-  match sentence.read("it {timing}", Context { today, counted_from: today }, Holidays {}) {
+  match sentence.read("it {timing}", Context(today), Holidays {}) {
     :understood(reminder) => reminder
     :flagged(problem) => panic("{problem.message}")
   }

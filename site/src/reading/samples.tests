@@ -7,9 +7,7 @@ import ./sentence { Reading }
 
 pub const today = day("2027-01-08")
 
-pub fn reading(line: Str) -> Reading {
-  sentence.read(line, Context { today, counted_from: today }, Holidays {})
-}
+pub fn reading(line: Str) -> Reading { sentence.read(line, Context(today), Holidays {}) }
 
 // The name and all that's said back, or else the words that were flagged.
 pub fn said(line: Str) -> Text {

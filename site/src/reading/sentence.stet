@@ -5,14 +5,13 @@ import ../rules/days { Span }
 import ../rules/holidays { Holidays }
 import ../rules/rule { Rule }
 import ../rules/schedule { Occurrence }
-import ./beats { Beat }
 import ./bookings { Booked }
 import ./conditions
 import ./edges
-import ./kept { Kept }
+import ./kept { Memory }
 import ./names
 import ./printed_name
-import ./reader { Context, CourseDays, Problem, Reader, Settled }
+import ./reader { Context, CourseDays, Problem, Reader }
 import ./repeats
 import ./slots { Slot }
 import ./time_lists
@@ -29,9 +28,7 @@ pub type Reminder {
   pub readonly is_daily: Bool,
   // A length gives the rule a first day too, but only a start that she names sets the beat.
   pub readonly names_start: Bool,
-  pub readonly settled: Settled,
-  pub readonly kept: List<Kept>,
-  pub readonly beat: Beat?,
+  pub readonly memory: Memory,
   // If the name ends with parts of the day, this says where, and the line has to be read again.
   parts_at: Int?,
   // A course is first read as a number, and is then given its dates and its end.
@@ -85,16 +82,17 @@ spec fn is_course(reading: Reading) -> Bool {
 }
 
 // The context to save with a line, if its words are understood.
-pub fn settled(line: Str, context: Context, holidays: Holidays) -> Context? {
+pub fn context_to_save(line: Str, context: Context, holidays: Holidays) -> Context? {
   :understood(reminder) = read_with_years(line, context, holidays) else return none
-  Context { ..context, settled: reminder.settled, kept: reminder.kept, beat: reminder.beat }
+  Context { today: context.today, counted_from: context.counted_from, memory: reminder.memory }
 }
 
 // A course with new dates is read again, once it's known which of them have been missed.
 fn read_with_years(line: Str, context: Context, holidays: Holidays) -> Reading {
   plain = read_words(line, context)
   may_have_missed = match plain {
-    :understood(reminder) => reminder.booked is not none and reminder.kept != context.kept
+    :understood(reminder) =>
+      reminder.booked is not none and reminder.memory.dates != context.memory.dates
     :flagged(_) => line.lower_ascii().contains("for")
   }
 
@@ -248,9 +246,7 @@ fn read_reminder(edit reader: Reader) -> Reminder {
     rule,
     is_daily,
     names_start,
-    settled: reader.settled,
-    kept: reader.kept,
-    beat: when.beat(rule.pattern),
+    memory: Memory { ..reader.to_remember, beat: when.beat(rule.pattern) },
     parts_at,
     booked,
   }

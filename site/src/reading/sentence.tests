@@ -2,9 +2,7 @@ import ../rules/days
 import ../rules/helpers { today }
 import ../rules/schedule { Schedule }
 
-fn read_today(line: Str) -> Reading {
-  read(line, Context { today, counted_from: today }, Holidays {})
-}
+fn read_today(line: Str) -> Reading { read(line, Context(today), Holidays {}) }
 
 // The name and the next dates, or else the words that were flagged.
 fn outcome(line: Str, count: Size = 3) -> Text {

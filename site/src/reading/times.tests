@@ -2,7 +2,7 @@ import ../rules/helpers { today }
 import ./reader { Context }
 
 fn read(line: Str) -> Time? {
-  var reader = Reader(line, Context { today, counted_from: today })
+  var reader = Reader(line, Context(today))
   var time = reader.attempt(read_time)
   if reader.attempt(read_part) is some(part) {
     time = if time is some(clock) { clock.narrowed_to(:during(part)) } else { :during(part) }

@@ -189,7 +189,7 @@ pub fn Timing.rule(self, edit reader: Reader) -> Rule {
 
   // A length or a course with no start begins on the day that's saved for it.
   claim if succeeds and @first is none and (@end is some(:after(_)) or @booking is not none) {
-    reader.settled.get("for") is some(day) and result.first == Int(day)
+    reader.to_remember.first_day is some(day) and result.first == Int(day)
   }
 
   claim if succeeds { @is_kept_to_length(result) }

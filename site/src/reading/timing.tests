@@ -2,7 +2,7 @@ import ../rules/helpers { day, today }
 import ./reader { Context }
 
 fn read(line: Str) -> Rule? {
-  var reader = Reader(line, Context { today, counted_from: today }), timing = Timing {}
+  var reader = Reader(line, Context(today)), timing = Timing {}
   while not reader.is_done() {
     if not timing.add(try read_clause(edit reader)) { return none }
   }
