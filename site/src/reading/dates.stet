@@ -1,7 +1,7 @@
 // Reads dates such as "March 3", "the 3rd of March 2027" and "tomorrow", alone or in lists.
 import time
 import ../rules/days { CalendarDay, Day, Month, Span, Weekday, Year }
-import ./kept { Role }
+import ./kept { Purpose, Role }
 import ./older_saves
 import ./reader { Context, Problem, Reader }
 import ./times
@@ -11,14 +11,6 @@ const out_of_order = "If these are all days, give each its month. Put “at” b
 
 // "Starting March 1", typed in April, means the one that has just gone.
 pub const days_looked_back = 60
-
-// What some dates are to their line, and the roles that this gives the first and the last.
-pub table Run | first: Role | last: Role {
-  one_day     | :alone      | :alone
-  named       | :run_start  | :run_end
-  limits      | :run_start  | :run_end
-  left_out    | :exception  | :exception
-}
 
 // A relative date, such as "tomorrow", is read from today until it's known what its role is.
 pub type Date = exact(Day) | relative(words: Text, day: Day) | loose(LooseDate)
@@ -53,7 +45,7 @@ pub fn read_date(edit reader: Reader, month_before: Month? = none) -> Date? {
 
 // Reads "March 3, 10 and 17" or "June 28 to July 5". Without a year, it's the next such date
 // from `earliest` on.
-pub fn read_spans(edit reader: Reader, earliest: Day, is_left_out: Bool = false) -> List<Span>? {
+pub fn read_spans(edit reader: Reader, earliest: Day, of_list: Purpose) -> List<Span>? {
   start = reader.at
   var earlier = List<Date>(), has_guessed_year = false
   reader.list((edit it) => {
@@ -65,13 +57,13 @@ pub fn read_spans(edit reader: Reader, earliest: Day, is_left_out: Bool = false)
     item = it.at
     it.accept("on")
     typed = try read_listed_date(edit it, before?.month())
-    var run: Run = if is_left_out { :left_out } else { :named }
-    var first = typed.in_role(it, run.first)
+    var purpose = of_list
+    var first = typed.in_role(it, purpose.first)
     if before is some(date) and is_out_of_order(date, first) {
       fail it.problem(start, out_of_order)
     }
 
-    stands_alone = is_left_out and it.is_line_end_next(item)
+    stands_alone = it.is_line_end_next(item, purpose)
     if stands_alone { older_saves.recover_swallowed_end(edit it, first, earliest) }
     end = if stands_alone {
       none
@@ -79,15 +71,18 @@ pub fn read_spans(edit reader: Reader, earliest: Day, is_left_out: Bool = false)
       it.attempt((edit rest) => read_range_end(edit rest, first))
     }
 
-    if end is none and run == :named { (run, first) = (:one_day, typed.in_role(it, :alone)) }
-    last = if end is some(date) { date.in_role(it, run.last) } else { copy first }
+    if end is none and purpose == :named {
+      (purpose, first) = (:one_day, typed.in_role(it, :alone))
+    }
+
+    last = if end is some(date) { date.in_role(it, purpose.last) } else { copy first }
     if has_guessed_year and ends_with_year(it) {
       fail it.problem(start, "Give each of these dates its year, or leave the year out.")
     }
 
     has_guessed_year = has_guessed_year or (first is :loose(_) and last is :loose(_))
     earlier.push(last)
-    [span_between(edit it, start, first, last, earliest, run)]
+    [span_between(edit it, start, first, last, earliest, purpose)]
   })
 }
 
@@ -154,46 +149,58 @@ pub fn span_between(
   from: Date,
   to: Date,
   earliest: Day,
-  run: Run,
+  purpose: Purpose,
 ) -> Span {
   phrase = "{from.words()} to {to.words()}"
-  unchanged =
-    (reader.kept_in(phrase, run.first, from.words()), reader.kept_in(phrase, run.last, to.words()))
+  unchanged = (
+    reader.day_in_same_run(phrase, purpose.first, from.words()),
+    reader.day_in_same_run(phrase, purpose.last, to.words()),
+  )
   span = if unchanged is (some(first), some(last)) {
     Span { last: to.checked(reader, last), first: from.checked(reader, first) }
   } else {
-    new_span(reader, start, from, to, earliest, run)
+    new_span(reader, start, from, to, earliest, purpose)
   }
 
-  reader.keep(run.first, from.words(), span.first, phrase: phrase)
-  reader.keep(run.last, to.words(), span.last, phrase: phrase)
+  reader.keep(purpose.first, from.words(), span.first, phrase: phrase)
+  reader.keep(purpose.last, to.words(), span.last, phrase: phrase)
   span
 }
 
 // An end that the line already had stays where it was. With neither, a run with no year is the one
 // that ends next, so it may already have begun.
-pub fn new_span(reader: Reader, start: Int, from: Date, to: Date, earliest: Day, run: Run) -> Span {
+pub fn new_span(
+  reader: Reader,
+  start: Int,
+  from: Date,
+  to: Date,
+  earliest: Day,
+  purpose: Purpose,
+) -> Span {
   today: Day = reader.context.today
   backward = reader.problem(start, "These dates end before they begin.")
   (kept_first, kept_last): (Day?, Day?) = if shares_year(reader, from, to) {
     (none, none)
   } else {
-    (reader.spare_day(run.first, from.words()), reader.spare_day(run.last, to.words()))
+    (
+      reader.day_not_yet_used(purpose.first, from.words()),
+      reader.day_not_yet_used(purpose.last, to.words()),
+    )
   }
 
   // Neither "June 7 to June 3" nor "tomorrow until 5" runs on round the year. A line that has begun
   // may, as it does after "starting".
   goes_back = from.month() == to.month() and from.number() > to.number()
-  has_begun = run == :limits and (kept_first else today) < today
+  has_begun = purpose == :limits and (kept_first else today) < today
   if goes_back
       and (to.borrows_month() or ((from, to) is (:loose(_), :loose(_)) and not has_begun)) {
     fail backward
   }
 
   last = to.checked(reader, to.day() else kept_last else match (kept_first, from.day()) {
-    (some(day), _) => new_end(reader, day, to, run)
+    (some(day), _) => new_end(reader, day, to, purpose)
     (none, some(day)) => to.nearest(day, 1)
-    (none, none) => next_end(reader, from, to, earliest, run)
+    (none, none) => next_end(reader, from, to, earliest, purpose)
   })
 
   first = from.checked(reader, from.day() else kept_first else from.nearest(last, -1))
@@ -214,22 +221,26 @@ pub fn new_span(reader: Reader, start: Int, from: Date, to: Date, earliest: Day,
 }
 
 // The end that she has put to a run that already had its first day.
-fn new_end(reader: Reader, first: Day, to: Date, run: Run) -> Day? {
+fn new_end(reader: Reader, first: Day, to: Date, purpose: Purpose) -> Day? {
   today: Day = reader.context.today
   next = try to.nearest(max(first, today), 1)
-  if run == :limits { return next }
+  if purpose == :limits { return next }
 
   // Days that she names or leaves out may have just gone.
   nearest = try to.nearest(first, 1)
   is_in_course =
-    run == :left_out and (reader.course_days == :sought or is_missed(reader, nearest, next))
+    purpose == :left_out and (reader.course_days == :sought or is_missed(reader, nearest, next))
   if nearest >= today - days_looked_back or is_in_course { nearest } else { next }
 }
 
-fn next_end(reader: Reader, from: Date, to: Date, earliest: Day, run: Run) -> Day? {
-  next = try (older_saves.loose_day(reader, run.last, to.words()) else to.nearest(earliest, 1))
+fn next_end(reader: Reader, from: Date, to: Date, earliest: Day, purpose: Purpose) -> Day? {
+  next = try (older_saves.loose_day(reader, purpose.last, to.words()) else to.nearest(earliest, 1))
   gone = try to.nearest(next - 1, -1)
-  if run == :left_out and is_missed(reader, gone, try from.nearest(next, -1)) { gone } else { next }
+  if purpose == :left_out and is_missed(reader, gone, try from.nearest(next, -1)) {
+    gone
+  } else {
+    next
+  }
 }
 
 // Whether a course had begun by a day that has gone, and will be over before the next such day.
@@ -262,8 +273,9 @@ pub fn Date.refuse_a_year_after(self, reader: Reader, first: Day, last: Day) {
 
 // The day that a start or an end already has, or else the next one.
 pub fn Date.on_or_after(self, edit reader: Reader, earliest: Day, role: Role) -> Day {
-  known =
-    reader.kept_day(role, @words()) else @day() else older_saves.loose_day(reader, role, @words())
+  known = reader.day_in_role(role, @words())
+    else @day()
+    else older_saves.loose_day(reader, role, @words())
   day = @checked(reader, known else @nearest(earliest, 1))
   reader.keep(role, @words(), day)
   day
@@ -272,7 +284,7 @@ pub fn Date.on_or_after(self, edit reader: Reader, earliest: Day, role: Role) ->
 // A relative date needs its role before another date can borrow its month.
 pub fn Date.in_role(self, reader: Reader, role: Role) -> Date {
   :relative(words, day) = self else return self
-  :relative(words, reader.kept_day(role, words) else day)
+  :relative(words, reader.day_in_role(role, words) else day)
 }
 
 // A loose date has none yet.

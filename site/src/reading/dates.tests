@@ -3,7 +3,7 @@ import ./reader { Context }
 
 fn read(line: Str, context: Context = Context(today)) -> Text {
   var reader = Reader(line, context)
-  spans = (read_spans(edit reader, context.today) catch problem { return problem.message })
+  spans = (read_spans(edit reader, context.today, :named) catch problem { return problem.message })
     else return "no date"
   if not reader.is_done() { return "stopped at {reader.peek()}" }
   spans
@@ -61,7 +61,7 @@ expect read("March 3, 4 pm") == "stopped at 4"
 
 test "a date keeps the meaning that it had when it was typed" {
   var first = Reader("tomorrow and March 9", Context(today))
-  _ = read_spans(edit first, today)
+  _ = read_spans(edit first, today, :named)
   later = Context { today: day("2027-08-01"), counted_from: today, memory: first.to_remember }
   expect read("tomorrow and March 9 and 10", context: later) == "2027-03-02 2027-03-09 2028-03-10"
 }

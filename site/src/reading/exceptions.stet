@@ -39,13 +39,13 @@ fn is_run(exception: Exception) -> Bool {
 
 fn read_left_out(edit reader: Reader) -> Exception? {
   if accept_holiday(edit reader) { return :holidays }
-  if reader.attempt((edit it) => dates.read_spans(edit it, it.exceptions_from, is_left_out: true))
+  if reader.attempt((edit it) => dates.read_spans(edit it, it.exceptions_from, :left_out))
       is some(spans) {
     return :dates(spans)
   }
 
-  if lists.read_months(edit reader, is_left_out: true) is some(months) { return :months(months) }
-  if lists.read_weekdays(edit reader, "on", is_left_out: true) is some(weekdays) {
+  if lists.read_months(edit reader, :left_out) is some(months) { return :months(months) }
+  if lists.read_weekdays(edit reader, "on", :left_out) is some(weekdays) {
     return :weekdays(weekdays)
   }
 

@@ -13,6 +13,14 @@ pub data Memory {
 // What a date does in its line. A run is the line's own, as in "June 3-7" or "from June 3 to 7".
 pub type Role = alone | run_start | run_end | start | end | exception
 
+// What some days are to their line, and the roles that this gives the first and the last of them.
+pub table Purpose | first: Role | last: Role {
+  one_day         | :alone      | :alone
+  named           | :run_start  | :run_end
+  limits          | :run_start  | :run_end
+  left_out        | :exception  | :exception
+}
+
 // `words` are the same however the date was spelled, as "march 3" or "tomorrow". `phrase` has
 // those of both ends of its run, since two runs can have the same words in different years.
 pub data Kept { role: Role, words: Text, phrase: Text, day: CalendarDay }

@@ -35,7 +35,7 @@ fn read_between(edit reader: Reader) -> Limit? {
 fn read_season(edit reader: Reader) -> Limit? {
   is_run = reader.accept("only from|from")
   if not is_run and not reader.accept("only in|only during|in|during|of") { return none }
-  months = try lists.read_months(edit reader)
+  months = try lists.read_months(edit reader, :limits)
   if is_run and months.size == 1 { return none }
   reader.accept("only")
   :only_in(months)

@@ -2,18 +2,19 @@
 import ../rules/days { Month, Weekday }
 import ../rules/pattern { MonthDay }
 import ./dates
+import ./kept { Purpose }
 import ./reader { Reader }
 import ./vocabulary
 
 // "Mondays and Fridays", "Monday to Thursday" or "weekends". Each item may repeat the word `lead`.
-pub fn read_weekdays(edit reader: Reader, lead: Str, is_left_out: Bool = false) -> List<Weekday>? {
+pub fn read_weekdays(edit reader: Reader, lead: Str, purpose: Purpose) -> List<Weekday>? {
   reader.list((edit it) => {
     start = it.at
     it.accept(lead)
     if it.accept("weekdays|weekday") { return days.working_week }
     if it.accept("weekends|weekend|the weekend|at weekends|at the weekend") { return days.weekend }
     first = try read_weekday(edit it)
-    if is_left_out and it.is_line_end_next(start) { return [first] }
+    if it.is_line_end_next(start, purpose) { return [first] }
     last = it.attempt((edit rest) => if rest.accept("to|through|thru|-") {
       read_weekday(edit rest)
     } else {
@@ -25,12 +26,12 @@ pub fn read_weekdays(edit reader: Reader, lead: Str, is_left_out: Bool = false) 
 }
 
 // "July and August" or "November to February"
-pub fn read_months(edit reader: Reader, is_left_out: Bool = false) -> List<Month>? {
+pub fn read_months(edit reader: Reader, purpose: Purpose) -> List<Month>? {
   reader.list((edit it) => {
     start = it.at
     it.accept("in")
     first = try read_month(edit it)
-    if is_left_out and it.is_line_end_next(start) { return [first] }
+    if it.is_line_end_next(start, purpose) { return [first] }
     last =
       it.attempt((edit rest) => if rest.accept_range_word() { read_month(edit rest) } else { none })
     run_of(Month.all, Int(first), Int(last else first))

@@ -1,7 +1,7 @@
 // A place in a line's words, and the way to report that some of them weren't understood.
 import ../rules/days { CalendarDay, Day, Span }
 import ./beats { Beat }
-import ./kept { Kept, Memory, Role }
+import ./kept { Kept, Memory, Purpose, Role }
 import ./older_saves { OlderDates, SavedContext }
 import ./vocabulary
 import ./words { Word }
@@ -69,9 +69,10 @@ fn Reader.marks_before(self, at: Int) -> Text {
 }
 
 // "Except January 18, until March 1" has the line's end, but "except from January 18, until March
-// 1" is a run. The reader has just passed something that's left out, whose words begin at `start`.
-pub fn Reader.is_line_end_next(self, start: Int) -> Bool {
-  @peek() is "until" | "till" | "through" | "thru"
+// 1" is a run. The reader has just passed an item of a list, whose words begin at `start`.
+pub fn Reader.is_line_end_next(self, start: Int, purpose: Purpose) -> Bool {
+  purpose == :left_out
+    and @peek() is "until" | "till" | "through" | "thru"
     and @marks_before(@at).bytes.any(mark => mark is ',' | ';' | ')')
     and (@words.get(start - 1)?.text != "from" or @words.get(start - 2)?.text == "apart")
 }
@@ -168,12 +169,13 @@ pub fn Reader.beat(self, start: Day?) -> Beat? {
   if beat.goes_on(start, @context.today) { beat } else { none }
 }
 
-pub fn Reader.kept_day(self, role: Role, words_used: Str) -> Day? {
+// The day that the line remembers for some words in a role.
+pub fn Reader.day_in_role(self, role: Role, words_used: Str) -> Day? {
   try kept.day_of(@context.memory.dates, role, words_used)
 }
 
 // The same, if an earlier part of the line hasn't taken that date just as it was.
-pub fn Reader.spare_day(self, role: Role, words_used: Str) -> Day? {
+pub fn Reader.day_not_yet_used(self, role: Role, words_used: Str) -> Day? {
   try kept.day_of(
     @context.memory.dates.filter(date => not @to_remember.dates.has(date)),
     role,
@@ -182,7 +184,7 @@ pub fn Reader.spare_day(self, role: Role, words_used: Str) -> Day? {
 }
 
 // The same, if they were in just this run.
-pub fn Reader.kept_in(self, phrase: Str, role: Role, words_used: Str) -> Day? {
+pub fn Reader.day_in_same_run(self, phrase: Str, role: Role, words_used: Str) -> Day? {
   try kept.day_of(@context.memory.dates.filter(date => date.phrase == phrase), role, words_used)
 }
 

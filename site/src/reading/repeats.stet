@@ -50,7 +50,9 @@ fn read_gap(edit reader: Reader) -> Length? {
   read_length(edit reader)
 }
 
-fn is_weekday_next(take ahead: Reader) -> Bool { lists.read_weekdays(edit ahead, "") is not none }
+fn is_weekday_next(take ahead: Reader) -> Bool {
+  lists.read_weekdays(edit ahead, "", :named) is not none
+}
 
 // "week", "3 weeks" or "third week"
 pub fn read_length(edit reader: Reader) -> Length? {
@@ -97,12 +99,15 @@ fn ends_in_plural(reader: Reader) -> Bool {
 
 fn read_named(edit reader: Reader, lead: Lead) -> Named? {
   if not are_picks_with_end(copy reader, lead)
-      and reader.attempt((edit it) => dates.read_spans(edit it, it.context.today)) is some(spans) {
+      and reader.attempt((edit it) => dates.read_spans(edit it, it.context.today, :named))
+        is some(spans) {
     return :dates(spans, dates.ends_with_year(reader))
   }
 
   repeated = if lead == :bare { "" } else { lead.name }
-  if lists.read_weekdays(edit reader, repeated) is some(weekdays) { return :weekdays(weekdays) }
+  if lists.read_weekdays(edit reader, repeated, :named) is some(weekdays) {
+    return :weekdays(weekdays)
+  }
 
   // By itself, a number is more likely to be part of a name, as in "the first aid kit".
   picks = try lists.read_picks(edit reader)
