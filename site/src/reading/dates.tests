@@ -1,4 +1,5 @@
 import ../rules/helpers { day, today }
+import ./date_lists { read_spans }
 import ./reader { Context }
 
 fn read(line: Str, context: Context = Context(today)) -> Text {

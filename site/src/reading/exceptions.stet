@@ -1,6 +1,6 @@
 // Reads "except …", and what's to be done about holidays.
 import ../rules/rule { Exception, HolidayShift, ShiftDays, Trigger }
-import ./dates
+import ./date_lists
 import ./lists
 import ./reader { Reader }
 import ./vocabulary
@@ -39,7 +39,7 @@ fn is_run(exception: Exception) -> Bool {
 
 fn read_left_out(edit reader: Reader) -> Exception? {
   if accept_holiday(edit reader) { return :holidays }
-  if reader.attempt((edit it) => dates.read_spans(edit it, it.exceptions_from, :left_out))
+  if reader.attempt((edit it) => date_lists.read_spans(edit it, it.exceptions_from, :left_out))
       is some(spans) {
     return :dates(spans)
   }

@@ -1,12 +1,15 @@
 // Reads when a reminder starts and ends, and which months it's kept to.
 import ../rules/days { Day, Month, Span }
 import ./bookings { Booking }
+import ./date_lists
 import ./dates { Date }
 import ./lists
 import ./reader { Reader }
 import ./repeats { Length }
+import ./runs
 import ./times
 import ./vocabulary
+import ./years
 
 pub type Limit = start(Day) | end(End) | between(Span) | only_in(List<Month>) | course(Booking)
 
@@ -24,12 +27,13 @@ fn read_between(edit reader: Reader) -> Limit? {
   start = reader.at
   joiners = if reader.peek() == "between" { "and" } else { "to|through|thru|until|till|-" }
   if not reader.accept("from|between") { return none }
-  first = (try dates.read_date(edit reader)).in_role(reader, :run_start)
+  first = years.in_role(try dates.read_date(edit reader), reader, :run_start)
   after_first = copy reader
   if not reader.accept(joiners) or times.is_range_set_off(copy reader) { return none }
-  dates.refuse_day_between_months(after_first, start + 1, first)
-  last = (try dates.read_date(edit reader, month_before: first.month())).in_role(reader, :run_end)
-  :between(dates.span_between(edit reader, start, first, last, reader.context.today, :limits))
+  date_lists.refuse_day_between_months(after_first, start + 1, first)
+  last =
+    years.in_role(try dates.read_date(edit reader, month_before: first.month()), reader, :run_end)
+  :between(runs.span_between(edit reader, start, first, last, reader.context.today, :limits))
 }
 
 fn read_season(edit reader: Reader) -> Limit? {
@@ -44,7 +48,9 @@ fn read_season(edit reader: Reader) -> Limit? {
 fn read_start(edit reader: Reader) -> Limit? {
   if not reader.accept("starting from|starting|beginning|from") { return none }
   date = try read_boundary(edit reader)
-  :start(date.on_or_after(edit reader, reader.context.today - dates.days_looked_back, :start))
+  :start(
+    years.on_or_after(date, edit reader, reader.context.today - years.days_looked_back, :start)
+  )
 }
 
 fn read_end(edit reader: Reader) -> Limit? {
@@ -86,8 +92,8 @@ pub fn End.last_day(self, edit reader: Reader, first: Day?) -> Day {
   today: Day = reader.context.today
   match self {
     :on(date) => {
-      last = date.on_or_after(edit reader, max(today, first else today), :end)
-      if first is some(day) { date.refuse_a_year_after(reader, day, last) }
+      last = years.on_or_after(date, edit reader, max(today, first else today), :end)
+      if first is some(day) { years.refuse_a_year_after(date, reader, day, last) }
       last
     }
     :after(length) => {

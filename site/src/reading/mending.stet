@@ -8,8 +8,8 @@ import ./vocabulary
 
 // Whether `mended` has only the dates that `flagged` has, and puts none of them to a new use.
 pub fn adds_no_date(flagged: Str, mended: Str, context: Context) -> Bool {
-  known = dates.loose_parts(flagged, context)
-  if not dates.loose_parts(mended, context).all(part => known.has(part)) { return false }
+  known = loose_parts(flagged, context)
+  if not loose_parts(mended, context).all(part => known.has(part)) { return false }
   earlier = dates_in(flagged, context)
   dates_in(mended, context).all(date => {
     uses = earlier.filter(it => it.words == date.words)
@@ -20,6 +20,24 @@ pub fn adds_no_date(flagged: Str, mended: Str, context: Context) -> Bool {
         it => it.role is not :start | :end | :exception or kept.carries_over(it.role, date.role)
       )
   })
+}
+
+// Whatever in a line, understood or not, may mean one day or another by when it's typed.
+fn loose_parts(line: Str, context: Context) -> List<Text> {
+  var reader = Reader(line, context), parts = List<Text>()
+  for at in 0..reader.words.size {
+    reader.at = at
+    word = reader.peek()
+    if word is "today" | "tomorrow" | "this" | "for" { parts.push(word) }
+    if (vocabulary.weekday(word) else vocabulary.plural_weekday(word)) is some(weekday) {
+      parts.push(weekday.name)
+    }
+
+    date = dates.read_date(edit reader) catch _ { continue }
+    if date is some(found) and found is :loose(_) { parts.push(found.words()) }
+  }
+
+  parts
 }
 
 // The dates of those clauses that can be read.

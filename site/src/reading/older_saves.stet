@@ -5,9 +5,11 @@
 // line is read, so they stay as they are until it's next changed to words that are understood.
 import ../rules/days { CalendarDay, Day }
 import ./beats { Beat }
+import ./date_lists
 import ./dates { Date }
 import ./kept { Kept, Memory, Role }
 import ./reader { Context, Reader }
+import ./runs
 
 // This is empty unless the line was saved before dates had roles.
 pub type OlderDates { by_key: Map<Text, CalendarDay> }
@@ -71,9 +73,9 @@ fn key_for(role: Role, words: Str) -> Text {
 pub fn recover_swallowed_end(edit reader: Reader, left_out: Date, earliest: Day) {
   if reader.context.older_dates.by_key.is_empty() { return }
   var ahead = copy reader
-  end = (dates.read_range_end(edit ahead, left_out) catch _ { none }) else return
+  end = (date_lists.read_range_end(edit ahead, left_out) catch _ { none }) else return
   if end is :exact(_) { return }
-  span = dates.new_span(ahead, reader.at, left_out, end, earliest, :left_out) catch _ { return }
+  span = runs.new_span(ahead, reader.at, left_out, end, earliest, :left_out) catch _ { return }
   recover(edit reader, key_for(:exception, left_out.words()), span.first)
   recover(edit reader, key_for(:end, end.words()), span.last)
 }

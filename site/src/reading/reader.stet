@@ -1,7 +1,8 @@
 // A place in a line's words, and the way to report that some of them weren't understood.
-import ../rules/days { CalendarDay, Day, Span }
+import ../rules/days { CalendarDay, Day }
 import ./beats { Beat }
 import ./kept { Kept, Memory, Purpose, Role }
+import ./missed { CourseDays }
 import ./older_saves { OlderDates, SavedContext }
 import ./vocabulary
 import ./words { Word }
@@ -25,10 +26,6 @@ pub fn Context.new(today: CalendarDay) -> Context { Context { today, counted_fro
 
 // The words at fault are the bytes `from..to`, and each fix is something to put in their place.
 pub data Problem { from: Int, to: Int, message: Text, fixes: List<Text> = [] }
-
-// A course's first and last days say whether an exception is one that she has missed. While they're
-// being sought, no date is flagged for its year.
-pub type CourseDays = no_course | sought | found(Span)
 
 pub data Reader {
   line: Text,

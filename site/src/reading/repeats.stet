@@ -1,6 +1,7 @@
 // Reads how often something comes and on which days, and puts the two together as a pattern.
 import ../rules/days { Day, Month, Span, Weekday }
 import ../rules/pattern { Interval, MonthDay, Pattern }
+import ./date_lists
 import ./dates
 import ./lists
 import ./reader { Problem, Reader }
@@ -99,7 +100,7 @@ fn ends_in_plural(reader: Reader) -> Bool {
 
 fn read_named(edit reader: Reader, lead: Lead) -> Named? {
   if not are_picks_with_end(copy reader, lead)
-      and reader.attempt((edit it) => dates.read_spans(edit it, it.context.today, :named))
+      and reader.attempt((edit it) => date_lists.read_spans(edit it, it.context.today, :named))
         is some(spans) {
     return :dates(spans, dates.ends_with_year(reader))
   }

@@ -9,9 +9,10 @@ import ./bookings { Booked }
 import ./conditions
 import ./edges
 import ./kept { Memory }
+import ./missed { CourseDays }
 import ./names
 import ./printed_name
-import ./reader { Context, CourseDays, Problem, Reader }
+import ./reader { Context, Problem, Reader }
 import ./repeats
 import ./slots { Slot }
 import ./time_lists
