@@ -5,7 +5,7 @@ import ./dates { Date }
 import ./kept { Purpose }
 import ./older_saves
 import ./reader { Problem, Reader }
-import ./runs
+import ./runs { Run }
 import ./times
 import ./vocabulary
 import ./years
@@ -14,7 +14,7 @@ const out_of_order = "If these are all days, give each its month. Put “at” b
 
 // Reads "March 3, 10 and 17" or "June 28 to July 5". Without a year, it's the next such date
 // from `earliest` on.
-pub fn read_spans(edit reader: Reader, earliest: Day, of_list: Purpose) -> List<Span>? {
+pub fn read_spans(edit reader: Reader, earliest: Day, purpose: Purpose) -> List<Span>? {
   start = reader.at
   var earlier = List<Date>(), has_guessed_year = false
   reader.list((edit it) => {
@@ -26,32 +26,27 @@ pub fn read_spans(edit reader: Reader, earliest: Day, of_list: Purpose) -> List<
     item = it.at
     it.accept("on")
     typed = try read_listed_date(edit it, before?.month())
-    var purpose = of_list
-    var first = years.in_role(typed, it, purpose.first)
+    first = years.in_role(typed, it, purpose.first)
     if before is some(date) and is_out_of_order(date, first) {
       fail it.problem(start, out_of_order)
     }
 
     stands_alone = it.is_line_end_next(item, purpose)
     if stands_alone { older_saves.recover_swallowed_end(edit it, first, earliest) }
-    end = if stands_alone {
-      none
+    run = if not stands_alone
+        and it.attempt((edit rest) => read_range_end(edit rest, first)) is some(end) {
+      Run { from: first, to: years.in_role(end, it, purpose.last), purpose, start }
     } else {
-      it.attempt((edit rest) => read_range_end(edit rest, first))
+      runs.of_one_date(typed, it, purpose, start)
     }
 
-    if end is none and purpose == :named {
-      (purpose, first) = (:one_day, years.in_role(typed, it, :alone))
-    }
-
-    last = if end is some(date) { years.in_role(date, it, purpose.last) } else { copy first }
     if has_guessed_year and dates.ends_with_year(it) {
       fail it.problem(start, "Give each of these dates its year, or leave the year out.")
     }
 
-    has_guessed_year = has_guessed_year or (first is :loose(_) and last is :loose(_))
-    earlier.push(last)
-    [runs.span_between(edit it, start, first, last, earliest, purpose)]
+    has_guessed_year = has_guessed_year or (run.from, run.to) is (:loose(_), :loose(_))
+    earlier.push(run.to)
+    [run.span(edit it, earliest)]
   })
 }
 

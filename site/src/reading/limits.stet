@@ -6,7 +6,7 @@ import ./dates { Date }
 import ./lists
 import ./reader { Reader }
 import ./repeats { Length }
-import ./runs
+import ./runs { Run }
 import ./times
 import ./vocabulary
 import ./years
@@ -31,9 +31,9 @@ fn read_between(edit reader: Reader) -> Limit? {
   after_first = copy reader
   if not reader.accept(joiners) or times.is_range_set_off(copy reader) { return none }
   date_lists.refuse_day_between_months(after_first, start + 1, first)
-  last =
-    years.in_role(try dates.read_date(edit reader, month_before: first.month()), reader, :run_end)
-  :between(runs.span_between(edit reader, start, first, last, reader.context.today, :limits))
+  last = try dates.read_date(edit reader, month_before: first.month())
+  run = Run { from: first, to: years.in_role(last, reader, :run_end), purpose: :limits, start }
+  :between(run.span(edit reader, reader.context.today))
 }
 
 fn read_season(edit reader: Reader) -> Limit? {

@@ -13,3 +13,8 @@ pub fn is_missed(reader: Reader, gone: Day, next: Day) -> Bool {
     and course.first <= gone < reader.context.today
     and next > course.last
 }
+
+// The same, but while the course's days are still being sought, any such day may be.
+pub fn may_be_missed(reader: Reader, gone: Day, next: Day) -> Bool {
+  reader.course_days == :sought or is_missed(reader, gone, next)
+}

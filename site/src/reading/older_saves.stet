@@ -9,7 +9,7 @@ import ./date_lists
 import ./dates { Date }
 import ./kept { Kept, Memory, Role }
 import ./reader { Context, Reader }
-import ./runs
+import ./runs { Run }
 
 // This is empty unless the line was saved before dates had roles.
 pub type OlderDates { by_key: Map<Text, CalendarDay> }
@@ -75,7 +75,8 @@ pub fn recover_swallowed_end(edit reader: Reader, left_out: Date, earliest: Day)
   var ahead = copy reader
   end = (date_lists.read_range_end(edit ahead, left_out) catch _ { none }) else return
   if end is :exact(_) { return }
-  span = runs.new_span(ahead, reader.at, left_out, end, earliest, :left_out) catch _ { return }
+  run = Run { from: left_out, to: end, purpose: :left_out, start: reader.at }
+  span = run.new_span(ahead, earliest) catch _ { return }
   recover(edit reader, key_for(:exception, left_out.words()), span.first)
   recover(edit reader, key_for(:end, end.words()), span.last)
 }
