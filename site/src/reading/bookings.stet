@@ -14,6 +14,9 @@ pub data Booking { count: Sessions?, which_days: WhichDays?, start: Int, place: 
 // One that goes with the rest of its line.
 pub data Booked { count: Sessions, place: Problem }
 
+// Every course begins with "for". This is a quick way to spare other lines a search for one.
+pub fn could_be_in(line: Str) -> Bool { line.lower_ascii().contains("for") }
+
 pub fn read_booking(edit reader: Reader) -> Booking? {
   start = reader.at
   if not reader.accept("for") or reader.follows_comma() { return none }

@@ -2,6 +2,7 @@
 import ./conditions
 import ./edges
 import ./names
+import ./printed_name
 import ./reader { Problem, Reader }
 import ./time_lists
 import ./times
@@ -61,6 +62,13 @@ pub fn gather(edit reader: Reader) -> Gathered {
   prove every at in 0..reader.words.size { is_accounted_for(line_words, at, in_name, clauses) }
 
   Gathered { when, in_name, dates_at }
+}
+
+// Where some parts of the day begin, if they end the name and have dates after them.
+pub fn Gathered.parts_ending_name(self, take reader: Reader) -> Int? {
+  dates_at = try @dates_at
+  printed = printed_name.without_verb(reader, @in_name)
+  time_lists.parts_ending_name(reader, printed, dates_at)
 }
 
 fn read_clause(edit reader: Reader, has_name: Bool) -> Clause? {

@@ -4,7 +4,7 @@ import ./slots { Count, Counted }
 import ./vocabulary
 
 pub fn read_count(edit reader: Reader) -> Counted? {
-  if not reader.allows_several { return none }
+  if not reader.pass.allows_several { return none }
   refuse_hours(copy reader)
   start = reader.at
   number = try read_number(edit reader)

@@ -76,7 +76,7 @@ pub fn Date.checked(self, reader: Reader, found: Day?) -> Day {
   :loose(loose) = self else return found else panic("any other date has its day")
   day = found else fail reader.problem(loose.start, "There’s no such day in {loose.month.label}.")
   actual = days.weekday_of(day)
-  if loose.weekday is some(said) and said != actual and reader.course_days != :sought {
+  if loose.weekday is some(said) and said != actual and reader.pass.course_days != :sought {
     fail reader.problem(
       loose.start,
       "{days.with_year(day)} is a {actual.label}, not a {said.label}.",

@@ -39,7 +39,7 @@ fn is_run(exception: Exception) -> Bool {
 
 fn read_left_out(edit reader: Reader) -> Exception? {
   if accept_holiday(edit reader) { return :holidays }
-  if reader.attempt((edit it) => date_lists.read_spans(edit it, it.exceptions_from, :left_out))
+  if reader.attempt((edit it) => date_lists.read_spans(edit it, it.pass.exceptions_from, :left_out))
       is some(spans) {
     return :dates(spans)
   }

@@ -40,11 +40,13 @@ fn loose_parts(line: Str, context: Context) -> List<Text> {
   parts
 }
 
-// The dates of those clauses that can be read.
+// The dates of those clauses that can be read. As in any line, it takes a second pass to give the
+// exceptions their years.
 pub fn dates_in(line: Str, context: Context) -> List<Kept> {
   var trial = Reader(line, context)
   begins = read_clauses(edit trial).first else context.today
-  var reader = Reader { ..Reader(line, context), exceptions_from: max(begins, context.today) }
+  var reader = Reader(line, context)
+  reader.pass.exceptions_from = max(begins, context.today)
   when = read_clauses(edit reader)
   if when.end is some(end) {
     _ = end.last_day(edit reader, when.first) catch _ {}

@@ -2,8 +2,8 @@
 import ../rules/days { CalendarDay, Day }
 import ./beats { Beat }
 import ./kept { Kept, Memory, Purpose, Role }
-import ./missed { CourseDays }
 import ./older_saves { OlderDates, SavedContext }
+import ./passes { Pass }
 import ./vocabulary
 import ./words { Word }
 
@@ -32,13 +32,7 @@ pub data Reader {
   words: List<Word>,
   context: Context,
   at: Int = 0,
-  // An exception with no year is the next such date from this day on.
-  exceptions_from: Day,
-  course_days: CourseDays = :no_course,
-  // Whether the line may have several times a day.
-  allows_several: Bool = false,
-  // Where some parts of the day begin that are a list of times, and not the end of the name.
-  parts_at: Int? = none,
+  pass: Pass,
   // What this wording uses, which replaces the context's memory when the line is saved.
   to_remember: Memory = Memory {},
   // Only older_saves.stet uses these.
@@ -48,7 +42,7 @@ pub data Reader {
 pub fn Problem.mended(self, line: Str, fix: Str) -> Text { "{line[..@from]}{fix}{line[@to..]}" }
 
 pub fn Reader.new(line: Str, context: Context) -> Reader {
-  Reader { line, words: words.split(line), context, exceptions_from: context.today }
+  Reader { line, words: words.split(line), context, pass: Pass { exceptions_from: context.today } }
 }
 
 pub fn Reader.is_done(self) -> Bool { @at >= @words.size }

@@ -1,7 +1,7 @@
 // Reads a whole line. It's either understood to the last word or flagged, and a flagged reading has
-// no rule in it, so there's nothing that could be applied in part.
+// no rule in it, so there's nothing that could be applied in part. passes.stet says how often the
+// words are gone through, and why.
 import ../rules/course
-import ../rules/days { Span }
 import ../rules/holidays { Holidays }
 import ../rules/rule { Rule }
 import ../rules/schedule { Occurrence }
@@ -9,12 +9,11 @@ import ./bookings { Booked }
 import ./clauses { Gathered }
 import ./edges
 import ./kept { Memory }
-import ./missed { CourseDays }
+import ./passes
 import ./printed_name
 import ./reader { Context, Problem, Reader }
 import ./repeats
 import ./slots { Slot }
-import ./time_lists
 import ./times
 import ./timing { Timing }
 import ./words
@@ -29,8 +28,6 @@ pub type Reminder {
   // A length gives the rule a first day too, but only a start that she names sets the beat.
   pub readonly names_start: Bool,
   pub readonly memory: Memory,
-  // If the name ends with parts of the day, this says where, and the line has to be read again.
-  parts_at: Int?,
   // A course is first read as a number, and is then given its dates and its end.
   pub readonly booked: Booked?,
   pub readonly course: List<Occurrence>? = none,
@@ -58,19 +55,19 @@ pub fn read(line: Str, context: Context, holidays: Holidays) -> Reading {
 
   // It gains those dates and an end, and loses nothing that was read.
   claim if result is :understood(reminder) {
-    read_with_years(line, context, holidays) is :understood(as_read)
+    passes.read_with_missed_sessions(line, context, holidays) is :understood(as_read)
       and reminder.rule == Rule { ..as_read.rule, last: reminder.rule.last }
       and (reminder.name, reminder.slots, reminder.booked)
         == (as_read.name, as_read.slots, as_read.booked)
   }
 
   // Her holidays make no difference to how any other line is read.
-  claim if not is_course(read_words(line, context))
-      and not is_course(read_words(line, context, :sought)) {
-    result == read_words(line, context)
+  claim if not is_course(passes.read_with_all_times(line, context, :no_course))
+      and not is_course(passes.read_with_all_times(line, context, :sought)) {
+    result == passes.read_with_all_times(line, context, :no_course)
   }
 
-  reading = read_with_years(line, context, holidays)
+  reading = passes.read_with_missed_sessions(line, context, holidays)
   :understood(reminder) = reading else return reading
   booked = reminder.booked else return reading
   found = course.of(reminder.rule, holidays, booked.count) else return :flagged(booked.cannot_end())
@@ -83,86 +80,16 @@ spec fn is_course(reading: Reading) -> Bool {
 
 // The context to save with a line, if its words are understood.
 pub fn context_to_save(line: Str, context: Context, holidays: Holidays) -> Context? {
-  :understood(reminder) = read_with_years(line, context, holidays) else return none
+  :understood(reminder) = passes.read_with_missed_sessions(line, context, holidays) else return none
   Context { today: context.today, counted_from: context.counted_from, memory: reminder.memory }
 }
 
-// A course with new dates is read again, once it's known which of them have been missed.
-fn read_with_years(line: Str, context: Context, holidays: Holidays) -> Reading {
-  plain = read_words(line, context)
-  may_have_missed = match plain {
-    :understood(reminder) =>
-      reminder.booked is not none and reminder.memory.dates != context.memory.dates
-    :flagged(_) => line.lower_ascii().contains("for")
-  }
-
-  if not may_have_missed { return plain }
-  :understood(trial) = read_words(line, context, :sought) else return plain
-  booked = trial.booked else return plain
-  found = course.of(trial.rule, holidays, booked.count) else return plain
-  (some(first), some(last)) = (found.rule.begins(), found.dates.map(it => it.day).max())
-    else panic("a course has a first day and a last")
-  read_words(line, context, :found(Span { first, last }))
-}
-
-fn read_words(line: Str, context: Context, course_days: CourseDays = :no_course) -> Reading {
-  claim if result is :understood(reminder) { reminder.course is none }
-  claim if result is :understood(reminder) and slots.has_clock_time(reminder.slots) {
-    any word in words.split(line) { times.is_mark(word) }
-  }
-
-  // A line that can be read with one time, or none, is only read with more if its name would end
-  // with parts of the day.
-  claim if line.char_count() <= most_letters
-      and read_with(Reader { ..Reader(line, context), course_days }) is :understood(simple)
-      and simple.parts_at is none {
-    result is :understood(reminder) and reminder == simple
-  }
-
-  if line.char_count() > most_letters {
-    return :flagged(Problem { from: 0, to: 0, message: "That’s too long for one line." })
-  }
-
-  // One time is tried first, so "pills morning and evening with food daily" keeps its whole name.
-  var reader = Reader { ..Reader(line, context), course_days }, reading = read_with(reader)
-  if reading is :flagged(_) {
-    reader.allows_several = true
-    reading = read_with(reader)
-  }
-
-  // Only a whole reading shows where the name ends and the dates begin.
-  if reading is :understood(reminder) and reminder.parts_at is some(parts_at) {
-    return read_with(Reader { ..reader, parts_at })
-  }
-
-  reading
-}
-
-fn read_with(fresh: Reader) -> Reading {
-  proved require fresh.at == 0
-  claim if result is :understood(reminder) { reminder.course is none }
-  claim if result is :understood(reminder) and slots.has_clock_time(reminder.slots) {
-    any word in fresh.words { times.is_mark(word) }
-  }
-
-  var reader = copy fresh
-  reminder = read_reminder(edit reader) catch problem { return :flagged(problem) }
-  begins = reminder.rule.begins() else fresh.context.today
-  if begins <= fresh.context.today { return :understood(reminder) }
-
-  // The start may come after the exceptions, so it takes a second reading to give them their years.
-  var again = Reader { ..fresh, exceptions_from: begins }
-  :understood(read_reminder(edit again) catch problem { return :flagged(problem) })
-}
-
-fn read_reminder(edit reader: Reader) -> Reminder {
-  proved require reader.at == 0
+// Fails if the clauses don't go together. The reader has passed the whole line.
+pub fn reminder_from(gathered: Gathered, edit reader: Reader) -> Reminder {
   claim if succeeds { result.course is none }
-  claim if succeeds and slots.has_clock_time(result.slots) {
-    any word in reader.words { times.is_mark(word) }
-  }
+  claim if succeeds and slots.has_clock_time(result.slots) { gathered.when.has_clock_time() }
 
-  Gathered { when, in_name, dates_at } = clauses.gather(edit reader)
+  Gathered { when, in_name, .. } = gathered
   name = printed_name.of(reader, in_name)
   var rule = when.rule(edit reader)
   if birthday(name, when, rule) is some(yearly) { rule = yearly }
@@ -190,23 +117,14 @@ fn read_reminder(edit reader: Reader) -> Reminder {
 
   // And so is the number of any course.
   prove if when.booking is some(booking) { booked is some(kept) and booking.count == kept.count }
-  is_daily = when.has_repeat() and rule.pattern.is_every_day()
-  names_start = when.first is not none
-  printed = printed_name.without_verb(reader, in_name)
-  parts_at = if dates_at is some(at) {
-    time_lists.parts_ending_name(copy reader, printed, at)
-  } else {
-    none
-  }
 
   Reminder {
     name,
     slots: day_slots,
     rule,
-    is_daily,
-    names_start,
+    is_daily: when.has_repeat() and rule.pattern.is_every_day(),
+    names_start: when.first is not none,
     memory: Memory { ..reader.to_remember, beat: when.beat(rule.pattern) },
-    parts_at,
     booked,
   }
 }

@@ -40,7 +40,7 @@ pub fn read_list(edit reader: Reader, could_be_name: Bool) -> Listed? {
   }
 
   start = reader.at
-  ends_name = reader.parts_at == start
+  ends_name = reader.pass.parts_at == start
   items = try if ends_name {
     read_parts(edit reader)
   } else {
@@ -83,7 +83,7 @@ fn read_items(edit reader: Reader, could_be_name: Bool) -> List<Item>? {
     not items.is_empty() and every item in items { item.meaning.is_marked(reader) }
   }
 
-  if not reader.allows_several { return none }
+  if not reader.pass.allows_several { return none }
   var items: List<Item> = [try read_item(edit reader, [])]
 
   // One too many is enough to flag, and a name is looked at from each of its words.
