@@ -2,17 +2,25 @@
 import ../rules/course { Sessions }
 import ../rules/rule { Rule }
 import ./lists
-import ./reader { Problem, Reader }
+import ./reader { Place, Problem, Reader }
 import ./repeats { Named, WhichDays }
 import ./slots { Slot }
 import ./timing { Timing }
 import ./vocabulary
 
-// Its words begin at `start`, and `count` is none if her number is out of range.
-pub data Booking { count: Sessions?, which_days: WhichDays?, start: Int, place: Problem }
+// Its words begin at `start`, and `count` is none if her number is out of range. `quoted` is what
+// to write in their place if they're really part of the name.
+pub data Booking {
+  count: Sessions?,
+  which_days: WhichDays?,
+  start: Int,
+  place: Place,
+  quoted: Text,
+}
 
-// One that goes with the rest of its line.
-pub data Booked { count: Sessions, place: Problem }
+// One that goes with the rest of its line. `fixes` are offered if it turns out to have too few
+// dates.
+pub data Booked { count: Sessions, place: Place, fixes: List<Text> }
 
 // Every course begins with "for". This is a quick way to spare other lines a search for one.
 pub fn could_be_in(line: Str) -> Bool { line.lower_ascii().contains("for") }
@@ -30,16 +38,17 @@ pub fn read_booking(edit reader: Reader) -> Booking? {
   (count, up_to_number) = (Sessions.of(number else 0), reader.typed(start))
   if plural is "sessions" | "visits" {
     reader.at += 1
-    place = reader.problem(start, "", fixes: ["“{reader.typed(start)}”"])
-    return Booking { count, which_days: none, start, place }
+    quoted = "“{reader.typed(start)}”"
+    return Booking { count, which_days: none, start, place: reader.place(start), quoted }
   }
 
   if vocabulary.plural_weekday(plural) is none { return none }
   named = Named.weekdays([try lists.read_weekday(edit reader)])
 
   // The day stays outside the quotation marks, or the line would lose it.
-  place = reader.problem(start, "", fixes: ["“{up_to_number}” {reader.typed(reader.at - 1)}"])
-  Booking { count, which_days: WhichDays { named, lead: :every, place }, start, place }
+  quoted = "“{up_to_number}” {reader.typed(reader.at - 1)}"
+  place = reader.place(start)
+  Booking { count, which_days: WhichDays { named, lead: :every, place }, start, place, quoted }
 }
 
 // Moves past a count, and gives none for one such as "twenty-one" or "6-8" that can't be read.
@@ -74,41 +83,49 @@ pub fn Booking.checked(
   claim if succeeds { @count == result.count }
 
   // Anywhere but beside the name, quotation marks would only earn another flag.
-  place = if in_name.has(@start - 1) { copy @place } else { Problem { ..@place, fixes: [] } }
+  fixes: List<Text> = if in_name.has(@start - 1) { [@quoted] } else { [] }
   count = @count else fail advised(
-    place,
+    @place,
+    fixes,
     "A course can have from 2 to 99 dates. Give one number, in figures if it’s over twelve.",
   )
 
   if when.end is not none {
-    fail advised(place, "A course ends by itself. Leave out either this, or the end or the length.")
+    fail advised(
+      @place,
+      fixes,
+      "A course ends by itself. Leave out either this, or the end or the length.",
+    )
   }
 
   if rule.pattern is :dates(_) {
     fail advised(
-      place,
+      @place,
+      fixes,
       "A course needs a repeat, and not named dates. Write it like “on Mondays for 6 sessions starting June 7”.",
     )
   }
 
   if day_slots.size > 1 {
     fail advised(
-      place,
+      @place,
+      fixes,
       "A course has just one time a day. Give each time its own line, or write a length, like “for 6 weeks”.",
     )
   }
 
-  Booked { count, place }
+  Booked { count, place: @place, fixes }
 }
 
 pub fn Booked.cannot_end(self) -> Problem {
   advised(
     @place,
+    @fixes,
     "I can’t find {@count} dates for this before the calendar ends. Check what the line leaves out, or ask for fewer.",
   )
 }
 
-fn advised(place: Problem, advice: Str) -> Problem {
+fn advised(place: Place, fixes: List<Text>, advice: Str) -> Problem {
   or_else = " If it’s just part of the name, put it in quotation marks."
-  Problem { ..place, message: if place.fixes.is_empty() { advice } else { advice + or_else } }
+  place.problem(if fixes.is_empty() { advice } else { advice + or_else }, fixes: fixes)
 }

@@ -14,7 +14,7 @@ pub fn read_count(edit reader: Reader) -> Counted? {
     "I can count from “twice a day” to “6 times a day”. For once, write “every day”, and for more, use two lines.",
   )
 
-  Counted { count, place: reader.problem(start, "") }
+  Counted { count, place: reader.place(start) }
 }
 
 fn read_number(edit reader: Reader) -> Int? {

@@ -4,7 +4,7 @@ import ../rules/days { Day, Month, Span }
 import ./dates { Date }
 import ./kept { Purpose }
 import ./older_saves
-import ./reader { Problem, Reader }
+import ./reader { Reader }
 import ./runs { Run }
 import ./times
 import ./vocabulary
@@ -77,14 +77,13 @@ pub fn refuse_day_between_months(take ahead: Reader, start: Int, date: Date) {
   if vocabulary.month(word) is none and time.Date.parse(word) is none { return }
   day_start = read_joined_day(edit ahead) else return
   if ahead.attempt(dates.read_month_after) is not none { return }
-  (day, place) = (ahead.typed(day_start), ahead.problem(day_start, ""))
+  (day, place) = (ahead.typed(day_start), ahead.place(day_start))
   while read_joined_day(edit ahead) is not none {
     later = ahead.attempt(dates.read_month_after) else continue
-    fail Problem {
-      ..place,
-      message: "I can’t tell which date “{day}” goes with. Give each day its month.",
+    fail place.problem(
+      "I can’t tell which date “{day}” goes with. Give each day its month.",
       fixes: ["{date.month().label} {day}", "{day} {later.label}"],
-    }
+    )
   }
 }
 

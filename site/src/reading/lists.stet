@@ -41,7 +41,7 @@ pub fn read_months(edit reader: Reader, purpose: Purpose) -> List<Month>? {
 // "the 1st and 15th", "the first and third Monday" or "the last day"
 pub fn read_picks(edit reader: Reader) -> List<MonthDay>? {
   reader.list((edit it) => {
-    places = try it.list(read_place)
+    ordinals = try it.list(read_ordinal)
     word = if it.follows_comma() { "" } else { it.peek() }
     weekday = vocabulary.weekday(word) else vocabulary.plural_weekday(word)
     has_noun = weekday is not none or word == "day"
@@ -49,15 +49,15 @@ pub fn read_picks(edit reader: Reader) -> List<MonthDay>? {
 
     // Neither "her 80th birthday" nor "the last working day" is a day that this can find.
     most = if weekday is none { 31 } else { 5 }
-    if places.any(place => place is :number(n) and not (1 <= n <= most)) { return none }
-    if places.has(:last) and not has_noun and word != "of" { return none }
-    places.map(place => pick(place, weekday))
+    if ordinals.any(ordinal => ordinal is :number(n) and not (1 <= n <= most)) { return none }
+    if ordinals.has(:last) and not has_noun and word != "of" { return none }
+    ordinals.map(ordinal => pick(ordinal, weekday))
   })
 }
 
-type Place = number(Int) | last
+type Ordinal = number(Int) | last
 
-fn read_place(edit reader: Reader) -> List<Place>? {
+fn read_ordinal(edit reader: Reader) -> List<Ordinal>? {
   reader.accept("the")
   if reader.accept("last") { return [:last] }
   number = try vocabulary.ordinal(reader.peek())
@@ -65,8 +65,8 @@ fn read_place(edit reader: Reader) -> List<Place>? {
   [:number(number)]
 }
 
-fn pick(place: Place, weekday: Weekday?) -> MonthDay {
-  match (place, weekday) {
+fn pick(ordinal: Ordinal, weekday: Weekday?) -> MonthDay {
+  match (ordinal, weekday) {
     (:number(n), none) => :numbered(n)
     (:number(n), some(named)) => :nth(n, named)
     (:last, none) => :last_day

@@ -24,6 +24,9 @@ pub Context is StandIn {
 // The context of a line that's first typed today.
 pub fn Context.new(today: CalendarDay) -> Context { Context { today, counted_from: today } }
 
+// The bytes `from..to` of a line, to point at if they turn out not to go with the rest.
+pub data Place { from: Int, to: Int }
+
 // The words at fault are the bytes `from..to`, and each fix is something to put in their place.
 pub data Problem { from: Int, to: Int, message: Text, fixes: List<Text> = [] }
 
@@ -37,6 +40,10 @@ pub data Reader {
   to_remember: Memory = Memory {},
   // Only older_saves.stet uses these.
   recovered: OlderDates = OlderDates(),
+}
+
+pub fn Place.problem(self, message: Str, fixes: List<Text> = []) -> Problem {
+  Problem { from: @from, to: @to, message, fixes }
 }
 
 pub fn Problem.mended(self, line: Str, fix: Str) -> Text { "{line[..@from]}{fix}{line[@to..]}" }
@@ -135,9 +142,14 @@ pub fn Reader.accept_range_word(edit self) -> Bool { @accept("to|through|thru|un
 // The words from `start` up to here, as they were typed.
 pub fn Reader.typed(self, start: Int) -> Text { @line[@words[start].from..@words[@at - 1].to] }
 
+// Where the words from `start` up to here are.
+pub fn Reader.place(self, start: Int) -> Place {
+  Place { from: @words[start].from, to: @words[@at - 1].to }
+}
+
 // A problem with the words from `start` up to here.
 pub fn Reader.problem(self, start: Int, message: Str, fixes: List<Text> = []) -> Problem {
-  Problem { from: @words[start].from, to: @words[@at - 1].to, message, fixes }
+  @place(start).problem(message, fixes: fixes)
 }
 
 // A problem with the next word.

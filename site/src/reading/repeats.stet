@@ -4,15 +4,14 @@ import ../rules/pattern { Interval, MonthDay, Pattern }
 import ./date_lists
 import ./dates
 import ./lists
-import ./reader { Problem, Reader }
+import ./reader { Place, Problem, Reader }
 import ./vocabulary
 
 pub type Unit = day | week | month | year
 pub data Length { count: Interval, unit: Unit }
 
-// Each keeps a `place` in the line, to point at if the other turns out not to go with it.
-pub data HowOften { gap: Length, says_once: Bool, place: Problem }
-pub data WhichDays { named: Named, lead: Lead, place: Problem }
+pub data HowOften { gap: Length, says_once: Bool, place: Place }
+pub data WhichDays { named: Named, lead: Lead, place: Place }
 
 pub type Named = dates(List<Span>, has_year: Bool) | weekdays(List<Weekday>) | picks(List<MonthDay>)
 
@@ -32,7 +31,7 @@ table adverb(word: Str) -> Length? {
 pub fn read_how_often(edit reader: Reader) -> HowOften? {
   start = reader.at
   gap = try read_gap(edit reader)
-  HowOften { gap, says_once: reader.words[start].text == "once", place: reader.problem(start, "") }
+  HowOften { gap, says_once: reader.words[start].text == "once", place: reader.place(start) }
 }
 
 fn read_gap(edit reader: Reader) -> Length? {
@@ -88,7 +87,7 @@ pub fn read_which_days(edit reader: Reader) -> WhichDays? {
   }
 
   if named is not :dates(_, _) and ends_in_plural(reader) { lead = :every }
-  WhichDays { named, lead, place: reader.problem(start, "") }
+  WhichDays { named, lead, place: reader.place(start) }
 }
 
 fn ends_in_plural(reader: Reader) -> Bool {
@@ -133,20 +132,16 @@ pub fn combine(reader: Reader, which: WhichDays, how_often: HowOften?, from: Day
     (:picks(picks), :month) => monthly(picks, count, from)
     (:dates(spans, _), :day) if count == 1 and spans.all(it => it.first < it.last) => :dates(spans)
     (:dates([span], false), :year) if count == 1 and span.first == span.last => yearly(span.first)
-    else => fail Problem {
-      ..often.place,
-      message: "This doesn’t go with the days that you’ve named.",
-    }
+    else => fail often.place.problem("This doesn’t go with the days that you’ve named.")
   }
 }
 
 // "Every 6 weeks from March 4" names no days, and takes them from its start.
 pub fn from_start(often: HowOften, start: Day?) -> Pattern {
   count = often.gap.count
-  first = start else fail Problem {
-    ..often.place,
-    message: "On which day? Name it, or add a first date, such as “starting June 4”.",
-  }
+  first = start else fail often.place.problem(
+    "On which day? Name it, or add a first date, such as “starting June 4”."
+  )
 
   match often.gap.unit {
     :day => :daily(count, first)
@@ -160,10 +155,8 @@ pub fn from_start(often: HowOften, start: Day?) -> Pattern {
 fn by_itself(reader: Reader, which: WhichDays, from: Day) -> Pattern {
   match (which.named, which.lead) {
     (:dates([span], false), :every) if span.first == span.last => yearly(span.first)
-    (:dates(_, _), :every) => fail Problem {
-      ..which.place,
-      message: "A yearly reminder takes one date, with no year.",
-    }
+    (:dates(_, _), :every) =>
+      fail which.place.problem("A yearly reminder takes one date, with no year.")
     (:dates(spans, _), _) => :dates(spans)
     (:weekdays(weekdays), lead) => {
       // A bare list, such as "Mon, Wed and Fri", is how a timetable is written.
@@ -185,11 +178,7 @@ fn by_itself(reader: Reader, which: WhichDays, from: Day) -> Pattern {
 }
 
 fn either(which: WhichDays, one: Str, other: Str) -> Problem {
-  Problem {
-    ..which.place,
-    message: "This could mean two things. Which is it?",
-    fixes: [one, other],
-  }
+  which.place.problem("This could mean two things. Which is it?", fixes: [one, other])
 }
 
 // A week is counted from the weekday that's named first, so that Saturday and Sunday stay a pair.

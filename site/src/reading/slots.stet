@@ -1,5 +1,5 @@
 // The entries that a line has on each of its dates: one, or one for each of its times.
-import ./reader { Problem }
+import ./reader { Place, Problem }
 import ./time_lists { Listed }
 import ./times { Time }
 
@@ -8,8 +8,7 @@ pub const most_a_day = 6
 pub type Count = Int where 2 <= it <= most_a_day
 pub type Slot = untimed | timed(Time) | numbered(number: Int, out_of: Count)
 
-// It keeps a `place` in the line, to point at if the rest turns out not to go with it.
-pub data Counted { count: Count, place: Problem }
+pub data Counted { count: Count, place: Place }
 
 // What follows the name on the calendar.
 pub fn Slot.label(self) -> Text? {
@@ -65,11 +64,10 @@ pub fn of(time: Time?, listed: Listed?, counted: Counted?) -> List<Slot> {
   given
 }
 
-pub fn miscounted(place: Problem, given: Int) -> Problem {
-  Problem {
-    ..place,
-    message: "The line has {given.with_noun("time", "times")} of day, which doesn’t go with this. List every time, or none, or leave this out.",
-  }
+pub fn miscounted(place: Place, given: Int) -> Problem {
+  place.problem(
+    "The line has {given.with_noun("time", "times")} of day, which doesn’t go with this. List every time, or none, or leave this out."
+  )
 }
 
 fn of_times(time: Time?, listed: Listed?) -> List<Slot> {
@@ -77,10 +75,9 @@ fn of_times(time: Time?, listed: Listed?) -> List<Slot> {
 
   // "At 8pm and 10pm every night" says nothing more by its "night".
   if time is some(other) and not list.times.all(it => it.narrowed_to(other) == it) {
-    fail Problem {
-      ..list.place,
-      message: "The line has another time besides these. Put them all in one list, and give each hour its am or pm.",
-    }
+    fail list.place.problem(
+      "The line has another time besides these. Put them all in one list, and give each hour its am or pm."
+    )
   }
 
   list.times.sorted_by(it => it.minutes()).map(it => Slot.timed(it))

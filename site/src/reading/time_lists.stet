@@ -1,14 +1,13 @@
 // Reads a list of times, such as "at 8am, 2pm and 8pm" or "morning and evening". Whatever looks
 // like one of its times is gathered first, so that one that can't be used is flagged, and isn't
 // left to become part of the name.
-import ./reader { Problem, Reader }
+import ./reader { Place, Problem, Reader }
 import ./slots { most_a_day }
 import ./times { Time }
 import ./timing
 import ./vocabulary
 
-// `place` is what to point at if the rest of the line turns out not to go with it.
-pub type Listed { pub readonly times: List<Time>, pub readonly place: Problem }
+pub type Listed { pub readonly times: List<Time>, pub readonly place: Place }
   claim 1 <= @times.size <= most_a_day and @times.all_distinct(time => time)
 
 pub spec fn Listed.has_clock_time(self) -> Bool {
@@ -71,7 +70,7 @@ pub fn read_list(edit reader: Reader, could_be_name: Bool) -> Listed? {
   }
 
   refuse_hour_of_part(reader, items, found)
-  place = reader.problem(start, "")
+  place = reader.place(start)
 
   // In "walks morning and evening are on Mondays", the verb only joins the name to its dates.
   if ends_name { reader.accept("is|are|- is|- are") }

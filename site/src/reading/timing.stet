@@ -229,11 +229,10 @@ pub fn Timing.refuse_end_after_dates(self) {
     (@which_days, @end) else return
   var fixes = List<Text>()
   if spans is [span] and span.first == span.last { fixes.push("from {days.with_year(span.first)}") }
-  fail Problem {
-    ..place,
-    message: "If it goes on for some days, put “from” before the first, and name no others.",
-    fixes,
-  }
+  fail place.problem(
+    "If it goes on for some days, put “from” before the first, and name no others.",
+    fixes: fixes,
+  )
 }
 
 fn Timing.pattern(self, reader: Reader, last: Day?, beat: Beat?) -> Pattern {
