@@ -107,9 +107,9 @@ pub proof fn a_course_is_whole(id: u32, line: Line, holidays: Holidays) {
   require line.changes.is_empty() and line.skips.is_empty()
   claim if plan_for(id, line, holidays) is some(plan)
       and line.reading(holidays) is :understood(reminder)
-      and reminder.booked is some(booked) {
+      and reminder.booking is some(booking) {
     reminder.course is some(dates)
-      and dates.size == booked.count
+      and dates.size == booking.count
       and dates.all_distinct(date => date.usual)
       and plan.slots.size == 1
       and every usual: CalendarDay, day: Day {

@@ -68,7 +68,7 @@ pub fn Line.schedule_left(self, reminder: Reminder, holidays: Holidays) -> Sched
 
 // New dates are read from today. Old ones keep their meaning, and "every other" keeps its beat.
 pub fn Line.reworded(take self, text: Str, today: CalendarDay, holidays: Holidays) -> Line {
-  claim result.text == text and result.context.counted_from == old @context.counted_from
+  claim result.text == text and result.context.beat_from == old @context.beat_from
   claim identical(result.changes, old @changes) and result.kind == old @kind
   claim identical(result.skips, old @skips) and result.chose_chart == old @chose_chart
 
@@ -132,7 +132,7 @@ pub fn Line.set_skipped(edit self, skip: Skip, is_skipped: Bool) {
 
 // "Every other Tuesday" doesn't say which ones, so she may have to pick the others.
 pub fn Line.count_from_a_week_later(edit self) {
-  @context.counted_from += 7
+  @context.beat_from += 7
   if edit @context.memory.beat is some(beat) { beat.put_back_a_week() }
 }
 

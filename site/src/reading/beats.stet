@@ -1,10 +1,17 @@
 // How a line was being counted, so that new words can carry on from there.
+import json { Json }
 import ../rules/days { CalendarDay, Day, Month, Weekday }
 import ../rules/pattern { Interval, MonthDay, Pattern }
 
-// This is saved from the last wording that was understood. `has_length` takes in a course.
-pub data Beat { pattern: Pattern, start: CalendarDay?, names_days: Bool, has_length: Bool }
-  where is_near_calendar(pattern)
+// This is saved from the last wording that was understood.
+pub data Beat {
+  pattern: Pattern,
+  start: CalendarDay?,
+  names_days: Bool,
+  has_length_or_course: Bool,
+} where is_near_calendar(pattern)
+
+Beat is Json { has_length_or_course as "has_length" }
 
 // A saved day that's far outside the calendar couldn't be given its month.
 fn is_near_calendar(pattern: Pattern) -> Bool {

@@ -10,7 +10,7 @@ import ./vocabulary
 
 // Its words begin at `start`, and `count` is none if her number is out of range. `quoted` is what
 // to write in their place if they're really part of the name.
-pub data Booking {
+pub data TypedBooking {
   count: Sessions?,
   which_days: WhichDays?,
   start: Int,
@@ -20,12 +20,12 @@ pub data Booking {
 
 // One that goes with the rest of its line. `fixes` are offered if it turns out to have too few
 // dates.
-pub data Booked { count: Sessions, place: Place, fixes: List<Text> }
+pub data CheckedBooking { count: Sessions, place: Place, fixes: List<Text> }
 
 // Every course begins with "for". This is a quick way to spare other lines a search for one.
 pub fn could_be_in(line: Str) -> Bool { line.lower_ascii().contains("for") }
 
-pub fn read_booking(edit reader: Reader) -> Booking? {
+pub fn read_booking(edit reader: Reader) -> TypedBooking? {
   start = reader.at
   if not reader.accept("for") or reader.follows_comma() { return none }
   if not vocabulary.is_count(reader.peek()) { return none }
@@ -39,7 +39,7 @@ pub fn read_booking(edit reader: Reader) -> Booking? {
   if plural is "sessions" | "visits" {
     reader.at += 1
     quoted = "“{reader.typed(start)}”"
-    return Booking { count, which_days: none, start, place: reader.place(start), quoted }
+    return TypedBooking { count, which_days: none, start, place: reader.place(start), quoted }
   }
 
   if vocabulary.plural_weekday(plural) is none { return none }
@@ -48,7 +48,7 @@ pub fn read_booking(edit reader: Reader) -> Booking? {
   // The day stays outside the quotation marks, or the line would lose it.
   quoted = "“{up_to_number}” {reader.typed(reader.at - 1)}"
   place = reader.place(start)
-  Booking { count, which_days: WhichDays { named, lead: :every, place }, start, place, quoted }
+  TypedBooking { count, which_days: WhichDays { named, lead: :every, place }, start, place, quoted }
 }
 
 // Moves past a count, and gives none for one such as "twenty-one" or "6-8" that can't be read.
@@ -67,13 +67,13 @@ fn read_number(edit reader: Reader) -> Int? {
 }
 
 // `in_name` has the places of the name's words.
-pub fn Booking.checked(
+pub fn TypedBooking.checked(
   self,
   when: Timing,
   rule: Rule,
   day_slots: [Slot],
   in_name: [Int],
-) -> Booked {
+) -> CheckedBooking {
   claim succeeds
     == (@count is not none
       and when.end is none
@@ -114,10 +114,10 @@ pub fn Booking.checked(
     )
   }
 
-  Booked { count, place: @place, fixes }
+  CheckedBooking { count, place: @place, fixes }
 }
 
-pub fn Booked.cannot_end(self) -> Problem {
+pub fn CheckedBooking.cannot_end(self) -> Problem {
   advised(
     @place,
     @fixes,

@@ -63,6 +63,6 @@ expect read("March 3, 4 pm") == "stopped at 4"
 test "a date keeps the meaning that it had when it was typed" {
   var first = Reader("tomorrow and March 9", Context(today))
   _ = read_spans(edit first, today, :named)
-  later = Context { today: day("2027-08-01"), counted_from: today, memory: first.to_remember }
+  later = Context { today: day("2027-08-01"), beat_from: today, memory: first.to_remember }
   expect read("tomorrow and March 9 and 10", context: later) == "2027-03-02 2027-03-09 2028-03-10"
 }

@@ -112,7 +112,7 @@ pub fn refuse_single_turn(take ahead: Reader, in_name: [Int], rule: Rule) {
     ahead.at = start
     if in_name.has(start) or ahead.follows_comma() { continue }
     if limits.read_limit(edit ahead) is not some(:end(:after(_))) { continue }
-    if comes_twice(rule.pattern, limits.counted_from(edit ahead, rule.first), last_day) { return }
+    if comes_twice(rule.pattern, limits.first_day(edit ahead, rule.first), last_day) { return }
     quoted = "“{ahead.typed(start)}”"
     message = "With {quoted}, this would come once at most. If that’s part of the name, put it in quotation marks."
     fail ahead.problem(start, message, fixes: [quoted])

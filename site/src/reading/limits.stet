@@ -1,6 +1,6 @@
 // Reads when a reminder starts and ends, and which months it's kept to.
 import ../rules/days { Day, Month, Span }
-import ./bookings { Booking }
+import ./bookings { TypedBooking }
 import ./date_lists
 import ./dates { Date }
 import ./lists
@@ -11,7 +11,7 @@ import ./times
 import ./vocabulary
 import ./years
 
-pub type Limit = start(Day) | end(End) | between(Span) | only_in(List<Month>) | course(Booking)
+pub type Limit = start(Day) | end(End) | between(Span) | only_in(List<Month>) | course(TypedBooking)
 
 // An end can't be worked out until the start is known.
 pub type End = on(Date) | after(Length)
@@ -97,7 +97,7 @@ pub fn End.last_day(self, edit reader: Reader, first: Day?) -> Day {
       last
     }
     :after(length) => {
-      last = day_after(counted_from(edit reader, first), length) - 1
+      last = day_after(first_day(edit reader, first), length) - 1
       days.CalendarDay.of(last) else fail reader.problem(0, "That’s too long for this calendar.")
     }
   }
@@ -114,9 +114,14 @@ pub spec fn lasts(first: Day, last: Day, length: Length) -> Bool {
 
 // With no start, a length or a course is counted from the one that it had, if that has gone by, or
 // else from the day that it was typed.
-pub fn counted_from(edit reader: Reader, first: Day?) -> Day {
+pub fn first_day(edit reader: Reader, first: Day?) -> Day {
   if first is some(day) { return day }
-  begun = if reader.beat(none) is some(beat) and beat.has_length { beat.start } else { none }
+  begun = if reader.beat(none) is some(beat) and beat.has_length_or_course {
+    beat.start
+  } else {
+    none
+  }
+
   reader.keep_first_day(begun else reader.context.today)
 }
 

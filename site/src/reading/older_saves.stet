@@ -32,7 +32,7 @@ pub fn as_saved(context: Context) -> SavedContext {
   if context.memory.first_day is some(day) { settled[first_day_key] = day }
   SavedContext {
     today: context.today,
-    counted_from: context.counted_from,
+    counted_from: context.beat_from,
     settled,
     kept: context.memory.dates,
     beat: context.memory.beat,
@@ -43,7 +43,7 @@ pub fn opened(take saved: SavedContext) -> Context {
   first_day = saved.settled.swap_remove(first_day_key)
   Context {
     today: saved.today,
-    counted_from: saved.counted_from,
+    beat_from: saved.counted_from,
     memory: Memory { dates: saved.kept, first_day, beat: saved.beat },
     older_dates: OlderDates { by_key: saved.settled },
   }

@@ -40,15 +40,15 @@ pub fn read_with_missed_sessions(line: Str, context: Context, holidays: Holidays
   plain = read_with_all_times(line, context, :no_course)
   may_have_missed = match plain {
     :understood(reminder) =>
-      reminder.booked is not none and reminder.memory.dates != context.memory.dates
+      reminder.booking is not none and reminder.memory.dates != context.memory.dates
     // "Except Monday January 25" may only be flagged because it was put in next year.
     :flagged(_) => bookings.could_be_in(line)
   }
 
   if not may_have_missed { return plain }
   :understood(trial) = read_with_all_times(line, context, :sought) else return plain
-  booked = trial.booked else return plain
-  found = course.of(trial.rule, holidays, booked.count) else return plain
+  booking = trial.booking else return plain
+  found = course.of(trial.rule, holidays, booking.count) else return plain
   (some(first), some(last)) = (found.rule.begins(), found.dates.map(it => it.day).max())
     else panic("a course has a first day and a last")
   read_with_all_times(line, context, :found(Span { first, last }))

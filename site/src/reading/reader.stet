@@ -7,11 +7,11 @@ import ./passes { Pass }
 import ./vocabulary
 import ./words { Word }
 
-// "Every other" is counted from `counted_from`, unless the line says when it starts, or already has
+// "Every other" is counted from `beat_from`, unless the line says when it starts, or already has
 // a beat.
 pub data Context {
   today: CalendarDay,
-  counted_from: CalendarDay,
+  beat_from: CalendarDay,
   memory: Memory = Memory {},
   older_dates: OlderDates = OlderDates(),
 }
@@ -22,7 +22,7 @@ pub Context is StandIn {
 }
 
 // The context of a line that's first typed today.
-pub fn Context.new(today: CalendarDay) -> Context { Context { today, counted_from: today } }
+pub fn Context.new(today: CalendarDay) -> Context { Context { today, beat_from: today } }
 
 // The bytes `from..to` of a line, to point at if they turn out not to go with the rest.
 pub data Place { from: Int, to: Int }

@@ -5,7 +5,7 @@ import ../rules/course
 import ../rules/holidays { Holidays }
 import ../rules/rule { Rule }
 import ../rules/schedule { Occurrence }
-import ./bookings { Booked }
+import ./bookings { CheckedBooking }
 import ./clauses { Gathered }
 import ./edges
 import ./kept { Memory }
@@ -29,12 +29,12 @@ pub type Reminder {
   pub readonly names_start: Bool,
   pub readonly memory: Memory,
   // A course is first read as a number, and is then given its dates and its end.
-  pub readonly booked: Booked?,
+  pub readonly booking: CheckedBooking?,
   pub readonly course: List<Occurrence>? = none,
 }
   claim slots.are_sound(@slots)
   // A course has a first day, one time a day, and no end but its own.
-  claim if @booked is not none {
+  claim if @booking is not none {
     @rule.first is not none and @slots.size == 1 and (@rule.last is none) == (@course is none)
   }
 
@@ -47,9 +47,9 @@ pub fn read(line: Str, context: Context, holidays: Holidays) -> Reading {
   }
 
   // A course is only accepted with just as many dates as she asked for.
-  claim if result is :understood(reminder) and reminder.booked is some(booked) {
+  claim if result is :understood(reminder) and reminder.booking is some(booking) {
     reminder.course is some(dates)
-      and dates.size == booked.count
+      and dates.size == booking.count
       and course.are_all_of(dates, reminder.rule, holidays)
   }
 
@@ -57,8 +57,8 @@ pub fn read(line: Str, context: Context, holidays: Holidays) -> Reading {
   claim if result is :understood(reminder) {
     passes.read_with_missed_sessions(line, context, holidays) is :understood(as_read)
       and reminder.rule == Rule { ..as_read.rule, last: reminder.rule.last }
-      and (reminder.name, reminder.slots, reminder.booked)
-        == (as_read.name, as_read.slots, as_read.booked)
+      and (reminder.name, reminder.slots, reminder.booking)
+        == (as_read.name, as_read.slots, as_read.booking)
   }
 
   // Her holidays make no difference to how any other line is read.
@@ -69,19 +69,20 @@ pub fn read(line: Str, context: Context, holidays: Holidays) -> Reading {
 
   reading = passes.read_with_missed_sessions(line, context, holidays)
   :understood(reminder) = reading else return reading
-  booked = reminder.booked else return reading
-  found = course.of(reminder.rule, holidays, booked.count) else return :flagged(booked.cannot_end())
+  booking = reminder.booking else return reading
+  found =
+    course.of(reminder.rule, holidays, booking.count) else return :flagged(booking.cannot_end())
   :understood(Reminder { ..reminder, rule: found.rule, course: found.dates })
 }
 
 spec fn is_course(reading: Reading) -> Bool {
-  reading is :understood(Reminder { booked: some(_), .. })
+  reading is :understood(Reminder { booking: some(_), .. })
 }
 
 // The context to save with a line, if its words are understood.
 pub fn context_to_save(line: Str, context: Context, holidays: Holidays) -> Context? {
   :understood(reminder) = passes.read_with_missed_sessions(line, context, holidays) else return none
-  Context { today: context.today, counted_from: context.counted_from, memory: reminder.memory }
+  Context { today: context.today, beat_from: context.beat_from, memory: reminder.memory }
 }
 
 // Fails if the clauses don't go together. The reader has passed the whole line.
@@ -112,11 +113,11 @@ pub fn reminder_from(gathered: Gathered, edit reader: Reader) -> Reminder {
   // So is any list of times, and any count.
   prove when.is_met_by(day_slots)
 
-  var booked: Booked? = none
-  if when.booking is some(booking) { booked = booking.checked(when, rule, day_slots, in_name) }
+  var booking: CheckedBooking? = none
+  if when.booking is some(typed) { booking = typed.checked(when, rule, day_slots, in_name) }
 
   // And so is the number of any course.
-  prove if when.booking is some(booking) { booked is some(kept) and booking.count == kept.count }
+  prove if when.booking is some(typed) { booking is some(checked) and typed.count == checked.count }
 
   Reminder {
     name,
@@ -125,7 +126,7 @@ pub fn reminder_from(gathered: Gathered, edit reader: Reader) -> Reminder {
     is_daily: when.has_repeat() and rule.pattern.is_every_day(),
     names_start: when.first is not none,
     memory: Memory { ..reader.to_remember, beat: when.beat(rule.pattern) },
-    booked,
+    booking,
   }
 }
 

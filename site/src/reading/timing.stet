@@ -4,7 +4,7 @@ import ../rules/days { CalendarDay, Day, Month }
 import ../rules/pattern { Pattern }
 import ../rules/rule { Exception, HolidayShift, Rule }
 import ./beats { Beat }
-import ./bookings { Booking }
+import ./bookings { TypedBooking }
 import ./counts
 import ./exceptions
 import ./limits { End, Limit }
@@ -33,7 +33,7 @@ pub data Timing {
   only_in: List<Month>? = none,
   first: Day? = none,
   end: End? = none,
-  booking: Booking? = none,
+  booking: TypedBooking? = none,
   exceptions: List<Exception> = [],
   shift: HolidayShift? = none,
 }
@@ -195,7 +195,7 @@ pub fn Timing.rule(self, edit reader: Reader) -> Rule {
   claim if succeeds { @is_kept_to_length(result) }
 
   var first = @first, last: Day? = none
-  if @has_length() { first = limits.counted_from(edit reader, @first) }
+  if @has_length_or_course() { first = limits.first_day(edit reader, @first) }
 
   if @end is some(end) { last = end.last_day(edit reader, first) }
   if (first, last) is (some(a), some(b)) and a > b {
@@ -214,13 +214,17 @@ pub fn Timing.rule(self, edit reader: Reader) -> Rule {
   }
 }
 
-// A course has one too, as a number of dates.
-fn Timing.has_length(self) -> Bool { @end is some(:after(_)) or @booking is not none }
+fn Timing.has_length_or_course(self) -> Bool { @end is some(:after(_)) or @booking is not none }
 
 pub fn Timing.beat(self, pattern: Pattern) -> Beat? {
   if pattern is :dates(_) { return none }
   start = @first.map(day => CalendarDay(day))
-  Beat { pattern, start, names_days: @which_days is not none, has_length: @has_length() }
+  Beat {
+    pattern,
+    start,
+    names_days: @which_days is not none,
+    has_length_or_course: @has_length_or_course(),
+  }
 }
 
 // An end can only take days away, so "on June 3 for 2 weeks" would have one day at most.
@@ -236,7 +240,7 @@ pub fn Timing.refuse_end_after_dates(self) {
 }
 
 fn Timing.pattern(self, reader: Reader, last: Day?, beat: Beat?) -> Pattern {
-  from: Day = @first else reader.context.counted_from
+  from: Day = @first else reader.context.beat_from
   match (@which_days, @how_often) {
     // "The second Sunday of May" needs no more words to repeat.
     (some(WhichDays { named: :picks(picks), .. }), _)

@@ -242,27 +242,32 @@ test "on a phone the chart has fewer days side by side, and all its squares" {
 }
 
 // Each of the rows has one square on each of those days, and no other.
-fn expect_course(tab: BrowserTab, rows: Int, first: Int, last: Int) {
+fn expect_daily_squares(tab: BrowserTab, rows: Int, first: Int, last: Int) {
   expect squares(tab) == rows * (last + 1 - first)
   for row in 1..=rows {
     expect headings_over(tab, row) == headings(dates_from(first, last))
   }
 }
 
-test "a seven-day course has squares on seven days" {
+test "a length of seven days has squares on seven days" {
   tab = open_with(["amoxicillin three times a day for 7 days"])
-  expect_course(tab, 3, 8, 14)
+  expect_daily_squares(tab, 3, 8, 14)
   expect tab.texts(css(".line .meaning p"))
     == ["Amoxicillin", "Every day from January 8, 2027 to January 14, 2027, 3 times a day."]
   tab.click("Earlier")
   expect not has_chart(tab)
 }
 
-test "a course with a start of its own is counted from that" {
-  expect_course(open_with(["eye drops 3 times daily for 10 days starting January 4"]), 3, 4, 13)
+test "a length with a start of its own is counted from that" {
+  expect_daily_squares(
+    open_with(["eye drops 3 times daily for 10 days starting January 4"]),
+    3,
+    4,
+    13,
+  )
 }
 
-test "a course keeps its first day when it's opened later, and when it's reworded" {
+test "a length keeps its first day when it's opened later, and when it's reworded" {
   set_time_limit(120s)
   text = "amoxicillin three times a day for 7 days"
   tab = if each(true, false) {
@@ -275,9 +280,9 @@ test "a course keeps its first day when it's opened later, and when it's reworde
   wait(96h)
   tab.reload()
   expect tab.texts(css(".line .next li"))[0] == "Tuesday, January 12"
-  expect_course(tab, 3, 8, 14)
+  expect_daily_squares(tab, 3, 8, 14)
   reword(tab, "amoxicillin 500 mg three times a day for 10 days")
-  expect_course(tab, 3, 8, 17)
+  expect_daily_squares(tab, 3, 8, 17)
 }
 
 test "the parts of the day that end a name each have a row" {
@@ -289,7 +294,7 @@ test "the parts of the day that end a name each have a row" {
   tab = open_with([line])
   rows = parts.words().list().map(part => "Metformin, {part}")
   expect row_names(tab) == rows and tab.texts(css(".line .meaning p"))[0] == "Metformin"
-  expect_course(tab, rows.size, 1, 31)
+  expect_daily_squares(tab, rows.size, 1, 31)
 }
 
 test "they each have an entry in the boxes too" {
@@ -301,8 +306,8 @@ test "they each have an entry in the boxes too" {
   }
 }
 
-test "a course of mornings and nights has a square for each dose" {
-  expect_course(open_with(["drops morning and night every day for 5 days"]), 2, 8, 12)
+test "five days of mornings and nights have a square for each dose" {
+  expect_daily_squares(open_with(["drops morning and night every day for 5 days"]), 2, 8, 12)
 }
 
 test "parts of the day that stay in a name have one row" {
