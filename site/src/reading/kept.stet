@@ -35,6 +35,18 @@ pub table carries_over(before: Role, now: Role) -> Bool {
   _          | _                      => before == now
 }
 
+// Whether some words are kept in a role with this day.
+pub spec fn Memory.has(self, role: Role, words: Str, day: Int) -> Bool {
+  any it in @dates { it.role == role and it.words == words and it.day == day }
+}
+
+// Whether every earlier date is still where it was. Words are looked up from the first date on, so
+// none that was added later can take its place.
+pub spec fn Memory.has_all_of(self, earlier: Memory) -> Bool {
+  @dates.size >= earlier.dates.size
+    and every at in 0..earlier.dates.size { @dates[at] == earlier.dates[at] }
+}
+
 // The day that some words already have in a role. It's none if they're new to it.
 pub fn day_of(dates: [Kept], role: Role, words: Str) -> CalendarDay? {
   // A start, an end or an exception never takes its day from one of the other two.

@@ -192,6 +192,14 @@ pub fn Reader.day_in_same_run(self, phrase: Str, role: Role, words_used: Str) ->
 }
 
 pub fn Reader.keep(edit self, role: Role, words_used: Str, day: Day, phrase: Str = "") {
+  // The day is saved, and no later date takes its place.
+  claim if succeeds { @to_remember.has(role, words_used, day) }
+  claim @to_remember.has_all_of(old @to_remember)
+  claim every it in old @to_remember.dates {
+    kept.day_of(@to_remember.dates, it.role, it.words)
+      == kept.day_of(old @to_remember.dates, it.role, it.words)
+  }
+
   date = Kept { role, words: words_used, phrase, day: @on_calendar(day) }
   if not @to_remember.dates.has(date) { @to_remember.dates.push(date) }
 }

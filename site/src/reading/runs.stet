@@ -23,6 +23,14 @@ pub fn of_one_date(typed: Date, reader: Reader, of_list: Purpose, start: Int) ->
 
 // Both ends are kept, since she may take either away.
 pub fn Run.span(self, edit reader: Reader, earliest: Day) -> Span {
+  // The days that are handed out are saved, and take the place of no others.
+  claim if succeeds {
+    reader.to_remember.has(@purpose.first, @from.words(), result.first)
+      and reader.to_remember.has(@purpose.last, @to.words(), result.last)
+  }
+
+  claim reader.to_remember.has_all_of(old reader.to_remember)
+
   phrase = @phrase()
   span = @unchanged_span(reader, phrase) else @new_span(reader, earliest)
   reader.keep(@purpose.first, @from.words(), span.first, phrase: phrase)

@@ -11,6 +11,10 @@ pub const days_looked_back = 60
 
 // The day that a start or an end already has, or else the next one.
 pub fn on_or_after(date: Date, edit reader: Reader, earliest: Day, role: Role) -> Day {
+  // The day that's handed out is saved, and takes the place of no other.
+  claim if succeeds { reader.to_remember.has(role, date.words(), result) }
+  claim reader.to_remember.has_all_of(old reader.to_remember)
+
   words = date.words()
   known =
     reader.day_in_role(role, words) else date.day() else older_saves.loose_day(reader, role, words)
