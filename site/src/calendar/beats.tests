@@ -1,8 +1,7 @@
 // What a reworded line is counted from. These lines are added on Friday, January 8, 2027.
 import sim
-import ../reading/samples { today }
 import ../rules/days { Day, Weekday }
-import ../rules/helpers { day }
+import ../rules/helpers { day, january_8 }
 import ./notebook { Line }
 import ./wordings { added, changed, rule_of, saved_earlier, shown }
 
@@ -64,13 +63,13 @@ type Weekdays = List<Weekday> where 1 <= it.size <= 4
 type DaysOfMonth = List<DayOfMonth> where 1 <= it.size <= 3
 
 fn start_words(begins: Ahead?) -> Text {
-  if begins is some(ahead) { " starting {days.short(today + ahead)}" } else { "" }
+  if begins is some(ahead) { " starting {days.short(january_8 + ahead)}" } else { "" }
 }
 
 // Its days in the second year from now, by when any start has gone by.
 fn later_days(line: Line) -> List<Day> {
   rule = rule_of(line)
-  List.filled_by(366, at => today + 366 + at).filter(it => rule.pattern.falls_on(it))
+  List.filled_by(366, at => january_8 + 366 + at).filter(it => rule.pattern.falls_on(it))
 }
 
 fn weekly(gap: Gap, weekdays: [Weekday], begins: Ahead?) -> Text {
@@ -84,7 +83,7 @@ test "however her weekdays change, those that she keeps have the same dates" (
   steps: List<(Weekdays, Ahead, Bool)>,
 ) {
   set_time_limit(120s)
-  var line = added(weekly(gap, first, begins)), had = copy first, now = today
+  var line = added(weekly(gap, first, begins)), had = copy first, now = january_8
   for (weekdays, later, by_a_slip) in steps.first_items(4) {
     now += later
     before = later_days(line)
@@ -110,7 +109,7 @@ test "whichever days she gives a line that had one, they're in its weeks or mont
   if not (weekdays + [first.0]).has(:sunday) {
     line = added(weekly(gap, [first.0], none))
     monday = days.date_of(later_days(line)[0]).monday().day_number()
-    for it in later_days(changed(line, today + later, weekly(gap, weekdays, none))) {
+    for it in later_days(changed(line, january_8 + later, weekly(gap, weekdays, none))) {
       expect (days.date_of(it).monday().day_number() - monday) % (7 * gap) == 0
     }
   }
@@ -118,7 +117,7 @@ test "whichever days she gives a line that had one, they're in its weeks or mont
   line = added("water every {gap} months on the {days.ordinal(first.1)}")
   turn = days.date_of(later_days(line)[0]).year_month()
   text = "water every {gap} months on the {numbers.map(days.ordinal).join(" and ")}"
-  for it in later_days(changed(line, today + later, text)) {
+  for it in later_days(changed(line, january_8 + later, text)) {
     expect turn.months_until(days.date_of(it).year_month()) % gap == 0
   }
 }
@@ -132,7 +131,7 @@ test "a Sunday stays with the days that she names beside it" {
     ("Tuesday", "weekend", "01-30..01-31"),
     ("Sunday and Tuesday", "Wednesday", "01-27"),
   )
-  line = changed(added("Tom every other {before}"), today + 12, "Tom every other {after}")
+  line = changed(added("Tom every other {before}"), january_8 + 12, "Tom every other {after}")
   expect shown(line, from: "2027-01-20", to: "2027-02-02") == meant
 }
 
@@ -154,7 +153,7 @@ test "taking out a start that has gone by changes no coming date, then or afterw
   by_a_slip: Bool,
 ) {
   set_time_limit(120s)
-  now = today + begins + later
+  now = january_8 + begins + later
   limit = sim.one_of(["", ", for 9 sessions", ", for 20 weeks", ", until December 1"])
   for repeat in repeats {
     var line = added("pills {repeat}{start_words(begins)}{limit}")
@@ -176,20 +175,20 @@ test "a new gap, a new start or a start that's still to come is counted afresh" 
     ("every other Monday from February 2", "every other Tuesday from February 2", "02-02 02-16"),
     ("quarterly on the 1st in March and June", "quarterly on the 1st in February and May", "02-01"),
   )
-  line = changed(added("bins {before}"), today + 12, "bins {after}")
+  line = changed(added("bins {before}"), january_8 + 12, "bins {after}")
   expect shown(line, from: "2027-01-20", to: "2027-02-28") == meant
 }
 
 test "a line that loses its days is still asked for them" {
   before = each("every other Tuesday starting January 12", "every 2 weeks starting March 2")
-  line = changed(added("bins {before}"), today + 12, "bins every 2 weeks")
+  line = changed(added("bins {before}"), january_8 + 12, "bins every 2 weeks")
   expect shown(line).starts_with("On which day?")
 }
 
 test "she can still pick the other weeks, and her choice is kept" {
   var line = added("bins every other Tuesday and Friday starting January 12")
-  line = changed(line, today + 12, "bins every other Tuesday and Friday")
+  line = changed(line, january_8 + 12, "bins every other Tuesday and Friday")
   line.count_from_a_week_later()
-  line = changed(line, today + 13, "bins every other Tuesday")
+  line = changed(line, january_8 + 13, "bins every other Tuesday")
   expect shown(line, from: "2027-01-20", to: "2027-02-28") == "02-02 02-16"
 }

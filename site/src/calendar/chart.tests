@@ -1,11 +1,11 @@
 // These lines are typed on Monday, March 1, 2027.
-import ../rules/helpers { day, today }
+import ../rules/helpers { day, march_1 }
 import ../rules/holidays { Holidays }
 import ./notebook { Line }
 import ./samples { plans_of }
 import ./skips { Skip }
 
-const march = Span { first: today, last: today + 30 }
+const march = Span { first: march_1, last: march_1 + 30 }
 
 fn described(lines: [Str], span: Span) -> List<Text> {
   rows_in(plans_of(lines), span).map(row => "{row.name}: {row.squares.size}")
@@ -63,8 +63,8 @@ type Step =
 
 test "whatever she moves and skips, the squares are those that a diary has" (steps: List<Step>) {
   set_time_limit(120s)
-  start = today - 5
-  var line = Line("drops 3 times a day", today, Holidays {})
+  start = march_1 - 5
+  var line = Line("drops 3 times a day", march_1, Holidays {})
   var diary = List.filled_by(41, at => some(start + at)), is_off = List.filled(41, [false; 3])
   for step in steps {
     match step {

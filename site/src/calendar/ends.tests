@@ -1,7 +1,7 @@
 // An end that comes after an exception. These lines are added on Friday, January 8, 2027.
 import sim
-import ../reading/samples { today }
 import ../rules/days
+import ../rules/helpers { january_8 }
 import ../rules/holidays { Holidays }
 import ./wordings { added, rule_of, saved_earlier, shown }
 
@@ -76,9 +76,9 @@ test "an end means the same after any exception that's set off as it does before
 ) {
   set_time_limit(120s)
   lead = sim.one_of(["except", "but not", "apart from", "skip"])
-  (date, weekday) = (days.short(today + last), days.weekday_of(today + last).label)
+  (date, weekday) = (days.short(january_8 + last), days.weekday_of(january_8 + last).label)
   for kind in left_out {
-    exception = "{lead} {kind.replace("@", days.short(today + missed))}"
+    exception = "{lead} {kind.replace("@", days.short(january_8 + missed))}"
     for end in [date, "{date} 2028", weekday, "this {weekday}", "tomorrow"] {
       meant = rule_of(added("pills daily ending {end}, {exception}"))
       until = sim.one_of(["until", "till", "through"])

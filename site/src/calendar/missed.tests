@@ -1,8 +1,7 @@
 // Naming a session that has gone by. These lines are added on Friday, January 8, 2027.
 import ../reading/restating
-import ../reading/samples { today }
 import ../rules/days { Day, Span }
-import ../rules/helpers { day }
+import ../rules/helpers { day, january_8 }
 import ../rules/holidays { Holidays }
 import ./wordings { added, changed, rule_of, saved_earlier, shown }
 
@@ -59,7 +58,7 @@ test "in any course, days that have gone are left out unless the next of them co
   more: More,
 ) {
   set_time_limit(120s)
-  (first, now) = (today + begins, today + later)
+  (first, now) = (january_8 + begins, january_8 + later)
   course = added("physio every {gap} days starting {days.short(first)} for {count} sessions")
   gone = Span { first: now - ago - more, last: now - ago }
   run = if more == 0 { "" } else { " to {days.short(gone.last)}" }

@@ -1,7 +1,7 @@
 // Compares the whole path, from a typed line to a day's entries, with counting through a diary by
 // hand. The model shares none of the page's own sums.
 import time
-import ../rules/helpers { day, today }
+import ../rules/helpers { day, march_1 }
 import ../rules/holidays { Holidays }
 import ./entries
 import ./notebook { Line, Notebook }
@@ -22,7 +22,7 @@ fn date(number: Int) -> time.Date { time.Date.from_day_number(number) }
 
 fn usual_days(weekday: Weekday, rhythm: Rhythm) -> List<Int> {
   var found = List<Int>(), seen = 0
-  for number in today..=day("2027-12-15") {
+  for number in march_1..=day("2027-12-15") {
     if date(number).weekday() != weekday { continue }
     is_due = match rhythm {
       :every_few_weeks(weeks) => seen % weeks == 0
@@ -54,7 +54,7 @@ test "a line with an exception, holidays and moves lands where a diary says" (
   }
 
   exceptions = "except in {time.month_names[away - 1]}, a day later after a holiday"
-  var line = Line("bins {when} from March 1 to December 15, {exceptions}", today, Holidays {})
+  var line = Line("bins {when} from March 1 to December 15, {exceptions}", march_1, Holidays {})
 
   usual = usual_days(weekday, rhythm)
     .filter(it => date(it).month != away and date(after_holidays(it)).month != away)
@@ -68,7 +68,7 @@ test "a line with an exception, holidays and moves lands where a diary says" (
   var book = Notebook { lines: Map(), holidays: Holidays {} }, found = List<Int>()
   _ = book.add(line)
   plans = entries.plans_in(book)
-  for number in today - 50..today + 350 {
+  for number in march_1 - 50..march_1 + 350 {
     for _ in entries.entries_on(plans, number) { found.push(number) }
   }
 

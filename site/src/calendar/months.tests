@@ -1,12 +1,12 @@
 // A repeat of every so many months that names its months. Today is Friday, January 8, 2027.
 import time
-import ../reading/samples { today }
 import ../rules/days { Day }
+import ../rules/helpers { january_8 }
 import ../rules/holidays { Holidays }
 import ./entries
 import ./notebook { Line }
 
-fn next_four(text: Str, typed: Day = today) -> List<Day> {
+fn next_four(text: Str, typed: Day = january_8) -> List<Day> {
   plan = entries.plan_for(1, Line(text, typed, Holidays {}), Holidays {})
     else panic("“{text}” is flagged")
   plan.schedule.upcoming(typed, 4).map(next => next.day)
@@ -44,7 +44,7 @@ test "it begins on the same day as it would if it came monthly, whenever it's wr
   ahead: Ahead,
 ) {
   set_time_limit(120s)
-  typed = today + later
+  typed = january_8 + later
   months = ([month] + others.first_items(3)).map(it => "{time.month_names[it - 1]}").join(" and ")
   start = "starting {days.with_year(typed + ahead)}"
   for which in [

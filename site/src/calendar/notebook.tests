@@ -1,5 +1,5 @@
 import ../reading/older_saves { OlderLine, older_save }
-import ../rules/helpers { day, today }
+import ../rules/helpers { day, march_1 }
 
 fn next_two(line: Line, from: Str) -> Text {
   :understood(reminder) = line.reading(Holidays {}) else return "flagged"
@@ -8,23 +8,23 @@ fn next_two(line: Line, from: Str) -> Text {
 }
 
 test "rewording a line a week later keeps its beat and its moves, even by way of a mistake" {
-  var bins = Line("bins every other Tuesday", today, Holidays {})
+  var bins = Line("bins every other Tuesday", march_1, Holidays {})
   bins.change_one(day("2027-03-30"), :moved(day("2027-03-31")))
-  bins = bins.reworded("recycling every othr Tuesday", today + 7, Holidays {})
+  bins = bins.reworded("recycling every othr Tuesday", march_1 + 7, Holidays {})
   expect next_two(bins, "2027-03-08") == "flagged"
-  bins = bins.reworded("recycling every other Tuesday", today + 7, Holidays {})
+  bins = bins.reworded("recycling every other Tuesday", march_1 + 7, Holidays {})
   expect next_two(bins, "2027-03-08") == "March 16, 2027; March 31, 2027"
 }
 
 test "a date that's added a year later is read from then, and an old one stays put" {
-  first = Line("swim on Fridays starting tomorrow", today, Holidays {})
+  first = Line("swim on Fridays starting tomorrow", march_1, Holidays {})
   second = first.reworded("{first.text}, except March 10", day("2028-03-01"), Holidays {})
   expect next_two(second, "2027-01-01") == "March 5, 2027; March 12, 2027"
   expect next_two(second, "2028-03-01") == "March 3, 2028; March 17, 2028"
 }
 
 // A line that was flagged when it was saved has none of its dates recorded.
-fn kept_to_fix_later(text: Str) -> Line { Line { text, context: Context(today) } }
+fn kept_to_fix_later(text: Str) -> Line { Line { text, context: Context(march_1) } }
 
 test "a saved line that's only now understood keeps its date when it's reworded" {
   dentist = kept_to_fix_later("dentist 19 March")
@@ -36,41 +36,42 @@ type DaysLater = Int where 0 <= it <= 800
 
 test "a new name changes no date, however and whenever the line was saved" (later: DaysLater) {
   for when in ["tomorrow", "14 to 21 June", "daily for 2 weeks", "daily from Friday until 19 May"] {
-    for saved in [Line("20 mg {when}", today, Holidays {}), kept_to_fix_later("20 mg {when}")] {
+    for saved in [Line("20 mg {when}", march_1, Holidays {}), kept_to_fix_later("20 mg {when}")] {
       :understood(before) = saved.reading(Holidays {}) else panic("the line is understood")
-      reading = saved.reworded("statin {when}", today + later, Holidays {}).reading(Holidays {})
+      reading = saved.reworded("statin {when}", march_1 + later, Holidays {}).reading(Holidays {})
       expect reading is :understood(after) and after.rule == before.rule
     }
   }
 }
 
 test "she can pick the other weeks" {
-  var bins = Line("bins every other Tuesday", today, Holidays {})
+  var bins = Line("bins every other Tuesday", march_1, Holidays {})
   bins.count_from_a_week_later()
   expect next_two(bins, "2027-03-01") == "March 9, 2027; March 23, 2027"
 }
 
 test "her first line replaces the examples, but not one that she has reworded" {
-  var notebook = with_examples(today, Holidays {})
+  var notebook = with_examples(march_1, Holidays {})
   expect notebook.lines.all((_, line) => line.reading(Holidays {}) is :understood(_))
   if edit notebook.lines.get(1) is some(line) {
-    line = line.reworded("bins on Mondays", today, Holidays {})
+    line = line.reworded("bins on Mondays", march_1, Holidays {})
   }
 
-  _ = notebook.add(Line("tea tomorrow", today, Holidays {}))
+  _ = notebook.add(Line("tea tomorrow", march_1, Holidays {}))
   expect notebook.lines.values().map(line => line.text) == ["bins on Mondays", "tea tomorrow"]
 }
 
 test "a notebook reads back as it was saved" {
-  var notebook = with_examples(today, Holidays {}), line = Line("tea tomorrow", today, Holidays {})
-  line.change_one(today + 1, :moved(today + 3))
+  var notebook = with_examples(march_1, Holidays {})
+  var line = Line("tea tomorrow", march_1, Holidays {})
+  line.change_one(march_1 + 1, :moved(march_1 + 3))
   _ = notebook.add(line)
   expect json.try_decode<Notebook>(json.encode(notebook)) == notebook
 }
 
 test "a length's first day is saved where it always was" {
   var notebook = Notebook { lines: Map(), holidays: Holidays {} }
-  _ = notebook.add(Line("tea daily for 3 days", today, Holidays {}))
+  _ = notebook.add(Line("tea daily for 3 days", march_1, Holidays {}))
   saved = json.encode(notebook)
   expect saved.contains(`{"today":20878,"counted_from":20878,"settled":{"for":20878},"kept":[],`)
   expect saved.contains(`"has_length":true`) and json.try_decode<Notebook>(saved) == notebook
@@ -98,13 +99,13 @@ test "a line that's mended on any later day reads as if she had typed it rightly
     "on Mondays from Friday until 19 May",
     "daily starting September 2 except February 17",
   )
-  meant = Line("drops {when} at 10", today, Holidays {}).reading(Holidays {})
+  meant = Line("drops {when} at 10", march_1, Holidays {}).reading(Holidays {})
   for slip in ["drops {when} 10.00", "drops maybe {when} at 10", "{when} at 10"] {
-    kept = Line(slip, today, Holidays {})
+    kept = Line(slip, march_1, Holidays {})
     expect meant is :understood(_) and kept.reading(Holidays {}) is :flagged(_)
-    still_wrong = kept.reworded("{slip} or so", today + later / 2, Holidays {})
+    still_wrong = kept.reworded("{slip} or so", march_1 + later / 2, Holidays {})
     for line in [kept, still_wrong] {
-      expect line.reworded("drops {when} at 10", today + later, Holidays {}).reading(Holidays {})
+      expect line.reworded("drops {when} at 10", march_1 + later, Holidays {}).reading(Holidays {})
         == meant
     }
   }
@@ -113,10 +114,10 @@ test "a line that's mended on any later day reads as if she had typed it rightly
 test "a date that she adds while mending is read from that day" (later: DaysLater) {
   for text in ["tea tomorrow", "tea this Friday", "tea on March 3", "tea on Fridays for 2 weeks"] {
     :understood(meant) =
-      Line(text, today + later, Holidays {}).reading(Holidays {}) else panic("it's understood")
+      Line(text, march_1 + later, Holidays {}).reading(Holidays {}) else panic("it's understood")
     for slip in ["tea", "tea on Friday"] {
-      mended = Line(slip, today, Holidays {})
-        .reworded(text, today + later, Holidays {})
+      mended = Line(slip, march_1, Holidays {})
+        .reworded(text, march_1 + later, Holidays {})
         .reading(Holidays {})
       expect mended is :understood(found)
         and found.memory.dates == meant.memory.dates

@@ -1,7 +1,6 @@
 // The same words in another part of a line. These lines are added on Friday, January 8, 2027.
-import ../reading/samples { today }
 import ../rules/days { Day }
-import ../rules/helpers { day }
+import ../rules/helpers { day, january_8 }
 import ../rules/rule { Rule }
 import ./wordings { added, changed, rule_of, saved_earlier, shown }
 
@@ -89,7 +88,7 @@ test "through any rewordings, each use of a date means what it did on the day th
   was_flagged: Bool,
 ) {
   set_time_limit(120s)
-  var line = added(""), now = today, meant = Map<Use, Day>()
+  var line = added(""), now = january_8, meant = Map<Use, Day>()
   for at, (wording, later) in steps.first_items(6) {
     now += later
     meant.retain((use, _) => wording.uses().has(use))

@@ -1,8 +1,7 @@
 // Changing one end of a run of dates. These lines are added on Friday, January 8, 2027.
 import sim
-import ../reading/samples { today }
 import ../rules/days { Day }
-import ../rules/helpers { day }
+import ../rules/helpers { day, january_8 }
 import ./notebook { Line }
 import ./wordings { added, changed, rule_of, saved_earlier, shown }
 
@@ -78,7 +77,7 @@ test "whatever she does to one end of a run, and whenever, the other stays where
   had_both: Bool,
 ) {
   set_time_limit(120s)
-  (first, last, now) = (today + begins, today + begins + lasts, today + later)
+  (first, last, now) = (january_8 + begins, january_8 + begins + lasts, january_8 + later)
   (from, to) = (days.short(first), days.short(last))
   with_start = added(run.text(from, if had_both { to } else { none }))
   with_end = added(run.text(if had_both { from } else { none }, to))
@@ -117,13 +116,13 @@ test "a new start isn't put in last year to come before an end that has gone" {
 
 test "a year that's written after a month's days is the year of both" {
   line = added("away June 3 to 7{each("", ", 2027")}")
-  expect shown(changed(line, today + 1, "away June 3 to 7, 2028")) == "2028-06-03..2028-06-07"
+  expect shown(changed(line, january_8 + 1, "away June 3 to 7, 2028")) == "2028-06-03..2028-06-07"
 }
 
 test "runs with the same words in different years each keep their own" {
   line = added("away December 20 to January 3, 2028")
-  both = changed(line, today + 1, "{line.text} and December 20 to January 3, 2029")
+  both = changed(line, january_8 + 1, "{line.text} and December 20 to January 3, 2029")
   expect shown(both) == "12-20..2028-01-03 2028-12-20..2029-01-03"
-  longer = changed(both, today + 2, "{line.text} and December 20 to January 5, 2029")
+  longer = changed(both, january_8 + 2, "{line.text} and December 20 to January 5, 2029")
   expect shown(longer) == "12-20..2028-01-03 2028-12-20..2029-01-05"
 }

@@ -1,17 +1,17 @@
 // A holiday at the edge of a line. These lines are typed on Friday, January 8, 2027.
-import ../reading/samples { today }
 import ../rules/days
+import ../rules/helpers { january_8 }
 import ../rules/holidays { Holidays }
 import ./entries
 import ./notebook { Line }
 
 // The days of 2027 that have it on the calendar, which its next dates have to agree with.
 fn days_of(text: Str) -> List<Text> {
-  plan = entries.plan_for(1, Line(text, today, Holidays {}), Holidays {})
+  plan = entries.plan_for(1, Line(text, january_8, Holidays {}), Holidays {})
     else panic("“{text}” is flagged")
-  year = List.filled_by(358, at => today + at)
+  year = List.filled_by(358, at => january_8 + at)
   shown = year.flat_map(day => entries.entries_on([plan], day).map(_ => day))
-  expect plan.schedule.upcoming(today, 99).map(next => next.day).filter(day => year.has(day))
+  expect plan.schedule.upcoming(january_8, 99).map(next => next.day).filter(day => year.has(day))
     == shown
   shown.map(days.short)
 }
@@ -47,7 +47,7 @@ test "a length's first day is a start like any other" {
     "on Sundays for 3 weeks, a day later if it's a holiday",
     "every other day for a month, 2 days earlier after a holiday",
   )
-  typed = today + 10
+  typed = january_8 + 10
   (implied, named) = (
     Line("cleaner {when}", typed, Holidays {}),
     Line("cleaner starting today {when}", typed, Holidays {}),

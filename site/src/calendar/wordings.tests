@@ -1,14 +1,13 @@
 // What the tests of a line's wordings have in common. Lines are added on Friday, January 8, 2027.
 import json
 import ../reading/older_saves { OlderLine, older_save }
-import ../reading/samples { today }
 import ../rules/days { Day, Span }
-import ../rules/helpers { day }
+import ../rules/helpers { day, january_8 }
 import ../rules/holidays { Holidays }
 import ../rules/rule { Rule }
 import ./notebook { Line, Notebook }
 
-pub fn added(text: Str, on: Day = today) -> Line { reopened(Line(text, on, Holidays {})) }
+pub fn added(text: Str, on: Day = january_8) -> Line { reopened(Line(text, on, Holidays {})) }
 
 pub fn changed(line: Line, on: Day, text: Str) -> Line {
   reopened(line.reworded(text, on, Holidays {}))

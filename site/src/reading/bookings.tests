@@ -1,13 +1,14 @@
 // These lines are typed on Friday, January 8, 2027. January 18 and February 15 are holidays.
 import ../rules/days
+import ../rules/helpers { january_8 }
 import ../rules/holidays { Holidays }
 import ../rules/schedule { Schedule }
-import ./samples { mended, reading, said, today }
+import ./samples { mended, reading, said }
 
 // Every date that it has, from a year ago on.
 fn dates_of(line: Str) -> Text {
   :understood(reminder) = reading(line) else return "flagged"
-  found = Schedule { rule: reminder.rule, holidays: Holidays {} }.upcoming(today - 365, 200)
+  found = Schedule { rule: reminder.rule, holidays: Holidays {} }.upcoming(january_8 - 365, 200)
   found.map(it => days.short(it.day)).join(", ")
 }
 
@@ -41,7 +42,7 @@ test "every number from 2 to 99 gives that many dates" {
     line = "walk daily for {count} sessions"
     expect dates_of(line).split(',').list().size == count
     expect said(line)
-      .ends_with("{count} dates in all, ending on {days.in_full(today + count - 1)}.")
+      .ends_with("{count} dates in all, ending on {days.in_full(january_8 + count - 1)}.")
     if in_words.get(count - 2) is some(word) {
       expect said("walk daily for {word} visits") == said(line)
     }

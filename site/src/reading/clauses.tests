@@ -1,10 +1,11 @@
 // Puts clauses together whether or not they belong together. The page may flag any such line, but
 // one that it accepts has to honor every word. These lines are typed on Friday, January 8, 2027.
 import ../rules/days
+import ../rules/helpers { january_8 }
 import ../rules/holidays { Holidays }
 import ../rules/schedule { Schedule }
 import ./reader { Context }
-import ./samples { mended, reading, said, today }
+import ./samples { mended, reading, said }
 import ./sentence
 
 // In each, [this|that] is one word, and another that would mean something else in its place.
@@ -80,7 +81,7 @@ fn expect_every_word_to_count(form: Str) {
   }
 
   // Once it's saved, it's read with what it remembers, and has to mean the same.
-  saved = Context { ..Context(today), memory: reminder.memory }
+  saved = Context { ..Context(january_8), memory: reminder.memory }
   expect sentence.read(line, saved, Holidays {}) == reading(line)
 }
 
@@ -134,7 +135,7 @@ test "“for” only ends a line if it says for how long" {
 
 test "“every Tuesday” never puts anything on another day of the week" {
   for ahead in 1..=14 {
-    (weekday, date) = (days.weekday_of(today + ahead).label, days.short(today + ahead))
+    (weekday, date) = (days.weekday_of(january_8 + ahead).label, days.short(january_8 + ahead))
     for line in ["club every {weekday}, {date}", "club each {weekday} {date}"] {
       expect said(line).starts_with("?")
       expect said(mended(line)).starts_with("Club: Every {weekday}. Not before {date}, 2027.")
@@ -223,7 +224,7 @@ test "a length straight after a name only ends a line that has time to repeat" {
     for count in 1..=4 {
       line = "shop for {count} {unit} {rhythm}"
       if reading(line) is :understood(reminder) {
-        turns = Schedule { rule: reminder.rule, holidays: Holidays {} }.upcoming(today, 2)
+        turns = Schedule { rule: reminder.rule, holidays: Holidays {} }.upcoming(january_8, 2)
         expect (line, turns.size) == (line, 2)
       } else {
         expect (line, count * unit_days < two_turns) == (line, true)

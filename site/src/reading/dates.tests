@@ -1,8 +1,8 @@
-import ../rules/helpers { day, today }
+import ../rules/helpers { day, march_1 }
 import ./date_lists { read_spans }
 import ./reader { Context }
 
-fn read(line: Str, context: Context = Context(today)) -> Text {
+fn read(line: Str, context: Context = Context(march_1)) -> Text {
   var reader = Reader(line, context)
   spans = (read_spans(edit reader, context.today, :named) catch problem { return problem.message })
     else return "no date"
@@ -61,8 +61,8 @@ test "a date that's wrong or could be two dates is refused" {
 expect read("March 3, 4 pm") == "stopped at 4"
 
 test "a date keeps the meaning that it had when it was typed" {
-  var first = Reader("tomorrow and March 9", Context(today))
-  _ = read_spans(edit first, today, :named)
-  later = Context { today: day("2027-08-01"), beat_from: today, memory: first.to_remember }
+  var first = Reader("tomorrow and March 9", Context(march_1))
+  _ = read_spans(edit first, march_1, :named)
+  later = Context { today: day("2027-08-01"), beat_from: march_1, memory: first.to_remember }
   expect read("tomorrow and March 9 and 10", context: later) == "2027-03-02 2027-03-09 2028-03-10"
 }

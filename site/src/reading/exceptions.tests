@@ -1,9 +1,9 @@
 import ../rules/days { Span }
-import ../rules/helpers { day, today }
+import ../rules/helpers { day, march_1 }
 import ./reader { Context, Problem }
 
 fn read<T: Owned, E>(line: Str, read_it: fn(edit Reader) -> T? fails E) -> T? fails E {
-  var reader = Reader(line, Context(today))
+  var reader = Reader(line, Context(march_1))
   found = read_it(edit reader)
   if reader.is_done() { found } else { none }
 }

@@ -1,13 +1,13 @@
-import ../rules/helpers { day, today }
+import ../rules/helpers { day, march_1 }
 import ./reader { Context, Problem }
 
 fn read(line: Str) -> Limit? {
-  var reader = Reader(line, Context(today))
+  var reader = Reader(line, Context(march_1))
   read_limit(edit reader)
 }
 
 fn last_day(line: Str, first: Day? = none) -> Day? {
-  var reader = Reader(line, Context(today))
+  var reader = Reader(line, Context(march_1))
   some(:end(end)) = read_limit(edit reader) else return none
   end.last_day(edit reader, first)
 }

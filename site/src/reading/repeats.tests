@@ -1,8 +1,8 @@
-import ../rules/helpers { day, today }
+import ../rules/helpers { day, march_1 }
 import ./reader { Context }
 
-fn read(line: Str, from: Day = today) -> Pattern {
-  var reader = Reader(line, Context(today))
+fn read(line: Str, from: Day = march_1) -> Pattern {
+  var reader = Reader(line, Context(march_1))
   how_often = reader.attempt(read_how_often)
   which = read_which_days(edit reader) else panic("the line names its days")
   combine(reader, which, how_often, from)
@@ -17,14 +17,14 @@ expect read("every other Tuesday") == :weekly([:tuesday], 2, day("2027-03-02"))
 expect read("fortnightly on Tuesdays") == read("alternate Tuesdays")
 expect read("Fri-Mon") == :weekly([:friday, :saturday, :sunday, :monday], 1, day("2027-02-26"))
 expect read("on the last Friday") == :monthly([:last(:friday)], 1, day("2027-03-26"))
-expect read("the 1st and 15th") == :monthly([:numbered(1), :numbered(15)], 1, today)
-expect read("first and last Mondays") == :monthly([:nth(1, :monday), :last(:monday)], 1, today)
+expect read("the 1st and 15th") == :monthly([:numbered(1), :numbered(15)], 1, march_1)
+expect read("first and last Mondays") == :monthly([:nth(1, :monday), :last(:monday)], 1, march_1)
 expect read("every year on February 29") == :yearly(:february, :numbered(29))
 expect read("monthly on Tuesdays") fails Problem { from: 0, to: 7, .. }
 
 test "these name no days" {
   line = each("on the sixth Monday", "80th birthday", "on the last working day")
-  var reader = Reader(line, Context(today))
+  var reader = Reader(line, Context(march_1))
   expect read_which_days(edit reader) is none
 }
 

@@ -1,9 +1,9 @@
-import ../rules/helpers { day, today }
+import ../rules/helpers { day, march_1 }
 import ../rules/holidays { Holidays }
 import ./reader { Context }
 
 fn understood(timing: Str) -> Reminder {
-  match sentence.read("it {timing}", Context(today), Holidays {}) {
+  match sentence.read("it {timing}", Context(march_1), Holidays {}) {
     :understood(reminder) => reminder
     :flagged(problem) => panic("{problem.message}")
   }

@@ -1,13 +1,11 @@
 // What the tests of whole lines have in common. Lines are typed on Friday, January 8, 2027.
-import ../rules/helpers { day }
+import ../rules/helpers { january_8 }
 import ../rules/holidays { Holidays }
 import ./reader { Context }
 import ./restating
 import ./sentence { Reading }
 
-pub const today = day("2027-01-08")
-
-pub fn reading(line: Str) -> Reading { sentence.read(line, Context(today), Holidays {}) }
+pub fn reading(line: Str) -> Reading { sentence.read(line, Context(january_8), Holidays {}) }
 
 // The name and all that's said back, or else the words that were flagged.
 pub fn said(line: Str) -> Text {

@@ -1,15 +1,15 @@
 import ../rules/days
-import ../rules/helpers { today }
+import ../rules/helpers { march_1 }
 import ../rules/schedule { Schedule }
 
-fn read_today(line: Str) -> Reading { read(line, Context(today), Holidays {}) }
+fn read_today(line: Str) -> Reading { read(line, Context(march_1), Holidays {}) }
 
 // The name and the next dates, or else the words that were flagged.
 fn outcome(line: Str, count: Size = 3) -> Text {
   match read_today(line) {
     :flagged(problem) => "?{line[problem.from..problem.to]}"
     :understood(reminder) => {
-      next = Schedule { rule: reminder.rule, holidays: Holidays {} }.upcoming(today, count)
+      next = Schedule { rule: reminder.rule, holidays: Holidays {} }.upcoming(march_1, count)
       "{reminder.name}: {next.map(it => days.short(it.day)).join(", ")}"
     }
   }

@@ -1,8 +1,8 @@
-import ../rules/helpers { today }
+import ../rules/helpers { march_1 }
 import ./reader { Context }
 
 fn read(line: Str) -> Time? {
-  var reader = Reader(line, Context(today))
+  var reader = Reader(line, Context(march_1))
   var time = reader.attempt(read_time)
   if reader.attempt(read_part) is some(part) {
     time = if time is some(clock) { clock.narrowed_to(:during(part)) } else { :during(part) }

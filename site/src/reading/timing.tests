@@ -1,8 +1,8 @@
-import ../rules/helpers { day, today }
+import ../rules/helpers { day, march_1 }
 import ./reader { Context }
 
 fn read(line: Str) -> Rule? {
-  var reader = Reader(line, Context(today)), timing = Timing {}
+  var reader = Reader(line, Context(march_1)), timing = Timing {}
   while not reader.is_done() {
     if not timing.add(try read_clause(edit reader)) { return none }
   }

@@ -1,9 +1,10 @@
 // Which year a date is in, if she doesn't say. These lines are typed on Friday, January 8, 2027.
 import ../calendar/notebook { Line }
 import ../rules/days
+import ../rules/helpers { january_8 }
 import ../rules/holidays { Holidays }
 import ./restating
-import ./samples { said, today }
+import ./samples { said }
 import ./sentence { Reminder }
 
 test "an exception with no year falls within its line" {
@@ -28,7 +29,7 @@ test "an exception takes out the days of the line that it names, however far ahe
   within: Ahead,
 ) {
   set_time_limit(120s)
-  typed = today + later
+  typed = january_8 + later
   (first, left_out) = (typed + begins, typed + begins + within)
   for form in [
     "pills daily starting {days.short(first)} except #",
@@ -49,12 +50,12 @@ test "an exception takes out the days of the line that it names, however far ahe
 
 test "saving a line that has one date in two years changes neither" {
   text = "pills daily except March 3 and June 1 2027 to March 3"
-  expect restating.restate(reminder_of(Line(text, today, Holidays {})))[1]
+  expect restating.restate(reminder_of(Line(text, january_8, Holidays {})))[1]
     == "Not on March 3, 2027 or from June 1, 2027 to March 3, 2028."
 }
 
 test "two uses of one date are each saved with their own year" {
-  line = Line("pills on March 3, starting September 2, except March 3", today, Holidays {})
+  line = Line("pills on March 3, starting September 2, except March 3", january_8, Holidays {})
   expect restating.restate(reminder_of(line)) == [
     "Just once, on Wednesday, March 3, 2027.",
     "Not before September 2, 2027.",
@@ -75,7 +76,7 @@ test "a start and an end with no years are less than a year apart, or are flagge
   length: Ahead,
 ) {
   set_time_limit(120s)
-  typed = today + later
+  typed = january_8 + later
   (first, last) = (typed + begins, typed + begins + length)
   text = "pills daily starting {days.short(first)}, ending {days.short(last)}"
   match Line(text, typed, Holidays {}).reading(Holidays {}) {
@@ -93,7 +94,7 @@ test "an exception can name the day before the start that a holiday shifts the f
   begins: Ahead,
 ) {
   set_time_limit(120s)
-  typed = today + later
+  typed = january_8 + later
   for early in 1..=min(7, begins) {
     (first, left_out) = (typed + begins, typed + begins - early)
     for when in ["daily starting {days.with_year(first)}", "on {days.with_year(first)}"] {

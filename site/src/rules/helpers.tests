@@ -1,8 +1,11 @@
 import time
 import ./days { Day }
 
-// Monday, March 1, 2027, which is also when a page test's clock starts.
-pub const today = 20_878
+// The days on which tests type their lines. This one is a Friday.
+pub const january_8 = day("2027-01-08")
+
+// This one is a Monday, and is when a page test's clock starts unless it's set.
+pub const march_1 = day("2027-03-01")
 
 pub fn day(text: Str) -> Day {
   (time.Date.parse(text) else panic("a test's date is valid")).day_number()

@@ -1,15 +1,15 @@
-import ./helpers { day, today }
+import ./helpers { day, march_1 }
 
 fn dates_until(last: Str, pattern: Pattern) -> Text {
   var found = List<Text>()
-  for candidate in today..=day(last) {
+  for candidate in march_1..=day(last) {
     if pattern.falls_on(candidate) { found.push(days.short(candidate)) }
   }
 
   found.join(", ")
 }
 
-expect dates_until("2027-03-12", :daily(4, today + 5)) == "March 2, March 6, March 10"
+expect dates_until("2027-03-12", :daily(4, march_1 + 5)) == "March 2, March 6, March 10"
 
 test "every other week keeps its beat on both sides of the day that it's counted from" {
   bins = Pattern.weekly([:tuesday], 2, day("2027-03-16"))
@@ -22,15 +22,15 @@ test "every other weekend keeps Saturday and Sunday together" {
 }
 
 test "the last Friday may be the fourth or the fifth" {
-  expect dates_until("2027-05-31", :monthly([:last(:friday)], 1, today))
+  expect dates_until("2027-05-31", :monthly([:last(:friday)], 1, march_1))
     == "March 26, April 30, May 28"
-  expect dates_until("2027-05-31", :monthly([:nth(4, :friday)], 1, today))
+  expect dates_until("2027-05-31", :monthly([:nth(4, :friday)], 1, march_1))
     == "March 26, April 23, May 28"
-  expect dates_until("2027-05-31", :monthly([:nth(5, :friday)], 1, today)) == "April 30"
+  expect dates_until("2027-05-31", :monthly([:nth(5, :friday)], 1, march_1)) == "April 30"
 }
 
 test "a day that a month doesn't have falls on its last day" {
-  expect dates_until("2027-05-31", :monthly([:numbered(31)], 1, today))
+  expect dates_until("2027-05-31", :monthly([:numbered(31)], 1, march_1))
     == "March 31, April 30, May 31"
   expect dates_until("2029-12-31", :yearly(:february, :numbered(29))) == "February 29, February 28"
 }

@@ -1,7 +1,7 @@
-import ./helpers { day, today }
+import ./helpers { day, march_1 }
 
 fn weekly(weekday: Weekday, trigger: Trigger, days: ShiftDays = 1) -> Rule {
-  Rule { pattern: :weekly([weekday], 1, today), shift: HolidayShift { days, trigger } }
+  Rule { pattern: :weekly([weekday], 1, march_1), shift: HolidayShift { days, trigger } }
 }
 
 fn planned(rule: Rule, usual: Str) -> Text {
@@ -36,7 +36,7 @@ test "an exception may name either the usual day or the shifted one" {
 }
 
 test "the first and last days are included" {
-  course = Rule { pattern: :daily(1, today), first: today + 1, last: today + 2 }
+  course = Rule { pattern: :daily(1, march_1), first: march_1 + 1, last: march_1 + 2 }
   dates = ["2027-03-01", "2027-03-02", "2027-03-03", "2027-03-04"]
   expect dates.map(date => planned(course, date)) == ["none", "March 2", "March 3", "none"]
 }

@@ -1,4 +1,4 @@
-import ./helpers { day, today }
+import ./helpers { day, march_1 }
 import ./rule { HolidayShift }
 
 fn bins() -> Schedule {
@@ -39,7 +39,7 @@ test "a change to a day that the rule doesn't have adds nothing" {
 
 test "a rule that has ended has nothing coming up" {
   var schedule = bins()
-  schedule.rule.last = today
+  schedule.rule.last = march_1
   expect next_four(schedule) == ""
 }
 

@@ -2,10 +2,12 @@
 // February 15 are holidays.
 import test_tabs { BrowserTab, css, wait }
 import ../reading/older_saves { OlderLine }
-import ./steps { days_by_month, january_8, new_line, open, open_saved, open_with, reword, touch }
+import ./steps {
+  days_by_month, clock_on_january_8, new_line, open, open_saved, open_with, reword, touch,
+}
 
 with test_tabs
-with Clock = january_8()
+with Clock = clock_on_january_8()
 
 fn last_said(tab: BrowserTab, within: Str = ".line") -> Text {
   tab.texts(css("{within} .meaning p")).last() else "nothing"

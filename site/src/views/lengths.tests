@@ -2,11 +2,11 @@
 import test_tabs { css, wait }
 import ../reading/older_saves { OlderLine }
 import ./steps {
-  days_by_month, days_with, in_box, january_8, open, open_saved, open_with, reword, touch,
+  days_by_month, days_with, in_box, clock_on_january_8, open, open_saved, open_with, reword, touch,
 }
 
 with test_tabs
-with Clock = january_8()
+with Clock = clock_on_january_8()
 
 test "six weeks of Mondays have none before they were written, unless she moves one there" {
   tab = open_with(["physio on Mondays for 6 weeks"])

@@ -1,6 +1,8 @@
 import test_tabs { BrowserTab, css, wait }
 import ../reading/older_saves { OlderLine }
-import ./steps { add, days_with, in_box, january_8, month_shown, open, open_saved, open_with }
+import ./steps {
+  add, days_with, in_box, clock_on_january_8, month_shown, open, open_saved, open_with,
+}
 
 with test_tabs
 
@@ -51,7 +53,8 @@ test "a line with a condition in its name is kept off every day" {
   expect tab.count(css(".line mark")) == 1 and tab.count(css(".day > .item")) == 0
 }
 
-test "a saved line that's now flagged keeps its words and its moves" with Clock = january_8() {
+test "a saved line that's now flagged keeps its words and its moves"
+    with Clock = clock_on_january_8() {
   // Both lines were accepted when they were saved.
   club = OlderLine {
     id: 7,
@@ -83,7 +86,8 @@ test "one touch marks a flagged range as a time" {
   expect days_with(tab, "Club, 2 pm to 4 pm") == [1, 8, 15, 22, 29]
 }
 
-test "a saved line gets its number back, and keeps its skipped day" with Clock = january_8() {
+test "a saved line gets its number back, and keeps its skipped day"
+    with Clock = clock_on_january_8() {
   walk = OlderLine { id: 7, text: "15 minute walk every day", skipped: ["2027-01-14"] }
   tab = open_saved(:before_skips, [walk])
   expect month_shown(tab) == "January 2027"
@@ -93,7 +97,8 @@ test "a saved line gets its number back, and keeps its skipped day" with Clock =
   }
 }
 
-test "a saved line with an unmarked time is flagged, and keeps its move" with Clock = january_8() {
+test "a saved line with an unmarked time is flagged, and keeps its move"
+    with Clock = clock_on_january_8() {
   club = OlderLine { id: 7, text: "club on Mondays 14.30", moved: [("2027-01-11", "2027-01-12")] }
   tab = open_saved(:before_skips, [club])
   expect lines(tab) == ["club on Mondays 14.30"] and tab.texts(css(".line mark")) == ["14.30"]
@@ -159,7 +164,8 @@ test "a kept line's “tomorrow” is still that day when she mends it later" {
   expect days_with(tab, "Dentist, 10:00") == [2]
 }
 
-test "a date that's shifted out of its months is listed with its reason" with Clock = january_8() {
+test "a date that's shifted out of its months is listed with its reason"
+    with Clock = clock_on_january_8() {
   tab = open_with([
     "pay the rent on the 1st in January, April, July and October, or the day before if it's a holiday",
   ])
@@ -171,7 +177,7 @@ test "a date that's shifted out of its months is listed with its reason" with Cl
   ]
 }
 
-test "a saved move comes back, though its old day is ruled out" with Clock = january_8() {
+test "a saved move comes back, though its old day is ruled out" with Clock = clock_on_january_8() {
   cleaner = OlderLine {
     id: 7,
     text: "cleaner on Fridays except January 15 to 19",
@@ -182,7 +188,7 @@ test "a saved move comes back, though its old day is ruled out" with Clock = jan
   expect days_with(tab, "Cleaner") == [1, 8, 14, 22, 29]
 }
 
-test "a saved move that the new count leaves out is reported" with Clock = january_8() {
+test "a saved move that the new count leaves out is reported" with Clock = clock_on_january_8() {
   rent = OlderLine {
     id: 7,
     text: "rent every 2 months on the 1st in March and April",
@@ -194,7 +200,7 @@ test "a saved move that the new count leaves out is reported" with Clock = janua
     == ["The entry moved from April 1 to Friday, April 2 has gone from the calendar."]
 }
 
-test "one touch gives a day its month" with Clock = january_8() {
+test "one touch gives a day its month" with Clock = clock_on_january_8() {
   tab = open_with(["away June 3-7 and 12 July"])
   expect tab.is_visible("I can’t tell which date “7” goes with. Give each day its month.")
   tab.click("Write: June 7")

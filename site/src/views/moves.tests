@@ -1,9 +1,9 @@
 // What becomes of a moved entry when its line changes. Today is Friday, January 8, 2027.
 import test_tabs { BrowserTab, css, wait }
-import ./steps { days_with, in_box, january_8, open_with, reword, take_off_chart, touch }
+import ./steps { days_with, in_box, clock_on_january_8, open_with, reword, take_off_chart, touch }
 
 with test_tabs
-with Clock = january_8()
+with Clock = clock_on_january_8()
 
 // Shows March, with the 26th moved to the 25th.
 fn open_with_move(line: Str = "cleaner on Fridays") -> BrowserTab {

@@ -1,12 +1,12 @@
 import test_tabs
 import ../calendar/notebook { Line }
-import ../rules/helpers { today }
+import ../rules/helpers { march_1 }
 import ../rules/holidays { Holidays }
 import ./steps { new_line, open }
 
 test "every line that's offered is understood, all year round" {
   for line in topics.flat_map(topic => topic.lines) {
-    for day in today..today + 366 by 5 {
+    for day in march_1..march_1 + 366 by 5 {
       expect Line(line, day, Holidays {}).reading(Holidays {}) is :understood(_)
     }
   }

@@ -1,9 +1,9 @@
 // Lines that are added on Friday, January 8, 2027, changed on a later day, and then opened again.
 import test_tabs { BrowserTab, css, wait }
-import ./steps { add, days_by_month, january_8, open, open_with, reword }
+import ./steps { add, days_by_month, clock_on_january_8, open, open_with, reword }
 
 with test_tabs
-with Clock = january_8()
+with Clock = clock_on_january_8()
 
 fn reopen(tab: BrowserTab, days_later: Int) -> BrowserTab {
   tab.close()

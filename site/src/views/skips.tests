@@ -1,9 +1,9 @@
 // Skipping one time of a date. Today is Friday, January 8, 2027.
 import test_tabs { BrowserTab, css }
-import ./steps { in_box, in_january, january_8, new_years_eve, open, open_with, reword }
+import ./steps { in_box, in_january, clock_on_january_8, new_years_eve, open, open_with, reword }
 
 with test_tabs
-with Clock = january_8()
+with Clock = clock_on_january_8()
 
 const nurse = "nurse on Mondays at 9am and 5pm"
 

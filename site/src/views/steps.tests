@@ -5,7 +5,7 @@ import ../reading/older_saves { OlderLine, Version, older_save }
 
 pub const new_years_eve = 20_818
 
-pub fn january_8() -> FakeClock { FakeClock { ms: 1_799_409_600_000 } }
+pub fn clock_on_january_8() -> FakeClock { FakeClock { ms: 1_799_409_600_000 } }
 
 pub fn open(language: Str = "en-US") -> BrowserTab {
   tab = open_blank_tab()

@@ -2,11 +2,12 @@
 import test_tabs { BrowserTab, css, wait }
 import ../reading/older_saves { OlderLine }
 import ./steps {
-  add, days_with, in_box, in_january, january_8, new_years_eve, open, open_saved, open_with, reword,
+  add, days_with, in_box, in_january, clock_on_january_8, new_years_eve, open, open_saved,
+  open_with, reword,
 }
 
 with test_tabs
-with Clock = january_8()
+with Clock = clock_on_january_8()
 
 fn row_names(tab: BrowserTab) -> List<Text> { tab.texts(css(".chart table:first-child tbody th")) }
 
