@@ -1,9 +1,10 @@
 // What a reworded line is counted from. These lines are added on Friday, January 8, 2027.
 import sim
+import ../reading/samples { reminder_of }
 import ../rules/days { Day, Weekday }
 import ../rules/helpers { day, january_8 }
 import ./notebook { Line }
-import ./wordings { added, changed, rule_of, saved_earlier, shown }
+import ./wordings { added, changed, saved_earlier, shown }
 
 test "the days that she keeps stay on their beat, and added days join them" {
   (before, on, after, meant) = each(
@@ -68,7 +69,7 @@ fn start_words(begins: Ahead?) -> Text {
 
 // Its days in the second year from now, by when any start has gone by.
 fn later_days(line: Line) -> List<Day> {
-  rule = rule_of(line)
+  rule = reminder_of(line).rule
   List.filled_by(366, at => january_8 + 366 + at).filter(it => rule.pattern.falls_on(it))
 }
 

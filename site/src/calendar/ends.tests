@@ -1,9 +1,10 @@
 // An end that comes after an exception. These lines are added on Friday, January 8, 2027.
 import sim
+import ../reading/samples { reminder_of }
 import ../rules/days
 import ../rules/helpers { january_8 }
 import ../rules/holidays { Holidays }
-import ./wordings { added, rule_of, saved_earlier, shown }
+import ./wordings { added, saved_earlier, shown }
 
 test "an end that's set off from an exception ends the line" {
   line = each(
@@ -80,11 +81,11 @@ test "an end means the same after any exception that's set off as it does before
   for kind in left_out {
     exception = "{lead} {kind.replace("@", days.short(january_8 + missed))}"
     for end in [date, "{date} 2028", weekday, "this {weekday}", "tomorrow"] {
-      meant = rule_of(added("pills daily ending {end}, {exception}"))
+      meant = reminder_of(added("pills daily ending {end}, {exception}")).rule
       until = sim.one_of(["until", "till", "through"])
       for form in [", #, ", " #; ", " (#) "] {
         text = "pills daily{form.replace("#", exception)}{until} {end}"
-        expect (text, rule_of(added(text))) == (text, meant)
+        expect (text, reminder_of(added(text)).rule) == (text, meant)
       }
     }
   }

@@ -1,9 +1,9 @@
 // Naming a session that has gone by. These lines are added on Friday, January 8, 2027.
 import ../reading/restating
+import ../reading/samples { reminder_of }
 import ../rules/days { Day, Span }
 import ../rules/helpers { day, january_8 }
-import ../rules/holidays { Holidays }
-import ./wordings { added, changed, rule_of, saved_earlier, shown }
+import ./wordings { added, changed, saved_earlier, shown }
 
 const january_27 = day("2027-01-27")
 
@@ -19,8 +19,7 @@ test "it keeps its year when the line stops being a course" {
   course = added("physio on Mondays for 6 sessions")
   missed = changed(course, january_27, "{course.text} except January 25")
   line = changed(missed, january_27 + 1, "physio on Mondays except January 25")
-  expect line.reading(Holidays {}) is :understood(reminder)
-    and restating.restate(reminder) == ["Every Monday.", "Not on January 25, 2027."]
+  expect restating.restate(reminder_of(line)) == ["Every Monday.", "Not on January 25, 2027."]
 }
 
 test "a missed session is made up in a new line" {
@@ -39,7 +38,7 @@ test "and in one that was saved with the wrong year" {
 test "any other line leaves out the next one" {
   line = added("physio on Mondays{each("", " for 99 sessions", " for 6 weeks")}")
   next = Span { first: day("2028-01-25"), last: day("2028-01-25") }
-  expect rule_of(changed(line, january_27, "{line.text}, except January 25")).exceptions
+  expect reminder_of(changed(line, january_27, "{line.text}, except January 25")).rule.exceptions
     == [:dates([next])]
 }
 
@@ -71,7 +70,7 @@ test "in any course, days that have gone are left out unless the next of them co
   }
 
   is_missed = first <= gone.last and next.first > first + gap * (count - 1)
-  expect rule_of(line).exceptions == [:dates([if is_missed { gone } else { next }])]
+  expect reminder_of(line).rule.exceptions == [:dates([if is_missed { gone } else { next }])]
 }
 
 fn a_year_on(number: Day) -> Day {

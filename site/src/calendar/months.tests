@@ -1,16 +1,9 @@
 // A repeat of every so many months that names its months. Today is Friday, January 8, 2027.
 import time
-import ../rules/days { Day }
-import ../rules/helpers { january_8 }
-import ../rules/holidays { Holidays }
-import ./entries
-import ./notebook { Line }
-
-fn next_four(text: Str, typed: Day = january_8) -> List<Day> {
-  plan = entries.plan_for(1, Line(text, typed, Holidays {}), Holidays {})
-    else panic("“{text}” is flagged")
-  plan.schedule.upcoming(typed, 4).map(next => next.day)
-}
+import ../reading/samples { next_days }
+import ../rules/days
+import ../rules/helpers { january_8, without_years }
+import ./wordings { added }
 
 test "a bill comes in the months that she names" {
   (when, dates) = each(
@@ -24,12 +17,12 @@ test "a bill comes in the months that she names" {
     ),
     ("quarterly on the 25th", "January 25, April 25, July 25, October 25"),
   )
-  expect next_four("rent {when}").map(days.short).join(", ") == dates
+  expect without_years(next_days(added("rent {when}"), 4)) == dates
 }
 
 test "every other month is counted from the first of its days that's still to come" {
   club = "book club on the first Wednesday of every other month"
-  expect next_four(club).map(days.short).join(", ") == "February 3, April 7, June 2, August 4"
+  expect without_years(next_days(added(club), 4)) == "February 3, April 7, June 2, August 4"
 }
 
 type Gap = Int where 2 <= it <= 12
@@ -54,7 +47,8 @@ test "it begins on the same day as it would if it came monthly, whenever it's wr
     start,
     "on the 9th {start}",
   ] {
-    wanted = next_four("rent monthly {which}, in {months}", typed: typed)[0]
-    expect next_four("rent every {gap} months {which}, in {months}", typed: typed).first() == wanted
+    wanted = next_days(added("rent monthly {which}, in {months}", on: typed), 4)[0]
+    expect next_days(added("rent every {gap} months {which}, in {months}", on: typed), 4).first()
+      == wanted
   }
 }

@@ -1,45 +1,38 @@
 import ../reading/older_saves { OlderLine, older_save }
-import ../rules/helpers { day, march_1 }
-
-fn next_two(line: Line, from: Str) -> Text {
-  :understood(reminder) = line.reading(Holidays {}) else return "flagged"
-  next = line.schedule(reminder.rule, Holidays {}).upcoming(day(from), 2)
-  next.map(it => days.with_year(it.day)).join("; ")
-}
+import ../reading/samples { next_days, reminder_of, unread }
+import ../rules/helpers { day, march_1, with_years }
 
 test "rewording a line a week later keeps its beat and its moves, even by way of a mistake" {
   var bins = Line("bins every other Tuesday", march_1, Holidays {})
   bins.change_one(day("2027-03-30"), :moved(day("2027-03-31")))
   bins = bins.reworded("recycling every othr Tuesday", march_1 + 7, Holidays {})
-  expect next_two(bins, "2027-03-08") == "flagged"
+  expect bins.reading(Holidays {}) is :flagged(_)
   bins = bins.reworded("recycling every other Tuesday", march_1 + 7, Holidays {})
-  expect next_two(bins, "2027-03-08") == "March 16, 2027; March 31, 2027"
+  expect with_years(next_days(bins, 2, from: day("2027-03-08"))) == "March 16, 2027; March 31, 2027"
 }
 
 test "a date that's added a year later is read from then, and an old one stays put" {
   first = Line("swim on Fridays starting tomorrow", march_1, Holidays {})
   second = first.reworded("{first.text}, except March 10", day("2028-03-01"), Holidays {})
-  expect next_two(second, "2027-01-01") == "March 5, 2027; March 12, 2027"
-  expect next_two(second, "2028-03-01") == "March 3, 2028; March 17, 2028"
+  expect with_years(next_days(second, 2, from: day("2027-01-01")))
+    == "March 5, 2027; March 12, 2027"
+  expect with_years(next_days(second, 2, from: day("2028-03-01")))
+    == "March 3, 2028; March 17, 2028"
 }
 
-// A line that was flagged when it was saved has none of its dates recorded.
-fn kept_to_fix_later(text: Str) -> Line { Line { text, context: Context(march_1) } }
-
 test "a saved line that's only now understood keeps its date when it's reworded" {
-  dentist = kept_to_fix_later("dentist 19 March")
+  dentist = unread("dentist 19 March", on: march_1)
     .reworded("Dr Patel 19 March", day("2027-04-01"), Holidays {})
-  expect next_two(dentist, "2027-01-01") == "March 19, 2027"
+  expect with_years(next_days(dentist, 2, from: day("2027-01-01"))) == "March 19, 2027"
 }
 
 type DaysLater = Int where 0 <= it <= 800
 
 test "a new name changes no date, however and whenever the line was saved" (later: DaysLater) {
   for when in ["tomorrow", "14 to 21 June", "daily for 2 weeks", "daily from Friday until 19 May"] {
-    for saved in [Line("20 mg {when}", march_1, Holidays {}), kept_to_fix_later("20 mg {when}")] {
-      :understood(before) = saved.reading(Holidays {}) else panic("the line is understood")
-      reading = saved.reworded("statin {when}", march_1 + later, Holidays {}).reading(Holidays {})
-      expect reading is :understood(after) and after.rule == before.rule
+    for saved in [Line("20 mg {when}", march_1, Holidays {}), unread("20 mg {when}", on: march_1)] {
+      renamed = saved.reworded("statin {when}", march_1 + later, Holidays {})
+      expect reminder_of(renamed).rule == reminder_of(saved).rule
     }
   }
 }
@@ -47,7 +40,7 @@ test "a new name changes no date, however and whenever the line was saved" (late
 test "she can pick the other weeks" {
   var bins = Line("bins every other Tuesday", march_1, Holidays {})
   bins.count_from_a_week_later()
-  expect next_two(bins, "2027-03-01") == "March 9, 2027; March 23, 2027"
+  expect with_years(next_days(bins, 2, from: day("2027-03-01"))) == "March 9, 2027; March 23, 2027"
 }
 
 test "her first line replaces the examples, but not one that she has reworded" {
@@ -113,15 +106,11 @@ test "a line that's mended on any later day reads as if she had typed it rightly
 
 test "a date that she adds while mending is read from that day" (later: DaysLater) {
   for text in ["tea tomorrow", "tea this Friday", "tea on March 3", "tea on Fridays for 2 weeks"] {
-    :understood(meant) =
-      Line(text, march_1 + later, Holidays {}).reading(Holidays {}) else panic("it's understood")
+    meant = reminder_of(Line(text, march_1 + later, Holidays {})).memory
     for slip in ["tea", "tea on Friday"] {
-      mended = Line(slip, march_1, Holidays {})
-        .reworded(text, march_1 + later, Holidays {})
-        .reading(Holidays {})
-      expect mended is :understood(found)
-        and found.memory.dates == meant.memory.dates
-        and found.memory.first_day == meant.memory.first_day
+      line = Line(slip, march_1, Holidays {}).reworded(text, march_1 + later, Holidays {})
+      found = reminder_of(line).memory
+      expect (found.dates, found.first_day) == (meant.dates, meant.first_day)
     }
   }
 }

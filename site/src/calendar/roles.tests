@@ -1,8 +1,9 @@
 // The same words in another part of a line. These lines are added on Friday, January 8, 2027.
+import ../reading/samples { reminder_of }
 import ../rules/days { Day }
 import ../rules/helpers { day, january_8 }
 import ../rules/rule { Rule }
-import ./wordings { added, changed, rule_of, saved_earlier, shown }
+import ./wordings { added, changed, saved_earlier, shown }
 
 const january_20 = day("2027-01-20")
 
@@ -110,7 +111,7 @@ test "through any rewordings, each use of a date means what it did on the day th
 
     line = changed(line, now, wording.text(words))
     for use, day in meant {
-      expect (line.text, day_in(rule_of(line), use)) == (line.text, some(day))
+      expect (line.text, day_in(reminder_of(line).rule, use)) == (line.text, some(day))
     }
   }
 }

@@ -1,9 +1,10 @@
 // Changing one end of a run of dates. These lines are added on Friday, January 8, 2027.
 import sim
+import ../reading/samples { reminder_of }
 import ../rules/days { Day }
 import ../rules/helpers { day, january_8 }
 import ./notebook { Line }
-import ./wordings { added, changed, rule_of, saved_earlier, shown }
+import ./wordings { added, changed, saved_earlier, shown }
 
 const give_the_year = "This would be a year or more after the start. Give each its year."
 
@@ -61,7 +62,7 @@ fn Run.text(self, first: Text?, last: Text?) -> Text {
 }
 
 fn Run.ends(self, line: Line) -> (Day?, Day?) {
-  rule = rule_of(line).in_short()
+  rule = reminder_of(line).rule.in_short()
   match (rule.exceptions, rule.pattern) {
     ([:dates([span])], _) | (_, :dates([span])) => (span.first, span.last)
     else => (rule.first, rule.last)

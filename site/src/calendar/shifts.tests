@@ -1,4 +1,5 @@
 // A holiday at the edge of a line. These lines are typed on Friday, January 8, 2027.
+import ../reading/samples { reminder_of }
 import ../rules/days
 import ../rules/helpers { january_8 }
 import ../rules/holidays { Holidays }
@@ -52,7 +53,5 @@ test "a length's first day is a start like any other" {
     Line("cleaner {when}", typed, Holidays {}),
     Line("cleaner starting today {when}", typed, Holidays {}),
   )
-  (:understood(a), :understood(b)) =
-    (implied.reading(Holidays {}), named.reading(Holidays {})) else panic("it's flagged")
-  expect a.rule == b.rule
+  expect reminder_of(implied).rule == reminder_of(named).rule
 }

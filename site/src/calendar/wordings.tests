@@ -1,10 +1,10 @@
 // What the tests of a line's wordings have in common. Lines are added on Friday, January 8, 2027.
 import json
 import ../reading/older_saves { OlderLine, older_save }
+import ../reading/samples { reminder_of }
 import ../rules/days { Day, Span }
 import ../rules/helpers { day, january_8 }
 import ../rules/holidays { Holidays }
-import ../rules/rule { Rule }
 import ./notebook { Line, Notebook }
 
 pub fn added(text: Str, on: Day = january_8) -> Line { reopened(Line(text, on, Holidays {})) }
@@ -28,19 +28,12 @@ fn only_line_in(saved: Str) -> Line {
   (json.try_decode<Notebook>(saved) else panic("it reads back")).lines[1]
 }
 
-pub fn rule_of(line: Line) -> Rule {
-  match line.reading(Holidays {}) {
-    :understood(reminder) => reminder.rule
-    :flagged(problem) => panic("“{line.text}” is flagged: {problem.message}")
-  }
-}
-
 // Its days from `from` to `to`, as in "01-08..01-17 01-19", or else its flag. 2027 goes unsaid.
 pub fn shown(line: Line, from: Str = "2026-01-01", to: Str = "2029-12-31") -> Text {
   if line.reading(Holidays {}) is :flagged(problem) { return problem.message }
   var runs = List<Span>()
   within = Span { first: day(from), last: day(to) }
-  for date in line.schedule(rule_of(line), Holidays {}).during(within) {
+  for date in line.schedule(reminder_of(line).rule, Holidays {}).during(within) {
     first = if runs.last()?.last == date.day - 1 { runs.pop()?.first } else { none }
     runs.push(Span { first: first else date.day, last: date.day })
   }

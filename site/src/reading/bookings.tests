@@ -1,16 +1,10 @@
 // These lines are typed on Friday, January 8, 2027. January 18 and February 15 are holidays.
 import ../rules/days
-import ../rules/helpers { january_8 }
-import ../rules/holidays { Holidays }
-import ../rules/schedule { Schedule }
-import ./samples { mended, reading, said }
+import ../rules/helpers { january_8, without_years }
+import ./samples { mended, next_days, reading, said, unread }
 
-// Every date that it has, from a year ago on.
-fn dates_of(line: Str) -> Text {
-  :understood(reminder) = reading(line) else return "flagged"
-  found = Schedule { rule: reminder.rule, holidays: Holidays {} }.upcoming(january_8 - 365, 200)
-  found.map(it => days.short(it.day)).join(", ")
-}
+// A course is listed from here, so that a date before its start would show.
+const a_year_ago = january_8 - 365
 
 fn advice(line: Str) -> Text {
   if reading(line) is :flagged(problem) { problem.message } else { "not flagged" }
@@ -22,7 +16,8 @@ test "a course has its dates, and says back how many and which is last" {
     "physio for six Mondays",
     "physio for 6 visits on Mondays",
   )
-  expect dates_of(line) == "January 11, January 18, January 25, February 1, February 8, February 15"
+  expect without_years(next_days(unread(line), 200, from: a_year_ago))
+    == "January 11, January 18, January 25, February 1, February 8, February 15"
   expect said(line)
     == "Physio: Every Monday. Not before January 8, 2027. It has 6 dates in all, ending on Monday, February 15, 2027."
 }
@@ -32,7 +27,8 @@ test "the last date that's said back is the latest, wherever a holiday has put i
     == "Physio: Every Monday. Not before January 8, 2027. It comes a day later if that day is a holiday. It has 2 dates in all, ending on Tuesday, January 19, 2027."
 
   overtaken = "nurse daily from January 17 for 3 visits, 3 days later on holidays"
-  expect dates_of(overtaken) == "January 17, January 19, January 21"
+  expect without_years(next_days(unread(overtaken), 200, from: a_year_ago))
+    == "January 17, January 19, January 21"
   expect said(overtaken).ends_with("3 dates in all, ending on Thursday, January 21, 2027.")
 }
 
@@ -40,7 +36,7 @@ test "every number from 2 to 99 gives that many dates" {
   in_words = "two three four five six seven eight nine ten eleven twelve".words().list()
   for count in 2..=99 {
     line = "walk daily for {count} sessions"
-    expect dates_of(line).split(',').list().size == count
+    expect next_days(unread(line), 200, from: a_year_ago).size == count
     expect said(line)
       .ends_with("{count} dates in all, ending on {days.in_full(january_8 + count - 1)}.")
     if in_words.get(count - 2) is some(word) {

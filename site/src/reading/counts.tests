@@ -1,4 +1,4 @@
-import ./samples { reading, said }
+import ./samples { reading, reminder_of, said, unread }
 
 test "a count by itself means every day" {
   (count, number) = each(("twice", 2), ("two times", 2), ("3 times", 3), ("six times", 6))
@@ -24,10 +24,10 @@ test "a count changes no date of another repeat" {
     "daily except March 2",
     "on Tuesdays, a day later after a holiday",
   )
-  :understood(plain) = reading("drops {when}") else panic("it's understood")
+  plain = reminder_of(unread("drops {when}"))
   for form in ["drops 3 times daily #", "drops #, 3 times a day", "drops # - 3 times a day"] {
     line = form.replace("#", when)
-    :understood(counted) = reading(line) else panic("“{line}” is flagged")
+    counted = reminder_of(unread(line))
     expect (counted.name, counted.rule, counted.slots.size) == ("Drops", plain.rule, 3)
   }
 }

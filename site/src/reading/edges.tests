@@ -1,5 +1,5 @@
 // Where a name meets a date or a time. These lines are typed on Friday, January 8, 2027.
-import ./samples { mended, reading, said }
+import ./samples { mended, reading, reminder_of, said, unread }
 
 test "a dose after a time or a date isn't taken for more of it" {
   (line, flagged) = each(
@@ -181,7 +181,7 @@ test "however she says the minutes, the time that's shown is hers, if there is o
 test "a time in the evening or at night is never from 5 am to 1 pm" {
   part = each("in the evening", "at night")
   for hour in 1..=12 {
-    :understood(reminder) = reading("pills daily at {hour}:30 {part}") else panic("it's understood")
+    reminder = reminder_of(unread("pills daily at {hour}:30 {part}"))
     expect reminder.slots is [slot] and not (5 * 60 <= slot.minutes() < 13 * 60)
   }
 }

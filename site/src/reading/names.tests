@@ -1,10 +1,8 @@
 // What a name may hold, and how it's printed. These lines are typed on Friday, January 8, 2027.
 import ../rules/days
-import ../rules/helpers { day }
-import ../rules/holidays { Holidays }
-import ../rules/schedule { Schedule }
+import ../rules/helpers { day, with_years }
 import ./restating
-import ./samples { mended, reading }
+import ./samples { mended, next_days, reading, reminder_of, unread }
 
 // The name, or else the words that were flagged.
 fn name_of(line: Str) -> Text {
@@ -12,12 +10,6 @@ fn name_of(line: Str) -> Text {
     :understood(reminder) => reminder.name
     :flagged(problem) => "?{line[problem.from..problem.to]}"
   }
-}
-
-fn next_dates(line: Str, count: Size, from: Str = "2027-01-08") -> Text {
-  :understood(reminder) = reading(line) else return "flagged"
-  next = Schedule { rule: reminder.rule, holidays: Holidays {} }.upcoming(day(from), count)
-  next.map(it => days.with_year(it.day)).join("; ")
 }
 
 test "an exception or a limit isn't taken as part of a name" {
@@ -41,14 +33,16 @@ test "an exception or a limit isn't taken as part of a name" {
 test "an exception or a limit that can be read is still applied" {
   choir = "choir on Thursdays at the hall, skip March 11"
   expect name_of(choir) == "Choir at the hall"
-  expect next_dates(choir, 3, from: "2027-03-01") == "March 4, 2027; March 18, 2027; March 25, 2027"
+  expect with_years(next_days(unread(choir), 3, from: day("2027-03-01")))
+    == "March 4, 2027; March 18, 2027; March 25, 2027"
 
   lunch = "lunch on Fridays with Ann, beginning January 15, through January 22"
   expect name_of(lunch) == "Lunch with Ann"
-  expect next_dates(lunch, 3) == "January 15, 2027; January 22, 2027"
-  expect next_dates("fish on Fridays during March", 1) == "March 5, 2027"
-  expect next_dates("choir on Thursdays with the exception of January 21 and 28", 4)
-    == "January 14, 2027; February 4, 2027; February 11, 2027; February 18, 2027"
+  expect with_years(next_days(unread(lunch), 3)) == "January 15, 2027; January 22, 2027"
+  expect with_years(next_days(unread("fish on Fridays during March"), 1)) == "March 5, 2027"
+  expect with_years(
+    next_days(unread("choir on Thursdays with the exception of January 21 and 28"), 4)
+  ) == "January 14, 2027; February 4, 2027; February 11, 2027; February 18, 2027"
 }
 
 test "a name with no condition in it is kept whole" {
@@ -87,7 +81,7 @@ const sound_lines: List<Text> = [
 // Wherever the words are put, the line is flagged. In quotation marks they can only be printed.
 fn expect_never_in_a_name(condition: Str) {
   for sound in sound_lines {
-    :understood(original) = reading(sound) else panic("the line itself is understood")
+    original = reminder_of(unread(sound))
     parts = sound.words().list()
     var times_printed = 0
     for at in 0..=parts.size {
@@ -147,13 +141,13 @@ test "a number of times isn't taken as part of a name" {
 test "a number that can be read is still applied" {
   physio = "physio on Mondays for 6 weeks"
   expect name_of(physio) == "Physio"
-  expect next_dates(physio, 7)
+  expect with_years(next_days(unread(physio), 7))
     == "January 11, 2027; January 18, 2027; January 25, 2027; February 1, 2027; February 8, 2027; February 15, 2027"
 
-  :understood(swim) = reading("swim at 9 Mondays") else panic("it's understood")
+  swim = reminder_of(unread("swim at 9 Mondays"))
   expect swim.name == "Swim" and restating.restate(swim) == ["Every Monday, at 9:00."]
 
-  :understood(later) = reading("swim at 15 Mondays") else panic("it's understood")
+  later = reminder_of(unread("swim at 15 Mondays"))
   expect later.name == "Swim" and restating.restate(later) == ["Every Monday, at 3 pm."]
 }
 
@@ -221,17 +215,19 @@ test "no number of times in words gets onto the calendar" {
 test "a birthday that “is” on a date comes every year" {
   tom = "Tom's birthday is on March 3"
   expect name_of(tom) == "Tom's birthday"
-  expect next_dates(tom, 4) == "March 3, 2027; March 3, 2028; March 3, 2029; March 3, 2030"
+  expect with_years(next_days(unread(tom), 4))
+    == "March 3, 2027; March 3, 2028; March 3, 2029; March 3, 2030"
 
   ours = "our anniversary is June 12"
   expect name_of(ours) == "Our anniversary"
-  expect next_dates(ours, 2) == "June 12, 2027; June 12, 2028"
+  expect with_years(next_days(unread(ours), 2)) == "June 12, 2027; June 12, 2028"
 }
 
 test "a party, or a birthday with a year, comes just once" {
   party = "Joan's birthday party is on May 4"
-  expect name_of(party) == "Joan's birthday party" and next_dates(party, 2) == "May 4, 2027"
-  expect next_dates("Tom's birthday is on March 3, 2028", 2) == "March 3, 2028"
+  expect name_of(party) == "Joan's birthday party"
+    and with_years(next_days(unread(party), 2)) == "May 4, 2027"
+  expect with_years(next_days(unread("Tom's birthday is on March 3, 2028"), 2)) == "March 3, 2028"
 }
 
 test "only a last word “is” or “are” is left out of a name" {
@@ -266,7 +262,7 @@ test "whatever is printed as a birthday or an anniversary comes every year" (num
   date = days.short(day("2027-01-01") + number)
   for name in ["Tom's birthday", "our ANNIVERSARY", "“Mrs March’s birthday”", "Ann’s “birthday”"] {
     for joiner in ways_to_join + [" ", " on ", " is on "] {
-      expect next_dates("{name}{joiner}{date}", 2, from: "2029-01-01")
+      expect with_years(next_days(unread("{name}{joiner}{date}"), 2, from: day("2029-01-01")))
         == "{date}, 2029; {date}, 2030"
     }
   }
@@ -341,8 +337,8 @@ test "brackets around any words never leave half a pair, and change no word or d
     })
 
     typed = bracketed(parts, pairs)
-    :understood(original) = reading(plain) else panic("the line itself is understood")
-    :understood(reminder) = reading(typed.join(" ")) else panic("brackets flag nothing here")
+    original = reminder_of(unread(plain))
+    reminder = reminder_of(unread(typed.join(" ")))
     expect is_balanced(reminder.name)
     expect reminder.name.replace("(", "").replace(")", "") == original.name
     expect reminder.rule == original.rule and reminder.slots == original.slots

@@ -1,6 +1,6 @@
 // Parts of the day beside a name, which are either the line's times or more of its name.
 import ../rules/rule { Rule }
-import ./samples { reading, said }
+import ./samples { reading, reminder_of, said, unread }
 import ./times { Part }
 
 // A part of the day, and which of the ways to write it and to join it on.
@@ -28,16 +28,10 @@ const repeats: List<Text> = [
   "except Sundays, daily", "from June 3 to June 7",
 ]
 
-data Understood { name: Text, labels: List<Text>, rule: Rule }
-
-fn understood(line: Str) -> Understood? {
-  :understood(reminder) = reading(line) else return none
-  labels = reminder.slots.filter_map(slot => slot.label())
-  Understood { name: reminder.name, labels, rule: reminder.rule }
-}
-
-fn rule_of(when: Str) -> Rule {
-  understood("it {when}")?.rule else panic("“{when}” is flagged")
+// Its name, the labels of its entries, and its rule.
+fn entries_of(line: Str) -> (Text, List<Text>, Rule) {
+  reminder = reminder_of(unread(line))
+  (reminder.name, reminder.slots.filter_map(slot => slot.label()), reminder.rule)
 }
 
 test "each part of the day that ends a name before its dates has an entry, or the line is flagged" (
@@ -62,8 +56,12 @@ test "each part of the day that ends a name before its dates has an entry, or th
       .replace("N,", "{name},")
       .replace(" W", " {when}")
       .replace("#", in_words(list))
-    meant = Understood { name: name + detail, labels, rule: rule_of(when) }
-    expect (line, understood(line)) == (line, if labels.size == list.size { meant } else { none })
+    if labels.size == list.size {
+      meant = (name + detail, labels, reminder_of(unread("it {when}")).rule)
+      expect (line, entries_of(line)) == (line, meant)
+    } else {
+      expect (line, reading(line)) is (_, :flagged(_))
+    }
   }
 }
 
@@ -75,7 +73,7 @@ test "another time anywhere else in such a line is flagged" (first: Worded, seco
       "pills {parts} {time} daily",
       "{time}, pills {parts} daily",
     ] {
-      expect (line, understood(line)) == (line, none)
+      expect (line, reading(line)) is (_, :flagged(_))
     }
   }
 }
@@ -96,8 +94,8 @@ test "anywhere else in a name, they're printed and give no time" (
     ("{when}, pills {parts}", "pills {parts}"),
   ] {
     printed = name[..1].upper_ascii() + name[1..]
-    expect (line, understood(line))
-      == (line, some(Understood { name: printed, labels: [], rule: rule_of(when) }))
+    meant = (printed, List<Text>(), reminder_of(unread("it {when}")).rule)
+    expect (line, entries_of(line)) == (line, meant)
   }
 }
 

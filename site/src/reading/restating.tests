@@ -1,15 +1,10 @@
 import ../rules/helpers { day, march_1 }
 import ../rules/holidays { Holidays }
-import ./reader { Context }
+import ./samples { reminder_of, unread }
 
-fn understood(timing: Str) -> Reminder {
-  match sentence.read("it {timing}", Context(march_1), Holidays {}) {
-    :understood(reminder) => reminder
-    :flagged(problem) => panic("{problem.message}")
-  }
+fn said(timing: Str) -> Text {
+  restate(reminder_of(unread("it {timing}", on: march_1))).join(" ")
 }
-
-fn said(timing: Str) -> Text { restate(understood(timing)).join(" ") }
 
 test "each kind of pattern is said back" {
   expect said("tomorrow at 2:30pm") == "Just once, on Tuesday, March 2, 2027, at 2:30 pm."
@@ -52,7 +47,7 @@ test "and so are the rarer ways of saying when" {
 
 test "so is every limit and exception" {
   line = "Fridays in May and June, starting May 9, until June 20, but not the last Friday, holidays or June 4, a day later after a holiday"
-  expect restate(understood(line)) == [
+  expect restate(reminder_of(unread("it {line}", on: march_1))) == [
     "Every Friday.",
     "Only in May and June.",
     "Not before May 9, 2027.",
@@ -75,7 +70,7 @@ test "the days of a shift aren't taken for one more date" {
 
 test "a date that isn't the usual one has a reason" {
   var bins = Schedule {
-    rule: understood("Tuesdays, a day later after a holiday").rule,
+    rule: reminder_of(unread("it Tuesdays, a day later after a holiday", on: march_1)).rule,
     holidays: Holidays {},
   }
 

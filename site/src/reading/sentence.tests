@@ -1,16 +1,13 @@
-import ../rules/days
-import ../rules/helpers { march_1 }
-import ../rules/schedule { Schedule }
-
-fn read_today(line: Str) -> Reading { read(line, Context(march_1), Holidays {}) }
+import ../rules/helpers { march_1, without_years }
+import ./samples { next_days, reading, reminder_of, unread }
 
 // The name and the next dates, or else the words that were flagged.
 fn outcome(line: Str, count: Size = 3) -> Text {
-  match read_today(line) {
+  match reading(line, on: march_1) {
     :flagged(problem) => "?{line[problem.from..problem.to]}"
     :understood(reminder) => {
-      next = Schedule { rule: reminder.rule, holidays: Holidays {} }.upcoming(march_1, count)
-      "{reminder.name}: {next.map(it => days.short(it.day)).join(", ")}"
+      next = next_days(unread(line, on: march_1), count)
+      "{reminder.name}: {without_years(next)}"
     }
   }
 }
@@ -116,9 +113,10 @@ test "a strange word is never ignored, wherever it's put" {
     .words()
     .list()
   at = each(0..=line.size)
-  if read_today("{line[..at].join(" ")} zork {line[at..].join(" ")}") is :understood(reminder) {
+  if reading("{line[..at].join(" ")} zork {line[at..].join(" ")}", on: march_1)
+      is :understood(reminder) {
     expect reminder.name.lower_ascii().contains("zork")
-    :understood(original) = read_today(line.join(" ")) else panic("the line itself is understood")
+    original = reminder_of(unread(line.join(" "), on: march_1))
     expect reminder.rule == original.rule
   }
 }

@@ -4,8 +4,7 @@ import ../rules/days
 import ../rules/helpers { january_8 }
 import ../rules/holidays { Holidays }
 import ./restating
-import ./samples { said }
-import ./sentence { Reminder }
+import ./samples { reminder_of, said }
 
 test "an exception with no year falls within its line" {
   expect said("choir on Thursdays starting September 2 except February 17")
@@ -17,11 +16,6 @@ test "an exception with no year falls within its line" {
 // A start that's further ahead than this is taken for the one that has just gone.
 type Ahead = Int where 0 <= it <= 300
 type DaysLater = Int where 0 <= it <= 1500
-
-fn reminder_of(line: Line) -> Reminder {
-  :understood(reminder) = line.reading(Holidays {}) else panic("“{line.text}” is flagged")
-  reminder
-}
 
 test "an exception takes out the days of the line that it names, however far ahead the line begins" (
   later: DaysLater,
