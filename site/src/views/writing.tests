@@ -1,7 +1,24 @@
 import test_tabs { css, wait }
-import ./steps { add, days_with, in_box, new_line, open, open_with }
+import ./steps { add, clock_on_january_8, days_with, in_box, new_line, open, open_with }
 
 with test_tabs
+
+test "the example in README.md is said back as it's shown there" with Clock = clock_on_january_8() {
+  tab = open()
+  tab.paste(new_line, "bins every Tuesday, a day later after a holiday")
+  expect tab.texts(css("form .read-back p, form .read-back li")) == [
+    "Bins",
+    "Every Tuesday.",
+    "It comes a day later if there’s a holiday on that day or earlier in its week, from Monday on.",
+    "Next dates",
+    "Tuesday, January 12",
+    "Wednesday, January 20 (a day later for M. L. King Day)",
+    "Tuesday, January 26",
+    "Tuesday, February 2",
+  ]
+  tab.click("Add")
+  expect days_with(tab, "Bins") == [5, 12, 20, 26]
+}
 
 test "a line is read back before it's added" {
   tab = open()
