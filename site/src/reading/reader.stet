@@ -1,4 +1,4 @@
-// A place in a line's words, and the way to report that some of them weren't understood.
+// Steps through a line's words, looks up what it remembers, and reports what isn't understood.
 import ../rules/days { CalendarDay, Day }
 import ./beats { Beat }
 import ./kept { Kept, Memory, Purpose, Role }

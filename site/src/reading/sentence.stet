@@ -79,7 +79,8 @@ spec fn is_course(reading: Reading) -> Bool {
   reading is :understood(Reminder { booking: some(_), .. })
 }
 
-// The context to save with a line, if its words are understood.
+// The context to save with a line, if its words are understood. Any older dates that it used are in
+// its memory now, so they go.
 pub fn context_to_save(line: Str, context: Context, holidays: Holidays) -> Context? {
   :understood(reminder) = passes.read_with_missed_sessions(line, context, holidays) else return none
   Context { today: context.today, beat_from: context.beat_from, memory: reminder.memory }
